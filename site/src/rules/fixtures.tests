@@ -1,0 +1,56 @@
+// Short ways for a test to stock a register.
+import ./grades { Grade, Reading }
+import ./kinds { Kind }
+import ./parts { Measurement, Stamp, Test, Volts }
+import ./register { Register }
+
+pub const stamp = Stamp { at: Moment.epoch(), by: "Ada" }
+
+// Returns a measurement that earns this grade.
+pub fn earning(kind: Kind, grade: Grade, volts: Volts = 100) -> Measurement {
+  limits = kind.gauge().limits
+  reading: Reading = match grade {
+    :a => limits.a
+    :b => limits.b
+    :c => limits.c
+    :failed => limits.c * 2
+    :pending => panic("no measurement is pending")
+  }
+
+  Measurement { reading, volts: if kind is :sensor { volts } else { none } }
+}
+
+pub fn retest(edit register: Register, serial: Str, grade: Grade, volts: Volts = 100) {
+  measured = earning(register.part(serial).kind, grade, volts)
+  register.record(serial, Test { measured, stamp })
+}
+
+pub fn stock(edit register: Register, serial: Str, kind: Kind, grade: Grade, volts: Volts = 100) {
+  register.add(serial, kind)
+  if grade != :pending { retest(edit register, serial, grade, volts) }
+}
+
+// Builds and tests a module. If it's M1, its parts are M1-S1 to M1-S4, M1-RB and M1-PB.
+pub fn stock_module(edit register: Register, serial: Str, grade: Grade) {
+  register.add(serial, :module)
+  for slot, name in ["S1", "S2", "S3", "S4", "RB", "PB"] {
+    kind = Kind.module.takes(slot) else panic("a module has six slots")
+    stock(edit register, "{serial}-{name}", kind, grade)
+    register.fit("{serial}-{name}", serial, slot)
+  }
+
+  retest(edit register, serial, grade)
+}
+
+// Returns a register with one support, SUP, that carries M1 to M6. Everything is grade A.
+pub fn full_support() -> Register {
+  var register = Register()
+  register.add("SUP", :support)
+  for slot in 0..6 {
+    stock_module(edit register, "M{slot + 1}", :a)
+    register.fit("M{slot + 1}", "SUP", slot)
+  }
+
+  retest(edit register, "SUP", :a)
+  register
+}

@@ -1,0 +1,56 @@
+// What the register knows about one part. A module and a support are parts too.
+import ./grades { Grade, Reading }
+import ./kinds { Kind }
+
+pub type Volts = Int where 1 <= it <= 9999, "A voltage is a whole number from 1 to 9999."
+
+// When something was done, and by whom.
+pub data Stamp { at: Moment, by: Text = "" }
+
+// Only a sensor's test has `volts`, which is its operating voltage.
+pub data Measurement { reading: Reading, volts: Volts? = none, note: Text = "" }
+
+pub data Test { measured: Measurement, stamp: Stamp }
+
+pub type Place =
+  | stock
+  | fitted(assembly: Text, slot: Size)
+  | lost(module: Text)  // It was glued into this module, and didn't survive being taken out.
+  | scrapped
+
+// `slots` has the serial of the part in each slot. `tests` are in the order they were recorded, and
+// the first `void_count` of them are from before the assembly was last changed.
+pub data Part {
+  key serial: Text,
+  kind: Kind,
+  batch: Text = "",
+  place: Place = :stock,
+  slots: List<Text?> = [],
+  tests: List<Test> = [],
+  void_count: Size = 0,
+}
+
+pub fn Part.is_gone(self) -> Bool { @place is :lost(_) | :scrapped }
+
+// Returns the serial of the assembly that the part is fitted in.
+pub fn Part.holder(self) -> Text? {
+  if @place is :fitted(assembly, _) { assembly } else { none }
+}
+
+// Returns the grade of the latest test, without regard to what's inside the part.
+pub fn Part.own_grade(self) -> Grade {
+  claim (result == :pending) == (@void_count >= @tests.size)
+
+  if @void_count >= @tests.size { return :pending }
+  @kind.gauge().limits.grade(@tests[@tests.size - 1].measured.reading)
+}
+
+pub fn Part.volts(self) -> Volts? { (try @tests.last()).measured.volts }
+
+// A serial goes in addresses and on labels, so it has only plain characters.
+pub fn is_serial(text: Str) -> Bool {
+  1 <= text.size <= 32 and text.bytes.all(c => c is 'A'..='Z' | '0'..='9' | '-' | '_')
+}
+
+// Returns a typed serial as the register spells it, so that "s-1" and "S-1 " are the same part.
+pub fn tidy_serial(typed: Str) -> Text { typed.trim().upper_ascii() }

@@ -1,0 +1,216 @@
+// The register of parts, and the only code that can change it. The workshop's rules are claims on
+// its type, so every method here has to keep them, including any that's added later.
+import ./grades { Grade, worse }
+import ./kinds { Kind }
+import ./parts { Part, Test, is_serial }
+
+// Each case has the serial of the part that it's about.
+pub type Refusal =
+  | bad_serial(Text)
+  | serial_taken(Text)
+  | unknown(Text)
+  | gone(Text)
+  | wrong_measurement(Text)
+  | not_in_stock(Text)
+  | not_passed(Text)
+  | wrong_kind(Text)
+  | slot_taken(Text)
+  | not_fitted(Text)
+  | not_empty(Text)
+
+pub type Parts = Map<Text, Part>
+
+pub type Register { pub readonly parts: Parts = Map() }
+  claim every serial, part in @parts {
+    part.serial == serial
+      and part.slots.size == part.kind.slot_count()
+      and part.void_count <= part.tests.size
+  }
+  // A slot and the part in it name each other. A part has one place, so it's in at most one slot.
+  claim every _, assembly in @parts {
+    every slot in 0..assembly.slots.size { is_slot_sound(@parts, assembly, slot) }
+  }
+  claim every _, part in @parts { is_place_sound(@parts, part) }
+  claim every method { glue_holds(old @parts, @parts) }
+  claim every method { changes_void_tests(old @parts, @parts) }
+
+fn is_slot_sound(all: Parts, assembly: Part, slot: Size) -> Bool {
+  some(some(serial)) = assembly.slots.get(slot) else return true
+  part = all.get(serial) else return false
+  part.place == :fitted(assembly.serial, slot) and assembly.kind.takes(slot) == part.kind
+}
+
+fn is_place_sound(all: Parts, part: Part) -> Bool {
+  :fitted(serial, slot) = part.place else return true
+  assembly = all.get(serial) else return false
+  slot < assembly.slots.size and assembly.slots[slot] == part.serial and not assembly.is_gone()
+}
+
+// A glued part stays in its slot or is lost, and a part that's gone stays gone.
+spec fn glue_holds(before: Parts, after: Parts) -> Bool {
+  every serial, was in before {
+    if was.is_gone() or (was.kind.is_glued and was.place != :stock) {
+      after.get(serial) is some(now) and (now.place == was.place or now.place is :lost(_))
+    }
+  }
+}
+
+// An assembly's tests become void exactly when something in it changes, and then stay void.
+spec fn changes_void_tests(before: Parts, after: Parts) -> Bool {
+  every serial, was in before {
+    if after.get(serial) is some(now) {
+      was.tests.is_prefix_of(now.tests)
+        and now.void_count
+          == (if has_changed(was, before, after) { was.tests.size } else { was.void_count })
+    }
+  }
+}
+
+// Whether a part has come or gone, either in the assembly's own slots or in those of a part in it.
+spec fn has_changed(assembly: Part, before: Parts, after: Parts) -> Bool {
+  slots_differ(assembly.serial, before, after) or any slot in 0..assembly.slots.size {
+    assembly.slots[slot] is some(inner) and slots_differ(inner, before, after)
+  }
+}
+
+spec fn slots_differ(serial: Str, before: Parts, after: Parts) -> Bool {
+  before.get(serial) is some(was) and after.get(serial) is some(now) and was.slots != now.slots
+}
+
+pub fn Register.new() -> Register { Register {} }
+
+pub fn Register.part(self, serial: Str) -> read Part {
+  @parts.get(serial) else fail Refusal.unknown(serial)
+}
+
+// A part's grade is the worst of its own test and of everything in it. An empty slot is pending.
+pub fn Register.grade(self, serial: Str) -> Grade {
+  claim terminates
+  decreases @parts.get(serial)?.kind.depth else 0
+  claim if @parts.get(serial) is some(part) {
+    part.own_grade().meets(result) and every held in part.slots {
+      if held is some(inner) { @grade(inner).meets(result) } else { not result.is_pass() }
+    }
+  }
+
+  // Nor is it any lower than it has to be.
+  claim if @parts.get(serial) is some(part) {
+    result == part.own_grade() or any held in part.slots {
+      result == if held is some(inner) { @grade(inner) } else { :pending }
+    }
+  }
+
+  part = @parts.get(serial) else return :pending
+  var grade = part.own_grade()
+  for slot, held in part.slots {
+    // What's in a slot has fewer layers than its assembly, which is why the recursion ends.
+    prove is_slot_sound(@parts, part, slot)
+    grade = worse(grade, if held is some(inner) { @grade(inner) } else { :pending })
+  }
+
+  grade
+}
+
+pub fn Register.add(edit self, serial: Str, kind: Kind, batch: Str = "") {
+  claim succeeds == (is_serial(serial) and not (old @parts).has(serial))
+
+  if not is_serial(serial) { fail Refusal.bad_serial(serial) }
+  if @parts.has(serial) { fail Refusal.serial_taken(serial) }
+  @parts[serial] = Part { serial, kind, batch, slots: List.filled(kind.slot_count(), none) }
+}
+
+pub fn Register.record(edit self, serial: Str, take test: Test) {
+  part = @part(serial)
+  if part.is_gone() { fail Refusal.gone(serial) }
+  if (test.measured.volts is none) == (part.kind is :sensor) {
+    fail Refusal.wrong_measurement(serial)
+  }
+
+  @parts[serial].tests.push(test)
+}
+
+// Puts a part from stock into an empty slot. It has to have passed its tests.
+pub fn Register.fit(edit self, serial: Str, assembly: Str, slot: Size) {
+  claim succeeds
+    == ((old @parts).get(serial) is some(part)
+      and part.place == :stock
+      and (old self).grade(serial).is_pass()
+      and (old @parts).get(assembly) is some(holder)
+      and not holder.is_gone()
+      and holder.kind.takes(slot) == part.kind
+      and holder.slots[slot] is none)
+  claim if fails {
+    identical(self, old self)
+  } else {
+    @parts[serial].place == :fitted(assembly, slot)
+  }
+
+  part = @part(serial)
+  holder = @part(assembly)
+  if holder.is_gone() { fail Refusal.gone(assembly) }
+  if part.place != :stock { fail Refusal.not_in_stock(serial) }
+  if holder.kind.takes(slot) != part.kind { fail Refusal.wrong_kind(serial) }
+  if holder.slots[slot] is some(other) { fail Refusal.slot_taken(other) }
+  if not @grade(serial).is_pass() { fail Refusal.not_passed(serial) }
+
+  @parts[serial].place = :fitted(assembly, slot)
+  change_slot(edit @parts, assembly, slot, serial)
+}
+
+// Takes a part out of its slot. A bolted one goes back to stock, and a glued one is lost.
+pub fn Register.remove(edit self, serial: Str) {
+  claim succeeds == ((old @parts).get(serial)?.place is some(:fitted(_, _)))
+  claim if fails { identical(self, old self) }
+  claim if succeeds {
+    if @parts[serial].kind.is_glued {
+      @parts[serial].place is :lost(_)
+    } else {
+      @parts[serial].place == :stock
+    }
+  }
+
+  :fitted(assembly, slot) = copy @part(serial).place else fail Refusal.not_fitted(serial)
+  @parts[serial].place = if @parts[serial].kind.is_glued { :lost(assembly) } else { :stock }
+  change_slot(edit @parts, assembly, slot, none)
+}
+
+// The tests of the assembly, and of the support that it's on, were of something that no longer
+// exists.
+fn change_slot(edit all: Parts, serial: Str, slot: Size, take held: Text?) {
+  all[serial].slots[slot] = held
+  all[serial].void_count = all[serial].tests.size
+  if all[serial].holder() is some(outer) { all[outer].void_count = all[outer].tests.size }
+}
+
+// Writes off a part that's in stock, and keeps its record.
+pub fn Register.scrap(edit self, serial: Str) {
+  @check_loose(serial)
+  @parts[serial].place = :scrapped
+}
+
+// Forgets a part that was registered by mistake.
+pub fn Register.delete(edit self, serial: Str) {
+  @check_loose(serial)
+  @parts.swap_remove(serial)
+}
+
+fn Register.check_loose(self, serial: Str) {
+  part = @part(serial)
+  if part.place != :stock { fail Refusal.not_in_stock(serial) }
+  if part.slots.any(held => held is not none) { fail Refusal.not_empty(serial) }
+}
+
+pub proof fn no_part_is_in_two_slots(
+  register: Register,
+  first: Text,
+  i: Size,
+  second: Text,
+  j: Size,
+) {
+  require register.parts.has(first) and i < register.parts[first].slots.size
+  require register.parts.has(second) and j < register.parts[second].slots.size
+  claim if register.parts[first].slots[i] is some(held)
+      and register.parts[second].slots[j] == held {
+    first == second and i == j
+  }
+}

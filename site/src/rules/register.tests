@@ -1,0 +1,70 @@
+import ./fixtures { earning, full_support, retest, stamp, stock }
+
+test "one sensor's retest sets the grade of its module and its support" {
+  var register = full_support()
+  for grade in [Grade.b, :failed, :c, :a] {
+    retest(edit register, "M2-S3", grade)
+    expect register.grade("M2") == grade and register.grade("SUP") == grade
+    expect register.grade("M1") == :a
+  }
+}
+
+test "replacing a sensor loses it, and voids the tests of just the assemblies around it" {
+  var register = full_support()
+  stock(edit register, "NEW", :sensor, :b)
+  register.remove("M1-S2")
+  register.fit("NEW", "M1", 1)
+  expect register.part("M1-S2").place == :lost("M1")
+  expect ["M1", "SUP", "M2", "NEW"].map(it => register.grade(it)) == [:pending, :pending, :a, :b]
+
+  retest(edit register, "M1", :a)
+  expect register.grade("M1") == :b and register.grade("SUP") == :pending
+}
+
+test "putting the same part back doesn't revive a test" {
+  var register = full_support()
+  register.remove("M1-PB")
+  expect register.part("M1-PB").place == :stock
+  register.fit("M1-PB", "M1", 5)
+  expect register.grade("M1") == :pending
+}
+
+test "a void test doesn't hide a failed part" {
+  var register = full_support()
+  retest(edit register, "M1-S1", :failed)
+  register.remove("M1-PB")
+  expect register.grade("SUP") == :failed
+}
+
+test "a fit is refused for the right reason" {
+  var register = full_support()
+  register.remove("M1-S1")
+  stock(edit register, "GOOD", :sensor, :c)
+  stock(edit register, "BAD", :sensor, :failed)
+  stock(edit register, "RAW", :sensor, :pending)
+  expect register.fit("M1-S1", "M1", 0) fails Refusal.not_in_stock("M1-S1")
+  expect register.fit("M2-S1", "M1", 0) fails Refusal.not_in_stock("M2-S1")
+  expect register.fit("BAD", "M1", 0) fails Refusal.not_passed("BAD")
+  expect register.fit("RAW", "M1", 0) fails Refusal.not_passed("RAW")
+  expect register.fit("GOOD", "M1", 1) fails Refusal.slot_taken("M1-S2")
+  expect register.fit("GOOD", "M1", 4) fails Refusal.wrong_kind("GOOD")
+  expect register.fit("GOOD", "M9", 0) fails Refusal.unknown("M9")
+}
+
+test "only a loose and empty part can be scrapped or deleted" {
+  var register = full_support()
+  register.remove("M1-S1")
+  expect register.delete("M1-S1") fails Refusal.not_in_stock("M1-S1")
+  expect register.scrap("M1-S2") fails Refusal.not_in_stock("M1-S2")
+  expect register.scrap("SUP") fails Refusal.not_empty("SUP")
+
+  register.remove("M1-PB")
+  register.scrap("M1-PB")
+  expect retest(edit register, "M1-PB", :a) fails Refusal.gone("M1-PB")
+}
+
+test "a sensor's test needs a voltage" {
+  var register = full_support()
+  test_without = Test { measured: earning(:power, :a), stamp }
+  expect register.record("M1-S1", test_without) fails Refusal.wrong_measurement("M1-S1")
+}
