@@ -83,6 +83,22 @@ pub fn Register.part(self, serial: Str) -> read Part {
   @parts.get(serial) else fail Refusal.unknown(serial)
 }
 
+// Returns the parts in an assembly's slots, each followed by those inside it.
+pub fn Register.contents(self, serial: Str) -> List<Text> {
+  @held_by(serial).flat_map(inner => [inner] + @held_by(inner))
+}
+
+pub fn Register.held_by(self, serial: Str) -> List<Text> {
+  part = @parts.get(serial) else return []
+  part.slots.filter_map(held => held)
+}
+
+// Returns the assemblies that a part is in, with the nearest first.
+pub fn Register.holders(self, serial: Str) -> List<Text> {
+  inner = @parts.get(serial)?.holder() else return []
+  if @parts[inner].holder() is some(outer) { [inner, outer] } else { [inner] }
+}
+
 // A part's grade is the worst of its own test and of everything in it. An empty slot is pending.
 pub fn Register.grade(self, serial: Str) -> Grade {
   claim terminates
