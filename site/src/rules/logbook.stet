@@ -1,0 +1,123 @@
+// The jobs that people do at the bench. Each is done whole or not at all, and is written in the
+// log.
+import ./kinds { Kind }
+import ./parts { Measurement, Stamp, Test }
+import ./register { Refusal, Register }
+import ./salvage
+import ./wording
+
+pub type Job =
+  | add(serial: Text, kind: Kind, batch: Text)
+  | record(serial: Text, measured: Measurement)
+  | build(serial: Text, parts: List<Text>)
+  | fit(serial: Text, assembly: Text, slot: Size)
+  | replace(serial: Text, replacement: Text)
+  | remove(serial: Text)
+  | dismantle(serial: Text, opened: List<Text>)
+  | scrap(serial: Text)
+  | delete(serial: Text)
+
+// `serials` are the parts whose history the entry belongs to. The first is its main subject.
+pub data Entry { stamp: Stamp, text: Text, serials: List<Text> }
+
+pub type Logbook {
+  pub readonly register: Register = Register(),
+  pub readonly entries: List<Entry> = [],
+}
+
+pub fn Logbook.new() -> Logbook { Logbook {} }
+
+// Returns the book as it is after the jobs. If one is refused there's no result, so a caller can't
+// be left with a job that's half done.
+pub fn Logbook.after(take self, jobs: [Job], stamp: Stamp) -> Logbook {
+  for job in jobs {
+    serials = concerned(@register, job)
+    tested = serials.filter(it => has_valid_test(@register, it))
+    var text = perform(edit @register, job, stamp)
+    voided = tested.filter(
+      it => @register.parts.get(it) is some(part)
+        and not part.is_gone()
+        and part.own_grade() == :pending
+    )
+    if not voided.is_empty() { text += " This voided the tests of {wording.list(voided)}." }
+    @entries.push(Entry { stamp, text, serials })
+  }
+
+  self
+}
+
+pub fn Logbook.history(self, serial: Str) -> List<Entry> {
+  @entries.filter(entry => entry.serials.has(serial)).reversed()
+}
+
+fn has_valid_test(register: Register, serial: Str) -> Bool {
+  register.parts.get(serial) is some(part) and part.own_grade() != :pending
+}
+
+fn concerned(register: Register, job: Job) -> List<Text> {
+  match job {
+    :add(serial, _, _) | :record(serial, _) | :scrap(serial) | :delete(serial) => [serial]
+    :build(serial, parts) => [serial] + parts
+    :fit(serial, assembly, _) => [serial, assembly] + register.holders(assembly)
+    :replace(serial, replacement) => [serial, replacement] + register.holders(serial)
+    :remove(serial) => [serial] + register.holders(serial)
+    :dismantle(serial, opened) =>
+      [serial] + register.holders(serial) + ([serial] + opened).flat_map(it => register.held_by(it))
+  }
+}
+
+// Does a job, and returns the log's sentence for it.
+fn perform(edit register: Register, job: Job, stamp: Stamp) -> Text {
+  match job {
+    :add(serial, kind, batch) => {
+      register.add(serial, kind, batch)
+      "Registered {kind.noun} {serial}."
+    }
+    :record(serial, measured) => {
+      register.record(serial, Test { measured, stamp })
+      part = register.part(serial)
+      "Tested {serial}: {wording.measurement(part.kind, measured)}, {wording.grade(part.own_grade())}."
+    }
+    :build(serial, parts) => {
+      register.add(serial, :module)
+      for slot, part in parts { register.fit(part, serial, slot) }
+      "Built {serial} from {wording.list(parts)}."
+    }
+    :fit(serial, assembly, slot) => {
+      register.fit(serial, assembly, slot)
+      "Fitted {serial} in {wording.place(register, register.part(serial))}."
+    }
+    :replace(serial, replacement) => {
+      :fitted(assembly, slot) =
+        copy register.part(serial).place else fail Refusal.not_fitted(serial)
+      register.remove(serial)
+      register.fit(replacement, assembly, slot)
+      "Replaced {serial} with {replacement} in {assembly}. {fate(register, serial)}"
+    }
+    :remove(serial) => {
+      from = wording.place(register, register.part(serial))
+      register.remove(serial)
+      "Removed {serial} from {from}. {fate(register, serial)}"
+    }
+    :dismantle(serial, opened) => {
+      saved = salvage.dismantle(edit register, serial, opened)
+      "Dismantled {wording.list([serial] + opened)}: {saved.reusable.size} back in stock, {saved.lost.size} lost with the glue."
+    }
+    :scrap(serial) => {
+      register.scrap(serial)
+      "Scrapped {serial}."
+    }
+    :delete(serial) => {
+      register.delete(serial)
+      "Deleted the record of {serial}."
+    }
+  }
+}
+
+fn fate(register: Register, serial: Str) -> Text {
+  if register.part(serial).is_gone() {
+    "{serial} was lost with the glue."
+  } else {
+    "{serial} went back to stock."
+  }
+}

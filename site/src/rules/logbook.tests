@@ -1,0 +1,72 @@
+import random
+import ./fixtures { earning, full_support, stamp, stock, stock_module }
+import ./grades { Grade }
+
+test "the log says what a replacement cost" {
+  book = Logbook { register: full_support() }.after(
+    [:add("NEW", :sensor, ""), :record("NEW", earning(:sensor, :b)), :replace("M1-S2", "NEW")],
+    stamp,
+  )
+  expect book.entries.map(entry => entry.text) == [
+    "Registered sensor NEW.",
+    "Tested NEW: 2.50 µA at 100 V, grade B.",
+    "Replaced M1-S2 with NEW in M1. M1-S2 was lost with the glue. This voided the tests of M1 and SUP.",
+  ]
+  expect ["NEW", "M1-S2", "SUP", "M2"].map(it => book.history(it).size) == [3, 1, 1, 0]
+}
+
+test "a module can't be built with one sensor twice" {
+  var register = Register()
+  stock(edit register, "S", :sensor, :a)
+  expect Logbook { register }.after([:build("M", ["S", "S"])], stamp) fails Refusal.not_in_stock(
+    "S"
+  )
+}
+
+fn random_job(edit rng: random.Rng, register: Register) -> Job {
+  part = register.parts.value_at(rng.below(register.parts.size))
+  slot = rng.below(6)
+  kind = if rng.chance(0.5) { part.kind } else { part.kind.takes(slot) else part.kind }
+  spares = register.parts.values().filter(it => it.kind == kind and it.place == :stock)
+  spare = rng.choice(spares)?.serial else part.serial
+  grade: Grade = rng.choice([Grade.a, :a, :b, :c, :failed]) else :a
+  match rng.below(30) {
+    0 => :dismantle(part.serial, register.held_by(part.serial).filter(_ => rng.chance(0.3)))
+    1 => :scrap(part.serial)
+    2 => :delete(part.serial)
+    3..=4 => :remove(part.serial)
+    5..=9 => :replace(part.serial, spare)
+    10..=19 => :fit(spare, part.serial, slot)
+    else => :record(part.serial, earning(part.kind, grade))
+  }
+}
+
+// This checks the harms from the outside, with its own memory of what was glued and what was
+// tested.
+test "no run of jobs doubles a part, frees a glued one or trusts a stale test" {
+  var rng = random.new(each(0..10))
+  var register = full_support()
+  stock_module(edit register, "SPARE", :b)
+  for i in 0..18 { stock(edit register, "X{i}", Kind.all[i % 3], :a) }
+
+  var book = Logbook { register }
+  var ever_glued = Set<Text>()
+  var tested_with = Map.of(register.parts.keys(), it => (it, register.contents(it)))
+  for _ in 0..120 {
+    job = random_job(edit rng, book.register)
+    book = book.after([job], stamp) catch _ { continue }
+    now = book.register
+    if job is :record(serial, _) { tested_with[serial] = now.contents(serial) }
+
+    held = now.parts.keys().flat_map(it => now.held_by(it))
+    expect Set.of(held).size == held.size
+    for serial, part in now.parts {
+      if part.kind is :sensor | :readout and held.has(serial) { ever_glued.add(serial) }
+      expect not (ever_glued.has(serial) and part.place == :stock)
+      expect now.contents(serial).all(it => now.grade(it).meets(now.grade(serial)))
+      if now.grade(serial).is_pass() { expect tested_with[serial] == now.contents(serial) }
+    }
+  }
+
+  expect book.entries.size > 20
+}
