@@ -1,0 +1,66 @@
+// A module's sensors share one bias line, so they have to work at about the same voltage.
+import ./grades { Grade }
+import ./kinds { sensors_per_module }
+import ./parts { Volts }
+
+// How many volts apart a module's sensors may be.
+pub type Tolerance = Int where 0 <= it <= 50
+
+pub data Sensor { key serial: Text, grade: Grade, volts: Volts }
+
+pub fn spread(voltages: [Volts]) -> Int { (voltages.max() else 0) - (voltages.min() else 0) }
+
+// Picks the matching set that uses up the lowest grades. Of equal sets it takes the one at the
+// lowest voltage, since working in from one end leaves the most sets to be made from the rest.
+pub fn pick_set(pool: [Sensor], tolerance: Tolerance) -> List<Sensor>? {
+  claim if result is some(set) { is_matched(set, pool, tolerance) }
+  claim if result is none {
+    every lowest in pool {
+      in_reach(pool, lowest.volts, tolerance).size < sensors_per_module
+    }
+  }
+
+  lowest_rank = pool.map(sensor => sensor.grade.rank).min() else return none
+  var best: List<Sensor>? = none
+  starts = pool.map(sensor => sensor.volts).sorted()
+  for at, from in starts {
+    invariant if best is some(set) {
+      is_matched(set, pool, tolerance)
+    } else {
+      every i in 0..at {
+        in_reach(pool, starts[i], tolerance).size < sensors_per_module
+      }
+    }
+
+    if at > 0 and starts[at - 1] == from { continue }
+    set = cheapest_set(pool, from, tolerance) else continue
+    if cost(set) == lowest_rank * sensors_per_module { return set }  // No set can be cheaper.
+    if best is some(other) and cost(other) <= cost(set) { continue }
+    best = set
+  }
+
+  best
+}
+
+pub spec fn is_matched(set: [Sensor], pool: [Sensor], tolerance: Int) -> Bool {
+  set.size == 4 and every one in set {
+    pool.has(one) and every other in set { one.volts - other.volts <= tolerance }
+  }
+}
+
+fn in_reach(pool: [Sensor], from: Volts, tolerance: Tolerance) -> List<Sensor> {
+  pool.filter(sensor => from <= sensor.volts <= from + tolerance)
+}
+
+fn cheapest_set(pool: [Sensor], from: Volts, tolerance: Tolerance) -> List<Sensor>? {
+  claim if result is some(set) { is_matched(set, pool, tolerance) }
+  claim (result is none) == (in_reach(pool, from, tolerance).size < sensors_per_module)
+
+  var set = in_reach(pool, from, tolerance)
+  if set.size < sensors_per_module { return none }
+  set.sort_by(sensor => (sensor.grade.rank, sensor.volts))
+  set.truncate(sensors_per_module)
+  set
+}
+
+fn cost(set: [Sensor]) -> Int { set.sum(sensor => sensor.grade.rank) }
