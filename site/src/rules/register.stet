@@ -83,6 +83,13 @@ pub fn Register.part(self, serial: Str) -> read Part {
   @parts.get(serial) else fail Refusal.unknown(serial)
 }
 
+// Returns the parts that match, in order of serial.
+pub fn Register.select(self, is_wanted: fn(Part) -> Bool) -> List<Part> {
+  var found = @parts.filter_map((_, part) => if is_wanted(part) { part } else { none })
+  found.sort_by(part => part.serial[..])
+  found
+}
+
 // Returns the parts in an assembly's slots, each followed by those inside it.
 pub fn Register.contents(self, serial: Str) -> List<Text> {
   @held_by(serial).flat_map(inner => [inner] + @held_by(inner))

@@ -1,0 +1,175 @@
+// Works out what to mount and what to build next. The rings are served from the inside out, and
+// each gets the lowest grade that will do, so the best parts are saved for the innermost positions.
+import ./grades { Grade, worse }
+import ./kinds { Kind, Ring, ring_of }
+import ./matching { Sensor, Tolerance }
+import ./parts { Part }
+import ./register { Register }
+
+// `occupant` is the module that's there now.
+pub data Position { support: Text, slot: Size, occupant: Text? }
+
+pub data Placement { key module: Text, position: Position }
+
+// The parts for one module. It has no `ring` if it's a spare, and no board if none is good enough.
+pub data Kit { ring: Ring?, sensors: List<Sensor>, readout: Text?, power: Text? }
+
+// How a ring's positions stand. Each of them is in one of the four counts.
+pub data Outlook { key ring: Ring, filled: Int, in_stock: Int, buildable: Int, short: Int }
+
+pub data Plan {
+  placements: List<Placement> = [],
+  kits: List<Kit> = [],
+  outlooks: List<Outlook> = [],
+}
+
+pub fn Kit.grade(self) -> Grade { lowest(@sensors.map(sensor => sensor.grade)) }
+
+pub fn Outlook.total(self) -> Int { @filled + @in_stock + @buildable + @short }
+
+// A part in stock that the plan hasn't yet found a use for.
+data Spare { serial: Text, grade: Grade }
+
+data Shelf {
+  tested_modules: List<Spare>,
+  untested_modules: List<Spare>,
+  sensors: List<Sensor>,
+  readouts: List<Spare>,
+  powers: List<Spare>,
+}
+
+pub fn plan(register: Register, tolerance: Tolerance) -> Plan {
+  var shelf = shelf_of(register)
+  var made = Plan {}
+  var best_allowed = Grade.a
+  for ring in Ring.all {
+    // While the ring inside this one is short, the sensors that it could use wait for partners.
+    if made.outlooks.last() is some(inside) and inside.short > 0 { best_allowed = ring.needs }
+    made.serve(edit shelf, register, ring, best_allowed, tolerance)
+  }
+
+  for grade in [Grade.a, :b, :c] {
+    while shelf.take_set(grade, grade, tolerance) is some(sensors) {
+      (readout, power) = shelf.take_boards(grade)
+      made.kits.push(Kit { ring: none, sensors, readout, power })
+    }
+  }
+
+  made
+}
+
+fn Plan.serve(
+  edit self,
+  edit shelf: Shelf,
+  register: Register,
+  ring: Ring,
+  best_allowed: Grade,
+  tolerance: Tolerance,
+) {
+  var outlook = Outlook { ring, filled: 0, in_stock: 0, buildable: 0, short: 0 }
+  for position in positions(register, ring) {
+    if position.occupant is some(module) and prospect(register, module).meets(ring.needs) {
+      outlook.filled += 1
+    } else if take_cheapest(edit shelf.tested_modules, ring.needs) is some(module) {
+      outlook.in_stock += 1
+      if register.parts[position.support].own_grade() != :failed {
+        @placements.push(Placement { module, position })
+      }
+    } else if take_cheapest(edit shelf.untested_modules, ring.needs) is not none {
+      outlook.in_stock += 1
+    } else {
+      // The boards are set aside even if there are no sensors to go with them yet.
+      (readout, power) = shelf.take_boards(ring.needs)
+      if outlook.short == 0
+          and shelf.take_set(ring.needs, best_allowed, tolerance) is some(sensors) {
+        outlook.buildable += 1
+        @kits.push(Kit { ring, sensors, readout, power })
+      } else {
+        outlook.short += 1
+      }
+    }
+  }
+
+  @outlooks.push(outlook)
+}
+
+// The positions whose module has to be swapped come before the empty ones.
+fn positions(register: Register, ring: Ring) -> List<Position> {
+  var found = List<Position>()
+  for support in supports(register) {
+    for slot, occupant in support.slots {
+      if ring_of(slot) == ring {
+        found.push(Position { support: support.serial, slot, occupant })
+      }
+    }
+  }
+
+  found.sorted_by(position => position.occupant is none)
+}
+
+pub fn supports(register: Register) -> List<Part> {
+  register.select(part => part.kind is :support and not part.is_gone())
+}
+
+// Returns the best grade that a part could have, if every test that it's waiting for went well.
+pub fn prospect(register: Register, serial: Str) -> Grade {
+  grades = ([Text(serial)] + register.contents(serial)).map(it => register.parts[it].own_grade())
+  lowest(grades.filter(grade => grade != :pending))
+}
+
+fn lowest(grades: [Grade]) -> Grade { grades.min_by(grade => grade.rank) else :a }
+
+pub fn in_stock(register: Register, kind: Kind) -> List<Part> {
+  register.select(part => part.kind == kind and part.place == :stock)
+}
+
+pub fn usable_sensors(register: Register) -> List<Sensor> {
+  passed = in_stock(register, :sensor).filter(part => part.own_grade().is_pass())
+  passed.filter_map(part => Sensor {
+    serial: part.serial,
+    grade: part.own_grade(),
+    volts: try part.volts(),
+  })
+}
+
+fn shelf_of(register: Register) -> Shelf {
+  modules = in_stock(register, :module).filter(module => not module.slots.has(none))
+  Shelf {
+    tested_modules: spares(register, modules.filter(it => register.grade(it.serial).is_pass())),
+    untested_modules: spares(register, modules.filter(it => register.grade(it.serial) == :pending)),
+    sensors: usable_sensors(register),
+    readouts: spares(register, in_stock(register, :readout).filter(it => it.own_grade().is_pass())),
+    powers: spares(register, in_stock(register, :power).filter(it => it.own_grade().is_pass())),
+  }
+}
+
+fn spares(register: Register, found: [Part]) -> List<Spare> {
+  found.map(part => Spare { serial: part.serial, grade: prospect(register, part.serial) })
+}
+
+fn take_cheapest(edit from: List<Spare>, needed: Grade) -> Text? {
+  claim (result is none) == every spare in old from { not spare.grade.meets(needed) }
+  claim if result is some(serial) {
+    any taken in old from {
+      taken.serial == serial and taken.grade.meets(needed) and every other in old from {
+        if other.grade.meets(needed) { other.grade.meets(taken.grade) }
+      }
+    }
+  }
+
+  enough = from.filter(spare => spare.grade.meets(needed))
+  cheapest = try enough.min_by(spare => spare.grade.rank)
+  from.retain(spare => spare.serial != cheapest.serial)
+  cheapest.serial
+}
+
+fn Shelf.take_boards(edit self, needed: Grade) -> (Text?, Text?) {
+  (take_cheapest(edit @readouts, needed), take_cheapest(edit @powers, needed))
+}
+
+fn Shelf.take_set(edit self, needed: Grade, best: Grade, tolerance: Tolerance) -> List<Sensor>? {
+  allowed = @sensors.filter(sensor => sensor.grade.meets(needed) and best.meets(sensor.grade))
+  set = try matching.pick_set(allowed, tolerance)
+  @sensors.retain(sensor => not set.has(sensor))
+  set.sorted_by(sensor => sensor.volts)
+}

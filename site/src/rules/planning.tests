@@ -1,0 +1,97 @@
+import ./fixtures { full_support, retest, stock, stock_module }
+
+// Returns a support with these modules scrapped, and a sensor in stock for each letter of `grades`.
+fn workshop(missing: [Text], grades: Str) -> Register {
+  var register = full_support()
+  for module in missing {
+    register.remove(module)
+    retest(edit register, module, :failed)
+  }
+
+  for i, letter in grades.bytes {
+    stock(
+      edit register,
+      "S{i}",
+      :sensor,
+      Grade.from_name("{Char(letter)}") else panic("no such grade"),
+    )
+  }
+
+  register
+}
+
+fn kits_of(register: Register) -> List<Text> {
+  plan(register, 10).kits.map(
+    kit => "{kit.ring?.name else "spare"} {kit.sensors.map(it => Text(it.grade.name)).sorted().join("")}"
+  )
+}
+
+test "the inner ring gets the best sensors, and what nobody needs makes spares" {
+  expect kits_of(workshop(["M1", "M4"], "cabacabcabcb"))
+    == ["inner aaaa", "outer cccc", "spare bbbb"]
+}
+
+test "a grade A sensor tops up an outer set only once the inner ring is provided for" {
+  expect kits_of(workshop(["M4"], "ccca")) == ["outer accc"]
+  expect kits_of(workshop(["M1", "M4"], "ccca")).is_empty()
+  expect kits_of(workshop(["M1", "M4"], "cccab")) == ["outer bccc"]
+  expect kits_of(workshop(["M2", "M4"], "cccab")).is_empty()
+}
+
+test "a board that the inner ring will need isn't given to the outer one" {
+  var register = workshop(["M1", "M4"], "cccc")
+  stock(edit register, "RB1", :readout, :a)
+  expect plan(register, 10).kits[0].readout is none
+  stock(edit register, "RB2", :readout, :a)
+  expect plan(register, 10).kits[0].readout == "RB2"
+}
+
+test "each position gets the lowest grade of module that will do" {
+  var register = workshop(["M2", "M4"], "")
+  retest(edit register, "M1-S1", :b)
+  for grade in [Grade.a, :c] { stock_module(edit register, grade.label, grade) }
+  made = plan(register, 10)
+  expect made.placements == [
+    Placement { module: "A", position: Position { support: "SUP", slot: 0, occupant: "M1" } },
+    Placement { module: "C", position: Position { support: "SUP", slot: 3, occupant: none } },
+  ]
+  expect made.outlooks[1]
+    == Outlook { ring: :middle, filled: 1, in_stock: 0, buildable: 0, short: 1 }
+}
+
+test "a module that's waiting for its test is counted, but not mounted" {
+  var register = full_support()
+  register.remove("M1")
+  register.remove("M1-PB")
+  register.fit("M1-PB", "M1", 5)
+  made = plan(register, 10)
+  expect made.placements.is_empty() and made.outlooks[0].in_stock == 1
+}
+
+test "every kit can be built, and none takes what a short ring further in could use" (
+  stocked: [(u8, Grade); 40],
+  width: u8,
+) {
+  var register = Register()
+  register.add("SUP", :support)
+  for i, (number, grade) in stocked {
+    kind: Kind = if i < 30 { :sensor } else if i < 35 { :readout } else { :power }
+    stock(edit register, "P{i}", kind, grade, 100 + Int(number) % 25)
+  }
+
+  tolerance = Int(width) % 20
+  made = plan(register, tolerance)
+  for i, kit in made.kits {
+    register.add("M{i}", :module)
+    for slot, part in kit.sensors.map(it => some(it.serial)) + [kit.readout, kit.power] {
+      if part is some(serial) { register.fit(serial, "M{i}", slot) }
+    }
+
+    expect matching.spread(kit.sensors.map(it => it.volts)) <= tolerance
+    ring = kit.ring else continue
+    expect prospect(register, "M{i}").meets(ring.needs)
+    for inside in made.outlooks[..Int(ring)] {
+      expect inside.short == 0 or not kit.sensors.any(it => it.grade.meets(inside.ring.needs))
+    }
+  }
+}
