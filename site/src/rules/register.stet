@@ -83,6 +83,15 @@ pub fn Register.part(self, serial: Str) -> read Part {
   @parts.get(serial) else fail Refusal.unknown(serial)
 }
 
+// Suggests a serial for a new part, one past the highest that has the usual prefix.
+pub fn Register.next_serial(self, kind: Kind) -> Text {
+  prefix = "{kind.prefix}-"
+  numbers = @parts.filter_map((serial, _) => u32.of(try (try serial.strip_prefix(prefix)).to_int()))
+  var number = Int(numbers.max() else 0) + 1
+  while @parts.has(prefix + number.zero_pad(3)) { number += 1 }
+  prefix + number.zero_pad(3)
+}
+
 // Returns the parts that match, in order of serial.
 pub fn Register.select(self, is_wanted: fn(Part) -> Bool) -> List<Part> {
   var found = @parts.filter_map((_, part) => if is_wanted(part) { part } else { none })

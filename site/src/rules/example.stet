@@ -1,0 +1,109 @@
+// An example workshop, two months into a build. It's made by doing real jobs, so it keeps the
+// rules.
+import random
+import time
+import ./grades { Figure, Grade, Reading }
+import ./kinds { Kind }
+import ./logbook { Job, Logbook }
+import ./parts { Measurement, Stamp, Volts }
+import ./planning
+
+const technicians: List<Text> = ["Amara", "Jonas", "Mei", "Tomás"]
+
+// The grades that a delivery's parts are drawn from.
+const usual_yield: List<Grade> = [:a, :a, :a, :b, :b, :b, :b, :c, :c, :c, :c, :a, :b, :c, :failed]
+
+type Story { book: Logbook, rng: random.Rng, now: Moment }
+
+pub fn workshop() -> Logbook {
+  start = time.parse("2026-10-19T08:30:00Z") else panic("that's a moment")
+  var story = Story { book: Logbook(), rng: random.new(11), now: start }
+  story.tell() catch _ { panic("the example breaks a rule") }
+  story.book
+}
+
+fn Story.tell(edit self) {
+  @take_delivery("W2611", supports: 3, modules: 21, volts: 310)
+  @build_and_mount(18)
+  @take_delivery("W2614", supports: 3, modules: 16, volts: 345)
+  @build_and_mount(14)
+  @take_delivery("W2620", supports: 2, modules: 15, volts: 380)
+  @build_and_mount(3)
+  for module in @build(3)[..2] { @test(module, :a) }
+  for _ in 0..4 { _ = @add(:sensor, "W2623") }
+
+  @retest_sensor("SUP-005", 0, 1.84, "Crept up during the long-term bias test.")
+  @retest_sensor("SUP-002", 1, 8.7, "Early breakdown after thermal cycling.")
+}
+
+fn Story.run(edit self, job: Job) {
+  @now += 1m * @rng.between(1, 5)
+  by = technicians[@now.ms() / 14_400_000 % technicians.size]
+  @book = replace(edit @book, Logbook()).after([job], Stamp { at: @now, by })
+}
+
+fn Story.add(edit self, kind: Kind, batch: Str) -> Text {
+  serial = @book.register.next_serial(kind)
+  @run(:add(serial, kind, batch))
+  serial
+}
+
+fn Story.test(edit self, serial: Str, grade: Grade, volts: Volts? = none) {
+  limits = @book.register.part(serial).kind.gauge().limits
+  (low, high) = match grade {
+    :a => (limits.a.units * 6 / 10, limits.a.units)
+    :b => (limits.a.units, limits.b.units)
+    :c => (limits.b.units, limits.c.units)
+    :failed | :pending => (limits.c.units, limits.c.units * 2)
+  }
+
+  reading = Reading(Figure.units(@rng.between(low + 1, high)))
+  @run(:record(serial, Measurement { reading, volts }))
+}
+
+fn Story.take_delivery(edit self, batch: Str, supports: Int, modules: Int, volts: Int) {
+  @now += 24h * 12
+  for _ in 0..supports { _ = @add(:support, "") }
+  for kind in [Kind.sensor, :readout, :power] {
+    is_sensor = kind == :sensor
+    count = if is_sensor { modules * kinds.sensors_per_module } else { modules + 4 }
+    for _ in 0..count {
+      serial = @add(kind, if is_sensor { batch } else { "{kind.prefix}{batch[1..]}" })
+      grade = usual_yield[@rng.below(usual_yield.size)]
+      own_volts = volts + @rng.between(-14, 14) + @rng.between(-14, 14)
+      @test(serial, grade, if is_sensor { Volts(own_volts) } else { none })
+    }
+  }
+}
+
+fn Story.build(edit self, count: Int) -> List<Text> {
+  @now += 24h * 5
+  var built = List<Text>()
+  for kit in planning.plan(@book.register, 10).kits {
+    (some(_), some(readout), some(power)) = (kit.ring, kit.readout, kit.power) else continue
+    if built.size == count { break }
+    serial = @book.register.next_serial(:module)
+    @run(:build(serial, kit.sensors.map(sensor => sensor.serial) + [readout, power]))
+    built.push(serial)
+  }
+
+  built
+}
+
+fn Story.build_and_mount(edit self, count: Int) {
+  for module in @build(count) { @test(module, :a) }
+  for placement in planning.plan(@book.register, 10).placements {
+    @run(:fit(placement.module, placement.position.support, placement.position.slot))
+  }
+
+  for support in planning.supports(@book.register) {
+    if not support.slots.has(none) and support.own_grade() == :pending { @test(support.serial, :a) }
+  }
+}
+
+fn Story.retest_sensor(edit self, support: Str, slot: Size, reading: Reading, note: Str) {
+  module = @book.register.held_by(support)[slot]
+  sensor = copy @book.register.part(@book.register.held_by(module)[2])
+  @now += 20h
+  @run(:record(sensor.serial, Measurement { reading, volts: sensor.volts(), note }))
+}
