@@ -1,12 +1,12 @@
 // The grades, from worst to best. A part that has no valid test is `pending`. That ranks below
 // every pass, so an assembly can't pass while anything in it is unknown, and above `failed`, so
 // that a missing test never hides a failure.
-pub table Grade | rank: Int | label: Str {
-  failed        | 0         | "Failed"
-  pending       | 1         | "Pending"
-  c             | 2         | "C"
-  b             | 3         | "B"
-  a             | 4         | "A"
+pub table Grade | rank: Int | label: Str | symbol: Str {
+  failed        | 0         | "Failed"   | "✕"
+  pending       | 1         | "Pending"  | "?"
+  c             | 2         | "C"        | "C"
+  b             | 3         | "B"        | "B"
+  a             | 4         | "A"        | "A"
 }
 
 pub fn Grade.meets(self, needed: Grade) -> Bool { @rank >= needed.rank }

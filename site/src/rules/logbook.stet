@@ -1,5 +1,6 @@
 // The jobs that people do at the bench. Each is done whole or not at all, and is written in the
 // log.
+import json { Json }
 import ./kinds { Kind }
 import ./parts { Measurement, Stamp, Test }
 import ./register { Refusal, Register }
@@ -24,6 +25,8 @@ pub type Logbook {
   pub readonly register: Register = Register(),
   pub readonly entries: List<Entry> = [],
 }
+
+pub Logbook is Json
 
 pub fn Logbook.new() -> Logbook { Logbook {} }
 

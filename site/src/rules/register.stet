@@ -1,5 +1,6 @@
 // The register of parts, and the only code that can change it. The workshop's rules are claims on
 // its type, so every method here has to keep them, including any that's added later.
+import json { Json }
 import ./grades { Grade, worse }
 import ./kinds { Kind }
 import ./parts { Part, Test, is_serial }
@@ -33,6 +34,8 @@ pub type Register { pub readonly parts: Parts = Map() }
   claim every _, part in @parts { is_place_sound(@parts, part) }
   claim every method { glue_holds(old @parts, @parts) }
   claim every method { changes_void_tests(old @parts, @parts) }
+
+pub Register is Json
 
 fn is_slot_sound(all: Parts, assembly: Part, slot: Size) -> Bool {
   some(some(serial)) = assembly.slots.get(slot) else return true

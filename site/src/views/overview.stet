@@ -1,0 +1,66 @@
+// The first screen, which shows how far the build has got.
+import ../rules/grades { Grade }
+import ../rules/planning { Outlook }
+import ../workshop
+import ./disc { Disc }
+import ./geometry { supports_per_disc }
+import ./labels { GradeMark }
+import ./layout { Layout }
+
+view Overview() at "/" in Layout {
+  live supports = planning.supports(workshop.register)
+  live filled = workshop.plan.outlooks.sum(outlook => outlook.filled)
+  live total = workshop.plan.outlooks.sum(outlook => outlook.total())
+
+  <title>"Detector Module Build Register"</title>
+  <div class="overview">
+    <div class="stack">
+      <hgroup>
+        <h1>"Detector"</h1>
+        <p>"{@filled} of {@total} positions have a suitable module."</p>
+      </hgroup>
+      if @supports.is_empty() { <Disc supports={[]}/> }
+      for number, group in @supports.chunks(supports_per_disc).list() key number {
+        <Disc supports={group}/>
+      }
+      <Legend/>
+    </div>
+    <div class="stack">
+      <Rings/>
+    </div>
+  </div>
+}
+
+view Legend() {
+  <p class="legend">
+    for grade in Grade.all.reversed() {
+      <span>
+        <GradeMark grade={grade}/>
+        if grade.is_pass() { "Grade {grade.label}" } else { {grade.label} }
+      </span>
+    }
+    <span><i class="too-low"></i>"Too low for its ring"</span>
+  </p>
+}
+
+view Rings() {
+  <div class="card stack">
+    <h2>"Rings"</h2>
+    for outlook in workshop.plan.outlooks { <RingProgress outlook={outlook}/> }
+  </div>
+}
+
+view RingProgress(outlook: Outlook) {
+  <div class="ring" data-grade={outlook.ring.needs}>
+    <strong>"{outlook.ring.label}, needs {outlook.ring.needs.label}"</strong>
+    <small class="muted">
+      "{outlook.filled} mounted · {outlook.in_stock} built · {outlook.buildable} matched · {outlook.short} short"
+    </small>
+    <div class="bar" aria-hidden="true">
+      <i class="filled" style.flex-grow={outlook.filled}></i>
+      <i class="built" style.flex-grow={outlook.in_stock}></i>
+      <i class="matched" style.flex-grow={outlook.buildable}></i>
+      <i style.flex-grow={outlook.short}></i>
+    </div>
+  </div>
+}

@@ -1,0 +1,24 @@
+import test_tabs { css, open_tab }
+import ../rules/fixtures { retest }
+import ./scene { open_at, scene }
+
+with test_tabs
+
+test "the disc and the rings show each position's grade" {
+  var register = scene()
+  retest(edit register, "M1-S1", :b)
+  retest(edit register, "M5-RB", :failed)
+  tab = open_at("/", register)
+  expect tab.texts(css(".cell .letter")) == ["B", "A", "A", "A", "✕", "A", "B"]
+  expect tab.attribute(css(".cell.too-low"), "aria-label") == "M1: grade B, but needs A"
+  expect tab.texts(css(".rim")) == ["SUP · Failed", "TOP · Pending"]
+  expect tab.texts(css(".cell.open")) == ["needs A", "needs B", "needs C", "needs C", "needs C"]
+  expect tab.is_visible("5 of 12 positions have a suitable module.")
+  expect tab.texts(css(".ring small")) == [
+    "0 mounted · 0 built · 1 matched · 1 short",
+    "3 mounted · 0 built · 0 matched · 1 short",
+    "2 mounted · 1 built · 0 matched · 3 short",
+  ]
+}
+
+test "a first visit shows the example" { expect open_tab("/").count(css(".rim")) == 8 }
