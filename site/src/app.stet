@@ -3,6 +3,7 @@
 import calls { CallError }
 import ./views/layout { Layout }
 import ./views/overview
+import ./views/part
 
 view NotFound(error: CallError) at else in Layout {
   <title>"Not found"</title>

@@ -15,7 +15,8 @@ Settings is Json
 live store = storage.slot("register", the_example(), area: :unsent)
 live settings = storage.slot("settings", Settings {})
 
-pub live register = @store.value.book.register
+pub live book = @store.value.book
+pub live register = @book.register
 pub live tolerance = @settings.value.tolerance
 pub live plan = planning.plan(@register, @tolerance)
 

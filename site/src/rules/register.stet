@@ -3,7 +3,7 @@
 import json { Json }
 import ./grades { Grade, worse }
 import ./kinds { Kind }
-import ./parts { Part, Test, is_serial }
+import ./parts { Part, Test, Volts, is_serial }
 
 // Each case has the serial of the part that it's about.
 pub type Refusal =
@@ -110,6 +110,11 @@ pub fn Register.contents(self, serial: Str) -> List<Text> {
 pub fn Register.held_by(self, serial: Str) -> List<Text> {
   part = @parts.get(serial) else return []
   part.slots.filter_map(held => held)
+}
+
+// Returns the operating voltages of the sensors among these parts.
+pub fn Register.voltages(self, serials: [Text]) -> List<Volts> {
+  serials.filter_map(serial => @parts.get(serial)?.volts())
 }
 
 // Returns the assemblies that a part is in, with the nearest first.

@@ -1,7 +1,7 @@
 // The phrases that the log and the screens share.
 import ./grades { Grade }
 import ./kinds { Kind }
-import ./parts { Measurement, Part }
+import ./parts { Measurement, Part, Volts }
 import ./register { Refusal, Register }
 
 // Joins items as a sentence does, as in "a, b and c".
@@ -23,6 +23,39 @@ pub fn figure(reading: grades.Reading) -> Text {
 pub fn measurement(kind: Kind, measured: Measurement) -> Text {
   reading = "{figure(measured.reading)} {kind.gauge().unit}"
   if measured.volts is some(volts) { "{reading} at {volts} V" } else { reading }
+}
+
+pub fn voltage_range(voltages: [Volts]) -> Text {
+  (some(low), some(high)) = (voltages.min(), voltages.max()) else return "No sensors"
+  if low == high { "{low} V" } else { "{low}–{high} V" }
+}
+
+pub fn latest_test(part: Part) -> Text {
+  latest = part.tests.last() else return "Not tested"
+  if part.own_grade() == :pending { "Tests void" } else { measurement(part.kind, latest.measured) }
+}
+
+// Says why a part has the grade that it has.
+pub fn verdict(register: Register, part: Part) -> Text {
+  if part.is_gone() { return "It has been written off, and can't be used again." }
+  overall = register.grade(part.serial)
+  empty = part.slots.count(held => held is none)
+  if overall == :pending and empty > 0 {
+    return "Pending, with {empty.with_noun("slot", "slots")} to fill."
+  }
+
+  heading = if overall.is_pass() { "Grade {overall.label}" } else { Text(overall.label) }
+  if part.own_grade() != overall {
+    worst = register.held_by(part.serial).filter(it => register.grade(it) == overall)
+    return "{heading}, because of {list(worst)}."
+  }
+
+  if overall != :pending { return "{heading} on its latest test." }
+  if part.tests.is_empty() {
+    "Pending until it's tested."
+  } else {
+    "Pending, since its parts have changed and its tests are void."
+  }
 }
 
 pub fn place(register: Register, part: Part) -> Text {

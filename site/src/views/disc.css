@@ -1,4 +1,5 @@
 .disc { display: block; width: 100%; max-width: 38rem; margin-inline: auto; }
+.wedge { display: block; width: 100%; max-width: 22rem; margin-inline: auto; }
 
 text { text-anchor: middle; font-size: 9px; fill: var(--on-grade); }
 a { text-decoration: none; outline: none; }

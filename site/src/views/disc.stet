@@ -22,6 +22,17 @@ pub view Disc(supports: [Part]) {
   </svg>
 }
 
+pub view SupportDrawing(support: Part) {
+  <svg
+    class="wedge"
+    viewBox="-110 -254 220 216"
+    role="group"
+    aria-label="Drawing of {support.serial}"
+  >
+    <Wedge support={support} index={0}/>
+  </svg>
+}
+
 // Each link is inside a <g>, which makes it SVG's <a> and not HTML's.
 view Wedge(support: Part, index: Int) {
   live rim = geometry.rim(index)

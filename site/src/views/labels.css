@@ -11,3 +11,6 @@
   font-weight: 700;
   line-height: 1;
 }
+
+.part { display: inline-flex; align-items: center; gap: 0.4rem; color: inherit; font-weight: 600; text-decoration: none; }
+.part:hover { color: var(--primary-text); }

@@ -1,0 +1,94 @@
+// One part's screen, with where it is, what's in it, its tests and its history.
+import ../rules/parts { Part }
+import ../rules/wording
+import ../workshop
+import ./disc { SupportDrawing }
+import ./labels { PartLink, stamp_text }
+import ./layout { Layout }
+import ./measurements { Tests }
+import ./module_drawing { ModuleDrawing }
+import ./slots { Slots }
+
+view PartScreen(serial: Text) at "/parts/{serial}" in Layout {
+  <title>"{serial} · Build Register"</title>
+  if workshop.register.parts.get(serial) is some(part) {
+    <Heading part={part}/>
+    if part.kind.is_assembly() and not part.is_gone() { <Assembly part={part}/> }
+    <div class="columns">
+      <section>
+        <Tests part={part}/>
+      </section>
+      <section>
+        <History serial={serial}/>
+      </section>
+      if not part.kind.is_assembly()
+          and part.holder() is some(holder)
+          and workshop.register.parts.get(holder) is some(module) {
+        <section>
+          <h2>"Its place in {holder}"</h2>
+          <ModuleDrawing slots={module.slots} marked={serial}/>
+        </section>
+      }
+    </div>
+  } else {
+    <h1>"{serial} isn't in the register"</h1>
+  }
+}
+
+view Heading(part: Part) {
+  live grade = workshop.register.grade(part.serial)
+
+  <header>
+    <div class="title">
+      <span class="emblem" data-grade={if not part.is_gone() { @grade }} aria-hidden="true">
+        if part.is_gone() { "–" } else { {@grade.symbol} }
+      </span>
+      <hgroup>
+        <h1>"{part.kind.label} {part.serial}"</h1>
+        <p class="verdict">{wording.verdict(workshop.register, part)}</p>
+      </hgroup>
+    </div>
+  </header>
+  <Facts part={part}/>
+}
+
+view Facts(part: Part) {
+  live holders = workshop.register.holders(part.serial)
+  live voltages = workshop.register.voltages([part.serial] + workshop.register.held_by(part.serial))
+
+  <dl class="facts">
+    <div><dt>"Where"</dt><dd>{wording.place(workshop.register, part)}</dd></div>
+    if not @holders.is_empty() {
+      <div>
+        <dt>"Part of"</dt>
+        <dd class="row">
+          for holder in @holders { <PartLink serial={holder}/> }
+        </dd>
+      </div>
+    }
+    if not @voltages.is_empty() {
+      <div><dt>"Operating voltage"</dt><dd>{wording.voltage_range(@voltages)}</dd></div>
+    }
+    if not part.batch.is_empty() { <div><dt>"Batch"</dt><dd>{part.batch}</dd></div> }
+  </dl>
+}
+
+view Assembly(part: Part) {
+  <div class="card assembly">
+    if part.kind is :support {
+      <SupportDrawing support={part}/>
+    } else {
+      <ModuleDrawing slots={part.slots}/>
+    }
+    <Slots assembly={part}/>
+  </div>
+}
+
+view History(serial: Str) {
+  <h2>"History"</h2>
+  <ol class="history">
+    for i, entry in workshop.book.history(serial) key i {
+      <li><p>{entry.text}</p><small class="muted">{stamp_text(entry.stamp)}</small></li>
+    }
+  </ol>
+}

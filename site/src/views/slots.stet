@@ -1,0 +1,34 @@
+// What's in each of an assembly's slots.
+import ../rules/kinds { ring_of }
+import ../rules/parts { Part }
+import ../rules/wording
+import ../workshop
+import ./labels { PartLink }
+
+pub view Slots(assembly: Part) {
+  <ul class="list slots" tabindex="-1">
+    for slot, held in assembly.slots key slot {
+      <li>
+        <div>
+          if held is some(serial) {
+            <PartLink serial={serial}/>
+          } else {
+            <span class="muted">"Empty"</span>
+          }
+          <small>" {describe(assembly, slot)}"</small>
+        </div>
+      </li>
+    }
+  </ul>
+}
+
+fn describe(assembly: Part, slot: Size) -> Text {
+  var facts: List<Text> = [assembly.kind.slot_name(slot)]
+  if assembly.kind is :support { facts.push("needs {ring_of(slot).needs.label}") }
+  if assembly.slots[slot] is some(serial) and workshop.register.parts.get(serial) is some(part) {
+    facts.push(if part.kind.is_glued { "glued" } else { "bolted" })
+    facts.push(wording.latest_test(part))
+  }
+
+  facts.join(" · ")
+}
