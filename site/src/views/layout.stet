@@ -2,20 +2,31 @@
 import icons { Icon }
 import router
 import widgets/tooltips
+import ./finder { Finder }
 
 pub view Layout(children: view()) {
   live section = router.segments().first() else ""
 
   <div class="shell">
     <header>
-      <a class="brand" href="/">
-        <img src="/icon.svg" alt="" width="26" height="26"/>"Build Register"
+      <a class="brand" href="/" aria-label="Build Register">
+        <img src="/icon.svg" alt="" width="26" height="26"/>
+        <span class="wide-only">"Build Register"</span>
       </a>
       <nav>
         <a href="/" aria-current={if @section == "" { "page" }}>
           <Icon name={icons.radar}/>"Detector"
         </a>
+        <a href="/parts" aria-current={if @section == "parts" { "page" }}>
+          <Icon name={icons.boxes}/>"Parts"
+        </a>
+        <a href="/log" aria-current={if @section == "log" { "page" }}>
+          <Icon name={icons.scroll_text}/>"Log"
+        </a>
       </nav>
+      <div class="row tools">
+        <Finder/>
+      </div>
     </header>
     <main class="flow">children()</main>
     <tooltips.Tooltips/>

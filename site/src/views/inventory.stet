@@ -1,0 +1,115 @@
+// The table of every part.
+import fields
+import extra/data_table { DataTable, FilterOption, Query }
+import ../rules/grades { Grade }
+import ../rules/kinds { Kind }
+import ../rules/parts { Part }
+import ../rules/planning
+import ../rules/register { Register }
+import ../rules/wording
+import ../workshop
+import ./labels { GradeMark }
+import ./layout { Layout }
+
+data Row {
+  serial: Text,
+  kind: Kind,
+  grade: Grade,
+  test: Text,
+  volts: Int?,
+  batch: Text,
+  state: Text,
+  place: Text,
+}
+
+Row is fields.Fields
+
+const columns = [
+  data_table.column("serial", "Serial"),
+  data_table.column("kind", "Kind", options: Kind.all.map(it => FilterOption {
+    value: it.name,
+    label: it.label,
+  })),
+  data_table.column(
+    "grade",
+    "Grade",
+    options: Grade.all.reversed().map(it => FilterOption { value: it.name, label: it.label }),
+    cell_class: "card-top",
+  ),
+  data_table.column("test", "Latest test", sortable: false),
+  data_table.column("volts", "Voltage (V)", cell_class: "wide-only"),
+  data_table.column("batch", "Batch", filter: true, cell_class: "wide-only"),
+  data_table.column("state", "Where", filter: true, also_shows: ["place"]),
+]
+
+fn row_of(register: Register, part: Part) -> Row {
+  Row {
+    serial: part.serial,
+    kind: part.kind,
+    grade: register.grade(part.serial),
+    test: wording.latest_test(part),
+    volts: part.volts(),
+    batch: part.batch,
+    state: match part.place {
+      :stock => "In stock"
+      :fitted(_, _) => "Fitted"
+      :lost(_) | :scrapped => "Written off"
+    },
+    place: wording.place(register, part),
+  }
+}
+
+view Inventory(
+  edit search: Text = "",
+  edit filter: Text = "",
+  edit sort: Text = "",
+  edit page: Int = 1,
+  edit page_size: Int = 25,
+) at "/parts" in Layout {
+  live rows = workshop.register.parts.map((_, part) => row_of(workshop.register, part))
+  live query = Query {
+    search: @search,
+    filter: @filter,
+    sort: @sort,
+    page: @page,
+    page_size: @page_size,
+  }
+
+  live table = data_table.table(
+    @rows,
+    row => row.serial,
+    columns,
+    @query,
+    default_sort: "serial",
+    on.query: (@search, @filter, @sort, @page, @page_size) = value.parts(),
+  )
+
+  <title>"Parts · Build Register"</title>
+  <header>
+    <h1>"Parts"</h1>
+  </header>
+  <Stock/>
+  <DataTable table={@table} label="Parts" empty="No parts have been registered yet.">
+    view cell(row, field) {
+      match field {
+        "serial" => <a class="row-link" href="/parts/{row.serial}">{row.serial}</a>
+        "grade" => <GradeMark grade={row.grade}/>
+        "state" => "{row.place}"
+        else => "{@table.cell_text(row, field)}"
+      }
+    }
+  </DataTable>
+}
+
+view Stock() {
+  <dl class="stats">
+    for kind in [Kind.sensor, :readout, :power, :module] {
+      stocked = planning.in_stock(workshop.register, kind)
+      <div>
+        <dt>"{kind.label}s ready to use"</dt>
+        <dd>{stocked.count(part => workshop.register.grade(part.serial).is_pass())}</dd>
+        <dd>"of {stocked.size} in stock"</dd>
+      </div>
+    }
+  </dl>
+}

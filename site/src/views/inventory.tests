@@ -1,0 +1,33 @@
+import test_tabs { css }
+import ./scene { open_at, scene }
+
+with test_tabs
+
+test "the stock counts only what's loose and has passed" {
+  tab = open_at("/parts", scene())
+  expect tab.texts(css(".stats dd"))
+    == ["8", "of 9 in stock", "1", "of 1 in stock", "1", "of 1 in stock", "1", "of 1 in stock"]
+}
+
+test "a search finds parts by where they're fitted, and outlasts a reload" {
+  tab = open_at("/parts", scene())
+  tab.type(css("main input[type=search]"), "TOP")
+  test_tabs.wait(1s)
+  tab.reload()
+  expect tab.texts(css(".row-link")) == ["MB", "TOP"]
+  expect tab.is_visible("TOP, middle position 2") and tab.is_visible("850 e⁻")
+}
+
+test "a scanned serial opens that part, and not a longer one" {
+  tab = open_at("/parts", scene())
+  tab.type("Find a serial", "rb")
+  tab.press("enter")
+  expect tab.texts(css("h1")) == ["Readout board RB"]
+}
+
+test "the tables say when they're empty" {
+  tab = open_at("/parts", Register())
+  expect tab.is_visible("No parts have been registered yet.")
+  tab.click("Log")
+  expect tab.is_visible("Nothing has been done yet.")
+}
