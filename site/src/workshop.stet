@@ -2,8 +2,9 @@
 import json { Json }
 import storage
 import ./rules/example
-import ./rules/logbook { Logbook }
+import ./rules/logbook { Job, Logbook }
 import ./rules/matching { Tolerance }
+import ./rules/parts
 import ./rules/planning
 
 data Saved { book: Logbook, is_example: Bool = false }
@@ -21,3 +22,17 @@ pub live tolerance = @settings.value.tolerance
 pub live plan = planning.plan(@register, @tolerance)
 
 fn the_example() -> Saved { Saved { book: example.workshop(), is_example: true } }
+
+// Does all of the jobs or none of them, and returns a sentence that says what was done. They're
+// done to the newest saved book, so a part that another tab has just used is refused.
+pub fn run(jobs: [Job]) -> Text {
+  stamp = parts.Stamp { at: Clock.now(), by: @settings.value.technician.trim() }
+  @store.change(saved => {
+    saved.book = (copy saved.book).after(jobs, stamp)
+    if jobs.size == 1 and saved.book.entries.last() is some(entry) {
+      copy entry.text
+    } else {
+      "Added {jobs.size} entries to the log."
+    }
+  })
+}

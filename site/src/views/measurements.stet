@@ -39,22 +39,13 @@ fn percent_along(kind: Kind, reading: Reading) -> Int {
 expect percent_along(:power, 15) == 38 and percent_along(:power, 35) == 75
 expect percent_along(:power, 0) == 0 and percent_along(:power, 9000) == 100
 
-data TestRow {
-  number: Int,
-  grade: Grade,
-  is_void: Bool,
-  result: Text,
-  note: Text,
-  at: Moment,
-  technician: Text,
-}
+data TestRow { number: Int, grade: Grade, is_void: Bool, result: Text, note: Text, at: Moment }
 
 TestRow is fields.Fields
 
 const columns = [
   data_table.column("result", "Result", sortable: false, cell_class: "wrap"),
   data_table.column("number", "Date"),
-  data_table.column("technician", "By"),
 ]
 
 fn rows_of(part: Part) -> List<TestRow> {
@@ -67,7 +58,6 @@ fn rows_of(part: Part) -> List<TestRow> {
       result: wording.measurement(part.kind, test.measured),
       note: test.measured.note,
       at: test.stamp.at,
-      technician: test.stamp.by,
     }
   })
 }
@@ -92,8 +82,7 @@ pub view Tests(part: Part) {
     view cell(row, field) {
       match field {
         "result" => <Result row={row}/>
-        "number" => "{locale.moment_date(row.at)}"
-        else => "{row.technician}"
+        else => "{locale.moment_date(row.at)}"
       }
     }
   </data_table.Table>

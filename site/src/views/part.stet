@@ -1,18 +1,25 @@
 // One part's screen, with where it is, what's in it, its tests and its history.
+import icons { Icon }
+import ../rules/impact
 import ../rules/parts { Part }
 import ../rules/wording
 import ../workshop
 import ./disc { SupportDrawing }
+import ./failure { Failure }
 import ./labels { PartLink, stamp_text }
 import ./layout { Layout }
 import ./measurements { Tests }
 import ./module_drawing { ModuleDrawing }
+import ./part_dialogs { Intent, PartDialog }
 import ./slots { Slots }
 
 view PartScreen(serial: Text) at "/parts/{serial}" in Layout {
+  var intent: Intent? = none
+
   <title>"{serial} · Build Register"</title>
   if workshop.register.parts.get(serial) is some(part) {
-    <Heading part={part}/>
+    <Heading part={part} on.intend={@intent = value}/>
+    for cause in impact.causes(workshop.register, serial) { <Failure part={cause}/> }
     if part.kind.is_assembly() and not part.is_gone() { <Assembly part={part}/> }
     <div class="columns">
       <section>
@@ -33,9 +40,10 @@ view PartScreen(serial: Text) at "/parts/{serial}" in Layout {
   } else {
     <h1>"{serial} isn't in the register"</h1>
   }
+  if @intent is some(intent) { <PartDialog intent={intent} on.close={@intent = none}/> }
 }
 
-view Heading(part: Part) {
+view Heading(part: Part, on.intend: Intent) {
   live grade = workshop.register.grade(part.serial)
 
   <header>
@@ -48,6 +56,13 @@ view Heading(part: Part) {
         <p class="verdict">{wording.verdict(workshop.register, part)}</p>
       </hgroup>
     </div>
+    if not part.is_gone() {
+      <div class="row">
+        <button class="primary" on.click={on.intend(:test(part.serial))}>
+          <Icon name={icons.activity}/>"Record a test"
+        </button>
+      </div>
+    }
   </header>
   <Facts part={part}/>
 }

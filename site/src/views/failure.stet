@@ -1,0 +1,49 @@
+// Everything that a failed test affects.
+import icons { Icon }
+import ../rules/impact
+import ../rules/parts { Part }
+import ../rules/wording
+import ../workshop
+import ./labels { PartLink }
+
+pub view Failure(part: Part) {
+  live reach = impact.of(workshop.register, part)
+  live gauge = part.kind.gauge()
+
+  <div class="card stack failure">
+    <hgroup>
+      <h2><Icon name={icons.triangle_alert}/>"{part.kind.label} {part.serial} failed its test"</h2>
+      <p>
+        "{@gauge.name} was {wording.latest_test(part)}, and the limit is {wording.figure(@gauge.limits.c)} {@gauge.unit}. "
+        "{part.tests.last()?.measured.note else ""}"
+      </p>
+    </hgroup>
+    <dl>
+      <Group title="Fails with it" serials={@reach.assemblies}/>
+      <Group title="Lost if the module is dismantled" serials={@reach.glued}/>
+      <Group title="Can be unbolted and reused" serials={@reach.bolted}/>
+    </dl>
+    if not @reach.batch_mates.is_empty() {
+      <details>
+        <summary>
+          "Batch {part.batch} has {@reach.batch_mates.size} more, which may share the fault"
+        </summary>
+        <dl>
+          <Group title="Other assemblies that have one" serials={@reach.batch_holders}/>
+          <Group title="The rest of the batch" serials={@reach.batch_mates}/>
+        </dl>
+      </details>
+    }
+  </div>
+}
+
+view Group(title: Str, serials: [Text]) {
+  if not serials.is_empty() {
+    <div class="group">
+      <dt>{title}</dt>
+      <dd>
+        for serial in serials { " " <PartLink serial={serial}/> }
+      </dd>
+    </div>
+  }
+}

@@ -1,0 +1,3 @@
+.job { width: min(40rem, 100vw - 1.5rem); max-width: none; }
+form { max-width: none; }
+footer { justify-content: end; }

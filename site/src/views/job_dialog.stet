@@ -1,0 +1,51 @@
+// The dialog in which every job is confirmed.
+import widgets/dialog
+import widgets/toasts
+import ../rules/logbook { Job }
+import ../rules/wording
+import ../workshop
+
+// `jobs` is empty until the form is complete. If the register refuses them, the dialog stays open
+// and says why. A click outside does nothing, so that a slip can't lose what's been entered.
+pub view JobDialog(
+  title: Str,
+  accept: Str,
+  jobs: [Job],
+  is_destructive: Bool = false,
+  on.close,
+  on.done,
+  children: view(),
+) {
+  var refused: (List<Job>, Text)? = none
+
+  fn submit() {
+    if jobs.is_empty() { return }
+    outcome = workshop.run(jobs) catch reason {
+      @refused = (copy jobs, wording.refusal(reason))
+      return
+    }
+
+    toasts.show(outcome)
+    on.done()
+    on.close()
+  }
+
+  <dialog.AlertDialog class="job" aria-label={title} on.close={on.close()}>
+    <form on.submit={submit()}>
+      <h2>{title}</h2>
+      children()
+      if @refused is some((tried, reason)) and tried == jobs {
+        <p class="alert danger" role="alert">{reason}</p>
+      }
+      <footer>
+        <button type="button" on.click={on.close()}>"Cancel"</button>
+        <button
+          class={if is_destructive { "danger" } else { "primary" }}
+          disabled={jobs.is_empty()}
+        >
+          {accept}
+        </button>
+      </footer>
+    </form>
+  </dialog.AlertDialog>
+}

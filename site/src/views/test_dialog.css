@@ -1,0 +1,1 @@
+.regrades { min-height: 2.1rem; }
