@@ -35,7 +35,7 @@ pub fn Logbook.new() -> Logbook { Logbook {} }
 pub fn Logbook.after(take self, jobs: [Job], stamp: Stamp) -> Logbook {
   for job in jobs {
     serials = concerned(@register, job)
-    tested = serials.filter(it => has_valid_test(@register, it))
+    tested = serials.filter(it => @register.has_valid_test(it))
     var text = perform(edit @register, job, stamp)
     voided = tested.filter(
       it => @register.parts.get(it) is some(part)
@@ -51,10 +51,6 @@ pub fn Logbook.after(take self, jobs: [Job], stamp: Stamp) -> Logbook {
 
 pub fn Logbook.history(self, serial: Str) -> List<Entry> {
   @entries.filter(entry => entry.serials.has(serial)).reversed()
-}
-
-fn has_valid_test(register: Register, serial: Str) -> Bool {
-  register.parts.get(serial) is some(part) and part.own_grade() != :pending
 }
 
 fn concerned(register: Register, job: Job) -> List<Text> {

@@ -123,6 +123,10 @@ pub fn Register.holders(self, serial: Str) -> List<Text> {
   if @parts[inner].holder() is some(outer) { [inner, outer] } else { [inner] }
 }
 
+pub fn Register.has_valid_test(self, serial: Str) -> Bool {
+  @parts.get(serial) is some(part) and part.own_grade() != :pending
+}
+
 // A part's grade is the worst of its own test and of everything in it. An empty slot is pending.
 pub fn Register.grade(self, serial: Str) -> Grade {
   claim terminates

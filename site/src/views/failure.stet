@@ -5,8 +5,9 @@ import ../rules/parts { Part }
 import ../rules/wording
 import ../workshop
 import ./labels { PartLink }
+import ./part_dialogs { Intent }
 
-pub view Failure(part: Part) {
+pub view Failure(part: Part, on.intend: Intent) {
   live reach = impact.of(workshop.register, part)
   live gauge = part.kind.gauge()
 
@@ -34,6 +35,7 @@ pub view Failure(part: Part) {
         </dl>
       </details>
     }
+    <Remedies part={part} on.intend={on.intend(value)}/>
   </div>
 }
 
@@ -46,4 +48,14 @@ view Group(title: Str, serials: [Text]) {
       </dd>
     </div>
   }
+}
+
+view Remedies(part: Part, on.intend: Intent) {
+  <div class="row">
+    if part.place is :fitted(assembly, slot) {
+      <button on.click={on.intend(Intent(assembly, :fit(slot)))}>
+        <Icon name={icons.arrow_left_right}/>"Find a replacement for {part.serial}"
+      </button>
+    }
+  </div>
 }

@@ -19,8 +19,12 @@ view PartScreen(serial: Text) at "/parts/{serial}" in Layout {
   <title>"{serial} · Build Register"</title>
   if workshop.register.parts.get(serial) is some(part) {
     <Heading part={part} on.intend={@intent = value}/>
-    for cause in impact.causes(workshop.register, serial) { <Failure part={cause}/> }
-    if part.kind.is_assembly() and not part.is_gone() { <Assembly part={part}/> }
+    for cause in impact.causes(workshop.register, serial) {
+      <Failure part={cause} on.intend={@intent = value}/>
+    }
+    if part.kind.is_assembly() and not part.is_gone() {
+      <Assembly part={part} on.intend={@intent = value}/>
+    }
     <div class="columns">
       <section>
         <Tests part={part}/>
@@ -58,7 +62,7 @@ view Heading(part: Part, on.intend: Intent) {
     </div>
     if not part.is_gone() {
       <div class="row">
-        <button class="primary" on.click={on.intend(:test(part.serial))}>
+        <button class="primary" on.click={on.intend(Intent(part.serial, :test))}>
           <Icon name={icons.activity}/>"Record a test"
         </button>
       </div>
@@ -88,14 +92,14 @@ view Facts(part: Part) {
   </dl>
 }
 
-view Assembly(part: Part) {
+view Assembly(part: Part, on.intend: Intent) {
   <div class="card assembly">
     if part.kind is :support {
       <SupportDrawing support={part}/>
     } else {
       <ModuleDrawing slots={part.slots}/>
     }
-    <Slots assembly={part}/>
+    <Slots assembly={part} on.intend={on.intend(value)}/>
   </div>
 }
 

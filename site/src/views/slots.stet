@@ -4,8 +4,9 @@ import ../rules/parts { Part }
 import ../rules/wording
 import ../workshop
 import ./labels { PartLink }
+import ./part_dialogs { Intent }
 
-pub view Slots(assembly: Part) {
+pub view Slots(assembly: Part, on.intend: Intent) {
   <ul class="list slots" tabindex="-1">
     for slot, held in assembly.slots key slot {
       <li>
@@ -17,6 +18,30 @@ pub view Slots(assembly: Part) {
           }
           <small>" {describe(assembly, slot)}"</small>
         </div>
+        if held is some(serial) {
+          <button
+            class="ghost small"
+            aria-label="Replace {serial}"
+            on.click={on.intend(Intent(assembly.serial, :fit(slot)))}
+          >
+            "Replace"
+          </button>
+          <button
+            class="ghost small"
+            aria-label="Remove {serial}"
+            on.click={on.intend(Intent(serial, :remove))}
+          >
+            "Remove"
+          </button>
+        } else {
+          <button
+            class="small"
+            aria-label="Fit {assembly.kind.slot_name(slot).lower_ascii()}"
+            on.click={on.intend(Intent(assembly.serial, :fit(slot)))}
+          >
+            "Fit"
+          </button>
+        }
       </li>
     }
   </ul>

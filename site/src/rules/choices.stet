@@ -1,0 +1,74 @@
+// Ranks the parts in stock for one slot. A concern is only advice, since the register has to be
+// able to record what was really fitted.
+import ./grades { Grade }
+import ./kinds { Ring, ring_of }
+import ./matching { Tolerance }
+import ./parts { Part }
+import ./planning { Outlook }
+import ./register { Register }
+
+pub data Choice {
+  key serial: Text,
+  grade: Grade,
+  spread: Int,  // For a sensor, this is how many volts apart the module's sensors would be.
+  is_too_low: Bool,
+  is_mismatched: Bool,
+  wanted_by: Ring?,  // This is a ring further in, which still needs parts as good as this one.
+}
+
+pub fn Choice.is_suitable(self) -> Bool { not @is_too_low and not @is_mismatched }
+
+// The suitable parts come first, and of those the lowest grade and then the closest voltage.
+pub fn for_slot(
+  register: Register,
+  assembly: Part,
+  slot: Size,
+  tolerance: Tolerance,
+  outlooks: [Outlook],
+) -> List<Choice> {
+  kind = assembly.kind.takes(slot) else return []
+  needed = grade_needed(register, assembly, slot)
+  staying = others(assembly, slot)
+  var found = List<Choice>()
+  for part in planning.in_stock(register, kind) {
+    grade = register.grade(part.serial)
+    if not grade.is_pass() { continue }
+    spread = if kind is :sensor {
+      matching.spread(register.voltages(staying + [part.serial]))
+    } else {
+      0
+    }
+
+    wanting = outlooks.first_where(
+      it => is_wanting(it, kind) and grade.meets(it.ring.needs) and not needed.meets(it.ring.needs)
+    )
+    found.push(Choice {
+      serial: part.serial,
+      grade,
+      spread,
+      is_too_low: not grade.meets(needed),
+      is_mismatched: spread > tolerance,
+      wanted_by: wanting?.ring,
+    })
+  }
+
+  found.sorted_by(
+    it => (max(it.spread, tolerance), it.is_too_low, (it.grade.rank - needed.rank).abs(), it.spread)
+  )
+}
+
+// A module that isn't mounted has no ring to go by, so its new part should be as good as its worst.
+fn grade_needed(register: Register, assembly: Part, slot: Size) -> Grade {
+  if assembly.kind is :support { return ring_of(slot).needs }
+  if assembly.place is :fitted(_, position) { return ring_of(position).needs }
+  passes = others(assembly, slot).map(it => register.grade(it)).filter(it => it.is_pass())
+  passes.min_by(grade => grade.rank) else :c
+}
+
+fn others(assembly: Part, slot: Size) -> List<Text> {
+  (assembly.slots[..slot] + assembly.slots[slot + 1..]).filter_map(held => held)
+}
+
+fn is_wanting(outlook: Outlook, kind: kinds.Kind) -> Bool {
+  outlook.buildable + outlook.short > 0 or (kind is :module and outlook.in_stock > 0)
+}

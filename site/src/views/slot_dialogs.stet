@@ -1,0 +1,92 @@
+// Fitting, replacing and removing the part in one slot.
+import ../rules/choices { Choice }
+import ../rules/logbook { Job }
+import ../rules/parts { Part }
+import ../rules/wording
+import ../workshop
+import ./consequences { Fate, VoidsTests }
+import ./job_dialog { JobDialog }
+import ./labels { GradeMark }
+
+pub view FitDialog(assembly: Part, slot: Size, on.close) {
+  live offered =
+    choices.for_slot(workshop.register, assembly, slot, workshop.tolerance, workshop.plan.outlooks)
+  live best =
+    @offered.first_where(choice => choice.is_suitable() and choice.wanted_by is none)?.serial
+  var chosen: Text? = @best
+  live occupant = assembly.slots[slot]
+  live kind = assembly.kind.takes(slot) else panic("only a real slot has a button")
+
+  <JobDialog
+    title={
+      if @occupant is some(serial) {
+        "Replace {serial} in {assembly.serial}"
+      } else {
+        "Fit a {@kind.noun} in {assembly.serial}"
+      }
+    }
+    accept={if @kind.is_glued { "Glue it in" } else { "Bolt it on" }}
+    jobs={@offered.filter(it => @chosen == it.serial).map(it => fitting(it.serial, assembly, slot))}
+    on.close={on.close()}
+  >
+    if @offered.is_empty() {
+      <p class="empty">"No {@kind.noun} in stock has passed its tests."</p>
+    } else {
+      <div class="choices" role="radiogroup" aria-label="Parts in stock">
+        for choice in @offered {
+          <label class="choice">
+            <input
+              type="radio"
+              name="part"
+              aria-label={choice.serial}
+              checked={@chosen == choice.serial}
+              on.change={@chosen = choice.serial}
+            />
+            <Offer choice={choice} is_best={@best == choice.serial}/>
+          </label>
+        }
+      </div>
+      if @occupant is some(serial) { <Fate serial={serial}/> }
+      <VoidsTests assemblies={[assembly.serial] + workshop.register.holders(assembly.serial)}/>
+    }
+  </JobDialog>
+}
+
+pub fn fitting(serial: Str, assembly: Part, slot: Size) -> Job {
+  if assembly.slots[slot] is some(occupant) {
+    :replace(occupant, serial)
+  } else {
+    :fit(serial, assembly.serial, slot)
+  }
+}
+
+view Offer(choice: Choice, is_best: Bool) {
+  <GradeMark grade={choice.grade}/>
+  <strong>" {choice.serial} "</strong>
+  if workshop.register.parts.get(choice.serial) is some(part) {
+    <span class="muted">{wording.latest_test(part)}</span>
+  }
+  <span class="advice">
+    if is_best { <span class="badge success">" Best match"</span> }
+    if choice.is_mismatched {
+      <span class="badge warning">" {choice.spread} V apart"</span>
+    }
+    if choice.is_too_low { <span class="badge warning">" Grade too low"</span> }
+    if choice.is_suitable() and choice.wanted_by is some(ring) {
+      <span class="badge">" Save for the {ring.name} ring"</span>
+    }
+  </span>
+}
+
+pub view RemoveDialog(serial: Str, on.close) {
+  <JobDialog
+    title="Remove {serial}"
+    accept="Remove it"
+    jobs={[:remove(serial)]}
+    is_destructive={true}
+    on.close={on.close()}
+  >
+    <Fate serial={serial}/>
+    <VoidsTests assemblies={workshop.register.holders(serial)}/>
+  </JobDialog>
+}

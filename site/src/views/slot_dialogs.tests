@@ -1,0 +1,56 @@
+import test_tabs { css, open_tab }
+import ../rules/fixtures { stock }
+import ./scene { open_at, scene }
+
+with test_tabs
+
+test "a replacement is ranked, loses the glued part and voids the tests around it" {
+  var register = scene()
+  stock(edit register, "A9", :sensor, :a, 100)
+  tab = open_at("/parts/M2", register)
+  tab.click("Replace M2-S1")
+  expect tab.texts(css(".choice"))[..5] == [
+    "B B2 2.50 µA at 102 V Best match",
+    "B B1 2.50 µA at 109 V",
+    "A A9 1 µA at 100 V Save for the inner ring",
+    "C C1 5 µA at 100 V Grade too low",
+    "B B3 2.50 µA at 130 V 30 V apart",
+  ]
+  expect tab.count(css(".choice")) == 9
+  expect tab.texts(css("dialog .alert")) == [
+    "M2-S1 is glued in. It will be lost, and can never return to stock.",
+    "This voids the tests of M2 and SUP.",
+  ]
+
+  tab.click("B1")
+  tab.click("Glue it in")
+  expect tab.texts(css(".piece"))[0] == "B1 B · 109 V"
+    and tab.texts(css(".result")) == ["Void 700 e⁻"]
+  tab.visit("/parts/M2-S1")
+  expect tab.is_visible("Lost with the glue of M2") and not tab.is_visible("Record a test")
+}
+
+test "an unbolted module keeps its grade, and can go on another support" {
+  tab = open_at("/parts/SUP", scene())
+  tab.click("Remove M6")
+  expect tab.is_visible("M6 will be unbolted, and go back to stock.")
+  tab.click("Remove it")
+  tab.visit("/parts/TOP")
+  tab.click("Fit outer position 4")
+  expect tab.texts(css(".choice"))
+    == ["C MC 1000 e⁻ Best match", "A M6 700 e⁻ Save for the inner ring"]
+  tab.click("Cancel")
+  tab.click("Fit inner position 1")
+  tab.click("Bolt it on")
+  expect tab.texts(css(".slots a")) == ["A M6", "B MB"]
+}
+
+test "two tabs can't both fit the same part" {
+  first = open_at("/parts/M2", scene())
+  second = open_tab("/parts/M3")
+  first.click("Replace M2-S1")
+  second.click("Replace M3-S1")
+  expect first.is_checked("B2") and second.is_checked("B2")
+  first.click("Glue it in")
+  expect second.is_disabled("Glue it in")
+}
