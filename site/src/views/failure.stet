@@ -51,10 +51,17 @@ view Group(title: Str, serials: [Text]) {
 }
 
 view Remedies(part: Part, on.intend: Intent) {
+  live module = if part.kind is :module { some(part.serial) } else { part.holder() }
+
   <div class="row">
     if part.place is :fitted(assembly, slot) {
       <button on.click={on.intend(Intent(assembly, :fit(slot)))}>
         <Icon name={icons.arrow_left_right}/>"Find a replacement for {part.serial}"
+      </button>
+    }
+    if @module is some(serial) {
+      <button on.click={on.intend(Intent(serial, :dismantle))}>
+        <Icon name={icons.hammer}/>"See what {serial} gives back"
       </button>
     }
   </div>

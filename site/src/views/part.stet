@@ -10,7 +10,7 @@ import ./labels { PartLink, stamp_text }
 import ./layout { Layout }
 import ./measurements { Tests }
 import ./module_drawing { ModuleDrawing }
-import ./part_dialogs { Intent, PartDialog }
+import ./part_dialogs { Intent, PartDialog, Step }
 import ./slots { Slots }
 
 view PartScreen(serial: Text) at "/parts/{serial}" in Layout {
@@ -61,14 +61,24 @@ view Heading(part: Part, on.intend: Intent) {
       </hgroup>
     </div>
     if not part.is_gone() {
-      <div class="row">
-        <button class="primary" on.click={on.intend(Intent(part.serial, :test))}>
-          <Icon name={icons.activity}/>"Record a test"
-        </button>
-      </div>
+      <Buttons part={part} on.step={on.intend(Intent(part.serial, value))}/>
     }
   </header>
   <Facts part={part}/>
+}
+
+view Buttons(part: Part, on.step: Step) {
+  <div class="row">
+    if part.slots.any(held => held is not none) {
+      <button on.click={on.step(:dismantle)}><Icon name={icons.hammer}/>"Dismantle"</button>
+    } else if part.place is :stock {
+      <button class="ghost" on.click={on.step(:delete)}>"Delete"</button>
+      <button class="ghost" on.click={on.step(:scrap)}>"Scrap"</button>
+    }
+    <button class="primary" on.click={on.step(:test)}>
+      <Icon name={icons.activity}/>"Record a test"
+    </button>
+  </div>
 }
 
 view Facts(part: Part) {

@@ -1,9 +1,10 @@
 // The dialogs that a part's screen can open.
 import ../workshop
+import ./dismantle_dialog { DeleteDialog, DismantleDialog, ScrapDialog }
 import ./slot_dialogs { FitDialog, RemoveDialog }
 import ./test_dialog { TestDialog }
 
-pub type Step = test | fit(slot: Size) | remove
+pub type Step = test | fit(slot: Size) | remove | dismantle | scrap | delete
 
 // What someone has asked to do, and to which part.
 pub data Intent { serial: Text, step: Step }
@@ -22,5 +23,8 @@ pub view PartDialog(intent: Intent, on.close) {
       on.close={on.close()}
     />
     :remove => <RemoveDialog serial={part.serial} on.close={on.close()}/>
+    :dismantle => <DismantleDialog key={part.serial} assembly={part} on.close={on.close()}/>
+    :scrap => <ScrapDialog serial={part.serial} on.close={on.close()}/>
+    :delete => <DeleteDialog serial={part.serial} on.close={on.close()}/>
   }
 }
