@@ -1,6 +1,7 @@
 // A register of the sensors, boards, modules and supports of a particle detector. The rules are in
 // rules/, the saved state is in workshop.stet, and the screens are in views/.
 import calls { CallError }
+import ./views/bench
 import ./views/inventory
 import ./views/layout { Layout }
 import ./views/log

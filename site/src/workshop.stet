@@ -36,3 +36,5 @@ pub fn run(jobs: [Job]) -> Text {
     }
   })
 }
+
+pub fn set_tolerance(volts: Tolerance) { @settings.change(it => it.tolerance = volts) }

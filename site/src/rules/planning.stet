@@ -25,6 +25,10 @@ pub data Plan {
 
 pub fn Kit.grade(self) -> Grade { lowest(@sensors.map(sensor => sensor.grade)) }
 
+pub fn Kit.slots(self) -> List<Text?> {
+  @sensors.map(sensor => some(sensor.serial)) + [@readout, @power]
+}
+
 pub fn Outlook.total(self) -> Int { @filled + @in_stock + @buildable + @short }
 
 // A part in stock that the plan hasn't yet found a use for.

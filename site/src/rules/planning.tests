@@ -83,7 +83,7 @@ test "every kit can be built, and none takes what a short ring further in could 
   made = plan(register, tolerance)
   for i, kit in made.kits {
     register.add("M{i}", :module)
-    for slot, part in kit.sensors.map(it => some(it.serial)) + [kit.readout, kit.power] {
+    for slot, part in kit.slots() {
       if part is some(serial) { register.fit(serial, "M{i}", slot) }
     }
 

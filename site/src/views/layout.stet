@@ -18,6 +18,9 @@ pub view Layout(children: view()) {
         <a href="/" aria-current={if @section == "" { "page" }}>
           <Icon name={icons.radar}/>"Detector"
         </a>
+        <a href="/bench" aria-current={if @section == "bench" { "page" }}>
+          <Icon name={icons.grid_2x2}/>"Bench"
+        </a>
         <a href="/parts" aria-current={if @section == "parts" { "page" }}>
           <Icon name={icons.boxes}/>"Parts"
         </a>

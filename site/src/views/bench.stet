@@ -1,0 +1,88 @@
+// The sets of parts that could be glued into modules now.
+import icons { Icon }
+import ../rules/kinds { Kind }
+import ../rules/planning { Kit }
+import ../rules/wording
+import ../workshop
+import ./build_dialog { BuildDialog }
+import ./labels { PartLink }
+import ./layout { Layout }
+
+view Bench() at "/bench" in Layout {
+  var building: List<Text?>? = none
+
+  <title>"Bench · Build Register"</title>
+  <header>
+    <hgroup>
+      <h1>"Bench"</h1>
+      <p>
+        "Sensors are matched in fours by voltage, and the best grades are saved for the inner ring."
+      </p>
+    </hgroup>
+    <button on.click={@building = List.filled(Kind.module.slot_count(), none)}>
+      <Icon name={icons.hand}/>"Pick by hand"
+    </button>
+  </header>
+  <div class="card stack">
+    <label class="tolerance">
+      <span>"Match sensors within " <strong>"{workshop.tolerance} V"</strong></span>
+      <input
+        type="range"
+        aria-label="Voltage limit"
+        min="0"
+        max="50"
+        value={workshop.tolerance}
+        on.input={workshop.set_tolerance(value)}
+      />
+    </label>
+  </div>
+  <Shortages/>
+  if workshop.plan.kits.is_empty() {
+    <p class="empty">"There's no set to suggest. Test more sensors, or widen the voltage limit."</p>
+  }
+  <div class="kits" tabindex="-1">
+    for index, kit in workshop.plan.kits key kit.sensors[0].serial {
+      <KitCard number={index + 1} kit={kit} on.build={@building = kit.slots()}/>
+    }
+  </div>
+  if @building is some(slots) {
+    <BuildDialog key="build" suggested={slots} on.close={@building = none}/>
+  }
+}
+
+view Shortages() {
+  for outlook in workshop.plan.outlooks if outlook.short > 0 {
+    <p class="status warning shortage">
+      "The {outlook.ring.name} ring is {outlook.short.with_noun("set", "sets")} short, at grade {outlook.ring.needs.label}."
+    </p>
+  }
+}
+
+view KitCard(number: Int, kit: Kit, on.build, ...div) {
+  <div class="card kit" data-grade={kit.grade()} ...>
+    <hgroup>
+      <h2>
+        "Set {number} · " if kit.ring is some(ring) { "{ring.label} ring" } else { "Spare" }
+      </h2>
+      <p>"Grade {kit.grade().label} · {wording.voltage_range(kit.sensors.map(it => it.volts))}"</p>
+    </hgroup>
+    <ul>
+      for sensor in kit.sensors {
+        <li><PartLink serial={sensor.serial}/><span class="muted">" {sensor.volts} V"</span></li>
+      }
+      <Board kind={:readout} serial={kit.readout}/>
+      <Board kind={:power} serial={kit.power}/>
+    </ul>
+    <button class.primary={number == 1} on.click={on.build()}>"Build set {number}"</button>
+  </div>
+}
+
+view Board(kind: Kind, serial: Text?) {
+  <li>
+    if serial is some(found) {
+      <PartLink serial={found}/><span class="muted">" {kind.name}"</span>
+    } else {
+      <span class="warning">"No suitable {kind.noun}"</span>
+    }
+  </li>
+}

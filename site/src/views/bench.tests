@@ -1,0 +1,61 @@
+import test_tabs { css, open_tab }
+import ./scene { open_at, scene }
+
+with test_tabs
+
+test "a suggested set becomes a module" {
+  tab = open_at("/bench", scene())
+  expect tab.texts(css(".kit h2")) == ["Set 1 · Inner ring"]
+  expect tab.texts(css(".kit li"))
+    == ["A A1 200 V", "A A2 203 V", "A A3 204 V", "A A4 208 V", "A RB readout", "A PB power"]
+  expect tab.texts(css(".shortage")) == [
+    "The middle ring is 1 set short, at grade B.",
+    "The outer ring is 2 sets short, at grade C.",
+  ]
+
+  tab.click("Build set 1")
+  expect tab.is_visible("At best grade A · 200–208 V")
+  tab.click("Glue it together")
+  expect tab.count(css(".kit")) == 0
+  tab.visit("/parts/M-001")
+  expect tab.texts(css(".slots a")) == ["A A1", "A A2", "A A3", "A A4", "A RB", "A PB"]
+  expect tab.is_visible("Pending until it's tested.")
+}
+
+test "the voltage limit decides what matches, and is remembered" {
+  tab = open_at("/bench", scene())
+  tab.type("Voltage limit", "8")
+  expect tab.count(css(".kit")) == 1
+  tab.type("Voltage limit", "7")
+  tab.reload()
+  expect tab.count(css(".kit")) == 0
+}
+
+test "a set can be changed by hand, with a warning if it doesn't match" {
+  tab = open_at("/bench", scene())
+  tab.click("Pick by hand")
+  expect tab.is_disabled("Glue it together")
+  tab.click("Cancel")
+  tab.click("Build set 1")
+  tab.type("Sensor 1", "B3 · B · 2.50 µA at 130 V")
+  expect tab.is_visible("At best grade B · 130–208 V")
+  expect tab.is_visible("These sensors are 78 V apart, and your limit is 10 V.")
+
+  tab.type("Module serial", " mc ")
+  tab.click("Glue it together")
+  expect tab.is_visible("MC is already in the register.")
+}
+
+test "nothing is glued if another tab has taken the last part of the set" {
+  tab = open_at("/bench", scene())
+  tab.click("Build set 1")
+  other = open_tab("/parts/PB")
+  other.click("Scrap")
+  other.click("Scrap it")
+
+  tab.click("Glue it together")
+  expect tab.is_visible("PB isn't in stock.")
+  tab.click("Cancel")
+  tab.click(css(".kit a", text: "A A1"))
+  expect tab.is_visible("In stock")
+}

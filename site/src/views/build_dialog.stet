@@ -1,0 +1,69 @@
+// Builds a module, from a suggested kit or from parts that are picked by hand.
+import ../rules/kinds { Kind }
+import ../rules/logbook { Job }
+import ../rules/matching
+import ../rules/parts { Part, tidy_serial }
+import ../rules/planning
+import ../rules/wording
+import ../workshop
+import ./job_dialog { JobDialog }
+import ./module_drawing { ModuleDrawing }
+
+pub view BuildDialog(suggested: [Text?], on.close) {
+  var serial = workshop.register.next_serial(:module)
+  var slots: List<Text?> = copy suggested
+  live picked = @slots.filter_map(held => held)
+  live jobs: List<Job> = if @slots.has(none) { [] } else { [:build(tidy_serial(@serial), @picked)] }
+
+  <JobDialog title="Build a module" accept="Glue it together" jobs={@jobs} on.close={on.close()}>
+    <div class="fields">
+      <ModuleDrawing slots={@slots}/>
+      <div class="stack">
+        <label>"Module serial" <input value={edit @serial}/></label>
+        <Forecast picked={@picked}/>
+      </div>
+    </div>
+    <div class="fields">
+      for slot in 0..@slots.size {
+        <label>
+          {Kind.module.slot_name(slot)}
+          <select value={edit @slots[slot]}>
+            <option value="">"Choose…"</option>
+            for part in on_offer(@slots, slot) {
+              <option value={part.serial}>
+                "{part.serial} · {part.own_grade().label} · {wording.latest_test(part)}"
+              </option>
+            }
+          </select>
+        </label>
+      }
+    </div>
+  </JobDialog>
+}
+
+// A part that's been picked for one slot isn't offered for the others.
+fn on_offer(slots: [Text?], slot: Size) -> List<Part> {
+  kind = Kind.module.takes(slot) else return []
+  passed = planning.in_stock(workshop.register, kind).filter(part => part.own_grade().is_pass())
+  free = passed.filter(part => slots[slot] == part.serial or not slots.has(part.serial))
+  free.sorted_by(part => (part.volts() else 1, -part.own_grade().rank))
+}
+
+view Forecast(picked: [Text]) {
+  live voltages = workshop.register.voltages(picked)
+  live spread = matching.spread(@voltages)
+
+  if picked.map(it => workshop.register.grade(it)).min_by(grade => grade.rank) is some(worst) {
+    <strong class="forecast">
+      "At best {wording.grade(worst)} · {wording.voltage_range(@voltages)}"
+    </strong>
+  }
+  if @spread > workshop.tolerance {
+    <small class="warning">
+      "These sensors are {@spread} V apart, and your limit is {workshop.tolerance} V."
+    </small>
+  }
+  <small class="muted">
+    "Once they're glued, the sensors and the readout board can never return to stock."
+  </small>
+}
