@@ -7,9 +7,13 @@ import ../workshop
 import ./build_dialog { BuildDialog }
 import ./labels { PartLink }
 import ./layout { Layout }
+import ./voltage_plot { VoltagePlot }
 
 view Bench() at "/bench" in Layout {
   var building: List<Text?>? = none
+  var pointed_at: Text? = none  // This is the first sensor of the set under the pointer.
+  live sensors = planning.usable_sensors(workshop.register)
+  live marked = workshop.plan.kits.find_where(kit => @pointed_at == kit.sensors[0].serial)
 
   <title>"Bench · Build Register"</title>
   <header>
@@ -35,6 +39,12 @@ view Bench() at "/bench" in Layout {
         on.input={workshop.set_tolerance(value)}
       />
     </label>
+    if not @sensors.is_empty() {
+      <VoltagePlot sensors={@sensors} kits={workshop.plan.kits} marked={@marked}/>
+      <small class="muted">
+        "Each dot is a usable sensor, in its grade's color and with its set's number. A hollow one is waiting for partners."
+      </small>
+    }
   </div>
   <Shortages/>
   if workshop.plan.kits.is_empty() {
@@ -42,7 +52,13 @@ view Bench() at "/bench" in Layout {
   }
   <div class="kits" tabindex="-1">
     for index, kit in workshop.plan.kits key kit.sensors[0].serial {
-      <KitCard number={index + 1} kit={kit} on.build={@building = kit.slots()}/>
+      <KitCard
+        number={index + 1}
+        kit={kit}
+        on.build={@building = kit.slots()}
+        on.pointerenter={@pointed_at = kit.sensors[0].serial}
+        on.pointerleave={@pointed_at = none}
+      />
     }
   </div>
   if @building is some(slots) {

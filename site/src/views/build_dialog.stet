@@ -3,7 +3,6 @@ import ../rules/kinds { Kind }
 import ../rules/logbook { Job }
 import ../rules/matching
 import ../rules/parts { Part, tidy_serial }
-import ../rules/planning
 import ../rules/wording
 import ../workshop
 import ./job_dialog { JobDialog }
@@ -44,8 +43,11 @@ pub view BuildDialog(suggested: [Text?], on.close) {
 // A part that's been picked for one slot isn't offered for the others.
 fn on_offer(slots: [Text?], slot: Size) -> List<Part> {
   kind = Kind.module.takes(slot) else return []
-  passed = planning.in_stock(workshop.register, kind).filter(part => part.own_grade().is_pass())
-  free = passed.filter(part => slots[slot] == part.serial or not slots.has(part.serial))
+  free = workshop.register.select(part => {
+    if slots.has(part.serial) { return slots[slot] == part.serial }
+    part.kind == kind and part.place == :stock and part.own_grade().is_pass()
+  })
+
   free.sorted_by(part => (part.volts() else 1, -part.own_grade().rank))
 }
 
