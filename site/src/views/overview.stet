@@ -2,6 +2,7 @@
 import ../rules/grades { Grade }
 import ../rules/planning { Outlook }
 import ../workshop
+import ./agenda { Attention, ReadyToMount }
 import ./disc { Disc }
 import ./geometry { supports_per_disc }
 import ./labels { GradeMark }
@@ -26,6 +27,8 @@ view Overview() at "/" in Layout {
       <Legend/>
     </div>
     <div class="stack">
+      <Attention/>
+      <ReadyToMount/>
       <Rings/>
     </div>
   </div>

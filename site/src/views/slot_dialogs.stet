@@ -52,7 +52,7 @@ pub view FitDialog(assembly: Part, slot: Size, on.close) {
   </JobDialog>
 }
 
-pub fn fitting(serial: Str, assembly: Part, slot: Size) -> Job {
+fn fitting(serial: Str, assembly: Part, slot: Size) -> Job {
   if assembly.slots[slot] is some(occupant) {
     :replace(occupant, serial)
   } else {
