@@ -1,6 +1,6 @@
 // Works out what to mount and what to build next. The rings are served from the inside out, and
 // each gets the lowest grade that will do, so the best parts are saved for the innermost positions.
-import ./grades { Grade, worse }
+import ./grades { Grade }
 import ./kinds { Kind, Ring, ring_of }
 import ./matching { Sensor, Tolerance }
 import ./parts { Part }
@@ -23,7 +23,9 @@ pub data Plan {
   outlooks: List<Outlook> = [],
 }
 
-pub fn Kit.grade(self) -> Grade { lowest(@sensors.map(sensor => sensor.grade)) }
+pub fn Kit.grade(self, register: Register) -> Grade {
+  lowest(@slots().filter_map(held => register.grade(try held)))
+}
 
 pub fn Kit.slots(self) -> List<Text?> {
   @sensors.map(sensor => some(sensor.serial)) + [@readout, @power]
@@ -45,10 +47,15 @@ data Shelf {
 pub fn plan(register: Register, tolerance: Tolerance) -> Plan {
   var shelf = shelf_of(register)
   var made = Plan {}
-  var best_allowed = Grade.a
   for ring in Ring.all {
-    // While the ring inside this one is short, the sensors that it could use wait for partners.
-    if made.outlooks.last() is some(inside) and inside.short > 0 { best_allowed = ring.needs }
+    // Glue is for good, so a set borrows sensors only from the next ring in, and only once that
+    // ring has all that it needs.
+    best_allowed = if made.outlooks.last() is some(inside) and inside.short == 0 {
+      inside.ring.needs
+    } else {
+      ring.needs
+    }
+
     made.serve(edit shelf, register, ring, best_allowed, tolerance)
   }
 

@@ -31,11 +31,20 @@ test "the inner ring gets the best sensors, and what nobody needs makes spares" 
     == ["inner aaaa", "outer cccc", "spare bbbb"]
 }
 
-test "a grade A sensor tops up an outer set only once the inner ring is provided for" {
-  expect kits_of(workshop(["M4"], "ccca")) == ["outer accc"]
+test "a set is topped up only from the next ring in, once that's provided for" {
+  expect kits_of(workshop(["M2"], "bbba")) == ["middle abbb"]
+  expect kits_of(workshop(["M1", "M2"], "bbba")).is_empty()
+  expect kits_of(workshop(["M4"], "ccca")).is_empty()
+  expect kits_of(workshop(["M4"], "aaaa")) == ["spare aaaa"]
   expect kits_of(workshop(["M1", "M4"], "ccca")).is_empty()
   expect kits_of(workshop(["M1", "M4"], "cccab")) == ["outer bccc"]
   expect kits_of(workshop(["M2", "M4"], "cccab")).is_empty()
+}
+
+test "a kit is no better than its boards" {
+  var register = workshop(["M4"], "bbbb")
+  stock(edit register, "RB", :readout, :c)
+  expect plan(register, 10).kits[0].grade(register) == :c
 }
 
 test "a board that the inner ring will need isn't given to the outer one" {

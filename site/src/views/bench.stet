@@ -75,12 +75,14 @@ view Shortages() {
 }
 
 view KitCard(number: Int, kit: Kit, on.build, ...div) {
-  <div class="card kit" data-grade={kit.grade()} ...>
+  live grade = kit.grade(workshop.register)
+
+  <div class="card kit" data-grade={@grade} ...>
     <hgroup>
       <h2>
         "Set {number} · " if kit.ring is some(ring) { "{ring.label} ring" } else { "Spare" }
       </h2>
-      <p>"Grade {kit.grade().label} · {wording.voltage_range(kit.sensors.map(it => it.volts))}"</p>
+      <p>"Grade {@grade.label} · {wording.voltage_range(kit.sensors.map(it => it.volts))}"</p>
     </hgroup>
     <ul>
       for sensor in kit.sensors {
