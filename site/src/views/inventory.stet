@@ -1,5 +1,6 @@
 // The table of every part.
 import fields
+import icons { Icon }
 import extra/data_table { DataTable, FilterOption, Query }
 import ../rules/grades { Grade }
 import ../rules/kinds { Kind }
@@ -8,6 +9,7 @@ import ../rules/planning
 import ../rules/register { Register }
 import ../rules/wording
 import ../workshop
+import ./intake_dialogs { AddDialog, PasteDialog }
 import ./labels { GradeMark }
 import ./layout { Layout }
 
@@ -66,6 +68,8 @@ view Inventory(
   edit page: Int = 1,
   edit page_size: Int = 25,
 ) at "/parts" in Layout {
+  var is_adding = false
+  var is_pasting = false
   live rows = workshop.register.parts.map((_, part) => row_of(workshop.register, part))
   live query = Query {
     search: @search,
@@ -87,6 +91,14 @@ view Inventory(
   <title>"Parts · Build Register"</title>
   <header>
     <h1>"Parts"</h1>
+    <div class="row">
+      <button on.click={@is_pasting = true}>
+        <Icon name={icons.clipboard_paste}/>"Paste rows"
+      </button>
+      <button class="primary" on.click={@is_adding = true}>
+        <Icon name={icons.plus}/>"Register a part"
+      </button>
+    </div>
   </header>
   <Stock/>
   <DataTable table={@table} label="Parts" empty="No parts have been registered yet.">
@@ -99,6 +111,8 @@ view Inventory(
       }
     }
   </DataTable>
+  if @is_adding { <AddDialog on.close={@is_adding = false}/> }
+  if @is_pasting { <PasteDialog on.close={@is_pasting = false}/> }
 }
 
 view Stock() {

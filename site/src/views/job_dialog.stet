@@ -13,20 +13,21 @@ pub view JobDialog(
   jobs: [Job],
   is_destructive: Bool = false,
   on.close,
-  on.done,
+  on.done: List<Job>,
   children: view(),
 ) {
   var refused: (List<Job>, Text)? = none
 
   fn submit() {
     if jobs.is_empty() { return }
-    outcome = workshop.run(jobs) catch reason {
-      @refused = (copy jobs, wording.refusal(reason))
+    done = copy jobs
+    outcome = workshop.run(done) catch reason {
+      @refused = (done, wording.refusal(reason))
       return
     }
 
     toasts.show(outcome)
-    on.done()
+    on.done(done)
     on.close()
   }
 

@@ -1,0 +1,32 @@
+import ./fixtures { full_support }
+
+test "rows can be separated by tabs, semicolons or commas" {
+  row = each("s-9\t1.5\t300\t", "S-9;1,5;300", ` s-9 ,"1.50",300`)
+  expect read_rows(Register(), :sensor, "W1", "Serial,I,V\r\n\r\n{row}\r\n") == Intake {
+    jobs: [:add("S-9", :sensor, "W1"), :record("S-9", Measurement { reading: 1.5, volts: 300 })],
+  }
+}
+
+test "a known serial is retested, and a bare one is only registered" {
+  expect read_rows(full_support(), :power, "", "M1-PB,12\nNEW").jobs
+    == [:record("M1-PB", Measurement { reading: 12 }), :add("NEW", :power, "")]
+}
+
+test "each bad row is reported by its line" {
+  text = "A B\nX,1\nY,-1,300\nZ,1,0\nZ\nM1,1,300\nM1-S1\nQ;1,200;300"
+  expect read_rows(full_support(), :sensor, "", text).problems == [
+    "Line 1: A serial has 1 to 32 letters, digits, hyphens or underscores.",
+    "Line 2: A sensor has a current and then a voltage.",
+    "Line 3: “-1” isn't a reading of 0 or more, with at most two decimals.",
+    "Line 4: “0” isn't a whole number of volts from 1 to 9999.",
+    "Line 5: Z is listed twice.",
+    "Line 6: M1 is a module.",
+    "Line 7: M1-S1 is already in the register.",
+    "Line 8: “1,200” isn't a reading of 0 or more, with at most two decimals.",
+  ]
+}
+
+test "whatever is read can be done" (text: Text, kind: Kind) {
+  jobs = read_rows(Register(), kind, "", text).jobs
+  expect logbook.Logbook().after(jobs, fixtures.stamp).entries.size == jobs.size
+}

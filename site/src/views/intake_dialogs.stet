@@ -1,0 +1,96 @@
+// Registering one part, or a whole delivery at once.
+import router
+import ../rules/intake
+import ../rules/kinds { Kind }
+import ../rules/parts { tidy_serial }
+import ../rules/wording
+import ../workshop
+import ./job_dialog { JobDialog }
+
+const most_problems_shown = 5
+
+// These outlast the dialogs, since the next part is usually from the same delivery.
+var kind = Kind.sensor
+var batch = ""
+
+view KindAndBatch() {
+  <div class="fields">
+    <label>
+      "Kind of part"
+      <select value={edit @kind}>
+        for choice in Kind.all { <option value={choice.name}>{choice.label}</option> }
+      </select>
+    </label>
+    <label>"From batch" <input placeholder="Optional" value={edit @batch}/></label>
+  </div>
+}
+
+pub view AddDialog(on.close) {
+  var typed = ""
+  live suggested = workshop.register.next_serial(@kind)
+  live serial = if @typed.is_blank() { @suggested } else { tidy_serial(@typed) }
+
+  <JobDialog
+    title="Register a part"
+    accept="Register {@serial}"
+    jobs={[:add(@serial, @kind, @batch.trim())]}
+    on.close={on.close()}
+    on.done={if value is [:add(added, _, _)] { router.push("/parts/{added}") }}
+  >
+    <KindAndBatch/>
+    <label>
+      "Its serial"
+      <input aria-label="Its serial" autofocus placeholder={@suggested} value={edit @typed}/>
+      <small>"Scan or type it, or leave this blank for the next number."</small>
+    </label>
+  </JobDialog>
+}
+
+pub view PasteDialog(on.close) {
+  var text = ""
+  live found = intake.read_rows(workshop.register, @kind, @batch.trim(), @text)
+  live new_count = @found.jobs.count(job => job is :add(_, _, _))
+  live test_count = @found.jobs.size - @new_count
+  live failed = @found.failures(@kind)
+  live affected = Set.of(@failed.flat_map(it => workshop.register.holders(it))).into_list()
+
+  <JobDialog
+    title="Paste parts and tests"
+    accept="Record them"
+    jobs={if @found.problems.is_empty() { @found.jobs } else { [] }}
+    on.close={on.close()}
+  >
+    <KindAndBatch/>
+    <label>
+      "Rows"
+      <textarea
+        aria-label="Rows"
+        autofocus
+        spellcheck={false}
+        placeholder={sample_row(@kind)}
+        value={edit @text}
+      ></textarea>
+      <small>
+        "Each row has a serial, and if it's been tested, the {@kind.gauge().name.lower_ascii()} in {@kind.gauge().unit}"
+        if @kind is :sensor { " and the operating voltage" }
+        ". A serial that's already registered gets a retest."
+      </small>
+    </label>
+    if @found.problems.is_empty() {
+      <p role="status">
+        "{@new_count.with_noun("new part", "new parts")} and {@test_count.with_noun("test", "tests")}, of which {@failed.size} failed."
+      </p>
+      if not @affected.is_empty() {
+        <p class="alert danger">"This also fails {wording.list(@affected)}."</p>
+      }
+    } else {
+      <ul class="danger problems" role="status">
+        for i, problem in @found.problems if i < most_problems_shown key i { <li>{problem}</li> }
+      </ul>
+    }
+  </JobDialog>
+}
+
+fn sample_row(of: Kind) -> Text {
+  "{of.prefix}-901, {of.gauge().limits.a}{if of is :sensor { ", 345" } else { "" }}"
+}
