@@ -1,12 +1,17 @@
 // A register of the sensors, boards, modules and supports of a particle detector. The rules are in
 // rules/, the saved state is in workshop.stet, and the screens are in views/.
 import calls { CallError }
+import widgets/dialog
 import ./views/bench
 import ./views/inventory
 import ./views/layout { Layout }
 import ./views/log
 import ./views/overview
 import ./views/part
+import ./workshop
+
+// Nothing swaps the whole register for another without asking first.
+claim before workshop.replace_with(_) { dialog.confirm returned true }
 
 view NotFound(error: CallError) at else in Layout {
   <title>"Not found"</title>

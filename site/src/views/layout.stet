@@ -1,9 +1,11 @@
 // The frame around every screen.
 import icons { Icon }
 import router
+import widgets/dialog
 import widgets/toasts
 import widgets/tooltips
 import ./finder { Finder }
+import ./keeping { Banner, WorkshopMenu }
 
 pub view Layout(children: view()) {
   live section = router.segments().first() else ""
@@ -30,9 +32,14 @@ pub view Layout(children: view()) {
       </nav>
       <div class="row tools">
         <Finder/>
+        <WorkshopMenu/>
       </div>
     </header>
-    <main class="flow">children()</main>
+    <main class="flow">
+      <Banner/>
+      children()
+    </main>
+    <dialog.ConfirmDialog/>
     <toasts.ToastList/>
     <tooltips.Tooltips/>
   </div>

@@ -18,7 +18,13 @@ view Overview() at "/" in Layout {
     <div class="stack">
       <hgroup>
         <h1>"Detector"</h1>
-        <p>"{@filled} of {@total} positions have a suitable module."</p>
+        <p>
+          if @total == 0 {
+            "There are no supports yet."
+          } else {
+            "{@filled} of {@total} positions have a suitable module."
+          }
+        </p>
       </hgroup>
       if @supports.is_empty() { <Disc supports={[]}/> }
       for number, group in @supports.chunks(supports_per_disc).list() key number {
@@ -27,10 +33,26 @@ view Overview() at "/" in Layout {
       <Legend/>
     </div>
     <div class="stack">
+      if @supports.is_empty() { <FirstSteps/> }
       <Attention/>
-      <ReadyToMount/>
-      <Rings/>
+      if not @supports.is_empty() {
+        <ReadyToMount/>
+        <Rings/>
+      }
     </div>
+  </div>
+}
+
+view FirstSteps() {
+  <div class="card stack">
+    <h2>"How a build goes"</h2>
+    <ol>
+      <li>"Register your supports. Each is a wedge of this disc, with six positions."</li>
+      <li>"Register and test sensors, readout boards and power boards."</li>
+      <li>"At the bench, glue four matched sensors and their boards into a module."</li>
+      <li>"Test the module, and mount it where this page suggests."</li>
+    </ol>
+    <a class="button primary" href="/parts">"Register parts"</a>
   </div>
 }
 

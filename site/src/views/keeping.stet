@@ -1,0 +1,104 @@
+// Backups, starting over, and the notices about what this browser has saved.
+import browser
+import icons { Icon }
+import locale
+import router
+import uploads
+import widgets/dialog
+import widgets/menus
+import widgets/toasts
+import ../rules/logbook { Logbook }
+import ../workshop { Saved }
+
+pub view WorkshopMenu() {
+  <menus.Popover class="ghost" aria-label="Workshop" popup_label="Workshop settings">
+    view label() {
+      <Icon name={icons.user_cog}/>
+      <span class="wide-only name">
+        if workshop.technician.is_blank() { "Workshop" } else { {workshop.technician} }
+      </span>
+    }
+    <div class="stack">
+      <label>
+        "Your name, for the log"
+        <input value={workshop.technician} on.input={workshop.set_technician(value)}/>
+      </label>
+      <small class="muted">"The register is kept only in this browser."</small>
+      <div class="buttons">
+        <button on.click={download("build-register", workshop.backup())}>
+          <Icon name={icons.download}/>"Download a backup"
+        </button>
+        <uploads.FileButton
+          accept=".json"
+          multiple={false}
+          on.files={for file in value { restore(file) }}
+        >
+          <Icon name={icons.upload}/>"Restore a backup"
+        </uploads.FileButton>
+        <button class="ghost" on.click={swap_for(workshop.the_example(), "the example")}>
+          "Load the example"
+        </button>
+        <button class="ghost" on.click={start_afresh()}>"Start an empty register"</button>
+      </div>
+    </div>
+  </menus.Popover>
+}
+
+pub view Banner() {
+  if workshop.has_save_failed {
+    <p class="banner trouble" role="alert">
+      "This browser couldn't save your latest changes, and they'll go when the tab closes."
+      <button class="link" on.click={download("build-register", workshop.backup())}>
+        "Download them"
+      </button>
+    </p>
+  } else if workshop.is_unreadable {
+    <p class="banner trouble" role="alert">
+      "The saved register can't be read, so this is the example."
+      <button class="link" on.click={download("unreadable-register", workshop.saved_text())}>
+        "Download what was saved"
+      </button>
+    </p>
+  } else if workshop.is_example {
+    <p class="banner">
+      "This is an example workshop, so try anything."
+      <button class="link" on.click={start_afresh()}>"Start your own register"</button>
+    </p>
+  }
+}
+
+fn download(name: Str, text: Str) {
+  today = locale.local_date(Clock.now()).map(date => "-{date}") else ""
+  Files.download(File([text], "{name}{today}.json"))
+}
+
+fn start_afresh() { swap_for(Saved { book: Logbook() }, "an empty one") }
+
+action restore(file: File) {
+  skip if running
+
+  if await Files.read_text(file) is some(text) and workshop.read_backup(text) is some(saved) {
+    swap_for(saved, "a backup of {saved.book.register.parts.size.with_noun("part", "parts")}")
+  } else {
+    toasts.show(
+      "That file isn't a sound backup of a register, so nothing was changed.",
+      kind: :error,
+    )
+  }
+}
+
+action swap_for(saved: Saved, description: Text) {
+  skip if running
+
+  detail = "All of its parts, tests and history will be erased from this browser. Download a backup first if you need them."
+  if await dialog.confirm(
+    "Replace this register with {description}?",
+    detail,
+    accept: "Replace it",
+    is_destructive: true,
+  ) {
+    workshop.replace_with(saved)
+    menus.close_popover()
+    router.push("/")
+  }
+}

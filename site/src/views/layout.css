@@ -1,0 +1,1 @@
+.tools { flex-wrap: nowrap; }
