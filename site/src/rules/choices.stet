@@ -28,16 +28,12 @@ pub fn for_slot(
 ) -> List<Choice> {
   kind = assembly.kind.takes(slot) else return []
   needed = grade_needed(register, assembly, slot)
-  staying = others(assembly, slot)
+  staying = register.voltages(others(assembly, slot))
   var found = List<Choice>()
   for part in planning.in_stock(register, kind) {
     grade = register.grade(part.serial)
     if not grade.is_pass() { continue }
-    spread = if kind is :sensor {
-      matching.spread(register.voltages(staying + [part.serial]))
-    } else {
-      0
-    }
+    spread = if part.volts() is some(volts) { matching.spread([volts] + staying) } else { 0 }
 
     wanting = outlooks.first_where(
       it => is_wanting(it, kind) and grade.meets(it.ring.needs) and not needed.meets(it.ring.needs)
@@ -58,14 +54,14 @@ pub fn for_slot(
 }
 
 // A module that isn't mounted has no ring to go by, so its new part should be as good as its worst.
-fn grade_needed(register: Register, assembly: Part, slot: Size) -> Grade {
+pub fn grade_needed(register: Register, assembly: Part, slot: Size) -> Grade {
   if assembly.kind is :support { return ring_of(slot).needs }
   if assembly.place is :fitted(_, position) { return ring_of(position).needs }
   passes = others(assembly, slot).map(it => register.grade(it)).filter(it => it.is_pass())
   passes.min_by(grade => grade.rank) else :c
 }
 
-fn others(assembly: Part, slot: Size) -> List<Text> {
+pub fn others(assembly: Part, slot: Size) -> List<Text> {
   (assembly.slots[..slot] + assembly.slots[slot + 1..]).filter_map(held => held)
 }
 

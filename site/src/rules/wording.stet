@@ -60,7 +60,7 @@ pub fn verdict(register: Register, part: Part) -> Text {
 
 pub fn place(register: Register, part: Part) -> Text {
   match part.place {
-    :stock => "In stock"
+    :stock => if part.kind is :support { "In the detector" } else { "In stock" }
     :fitted(assembly, slot) =>
       "{assembly}, {register.parts[assembly].kind.slot_name(slot).lower_ascii()}"
     :lost(module) => "Lost with the glue of {module}"

@@ -8,7 +8,7 @@ test "dismantling a module does what its dialog said" {
   var register = scene()
   retest(edit register, "M2-S1", :failed)
   tab = open_at("/parts/M2-S1", register)
-  tab.click("See what M2 gives back")
+  tab.click("Dismantle M2")
   expect tab.texts(css(".bin h3")) == ["Back to stock (1)", "Lost with the glue (5)"]
   expect tab.texts(css(".reusable strong")) == ["M2-PB"]
   expect tab.texts(css(".lost strong")) == ["M2-S1", "M2-S2", "M2-S3", "M2-S4", "M2-RB"]

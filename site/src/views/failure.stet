@@ -61,7 +61,7 @@ view Remedies(part: Part, on.intend: Intent) {
     }
     if @module is some(serial) {
       <button on.click={on.intend(Intent(serial, :dismantle))}>
-        <Icon name={icons.hammer}/>"See what {serial} gives back"
+        <Icon name={icons.hammer}/>"Dismantle {serial}"
       </button>
     }
   </div>

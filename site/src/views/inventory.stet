@@ -19,6 +19,7 @@ data Row {
   grade: Grade,
   test: Text,
   volts: Int?,
+  voltage_range: Text,
   batch: Text,
   state: Text,
   place: Text,
@@ -39,21 +40,23 @@ const columns = [
     cell_class: "card-top",
   ),
   data_table.column("test", "Latest test", sortable: false),
-  data_table.column("volts", "Voltage (V)", cell_class: "wide-only"),
+  data_table.column("volts", "Voltage", cell_class: "wide-only"),
   data_table.column("batch", "Batch", filter: true, cell_class: "wide-only"),
   data_table.column("state", "Where", filter: true, also_shows: ["place"]),
 ]
 
 fn row_of(register: Register, part: Part) -> Row {
+  voltages = register.voltages([part.serial] + register.held_by(part.serial))
   Row {
     serial: part.serial,
     kind: part.kind,
     grade: register.grade(part.serial),
     test: wording.latest_test(part),
-    volts: part.volts(),
+    volts: voltages.min(),
+    voltage_range: if voltages.is_empty() { "" } else { wording.voltage_range(voltages) },
     batch: part.batch,
     state: match part.place {
-      :stock => "In stock"
+      :stock => if part.kind is :support { "Fitted" } else { "In stock" }
       :fitted(_, _) => "Fitted"
       :lost(_) | :scrapped => "Written off"
     },
@@ -106,6 +109,7 @@ view Inventory(
       match field {
         "serial" => <a class="row-link" href="/parts/{row.serial}">{row.serial}</a>
         "grade" => <GradeMark grade={row.grade}/>
+        "volts" => "{row.voltage_range}"
         "state" => "{row.place}"
         else => "{@table.cell_text(row, field)}"
       }

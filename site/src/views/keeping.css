@@ -7,7 +7,7 @@
   justify-content: space-between;
   gap: 0 1rem;
   max-width: none;
-  margin: -0.75rem 0 0;
+  margin: -0.5rem 0 1.25rem;
   padding: 0.4rem 0.75rem;
   border-radius: 0.5rem;
   background: color-mix(in srgb, var(--primary) 10%, var(--background));

@@ -78,7 +78,7 @@ pub view Tests(part: Part) {
 
   <h2>"{part.kind.gauge().name} ({part.kind.gauge().unit})"</h2>
   <Scale kind={part.kind} reading={@latest}/>
-  <data_table.Table table={@table} label="Tests" empty="It hasn't been tested yet.">
+  <data_table.Table table={@table} label="Tests" empty="It hasn't been tested yet." cards={false}>
     view cell(row, field) {
       match field {
         "result" => <Result row={row}/>

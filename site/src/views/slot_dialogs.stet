@@ -29,6 +29,7 @@ pub view FitDialog(assembly: Part, slot: Size, on.close) {
     jobs={@offered.filter(it => @chosen == it.serial).map(it => fitting(it.serial, assembly, slot))}
     on.close={on.close()}
   >
+    <p class="muted wanted">{wanted(assembly, slot)}</p>
     if @offered.is_empty() {
       <p class="empty">"No {@kind.noun} in stock has passed its tests."</p>
     } else {
@@ -50,6 +51,14 @@ pub view FitDialog(assembly: Part, slot: Size, on.close) {
       <VoidsTests assemblies={[assembly.serial] + workshop.register.holders(assembly.serial)}/>
     }
   </JobDialog>
+}
+
+fn wanted(assembly: Part, slot: Size) -> Text {
+  grade =
+    "This slot calls for {wording.grade(choices.grade_needed(workshop.register, assembly, slot))}"
+  voltages = workshop.register.voltages(choices.others(assembly, slot))
+  if assembly.kind.takes(slot) != :sensor or voltages.is_empty() { return "{grade}." }
+  "{grade}, and the other sensors run at {wording.voltage_range(voltages)}."
 }
 
 fn fitting(serial: Str, assembly: Part, slot: Size) -> Job {

@@ -16,6 +16,7 @@ test "a replacement is ranked, loses the glued part and voids the tests around i
     "C C1 5 µA at 100 V Grade too low",
     "B B3 2.50 µA at 130 V 30 V apart",
   ]
+  expect tab.is_visible("This slot calls for grade B, and the other sensors run at 100 V.")
   expect tab.count(css(".choice")) == 9
   expect tab.texts(css("dialog .alert")) == [
     "M2-S1 is glued in. It will be lost, and can never return to stock.",

@@ -1,0 +1,1 @@
+.stats { padding-bottom: 1rem; }

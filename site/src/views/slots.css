@@ -1,0 +1,2 @@
+.slots { outline: none; }
+small { white-space: normal; }
