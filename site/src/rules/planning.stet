@@ -118,6 +118,15 @@ fn positions(register: Register, ring: Ring) -> List<Position> {
   found.sorted_by(position => position.occupant is none)
 }
 
+// Counts the positions whose module is tested and good enough. An Outlook's `filled` also has those
+// whose module is only waiting for a repair or a retest.
+pub fn finished_count(register: Register) -> Int {
+  Ring.all.sum(
+    ring => positions(register, ring)
+      .count(it => it.occupant is some(module) and register.grade(module).meets(ring.needs))
+  )
+}
+
 pub fn supports(register: Register) -> List<Part> {
   register.select(part => part.kind is :support and not part.is_gone())
 }

@@ -8,3 +8,5 @@
 .kit ul { display: grid; gap: 0.35rem; padding: 0; }
 .kit li { display: flex; justify-content: space-between; gap: 0.5rem; margin: 0; overflow-wrap: anywhere; }
 .kit li:nth-child(5) { margin-top: 0.2rem; padding-top: 0.55rem; border-top: 1px solid var(--border); }
+
+.untested { --gap: 0.4rem 1rem; }

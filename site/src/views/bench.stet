@@ -9,6 +9,8 @@ import ./labels { PartLink }
 import ./layout { Layout }
 import ./voltage_plot { VoltagePlot }
 
+const most_untested_shown = 10
+
 view Bench() at "/bench" in Layout {
   var building: List<Text?>? = none
   var pointed_at: Text? = none  // This is the first sensor of the set under the pointer.
@@ -46,6 +48,7 @@ view Bench() at "/bench" in Layout {
       </small>
     }
   </div>
+  <Untested/>
   <Shortages/>
   if workshop.plan.kits.is_empty() {
     <p class="empty">"There's no set to suggest. Test more sensors, or widen the voltage limit."</p>
@@ -63,6 +66,23 @@ view Bench() at "/bench" in Layout {
   </div>
   if @building is some(slots) {
     <BuildDialog key="build" suggested={slots} on.close={@building = none}/>
+  }
+}
+
+// Modules come first, since one that has just been built is the next thing to test.
+view Untested() {
+  live waiting = [Kind.module, :sensor, :readout, :power].flat_map(
+    kind => planning.in_stock(workshop.register, kind).filter(part => part.own_grade() == :pending)
+  )
+
+  if not @waiting.is_empty() {
+    <div class="row untested">
+      <span class="muted">"Waiting for a test:"</span>
+      for part in @waiting[..min(@waiting.size, most_untested_shown)] {
+        <PartLink serial={part.serial}/>
+      }
+      if @waiting.size > most_untested_shown { "and {@waiting.size - most_untested_shown} more" }
+    </div>
   }
 }
 

@@ -17,7 +17,8 @@ test "a suggested set becomes a module" {
   expect tab.is_visible("At best grade A · 200–208 V")
   tab.click("Glue it together")
   expect tab.count(css(".kit")) == 0
-  tab.visit("/parts/M-001")
+  expect tab.texts(css(".untested a")) == ["? M-001", "? RAW"]
+  tab.click(css(".untested a", text: "? M-001"))
   expect tab.texts(css(".slots a")) == ["A A1", "A A2", "A A3", "A A4", "A RB", "A PB"]
   expect tab.is_visible("Pending until it's tested.")
 }

@@ -10,7 +10,7 @@ import ./layout { Layout }
 
 view Overview() at "/" in Layout {
   live supports = planning.supports(workshop.register)
-  live filled = workshop.plan.outlooks.sum(outlook => outlook.filled)
+  live finished = planning.finished_count(workshop.register)
   live total = workshop.plan.outlooks.sum(outlook => outlook.total())
 
   <title>"Detector Module Build Register"</title>
@@ -22,7 +22,7 @@ view Overview() at "/" in Layout {
           if @total == 0 {
             "There are no supports yet."
           } else {
-            "{@filled} of {@total} positions have a suitable module."
+            "{@finished} of {@total} positions have a suitable module."
           }
         </p>
       </hgroup>

@@ -22,3 +22,9 @@ test "the disc and the rings show each position's grade" {
 }
 
 test "a first visit shows the example" { expect open_tab("/").count(css(".rim")) == 8 }
+
+test "a mounted module whose tests are void isn't called suitable" {
+  var register = scene()
+  register.remove("M1-PB")
+  expect open_at("/", register).is_visible("6 of 12 positions have a suitable module.")
+}
