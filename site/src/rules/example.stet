@@ -11,23 +11,25 @@ import ./planning
 const technicians: List<Text> = ["Amara", "Jonas", "Mei", "Tomás"]
 
 // The grades that a delivery's parts are drawn from.
-const usual_yield: List<Grade> = [:a, :a, :a, :b, :b, :b, :b, :c, :c, :c, :c, :a, :b, :c, :failed]
+const usual_yield: List<Grade> = [
+  :a, :a, :a, :a, :b, :b, :b, :b, :b, :b, :c, :c, :c, :c, :c, :c, :c, :failed,
+]
 
 type Story { book: Logbook, rng: random.Rng, now: Moment }
 
 pub fn workshop() -> Logbook {
-  start = time.parse("2026-10-19T08:30:00Z") else panic("that's a moment")
+  start = time.parse("2026-10-14T08:30:00Z") else panic("that's a moment")
   var story = Story { book: Logbook(), rng: random.new(11), now: start }
   story.tell() catch _ { panic("the example breaks a rule") }
   story.book
 }
 
 fn Story.tell(edit self) {
-  @take_delivery("W2611", supports: 3, modules: 21, volts: 310)
+  @take_delivery("W2611", supports: 3, modules: 21, volts: 335)
   @build_and_mount(18)
-  @take_delivery("W2614", supports: 3, modules: 16, volts: 345)
+  @take_delivery("W2614", supports: 3, modules: 16, volts: 360)
   @build_and_mount(14)
-  @take_delivery("W2620", supports: 2, modules: 15, volts: 380)
+  @take_delivery("W2620", supports: 2, modules: 15, volts: 330)
   @build_and_mount(3)
   for module in @build(3)[..2] { @test(module, :a) }
   for _ in 0..4 { _ = @add(:sensor, "W2623") }
@@ -38,7 +40,8 @@ fn Story.tell(edit self) {
 
 fn Story.run(edit self, job: Job) {
   @now += 1m * @rng.between(1, 5)
-  by = technicians[@now.ms() / 14_400_000 % technicians.size]
+  if @now.ms() / 1h.ms() % 24 >= 17 { @now += 15h }  // They go home for the night.
+  by = technicians[@now.ms() / 3h.ms() % technicians.size]
   @book = replace(edit @book, Logbook()).after([job], Stamp { at: @now, by })
 }
 
@@ -57,7 +60,8 @@ fn Story.test(edit self, serial: Str, grade: Grade, volts: Volts? = none) {
     :failed | :pending => (limits.c.units, limits.c.units * 2)
   }
 
-  reading = Reading(Figure.units(@rng.between(low + 1, high)))
+  step = if high > 10_000 { 100 } else { 1 }  // A reading in the hundreds has no decimals.
+  reading = Reading(Figure.units(@rng.between(low + 1, high).ceil_div(step) * step))
   @run(:record(serial, Measurement { reading, volts }))
 }
 
@@ -104,6 +108,6 @@ fn Story.build_and_mount(edit self, count: Int) {
 fn Story.retest_sensor(edit self, support: Str, slot: Size, reading: Reading, note: Str) {
   module = @book.register.held_by(support)[slot]
   sensor = copy @book.register.part(@book.register.held_by(module)[2])
-  @now += 20h
+  @now += 24h
   @run(:record(sensor.serial, Measurement { reading, volts: sensor.volts(), note }))
 }

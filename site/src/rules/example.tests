@@ -1,7 +1,16 @@
+import ./choices
+import ./impact
+
 test "the example has a failure to look into, modules to mount and kits to build" {
   register = workshop().register
   made = planning.plan(register, 10)
   expect register.grade("SUP-002") == :failed
   expect not made.placements.is_empty()
   expect made.kits.count(kit => kit.readout is not none and kit.power is not none) >= 4
+}
+
+test "the example's failed sensor has a good replacement in stock" {
+  register = workshop().register
+  :fitted(module, slot) = impact.causes(register, "SUP-002")[0].place else panic("it's in a module")
+  expect choices.for_slot(register, register.part(module), slot, 10, [])[0].is_suitable()
 }
