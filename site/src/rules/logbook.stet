@@ -2,7 +2,7 @@
 // log.
 import json { Json }
 import ./kinds { Kind }
-import ./parts { Measurement, Stamp, Test }
+import ./parts { Measurement, Part, Stamp, Test }
 import ./register { Refusal, Register }
 import ./salvage
 import ./wording
@@ -74,8 +74,7 @@ fn perform(edit register: Register, job: Job, stamp: Stamp) -> Text {
     }
     :record(serial, measured) => {
       register.record(serial, Test { measured, stamp })
-      part = register.part(serial)
-      "Tested {serial}: {wording.measurement(part.kind, measured)}, {wording.grade(part.own_grade())}."
+      test_report(register, register.part(serial))
     }
     :build(serial, parts) => {
       register.add(serial, :module)
@@ -111,6 +110,13 @@ fn perform(edit register: Register, job: Job, stamp: Stamp) -> Text {
       "Deleted the record of {serial}."
     }
   }
+}
+
+fn test_report(register: Register, part: Part) -> Text {
+  report = "Tested {part.serial}: {wording.latest_test(part)}, {wording.grade(part.own_grade())}."
+  overall = register.grade(part.serial)
+  if overall == part.own_grade() { return report }
+  "{report} Because of its parts, it's {wording.grade(overall)} overall."
 }
 
 fn fate(register: Register, serial: Str) -> Text {

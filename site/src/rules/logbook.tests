@@ -15,6 +15,13 @@ test "the log says what a replacement cost" {
   expect ["NEW", "M1-S2", "SUP", "M2"].map(it => book.history(it).size) == [3, 1, 1, 0]
 }
 
+test "the log doesn't let a good test pass for the grade of a poor module" {
+  var register = Register()
+  stock_module(edit register, "M", :c)
+  expect Logbook { register }.after([:record("M", earning(:module, :a))], stamp).entries[0].text
+    == "Tested M: 700 e⁻, grade A. Because of its parts, it's grade C overall."
+}
+
 test "a module can't be built with one sensor twice" {
   var register = Register()
   stock(edit register, "S", :sensor, :a)
