@@ -1,5 +1,6 @@
 // The sets of parts that could be glued into modules now.
 import icons { Icon }
+import extra/data_table/pagination { Pagination }
 import ../rules/kinds { Kind }
 import ../rules/planning { Kit }
 import ../rules/wording
@@ -10,12 +11,11 @@ import ./layout { Layout }
 import ./voltage_plot { VoltagePlot }
 
 const most_untested_shown = 10
+const kits_per_page = 12
 
 view Bench() at "/bench" in Layout {
   var building: List<Text?>? = none
-  var pointed_at: Text? = none  // This is the first sensor of the set under the pointer.
-  live sensors = planning.usable_sensors(workshop.register)
-  live marked = workshop.plan.kits.find_where(kit => @pointed_at == kit.sensors[0].serial)
+  var pointed_at: Kit? = none
 
   <title>"Bench · Build Register"</title>
   <header>
@@ -29,6 +29,18 @@ view Bench() at "/bench" in Layout {
       <Icon name={icons.hand}/>"Pick by hand"
     </button>
   </header>
+  <Matching marked={workshop.plan.kits.find_where(kit => @pointed_at == kit)}/>
+  <Untested/>
+  <Shortages/>
+  <Kits on.build={@building = value.slots()} on.point={@pointed_at = value}/>
+  if @building is some(slots) {
+    <BuildDialog key="build" suggested={slots} on.close={@building = none}/>
+  }
+}
+
+view Matching(marked: Int?) {
+  live sensors = planning.usable_sensors(workshop.register)
+
   <div class="card stack">
     <label class="tolerance">
       <span>"Match sensors within " <strong>"{workshop.tolerance} V"</strong></span>
@@ -42,30 +54,37 @@ view Bench() at "/bench" in Layout {
       />
     </label>
     if not @sensors.is_empty() {
-      <VoltagePlot sensors={@sensors} kits={workshop.plan.kits} marked={@marked}/>
+      <VoltagePlot sensors={@sensors} kits={workshop.plan.kits} marked={marked}/>
       <small class="muted">
-        "Each dot is a usable sensor, in its grade's color and with its set's number. A hollow one is waiting for partners."
+        "Each mark is a usable sensor, in its grade's color. A solid one is in a set below, and a hollow one is waiting for partners."
       </small>
     }
   </div>
-  <Untested/>
-  <Shortages/>
+}
+
+view Kits(on.build: Kit, on.point: Kit?) {
+  var chosen_page = 1
+  live page_count = workshop.plan.kits.size.ceil_div(kits_per_page)
+  live page = min(@chosen_page, @page_count)
+
   if workshop.plan.kits.is_empty() {
     <p class="empty">"There's no set to suggest. Test more sensors, or widen the voltage limit."</p>
   }
   <div class="kits" tabindex="-1">
-    for index, kit in workshop.plan.kits key kit.sensors[0].serial {
+    for index, kit in workshop.plan.kits
+        if index / kits_per_page + 1 == @page
+        key kit.sensors[0].serial {
       <KitCard
         number={index + 1}
         kit={kit}
-        on.build={@building = kit.slots()}
-        on.pointerenter={@pointed_at = kit.sensors[0].serial}
-        on.pointerleave={@pointed_at = none}
+        on.build={on.build(kit)}
+        on.pointerenter={on.point(kit)}
+        on.pointerleave={on.point(none)}
       />
     }
   </div>
-  if @building is some(slots) {
-    <BuildDialog key="build" suggested={slots} on.close={@building = none}/>
+  if @page_count > 1 {
+    <Pagination page={@page} page_count={@page_count} on.change={@chosen_page = value}/>
   }
 }
 

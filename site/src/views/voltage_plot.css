@@ -19,3 +19,7 @@
 
 .unmatched { border: 3px solid var(--grade); background: none; }
 .faded { opacity: 0.2; }
+
+.squeezed .pile { gap: 0; }
+.squeezed .dot { height: var(--room); border: 0; border-radius: 0; font-size: 0; }
+.squeezed .unmatched { border-inline: 3px solid var(--grade); }

@@ -4,6 +4,8 @@ import ../rules/matching { Sensor }
 import ../rules/planning { Kit }
 
 const most_piles = 40
+const most_height = 240.0  // In pixels. Taller piles are squeezed into bars.
+const dot_height = 24.0
 
 data Pile { key from: Int, has_label: Bool, sensors: List<Sensor> }
 
@@ -27,8 +29,11 @@ fn piles_of(sensors: [Sensor]) -> List<Pile> {
 
 // If a set is `marked`, by its position in `kits`, the others are faded.
 pub view VoltagePlot(sensors: [Sensor], kits: [Kit], marked: Int?) {
-  <div class="plot">
-    for pile in piles_of(sensors) {
+  live piles = piles_of(sensors)
+  live room = most_height / F64(@piles.map(pile => pile.sensors.size).max() else 1)
+
+  <div class="plot" class.squeezed={@room < dot_height} style.--room="{@room}px">
+    for pile in @piles {
       <div class="pile">
         <small class="tick">
           if pile.has_label { "{pile.from} V" }
