@@ -33,7 +33,7 @@ pub fn for_slot(
   for part in planning.in_stock(register, kind) {
     grade = register.grade(part.serial)
     if not grade.is_pass() { continue }
-    spread = if part.volts() is some(volts) { matching.spread([volts] + staying) } else { 0 }
+    spread = if part.volts() is some(volts) { matching.spread([volts] + copy staying) } else { 0 }
 
     wanting = outlooks.first_where(
       it => is_wanting(it, kind) and grade.meets(it.ring.needs) and not needed.meets(it.ring.needs)

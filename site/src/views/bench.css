@@ -10,3 +10,4 @@
 .kit li:nth-child(5) { margin-top: 0.2rem; padding-top: 0.55rem; border-top: 1px solid var(--border); }
 
 .untested { --gap: 0.4rem 1rem; }
+.shortage { white-space: normal; }

@@ -108,7 +108,7 @@ view Untested() {
 view Shortages() {
   for outlook in workshop.plan.outlooks if outlook.short > 0 {
     <p class="status warning shortage">
-      "The {outlook.ring.name} ring is {outlook.short.with_noun("set", "sets")} short, at grade {outlook.ring.needs.label}."
+      "The {outlook.ring.name} ring is {outlook.short.with_noun("set", "sets")} short, so grade {outlook.ring.needs.label} sensors are held for it."
     </p>
   }
 }
@@ -139,7 +139,7 @@ view Board(kind: Kind, serial: Text?) {
     if serial is some(found) {
       <PartLink serial={found}/><span class="muted">" {kind.name}"</span>
     } else {
-      <span class="warning">"No suitable {kind.noun}"</span>
+      <span class="warning">"No {kind.noun} to spare"</span>
     }
   </li>
 }

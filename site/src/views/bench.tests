@@ -9,8 +9,8 @@ test "a suggested set becomes a module" {
   expect tab.texts(css(".kit li"))
     == ["A A1 200 V", "A A2 203 V", "A A3 204 V", "A A4 208 V", "A RB readout", "A PB power"]
   expect tab.texts(css(".shortage")) == [
-    "The middle ring is 1 set short, at grade B.",
-    "The outer ring is 2 sets short, at grade C.",
+    "The middle ring is 1 set short, so grade B sensors are held for it.",
+    "The outer ring is 2 sets short, so grade C sensors are held for it.",
   ]
 
   tab.click("Build set 1")

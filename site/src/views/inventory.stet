@@ -124,7 +124,7 @@ view Stock() {
     for kind in [Kind.sensor, :readout, :power, :module] {
       stocked = planning.in_stock(workshop.register, kind)
       <div>
-        <dt>"{kind.label}s ready to use"</dt>
+        <dt>"Usable {kind.noun}s"</dt>
         <dd>{stocked.count(part => workshop.register.grade(part.serial).is_pass())}</dd>
         <dd>"of {stocked.size} in stock"</dd>
       </div>

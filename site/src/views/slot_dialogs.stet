@@ -15,6 +15,9 @@ pub view FitDialog(assembly: Part, slot: Size, on.close) {
     @offered.first_where(choice => choice.is_suitable() and choice.wanted_by is none)?.serial
   var chosen: Text? = @best
   live occupant = assembly.slots[slot]
+  var occupant_at_first = @occupant
+  live is_stale = @occupant != @occupant_at_first
+  live picked = @offered.filter(it => @chosen == it.serial and not @is_stale)
   live kind = assembly.kind.takes(slot) else panic("only a real slot has a button")
 
   <JobDialog
@@ -26,11 +29,13 @@ pub view FitDialog(assembly: Part, slot: Size, on.close) {
       }
     }
     accept={if @kind.is_glued { "Glue it in" } else { "Bolt it on" }}
-    jobs={@offered.filter(it => @chosen == it.serial).map(it => fitting(it.serial, assembly, slot))}
+    jobs={@picked.map(it => fitting(it.serial, assembly, slot))}
     on.close={on.close()}
   >
     <p class="muted wanted">{wanted(assembly, slot)}</p>
-    if @offered.is_empty() {
+    if @is_stale {
+      <p class="alert danger" role="alert">"This slot has just been changed in another tab."</p>
+    } else if @offered.is_empty() {
       <p class="empty">"No {@kind.noun} in stock has passed its tests."</p>
     } else {
       <div class="choices" role="radiogroup" aria-label="Parts in stock">

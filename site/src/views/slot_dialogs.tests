@@ -55,3 +55,13 @@ test "two tabs can't both fit the same part" {
   first.click("Glue it in")
   expect second.is_disabled("Glue it in")
 }
+
+test "a dialog that was left open can't tear out another tab's repair" {
+  first = open_at("/parts/M2", scene())
+  second = open_tab("/parts/M2")
+  for tab in [first, second] { tab.click("Replace M2-S1") }
+  second.click("B1")
+  first.click("Glue it in")
+  expect second.is_visible("This slot has just been changed in another tab.")
+  expect second.is_disabled("Glue it in")
+}

@@ -1,0 +1,62 @@
+import test_tabs { BrowserTab, css, open_tab }
+import ./rules/register { Register }
+import ./views/scene { open_at, scene }
+
+with test_tabs
+
+fn paste(tab: BrowserTab, kind: Str, rows: Str) {
+  tab.click("Paste rows")
+  tab.type("Kind of part", kind)
+  tab.type("Rows", rows)
+  tab.click("Record them")
+}
+
+test "a new workshop gets from loose parts to a mounted module" {
+  set_time_limit(120s)
+  tab = open_at("/", Register())
+  tab.click("Register parts")
+  paste(tab, "Support", "WEDGE")
+  paste(tab, "Sensor", "S1,0.4,300\nS2,2,304\nS3,2,340\nS4,1.2,306\nS5,2.5,310")
+  paste(tab, "Readout board", "R1,0.05\nR2,0.3")
+  paste(tab, "Power board", "P1,15")
+
+  // S1 would complete a set, but it's grade A and the inner ring has nothing yet.
+  tab.click("Bench")
+  expect tab.count(css(".kit")) == 0
+  expect tab.is_visible("The inner ring is 1 set short, so grade A sensors are held for it.")
+  tab.click("Parts")
+  paste(tab, "Sensor", "S6,1.4,300")
+
+  tab.click("Bench")
+  expect tab.is_visible("Set 1 · Middle ring") and tab.is_visible("Grade B · 300–310 V")
+  expect tab.texts(css(".kit a")) == ["B S6", "B S2", "B S4", "B S5", "B R2", "B P1"]
+  tab.click("Build set 1")
+  tab.click("Glue it together")
+
+  tab.click(css(".untested a"))
+  tab.click("Record a test")
+  tab.type("Noise (e⁻)", "600")
+  tab.click("Save the test")
+
+  tab.click("Detector")
+  tab.click("Mount M-001")
+  tab.click("Bolt it on")
+  expect tab.is_visible("1 of 6 positions have a suitable module.")
+  tab.click("M-001: grade B")
+  expect tab.is_visible("WEDGE, middle position 2")
+}
+
+test "every screen fits a phone" {
+  set_time_limit(120s)
+  tab = open_tab("/")
+  tab.resize(360, 740)
+  for path in ["/", "/bench", "/parts", "/parts/SUP-002", "/parts/M-006", "/parts/S-001", "/log"] {
+    tab.visit(path)
+    expect not tab.overflows_horizontally(css("html"))
+  }
+}
+
+test "random clicks and typing never break the page" {
+  set_time_limit(120s)
+  open_at(each("/bench", "/parts/M2", "/parts/SUP"), scene()).run_random_steps(60)
+}
