@@ -11,6 +11,8 @@ pub table Grade | rank: Int | label: Str | symbol: Str {
 
 pub fn Grade.meets(self, needed: Grade) -> Bool { @rank >= needed.rank }
 
+claim Grade.failed.rank < Grade.pending.rank < Grade.c.rank < Grade.b.rank < Grade.a.rank
+
 pub fn Grade.is_pass(self) -> Bool {
   claim result == (self is :a | :b | :c)
 

@@ -33,6 +33,14 @@ pub type Register { pub readonly parts: Parts = Map() }
   }
   claim every _, part in @parts { is_place_sound(@parts, part) }
   claim every method { glue_holds(old @parts, @parts) }
+  // This is the harm that the glue's rule prevents, stated without the table of kinds.
+  claim every method {
+    every serial, was in old @parts {
+      if (was.kind is :sensor | :readout) and was.place != :stock {
+        @parts.get(serial) is some(now) and now.kind == was.kind and now.place != :stock
+      }
+    }
+  }
   claim every method { changes_void_tests(old @parts, @parts) }
 
 pub Register is Json
@@ -137,7 +145,14 @@ pub fn Register.grade(self, serial: Str) -> Grade {
     }
   }
 
-  // Nor is it any lower than it has to be.
+  // Nothing hides a failed part, not even a missing test.
+  claim if @parts.get(serial) is some(part) {
+    every held in part.slots {
+      if held is some(inner) and @grade(inner) == :failed { result == :failed }
+    }
+  }
+
+  // The grade is never lower than it has to be.
   claim if @parts.get(serial) is some(part) {
     result == part.own_grade() or any held in part.slots {
       result == if held is some(inner) { @grade(inner) } else { :pending }
