@@ -68,6 +68,14 @@ test "each position gets the lowest grade of module that will do" {
     == Outlook { ring: :middle, filled: 1, in_stock: 0, buildable: 0, short: 1 }
 }
 
+test "nothing is suggested for a support that has failed its own test" {
+  var register = full_support()
+  register.remove("M1")
+  expect plan(register, 10).placements.size == 1
+  retest(edit register, "SUP", :failed)
+  expect plan(register, 10).placements.is_empty()
+}
+
 test "a module that's waiting for its test is counted, but not mounted" {
   var register = full_support()
   register.remove("M1")

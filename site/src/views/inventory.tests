@@ -1,4 +1,5 @@
 import test_tabs { css }
+import ../rules/fixtures { retest }
 import ./scene { open_at, scene }
 
 with test_tabs
@@ -16,6 +17,13 @@ test "a search finds parts by where they're fitted, and outlasts a reload" {
   tab.reload()
   expect tab.texts(css(".row-link")) == ["MB", "TOP"]
   expect tab.is_visible("TOP, middle position 2") and tab.is_visible("850 e⁻")
+}
+
+test "an assembly is listed with the grade of its worst part" {
+  var register = scene()
+  retest(edit register, "MB-S1", :failed, 107)
+  tab = open_at("/parts?search=TOP", register)
+  expect tab.texts(css("td .grade")) == ["✕", "✕"] and tab.is_visible("100–107 V")
 }
 
 test "a scanned serial opens that part, and not a longer one" {

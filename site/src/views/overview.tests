@@ -28,3 +28,9 @@ test "a mounted module whose tests are void isn't called suitable" {
   register.remove("M1-PB")
   expect open_at("/", register).is_visible("6 of 12 positions have a suitable module.")
 }
+
+test "a ring's bar is divided as its counts are" {
+  widths = open_at("/", scene()).bounding_boxes(css(".ring[data-grade=c] i")).map(box => box.width)
+  sixths = widths.map(width => (6.0 * width / widths.sum()).round())
+  expect sixths.filter(share => share > 0.0) == [3.0, 1.0, 2.0]
+}
