@@ -12,7 +12,11 @@ a path { fill: var(--grade); stroke-linejoin: round; }
 .open text, .beam { fill: var(--muted-foreground); }
 .vacant { fill: none; stroke: var(--border); stroke-dasharray: 4 4; }
 
-.rim:not([data-grade="failed"]) { --grade: light-dark(#dfe6ea, #30363a); --on-grade: var(--foreground); }
+.rim:not([data-grade="failed"]) {
+  --grade: light-dark(#dfe6ea, #30363a);
+  --on-grade: var(--foreground);
+}
+
 .rim text { font-size: 10px; font-weight: 600; letter-spacing: 0.04em; }
 
 .beam-pipe { fill: var(--muted); stroke: var(--border); stroke-width: 4; }

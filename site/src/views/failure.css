@@ -1,4 +1,8 @@
-.failure { border-color: color-mix(in srgb, #d1342f 45%, var(--card)); background: color-mix(in srgb, #d1342f 5%, var(--card)); }
+.failure {
+  border-color: color-mix(in srgb, #d1342f 45%, var(--card));
+  background: color-mix(in srgb, #d1342f 5%, var(--card));
+}
+
 h2 { display: flex; align-items: center; gap: 0.5rem; color: light-dark(#b3221e, #ff9a94); }
 dl { display: grid; grid-template-columns: minmax(0, 1fr); gap: 0.6rem; }
 dl:empty, .row:empty { display: none; }

@@ -12,5 +12,13 @@
   line-height: 1;
 }
 
-.part { display: inline-flex; align-items: center; gap: 0.4rem; color: inherit; font-weight: 600; text-decoration: none; }
+.part {
+  display: inline-flex;
+  align-items: center;
+  gap: 0.4rem;
+  color: inherit;
+  font-weight: 600;
+  text-decoration: none;
+}
+
 .part:hover { color: var(--primary-text); }

@@ -1,5 +1,18 @@
-.scale { position: relative; display: grid; grid-template-columns: repeat(4, 1fr); margin-top: 1.25rem; }
-.scale span { padding: 0.25rem 0; background: var(--grade); color: var(--on-grade); font-size: 0.75rem; text-align: center; }
+.scale {
+  position: relative;
+  display: grid;
+  grid-template-columns: repeat(4, 1fr);
+  margin-top: 1.25rem;
+}
+
+.scale span {
+  padding: 0.25rem 0;
+  background: var(--grade);
+  color: var(--on-grade);
+  font-size: 0.75rem;
+  text-align: center;
+}
+
 .scale span:first-of-type { border-radius: 6px 0 0 6px; }
 .scale span:last-of-type { border-radius: 0 6px 6px 0; }
 

@@ -1,7 +1,25 @@
 .plot { display: flex; padding: 2px 0.6rem; overflow-x: auto; }
-.pile { display: flex; flex: 1 0 0; flex-direction: column-reverse; align-items: center; gap: 2px; min-width: 1.45rem; }
 
-.tick { display: flex; justify-content: center; width: 100%; height: 1.5rem; margin-top: 3px; padding-top: 3px; border-top: 1px solid var(--input); color: var(--muted-foreground); white-space: nowrap; }
+.pile {
+  display: flex;
+  flex: 1 0 0;
+  flex-direction: column-reverse;
+  align-items: center;
+  gap: 2px;
+  min-width: 1.45rem;
+}
+
+.tick {
+  display: flex;
+  justify-content: center;
+  width: 100%;
+  height: 1.5rem;
+  margin-top: 3px;
+  padding-top: 3px;
+  border-top: 1px solid var(--input);
+  color: var(--muted-foreground);
+  white-space: nowrap;
+}
 
 .dot {
   display: grid;
