@@ -47,7 +47,7 @@ experiment. They're in site/src/rules/kinds.stet.
 
 ## What's proved
 
-The first four hold for every change that a register allows. Restoring a backup or starting over
+The first three hold for every change that a register allows. Restoring a backup or starting over
 swaps in a different register, and it's proved that the page asks before it calls the code for that.
 
 - A part is in at most one slot, and that slot is for its kind.
