@@ -35,10 +35,38 @@ test "a set is topped up only from the next ring in, once that's provided for" {
   expect kits_of(workshop(["M2"], "bbba")) == ["middle abbb"]
   expect kits_of(workshop(["M1", "M2"], "bbba")).is_empty()
   expect kits_of(workshop(["M4"], "ccca")).is_empty()
-  expect kits_of(workshop(["M4"], "aaaa")) == ["spare aaaa"]
   expect kits_of(workshop(["M1", "M4"], "ccca")).is_empty()
   expect kits_of(workshop(["M1", "M4"], "cccab")) == ["outer bccc"]
   expect kits_of(workshop(["M2", "M4"], "cccab")).is_empty()
+}
+
+const all_six: List<Text> = ["M1", "M2", "M3", "M4", "M5", "M6"]
+
+test "a whole set goes to a ring that's short, and is a spare only after that" {
+  expect kits_of(workshop(["M4"], "aaaa")) == ["outer aaaa"]
+
+  six = ["inner", "middle", "middle", "outer", "outer", "outer"].map(ring => "{ring} aaaa")
+  register = workshop(all_six, "a".repeat(24))
+  expect kits_of(register) == six
+  expect plan(register, 10).outlooks.map(it => (it.buildable, it.short)) == [(1, 0), (2, 0), (3, 0)]
+  expect kits_of(workshop(all_six, "a".repeat(28))) == six + ["spare aaaa"]
+}
+
+test "a single grade A sensor doesn't top up an outer set, even if nothing else needs it" {
+  register = workshop(all_six, "a".repeat(13) + "ccc")
+  expect kits_of(register) == ["inner aaaa", "middle aaaa", "middle aaaa"]
+  expect plan(register, 10).outlooks[2].short == 3
+}
+
+test "a set that would be a spare comes after the ring's own, with the lowest boards that will do" {
+  var register = workshop(["M4", "M5", "M6"], "aaaacccb")
+  for i, grade in [Grade.a, :b, :c] {
+    stock(edit register, "RB{i}", :readout, grade)
+    stock(edit register, "PB{i}", :power, grade)
+  }
+
+  expect kits_of(register) == ["outer bccc", "outer aaaa"]
+  expect plan(register, 10).kits[1].slots()[4..] == ["RB1", "PB1"]
 }
 
 test "a kit is no better than its boards" {
