@@ -1,3 +1,4 @@
+import ./drawn { drawn_workshop }
 import ./fixtures { full_support, retest, stock, stock_module }
 
 // Returns a support with these modules scrapped, and a sensor in stock for each letter of `grades`.
@@ -137,6 +138,16 @@ test "every kit can be built, and none takes what a short ring further in could 
     expect prospect(register, "M{i}").meets(ring.needs)
     for inside in made.outlooks[..Int(ring)] {
       expect inside.short == 0 or not kit.sensors.any(it => it.grade.meets(inside.ring.needs))
+    }
+  }
+}
+
+test "no set is called a spare while a ring that it's good enough for is short" (seed: Int) {
+  (register, tolerance) = drawn_workshop(seed)
+  made = plan(register, tolerance)
+  for spare in made.kits.filter(kit => kit.ring is none) {
+    for outlook in made.outlooks {
+      expect outlook.short == 0 or not spare.grade(register).meets(outlook.ring.needs)
     }
   }
 }
