@@ -40,6 +40,9 @@ experiment. They're in site/src/rules/kinds.stet.
 - **Suggestions** serve the rings from the inside out, each with the lowest grade that will do. A set
   borrows sensors only from the next grade up, and only once that grade's ring has all it needs.
   Sets are picked one at a time, so with mixed grades there may be a way to make more of them.
+- A set is a **spare** only if no ring that it's good enough for is short. Otherwise it goes to that
+  ring, after the ring's other sets, counts as matched, and gets the lowest grade of boards that
+  will do there. So the outer ring may get four grade A sensors, but never one to top up a set.
 - A voltage mismatch, or a grade that's too low for its ring, gets a **warning** and isn't refused,
   since the register has to record what was really built.
 - There's **no undo**, since that would return glued parts to stock. Correct a reading with another

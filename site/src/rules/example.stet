@@ -84,7 +84,10 @@ fn Story.build(edit self, count: Int) -> List<Text> {
   @now += 24h * 5
   var built = List<Text>()
   for kit in planning.plan(@book.register, 10).kits {
-    (some(_), some(readout), some(power)) = (kit.ring, kit.readout, kit.power) else continue
+    (some(ring), some(readout), some(power)) = (kit.ring, kit.readout, kit.power) else continue
+
+    // They know that more supports are coming, whose inner positions will need these sensors.
+    if ring == :outer and kit.sensors.all(sensor => sensor.grade == :a) { continue }
     if built.size == count { break }
     serial = @book.register.next_serial(:module)
     @run(:build(serial, kit.sensors.map(sensor => sensor.serial) + [readout, power]))

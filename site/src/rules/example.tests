@@ -5,7 +5,8 @@ test "the example has a failure to look into, modules to mount and kits to build
   register = workshop().register
   made = planning.plan(register, 10)
   expect register.grade("SUP-002") == :failed
-  expect not made.placements.is_empty()
+  expect made.placements.map(it => "{it.module} {it.position.support}")
+    == ["M-035 SUP-002", "M-036 SUP-007"]
   expect made.kits.count(kit => kit.readout is not none and kit.power is not none) >= 4
 }
 

@@ -91,8 +91,7 @@ fn Plan.serve(
     } else {
       // The boards are set aside even if there are no sensors to go with them yet.
       (readout, power) = shelf.take_boards(ring.needs)
-      if outlook.short == 0
-          and shelf.take_set(ring.needs, best_allowed, tolerance) is some(sensors) {
+      if outlook.short == 0 and shelf.take_set_for(ring, best_allowed, tolerance) is some(sensors) {
         outlook.buildable += 1
         @kits.push(Kit { ring, sensors, readout, power })
       } else {
@@ -185,6 +184,17 @@ fn take_cheapest(edit from: List<Spare>, needed: Grade) -> Text? {
 
 fn Shelf.take_boards(edit self, needed: Grade) -> (Text?, Text?) {
   (take_cheapest(edit @readouts, needed), take_cheapest(edit @powers, needed))
+}
+
+// When a ring has no more sets of its own, it gets a whole one of a better grade. The rings further
+// in have been served by then, so that set would only be a spare.
+fn Shelf.take_set_for(edit self, ring: Ring, best: Grade, tolerance: Tolerance) -> List<Sensor>? {
+  if @take_set(ring.needs, best, tolerance) is some(set) { return set }
+  for grade in [Grade.b, :a] {
+    if not best.meets(grade) and @take_set(grade, grade, tolerance) is some(set) { return set }
+  }
+
+  none
 }
 
 fn Shelf.take_set(edit self, needed: Grade, best: Grade, tolerance: Tolerance) -> List<Sensor>? {

@@ -1,4 +1,6 @@
 import test_tabs { css, open_tab }
+import ../rules/fixtures { stock }
+import ../rules/register { Register }
 import ./scene { open_at, scene }
 
 with test_tabs
@@ -59,4 +61,16 @@ test "nothing is glued if another tab has taken the last part of the set" {
   tab.click("Cancel")
   tab.click(css(".kit a", text: "A A1"))
   expect tab.is_visible("In stock")
+}
+
+test "grade A sensors fill every ring before a set is called a spare" {
+  var register = Register()
+  register.add("SUP-1", :support)
+  for i in 0..28 { stock(edit register, "A{i}", :sensor, :a, 300) }
+  tab = open_at("/bench", register)
+  expect tab.texts(css(".kit h2")) == [
+    "Set 1 · Inner ring", "Set 2 · Middle ring", "Set 3 · Middle ring", "Set 4 · Outer ring",
+    "Set 5 · Outer ring", "Set 6 · Outer ring", "Set 7 · Spare",
+  ]
+  expect tab.count(css(".shortage")) == 0
 }
