@@ -1,7 +1,7 @@
 import test_tabs { css, open_tab }
-import ../rules/fixtures { stock }
+import ../rules/fixtures { retest, stock }
 import ../rules/register { Register }
-import ./scene { open_at, scene }
+import ./scene { lacking_a_sensor, one_module, open_at, scene }
 
 with test_tabs
 
@@ -73,4 +73,45 @@ test "grade A sensors fill every ring before a set is called a spare" {
     "Set 5 · Outer ring", "Set 6 · Outer ring", "Set 7 · Spare",
   ]
   expect tab.count(css(".shortage")) == 0
+}
+
+test "the sensor that an inner module is waiting for doesn't top up a middle set" {
+  tab = open_at("/bench", lacking_a_sensor(302, [300, 301, 303]))
+  expect tab.count(css(".kit")) == 0
+  expect tab.is_visible("The middle ring is 2 sets short, so grade B sensors are held for it.")
+  tab.click("Detector")
+  expect tab.texts(css(".ring small"))[0] == "1 mounted · 0 built · 0 matched · 0 short"
+}
+
+test "a module that stock can't complete leaves its ring short" {
+  var register = lacking_a_sensor(311, [305, 306, 307])
+  is_retested = each(false, true)
+  if is_retested { retest(edit register, "A5", :a, 310) }
+  tab = open_at("/bench", register)
+  expect tab.count(css(".kit")) == 0
+  tab.click("Detector")
+  expect tab.texts(css(".ring small"))[0]
+    == if is_retested {
+      "1 mounted · 0 built · 0 matched · 0 short"
+    } else {
+      "0 mounted · 0 built · 0 matched · 1 short"
+    }
+}
+
+test "an inner module's unbolted power board isn't given to a set" {
+  var register = one_module()
+  register.fit("M-001", "SUP-1", 0)
+  register.remove("P1")
+  for i, volts in [300, 301, 303, 304] { stock(edit register, "B{i + 1}", :sensor, :b, volts) }
+  stock(edit register, "R2", :readout, :b)
+  tab = open_at("/bench", register)
+  expect tab.texts(css(".kit h2")) == ["Set 1 · Middle ring"]
+  expect tab.texts(css(".kit li")) == [
+    "B B1 300 V",
+    "B B2 301 V",
+    "B B3 303 V",
+    "B B4 304 V",
+    "B R2 readout",
+    "No power board to spare",
+  ]
 }

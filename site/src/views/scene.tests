@@ -1,7 +1,8 @@
 // The small workshop that the page tests start from.
 import json
 import test_tabs { BrowserTab, open_tab }
-import ../rules/fixtures { full_support, stock, stock_module }
+import ../rules/fixtures { full_support, retest, stock, stock_module }
+import ../rules/parts { Volts }
 import ../rules/register { Register }
 
 // SUP is full and all grade A. TOP has only MB, a grade B module, in a middle position. In stock
@@ -19,6 +20,30 @@ pub fn scene() -> Register {
   stock(edit register, "RAW", :sensor, :pending)
   stock(edit register, "RB", :readout, :a)
   stock(edit register, "PB", :power, :a)
+  register
+}
+
+// SUP-1 is empty, and M-001 is in stock. It's grade A, and has A1 to A4 at 300 V, R1 and P1.
+pub fn one_module() -> Register {
+  var register = Register()
+  register.add("SUP-1", :support)
+  register.add("M-001", :module)
+  for number in 1..=4 { stock(edit register, "A{number}", :sensor, :a, 300) }
+  stock(edit register, "R1", :readout, :a)
+  stock(edit register, "P1", :power, :a)
+  for slot, part in ["A1", "A2", "A3", "A4", "R1", "P1"] { register.fit(part, "M-001", slot) }
+  retest(edit register, "M-001", :a)
+  register
+}
+
+// M-001 is in SUP-1's inner position, and has lost A1. In stock are A5, and B1 and so on.
+pub fn lacking_a_sensor(a5_volts: Volts, b_volts: [Volts]) -> Register {
+  var register = one_module()
+  register.fit("M-001", "SUP-1", 0)
+  retest(edit register, "A1", :failed, 300)
+  register.remove("A1")
+  stock(edit register, "A5", :sensor, :a, a5_volts)
+  for i, volts in b_volts { stock(edit register, "B{i + 1}", :sensor, :b, volts) }
   register
 }
 

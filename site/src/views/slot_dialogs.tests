@@ -31,6 +31,17 @@ test "a replacement is ranked, loses the glued part and voids the tests around i
   expect tab.is_visible("Lost with the glue of M2") and not tab.is_visible("Record a test")
 }
 
+test "a part that one module is waiting for isn't another's best match, but can be picked" {
+  var register = scene()
+  register.remove("M2-S1")
+  tab = open_at("/parts/M3", register)
+  tab.click("Replace M3-S1")
+  expect tab.is_checked("B1")
+  tab.click("B2")
+  tab.click("Glue it in")
+  expect tab.texts(css(".slots a"))[0] == "B B2"
+}
+
 test "an unbolted module keeps its grade, and can go on another support" {
   tab = open_at("/parts/SUP", scene())
   tab.click("Remove M6")
