@@ -1,5 +1,6 @@
 import ./drawn { drawn_workshop }
 import ./fixtures { full_support, retest, stock, stock_module }
+import ./parts { Volts }
 
 // Returns a support with these modules scrapped, and a sensor in stock for each letter of `grades`.
 fn workshop(missing: [Text], grades: Str) -> Register {
@@ -149,5 +150,47 @@ test "no set is called a spare while a ring that it's good enough for is short" 
     for outlook in made.outlooks {
       expect outlook.short == 0 or not spare.grade(register).meets(outlook.ring.needs)
     }
+  }
+}
+
+// Tries every way to add sensors from `pool` until there are four.
+fn can_make_four(have: [Volts], pool: [Volts], tolerance: Int) -> Bool {
+  if matching.spread(have) > tolerance { return false }
+  if have.size == 4 { return true }
+  for i, volts in pool {
+    if can_make_four(have + [volts], pool[i + 1..], tolerance) { return true }
+  }
+
+  false
+}
+
+fn can_complete(register: Register, module: Part, usable: [Part], tolerance: Int) -> Bool {
+  for slot, held in module.slots {
+    if held is none and not usable.any(part => Kind.module.takes(slot) == part.kind) {
+      return false
+    }
+  }
+
+  have = register.voltages(register.held_by(module.serial))
+  have.size == 4 or can_make_four(have, usable.filter_map(part => part.volts()), tolerance)
+}
+
+test "a module that's counted as mounted can still be completed once every set is glued" (
+  seed: Int,
+) {
+  (register, tolerance) = drawn_workshop(seed)
+  made = plan(register, tolerance)
+  used = made.kits.flat_map(kit => kit.slots())
+  left = register.select(part => part.place == :stock and not used.has(part.serial))
+  for outlook in made.outlooks {
+    usable = left.filter(part => part.own_grade().meets(outlook.ring.needs))
+    hopeful = register.select(
+      part => part.kind is :module
+        and part.place is :fitted(_, slot)
+        and ring_of(slot) == outlook.ring
+        and prospect(register, part.serial).meets(outlook.ring.needs)
+        and can_complete(register, part, usable, tolerance)
+    )
+    expect outlook.filled <= hopeful.size
   }
 }
