@@ -48,6 +48,44 @@ pub spec fn is_matched(set: [Sensor], pool: [Sensor], tolerance: Int) -> Bool {
   }
 }
 
+// Picks `count` sensors to go with those that are `staying` in a module. It takes the lowest
+// grades, then the closest voltages, and then the first serials.
+pub fn pick_partners(
+  pool: [Sensor],
+  staying: [Volts],
+  count: Size,
+  tolerance: Tolerance,
+) -> List<Sensor>? {
+  claim if result is some(picked) { are_partners(picked, pool, staying, count, tolerance) }
+
+  // Once the lowest voltage is settled, only a sensor above all those that stay widens the spread.
+  highest = staying.max() else 1
+  ranked = pool.sorted_by(it => (it.grade.rank, max(it.volts, highest), it.serial[..]))
+  var options = List<List<Sensor>>()
+  for from in Set.of(pool.map(sensor => sensor.volts) + staying) {
+    if not staying.all(volts => from <= volts <= from + tolerance) { continue }
+    near = in_reach(ranked, from, tolerance)
+    if near.size >= count { options.push(near[..count]) }
+  }
+
+  options.min_by(
+    set => (cost(set), spread(set.map(it => it.volts) + staying), set.map(it => it.serial))
+  )
+}
+
+spec fn are_partners(
+  picked: [Sensor],
+  pool: [Sensor],
+  staying: [Volts],
+  count: Int,
+  tolerance: Int,
+) -> Bool {
+  voltages = picked.map(sensor => sensor.volts) + staying
+  picked.size == count and picked.all(sensor => pool.has(sensor)) and every one in voltages {
+    every other in voltages { one - other <= tolerance }
+  }
+}
+
 fn in_reach(pool: [Sensor], from: Volts, tolerance: Tolerance) -> List<Sensor> {
   pool.filter(sensor => from <= sensor.volts <= from + tolerance)
 }

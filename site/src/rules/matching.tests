@@ -1,3 +1,5 @@
+import random
+
 fn pool_of(sensors: [(Grade, Volts)]) -> List<Sensor> {
   List.filled_by(sensors.size, i => Sensor {
     serial: "S{i}",
@@ -53,4 +55,42 @@ test "picking one grade's sets in turn makes as many as there can be" (offsets: 
   }
 
   expect made == possible and pool.size == 12 - 4 * made
+}
+
+fn partner_serials(sensors: [(Grade, Volts)], staying: [Volts]) -> List<Text>? {
+  picked = try pick_partners(pool_of(sensors), staying, 4 - staying.size, 10)
+  picked.map(sensor => sensor.serial).sorted()
+}
+
+test partner_serials {
+  [(:a, 100), (:b, 110)], [100, 100, 100]      => ["S1"]
+  [(:b, 91), (:b, 102)], [100, 100, 100]       => ["S1"]
+  [(:b, 102), (:b, 98)], [100, 100, 100]       => ["S0"]
+  [(:b, 111), (:b, 89)], [100, 100, 100]       => none
+  [(:b, 94), (:b, 106)], [100, 100]            => none
+  [(:b, 97), (:b, 108), (:b, 109)], [100, 100] => ["S1", "S2"]
+  [(:b, 105)], [100, 105, 111]                 => none
+}
+
+// Returns the sum of the ranks and the spread, for every way to bring `have` up to four sensors.
+fn all_ways(pool: [Sensor], have: [Volts], ranks: Int) -> List<(Int, Int)> {
+  if have.size == 4 { return [(ranks, have.sorted()[3] - have.sorted()[0])] }
+  var ways = List<(Int, Int)>()
+  for i, sensor in pool {
+    ways += all_ways(pool[i + 1..], have + [sensor.volts], ranks + sensor.grade.rank)
+  }
+
+  ways
+}
+
+test "no other partners have lower grades, or the same grades and closer voltages" (seed: Int) {
+  var rng = random.new(seed)
+  staying = List.filled_by(rng.below(4), _ => Volts(rng.between(100, 106)))
+  pool = pool_of(
+    List.filled_by(rng.below(12), _ => ([Grade.a, :b][rng.below(2)], Volts(rng.between(90, 116))))
+  )
+  tolerance = Tolerance(rng.below(14))
+  best = all_ways(pool, staying, 0).filter(way => way.1 <= tolerance).min()
+  picked = pick_partners(pool, staying, 4 - staying.size, tolerance) else []
+  expect all_ways(pool.filter(sensor => picked.has(sensor)), staying, 0).first() == best
 }
