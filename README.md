@@ -43,6 +43,18 @@ experiment. They're in site/src/rules/kinds.stet.
 - A set is a **spare** only if no ring that it's good enough for is short. Otherwise it goes to that
   ring, after the ring's other sets, counts as matched, and gets the lowest grade of boards that
   will do there. So the outer ring may get four grade A sensors, but never one to top up a set.
+- Parts are **held** for a mounted module that has empty slots and is otherwise good enough for its
+  ring, if stock can fill them all. Its position then counts as mounted. If stock can't, nothing is
+  held, and the position counts like one whose module has failed.
+  - The parts have to be good enough for the ring, and new sensors have to keep all four within the
+    voltage limit. A better sensor is borrowed only where it could top up a set for that ring. The
+    lowest grades come first, and then the closest voltages.
+  - Within a ring, these modules come before new sets, in order of support and position. They come
+    after the rings further in, which set boards aside even for the positions that are short.
+  - A module that lacks only boards gets them even if its sensors are too far apart, as it would
+    count as mounted if it were whole.
+  - The bench says what's held for which module. A held part is in no suggested set, and is never
+    the "Best match" for another module. It can still be picked by hand.
 - A voltage mismatch, or a grade that's too low for its ring, gets a **warning** and isn't refused,
   since the register has to record what was really built.
 - There's **no undo**, since that would return glued parts to stock. Correct a reading with another

@@ -14,11 +14,15 @@ pub data Placement { key module: Text, position: Position }
 // The parts for one module. It has no `ring` if it's a spare, and no board if none is good enough.
 pub data Kit { ring: Ring?, sensors: List<Sensor>, readout: Text?, power: Text? }
 
+// The parts in stock that will fill all of a mounted module's empty slots.
+pub data Hold { key module: Text, parts: List<Text> }
+
 // How a ring's positions stand. Each of them is in one of the four counts.
 pub data Outlook { key ring: Ring, filled: Int, in_stock: Int, buildable: Int, short: Int }
 
 pub data Plan {
   placements: List<Placement> = [],
+  holds: List<Hold> = [],
   kits: List<Kit> = [],
   outlooks: List<Outlook> = [],
 }
@@ -48,8 +52,8 @@ pub fn plan(register: Register, tolerance: Tolerance) -> Plan {
   var shelf = shelf_of(register)
   var made = Plan {}
   for ring in Ring.all {
-    // Glue is for good, so a set borrows sensors only from the next ring in, and only once that
-    // ring has all that it needs.
+    // Glue is for good, so a set or a repair borrows sensors only from the next ring in, and only
+    // once that ring has all that it needs.
     best_allowed = if made.outlooks.last() is some(inside) and inside.short == 0 {
       inside.ring.needs
     } else {
@@ -78,10 +82,22 @@ fn Plan.serve(
   tolerance: Tolerance,
 ) {
   var outlook = Outlook { ring, filled: 0, in_stock: 0, buildable: 0, short: 0 }
+  var open = List<Position>()
   for position in positions(register, ring) {
-    if position.occupant is some(module) and prospect(register, module).meets(ring.needs) {
+    if position.occupant is some(module)
+        and prospect(register, module).meets(ring.needs)
+        and shelf.parts_for(register, module, ring.needs, best_allowed, tolerance) is some(parts) {
       outlook.filled += 1
-    } else if take_cheapest(edit shelf.tested_modules, ring.needs) is some(module) {
+      if parts.is_empty() { continue }
+      shelf.remove(parts)
+      @holds.push(Hold { module, parts })
+    } else {
+      open.push(position)
+    }
+  }
+
+  for position in open {
+    if take_cheapest(edit shelf.tested_modules, ring.needs) is some(module) {
       outlook.in_stock += 1
       if register.parts[position.support].own_grade() != :failed {
         @placements.push(Placement { module, position })
@@ -118,7 +134,7 @@ fn positions(register: Register, ring: Ring) -> List<Position> {
 }
 
 // Counts the positions whose module is tested and good enough. An Outlook's `filled` also has those
-// whose module is only waiting for a repair or a retest.
+// whose module is only waiting for a retest, or for parts that are held for it.
 pub fn finished_count(register: Register) -> Int {
   Ring.all.sum(
     ring => positions(register, ring)
@@ -176,10 +192,48 @@ fn take_cheapest(edit from: List<Spare>, needed: Grade) -> Text? {
     }
   }
 
+  chosen = try cheapest(from, needed)
+  from.retain(spare => spare.serial != chosen)
+  chosen
+}
+
+fn cheapest(from: [Spare], needed: Grade) -> Text? {
   enough = from.filter(spare => spare.grade.meets(needed))
-  cheapest = try enough.min_by(spare => spare.grade.rank)
-  from.retain(spare => spare.serial != cheapest.serial)
-  cheapest.serial
+  enough.min_by(spare => spare.grade.rank)?.serial
+}
+
+// Returns a part for each of a module's empty slots, or none if there's a slot that can't be
+// filled.
+fn Shelf.parts_for(
+  self,
+  register: Register,
+  module: Str,
+  needed: Grade,
+  best: Grade,
+  tolerance: Tolerance,
+) -> List<Text>? {
+  slots = register.parts[module].slots
+  var found = List<Text>()
+  missing = slots[..kinds.sensors_per_module].count(held => held is none)
+  if missing > 0 {
+    staying = register.voltages(register.held_by(module))
+    picked = try matching.pick_partners(@sensors_between(needed, best), staying, missing, tolerance)
+    found = picked.map(sensor => sensor.serial)
+  }
+
+  if slots[kinds.readout_slot] is none { found.push(try cheapest(@readouts, needed)) }
+  if slots[kinds.power_slot] is none { found.push(try cheapest(@powers, needed)) }
+  found
+}
+
+fn Shelf.remove(edit self, serials: [Text]) {
+  @sensors.retain(sensor => not serials.has(sensor.serial))
+  @readouts.retain(board => not serials.has(board.serial))
+  @powers.retain(board => not serials.has(board.serial))
+}
+
+fn Shelf.sensors_between(self, needed: Grade, best: Grade) -> List<Sensor> {
+  @sensors.filter(sensor => sensor.grade.meets(needed) and best.meets(sensor.grade))
 }
 
 fn Shelf.take_boards(edit self, needed: Grade) -> (Text?, Text?) {
@@ -198,8 +252,7 @@ fn Shelf.take_set_for(edit self, ring: Ring, best: Grade, tolerance: Tolerance) 
 }
 
 fn Shelf.take_set(edit self, needed: Grade, best: Grade, tolerance: Tolerance) -> List<Sensor>? {
-  allowed = @sensors.filter(sensor => sensor.grade.meets(needed) and best.meets(sensor.grade))
-  set = try matching.pick_set(allowed, tolerance)
+  set = try matching.pick_set(@sensors_between(needed, best), tolerance)
   @sensors.retain(sensor => not set.has(sensor))
   set.sorted_by(sensor => sensor.volts)
 }

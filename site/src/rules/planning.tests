@@ -115,6 +115,70 @@ test "a module that's waiting for its test is counted, but not mounted" {
   expect made.placements.is_empty() and made.outlooks[0].in_stock == 1
 }
 
+// As `workshop`, but these parts have also been taken out of the mounted modules, and are gone.
+fn lacking(removed: [Text], missing: [Text], grades: Str) -> Register {
+  var register = workshop(missing, grades)
+  for part in removed {
+    register.remove(part)
+    if not register.part(part).is_gone() { register.scrap(part) }
+  }
+
+  register
+}
+
+fn holds_of(register: Register) -> List<Text> {
+  plan(register, 10).holds.map(hold => "{hold.module}: {hold.parts.join(" ")}")
+}
+
+test "a waiting module gets the lowest grades, and borrows only what a set could" {
+  expect holds_of(lacking(["M2-S1"], [], "acb")) == ["M2: S2"]
+  expect holds_of(lacking(["M2-S1"], [], "ac")) == ["M2: S0"]
+  expect holds_of(lacking(["M2-S1"], ["M1"], "ac")).is_empty()
+  expect holds_of(lacking(["M4-S1"], [], "ab")) == ["M4: S1"]
+  expect holds_of(lacking(["M4-S1"], ["M2"], "ab")).is_empty()
+  expect holds_of(lacking(["M4-S1"], [], "a")).is_empty()
+}
+
+test "nothing is held for a module unless all of its slots can be filled" {
+  var register = lacking(["M2-S1", "M2-RB", "M2-PB", "M3-S1"], [], "b")
+  stock(edit register, "RB", :readout, :b)
+  stock(edit register, "PB0", :power, :c)
+  expect holds_of(register) == ["M3: S0"]
+  expect plan(register, 10).outlooks[1]
+    == Outlook { ring: :middle, filled: 1, in_stock: 0, buildable: 0, short: 1 }
+
+  stock(edit register, "PB1", :power, :a)
+  stock(edit register, "PB2", :power, :b)
+  expect holds_of(register) == ["M2: S0 RB PB2"]
+}
+
+test "a module that can't be completed, or is too low anyway, is replaced like a failed one" {
+  is_too_low = each(false, true)
+  var register = lacking(["M2-S1"], [], if is_too_low { "b" } else { "" })
+  if is_too_low { retest(edit register, "M2-RB", :c) }
+  stock_module(edit register, "NEW", :b)
+  expect holds_of(register).is_empty()
+  expect plan(register, 10).placements.map(it => it.position.occupant) == ["M2"]
+}
+
+test "waiting modules come after the rings further in, and before their own ring's sets" {
+  expect kits_of(lacking(["M2-S1"], ["M1"], "aaaa")) == ["inner aaaa"]
+  expect holds_of(lacking(["M3-S1", "M2-S1"], [], "b")) == ["M2: S0"]
+
+  var register = lacking(["M3-S1"], [], "bbbb")
+  retest(edit register, "M2", :failed)
+  expect holds_of(register) == ["M3: S0"] and kits_of(register).is_empty()
+}
+
+test "sensors that are already too far apart rule out another sensor, but not a board" {
+  var register = workshop([], "a")
+  retest(edit register, "M1-S2", :a, 111)
+  register.remove("M1-PB")
+  expect holds_of(register) == ["M1: M1-PB"]
+  register.remove("M1-S1")
+  expect holds_of(register).is_empty()
+}
+
 test "every kit can be built, and none takes what a short ring further in could use" (
   stocked: [(u8, Grade); 40],
   width: u8,
@@ -192,5 +256,43 @@ test "a module that's counted as mounted can still be completed once every set i
         and can_complete(register, part, usable, tolerance)
     )
     expect outlook.filled <= hopeful.size
+  }
+}
+
+// The register refuses a part that has already been fitted, so this fails if one is promised twice.
+test "the whole plan can be carried out, and completes each module that's counted as mounted" (
+  seed: Int,
+) {
+  (start, tolerance) = drawn_workshop(seed)
+  made = plan(start, tolerance)
+  var register = copy start
+  for i, kit in made.kits {
+    register.add("NEW{i}", :module)
+    for slot, part in kit.slots() {
+      if part is some(serial) { register.fit(serial, "NEW{i}", slot) }
+    }
+  }
+
+  for hold in made.holds {
+    var unfitted = copy hold.parts
+    for slot, held in start.part(hold.module).slots {
+      if held is none { register.fit(unfitted.remove(0), hold.module, slot) }
+    }
+
+    expect unfitted.is_empty()
+    if register.voltages(hold.parts).is_empty() { continue }
+    expect matching.spread(register.voltages(register.held_by(hold.module))) <= tolerance
+  }
+
+  for outlook in made.outlooks {
+    mounted = positions(register, outlook.ring).filter_map(position => position.occupant)
+    expect outlook.filled == mounted.count(
+      it => register.held_by(it).size == 6 and prospect(register, it).meets(outlook.ring.needs)
+    )
+  }
+
+  for placement in made.placements {
+    if placement.position.occupant is some(other) { register.remove(other) }
+    register.fit(placement.module, placement.position.support, placement.position.slot)
   }
 }

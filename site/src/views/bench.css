@@ -28,4 +28,5 @@
 }
 
 .untested { --gap: 0.4rem 1rem; }
+.hold { --gap: 0.4rem 0.6rem; }
 .shortage { white-space: normal; }

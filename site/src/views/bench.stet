@@ -31,6 +31,7 @@ view Bench() at "/bench" in Layout {
   </header>
   <Matching marked={workshop.plan.kits.find_where(kit => @pointed_at == kit)}/>
   <Untested/>
+  <Holds/>
   <Shortages/>
   <Kits on.build={@building = value.slots()} on.point={@pointed_at = value}/>
   if @building is some(slots) {
@@ -56,7 +57,7 @@ view Matching(marked: Int?) {
     if not @sensors.is_empty() {
       <VoltagePlot sensors={@sensors} kits={workshop.plan.kits} marked={marked}/>
       <small class="muted">
-        "Each mark is a usable sensor, in its grade's color. A solid one is in a set below, and a hollow one is waiting for partners."
+        "Each mark is a usable sensor, in its grade's color. A solid one is in a set below, and a hollow one is held for a module or waiting for partners."
       </small>
     }
   </div>
@@ -101,6 +102,18 @@ view Untested() {
         <PartLink serial={part.serial}/>
       }
       if @waiting.size > most_untested_shown { "and {@waiting.size - most_untested_shown} more" }
+    </div>
+  }
+}
+
+view Holds() {
+  for hold in workshop.plan.holds {
+    <div class="row hold">
+      for serial in hold.parts { <PartLink serial={serial}/> " " }
+      <span class="muted">
+        if hold.parts.size == 1 { "is held for " } else { "are held for " }
+      </span>
+      <PartLink serial={hold.module}/>
     </div>
   }
 }

@@ -78,6 +78,7 @@ test "grade A sensors fill every ring before a set is called a spare" {
 test "the sensor that an inner module is waiting for doesn't top up a middle set" {
   tab = open_at("/bench", lacking_a_sensor(302, [300, 301, 303]))
   expect tab.count(css(".kit")) == 0
+  expect tab.texts(css(".hold")) == ["A A5 is held for ? M-001"]
   expect tab.is_visible("The middle ring is 2 sets short, so grade B sensors are held for it.")
   tab.click("Detector")
   expect tab.texts(css(".ring small"))[0] == "1 mounted · 0 built · 0 matched · 0 short"
@@ -89,6 +90,8 @@ test "a module that stock can't complete leaves its ring short" {
   if is_retested { retest(edit register, "A5", :a, 310) }
   tab = open_at("/bench", register)
   expect tab.count(css(".kit")) == 0
+  expect tab.texts(css(".hold")).join("")
+    == if is_retested { "A A5 is held for ? M-001" } else { "" }
   tab.click("Detector")
   expect tab.texts(css(".ring small"))[0]
     == if is_retested {
@@ -105,6 +108,7 @@ test "an inner module's unbolted power board isn't given to a set" {
   for i, volts in [300, 301, 303, 304] { stock(edit register, "B{i + 1}", :sensor, :b, volts) }
   stock(edit register, "R2", :readout, :b)
   tab = open_at("/bench", register)
+  expect tab.texts(css(".hold")) == ["A P1 is held for ? M-001"]
   expect tab.texts(css(".kit h2")) == ["Set 1 · Middle ring"]
   expect tab.texts(css(".kit li")) == [
     "B B1 300 V",
@@ -114,4 +118,11 @@ test "an inner module's unbolted power board isn't given to a set" {
     "B R2 readout",
     "No power board to spare",
   ]
+}
+
+test "the bench lists each waiting module with all of its parts" {
+  var register = scene()
+  for part in ["M1-PB", "M2-S1", "M2-S2"] { register.remove(part) }
+  expect open_at("/bench", register).texts(css(".hold"))
+    == ["A M1-PB is held for ? M1", "B B2 B B1 are held for ? M2"]
 }
