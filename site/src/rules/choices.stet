@@ -4,7 +4,7 @@ import ./grades { Grade }
 import ./kinds { Ring, ring_of }
 import ./matching { Tolerance }
 import ./parts { Part }
-import ./planning { Outlook }
+import ./planning { Outlook, Plan }
 import ./register { Register }
 
 pub data Choice {
@@ -14,17 +14,26 @@ pub data Choice {
   is_too_low: Bool,
   is_mismatched: Bool,
   wanted_by: Ring?,  // This is a ring further in, which still needs parts as good as this one.
+  held_for: Text?,   // This is another module, which is waiting for the part.
+  is_due: Bool,      // The part is held for this module, and the slot is empty.
 }
 
 pub fn Choice.is_suitable(self) -> Bool { not @is_too_low and not @is_mismatched }
 
-// The suitable parts come first, and of those the lowest grade and then the closest voltage.
+pub fn best_match(offered: [Choice]) -> Text? {
+  offered.first_where(
+    it => it.is_suitable() and it.wanted_by is none and it.held_for is none
+  )?.serial
+}
+
+// What's held for this slot comes first, since another part might not go with the rest of what's
+// held. Then come the suitable parts, and of those the lowest grade and then the closest voltage.
 pub fn for_slot(
   register: Register,
   assembly: Part,
   slot: Size,
   tolerance: Tolerance,
-  outlooks: [Outlook],
+  plan: Plan,
 ) -> List<Choice> {
   kind = assembly.kind.takes(slot) else return []
   needed = grade_needed(register, assembly, slot)
@@ -35,7 +44,9 @@ pub fn for_slot(
     if not grade.is_pass() { continue }
     spread = if part.volts() is some(volts) { matching.spread([volts] + copy staying) } else { 0 }
 
-    wanting = outlooks.first_where(
+    held_for = plan.held_for(part.serial)
+    is_due = held_for == assembly.serial and assembly.slots[slot] is none
+    wanting = plan.outlooks.first_where(
       it => is_wanting(it, kind) and grade.meets(it.ring.needs) and not needed.meets(it.ring.needs)
     )
     found.push(Choice {
@@ -44,12 +55,20 @@ pub fn for_slot(
       spread,
       is_too_low: not grade.meets(needed),
       is_mismatched: spread > tolerance,
-      wanted_by: wanting?.ring,
+      wanted_by: if is_due { none } else { wanting?.ring },
+      held_for: if held_for == assembly.serial { none } else { held_for },
+      is_due,
     })
   }
 
   found.sorted_by(
-    it => (max(it.spread, tolerance), it.is_too_low, (it.grade.rank - needed.rank).abs(), it.spread)
+    it => (
+      not it.is_due,
+      max(it.spread, tolerance),
+      it.is_too_low,
+      (it.grade.rank - needed.rank).abs(),
+      it.spread,
+    )
   )
 }
 

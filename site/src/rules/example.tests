@@ -13,5 +13,6 @@ test "the example has a failure to look into, modules to mount and kits to build
 test "the example's failed sensor has a good replacement in stock" {
   register = workshop().register
   :fitted(module, slot) = impact.causes(register, "SUP-002")[0].place else panic("it's in a module")
-  expect choices.for_slot(register, register.part(module), slot, 10, [])[0].is_suitable()
+  expect choices.for_slot(register, register.part(module), slot, 10, planning.Plan {})[0]
+    .is_suitable()
 }

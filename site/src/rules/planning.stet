@@ -27,6 +27,11 @@ pub data Plan {
   outlooks: List<Outlook> = [],
 }
 
+// Returns the module that a part is held for.
+pub fn Plan.held_for(self, serial: Str) -> Text? {
+  (try @holds.first_where(hold => hold.parts.has(serial))).module
+}
+
 pub fn Kit.grade(self, register: Register) -> Grade {
   lowest(@slots().filter_map(held => register.grade(try held)))
 }

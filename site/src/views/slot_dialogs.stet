@@ -10,9 +10,8 @@ import ./labels { GradeMark }
 
 pub view FitDialog(assembly: Part, slot: Size, on.close) {
   live offered =
-    choices.for_slot(workshop.register, assembly, slot, workshop.tolerance, workshop.plan.outlooks)
-  live best =
-    @offered.first_where(choice => choice.is_suitable() and choice.wanted_by is none)?.serial
+    choices.for_slot(workshop.register, assembly, slot, workshop.tolerance, workshop.plan)
+  live best = choices.best_match(@offered)
   var chosen: Text? = @best
   live occupant = assembly.slots[slot]
   var occupant_at_first = @occupant
@@ -86,7 +85,9 @@ view Offer(choice: Choice, is_best: Bool) {
       <span class="badge warning">" {choice.spread} V apart"</span>
     }
     if choice.is_too_low { <span class="badge warning">" Grade too low"</span> }
-    if choice.is_suitable() and choice.wanted_by is some(ring) {
+    if choice.held_for is some(module) {
+      <span class="badge">" Held for {module}"</span>
+    } else if choice.is_suitable() and choice.wanted_by is some(ring) {
       <span class="badge">" Save for the {ring.name} ring"</span>
     }
   </span>

@@ -36,6 +36,8 @@ test "a part that one module is waiting for isn't another's best match, but can 
   register.remove("M2-S1")
   tab = open_at("/parts/M3", register)
   tab.click("Replace M3-S1")
+  expect tab.texts(css(".choice"))[..2]
+    == ["B B2 2.50 µA at 102 V Held for M2", "B B1 2.50 µA at 109 V Best match"]
   expect tab.is_checked("B1")
   tab.click("B2")
   tab.click("Glue it in")
