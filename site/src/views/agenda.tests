@@ -1,6 +1,6 @@
 import test_tabs { css }
-import ../rules/fixtures { retest }
-import ./scene { open_at, scene }
+import ../rules/fixtures { retest, stock }
+import ./scene { one_module, open_at, scene }
 
 with test_tabs
 
@@ -30,4 +30,13 @@ test "a spare module is offered in place of a failed one" {
   tab.click("Bolt it on")
   expect tab.texts(css(".cell .letter")) == ["A", "A", "A", "A", "C", "A", "B"]
   expect tab.texts(css(".rim"))[0] == "SUP · Pending" and tab.count(css(".placement")) == 0
+}
+
+test "a failed support doesn't hide a module from a sound one" {
+  var register = one_module()
+  retest(edit register, "SUP-1", :failed)
+  stock(edit register, "SUP-2", :support, :a)
+  tab = open_at("/", register)
+  expect tab.texts(css(".placement")) == ["A M-001 → SUP-2, inner position 1 Mount"]
+  expect tab.texts(css(".ring small"))[0] == "0 mounted · 1 built · 0 matched · 1 short"
 }
