@@ -296,3 +296,32 @@ test "the whole plan can be carried out, and completes each module that's counte
     register.fit(placement.module, placement.position.support, placement.position.slot)
   }
 }
+
+test "a sound support goes without a tested module only for the sake of a ring further in" (
+  seed: Int,
+) {
+  (register, tolerance) = drawn_workshop(seed)
+  made = plan(register, tolerance)
+  sound = supports(register).filter(it => it.own_grade() != :failed).map(it => it.serial)
+  expect made.placements.all(it => sound.has(it.position.support))
+
+  withheld = in_stock(register, :module)
+    .filter(module => not made.placements.any(it => it.module == module.serial))
+  var withheld_further_in = 0
+  for outlook in made.outlooks {
+    ring = outlook.ring
+    expect outlook.total() == supports(register).size * (Int(ring) + 1)
+    offered = made.placements.map(it => it.position).filter(it => ring_of(it.slot) == ring)
+    for position in positions(register, ring) {
+      if not sound.has(position.support) or offered.has(position) { continue }
+      if position.occupant is some(module) and prospect(register, module).meets(ring.needs) {
+        continue
+      }
+
+      expect withheld.count(it => register.grade(it.serial).meets(ring.needs))
+        <= withheld_further_in
+    }
+
+    withheld_further_in += outlook.in_stock - offered.size
+  }
+}
