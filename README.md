@@ -55,6 +55,9 @@ experiment. They're in site/src/rules/kinds.stet.
     count as mounted if it were whole.
   - The bench says what's held for which module. A held part is in no suggested set, and is never
     the "Best match" for another module. It can still be picked by hand.
+- A support that has **failed** its own test is offered nothing to mount, though its positions still
+  count in the ring's totals. Within each ring, the other supports get the modules in stock first.
+  If a tested one is left over for it, "Ready to mount" says that the module is kept for it.
 - A voltage mismatch, or a grade that's too low for its ring, gets a **warning** and isn't refused,
   since the register has to record what was really built.
 - There's **no undo**, since that would return glued parts to stock. Correct a reading with another

@@ -22,6 +22,7 @@ pub data Outlook { key ring: Ring, filled: Int, in_stock: Int, buildable: Int, s
 
 pub data Plan {
   placements: List<Placement> = [],
+  kept: List<Placement> = [],  // These can't be mounted yet, since their support has failed.
   holds: List<Hold> = [],
   kits: List<Kit> = [],
   outlooks: List<Outlook> = [],
@@ -101,10 +102,14 @@ fn Plan.serve(
     }
   }
 
+  // Sound supports come first, and a module that has to be swapped comes before an empty position.
+  open.sort_by(position => (is_on_failed_support(register, position), position.occupant is none))
   for position in open {
     if take_cheapest(edit shelf.tested_modules, ring.needs) is some(module) {
       outlook.in_stock += 1
-      if register.parts[position.support].own_grade() != :failed {
+      if is_on_failed_support(register, position) {
+        @kept.push(Placement { module, position })
+      } else {
         @placements.push(Placement { module, position })
       }
     } else if take_cheapest(edit shelf.untested_modules, ring.needs) is not none {
@@ -124,7 +129,12 @@ fn Plan.serve(
   @outlooks.push(outlook)
 }
 
-// The positions whose module has to be swapped come before the empty ones.
+// Only the support's own test counts, since a failed module fails its support too.
+fn is_on_failed_support(register: Register, position: Position) -> Bool {
+  register.parts[position.support].own_grade() == :failed
+}
+
+// Returns a ring's positions, in order of support and slot.
 fn positions(register: Register, ring: Ring) -> List<Position> {
   var found = List<Position>()
   for support in supports(register) {
@@ -135,7 +145,7 @@ fn positions(register: Register, ring: Ring) -> List<Position> {
     }
   }
 
-  found.sorted_by(position => position.occupant is none)
+  found
 }
 
 // Counts the positions whose module is tested and good enough. An Outlook's `filled` also has those

@@ -106,6 +106,18 @@ test "nothing is suggested for a support that has failed its own test" {
   expect plan(register, 10).placements.is_empty()
 }
 
+test "a sound support gets a module before a failed one's swap, but not before a ring further in" {
+  var register = full_support()
+  for module in ["M1", "M2"] { retest(edit register, module, :failed) }
+  retest(edit register, "SUP", :failed)
+  register.add("TOP", :support)
+  for serial in ["A1", "A2"] { stock_module(edit register, serial, :a) }
+  stock_module(edit register, "B1", :b)
+  made = plan(register, 10)
+  expect made.placements.map(it => "{it.module} {it.position.support} {it.position.slot}") == ["A1 TOP 0", "B1 TOP 1"]
+  expect made.kept.map(it => "{it.module} {it.position.support} {it.position.slot}") == ["A2 SUP 0"]
+}
+
 test "a module that's waiting for its test is counted, but not mounted" {
   var register = full_support()
   register.remove("M1")
@@ -291,7 +303,7 @@ test "the whole plan can be carried out, and completes each module that's counte
     )
   }
 
-  for placement in made.placements {
+  for placement in made.placements + made.kept {
     if placement.position.occupant is some(other) { register.remove(other) }
     register.fit(placement.module, placement.position.support, placement.position.slot)
   }

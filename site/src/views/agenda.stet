@@ -36,7 +36,7 @@ pub view ReadyToMount() {
 
   <div class="card agenda">
     <h2>"Ready to mount"</h2>
-    if workshop.plan.placements.is_empty() {
+    if workshop.plan.placements.is_empty() and workshop.plan.kept.is_empty() {
       <p class="muted">
         "No tested module in stock suits an open position. " <a href="/bench">"Go to the bench"</a>
       </p>
@@ -53,6 +53,14 @@ pub view ReadyToMount() {
           >
             " Mount"
           </button>
+        </li>
+      }
+      for placement in workshop.plan.kept {
+        <li class="item kept">
+          <PartLink serial={placement.module}/>
+          <span class="words muted">
+            " is kept for {placement.position.support}, which has failed."
+          </span>
         </li>
       }
     </ul>

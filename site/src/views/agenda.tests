@@ -39,4 +39,21 @@ test "a failed support doesn't hide a module from a sound one" {
   tab = open_at("/", register)
   expect tab.texts(css(".placement")) == ["A M-001 → SUP-2, inner position 1 Mount"]
   expect tab.texts(css(".ring small"))[0] == "0 mounted · 1 built · 0 matched · 1 short"
+  expect tab.count(css(".kept")) == 0
+}
+
+test "a module that's left over is kept for a failed support, until that passes" {
+  var register = one_module()
+  retest(edit register, "SUP-1", :failed)
+  tab = open_at("/", register)
+  expect tab.texts(css(".kept")) == ["A M-001 is kept for SUP-1, which has failed."]
+  expect tab.count(css(".agenda button")) == 0 and not tab.is_visible("Go to the bench")
+
+  tab.visit("/parts/SUP-1")
+  tab.click("Record a test")
+  tab.type("Temperature rise (K)", "4")
+  tab.click("Save the test")
+  tab.click("Detector")
+  expect tab.texts(css(".placement")) == ["A M-001 → SUP-1, inner position 1 Mount"]
+  expect tab.count(css(".kept")) == 0
 }
