@@ -63,6 +63,8 @@ pub fn pick_partners(
   ranked = pool.sorted_by(it => (it.grade.rank, max(it.volts, highest), it.serial[..]))
   var options = List<List<Sensor>>()
   for from in Set.of(pool.map(sensor => sensor.volts) + staying) {
+    invariant every set in options { are_partners(set, pool, staying, count, tolerance) }
+
     if not staying.all(volts => from <= volts <= from + tolerance) { continue }
     near = in_reach(ranked, from, tolerance)
     if near.size >= count { options.push(near[..count]) }

@@ -114,7 +114,8 @@ test "a sound support gets a module before a failed one's swap, but not before a
   for serial in ["A1", "A2"] { stock_module(edit register, serial, :a) }
   stock_module(edit register, "B1", :b)
   made = plan(register, 10)
-  expect made.placements.map(it => "{it.module} {it.position.support} {it.position.slot}") == ["A1 TOP 0", "B1 TOP 1"]
+  expect made.placements.map(it => "{it.module} {it.position.support} {it.position.slot}")
+    == ["A1 TOP 0", "B1 TOP 1"]
   expect made.kept.map(it => "{it.module} {it.position.support} {it.position.slot}") == ["A2 SUP 0"]
 }
 
