@@ -87,9 +87,21 @@ fn Plan.serve(
   best_allowed: Grade,
   tolerance: Tolerance,
 ) {
+  // A failed support never keeps a module from a sound support's position in the same ring.
+  claim @kept.size == old @kept.size or every position in positions(register, ring) {
+    if needs_a_module(register, position, ring) and not is_on_failed_support(register, position) {
+      any placement in @placements { placement.position == position }
+    }
+  }
+
   var outlook = Outlook { ring, filled: 0, in_stock: 0, buildable: 0, short: 0 }
   var open = List<Position>()
-  for position in positions(register, ring) {
+  all = positions(register, ring)
+  for at, position in all {
+    invariant every i in 0..at {
+      if needs_a_module(register, all[i], ring) { open.has(all[i]) }
+    }
+
     if position.occupant is some(module)
         and prospect(register, module).meets(ring.needs)
         and shelf.parts_for(register, module, ring.needs, best_allowed, tolerance) is some(parts) {
@@ -104,7 +116,16 @@ fn Plan.serve(
 
   // Sound supports come first, and a module that has to be swapped comes before an empty position.
   open.sort_by(position => (is_on_failed_support(register, position), position.occupant is none))
-  for position in open {
+  for at, position in open {
+    invariant @kept.size == old @kept.size
+      or any i in 0..at { is_on_failed_support(register, open[i]) }
+    invariant if @kept.size != old @kept.size
+        or shelf.tested_modules.any(it => it.grade.meets(ring.needs)) {
+      every i in 0..at {
+        is_on_failed_support(register, open[i]) or any it in @placements { it.position == open[i] }
+      }
+    }
+
     if take_cheapest(edit shelf.tested_modules, ring.needs) is some(module) {
       outlook.in_stock += 1
       if is_on_failed_support(register, position) {
@@ -127,6 +148,14 @@ fn Plan.serve(
   }
 
   @outlooks.push(outlook)
+}
+
+spec fn needs_a_module(register: Register, position: Position, ring: Ring) -> Bool {
+  if position.occupant is some(module) {
+    not prospect(register, module).meets(ring.needs)
+  } else {
+    true
+  }
 }
 
 // Only the support's own test counts, since a failed module fails its support too.
