@@ -14,10 +14,8 @@ pub fn spread(voltages: [Volts]) -> Int { (voltages.max() else 0) - (voltages.mi
 // lowest voltage, since working in from one end leaves the most sets to be made from the rest.
 pub fn pick_set(pool: [Sensor], tolerance: Tolerance) -> List<Sensor>? {
   claim if result is some(set) { is_matched(set, pool, tolerance) }
-  claim if result is none {
-    every lowest in pool {
-      in_reach(pool, lowest.volts, tolerance).size < sensors_per_module
-    }
+  claim (result is none) == every lowest in pool {
+    in_reach(pool, lowest.volts, tolerance).size < sensors_per_module
   }
 
   lowest_rank = pool.map(sensor => sensor.grade.rank).min() else return none
@@ -25,7 +23,9 @@ pub fn pick_set(pool: [Sensor], tolerance: Tolerance) -> List<Sensor>? {
   starts = pool.map(sensor => sensor.volts).sorted()
   for at, from in starts {
     invariant if best is some(set) {
-      is_matched(set, pool, tolerance)
+      is_matched(set, pool, tolerance) and any i in 0..at {
+        in_reach(pool, starts[i], tolerance).size >= sensors_per_module
+      }
     } else {
       every i in 0..at {
         in_reach(pool, starts[i], tolerance).size < sensors_per_module
@@ -88,7 +88,7 @@ spec fn are_partners(
   }
 }
 
-fn in_reach(pool: [Sensor], from: Volts, tolerance: Tolerance) -> List<Sensor> {
+pub fn in_reach(pool: [Sensor], from: Volts, tolerance: Tolerance) -> List<Sensor> {
   pool.filter(sensor => from <= sensor.volts <= from + tolerance)
 }
 

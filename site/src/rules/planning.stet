@@ -2,6 +2,7 @@
 // each gets the lowest grade that will do, so the best parts are saved for the innermost positions.
 import ./grades { Grade }
 import ./kinds { Kind, Ring, ring_of }
+import ./leftovers { alike_are_allowed, alike_count, has_no_new_set, has_no_set_for }
 import ./matching { Sensor, Tolerance }
 import ./parts { Part }
 import ./register { Register }
@@ -55,9 +56,14 @@ data Shelf {
 }
 
 pub fn plan(register: Register, tolerance: Tolerance) -> Plan {
+  claim no_spare_is_needed(result)
+
   var shelf = shelf_of(register)
   var made = Plan {}
   for ring in Ring.all {
+    invariant made.kits.all(kit => kit.ring is not none)
+    invariant nothing_is_left_for_short_rings(made, shelf, tolerance)
+
     // Glue is for good, so a set or a repair borrows sensors only from the next ring in, and only
     // once that ring has all that it needs.
     best_allowed = if made.outlooks.last() is some(inside) and inside.short == 0 {
@@ -70,13 +76,36 @@ pub fn plan(register: Register, tolerance: Tolerance) -> Plan {
   }
 
   for grade in [Grade.a, :b, :c] {
+    invariant no_spare_is_needed(made)
+    invariant nothing_is_left_for_short_rings(made, shelf, tolerance)
+
     while shelf.take_set(grade, grade, tolerance) is some(sensors) {
+      invariant no_spare_is_needed(made)
+      invariant nothing_is_left_for_short_rings(made, shelf, tolerance)
+
       (readout, power) = shelf.take_boards(grade)
       made.kits.push(Kit { ring: none, sensors, readout, power })
     }
   }
 
   made
+}
+
+// No set is called a spare while a ring that it's good enough for is short.
+spec fn no_spare_is_needed(made: Plan) -> Bool {
+  every kit in made.kits {
+    every outlook in made.outlooks {
+      if kit.ring is none and outlook.short > 0 {
+        kit.sensors.any(sensor => not sensor.grade.meets(outlook.ring.needs))
+      }
+    }
+  }
+}
+
+spec fn nothing_is_left_for_short_rings(made: Plan, shelf: Shelf, tolerance: Int) -> Bool {
+  every it in made.outlooks {
+    it.short == 0 or has_no_set_for(shelf.sensors, it.ring, tolerance)
+  }
 }
 
 fn Plan.serve(
@@ -94,10 +123,17 @@ fn Plan.serve(
     }
   }
 
+  claim has_no_new_set(old shelf.sensors, shelf.sensors, tolerance)
+  claim if old @kits.all(kit => kit.ring is not none) { @kits.all(kit => kit.ring is not none) }
+  claim every it in @outlooks {
+    old @outlooks.has(it) or it.short == 0 or has_no_set_for(shelf.sensors, it.ring, tolerance)
+  }
+
   var outlook = Outlook { ring, filled: 0, in_stock: 0, buildable: 0, short: 0 }
   var open = List<Position>()
   all = positions(register, ring)
   for at, position in all {
+    invariant has_no_new_set(old shelf.sensors, shelf.sensors, tolerance)
     invariant every i in 0..at {
       if needs_a_module(register, all[i], ring) { open.has(all[i]) }
     }
@@ -117,6 +153,12 @@ fn Plan.serve(
   // Sound supports come first, and a module that has to be swapped comes before an empty position.
   open.sort_by(position => (is_on_failed_support(register, position), position.occupant is none))
   for at, position in open {
+    invariant has_no_new_set(old shelf.sensors, shelf.sensors, tolerance)
+    invariant outlook.short == 0 or has_no_set_for(shelf.sensors, ring, tolerance)
+    invariant if old @kits.all(kit => kit.ring is not none) {
+      @kits.all(kit => kit.ring is not none)
+    }
+
     invariant @kept.size == old @kept.size
       or any i in 0..at { is_on_failed_support(register, open[i]) }
     invariant if @kept.size != old @kept.size
@@ -271,6 +313,8 @@ fn Shelf.parts_for(
 }
 
 fn Shelf.remove(edit self, serials: [Text]) {
+  claim every tolerance: Int { has_no_new_set(old @sensors, @sensors, tolerance) }
+
   @sensors.retain(sensor => not serials.has(sensor.serial))
   @readouts.retain(board => not serials.has(board.serial))
   @powers.retain(board => not serials.has(board.serial))
@@ -287,8 +331,11 @@ fn Shelf.take_boards(edit self, needed: Grade) -> (Text?, Text?) {
 // When a ring has no more sets of its own, it gets a whole one of a better grade. The rings further
 // in have been served by then, so that set would only be a spare.
 fn Shelf.take_set_for(edit self, ring: Ring, best: Grade, tolerance: Tolerance) -> List<Sensor>? {
+  claim has_no_new_set(old @sensors, @sensors, tolerance)
+  claim if result is none { has_no_set_for(@sensors, ring, tolerance) }
+
   if @take_set(ring.needs, best, tolerance) is some(set) { return set }
-  for grade in [Grade.b, :a] {
+  for grade in [Grade.c, :b, :a] {
     if not best.meets(grade) and @take_set(grade, grade, tolerance) is some(set) { return set }
   }
 
@@ -296,7 +343,37 @@ fn Shelf.take_set_for(edit self, ring: Ring, best: Grade, tolerance: Tolerance) 
 }
 
 fn Shelf.take_set(edit self, needed: Grade, best: Grade, tolerance: Tolerance) -> List<Sensor>? {
-  set = try matching.pick_set(@sensors_between(needed, best), tolerance)
+  claim has_no_new_set(old @sensors, @sensors, tolerance)
+  claim if result is none { identical(self, old self) }
+  claim if result is none {
+    every lowest in @sensors {
+      if lowest.grade.meets(needed) and best.meets(lowest.grade) {
+        alike_count(@sensors, lowest, tolerance) < 4
+      }
+    }
+  }
+
+  claim if result is some(set) and needed == best {
+    set.any(it => it.grade == needed) and any lowest in old @sensors {
+      lowest.grade == needed and alike_count(old @sensors, lowest, tolerance) >= 4
+    }
+  }
+
+  allowed = @sensors_between(needed, best)
+  prove every lowest in allowed {
+    near = matching.in_reach(allowed, lowest.volts, tolerance).size
+    alike = alike_count(@sensors, lowest, tolerance)
+    if needed == best { alike == near } else { alike <= near }
+  } by {
+    alike_are_allowed(@sensors, needed, best, lowest, tolerance)
+  }
+
+  set = try matching.pick_set(allowed, tolerance)
+  prove allowed.has(set[0])
   @sensors.retain(sensor => not set.has(sensor))
+  prove every lowest in @sensors {
+    alike_count(@sensors, lowest, tolerance) <= alike_count(old @sensors, lowest, tolerance)
+  }
+
   set.sorted_by(sensor => sensor.volts)
 }
