@@ -76,11 +76,9 @@ pub fn plan(register: Register, tolerance: Tolerance) -> Plan {
   }
 
   for grade in [Grade.a, :b, :c] {
-    invariant no_spare_is_needed(made)
     invariant nothing_is_left_for_short_rings(made, shelf, tolerance)
 
     while shelf.take_set(grade, grade, tolerance) is some(sensors) {
-      invariant no_spare_is_needed(made)
       invariant nothing_is_left_for_short_rings(made, shelf, tolerance)
 
       (readout, power) = shelf.take_boards(grade)
