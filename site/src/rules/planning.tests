@@ -327,7 +327,9 @@ test "a sound support goes without a tested module only for the sake of a ring f
     offered = made.placements.map(it => it.position).filter(it => ring_of(it.slot) == ring)
     for position in positions(register, ring) {
       if not sound.has(position.support) or offered.has(position) { continue }
-      if position.occupant is some(module) and prospect(register, module).meets(ring.needs) {
+      if position.occupant is some(module)
+          and prospect(register, module).meets(ring.needs)
+          and (register.held_by(module).size == 6 or made.holds.any(it => it.module == module)) {
         continue
       }
 
