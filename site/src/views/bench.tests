@@ -126,3 +126,8 @@ test "the bench lists each waiting module with all of its parts" {
   expect open_at("/bench", register).texts(css(".hold"))
     == ["A M1-PB is held for ? M1", "B B2 B B1 are held for ? M2"]
 }
+
+test "each shortage has a line to itself" {
+  lines = open_at("/bench", scene()).bounding_boxes(css(".shortage"))
+  expect lines[1].y >= lines[0].y + lines[0].height
+}
