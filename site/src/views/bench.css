@@ -29,4 +29,4 @@
 
 .untested { --gap: 0.4rem 1rem; }
 .hold { --gap: 0.4rem 0.6rem; }
-.shortage { white-space: normal; }
+.shortage { display: flex; white-space: normal; }
