@@ -16,7 +16,8 @@ affects, and then repair it, swap it or dismantle it.
 
 - **Detector** draws every support and module by grade, and lists what needs attention and what's
   ready to mount.
-- **Bench** suggests sets of sensors with similar voltages, and builds modules from them.
+- **Bench** suggests sets of sensors with similar voltages, and builds modules from them. It also
+  says which parts are held for mounted modules.
 - **Parts** lists everything. Register parts one at a time, or paste rows from a spreadsheet. On a
   part's own screen you record tests, and fit, replace, remove or dismantle.
 - **Log** has everything that was done, and by whom.
@@ -78,12 +79,21 @@ swaps in a different register, and it's proved that the page asks before it call
 - A worse reading never earns a better grade.
 - The matcher picks four sensors within the voltage limit from those that it's given, and finds a
   set whenever there is one. That they're four different sensors is only tested.
+- The sensors that the matcher picks to complete a module keep all of its sensors within the voltage
+  limit. That it finds them whenever it can, and picks the best, is only tested.
+- No set is called a spare while a ring that it's good enough for is counted as short. The counts
+  are only tested.
+- A module is kept for a failed support only if, in that ring, one is offered for every position on
+  a sound support that's empty, or whose module has failed or is too low. That this also goes for a
+  module that stock can't complete, and that no module is just left off the list, is only tested.
 - After a dismantling, each part that's reported reusable is in stock, and each that's reported lost
   is lost. That the report leaves nothing out is only tested.
 
 ## What's only tested
 
-- That the best grades are saved for the inner rings, and that no part is suggested twice.
+- That the best grades are saved for the inner rings, and which parts are held for which module.
+- That no part is promised twice, whether to a set or to a waiting module. A test carries out the
+  whole plan in workshops that are drawn at random.
 - That a job is done whole or not at all, also when two tabs want the same part. A browser has no
   lock on its storage, so if two tabs save within a few milliseconds, one job may be lost.
 - What a failure affects, the ranking of replacements, pasted rows, backups and the log.
