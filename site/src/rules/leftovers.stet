@@ -1,5 +1,6 @@
-// The terms for the proof that no short ring could use a spare. A spare is four sensors of one grade.
-// A ring is short only if no such set is left for it, and taking sensors away never makes one.
+// The terms for the proof that no short ring could use a spare. A spare is four sensors of one
+// grade. A ring is short only if no such set is left for it, and taking sensors away never makes
+// one.
 import ./grades { Grade }
 import ./kinds { Ring }
 import ./matching { Sensor, Tolerance }
