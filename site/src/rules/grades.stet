@@ -33,6 +33,9 @@ pub type Reading = Figure where it >= 0, "A reading can't be negative."
 pub data Limits { a: Reading, b: Reading, c: Reading } where a < b < c
 
 pub fn Limits.grade(self, reading: Reading) -> Grade {
+  claim (result == :a) == (reading <= @a)
+  claim (result == :b) == (@a < reading <= @b)
+  claim (result == :c) == (@b < reading <= @c)
   claim (result == :failed) == (reading > @c)
   claim result != :pending
 

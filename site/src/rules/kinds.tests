@@ -6,6 +6,17 @@ test "a reading on a limit earns the better grade" {
   expect limits.grade(5.01) == :failed
 }
 
+// The claims take the limits from `gauge`, so this is the only check of the figures themselves.
+test "each kind of part has its own limits" {
+  expect Kind.all.map(kind => kind.gauge().limits) == [
+    Limits { a: 1, b: 2.5, c: 5 },
+    Limits { a: 0.1, b: 0.5, c: 1 },
+    Limits { a: 10, b: 20, c: 35 },
+    Limits { a: 700, b: 850, c: 1000 },
+    Limits { a: 5, b: 8, c: 12 },
+  ]
+}
+
 test "a module takes four sensors and two boards" {
   names = List.filled_by(6, slot => Kind.module.slot_name(slot))
   expect names == ["Sensor 1", "Sensor 2", "Sensor 3", "Sensor 4", "Readout board", "Power board"]
