@@ -40,6 +40,7 @@ pub fn Part.holder(self) -> Text? {
 // Returns the grade of the latest test, without regard to what's inside the part.
 pub fn Part.own_grade(self) -> Grade {
   claim (result == :pending) == (@void_count >= @tests.size)
+
   // The latest test decides, whether it's better or worse than those before it.
   claim if result != :pending and @tests.last() is some(latest) {
     result == @kind.gauge().limits.grade(latest.measured.reading)

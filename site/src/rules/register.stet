@@ -3,7 +3,7 @@
 import json { Json }
 import ./grades { Grade, worse }
 import ./kinds { Kind }
-import ./parts { Part, Test, Volts, is_serial }
+import ./parts { Part, Place, Test, Volts, is_serial }
 
 // Each case has the serial of the part that it's about.
 pub type Refusal =
@@ -86,6 +86,45 @@ spec fn has_changed(assembly: Part, before: Parts, after: Parts) -> Bool {
 
 spec fn slots_differ(serial: Str, before: Parts, after: Parts) -> Bool {
   before.get(serial) is some(was) and after.get(serial) is some(now) and was.slots != now.slots
+}
+
+// The record under this serial is now `part`, and every other record is as it was.
+pub spec fn only_sets(before: Parts, after: Parts, serial: Text, part: Part?) -> Bool {
+  every it: Text {
+    after.get(it) == if it == serial { part } else { before.get(it) }
+  }
+}
+
+// This part is now at `place`, and every other is where it was. The slots follow from the places.
+pub spec fn only_moves(before: Parts, after: Parts, serial: Text, place: Place) -> Bool {
+  keeps_records(before, after) and every it, was in before {
+    after.get(it)?.place == if it == serial { place } else { was.place }
+  }
+}
+
+// No part is added or forgotten, and each has the kind, batch and tests that it had.
+pub spec fn keeps_records(before: Parts, after: Parts) -> Bool {
+  (every serial, _ in after { before.has(serial) }) and every serial, was in before {
+    after.get(serial) is some(now)
+      and now.kind == was.kind
+      and now.batch == was.batch
+      and now.tests == was.tests
+  }
+}
+
+// Where a part goes when it's taken out of an assembly, stated without the table of kinds.
+pub spec fn place_once_out(part: Part, assembly: Text) -> Place {
+  if part.kind is :sensor | :readout { :lost(assembly) } else { :stock }
+}
+
+pub spec fn is_new(part: Part, kind: Kind, batch: Text) -> Bool {
+  part.kind == kind and part.batch == batch and part.place == :stock and part.tests.is_empty()
+}
+
+pub spec fn is_loose_and_empty(all: Parts, serial: Text) -> Bool {
+  all.get(serial) is some(part)
+    and part.place == :stock
+    and every held in part.slots { held is none }
 }
 
 pub fn Register.new() -> Register { Register {} }
@@ -172,6 +211,11 @@ pub fn Register.grade(self, serial: Str) -> Grade {
 
 pub fn Register.add(edit self, serial: Str, kind: Kind, batch: Str = "") {
   claim succeeds == (is_serial(serial) and not (old @parts).has(serial))
+  claim if fails { identical(self, old self) }
+  claim if succeeds { only_sets(old @parts, @parts, serial, @parts[serial]) }
+  claim if succeeds {
+    is_loose_and_empty(@parts, serial) and is_new(@parts[serial], kind, batch)
+  }
 
   if not is_serial(serial) { fail Refusal.bad_serial(serial) }
   if @parts.has(serial) { fail Refusal.serial_taken(serial) }
@@ -179,6 +223,20 @@ pub fn Register.add(edit self, serial: Str, kind: Kind, batch: Str = "") {
 }
 
 pub fn Register.record(edit self, serial: Str, take test: Test) {
+  claim succeeds
+    == ((old @parts).get(serial) is some(was)
+      and not was.is_gone()
+      and (test.measured.volts is not none) == (was.kind == :sensor))
+  claim if fails { identical(self, old self) }
+  claim if succeeds and (old @parts).get(serial) is some(was) {
+    only_sets(old @parts, @parts, serial, Part { ..was, tests: was.tests + [test] })
+  }
+
+  // A new test always counts, even if the earlier ones are void.
+  claim if succeeds {
+    @parts[serial].own_grade() == @parts[serial].kind.gauge().limits.grade(test.measured.reading)
+  }
+
   part = @part(serial)
   if part.is_gone() { fail Refusal.gone(serial) }
   if (test.measured.volts is none) == (part.kind is :sensor) {
@@ -202,6 +260,10 @@ pub fn Register.fit(edit self, serial: Str, assembly: Str, slot: Size) {
     identical(self, old self)
   } else {
     @parts[serial].place == :fitted(assembly, slot)
+  }
+
+  claim if succeeds {
+    only_moves(old @parts, @parts, serial, :fitted(assembly, slot))
   }
 
   part = @part(serial)
@@ -228,6 +290,10 @@ pub fn Register.remove(edit self, serial: Str) {
     }
   }
 
+  claim if (old @parts).get(serial) is some(was) and was.place is :fitted(holder, _) {
+    only_moves(old @parts, @parts, serial, place_once_out(was, holder))
+  }
+
   :fitted(assembly, slot) = copy @part(serial).place else fail Refusal.not_fitted(serial)
   @parts[serial].place = if @parts[serial].kind.is_glued { :lost(assembly) } else { :stock }
   change_slot(edit @parts, assembly, slot, none)
@@ -243,12 +309,21 @@ fn change_slot(edit all: Parts, serial: Str, slot: Size, take held: Text?) {
 
 // Writes off a part that's in stock, and keeps its record.
 pub fn Register.scrap(edit self, serial: Str) {
+  claim succeeds == is_loose_and_empty(old @parts, serial)
+  claim if fails { identical(self, old self) }
+  claim if succeeds and (old @parts).get(serial) is some(was) {
+    only_sets(old @parts, @parts, serial, Part { ..was, place: :scrapped })
+  }
+
   @check_loose(serial)
   @parts[serial].place = :scrapped
 }
 
 // Forgets a part that was registered by mistake.
 pub fn Register.delete(edit self, serial: Str) {
+  claim succeeds == is_loose_and_empty(old @parts, serial)
+  claim if fails { identical(self, old self) } else { only_sets(old @parts, @parts, serial, none) }
+
   @check_loose(serial)
   @parts.swap_remove(serial)
 }
