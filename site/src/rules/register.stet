@@ -127,6 +127,17 @@ pub spec fn is_loose_and_empty(all: Parts, serial: Text) -> Bool {
     and every held in part.slots { held is none }
 }
 
+pub spec fn is_fitted_in(all: Parts, serial: Text, assembly: Text) -> Bool {
+  all.get(serial) is some(part) and part.place is :fitted(holder, _) and holder == assembly
+}
+
+// Whether a part is in the assembly's own slots, or in those of a module that's on it.
+pub spec fn is_inside(all: Parts, serial: Text, assembly: Text) -> Bool {
+  all.get(serial) is some(part)
+    and part.place is :fitted(holder, _)
+    and (holder == assembly or is_fitted_in(all, holder, assembly))
+}
+
 pub fn Register.new() -> Register { Register {} }
 
 pub fn Register.part(self, serial: Str) -> read Part {
@@ -151,10 +162,14 @@ pub fn Register.select(self, is_wanted: fn(Part) -> Bool) -> List<Part> {
 
 // Returns the parts in an assembly's slots, each followed by those inside it.
 pub fn Register.contents(self, serial: Str) -> List<Text> {
+  claim every it: Text { result.has(it) == is_inside(@parts, it, serial) }
+
   @held_by(serial).flat_map(inner => [inner] + @held_by(inner))
 }
 
 pub fn Register.held_by(self, serial: Str) -> List<Text> {
+  claim every it: Text { result.has(it) == is_fitted_in(@parts, it, serial) }
+
   part = @parts.get(serial) else return []
   part.slots.filter_map(held => held)
 }

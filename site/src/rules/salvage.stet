@@ -1,5 +1,6 @@
 // Taking an assembly apart, and what can be recovered from it.
-import ./register { Register }
+import ./parts { Part, Place }
+import ./register { Parts, Register, is_fitted_in, keeps_records, place_once_out }
 
 // The serials of the parts that go back to stock, and of those that are lost with the glue.
 pub data Salvage { reusable: List<Text> = [], lost: List<Text> = [] }
@@ -7,12 +8,28 @@ pub data Salvage { reusable: List<Text> = [], lost: List<Text> = [] }
 // A support's modules are unbolted whole, except that those in `opened` are dismantled too. The
 // bare support stays in stock. A module comes off its support first, and nothing is left of it.
 pub fn dismantle(edit register: Register, serial: Str, opened: [Text] = []) -> Salvage {
+  claim if is_standing_assembly(old register.parts, serial) { succeeds }
+  claim if succeeds {
+    is_dismantled(old register.parts, register.parts, serial, opened)
+  }
+
   claim if succeeds { is_true_of(result, register) }
+  claim if succeeds { is_full_report(result, old register.parts, serial, opened) }
 
   assembly = copy register.part(serial)
   inside = register.contents(serial)
   if assembly.kind is :support {
-    for held in assembly.slots {
+    for at, held in assembly.slots {
+      invariant keeps_records(old register.parts, register.parts)
+      invariant every it, was in old register.parts {
+        register.parts.get(it)?.place
+          == if is_on_first(old register.parts, was, serial, at) {
+            fate(old register.parts, was, serial, opened)
+          } else {
+            was.place
+          }
+      }
+
       module = held else continue
       if opened.has(module) { break_open(edit register, module) } else { register.remove(module) }
     }
@@ -31,10 +48,85 @@ spec fn is_true_of(salvage: Salvage, register: Register) -> Bool {
     and every serial in salvage.lost { register.parts.get(serial)?.place is some(:lost(_)) }
 }
 
+pub spec fn is_standing_assembly(all: Parts, serial: Text) -> Bool {
+  all.get(serial) is some(part) and (part.kind is :module | :support) and not part.is_gone()
+}
+
+pub spec fn is_dismantled(before: Parts, after: Parts, serial: Text, opened: [Text]) -> Bool {
+  keeps_records(before, after)
+    and every it, was in before { after.get(it)?.place == fate(before, was, serial, opened) }
+}
+
+// Where a dismantling leaves a part, which may be one that has nothing to do with it.
+pub spec fn fate(all: Parts, part: Part, serial: Text, opened: [Text]) -> Place {
+  if is_broken_open(all, part.serial, serial, opened) { return :scrapped }
+  :fitted(holder, _) = part.place else return part.place
+  if holder == serial or is_broken_open(all, holder, serial, opened) {
+    place_once_out(part, holder)
+  } else {
+    part.place
+  }
+}
+
+pub spec fn is_broken_open(all: Parts, module: Text, serial: Text, opened: [Text]) -> Bool {
+  if all.get(serial)?.kind == :support {
+    opened.has(module) and is_fitted_in(all, module, serial)
+  } else {
+    module == serial
+  }
+}
+
+// The report has every part that goes back to stock or is lost, and no other.
+pub spec fn is_full_report(report: Salvage, all: Parts, serial: Text, opened: [Text]) -> Bool {
+  (every it in report.reusable + report.lost { all.has(it) }) and every it, was in all {
+    now = fate(all, was, serial, opened)
+    report.reusable.has(it) == (now != was.place and now == :stock)
+      and report.lost.has(it) == (now != was.place and now is :lost(_))
+  }
+}
+
+// Whether a part is in one of a support's first slots, or in a module that is.
+spec fn is_on_first(all: Parts, part: Part, support: Text, count: Int) -> Bool {
+  :fitted(holder, slot) = part.place else return false
+  if holder == support { return slot < count }
+  all.get(holder)?.place is some(:fitted(outer, position)) and outer == support and position < count
+}
+
 fn break_open(edit register: Register, serial: Str) {
+  claim if is_standing_assembly(old register.parts, serial) { succeeds }
+  claim if succeeds { keeps_records(old register.parts, register.parts) }
+  claim if succeeds {
+    every it, was in old register.parts {
+      register.parts.get(it)?.place
+        == if it == serial {
+          Place.scrapped
+        } else if is_fitted_in(old register.parts, it, serial) {
+          place_once_out(was, serial)
+        } else {
+          was.place
+        }
+    }
+  }
+
   module = copy register.part(serial)
   if module.holder() is not none { register.remove(serial) }
-  for held in module.slots {
+  spec unmounted = register.parts
+  for at, held in module.slots {
+    invariant keeps_records(unmounted, register.parts)
+    invariant every it, was in unmounted {
+      register.parts.get(it)?.place
+        == if was.place is :fitted(holder, slot) and holder == serial and slot < at {
+          place_once_out(was, serial)
+        } else {
+          was.place
+        }
+    }
+
+    prove if held is some(inner) {
+      (old register.parts).get(inner)?.place == :fitted(serial, at)
+    }
+
+    prove if held is some(inner) { unmounted.get(inner)?.place == :fitted(serial, at) }
     if held is some(inner) { register.remove(inner) }
   }
 
@@ -43,6 +135,9 @@ fn break_open(edit register: Register, serial: Str) {
 
 // This does the real thing to a copy, so a preview can't differ from what then happens.
 pub fn preview(register: Register, serial: Str, opened: [Text] = []) -> Salvage {
+  claim if is_standing_assembly(register.parts, serial) { succeeds }
+  claim if succeeds { is_full_report(result, register.parts, serial, opened) }
+
   var trial = copy register
   dismantle(edit trial, serial, opened)
 }
