@@ -1,9 +1,10 @@
 // The jobs that people do at the bench. Each is done whole or not at all, and is written in the
 // log.
 import json { Json }
+import ./job_rules { are_done, is_built, is_done, is_fair, is_ready, is_replaced, logs }
 import ./kinds { Kind }
 import ./parts { Measurement, Part, Stamp, Test }
-import ./register { Refusal, Register }
+import ./register { Refusal, Register, earns, grade_follows_contents, is_inside }
 import ./salvage
 import ./wording
 
@@ -33,7 +34,20 @@ pub fn Logbook.new() -> Logbook { Logbook {} }
 // Returns the book as it is after the jobs. If one is refused there's no result, so a caller can't
 // be left with a job that's half done.
 pub fn Logbook.after(take self, jobs: [Job], stamp: Stamp) -> Logbook {
-  for job in jobs {
+  claim if succeeds {
+    are_done(jobs, stamp, old @register.parts, result.register.parts)
+  }
+
+  claim if jobs is [job] and is_fair(job, old @register.parts) { succeeds }
+
+  // Each job adds one entry to the log, and the earlier entries stay as they are.
+  claim if succeeds { logs(jobs, stamp, old @entries, result.entries) }
+
+  for at, job in jobs {
+    invariant are_done(jobs[..at], stamp, old @register.parts, @register.parts)
+    invariant logs(jobs[..at], stamp, old @entries, @entries)
+    invariant at > 0 or identical(self, old self)
+
     serials = concerned(@register, job)
     tested = serials.filter(it => @register.has_valid_test(it))
     var text = perform(edit @register, job, stamp)
@@ -67,6 +81,9 @@ fn concerned(register: Register, job: Job) -> List<Text> {
 
 // Does a job, and returns the log's sentence for it.
 fn perform(edit register: Register, job: Job, stamp: Stamp) -> Text {
+  claim if is_fair(job, old register.parts) { succeeds }
+  claim if succeeds { is_done(job, stamp, old register.parts, register.parts) }
+
   match job {
     :add(serial, kind, batch) => {
       register.add(serial, kind, batch)
@@ -77,8 +94,7 @@ fn perform(edit register: Register, job: Job, stamp: Stamp) -> Text {
       test_report(register, register.part(serial))
     }
     :build(serial, parts) => {
-      register.add(serial, :module)
-      for slot, part in parts { register.fit(part, serial, slot) }
+      build(edit register, serial, parts)
       "Built {serial} from {wording.list(parts)}."
     }
     :fit(serial, assembly, slot) => {
@@ -86,10 +102,7 @@ fn perform(edit register: Register, job: Job, stamp: Stamp) -> Text {
       "Fitted {serial} in {wording.place(register, register.part(serial))}."
     }
     :replace(serial, replacement) => {
-      :fitted(assembly, slot) =
-        copy register.part(serial).place else fail Refusal.not_fitted(serial)
-      register.remove(serial)
-      register.fit(replacement, assembly, slot)
+      assembly = swap(edit register, serial, replacement)
       "Replaced {serial} with {replacement} in {assembly}. {fate(register, serial)}"
     }
     :remove(serial) => {
@@ -110,6 +123,52 @@ fn perform(edit register: Register, job: Job, stamp: Stamp) -> Text {
       "Deleted the record of {serial}."
     }
   }
+}
+
+fn build(edit register: Register, serial: Text, parts: List<Text>) {
+  claim if is_fair(:build(serial, parts), old register.parts) { succeeds }
+  claim if succeeds { is_built(old register.parts, register.parts, serial, parts) }
+
+  register.add(serial, :module)
+  for slot, part in parts {
+    invariant is_built(old register.parts, register.parts, serial, parts[..slot])
+    invariant every later in slot..6 { register.parts[serial].slots[later] is none }
+    invariant every it, was in old register.parts {
+      register.parts.get(it)?.void_count == was.void_count
+    }
+
+    prove if is_fair(:build(serial, parts), old register.parts) {
+      is_ready(register.parts, part, Kind.module.takes(slot))
+    } by {
+      prove is_ready(old register.parts, part, Kind.module.takes(slot))
+      prove not parts[..slot].has(part)
+      prove register.parts[part].slots.is_empty() and (old register).parts[part].slots.is_empty()
+      prove register.parts[part].own_grade() == (old register).parts[part].own_grade()
+    }
+
+    register.fit(part, serial, slot)
+  }
+}
+
+// Returns the assembly that the replacement is now in.
+fn swap(edit register: Register, serial: Text, replacement: Text) -> Text {
+  claim if is_fair(:replace(serial, replacement), old register.parts) { succeeds }
+  claim if succeeds {
+    is_replaced(old register.parts, register.parts, serial, replacement)
+  }
+
+  :fitted(assembly, slot) = copy register.part(serial).place else fail Refusal.not_fitted(serial)
+  register.remove(serial)
+  prove if is_fair(:replace(serial, replacement), old register.parts) {
+    earns(register.parts, replacement, :c)
+  } by {
+    prove assembly != replacement and not is_inside(old register.parts, assembly, replacement)
+    grade_follows_contents(old register, register, replacement)
+  }
+
+  prove register.parts[assembly].slots[slot] is none
+  register.fit(replacement, assembly, slot)
+  assembly
 }
 
 fn test_report(register: Register, part: Part) -> Text {

@@ -15,6 +15,30 @@ test "the log says what a replacement cost" {
   expect ["NEW", "M1-S2", "SUP", "M2"].map(it => book.history(it).size) == [3, 1, 1, 0]
 }
 
+test "each job has its own sentence, in the history of every part that it touched" {
+  book = Logbook { register: full_support() }.after(
+    [
+      :remove("M1-PB"),
+      :dismantle("M2", []),
+      :fit("M2-PB", "M1", 5),
+      :scrap("M1-PB"),
+      :dismantle("SUP", ["M3"]),
+      :delete("M3-PB"),
+    ],
+    stamp,
+  )
+  expect book.entries.map(entry => entry.text) == [
+    "Removed M1-PB from M1, power board. M1-PB went back to stock. This voided the tests of M1 and SUP.",
+    "Dismantled M2: 1 back in stock, 5 lost with the glue.",
+    "Fitted M2-PB in M1, power board.",
+    "Scrapped M1-PB.",
+    "Dismantled SUP and M3: 5 back in stock, 5 lost with the glue.",
+    "Deleted the record of M3-PB.",
+  ]
+  expect ["SUP", "M1", "M2-PB", "M3-S1", "M4", "M4-S1"].map(it => book.history(it).size)
+    == [4, 3, 2, 1, 1, 0]
+}
+
 test "the log doesn't let a good test pass for the grade of a poor module" {
   var register = Register()
   stock_module(edit register, "M", :c)

@@ -112,6 +112,18 @@ pub spec fn keeps_records(before: Parts, after: Parts) -> Bool {
   }
 }
 
+// The assembly and the support that it's on have no valid test left, and no other test is voided.
+pub spec fn voids_tests_around(before: Parts, after: Parts, assembly: Text) -> Bool {
+  every it, was in before {
+    after.get(it)?.void_count
+      == if it == assembly or is_fitted_in(before, assembly, it) {
+        was.tests.size
+      } else {
+        was.void_count
+      }
+  }
+}
+
 // Where a part goes when it's taken out of an assembly, stated without the table of kinds.
 pub spec fn place_once_out(part: Part, assembly: Text) -> Place {
   if part.kind is :sensor | :readout { :lost(assembly) } else { :stock }
@@ -136,6 +148,15 @@ pub spec fn is_inside(all: Parts, serial: Text, assembly: Text) -> Bool {
   all.get(serial) is some(part)
     and part.place is :fitted(holder, _)
     and (holder == assembly or is_fitted_in(all, holder, assembly))
+}
+
+// Whether a part, and everything inside it, has at least this grade. An empty slot is pending.
+pub spec fn earns(all: Parts, serial: Text, needed: Grade) -> Bool {
+  every it, part in all {
+    if it == serial or is_inside(all, it, serial) {
+      part.own_grade().meets(needed) and (Grade.pending.meets(needed) or not part.slots.has(none))
+    }
+  }
 }
 
 pub fn Register.new() -> Register { Register {} }
@@ -213,9 +234,24 @@ pub fn Register.grade(self, serial: Str) -> Grade {
     }
   }
 
+  claim if @parts.has(serial) {
+    every needed: Grade { result.meets(needed) == earns(@parts, serial, needed) }
+  }
+
   part = @parts.get(serial) else return :pending
   var grade = part.own_grade()
   for slot, held in part.slots {
+    invariant every needed: Grade {
+      grade.meets(needed)
+        == (part.own_grade().meets(needed) and every done in part.slots[..slot] {
+          if done is some(inner) {
+            earns(@parts, inner, needed)
+          } else {
+            Grade.pending.meets(needed)
+          }
+        })
+    }
+
     // What's in a slot has fewer layers than its assembly, which is why the recursion ends.
     prove is_slot_sound(@parts, part, slot)
     grade = worse(grade, if held is some(inner) { @grade(inner) } else { :pending })
@@ -279,6 +315,7 @@ pub fn Register.fit(edit self, serial: Str, assembly: Str, slot: Size) {
 
   claim if succeeds {
     only_moves(old @parts, @parts, serial, :fitted(assembly, slot))
+      and voids_tests_around(old @parts, @parts, assembly)
   }
 
   part = @part(serial)
@@ -307,6 +344,11 @@ pub fn Register.remove(edit self, serial: Str) {
 
   claim if (old @parts).get(serial) is some(was) and was.place is :fitted(holder, _) {
     only_moves(old @parts, @parts, serial, place_once_out(was, holder))
+      and voids_tests_around(old @parts, @parts, holder)
+  }
+
+  claim every it, was in old @parts {
+    is_fitted_in(old @parts, serial, it) or @parts.get(it)?.slots == was.slots
   }
 
   :fitted(assembly, slot) = copy @part(serial).place else fail Refusal.not_fitted(serial)
@@ -361,5 +403,25 @@ pub proof fn no_part_is_in_two_slots(
   claim if register.parts[first].slots[i] is some(held)
       and register.parts[second].slots[j] == held {
     first == second and i == j
+  }
+}
+
+// A part's grade depends on nothing but its own test and what's inside it.
+pub proof fn grade_follows_contents(before: Register, after: Register, serial: Text) {
+  require every it: Text {
+    is_inside(after.parts, it, serial) == is_inside(before.parts, it, serial)
+  }
+
+  require before.parts.has(serial)
+  require every it, was in before.parts {
+    if it == serial or is_inside(before.parts, it, serial) {
+      after.parts.get(it) is some(now)
+        and now.own_grade() == was.own_grade()
+        and now.slots == was.slots
+    }
+  }
+
+  claim every needed: Grade {
+    earns(after.parts, serial, needed) == earns(before.parts, serial, needed)
   }
 }

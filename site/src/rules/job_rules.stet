@@ -1,0 +1,123 @@
+// When each job is allowed, and all that it does to the register. Only claims use these.
+import ./kinds { Kind }
+import ./logbook { Entry, Job }
+import ./parts { Part, Stamp, Test, is_serial }
+import ./register { Parts, earns, is_loose_and_empty, is_new, keeps_records }
+import ./register { only_moves, only_sets, place_once_out, voids_tests_around }
+import ./salvage { is_dismantled, is_standing_assembly }
+
+// These are the jobs that mustn't be refused.
+pub spec fn is_fair(job: Job, all: Parts) -> Bool {
+  match job {
+    :add(serial, _, _) => is_serial(serial) and not all.has(serial)
+    :record(serial, measured) => all.get(serial) is some(part)
+      and not part.is_gone()
+      and (measured.volts is not none) == (part.kind == :sensor)
+    :build(serial, parts) => is_serial(serial)
+      and not all.has(serial)
+      and parts.all_distinct(it => it)
+      and every slot in 0..parts.size { is_ready(all, parts[slot], Kind.module.takes(slot)) }
+    :fit(serial, assembly, slot) => all.get(assembly) is some(holder)
+      and not holder.is_gone()
+      and is_ready(all, serial, holder.kind.takes(slot))
+      and holder.slots.get(slot) is some(none)
+    :replace(serial, replacement) => all.get(serial) is some(part)
+      and part.place is :fitted(_, _)
+      and is_ready(all, replacement, part.kind)
+    :remove(serial) => all.get(serial)?.place is some(:fitted(_, _))
+    :dismantle(serial, _) => is_standing_assembly(all, serial)
+    :scrap(serial) | :delete(serial) => is_loose_and_empty(all, serial)
+  }
+}
+
+pub spec fn is_ready(all: Parts, serial: Text, kind: Kind?) -> Bool {
+  all.get(serial) is some(part)
+    and kind == part.kind
+    and part.place == :stock
+    and earns(all, serial, :c)
+}
+
+// Each job is done in turn, to what the one before it left, and nothing else happens.
+pub spec fn are_done(jobs: [Job], stamp: Stamp, before: Parts, after: Parts) -> Bool {
+  last = jobs.last() else return identical(after, before)
+  any between: Parts {
+    are_done(jobs[..jobs.size - 1], stamp, before, between) and is_done(last, stamp, between, after)
+  }
+}
+
+pub spec fn is_done(job: Job, stamp: Stamp, before: Parts, after: Parts) -> Bool {
+  match job {
+    :add(serial, kind, batch) => after.get(serial) is some(now)
+      and is_new(now, kind, batch)
+      and not before.has(serial)
+      and only_sets(before, after, serial, now)
+    :record(serial, measured) => before.get(serial) is some(was)
+      and after.get(serial) is some(now)
+      and now.tests == was.tests + [Test { measured, stamp }]
+      and only_sets(before, after, serial, Part { ..was, tests: now.tests })
+    :build(serial, parts) => is_built(before, after, serial, parts)
+    :fit(serial, assembly, slot) => only_moves(before, after, serial, :fitted(assembly, slot))
+      and before.has(serial)
+      and voids_tests_around(before, after, assembly)
+    :replace(serial, replacement) => is_replaced(before, after, serial, replacement)
+    :remove(serial) => before.get(serial) is some(was)
+      and was.place is :fitted(assembly, _)
+      and only_moves(before, after, serial, place_once_out(was, assembly))
+      and voids_tests_around(before, after, assembly)
+    :dismantle(serial, opened) => is_dismantled(before, after, serial, opened)
+    :scrap(serial) => before.get(serial) is some(was)
+      and only_sets(before, after, serial, Part { ..was, place: :scrapped })
+    :delete(serial) => only_sets(before, after, serial, none)
+  }
+}
+
+// The new module is in stock and untested, with the parts in its slots in the order given.
+pub spec fn is_built(before: Parts, after: Parts, serial: Text, parts: [Text]) -> Bool {
+  not before.has(serial)
+    and after.get(serial) is some(module)
+    and is_new(module, :module, "")
+    and (every slot in 0..parts.size { after.get(parts[slot])?.place == :fitted(serial, slot) })
+    and (every it, _ in after { it == serial or before.has(it) })
+    and every it, was in before {
+      after.get(it) is some(now)
+        and now.kind == was.kind
+        and now.batch == was.batch
+        and now.tests == was.tests
+        and (parts.has(it) or now.place == was.place)
+    }
+}
+
+// The new part is in the old one's slot, the old one is out, and nothing else has moved.
+pub spec fn is_replaced(before: Parts, after: Parts, serial: Text, replacement: Text) -> Bool {
+  some(outgoing) = before.get(serial) else return false
+  :fitted(assembly, _) = outgoing.place else return false
+  before.has(replacement)
+    and keeps_records(before, after)
+    and voids_tests_around(before, after, assembly)
+    and every it, was in before {
+      after.get(it)?.place
+        == if it == replacement {
+          outgoing.place
+        } else if it == serial {
+          place_once_out(was, assembly)
+        } else {
+          was.place
+        }
+    }
+}
+
+// The new entries say who did each job and when, and are in the history of the part that it names.
+pub spec fn logs(jobs: [Job], stamp: Stamp, before: [Entry], after: [Entry]) -> Bool {
+  before.is_prefix_of(after) and after.size == before.size + jobs.size and every at, job in jobs {
+    entry = after[before.size + at]
+    entry.stamp == stamp and entry.serials.first() == subject(job)
+  }
+}
+
+spec fn subject(job: Job) -> Text {
+  match job {
+    :add(serial, _, _) | :record(serial, _) | :build(serial, _) | :fit(serial, _, _) => serial
+    :replace(serial, _) | :remove(serial) | :dismantle(serial, _) => serial
+    :scrap(serial) | :delete(serial) => serial
+  }
+}
