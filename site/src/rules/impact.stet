@@ -1,12 +1,25 @@
 // What a retest changes, and how far a failure reaches.
 import ./grades { Grade }
 import ./parts { Measurement, Part, Stamp, Test }
-import ./register { Register }
+import ./register {
+  Parts, Register, earns, grade_follows_contents, is_fitted_in, is_inside, only_sets,
+}
 
 pub data Regrade { key serial: Text, from: Grade, to: Grade }
 
 // Returns what a measurement would do to the grades of a part and of the assemblies that it's in.
 pub fn regrades(register: Register, serial: Str, measured: Measurement) -> List<Regrade> {
+  claim if succeeds {
+    every it: Text {
+      result.any(change => change.serial == it)
+        == (it == serial or is_inside(register.parts, serial, it))
+    }
+  }
+
+  claim if succeeds and measured.reading > register.parts[serial].kind.gauge().limits.c {
+    every change in result { change.to == :failed }
+  }
+
   var trial = copy register
   trial.record(serial, Test { measured, stamp: Stamp { at: Moment.epoch() } })
   chain = [Text(serial)] + register.holders(serial)
@@ -15,6 +28,14 @@ pub fn regrades(register: Register, serial: Str, measured: Measurement) -> List<
 
 // Returns the parts whose own test has failed, out of this one and all that's inside it.
 pub fn causes(register: Register, serial: Str) -> List<Part> {
+  claim every part in result { register.parts.get(part.serial) == part }
+  claim every it, part in register.parts {
+    result.has(part)
+      == ((it == serial or is_inside(register.parts, it, serial))
+        and part.own_grade() == :failed
+        and not part.is_gone())
+  }
+
   found = ([Text(serial)] + register.contents(serial)).filter_map(it => register.parts.get(it))
   found.filter(part => part.own_grade() == :failed and not part.is_gone())
 }
@@ -28,22 +49,92 @@ pub data Impact {
 }
 
 pub fn of(register: Register, part: Part) -> Impact {
+  spec all = register.parts
+  claim every it: Text { result.assemblies.has(it) == is_inside(all, part.serial, it) }
+  claim every it: Text {
+    result.glued.has(it) == (is_neighbor(all, it, part.serial) and is_glued(all, it))
+  }
+
+  claim every it: Text {
+    result.bolted.has(it)
+      == (is_neighbor(all, it, part.serial) and not is_glued(all, it) and earns(all, it, :pending))
+  }
+
+  claim every it: Text { result.batch_mates.has(it) == shares_batch(all, it, part) }
+  claim every it: Text {
+    result.batch_holders.has(it)
+      == (it != part.serial and not is_inside(all, part.serial, it) and any mate, _ in all {
+        shares_batch(all, mate, part) and is_fitted_in(all, mate, it)
+      })
+  }
+
   assemblies = register.holders(part.serial)
   chain = [part.serial] + assemblies
-  neighbors = chain.flat_map(it => register.held_by(it)).filter(it => not chain.has(it))
-  mates = register.select(other => is_batch_mate(part, other))
-  holders = Set.of(mates.filter_map(mate => mate.holder()))
+  prove every it: Text {
+    chain.has(it) == (it == part.serial or is_inside(all, part.serial, it))
+  }
+
+  neighbors = neighbors_of(register, chain)
+  prove every it: Text { neighbors.has(it) == is_neighbor(all, it, part.serial) }
+  mates = batch_mates(register, part)
+
+  holders = holders_of(register, mates)
+  prove every it: Text {
+    holders.has(it) == any mate, _ in all {
+      shares_batch(all, mate, part) and is_fitted_in(all, mate, it)
+    }
+  }
+
   Impact {
     assemblies,
     glued: neighbors.filter(it => register.parts[it].kind.is_glued),
-    bolted: neighbors.filter(
-      it => not register.parts[it].kind.is_glued and register.grade(it) != :failed
-    ),
-    batch_mates: mates.map(mate => mate.serial),
-    batch_holders: register.parts.keys()
-      .filter(it => holders.has(it) and not chain.has(it))
-      .sorted(),
+    bolted: reusable(register, neighbors),
+    batch_mates: mates,
+    batch_holders: holders.filter(it => not chain.has(it)),
   }
+}
+
+fn neighbors_of(register: Register, chain: [Text]) -> List<Text> {
+  claim every it: Text {
+    result.has(it)
+      == (not chain.has(it)
+        and register.parts.get(it)?.place is some(:fitted(holder, _))
+        and chain.has(holder))
+  }
+
+  chain.flat_map(it => register.held_by(it)).filter(it => not chain.has(it))
+}
+
+fn reusable(register: Register, serials: [Text]) -> List<Text> {
+  claim every it: Text {
+    result.has(it)
+      == (serials.has(it)
+        and not is_glued(register.parts, it)
+        and earns(register.parts, it, :pending))
+  }
+
+  serials.filter(it => not register.parts[it].kind.is_glued and register.grade(it) != :failed)
+}
+
+fn holders_of(register: Register, serials: [Text]) -> List<Text> {
+  claim every it: Text {
+    result.has(it) == any serial in serials { is_fitted_in(register.parts, serial, it) }
+  }
+
+  holders = Set.of(serials.filter_map(it => register.parts.get(it)?.holder()))
+  prove every serial in serials {
+    if register.parts.get(serial)?.place is some(:fitted(holder, _)) {
+      holders.has(holder) and register.parts.keys().has(holder)
+    }
+  }
+
+  register.parts.keys().filter(it => holders.has(it)).sorted()
+}
+
+fn batch_mates(register: Register, part: Part) -> List<Text> {
+  claim every it: Text { result.has(it) == shares_batch(register.parts, it, part) }
+
+  register.select(other => is_batch_mate(part, other)).map(mate => mate.serial)
 }
 
 fn is_batch_mate(part: Part, other: Part) -> Bool {
@@ -52,4 +143,53 @@ fn is_batch_mate(part: Part, other: Part) -> Bool {
     and other.kind == part.kind
     and other.serial != part.serial
     and not other.is_gone()
+}
+
+// A neighbor is in a slot of the part, or of an assembly around it, and doesn't contain the part.
+pub spec fn is_neighbor(all: Parts, other: Text, serial: Text) -> Bool {
+  all.get(other)?.place is some(:fitted(holder, _))
+    and (holder == serial or is_inside(all, serial, holder))
+    and other != serial
+    and not is_inside(all, serial, other)
+}
+
+pub spec fn is_glued(all: Parts, serial: Text) -> Bool {
+  all.get(serial)?.kind is some(:sensor | :readout)
+}
+
+pub spec fn shares_batch(all: Parts, serial: Text, part: Part) -> Bool {
+  all.get(serial) is some(other)
+    and serial != part.serial
+    and part.batch != ""
+    and (other.batch, other.kind) == (part.batch, part.kind)
+    and other.place is :stock | :fitted(_, _)
+}
+
+// The assemblies around a part are all that its retest can affect, and a failure fails each of
+// them.
+pub proof fn a_retest_reaches_its_assemblies_alone(
+  before: Register,
+  after: Register,
+  serial: Text,
+  other: Text,
+) {
+  require before.parts.has(serial) and after.parts.has(serial) and before.parts.has(other)
+  require only_sets(before.parts, after.parts, serial, Part {
+    ..before.parts[serial],
+    tests: after.parts[serial].tests,
+  })
+
+  claim if other == serial or is_inside(before.parts, serial, other) {
+    if after.parts[serial].own_grade() == :failed { after.grade(other) == :failed }
+  } else {
+    after.grade(other) == before.grade(other)
+  }
+
+  prove every it: Text {
+    is_inside(after.parts, it, other) == is_inside(before.parts, it, other)
+  }
+
+  if other != serial and not is_inside(before.parts, serial, other) {
+    grade_follows_contents(before, after, other)
+  }
 }

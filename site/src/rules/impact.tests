@@ -1,4 +1,6 @@
-import ./fixtures { full_support, retest }
+import random
+import ./drawn { drawn_workshop }
+import ./fixtures { earning, full_support, retest }
 
 test "a failure points to the rest of its batch, wherever those are" {
   var register = full_support()
@@ -17,6 +19,22 @@ test "a failure points to the rest of its batch, wherever those are" {
   reach = of(register, register.part("X1"))
   expect reach.batch_mates == ["X2", "X3"] and reach.batch_holders == ["M2"]
   expect of(register, register.part("M3-S1")).batch_mates.is_empty()
+}
+
+test "a retest's preview has the grades that recording it then gives" (seed: Int) {
+  (register, _) = drawn_workshop(seed)
+  var rng = random.new(seed)
+  part = register.parts.value_at(rng.below(register.parts.size))
+  if part.is_gone() { return }
+  grade = [Grade.a, :b, :c, :failed][rng.below(4)]
+  shown = regrades(register, part.serial, earning(part.kind, grade))
+
+  var retested = copy register
+  retest(edit retested, part.serial, grade)
+  for serial, _ in register.parts {
+    change = Regrade { serial, from: register.grade(serial), to: retested.grade(serial) }
+    expect shown.has(change) or (change.from == change.to and shown.all(it => it.serial != serial))
+  }
 }
 
 test "a neighbor that has failed too isn't called reusable" {

@@ -176,6 +176,13 @@ pub fn Register.next_serial(self, kind: Kind) -> Text {
 
 // Returns the parts that match, in order of serial.
 pub fn Register.select(self, is_wanted: fn(Part) -> Bool) -> List<Part> {
+  claim every part in result { @parts.get(part.serial) == part and is_wanted(part) }
+  claim every _, part in @parts {
+    if is_wanted(part) { result.has(part) }
+  }
+
+  claim result.all_distinct(part => part.serial)
+
   var found = @parts.filter_map((_, part) => if is_wanted(part) { part } else { none })
   found.sort_by(part => part.serial[..])
   found
@@ -202,6 +209,8 @@ pub fn Register.voltages(self, serials: [Text]) -> List<Volts> {
 
 // Returns the assemblies that a part is in, with the nearest first.
 pub fn Register.holders(self, serial: Str) -> List<Text> {
+  claim every it: Text { result.has(it) == is_inside(@parts, serial, it) }
+
   inner = @parts.get(serial)?.holder() else return []
   if @parts[inner].holder() is some(outer) { [inner, outer] } else { [inner] }
 }
