@@ -1,11 +1,12 @@
 // Ranks the parts in stock for one slot. A concern is only advice, since the register has to be
 // able to record what was really fitted.
 import ./grades { Grade }
+import ./job_rules { is_ready }
 import ./kinds { Ring, ring_of }
-import ./matching { Tolerance }
+import ./matching { Tolerance, are_within }
 import ./parts { Part }
 import ./planning { Outlook, Plan }
-import ./register { Register }
+import ./register { Parts, Register, earns }
 
 pub data Choice {
   key serial: Text,
@@ -21,6 +22,16 @@ pub data Choice {
 pub fn Choice.is_suitable(self) -> Bool { not @is_too_low and not @is_mismatched }
 
 pub fn best_match(offered: [Choice]) -> Text? {
+  claim if result is some(serial) {
+    any at, choice in offered {
+      choice.serial == serial
+        and has_no_concern(choice)
+        and every earlier in offered[..at] { not has_no_concern(earlier) }
+    }
+  } else {
+    every choice in offered { not has_no_concern(choice) }
+  }
+
   offered.first_where(
     it => it.is_suitable() and it.wanted_by is none and it.held_for is none
   )?.serial
@@ -35,11 +46,44 @@ pub fn for_slot(
   tolerance: Tolerance,
   plan: Plan,
 ) -> List<Choice> {
+  // It offers each part that could be fitted, once, and no other.
+  claim every it: Text {
+    result.any(choice => choice.serial == it)
+      == is_ready(register.parts, it, assembly.kind.takes(slot))
+  }
+
+  claim result.all_distinct(choice => choice.serial)
+  claim every choice in result {
+    is_described(choice, register, assembly, slot, tolerance, plan)
+  }
+
+  claim every later in 0..result.size {
+    every earlier in 0..later { may_precede(result[earlier], result[later]) }
+  }
+
   kind = assembly.kind.takes(slot) else return []
   needed = grade_needed(register, assembly, slot)
   staying = register.voltages(others(assembly, slot))
+  prove every at, held in assembly.slots {
+    if at != slot and held is some(other) and register.parts.get(other)?.volts() is some(volts) {
+      staying.has(volts)
+    }
+  }
+
   var found = List<Choice>()
-  for part in planning.in_stock(register, kind) {
+  stocked = planning.in_stock(register, kind)
+  for at, part in stocked {
+    invariant every choice in found {
+      is_described(choice, register, assembly, slot, tolerance, plan)
+    }
+
+    invariant every it: Text {
+      found.any(choice => choice.serial == it)
+        == (earns(register.parts, it, :c) and any i in 0..at { stocked[i].serial == it })
+    }
+
+    invariant found.all_distinct(choice => choice.serial)
+
     grade = register.grade(part.serial)
     if not grade.is_pass() { continue }
     spread = if part.volts() is some(volts) { matching.spread([volts] + copy staying) } else { 0 }
@@ -74,6 +118,11 @@ pub fn for_slot(
 
 // A module that isn't mounted has no ring to go by, so its new part should be as good as its worst.
 pub fn grade_needed(register: Register, assembly: Part, slot: Size) -> Grade {
+  claim if assembly.kind is :support { result == ring_of(slot).needs }
+  claim if assembly.kind is :module and assembly.place is :fitted(_, position) {
+    result == ring_of(position).needs
+  }
+
   if assembly.kind is :support { return ring_of(slot).needs }
   if assembly.place is :fitted(_, position) { return ring_of(position).needs }
   passes = others(assembly, slot).map(it => register.grade(it)).filter(it => it.is_pass())
@@ -81,9 +130,99 @@ pub fn grade_needed(register: Register, assembly: Part, slot: Size) -> Grade {
 }
 
 pub fn others(assembly: Part, slot: Size) -> List<Text> {
+  claim every it: Text {
+    result.has(it) == any at, held in assembly.slots { at != slot and held == it }
+  }
+
   (assembly.slots[..slot] + assembly.slots[slot + 1..]).filter_map(held => held)
 }
 
 fn is_wanting(outlook: Outlook, kind: kinds.Kind) -> Bool {
   outlook.buildable + outlook.short > 0 or (kind is :module and outlook.in_stock > 0)
+}
+
+pub spec fn has_no_concern(choice: Choice) -> Bool {
+  not choice.is_too_low
+    and not choice.is_mismatched
+    and choice.wanted_by is none
+    and choice.held_for is none
+}
+
+// Each warning is given exactly when it applies.
+pub spec fn is_described(
+  choice: Choice,
+  register: Register,
+  assembly: Part,
+  slot: Size,
+  tolerance: Int,
+  plan: Plan,
+) -> Bool {
+  some(part) = register.parts.get(choice.serial) else return false
+  needed = grade_needed(register, assembly, slot)
+  holder = plan.held_for(choice.serial)
+  choice.grade == register.grade(choice.serial)
+    and choice.is_too_low == not choice.grade.meets(needed)
+    and choice.is_mismatched == (choice.spread > tolerance)
+    and choice.is_mismatched
+      == (part.volts() is some(volts)
+        and not are_within([volts] + register.voltages(others(assembly, slot)), tolerance))
+    and (choice.is_mismatched
+      or is_close_to_the_rest(register.parts, choice.serial, assembly, slot, tolerance))
+    and choice.is_due == (holder == assembly.serial and assembly.slots.get(slot) is some(none))
+    and choice.held_for == (if holder == assembly.serial { none } else { holder })
+    and (choice.wanted_by is not none)
+      == (not choice.is_due and any it in plan.outlooks {
+        it.ring.needs.rank > needed.rank
+          and choice.grade.meets(it.ring.needs)
+          and (it.buildable + it.short > 0 or (part.kind == :module and it.in_stock > 0))
+      })
+}
+
+pub spec fn is_close_to_the_rest(
+  all: Parts,
+  serial: Text,
+  assembly: Part,
+  slot: Size,
+  tolerance: Int,
+) -> Bool {
+  some(own) = all.get(serial)?.volts() else return true
+  every at, held in assembly.slots {
+    if at != slot and held is some(other) and all.get(other)?.volts() is some(theirs) {
+      own - theirs <= tolerance and theirs - own <= tolerance
+    }
+  }
+}
+
+pub spec fn may_precede(first: Choice, second: Choice) -> Bool {
+  if first.is_due != second.is_due { return first.is_due }
+  if second.is_too_low or second.is_mismatched { return true }
+  not first.is_too_low
+    and not first.is_mismatched
+    and (first.grade.rank < second.grade.rank
+      or (first.grade == second.grade and first.spread <= second.spread))
+}
+
+// These are the harms, stated without the warnings. Whoever takes the best match isn't refused,
+// doesn't spoil the assembly for its ring, and doesn't take what only another module is waiting
+// for.
+pub proof fn the_best_match_does_no_harm(
+  register: Register,
+  assembly: Part,
+  slot: Size,
+  tolerance: Tolerance,
+  plan: Plan,
+) {
+  spec all = register.parts
+  claim if for_slot(register, assembly, slot, tolerance, plan) returns offered
+      and best_match(offered) is some(best) {
+    is_ready(all, best, assembly.kind.takes(slot))
+      and (if assembly.kind is :support { earns(all, best, ring_of(slot).needs) })
+      and (if assembly.kind is :module and assembly.place is :fitted(_, position) {
+        earns(all, best, ring_of(position).needs)
+      })
+      and is_close_to_the_rest(all, best, assembly, slot, tolerance)
+      and if plan.holds.any(hold => hold.parts.has(best)) {
+        plan.holds.any(hold => hold.parts.has(best) and hold.module == assembly.serial)
+      }
+  }
 }

@@ -8,7 +8,17 @@ pub type Tolerance = Int where 0 <= it <= 50
 
 pub data Sensor { key serial: Text, grade: Grade, volts: Volts }
 
-pub fn spread(voltages: [Volts]) -> Int { (voltages.max() else 0) - (voltages.min() else 0) }
+pub fn spread(voltages: [Volts]) -> Int {
+  claim every tolerance: Tolerance { (result <= tolerance) == are_within(voltages, tolerance) }
+
+  (voltages.max() else 0) - (voltages.min() else 0)
+}
+
+pub spec fn are_within(voltages: [Volts], tolerance: Int) -> Bool {
+  every one in voltages {
+    every other in voltages { one - other <= tolerance }
+  }
+}
 
 // Picks the matching set that uses up the lowest grades. Of equal sets it takes the one at the
 // lowest voltage, since working in from one end leaves the most sets to be made from the rest.

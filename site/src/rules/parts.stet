@@ -50,7 +50,11 @@ pub fn Part.own_grade(self) -> Grade {
   @kind.gauge().limits.grade(@tests[@tests.size - 1].measured.reading)
 }
 
-pub fn Part.volts(self) -> Volts? { (try @tests.last()).measured.volts }
+pub fn Part.volts(self) -> Volts? {
+  claim result == if @tests.is_empty() { none } else { @tests[@tests.size - 1].measured.volts }
+
+  (try @tests.last()).measured.volts
+}
 
 // A serial goes in addresses and on labels, so it has only plain characters.
 pub fn is_serial(text: Str) -> Bool {

@@ -31,6 +31,12 @@ pub data Plan {
 
 // Returns the module that a part is held for.
 pub fn Plan.held_for(self, serial: Str) -> Text? {
+  claim if result is some(module) {
+    any hold in @holds { hold.module == module and hold.parts.has(serial) }
+  } else {
+    every hold in @holds { not hold.parts.has(serial) }
+  }
+
   (try @holds.first_where(hold => hold.parts.has(serial))).module
 }
 
@@ -239,6 +245,16 @@ pub fn prospect(register: Register, serial: Str) -> Grade {
 fn lowest(grades: [Grade]) -> Grade { grades.min_by(grade => grade.rank) else :a }
 
 pub fn in_stock(register: Register, kind: Kind) -> List<Part> {
+  claim every part in result {
+    register.parts.get(part.serial) == part and part.kind == kind and part.place == :stock
+  }
+
+  claim every _, part in register.parts {
+    if part.kind == kind and part.place == :stock { result.has(part) }
+  }
+
+  claim result.all_distinct(part => part.serial)
+
   register.select(part => part.kind == kind and part.place == :stock)
 }
 

@@ -204,6 +204,10 @@ pub fn Register.held_by(self, serial: Str) -> List<Text> {
 
 // Returns the operating voltages of the sensors among these parts.
 pub fn Register.voltages(self, serials: [Text]) -> List<Volts> {
+  claim every volts: Volts {
+    result.has(volts) == any it in serials { @parts.get(it)?.volts() == volts }
+  }
+
   serials.filter_map(serial => @parts.get(serial)?.volts())
 }
 
