@@ -53,9 +53,18 @@ pub fn pick_set(pool: [Sensor], tolerance: Tolerance) -> List<Sensor>? {
 }
 
 pub spec fn is_matched(set: [Sensor], pool: [Sensor], tolerance: Int) -> Bool {
-  set.size == 4 and every one in set {
+  set.size == 4 and takes_each_once(set, pool) and every one in set {
     pool.has(one) and every other in set { one.volts - other.volts <= tolerance }
   }
+}
+
+// No sensor is picked more often than it's in the pool.
+pub spec fn takes_each_once(picked: [Sensor], pool: [Sensor]) -> Bool {
+  every serial: Text { times_in(picked, serial) <= times_in(pool, serial) }
+}
+
+pub spec fn times_in(sensors: [Sensor], serial: Text) -> Int {
+  sensors.count(it => it.serial == serial)
 }
 
 // Picks `count` sensors to go with those that are `staying` in a module. It takes the lowest
@@ -71,13 +80,17 @@ pub fn pick_partners(
   // Once the lowest voltage is settled, only a sensor above all those that stay widens the spread.
   highest = staying.max() else 1
   ranked = pool.sorted_by(it => (it.grade.rank, max(it.volts, highest), it.serial[..]))
+  prove takes_each_once(ranked, pool)
   var options = List<List<Sensor>>()
   for from in Set.of(pool.map(sensor => sensor.volts) + staying) {
     invariant every set in options { are_partners(set, pool, staying, count, tolerance) }
 
     if not staying.all(volts => from <= volts <= from + tolerance) { continue }
     near = in_reach(ranked, from, tolerance)
-    if near.size >= count { options.push(near[..count]) }
+    if near.size < count { continue }
+    prove takes_each_once(near[..count], near)
+    prove are_partners(near[..count], pool, staying, count, tolerance)
+    options.push(near[..count])
   }
 
   options.min_by(
@@ -93,12 +106,17 @@ spec fn are_partners(
   tolerance: Int,
 ) -> Bool {
   voltages = picked.map(sensor => sensor.volts) + staying
-  picked.size == count and picked.all(sensor => pool.has(sensor)) and every one in voltages {
-    every other in voltages { one - other <= tolerance }
-  }
+  picked.size == count
+    and takes_each_once(picked, pool)
+    and picked.all(sensor => pool.has(sensor))
+    and every one in voltages {
+      every other in voltages { one - other <= tolerance }
+    }
 }
 
 pub fn in_reach(pool: [Sensor], from: Volts, tolerance: Tolerance) -> List<Sensor> {
+  claim takes_each_once(result, pool)
+
   pool.filter(sensor => from <= sensor.volts <= from + tolerance)
 }
 
