@@ -24,7 +24,8 @@ pub data Outlook { key ring: Ring, filled: Int, in_stock: Int, buildable: Int, s
 
 pub data Plan {
   placements: List<Placement> = [],
-  kept: List<Placement> = [],  // These can't be mounted yet, since their support has failed.
+  kept: List<Placement> = [],     // These can't be mounted yet, since their support has failed.
+  awaited: List<Placement> = [],  // Nor can these, since the module has yet to be tested.
   holds: List<Hold> = [],
   kits: List<Kit> = [],
   outlooks: List<Outlook> = [],
@@ -98,7 +99,7 @@ spec fn no_spare_is_needed(made: Plan) -> Bool {
 
 spec fn nothing_is_left_for_short_rings(made: Plan, shelf: Shelf, tolerance: Int) -> Bool {
   every it in made.outlooks {
-    it.short == 0 or has_no_set_for(shelf.sensors, it.ring, tolerance)
+    it.short <= 0 or has_no_set_for(shelf.sensors, it.ring, tolerance)
   }
 }
 
@@ -120,12 +121,42 @@ fn Plan.serve(
   claim has_no_new_set(old shelf.sensors, shelf.sensors, tolerance)
   claim if old @kits.all(kit => kit.ring is not none) { @kits.all(kit => kit.ring is not none) }
   claim every it in @outlooks {
-    old @outlooks.has(it) or it.short == 0 or has_no_set_for(shelf.sensors, it.ring, tolerance)
+    old @outlooks.has(it) or it.short <= 0 or has_no_set_for(shelf.sensors, it.ring, tolerance)
   }
 
-  var outlook = Outlook { ring, filled: 0, in_stock: 0, buildable: 0, short: 0 }
-  var open = List<Position>()
   all = positions(register, ring)
+  var open = @hold_parts(edit shelf, register, all, ring, best_allowed, tolerance)
+
+  // Sound supports come first, and a module that has to be swapped comes before an empty position.
+  open.sort_by(position => (is_on_failed_support(register, position), position.occupant is none))
+  in_stock = @offer_modules(edit shelf, register, open, ring)
+  buildable = @make_kits(edit shelf, open.size - in_stock, ring, best_allowed, tolerance)
+  @outlooks.push(Outlook {
+    ring,
+    filled: all.size - open.size,
+    in_stock,
+    buildable,
+    short: open.size - in_stock - buildable,
+  })
+}
+
+// Holds parts for the mounted modules that stock can complete, and returns the positions that need
+// another module.
+fn Plan.hold_parts(
+  edit self,
+  edit shelf: Shelf,
+  register: Register,
+  all: [Position],
+  ring: Ring,
+  best_allowed: Grade,
+  tolerance: Tolerance,
+) -> List<Position> {
+  claim has_no_new_set(old shelf.sensors, shelf.sensors, tolerance)
+  claim every position in all {
+    if needs_a_module(register, position, ring) { result.has(position) }
+  }
+
+  var open = List<Position>()
   for at, position in all {
     invariant has_no_new_set(old shelf.sensors, shelf.sensors, tolerance)
     invariant every i in 0..at {
@@ -135,7 +166,6 @@ fn Plan.serve(
     if position.occupant is some(module)
         and prospect(register, module).meets(ring.needs)
         and shelf.parts_for(register, module, ring.needs, best_allowed, tolerance) is some(parts) {
-      outlook.filled += 1
       if parts.is_empty() { continue }
       shelf.remove(parts)
       @holds.push(Hold { module, parts })
@@ -144,15 +174,31 @@ fn Plan.serve(
     }
   }
 
-  // Sound supports come first, and a module that has to be swapped comes before an empty position.
-  open.sort_by(position => (is_on_failed_support(register, position), position.occupant is none))
-  for at, position in open {
-    invariant has_no_new_set(old shelf.sensors, shelf.sensors, tolerance)
-    invariant outlook.short == 0 or has_no_set_for(shelf.sensors, ring, tolerance)
-    invariant if old @kits.all(kit => kit.ring is not none) {
-      @kits.all(kit => kit.ring is not none)
-    }
+  open
+}
 
+// Finds a module in stock for each position in turn, and returns how many got one.
+fn Plan.offer_modules(
+  edit self,
+  edit shelf: Shelf,
+  register: Register,
+  open: [Position],
+  ring: Ring,
+) -> Int {
+  proved require every later in 0..open.size {
+    every earlier in 0..later {
+      if is_on_failed_support(register, open[earlier]) {
+        is_on_failed_support(register, open[later])
+      }
+    }
+  }
+
+  claim @kept.size == old @kept.size or every position in open {
+    is_on_failed_support(register, position) or any it in @placements { it.position == position }
+  }
+
+  var found = 0
+  for at, position in open {
     invariant @kept.size == old @kept.size
       or any i in 0..at { is_on_failed_support(register, open[i]) }
     invariant if @kept.size != old @kept.size
@@ -163,27 +209,51 @@ fn Plan.serve(
     }
 
     if take_cheapest(edit shelf.tested_modules, ring.needs) is some(module) {
-      outlook.in_stock += 1
+      found += 1
       if is_on_failed_support(register, position) {
         @kept.push(Placement { module, position })
       } else {
         @placements.push(Placement { module, position })
       }
-    } else if take_cheapest(edit shelf.untested_modules, ring.needs) is not none {
-      outlook.in_stock += 1
-    } else {
-      // The boards are set aside even if there are no sensors to go with them yet.
-      (readout, power) = shelf.take_boards(ring.needs)
-      if outlook.short == 0 and shelf.take_set_for(ring, best_allowed, tolerance) is some(sensors) {
-        outlook.buildable += 1
-        @kits.push(Kit { ring, sensors, readout, power })
-      } else {
-        outlook.short += 1
-      }
+    } else if take_cheapest(edit shelf.untested_modules, ring.needs) is some(module) {
+      found += 1
+      @awaited.push(Placement { module, position })
     }
   }
 
-  @outlooks.push(outlook)
+  found
+}
+
+// Makes up to `wanted` kits for a ring, and returns how many it made.
+fn Plan.make_kits(
+  edit self,
+  edit shelf: Shelf,
+  wanted: Int,
+  ring: Ring,
+  best_allowed: Grade,
+  tolerance: Tolerance,
+) -> Int {
+  claim has_no_new_set(old shelf.sensors, shelf.sensors, tolerance)
+  claim result >= wanted or has_no_set_for(shelf.sensors, ring, tolerance)
+  claim if old @kits.all(kit => kit.ring is not none) { @kits.all(kit => kit.ring is not none) }
+
+  var count = 0
+  for at in 0..wanted {
+    invariant has_no_new_set(old shelf.sensors, shelf.sensors, tolerance)
+    invariant count == at or has_no_set_for(shelf.sensors, ring, tolerance)
+    invariant if old @kits.all(kit => kit.ring is not none) {
+      @kits.all(kit => kit.ring is not none)
+    }
+
+    // The boards are set aside even if there are no sensors to go with them yet.
+    (readout, power) = shelf.take_boards(ring.needs)
+    if count == at and shelf.take_set_for(ring, best_allowed, tolerance) is some(sensors) {
+      count += 1
+      @kits.push(Kit { ring, sensors, readout, power })
+    }
+  }
+
+  count
 }
 
 spec fn needs_a_module(register: Register, position: Position, ring: Ring) -> Bool {

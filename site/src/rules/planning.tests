@@ -126,6 +126,7 @@ test "a module that's waiting for its test is counted, but not mounted" {
   register.fit("M1-PB", "M1", 5)
   made = plan(register, 10)
   expect made.placements.is_empty() and made.outlooks[0].in_stock == 1
+  expect made.awaited.map(it => (it.module, it.position.slot)) == [("M1", 0)]
 }
 
 // As `workshop`, but these parts have also been taken out of the mounted modules, and are gone.
