@@ -3,8 +3,10 @@
 import ./grades { Grade }
 import ./kinds { Kind, Ring, ring_of }
 import ./leftovers { has_no_new_set, has_no_set_for }
-import ./matching { Sensor, Tolerance }
+import ./matching { Sensor, Tolerance, times_in }
 import ./parts { Part }
+import ./plan_progress { has_each_part_once }
+import ./plan_rules { could_earn, is_usable, promises_nothing_twice }
 import ./register { Register }
 import ./shelf { Shelf, shelf_of, take_cheapest }
 
@@ -53,12 +55,14 @@ pub fn Kit.slots(self) -> List<Text?> {
 pub fn Outlook.total(self) -> Int { @filled + @in_stock + @buildable + @short }
 
 pub fn plan(register: Register, tolerance: Tolerance) -> Plan {
+  claim promises_nothing_twice(result)
   claim no_spare_is_needed(result)
 
   var shelf = shelf_of(register)
   var made = Plan {}
   for ring in Ring.all {
     invariant made.kits.all(kit => kit.ring is not none)
+    invariant has_each_part_once(made, shelf)
     invariant nothing_is_left_for_short_rings(made, shelf, tolerance)
 
     // Glue is for good, so a set or a repair borrows sensors only from the next ring in, and only
@@ -73,13 +77,13 @@ pub fn plan(register: Register, tolerance: Tolerance) -> Plan {
   }
 
   for grade in [Grade.a, :b, :c] {
+    invariant has_each_part_once(made, shelf)
     invariant nothing_is_left_for_short_rings(made, shelf, tolerance)
 
-    while shelf.take_set(grade, grade, tolerance) is some(sensors) {
+    while made.make_spare(edit shelf, grade, tolerance) {
+      invariant has_each_part_once(made, shelf)
       invariant nothing_is_left_for_short_rings(made, shelf, tolerance)
-
-      (readout, power) = shelf.take_boards(grade)
-      made.kits.push(Kit { ring: none, sensors, readout, power })
+      invariant no_spare_is_needed(made)
     }
   }
 
@@ -111,6 +115,9 @@ fn Plan.serve(
   best_allowed: Grade,
   tolerance: Tolerance,
 ) {
+  proved require has_each_part_once(self, shelf)
+  claim has_each_part_once(self, shelf)
+
   // A failed support never keeps a module from a sound support's position in the same ring.
   claim @kept.size == old @kept.size or every position in positions(register, ring) {
     if needs_a_module(register, position, ring) and not is_on_failed_support(register, position) {
@@ -151,6 +158,8 @@ fn Plan.hold_parts(
   best_allowed: Grade,
   tolerance: Tolerance,
 ) -> List<Position> {
+  proved require has_each_part_once(self, shelf)
+  claim has_each_part_once(self, shelf)
   claim has_no_new_set(old shelf.sensors, shelf.sensors, tolerance)
   claim every position in all {
     if needs_a_module(register, position, ring) { result.has(position) }
@@ -158,6 +167,7 @@ fn Plan.hold_parts(
 
   var open = List<Position>()
   for at, position in all {
+    invariant has_each_part_once(self, shelf)
     invariant has_no_new_set(old shelf.sensors, shelf.sensors, tolerance)
     invariant every i in 0..at {
       if needs_a_module(register, all[i], ring) { open.has(all[i]) }
@@ -185,6 +195,8 @@ fn Plan.offer_modules(
   open: [Position],
   ring: Ring,
 ) -> Int {
+  proved require has_each_part_once(self, shelf)
+  claim has_each_part_once(self, shelf)
   proved require every later in 0..open.size {
     every earlier in 0..later {
       if is_on_failed_support(register, open[earlier]) {
@@ -199,6 +211,7 @@ fn Plan.offer_modules(
 
   var found = 0
   for at, position in open {
+    invariant has_each_part_once(self, shelf)
     invariant @kept.size == old @kept.size
       or any i in 0..at { is_on_failed_support(register, open[i]) }
     invariant if @kept.size != old @kept.size
@@ -233,12 +246,15 @@ fn Plan.make_kits(
   best_allowed: Grade,
   tolerance: Tolerance,
 ) -> Int {
+  proved require has_each_part_once(self, shelf)
+  claim has_each_part_once(self, shelf)
   claim has_no_new_set(old shelf.sensors, shelf.sensors, tolerance)
   claim result >= wanted or has_no_set_for(shelf.sensors, ring, tolerance)
   claim if old @kits.all(kit => kit.ring is not none) { @kits.all(kit => kit.ring is not none) }
 
   var count = 0
   for at in 0..wanted {
+    invariant has_each_part_once(self, shelf)
     invariant has_no_new_set(old shelf.sensors, shelf.sensors, tolerance)
     invariant count == at or has_no_set_for(shelf.sensors, ring, tolerance)
     invariant if old @kits.all(kit => kit.ring is not none) {
@@ -264,9 +280,22 @@ spec fn needs_a_module(register: Register, position: Position, ring: Ring) -> Bo
   }
 }
 
+fn Plan.make_spare(edit self, edit shelf: Shelf, grade: Grade, tolerance: Tolerance) -> Bool {
+  claim if has_each_part_once(old self, old shelf) { has_each_part_once(self, shelf) }
+  claim if nothing_is_left_for_short_rings(old self, old shelf, tolerance)
+      and no_spare_is_needed(old self) {
+    nothing_is_left_for_short_rings(self, shelf, tolerance) and no_spare_is_needed(self)
+  }
+
+  sensors = shelf.take_set(grade, grade, tolerance) else return false
+  (readout, power) = shelf.take_boards(grade)
+  @kits.push(Kit { ring: none, sensors, readout, power })
+  true
+}
+
 // Only the support's own test counts, since a failed module fails its support too.
 fn is_on_failed_support(register: Register, position: Position) -> Bool {
-  register.parts[position.support].own_grade() == :failed
+  register.parts.get(position.support)?.own_grade() == :failed
 }
 
 // Returns a ring's positions, in order of support and slot.
@@ -298,6 +327,10 @@ pub fn supports(register: Register) -> List<Part> {
 
 // Returns the best grade that a part could have, if every test that it's waiting for went well.
 pub fn prospect(register: Register, serial: Str) -> Grade {
+  claim every needed: Grade {
+    result.meets(needed) == could_earn(register.parts, serial, needed)
+  }
+
   grades = ([Text(serial)] + register.contents(serial)).map(it => register.parts[it].own_grade())
   lowest(grades.filter(grade => grade != :pending))
 }
@@ -319,10 +352,29 @@ pub fn in_stock(register: Register, kind: Kind) -> List<Part> {
 }
 
 pub fn usable_sensors(register: Register) -> List<Sensor> {
-  passed = in_stock(register, :sensor).filter(part => part.own_grade().is_pass())
-  passed.filter_map(part => Sensor {
-    serial: part.serial,
-    grade: part.own_grade(),
-    volts: try part.volts(),
-  })
+  claim every sensor: Sensor { result.has(sensor) == is_usable(register.parts, sensor) }
+  claim every it: Text {
+    times_in(result, it) <= Int(register.parts.get(it)?.kind == :sensor)
+  }
+
+  var found = List<Sensor>()
+  stocked = in_stock(register, :sensor)
+  for at, part in stocked {
+    invariant every sensor: Sensor {
+      found.has(sensor)
+        == (is_usable(register.parts, sensor)
+          and any i in 0..at { stocked[i].serial == sensor.serial })
+    }
+
+    invariant every it: Text {
+      times_in(found, it) <= Int(any i in 0..at { stocked[i].serial == it })
+    }
+
+    grade = part.own_grade()
+    if grade.is_pass() and part.volts() is some(volts) {
+      found.push(Sensor { serial: part.serial, grade, volts })
+    }
+  }
+
+  found
 }

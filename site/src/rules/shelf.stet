@@ -1,11 +1,12 @@
 // The usable stock, from which the plan takes parts as it finds a use for them.
 import ./grades { Grade }
-import ./kinds { Ring }
+import ./job_rules { is_ready }
+import ./kinds { Kind, Ring }
 import ./leftovers { alike_are_allowed, alike_count, has_no_new_set, has_no_set_for }
-import ./matching { Sensor, Tolerance }
-import ./parts { Part }
+import ./matching { Sensor, Tolerance, takes_each_once, times_in }
+import ./plan_rules { awaits_test, could_earn }
 import ./planning { in_stock, prospect, usable_sensors }
-import ./register { Register }
+import ./register { Parts, Register, earns }
 
 // A part in stock that the plan hasn't yet found a use for.
 pub data Spare { serial: Text, grade: Grade }
@@ -18,19 +19,93 @@ pub data Shelf {
   powers: List<Spare>,
 }
 
+pub spec fn times_on(shelf: Shelf, serial: Text) -> Int {
+  times_among(shelf.tested_modules, serial)
+    + times_among(shelf.untested_modules, serial)
+    + times_loose(shelf, serial)
+}
+
+pub spec fn times_loose(shelf: Shelf, serial: Text) -> Int {
+  times_in(shelf.sensors, serial)
+    + times_among(shelf.readouts, serial)
+    + times_among(shelf.powers, serial)
+}
+
+pub spec fn times_among(spares: [Spare], serial: Text) -> Int {
+  spares.count(it => it.serial == serial)
+}
+
 pub fn shelf_of(register: Register) -> Shelf {
-  modules = in_stock(register, :module).filter(module => not module.slots.has(none))
+  claim every serial: Text { times_on(result, serial) <= 1 }
+
   Shelf {
-    tested_modules: spares(register, modules.filter(it => register.grade(it.serial).is_pass())),
-    untested_modules: spares(register, modules.filter(it => register.grade(it.serial) == :pending)),
+    tested_modules: passed(register, :module),
+    untested_modules: untested_modules(register),
     sensors: usable_sensors(register),
-    readouts: spares(register, in_stock(register, :readout).filter(it => it.own_grade().is_pass())),
-    powers: spares(register, in_stock(register, :power).filter(it => it.own_grade().is_pass())),
+    readouts: passed(register, :readout),
+    powers: passed(register, :power),
   }
 }
 
-fn spares(register: Register, found: [Part]) -> List<Spare> {
-  found.map(part => Spare { serial: part.serial, grade: prospect(register, part.serial) })
+fn passed(register: Register, kind: Kind) -> List<Spare> {
+  claim every it: Text {
+    times_among(result, it) == Int(is_ready(register.parts, it, kind))
+  }
+
+  claim every spare in result { is_passed_spare(register.parts, spare, kind) }
+
+  var found = List<Spare>()
+  stocked = in_stock(register, kind)
+  for at, part in stocked {
+    invariant every it: Text {
+      times_among(found, it)
+        == Int(earns(register.parts, it, :c) and any i in 0..at { stocked[i].serial == it })
+    }
+
+    invariant every spare in found { is_passed_spare(register.parts, spare, kind) }
+
+    grade = register.grade(part.serial)
+    if grade.is_pass() { found.push(Spare { serial: part.serial, grade }) }
+  }
+
+  found
+}
+
+// An untested module is listed with the best grade that it could get.
+fn untested_modules(register: Register) -> List<Spare> {
+  claim every it: Text {
+    times_among(result, it) == Int(awaits_test(register.parts, it))
+  }
+
+  claim every spare in result { is_untested_spare(register.parts, spare) }
+
+  var found = List<Spare>()
+  stocked = in_stock(register, :module)
+  for at, part in stocked {
+    invariant every it: Text {
+      times_among(found, it)
+        == Int(awaits_test(register.parts, it) and any i in 0..at { stocked[i].serial == it })
+    }
+
+    invariant every spare in found { is_untested_spare(register.parts, spare) }
+
+    if part.slots.has(none) or register.grade(part.serial) != :pending { continue }
+    found.push(Spare { serial: part.serial, grade: prospect(register, part.serial) })
+  }
+
+  found
+}
+
+pub spec fn is_passed_spare(all: Parts, spare: Spare, kind: Kind) -> Bool {
+  is_ready(all, spare.serial, kind) and every needed: Grade {
+    spare.grade.meets(needed) == earns(all, spare.serial, needed)
+  }
+}
+
+pub spec fn is_untested_spare(all: Parts, spare: Spare) -> Bool {
+  awaits_test(all, spare.serial) and every needed: Grade {
+    spare.grade.meets(needed) == could_earn(all, spare.serial, needed)
+  }
 }
 
 pub fn take_cheapest(edit from: List<Spare>, needed: Grade) -> Text? {
@@ -43,12 +118,18 @@ pub fn take_cheapest(edit from: List<Spare>, needed: Grade) -> Text? {
     }
   }
 
+  claim every it: Text {
+    times_among(from, it) + Int(result == it) <= times_among(old from, it)
+  }
+
   chosen = try cheapest(from, needed)
   from.retain(spare => spare.serial != chosen)
   chosen
 }
 
 fn cheapest(from: [Spare], needed: Grade) -> Text? {
+  claim if result is some(serial) { times_among(from, serial) > 0 }
+
   enough = from.filter(spare => spare.grade.meets(needed))
   enough.min_by(spare => spare.grade.rank)?.serial
 }
@@ -63,13 +144,19 @@ pub fn Shelf.parts_for(
   best: Grade,
   tolerance: Tolerance,
 ) -> List<Text>? {
+  claim if result is some(parts) {
+    every it: Text { parts.count_of(it) <= times_loose(self, it) }
+  }
+
   slots = register.parts[module].slots
   var found = List<Text>()
   missing = slots[..kinds.sensors_per_module].count(held => held is none)
   if missing > 0 {
     staying = register.voltages(register.held_by(module))
     picked = try matching.pick_partners(@sensors_between(needed, best), staying, missing, tolerance)
+    prove takes_each_once(picked, @sensors)
     found = picked.map(sensor => sensor.serial)
+    prove every it: Text { found.count_of(it) == times_in(picked, it) }
   }
 
   if slots[kinds.readout_slot] is none { found.push(try cheapest(@readouts, needed)) }
@@ -79,6 +166,9 @@ pub fn Shelf.parts_for(
 
 pub fn Shelf.remove(edit self, serials: [Text]) {
   claim every tolerance: Int { has_no_new_set(old @sensors, @sensors, tolerance) }
+  claim every it: Text {
+    times_loose(self, it) <= if serials.has(it) { 0 } else { times_loose(old self, it) }
+  }
 
   @sensors.retain(sensor => not serials.has(sensor.serial))
   @readouts.retain(board => not serials.has(board.serial))
@@ -86,6 +176,8 @@ pub fn Shelf.remove(edit self, serials: [Text]) {
 }
 
 fn Shelf.sensors_between(self, needed: Grade, best: Grade) -> List<Sensor> {
+  claim takes_each_once(result, @sensors)
+
   @sensors.filter(sensor => sensor.grade.meets(needed) and best.meets(sensor.grade))
 }
 
@@ -102,6 +194,7 @@ pub fn Shelf.take_set_for(
   tolerance: Tolerance,
 ) -> List<Sensor>? {
   claim has_no_new_set(old @sensors, @sensors, tolerance)
+  claim is_taken(result else [], old @sensors, @sensors)
   claim if result is none { has_no_set_for(@sensors, ring, tolerance) }
 
   if @take_set(ring.needs, best, tolerance) is some(set) { return set }
@@ -119,6 +212,7 @@ pub fn Shelf.take_set(
   tolerance: Tolerance,
 ) -> List<Sensor>? {
   claim has_no_new_set(old @sensors, @sensors, tolerance)
+  claim is_taken(result else [], old @sensors, @sensors)
   claim if result is none { identical(self, old self) }
   claim if result is none {
     every lowest in @sensors {
@@ -145,10 +239,25 @@ pub fn Shelf.take_set(
 
   set = try matching.pick_set(allowed, tolerance)
   prove allowed.has(set[0])
-  @sensors.retain(sensor => not set.has(sensor))
-  prove every lowest in @sensors {
-    alike_count(@sensors, lowest, tolerance) <= alike_count(old @sensors, lowest, tolerance)
+  take_sensors(edit @sensors, set)
+}
+
+// Returns the set in order of voltage.
+fn take_sensors(edit from: List<Sensor>, set: [Sensor]) -> List<Sensor> {
+  claim is_permutation(result, set)
+  claim every tolerance: Int { has_no_new_set(old from, from, tolerance) }
+  claim if takes_each_once(set, old from) { is_taken(result, old from, from) }
+
+  from.retain(sensor => not set.any(it => it.serial == sensor.serial))
+  prove every it: Text {
+    times_in(from, it) <= if times_in(set, it) > 0 { 0 } else { times_in(old from, it) }
   }
 
   set.sorted_by(sensor => sensor.volts)
+}
+
+pub spec fn is_taken(set: [Sensor], before: [Sensor], after: [Sensor]) -> Bool {
+  every it: Text {
+    times_in(after, it) + times_in(set, it) <= times_in(before, it)
+  }
 }
