@@ -1,11 +1,19 @@
 // What every plan has to get right, in terms of the register alone. Only claims use these.
 import ./grades { Grade }
+import ./job_rules { is_ready }
+import ./kinds { Kind, Ring, ring_of }
 import ./matching { Sensor, times_in }
-import ./planning { Kit, Placement, Plan }
-import ./register { Parts, earns, is_inside }
+import ./parts { Part }
+import ./planning { Hold, Kit, Placement, Plan, Position }
+import ./register { Parts, earns, is_fitted_in, is_inside }
 
 pub spec fn promises_nothing_twice(made: Plan) -> Bool {
   every serial: Text { times_promised(made, serial) <= 1 }
+}
+
+pub spec fn parts_are_sound(made: Plan, all: Parts, tolerance: Int) -> Bool {
+  (every kit in made.kits { is_sound_kit(all, kit, tolerance) })
+    and every hold in made.holds { is_sound_hold(all, hold, tolerance) }
 }
 
 pub spec fn times_promised(made: Plan, serial: Text) -> Int {
@@ -22,6 +30,126 @@ pub spec fn times_offered(offers: [Placement], serial: Text) -> Int {
 
 pub spec fn times_in_kit(kit: Kit, serial: Text) -> Int {
   times_in(kit.sensors, serial) + Int(kit.readout == serial) + Int(kit.power == serial)
+}
+
+// A module is offered only for a real position whose ring it's good enough for. It's ready to
+// mount only if it has passed its tests and the support hasn't failed.
+pub spec fn offers_are_sound(made: Plan, all: Parts) -> Bool {
+  (every it in made.placements {
+    is_tested_offer(all, it) and not has_failed_support(all, it.position)
+  })
+    and (every it in made.kept {
+      is_tested_offer(all, it) and has_failed_support(all, it.position)
+    })
+    and every it in made.awaited {
+      is_position(all, it.position)
+        and awaits_test(all, it.module)
+        and could_earn(all, it.module, ring_at(it.position).needs)
+    }
+}
+
+pub spec fn is_tested_offer(all: Parts, offer: Placement) -> Bool {
+  is_position(all, offer.position)
+    and is_ready(all, offer.module, :module)
+    and earns(all, offer.module, ring_at(offer.position).needs)
+}
+
+// A set is four usable sensors within the voltage limit. They and its boards are good enough for
+// its ring.
+pub spec fn is_sound_kit(all: Parts, kit: Kit, tolerance: Int) -> Bool {
+  opaque
+
+  needed = kit.ring?.needs else Grade.c
+  kit.sensors.size == 4
+    and (every one in kit.sensors {
+      is_usable(all, one)
+        and one.grade.meets(needed)
+        and every other in kit.sensors { one.volts - other.volts <= tolerance }
+    })
+    and (if kit.readout is some(board) { will_do(all, board, :readout, needed) })
+    and if kit.power is some(board) { will_do(all, board, :power, needed) }
+}
+
+// Parts are held only for a mounted module that they'd complete, and make good enough for its ring.
+pub spec fn is_sound_hold(all: Parts, hold: Hold, tolerance: Int) -> Bool {
+  opaque
+
+  all.get(hold.module) is some(module)
+    and module.kind == :module
+    and module.place is :fitted(_, slot)
+    and module.slots.has(none)
+    and could_earn(all, hold.module, ring_of(slot).needs)
+    and completes(all, hold.parts, module, ring_of(slot).needs, tolerance)
+}
+
+// There's one part for each empty slot, in the order of the slots.
+pub spec fn completes(
+  all: Parts,
+  parts: [Text],
+  module: Part,
+  needed: Grade,
+  tolerance: Int,
+) -> Bool {
+  if module.slots.size != 6 { return false }
+  missing = module.slots[..4].count(held => held is none)
+  (lacks_readout, lacks_power) = (module.slots[4] is none, module.slots[5] is none)
+  parts.size == missing + Int(lacks_readout) + Int(lacks_power)
+    and (missing == 0 or are_sensors_for(all, parts[..missing], module.serial, needed, tolerance))
+    and (not lacks_readout or will_do(all, parts[missing], :readout, needed))
+    and (not lacks_power or will_do(all, parts[parts.size - 1], :power, needed))
+}
+
+// With these added, all of the module's sensors are within the voltage limit.
+pub spec fn are_sensors_for(
+  all: Parts,
+  added: [Text],
+  module: Text,
+  needed: Grade,
+  tolerance: Int,
+) -> Bool {
+  opaque
+
+  (every it in added { will_do(all, it, :sensor, needed) }) and every one, first in all {
+    every other, second in all {
+      if (added.has(one) or is_fitted_in(all, one, module))
+          and (added.has(other) or is_fitted_in(all, other, module))
+          and first.volts() is some(high)
+          and second.volts() is some(low) {
+        high - low <= tolerance
+      }
+    }
+  }
+}
+
+pub spec fn will_do(all: Parts, serial: Text, kind: Kind, needed: Grade) -> Bool {
+  all.get(serial) is some(part)
+    and part.kind == kind
+    and part.place == :stock
+    and part.own_grade().meets(needed)
+}
+
+pub spec fn is_position(all: Parts, position: Position) -> Bool {
+  all.get(position.support) is some(support)
+    and support.kind == :support
+    and not support.is_gone()
+    and support.slots.get(position.slot) == some(position.occupant)
+}
+
+pub spec fn ring_at(position: Position) -> Ring { ring_of(position.slot) }
+
+pub spec fn has_failed_support(all: Parts, position: Position) -> Bool {
+  all.get(position.support) is some(support) and support.own_grade() == :failed
+}
+
+// No set is called a spare while a ring that it's good enough for is short.
+pub spec fn no_spare_is_needed(made: Plan) -> Bool {
+  every kit in made.kits {
+    every outlook in made.outlooks {
+      if kit.ring is none and outlook.short > 0 {
+        kit.sensors.any(sensor => not sensor.grade.meets(outlook.ring.needs))
+      }
+    }
+  }
 }
 
 // Whether a part could have this grade, if every test that it's waiting for went well.

@@ -2,13 +2,14 @@
 // each gets the lowest grade that will do, so the best parts are saved for the innermost positions.
 import ./grades { Grade }
 import ./kinds { Kind, Ring, ring_of }
-import ./leftovers { has_no_new_set, has_no_set_for }
 import ./matching { Sensor, Tolerance, times_in }
 import ./parts { Part }
-import ./plan_progress { has_each_part_once }
-import ./plan_rules { could_earn, is_usable, promises_nothing_twice }
+import ./plan_rules {
+  could_earn, is_position, is_usable, no_spare_is_needed, offers_are_sound, parts_are_sound,
+  promises_nothing_twice, ring_at,
+}
+import ./planner { Planner }
 import ./register { Register }
-import ./shelf { Shelf, shelf_of, take_cheapest }
 
 // `occupant` is the module that's there now.
 pub data Position { support: Text, slot: Size, occupant: Text? }
@@ -56,253 +57,51 @@ pub fn Outlook.total(self) -> Int { @filled + @in_stock + @buildable + @short }
 
 pub fn plan(register: Register, tolerance: Tolerance) -> Plan {
   claim promises_nothing_twice(result)
+  claim offers_are_sound(result, register.parts)
+  claim parts_are_sound(result, register.parts, tolerance)
   claim no_spare_is_needed(result)
 
-  var shelf = shelf_of(register)
-  var made = Plan {}
-  for ring in Ring.all {
-    invariant made.kits.all(kit => kit.ring is not none)
-    invariant has_each_part_once(made, shelf)
-    invariant nothing_is_left_for_short_rings(made, shelf, tolerance)
+  var planner = Planner(register, tolerance)
+  for at, ring in Ring.all {
+    invariant planner.made.outlooks.size == at
 
-    // Glue is for good, so a set or a repair borrows sensors only from the next ring in, and only
-    // once that ring has all that it needs.
-    best_allowed = if made.outlooks.last() is some(inside) and inside.short == 0 {
-      inside.ring.needs
-    } else {
-      ring.needs
-    }
-
-    made.serve(edit shelf, register, ring, best_allowed, tolerance)
+    planner.serve(ring)
   }
 
   for grade in [Grade.a, :b, :c] {
-    invariant has_each_part_once(made, shelf)
-    invariant nothing_is_left_for_short_rings(made, shelf, tolerance)
-
-    while made.make_spare(edit shelf, grade, tolerance) {
-      invariant has_each_part_once(made, shelf)
-      invariant nothing_is_left_for_short_rings(made, shelf, tolerance)
-      invariant no_spare_is_needed(made)
-    }
+    while planner.make_spare(grade) {}
   }
 
-  made
-}
-
-// No set is called a spare while a ring that it's good enough for is short.
-spec fn no_spare_is_needed(made: Plan) -> Bool {
-  every kit in made.kits {
-    every outlook in made.outlooks {
-      if kit.ring is none and outlook.short > 0 {
-        kit.sensors.any(sensor => not sensor.grade.meets(outlook.ring.needs))
-      }
-    }
-  }
-}
-
-spec fn nothing_is_left_for_short_rings(made: Plan, shelf: Shelf, tolerance: Int) -> Bool {
-  every it in made.outlooks {
-    it.short <= 0 or has_no_set_for(shelf.sensors, it.ring, tolerance)
-  }
-}
-
-fn Plan.serve(
-  edit self,
-  edit shelf: Shelf,
-  register: Register,
-  ring: Ring,
-  best_allowed: Grade,
-  tolerance: Tolerance,
-) {
-  proved require has_each_part_once(self, shelf)
-  claim has_each_part_once(self, shelf)
-
-  // A failed support never keeps a module from a sound support's position in the same ring.
-  claim @kept.size == old @kept.size or every position in positions(register, ring) {
-    if needs_a_module(register, position, ring) and not is_on_failed_support(register, position) {
-      any placement in @placements { placement.position == position }
-    }
-  }
-
-  claim has_no_new_set(old shelf.sensors, shelf.sensors, tolerance)
-  claim if old @kits.all(kit => kit.ring is not none) { @kits.all(kit => kit.ring is not none) }
-  claim every it in @outlooks {
-    old @outlooks.has(it) or it.short <= 0 or has_no_set_for(shelf.sensors, it.ring, tolerance)
-  }
-
-  all = positions(register, ring)
-  var open = @hold_parts(edit shelf, register, all, ring, best_allowed, tolerance)
-
-  // Sound supports come first, and a module that has to be swapped comes before an empty position.
-  open.sort_by(position => (is_on_failed_support(register, position), position.occupant is none))
-  in_stock = @offer_modules(edit shelf, register, open, ring)
-  buildable = @make_kits(edit shelf, open.size - in_stock, ring, best_allowed, tolerance)
-  @outlooks.push(Outlook {
-    ring,
-    filled: all.size - open.size,
-    in_stock,
-    buildable,
-    short: open.size - in_stock - buildable,
-  })
-}
-
-// Holds parts for the mounted modules that stock can complete, and returns the positions that need
-// another module.
-fn Plan.hold_parts(
-  edit self,
-  edit shelf: Shelf,
-  register: Register,
-  all: [Position],
-  ring: Ring,
-  best_allowed: Grade,
-  tolerance: Tolerance,
-) -> List<Position> {
-  proved require has_each_part_once(self, shelf)
-  claim has_each_part_once(self, shelf)
-  claim has_no_new_set(old shelf.sensors, shelf.sensors, tolerance)
-  claim every position in all {
-    if needs_a_module(register, position, ring) { result.has(position) }
-  }
-
-  var open = List<Position>()
-  for at, position in all {
-    invariant has_each_part_once(self, shelf)
-    invariant has_no_new_set(old shelf.sensors, shelf.sensors, tolerance)
-    invariant every i in 0..at {
-      if needs_a_module(register, all[i], ring) { open.has(all[i]) }
-    }
-
-    if position.occupant is some(module)
-        and prospect(register, module).meets(ring.needs)
-        and shelf.parts_for(register, module, ring.needs, best_allowed, tolerance) is some(parts) {
-      if parts.is_empty() { continue }
-      shelf.remove(parts)
-      @holds.push(Hold { module, parts })
-    } else {
-      open.push(position)
-    }
-  }
-
-  open
-}
-
-// Finds a module in stock for each position in turn, and returns how many got one.
-fn Plan.offer_modules(
-  edit self,
-  edit shelf: Shelf,
-  register: Register,
-  open: [Position],
-  ring: Ring,
-) -> Int {
-  proved require has_each_part_once(self, shelf)
-  claim has_each_part_once(self, shelf)
-  proved require every later in 0..open.size {
-    every earlier in 0..later {
-      if is_on_failed_support(register, open[earlier]) {
-        is_on_failed_support(register, open[later])
-      }
-    }
-  }
-
-  claim @kept.size == old @kept.size or every position in open {
-    is_on_failed_support(register, position) or any it in @placements { it.position == position }
-  }
-
-  var found = 0
-  for at, position in open {
-    invariant has_each_part_once(self, shelf)
-    invariant @kept.size == old @kept.size
-      or any i in 0..at { is_on_failed_support(register, open[i]) }
-    invariant if @kept.size != old @kept.size
-        or shelf.tested_modules.any(it => it.grade.meets(ring.needs)) {
-      every i in 0..at {
-        is_on_failed_support(register, open[i]) or any it in @placements { it.position == open[i] }
-      }
-    }
-
-    if take_cheapest(edit shelf.tested_modules, ring.needs) is some(module) {
-      found += 1
-      if is_on_failed_support(register, position) {
-        @kept.push(Placement { module, position })
-      } else {
-        @placements.push(Placement { module, position })
-      }
-    } else if take_cheapest(edit shelf.untested_modules, ring.needs) is some(module) {
-      found += 1
-      @awaited.push(Placement { module, position })
-    }
-  }
-
-  found
-}
-
-// Makes up to `wanted` kits for a ring, and returns how many it made.
-fn Plan.make_kits(
-  edit self,
-  edit shelf: Shelf,
-  wanted: Int,
-  ring: Ring,
-  best_allowed: Grade,
-  tolerance: Tolerance,
-) -> Int {
-  proved require has_each_part_once(self, shelf)
-  claim has_each_part_once(self, shelf)
-  claim has_no_new_set(old shelf.sensors, shelf.sensors, tolerance)
-  claim result >= wanted or has_no_set_for(shelf.sensors, ring, tolerance)
-  claim if old @kits.all(kit => kit.ring is not none) { @kits.all(kit => kit.ring is not none) }
-
-  var count = 0
-  for at in 0..wanted {
-    invariant has_each_part_once(self, shelf)
-    invariant has_no_new_set(old shelf.sensors, shelf.sensors, tolerance)
-    invariant count == at or has_no_set_for(shelf.sensors, ring, tolerance)
-    invariant if old @kits.all(kit => kit.ring is not none) {
-      @kits.all(kit => kit.ring is not none)
-    }
-
-    // The boards are set aside even if there are no sensors to go with them yet.
-    (readout, power) = shelf.take_boards(ring.needs)
-    if count == at and shelf.take_set_for(ring, best_allowed, tolerance) is some(sensors) {
-      count += 1
-      @kits.push(Kit { ring, sensors, readout, power })
-    }
-  }
-
-  count
-}
-
-spec fn needs_a_module(register: Register, position: Position, ring: Ring) -> Bool {
-  if position.occupant is some(module) {
-    not prospect(register, module).meets(ring.needs)
-  } else {
-    true
-  }
-}
-
-fn Plan.make_spare(edit self, edit shelf: Shelf, grade: Grade, tolerance: Tolerance) -> Bool {
-  claim if has_each_part_once(old self, old shelf) { has_each_part_once(self, shelf) }
-  claim if nothing_is_left_for_short_rings(old self, old shelf, tolerance)
-      and no_spare_is_needed(old self) {
-    nothing_is_left_for_short_rings(self, shelf, tolerance) and no_spare_is_needed(self)
-  }
-
-  sensors = shelf.take_set(grade, grade, tolerance) else return false
-  (readout, power) = shelf.take_boards(grade)
-  @kits.push(Kit { ring: none, sensors, readout, power })
-  true
-}
-
-// Only the support's own test counts, since a failed module fails its support too.
-fn is_on_failed_support(register: Register, position: Position) -> Bool {
-  register.parts.get(position.support)?.own_grade() == :failed
+  planner.made
 }
 
 // Returns a ring's positions, in order of support and slot.
-fn positions(register: Register, ring: Ring) -> List<Position> {
+pub fn positions(register: Register, ring: Ring) -> List<Position> {
+  claim every it: Position {
+    result.count_of(it) == Int(is_position(register.parts, it) and ring_at(it) == ring)
+  }
+
   var found = List<Position>()
-  for support in supports(register) {
+  standing = supports(register)
+  for at, support in standing {
+    invariant every it: Position {
+      found.count_of(it) == Int(
+        is_position(register.parts, it)
+          and ring_at(it) == ring
+          and any i in 0..at { standing[i].serial == it.support }
+      )
+    }
+
     for slot, occupant in support.slots {
+      invariant every it: Position {
+        found.count_of(it) == Int(
+          is_position(register.parts, it)
+            and ring_at(it) == ring
+            and ((it.support == support.serial and it.slot < slot)
+              or any i in 0..at { standing[i].serial == it.support })
+        )
+      }
+
       if ring_of(slot) == ring {
         found.push(Position { support: support.serial, slot, occupant })
       }

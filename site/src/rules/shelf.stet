@@ -4,9 +4,9 @@ import ./job_rules { is_ready }
 import ./kinds { Kind, Ring }
 import ./leftovers { alike_are_allowed, alike_count, has_no_new_set, has_no_set_for }
 import ./matching { Sensor, Tolerance, takes_each_once, times_in }
-import ./plan_rules { awaits_test, could_earn }
+import ./plan_rules { are_sensors_for, awaits_test, completes, could_earn, is_usable, will_do }
 import ./planning { in_stock, prospect, usable_sensors }
-import ./register { Parts, Register, earns }
+import ./register { Parts, Register, earns, is_fitted_in }
 
 // A part in stock that the plan hasn't yet found a use for.
 pub data Spare { serial: Text, grade: Grade }
@@ -35,7 +35,25 @@ pub spec fn times_among(spares: [Spare], serial: Text) -> Int {
   spares.count(it => it.serial == serial)
 }
 
+// Each part on the shelf is in stock, and has the grade that the shelf says.
+pub spec fn is_true_to(shelf: Shelf, all: Parts) -> Bool {
+  (every it in shelf.tested_modules { is_passed_spare(all, it, :module) })
+    and (every it in shelf.untested_modules { is_untested_spare(all, it) })
+    and (every it in shelf.sensors { is_usable(all, it) })
+    and (every it in shelf.readouts { is_passed_spare(all, it, :readout) })
+    and every it in shelf.powers { is_passed_spare(all, it, :power) }
+}
+
+pub spec fn gains_nothing(before: Shelf, after: Shelf) -> Bool {
+  (every it in after.tested_modules { before.tested_modules.has(it) })
+    and (every it in after.untested_modules { before.untested_modules.has(it) })
+    and (every it in after.sensors { before.sensors.has(it) })
+    and (every it in after.readouts { before.readouts.has(it) })
+    and every it in after.powers { before.powers.has(it) }
+}
+
 pub fn shelf_of(register: Register) -> Shelf {
+  claim is_true_to(result, register.parts)
   claim every serial: Text { times_on(result, serial) <= 1 }
 
   Shelf {
@@ -122,6 +140,8 @@ pub fn take_cheapest(edit from: List<Spare>, needed: Grade) -> Text? {
     times_among(from, it) + Int(result == it) <= times_among(old from, it)
   }
 
+  claim every spare in from { old from.has(spare) }
+
   chosen = try cheapest(from, needed)
   from.retain(spare => spare.serial != chosen)
   chosen
@@ -129,6 +149,9 @@ pub fn take_cheapest(edit from: List<Spare>, needed: Grade) -> Text? {
 
 fn cheapest(from: [Spare], needed: Grade) -> Text? {
   claim if result is some(serial) { times_among(from, serial) > 0 }
+  claim if result is some(serial) {
+    any spare in from { spare.serial == serial and spare.grade.meets(needed) }
+  }
 
   enough = from.filter(spare => spare.grade.meets(needed))
   enough.min_by(spare => spare.grade.rank)?.serial
@@ -148,19 +171,61 @@ pub fn Shelf.parts_for(
     every it: Text { parts.count_of(it) <= times_loose(self, it) }
   }
 
+  claim if result is some(parts)
+      and is_true_to(self, register.parts)
+      and needed.is_pass()
+      and register.parts[module].kind == :module {
+    completes(register.parts, parts, register.parts[module], needed, tolerance)
+  }
+
   slots = register.parts[module].slots
   var found = List<Text>()
   missing = slots[..kinds.sensors_per_module].count(held => held is none)
   if missing > 0 {
-    staying = register.voltages(register.held_by(module))
-    picked = try matching.pick_partners(@sensors_between(needed, best), staying, missing, tolerance)
-    prove takes_each_once(picked, @sensors)
-    found = picked.map(sensor => sensor.serial)
-    prove every it: Text { found.count_of(it) == times_in(picked, it) }
+    found = try @sensors_for(register, module, missing, needed, best, tolerance)
   }
+
+  spec sensors = found
 
   if slots[kinds.readout_slot] is none { found.push(try cheapest(@readouts, needed)) }
   if slots[kinds.power_slot] is none { found.push(try cheapest(@powers, needed)) }
+  prove found[..missing] == sensors
+  found
+}
+
+fn Shelf.sensors_for(
+  self,
+  register: Register,
+  module: Str,
+  count: Size,
+  needed: Grade,
+  best: Grade,
+  tolerance: Tolerance,
+) -> List<Text>? {
+  claim if result is some(found) {
+    found.size == count and every it: Text { found.count_of(it) <= times_in(@sensors, it) }
+  }
+
+  claim if result is some(found) and every it in @sensors { is_usable(register.parts, it) } {
+    are_sensors_for(register.parts, found, module, needed, tolerance)
+  }
+
+  staying = register.voltages(register.held_by(module))
+  prove every it, part in register.parts {
+    if is_fitted_in(register.parts, it, module) and part.volts() is some(volts) {
+      staying.has(volts)
+    }
+  }
+
+  picked = try matching.pick_partners(@sensors_between(needed, best), staying, count, tolerance)
+  prove takes_each_once(picked, @sensors)
+  found = picked.map(sensor => sensor.serial)
+  prove every it: Text { found.count_of(it) == times_in(picked, it) }
+  prove every sensor in picked { @sensors.has(sensor) and sensor.grade.meets(needed) }
+  prove every it in found {
+    any sensor in picked { sensor.serial == it }
+  }
+
   found
 }
 
@@ -169,6 +234,8 @@ pub fn Shelf.remove(edit self, serials: [Text]) {
   claim every it: Text {
     times_loose(self, it) <= if serials.has(it) { 0 } else { times_loose(old self, it) }
   }
+
+  claim gains_nothing(old self, self)
 
   @sensors.retain(sensor => not serials.has(sensor.serial))
   @readouts.retain(board => not serials.has(board.serial))
@@ -182,6 +249,18 @@ fn Shelf.sensors_between(self, needed: Grade, best: Grade) -> List<Sensor> {
 }
 
 pub fn Shelf.take_boards(edit self, needed: Grade) -> (Text?, Text?) {
+  claim gains_nothing(old self, self)
+  claim every it: Text {
+    times_on(self, it) + Int(result.0 == it) + Int(result.1 == it) <= times_on(old self, it)
+  }
+
+  claim every all: Parts {
+    if is_true_to(old self, all) {
+      (if result.0 is some(board) { will_do(all, board, :readout, needed) })
+        and if result.1 is some(board) { will_do(all, board, :power, needed) }
+    }
+  }
+
   (take_cheapest(edit @readouts, needed), take_cheapest(edit @powers, needed))
 }
 
@@ -195,6 +274,11 @@ pub fn Shelf.take_set_for(
 ) -> List<Sensor>? {
   claim has_no_new_set(old @sensors, @sensors, tolerance)
   claim is_taken(result else [], old @sensors, @sensors)
+  claim gains_nothing(old self, self)
+  claim if result is some(set) and best.meets(ring.needs) {
+    is_set_of(set, old @sensors, ring.needs, tolerance)
+  }
+
   claim if result is none { has_no_set_for(@sensors, ring, tolerance) }
 
   if @take_set(ring.needs, best, tolerance) is some(set) { return set }
@@ -213,6 +297,8 @@ pub fn Shelf.take_set(
 ) -> List<Sensor>? {
   claim has_no_new_set(old @sensors, @sensors, tolerance)
   claim is_taken(result else [], old @sensors, @sensors)
+  claim gains_nothing(old self, self)
+  claim if result is some(set) { is_set_of(set, old @sensors, needed, tolerance) }
   claim if result is none { identical(self, old self) }
   claim if result is none {
     every lowest in @sensors {
@@ -245,6 +331,7 @@ pub fn Shelf.take_set(
 // Returns the set in order of voltage.
 fn take_sensors(edit from: List<Sensor>, set: [Sensor]) -> List<Sensor> {
   claim is_permutation(result, set)
+  claim every it in from { old from.has(it) }
   claim every tolerance: Int { has_no_new_set(old from, from, tolerance) }
   claim if takes_each_once(set, old from) { is_taken(result, old from, from) }
 
@@ -259,5 +346,13 @@ fn take_sensors(edit from: List<Sensor>, set: [Sensor]) -> List<Sensor> {
 pub spec fn is_taken(set: [Sensor], before: [Sensor], after: [Sensor]) -> Bool {
   every it: Text {
     times_in(after, it) + times_in(set, it) <= times_in(before, it)
+  }
+}
+
+pub spec fn is_set_of(set: [Sensor], pool: [Sensor], needed: Grade, tolerance: Int) -> Bool {
+  set.size == 4 and every one in set {
+    pool.has(one)
+      and one.grade.meets(needed)
+      and every other in set { one.volts - other.volts <= tolerance }
   }
 }
