@@ -4,7 +4,7 @@ import ./job_rules { is_ready }
 import ./kinds { Kind, Ring, ring_of }
 import ./matching { Sensor, times_in }
 import ./parts { Part }
-import ./planning { Hold, Kit, Placement, Plan, Position }
+import ./planning { Hold, Kit, Outlook, Placement, Plan, Position }
 import ./register { Parts, earns, is_fitted_in, is_inside }
 
 pub spec fn promises_nothing_twice(made: Plan) -> Bool {
@@ -139,6 +139,107 @@ pub spec fn ring_at(position: Position) -> Ring { ring_of(position.slot) }
 
 pub spec fn has_failed_support(all: Parts, position: Position) -> Bool {
   all.get(position.support) is some(support) and support.own_grade() == :failed
+}
+
+// There's one outlook for each ring, from the inside out, and its counts are those of its
+// positions.
+pub spec fn counts_are_true(made: Plan, all: Parts) -> Bool {
+  made.outlooks.size == Ring.all.size and every at, outlook in made.outlooks {
+    Int(outlook.ring) == at and is_true_count(outlook, made, all)
+  }
+}
+
+// What's short is the positions that need a module, less the modules and sets that the plan has for
+// them.
+pub spec fn is_true_count(outlook: Outlook, made: Plan, all: Parts) -> Bool {
+  ring = outlook.ring
+  open_count = outlook.in_stock + outlook.buildable + outlook.short
+  has_positions(all, ring, outlook.filled + open_count)
+    and has_open_positions(all, made.holds, ring, open_count)
+    and outlook.in_stock == offers_in(made, ring)
+    and outlook.buildable == made.kits.count(kit => kit.ring == ring)
+    and outlook.short >= 0
+}
+
+pub spec fn has_positions(all: Parts, ring: Ring, count: Int) -> Bool {
+  any listed: List<Position> {
+    listed.size == count and are_the_positions(listed, all, ring)
+  }
+}
+
+pub spec fn are_the_positions(listed: [Position], all: Parts, ring: Ring) -> Bool {
+  every it: Position {
+    listed.count_of(it) == Int(is_position(all, it) and ring_at(it) == ring)
+  }
+}
+
+pub spec fn has_open_positions(all: Parts, holds: [Hold], ring: Ring, count: Int) -> Bool {
+  any listed: List<Position> {
+    listed.size == count and are_the_open_positions(listed, all, holds, ring)
+  }
+}
+
+pub spec fn are_the_open_positions(
+  listed: [Position],
+  all: Parts,
+  holds: [Hold],
+  ring: Ring,
+) -> Bool {
+  every it: Position {
+    listed.count_of(it) == Int(is_open(all, holds, it) and ring_at(it) == ring)
+  }
+}
+
+// A position needs a module if it's empty, or if its own has failed, is too low, or lacks parts
+// that aren't held for it.
+pub spec fn is_open(all: Parts, holds: [Hold], position: Position) -> Bool {
+  is_position(all, position)
+    and if position.occupant is some(module) {
+      not could_earn(all, module, ring_at(position).needs)
+        or (all.get(module) is some(part)
+          and part.slots.has(none)
+          and not is_held_for(holds, module))
+    } else {
+      true
+    }
+}
+
+pub spec fn is_held_for(holds: [Hold], module: Text) -> Bool {
+  holds.any(hold => hold.module == module)
+}
+
+pub spec fn offers_in(made: Plan, ring: Ring) -> Int {
+  made.placements.count(it => ring_at(it.position) == ring)
+    + made.kept.count(it => ring_at(it.position) == ring)
+    + made.awaited.count(it => ring_at(it.position) == ring)
+}
+
+// No position is offered two modules, or one that it doesn't need, and no module has two holds.
+pub spec fn serves_nothing_twice(made: Plan, all: Parts) -> Bool {
+  made.holds.all_distinct(hold => hold.module) and every position: Position {
+    offers_at(made, position) <= Int(is_open(all, made.holds, position))
+  }
+}
+
+pub spec fn offers_at(made: Plan, position: Position) -> Int {
+  made.placements.count(it => it.position == position)
+    + made.kept.count(it => it.position == position)
+    + made.awaited.count(it => it.position == position)
+}
+
+// These say how far out something goes: 0 is the inner ring, and a spare comes after the outer one.
+pub spec fn turn_of_offer(offer: Placement) -> Int { Int(ring_at(offer.position)) }
+
+pub spec fn turn_of_kit(kit: Kit) -> Int {
+  if kit.ring is some(ring) { Int(ring) } else { Ring.all.size }
+}
+
+pub spec fn turn_of_hold(all: Parts, hold: Hold) -> Int {
+  if all.get(hold.module)?.place is some(:fitted(_, slot)) {
+    Int(ring_of(slot))
+  } else {
+    Ring.all.size
+  }
 }
 
 // No set is called a spare while a ring that it's good enough for is short.

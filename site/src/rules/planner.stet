@@ -5,7 +5,9 @@ import ./kinds { Ring, ring_of }
 import ./leftovers { has_no_set_for }
 import ./matching { Tolerance }
 import ./plan_rules {
-  has_failed_support, is_position, is_sound_hold, is_sound_kit, no_spare_is_needed,
+  are_the_open_positions, are_the_positions, has_failed_support, has_open_positions, has_positions,
+  is_held_for, is_open, is_true_count, offers_at, offers_in, serves_nothing_twice, turn_of_hold,
+  turn_of_kit, turn_of_offer, is_position, is_sound_hold, is_sound_kit, no_spare_is_needed,
   offers_are_sound, parts_are_sound, ring_at, times_promised,
 }
 import ./planning { Hold, Kit, Outlook, Placement, Plan, Position, positions, prospect }
@@ -28,7 +30,11 @@ pub type Planner {
   claim every it in @made.outlooks {
     it.short <= 0 or has_no_set_for(@shelf.sensors, it.ring, @tolerance)
   }
-  claim @made.outlooks.size >= Ring.all.size or @made.kits.all(kit => kit.ring is not none)
+  claim stops_before(@made, @register.parts, @made.outlooks.size + 1)
+  claim serves_nothing_twice(@made, @register.parts)
+  claim every at, it in @made.outlooks {
+    Int(it.ring) == at and is_true_count(it, @made, @register.parts)
+  }
   claim no_spare_is_needed(@made)
 
 pub fn Planner.new(register: Register, tolerance: Tolerance) -> Planner {
@@ -36,14 +42,18 @@ pub fn Planner.new(register: Register, tolerance: Tolerance) -> Planner {
 }
 
 pub fn Planner.serve(edit self, ring: Ring) {
-  proved require @is_serving(ring)
-  claim @made.outlooks.size == old @made.outlooks.size + 1
+  proved require @has_served_only(Int(ring))
+  claim @has_served_only(Int(ring) + 1)
 
+  proof nothing_comes_early(@made, @register.parts, ring)
   all = positions(@register, ring)
   var open = @hold_parts(all, ring)
 
   // Sound supports come first, and a module that has to be swapped comes before an empty position.
   open.sort_by(position => (is_on_failed_support(@register, position), position.occupant is none))
+  prove are_the_open_positions(open, @register.parts, @made.holds, ring)
+  prove has_positions(@register.parts, ring, all.size)
+    and has_open_positions(@register.parts, @made.holds, ring, open.size)
   in_stock = @offer_modules(open, ring)
   buildable = @make_kits(open.size - in_stock, ring)
   @made.outlooks.push(Outlook {
@@ -58,6 +68,18 @@ pub fn Planner.serve(edit self, ring: Ring) {
 // The rings are served from the inside out.
 pub spec fn Planner.is_serving(self, ring: Ring) -> Bool { @made.outlooks.size == Int(ring) }
 
+pub spec fn Planner.has_served_only(self, count: Int) -> Bool {
+  @made.outlooks.size == count and stops_before(@made, @register.parts, count)
+}
+
+pub spec fn stops_before(made: Plan, all: Parts, turn: Int) -> Bool {
+  made.placements.all(it => turn_of_offer(it) < turn)
+    and made.kept.all(it => turn_of_offer(it) < turn)
+    and made.awaited.all(it => turn_of_offer(it) < turn)
+    and made.holds.all(it => turn_of_hold(all, it) < turn)
+    and made.kits.all(it => turn_of_kit(it) < turn)
+}
+
 // Glue is for good, so a set or a repair borrows sensors only from the next ring in, and only once
 // that ring has all that it needs.
 fn Planner.best_allowed(self, ring: Ring) -> Grade {
@@ -71,12 +93,27 @@ fn Planner.best_allowed(self, ring: Ring) -> Grade {
 // Holds parts for the mounted modules that stock can complete, and returns the positions that need
 // another module.
 fn Planner.hold_parts(edit self, all: [Position], ring: Ring) -> List<Position> {
-  proved require are_in_ring(@register.parts, all, ring)
-  claim are_in_ring(@register.parts, result, ring)
+  proved require @has_served_only(Int(ring)) and are_the_positions(all, @register.parts, ring)
+  claim are_the_open_positions(result, @register.parts, @made.holds, ring)
 
+  proof nothing_comes_early(@made, @register.parts, ring)
+  proof a_module_has_one_position(@register)
   var open = List<Position>()
-  for position in all {
-    invariant are_in_ring(@register.parts, open, ring)
+  for at, position in all {
+    invariant every it: Position {
+      open.count_of(it) == Int(all[..at].has(it) and is_open(@register.parts, @made.holds, it))
+    }
+
+    invariant every hold in @made.holds {
+      turn_of_hold(@register.parts, hold) < Int(ring)
+        or any i in 0..at { all[i].occupant == hold.module }
+    }
+
+    prove all.count_of(position) == 1 and not all[..at].has(position)
+    prove every i in 0..at { is_position(@register.parts, all[i]) and all[i] != position }
+    prove every i in 0..at {
+      position.occupant is none or all[i].occupant != position.occupant
+    }
 
     if not @hold_for(position, ring) { open.push(position) }
   }
@@ -86,12 +123,23 @@ fn Planner.hold_parts(edit self, all: [Position], ring: Ring) -> List<Position> 
 
 // Returns whether the position's module counts as mounted, and holds any parts that it lacks.
 fn Planner.hold_for(edit self, position: Position, ring: Ring) -> Bool {
-  proved require is_position(@register.parts, position) and ring_at(position) == ring
+  proved require @is_serving(ring)
+    and is_position(@register.parts, position)
+    and ring_at(position) == ring
+  proved require offers_at(@made, position) == 0
+    and every hold in @made.holds { position.occupant != hold.module }
+  claim result == not is_open(@register.parts, @made.holds, position)
+  claim every it: Position {
+    it == position
+      or is_open(@register.parts, @made.holds, it) == is_open(@register.parts, old @made.holds, it)
+  }
+
+  claim every hold in @made.holds {
+    old @made.holds.has(hold) or position.occupant == hold.module
+  }
 
   module = position.occupant else return false
-  prove @register.parts.get(module) is some(part)
-    and part.kind == :module
-    and part.place == :fitted(position.support, position.slot)
+  proof a_module_has_one_position(@register)
   if not prospect(@register, module).meets(ring.needs) { return false }
   parts = @shelf.parts_for(@register, module, ring.needs, @best_allowed(ring), @tolerance)
     else return false
@@ -99,15 +147,32 @@ fn Planner.hold_for(edit self, position: Position, ring: Ring) -> Bool {
   prove is_sound_hold(@register.parts, Hold { module, parts }, @tolerance)
   @shelf.remove(parts)
   @made.holds.push(Hold { module, parts })
+  prove every it: Position {
+    it == position
+      or is_open(@register.parts, @made.holds, it) == is_open(@register.parts, old @made.holds, it)
+  }
+
   true
 }
 
 // Finds a module in stock for each position in turn, and returns how many got one.
 fn Planner.offer_modules(edit self, open: [Position], ring: Ring) -> Int {
-  proved require are_in_ring(@register.parts, open, ring)
+  proved require @is_serving(ring)
+    and are_the_open_positions(open, @register.parts, @made.holds, ring)
+  proved require every it: Position {
+    if ring_at(it) == ring { offers_at(@made, it) == 0 }
+  }
+
+  claim 0 <= result <= open.size and offers_in(@made, ring) == offers_in(old @made, ring) + result
 
   var found = 0
-  for position in open {
+  for at, position in open {
+    invariant 0 <= found <= at and offers_in(@made, ring) == offers_in(old @made, ring) + found
+    invariant every it: Position {
+      open[..at].has(it) or offers_at(@made, it) == offers_at(old @made, it)
+    }
+
+    prove open.count_of(position) == 1 and not open[..at].has(position)
     if @offer_module(position, ring) { found += 1 }
   }
 
@@ -115,7 +180,15 @@ fn Planner.offer_modules(edit self, open: [Position], ring: Ring) -> Int {
 }
 
 fn Planner.offer_module(edit self, position: Position, ring: Ring) -> Bool {
-  proved require is_position(@register.parts, position) and ring_at(position) == ring
+  proved require @is_serving(ring) and ring_at(position) == ring
+  proved require is_open(@register.parts, @made.holds, position) and offers_at(@made, position) == 0
+  claim every it: Ring {
+    offers_in(@made, it) == offers_in(old @made, it) + Int(result and it == ring)
+  }
+
+  claim every it: Position {
+    it == position or offers_at(@made, it) == offers_at(old @made, it)
+  }
 
   if take_cheapest(edit @shelf.tested_modules, ring.needs) is some(module) {
     if is_on_failed_support(@register, position) {
@@ -135,9 +208,18 @@ fn Planner.offer_module(edit self, position: Position, ring: Ring) -> Bool {
 fn Planner.make_kits(edit self, wanted: Int, ring: Ring) -> Int {
   proved require @is_serving(ring)
   claim result >= wanted or has_no_set_for(@shelf.sensors, ring, @tolerance)
+  claim 0 <= result <= max(wanted, 0)
+  claim @made.kits.count(kit => kit.ring == ring)
+    == old @made.kits.count(kit => kit.ring == ring) + result
 
   var count = 0
-  while count < wanted and @make_kit(ring) { count += 1 }
+  while count < wanted and @make_kit(ring) {
+    invariant 0 <= count <= max(wanted, 0)
+    invariant @made.kits.count(kit => kit.ring == ring)
+      == old @made.kits.count(kit => kit.ring == ring) + count
+
+    count += 1
+  }
 
   // The boards are set aside even if there are no sensors to go with them yet.
   for _ in count..wanted { _ = @shelf.take_boards(ring.needs) }
@@ -173,6 +255,20 @@ fn is_on_failed_support(register: Register, position: Position) -> Bool {
   register.parts.get(position.support)?.own_grade() == :failed
 }
 
-spec fn are_in_ring(all: Parts, listed: [Position], ring: Ring) -> Bool {
-  every it in listed { is_position(all, it) and ring_at(it) == ring }
+proof fn nothing_comes_early(made: Plan, all: Parts, ring: Ring) {
+  require stops_before(made, all, Int(ring))
+  claim offers_in(made, ring) == 0 and made.kits.count(kit => kit.ring == ring) == 0
+  claim every position: Position {
+    if ring_at(position) == ring { offers_at(made, position) == 0 }
+  }
+}
+
+proof fn a_module_has_one_position(register: Register) {
+  claim every it: Position {
+    if is_position(register.parts, it) and it.occupant is some(module) {
+      register.parts.get(module) is some(part)
+        and part.kind == :module
+        and part.place == :fitted(it.support, it.slot)
+    }
+  }
 }

@@ -5,8 +5,8 @@ import ./kinds { Kind, Ring, ring_of }
 import ./matching { Sensor, Tolerance, times_in }
 import ./parts { Part }
 import ./plan_rules {
-  could_earn, is_position, is_usable, no_spare_is_needed, offers_are_sound, parts_are_sound,
-  promises_nothing_twice, ring_at,
+  are_the_positions, could_earn, counts_are_true, serves_nothing_twice, is_position, is_usable,
+  no_spare_is_needed, offers_are_sound, parts_are_sound, promises_nothing_twice, ring_at,
 }
 import ./planner { Planner }
 import ./register { Register }
@@ -59,11 +59,13 @@ pub fn plan(register: Register, tolerance: Tolerance) -> Plan {
   claim promises_nothing_twice(result)
   claim offers_are_sound(result, register.parts)
   claim parts_are_sound(result, register.parts, tolerance)
+  claim serves_nothing_twice(result, register.parts)
+  claim counts_are_true(result, register.parts)
   claim no_spare_is_needed(result)
 
   var planner = Planner(register, tolerance)
   for at, ring in Ring.all {
-    invariant planner.made.outlooks.size == at
+    invariant planner.has_served_only(at)
 
     planner.serve(ring)
   }
@@ -77,9 +79,7 @@ pub fn plan(register: Register, tolerance: Tolerance) -> Plan {
 
 // Returns a ring's positions, in order of support and slot.
 pub fn positions(register: Register, ring: Ring) -> List<Position> {
-  claim every it: Position {
-    result.count_of(it) == Int(is_position(register.parts, it) and ring_at(it) == ring)
-  }
+  claim are_the_positions(result, register.parts, ring)
 
   var found = List<Position>()
   standing = supports(register)
