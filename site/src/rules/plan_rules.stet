@@ -227,6 +227,61 @@ pub spec fn offers_at(made: Plan, position: Position) -> Int {
     + made.awaited.count(it => it.position == position)
 }
 
+// A position goes without a module only if each one that would do has gone to another that comes
+// first.
+pub spec fn withholds_no_module(made: Plan, all: Parts) -> Bool {
+  every position: Position {
+    if is_open(all, made.holds, position) { had_its_turn(made, all, position) }
+  }
+}
+
+pub spec fn had_its_turn(made: Plan, all: Parts, position: Position) -> Bool {
+  if made.placements.any(it => it.position == position)
+      or made.kept.any(it => it.position == position) {
+    return true
+  }
+
+  ring = ring_at(position)
+  (every module: Text {
+    if is_ready(all, module, :module) and earns(all, module, ring.needs) {
+      // A failed support comes before a sound one only if its position is further in.
+      goes_within(made.placements, module, Int(ring))
+        or goes_within(
+          made.kept,
+          module,
+          if has_failed_support(all, position) { Int(ring) } else { Int(ring) - 1 },
+        )
+    }
+  })
+    and (made.awaited.any(it => it.position == position) or every module: Text {
+      if awaits_test(all, module) and could_earn(all, module, ring.needs) {
+        goes_within(made.awaited, module, Int(ring))
+      }
+    })
+}
+
+// A tested module is offered only once those of a lower grade that would do have all been used.
+pub spec fn offers_lowest_grades(made: Plan, all: Parts) -> Bool {
+  (every it in made.placements { is_lowest_left(made, all, it) })
+    and every it in made.kept { is_lowest_left(made, all, it) }
+}
+
+pub spec fn is_lowest_left(made: Plan, all: Parts, offer: Placement) -> Bool {
+  every other: Text {
+    if is_ready(all, other, :module) and earns(all, other, ring_at(offer.position).needs) {
+      goes_within(made.placements, other, turn_of_offer(offer))
+        or goes_within(made.kept, other, turn_of_offer(offer))
+        or every grade: Grade {
+          if earns(all, offer.module, grade) { earns(all, other, grade) }
+        }
+    }
+  }
+}
+
+pub spec fn goes_within(offers: [Placement], module: Text, turn: Int) -> Bool {
+  offers.any(it => it.module == module and turn_of_offer(it) <= turn)
+}
+
 // These say how far out something goes: 0 is the inner ring, and a spare comes after the outer one.
 pub spec fn turn_of_offer(offer: Placement) -> Int { Int(ring_at(offer.position)) }
 

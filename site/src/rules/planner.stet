@@ -1,18 +1,20 @@
 // Makes a plan, one ring at a time. What has to hold along the way is claimed on the Planner, so
 // each step keeps it, including any that's added later.
 import ./grades { Grade }
+import ./job_rules { is_ready }
 import ./kinds { Ring, ring_of }
 import ./leftovers { has_no_set_for }
 import ./matching { Tolerance }
 import ./plan_rules {
-  are_the_open_positions, are_the_positions, has_failed_support, has_open_positions, has_positions,
-  is_held_for, is_open, is_true_count, offers_at, offers_in, serves_nothing_twice, turn_of_hold,
-  turn_of_kit, turn_of_offer, is_position, is_sound_hold, is_sound_kit, no_spare_is_needed,
-  offers_are_sound, parts_are_sound, ring_at, times_promised,
+  awaits_test, goes_within, had_its_turn, offers_lowest_grades, are_the_open_positions,
+  are_the_positions, has_failed_support, has_open_positions, has_positions, is_held_for, is_open,
+  is_true_count, offers_at, offers_in, serves_nothing_twice, turn_of_hold, turn_of_kit,
+  turn_of_offer, is_position, is_sound_hold, is_sound_kit, no_spare_is_needed, offers_are_sound,
+  parts_are_sound, ring_at, times_promised,
 }
 import ./planning { Hold, Kit, Outlook, Placement, Plan, Position, positions, prospect }
 import ./register { Parts, Register }
-import ./shelf { Shelf, is_true_to, shelf_of, take_cheapest, times_on }
+import ./shelf { Shelf, has_spare, is_true_to, shelf_of, take_cheapest, times_on }
 
 pub type Planner {
   pub readonly register: read Register,
@@ -36,6 +38,25 @@ pub type Planner {
     Int(it.ring) == at and is_true_count(it, @made, @register.parts)
   }
   claim no_spare_is_needed(@made)
+  // A module leaves the shelf only by being offered.
+  claim every it: Text {
+    if is_ready(@register.parts, it, :module) {
+      has_spare(@shelf.tested_modules, it)
+        or goes_within(@made.placements, it, @made.outlooks.size)
+        or goes_within(@made.kept, it, @made.outlooks.size)
+    }
+  }
+  claim every it: Text {
+    if awaits_test(@register.parts, it) {
+      has_spare(@shelf.untested_modules, it) or goes_within(@made.awaited, it, @made.outlooks.size)
+    }
+  }
+  claim every it: Position {
+    if Int(ring_at(it)) < @made.outlooks.size and is_open(@register.parts, @made.holds, it) {
+      had_its_turn(@made, @register.parts, it)
+    }
+  }
+  claim offers_lowest_grades(@made, @register.parts)
 
 pub fn Planner.new(register: Register, tolerance: Tolerance) -> Planner {
   Planner { register, tolerance, shelf: shelf_of(register) }
@@ -163,10 +184,23 @@ fn Planner.offer_modules(edit self, open: [Position], ring: Ring) -> Int {
     if ring_at(it) == ring { offers_at(@made, it) == 0 }
   }
 
+  proved require @made.kept.all(it => turn_of_offer(it) < Int(ring))
+  proved require every later in 0..open.size {
+    every earlier in 0..later {
+      if has_failed_support(@register.parts, open[earlier]) {
+        has_failed_support(@register.parts, open[later])
+      }
+    }
+  }
+
+  claim every position in open { had_its_turn(@made, @register.parts, position) }
   claim 0 <= result <= open.size and offers_in(@made, ring) == offers_in(old @made, ring) + result
 
   var found = 0
   for at, position in open {
+    invariant every i in 0..at { had_its_turn(@made, @register.parts, open[i]) }
+    invariant @made.kept.all(it => turn_of_offer(it) < Int(ring))
+      or any i in 0..at { has_failed_support(@register.parts, open[i]) }
     invariant 0 <= found <= at and offers_in(@made, ring) == offers_in(old @made, ring) + found
     invariant every it: Position {
       open[..at].has(it) or offers_at(@made, it) == offers_at(old @made, it)
@@ -182,6 +216,14 @@ fn Planner.offer_modules(edit self, open: [Position], ring: Ring) -> Int {
 fn Planner.offer_module(edit self, position: Position, ring: Ring) -> Bool {
   proved require @is_serving(ring) and ring_at(position) == ring
   proved require is_open(@register.parts, @made.holds, position) and offers_at(@made, position) == 0
+  proved require has_failed_support(@register.parts, position)
+    or @made.kept.all(it => turn_of_offer(it) < Int(ring))
+  claim had_its_turn(@made, @register.parts, position)
+  claim every it: Position {
+    if had_its_turn(old @made, @register.parts, it) { had_its_turn(@made, @register.parts, it) }
+  }
+
+  claim has_failed_support(@register.parts, position) or @made.kept == old @made.kept
   claim every it: Ring {
     offers_in(@made, it) == offers_in(old @made, it) + Int(result and it == ring)
   }

@@ -35,6 +35,10 @@ pub spec fn times_among(spares: [Spare], serial: Text) -> Int {
   spares.count(it => it.serial == serial)
 }
 
+pub spec fn has_spare(spares: [Spare], serial: Text) -> Bool {
+  spares.any(it => it.serial == serial)
+}
+
 // Each part on the shelf is in stock, and has the grade that the shelf says.
 pub spec fn is_true_to(shelf: Shelf, all: Parts) -> Bool {
   (every it in shelf.tested_modules { is_passed_spare(all, it, :module) })
@@ -54,6 +58,14 @@ pub spec fn gains_nothing(before: Shelf, after: Shelf) -> Bool {
 
 pub fn shelf_of(register: Register) -> Shelf {
   claim is_true_to(result, register.parts)
+  claim every it: Text {
+    if is_ready(register.parts, it, :module) { has_spare(result.tested_modules, it) }
+  }
+
+  claim every it: Text {
+    if awaits_test(register.parts, it) { has_spare(result.untested_modules, it) }
+  }
+
   claim every serial: Text { times_on(result, serial) <= 1 }
 
   Shelf {
@@ -141,6 +153,8 @@ pub fn take_cheapest(edit from: List<Spare>, needed: Grade) -> Text? {
   }
 
   claim every spare in from { old from.has(spare) }
+
+  claim every spare in old from { from.has(spare) or result == spare.serial }
 
   chosen = try cheapest(from, needed)
   from.retain(spare => spare.serial != chosen)
