@@ -282,6 +282,36 @@ pub spec fn goes_within(offers: [Placement], module: Text, turn: Int) -> Bool {
   offers.any(it => it.module == module and turn_of_offer(it) <= turn)
 }
 
+// While a ring is short, no sensor that's good enough for it goes further out, or into a spare.
+pub spec fn saves_best_sensors(made: Plan, all: Parts) -> Bool {
+  every outlook in made.outlooks {
+    if outlook.short > 0 {
+      (every kit in made.kits {
+        turn_of_kit(kit) <= Int(outlook.ring)
+          or every it in kit.sensors { not it.grade.meets(outlook.ring.needs) }
+      })
+        and every hold in made.holds {
+          turn_of_hold(all, hold) <= Int(outlook.ring)
+            or every it in hold.parts { not will_do(all, it, :sensor, outlook.ring.needs) }
+        }
+    }
+  }
+}
+
+// The outer ring gets grade A sensors only as a whole set, and never to top one up or to mend a
+// module.
+pub spec fn borrows_only_the_next_grade(made: Plan, all: Parts) -> Bool {
+  (every kit in made.kits {
+    if kit.ring == :outer and kit.sensors.any(it => it.grade == :a) {
+      kit.sensors.all(it => it.grade == :a)
+    }
+  })
+    and every hold in made.holds {
+      turn_of_hold(all, hold) != Int(Ring.outer)
+        or every it in hold.parts { not will_do(all, it, :sensor, :a) }
+    }
+}
+
 // These say how far out something goes: 0 is the inner ring, and a spare comes after the outer one.
 pub spec fn turn_of_offer(offer: Placement) -> Int { Int(ring_at(offer.position)) }
 

@@ -6,11 +6,11 @@ import ./kinds { Ring, ring_of }
 import ./leftovers { has_no_set_for }
 import ./matching { Tolerance }
 import ./plan_rules {
-  awaits_test, goes_within, had_its_turn, offers_lowest_grades, are_the_open_positions,
-  are_the_positions, has_failed_support, has_open_positions, has_positions, is_held_for, is_open,
-  is_true_count, offers_at, offers_in, serves_nothing_twice, turn_of_hold, turn_of_kit,
-  turn_of_offer, is_position, is_sound_hold, is_sound_kit, no_spare_is_needed, offers_are_sound,
-  parts_are_sound, ring_at, times_promised,
+  saves_best_sensors, borrows_only_the_next_grade, awaits_test, goes_within, had_its_turn,
+  offers_lowest_grades, are_the_open_positions, are_the_positions, has_failed_support,
+  has_open_positions, has_positions, is_held_for, is_open, is_true_count, offers_at, offers_in,
+  serves_nothing_twice, turn_of_hold, turn_of_kit, turn_of_offer, is_position, is_sound_hold,
+  is_sound_kit, offers_are_sound, parts_are_sound, ring_at, times_promised,
 }
 import ./planning { Hold, Kit, Outlook, Placement, Plan, Position, positions, prospect }
 import ./register { Parts, Register }
@@ -37,7 +37,8 @@ pub type Planner {
   claim every at, it in @made.outlooks {
     Int(it.ring) == at and is_true_count(it, @made, @register.parts)
   }
-  claim no_spare_is_needed(@made)
+  claim saves_best_sensors(@made, @register.parts)
+  claim borrows_only_the_next_grade(@made, @register.parts)
   // A module leaves the shelf only by being offered.
   claim every it: Text {
     if is_ready(@register.parts, it, :module) {
@@ -104,6 +105,10 @@ pub spec fn stops_before(made: Plan, all: Parts, turn: Int) -> Bool {
 // Glue is for good, so a set or a repair borrows sensors only from the next ring in, and only once
 // that ring has all that it needs.
 fn Planner.best_allowed(self, ring: Ring) -> Grade {
+  proved require @is_serving(ring)
+  claim result.meets(ring.needs) and (ring != :outer or result != :a)
+  claim every it in @made.outlooks { it.short <= 0 or not result.meets(it.ring.needs) }
+
   if @made.outlooks.last() is some(inside) and inside.short == 0 {
     inside.ring.needs
   } else {

@@ -5,9 +5,9 @@ import ./kinds { Kind, Ring, ring_of }
 import ./matching { Sensor, Tolerance, times_in }
 import ./parts { Part }
 import ./plan_rules {
-  offers_lowest_grades, withholds_no_module, are_the_positions, could_earn, counts_are_true,
-  serves_nothing_twice, is_position, is_usable, no_spare_is_needed, offers_are_sound,
-  parts_are_sound, promises_nothing_twice, ring_at,
+  offers_lowest_grades, withholds_no_module, saves_best_sensors, borrows_only_the_next_grade,
+  are_the_positions, could_earn, counts_are_true, serves_nothing_twice, is_position, is_usable,
+  no_spare_is_needed, offers_are_sound, parts_are_sound, promises_nothing_twice, ring_at,
 }
 import ./planner { Planner }
 import ./register { Register }
@@ -64,6 +64,8 @@ pub fn plan(register: Register, tolerance: Tolerance) -> Plan {
   claim counts_are_true(result, register.parts)
   claim withholds_no_module(result, register.parts)
   claim offers_lowest_grades(result, register.parts)
+  claim saves_best_sensors(result, register.parts)
+  claim borrows_only_the_next_grade(result, register.parts)
   claim no_spare_is_needed(result)
 
   var planner = Planner(register, tolerance)

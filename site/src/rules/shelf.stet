@@ -192,6 +192,10 @@ pub fn Shelf.parts_for(
     completes(register.parts, parts, register.parts[module], needed, tolerance)
   }
 
+  claim if result is some(parts) and is_true_to(self, register.parts) {
+    has_no_sensor_above(register.parts, parts, best)
+  }
+
   slots = register.parts[module].slots
   var found = List<Text>()
   missing = slots[..kinds.sensors_per_module].count(held => held is none)
@@ -222,6 +226,7 @@ fn Shelf.sensors_for(
 
   claim if result is some(found) and every it in @sensors { is_usable(register.parts, it) } {
     are_sensors_for(register.parts, found, module, needed, tolerance)
+      and has_no_sensor_above(register.parts, found, best)
   }
 
   staying = register.voltages(register.held_by(module))
@@ -235,7 +240,10 @@ fn Shelf.sensors_for(
   prove takes_each_once(picked, @sensors)
   found = picked.map(sensor => sensor.serial)
   prove every it: Text { found.count_of(it) == times_in(picked, it) }
-  prove every sensor in picked { @sensors.has(sensor) and sensor.grade.meets(needed) }
+  prove every sensor in picked {
+    @sensors.has(sensor) and sensor.grade.meets(needed) and best.meets(sensor.grade)
+  }
+
   prove every it in found {
     any sensor in picked { sensor.serial == it }
   }
@@ -293,6 +301,10 @@ pub fn Shelf.take_set_for(
     is_set_of(set, old @sensors, ring.needs, tolerance)
   }
 
+  claim if result is some(set) {
+    set.all(it => best.meets(it.grade)) or is_whole_set(set, old @sensors, tolerance)
+  }
+
   claim if result is none { has_no_set_for(@sensors, ring, tolerance) }
 
   if @take_set(ring.needs, best, tolerance) is some(set) { return set }
@@ -322,11 +334,8 @@ pub fn Shelf.take_set(
     }
   }
 
-  claim if result is some(set) and needed == best {
-    set.any(it => it.grade == needed) and any lowest in old @sensors {
-      lowest.grade == needed and alike_count(old @sensors, lowest, tolerance) >= 4
-    }
-  }
+  claim if result is some(set) { set.all(it => best.meets(it.grade)) }
+  claim if result is some(set) and needed == best { is_whole_set(set, old @sensors, tolerance) }
 
   allowed = @sensors_between(needed, best)
   prove every lowest in allowed {
@@ -368,5 +377,18 @@ pub spec fn is_set_of(set: [Sensor], pool: [Sensor], needed: Grade, tolerance: I
     pool.has(one)
       and one.grade.meets(needed)
       and every other in set { one.volts - other.volts <= tolerance }
+  }
+}
+
+// The set is all of one grade, and so shows that the pool had four such sensors that match.
+pub spec fn is_whole_set(set: [Sensor], pool: [Sensor], tolerance: Int) -> Bool {
+  any lowest in pool {
+    set.all(it => it.grade == lowest.grade) and alike_count(pool, lowest, tolerance) >= 4
+  }
+}
+
+pub spec fn has_no_sensor_above(all: Parts, serials: [Text], best: Grade) -> Bool {
+  every it in serials {
+    if all.get(it) is some(part) and part.kind == :sensor { best.meets(part.own_grade()) }
   }
 }
