@@ -2,6 +2,7 @@
 import ./grades { Grade }
 import ./job_rules { is_ready }
 import ./kinds { Kind, Ring, ring_of }
+import ./leftovers { has_no_set_for }
 import ./matching { Sensor, times_in }
 import ./parts { Part }
 import ./planning { Hold, Kit, Outlook, Placement, Plan, Position }
@@ -13,6 +14,9 @@ pub spec fn promises_nothing_twice(made: Plan) -> Bool {
 
 pub spec fn parts_are_sound(made: Plan, all: Parts, tolerance: Int) -> Bool {
   (every kit in made.kits { is_sound_kit(all, kit, tolerance) })
+    and (every kit in made.set_aside {
+      kit.ring is not none and kit.sensors.is_empty() and has_sound_boards(all, kit)
+    })
     and every hold in made.holds { is_sound_hold(all, hold, tolerance) }
 }
 
@@ -22,6 +26,7 @@ pub spec fn times_promised(made: Plan, serial: Text) -> Int {
     + times_offered(made.awaited, serial)
     + made.holds.sum(hold => hold.parts.count_of(serial))
     + made.kits.sum(kit => times_in_kit(kit, serial))
+    + made.set_aside.sum(kit => times_in_kit(kit, serial))
 }
 
 pub spec fn times_offered(offers: [Placement], serial: Text) -> Int {
@@ -66,7 +71,12 @@ pub spec fn is_sound_kit(all: Parts, kit: Kit, tolerance: Int) -> Bool {
         and one.grade.meets(needed)
         and every other in kit.sensors { one.volts - other.volts <= tolerance }
     })
-    and (if kit.readout is some(board) { will_do(all, board, :readout, needed) })
+    and has_sound_boards(all, kit)
+}
+
+pub spec fn has_sound_boards(all: Parts, kit: Kit) -> Bool {
+  needed = kit.ring?.needs else Grade.c
+  (if kit.readout is some(board) { will_do(all, board, :readout, needed) })
     and if kit.power is some(board) { will_do(all, board, :power, needed) }
 }
 
@@ -158,7 +168,7 @@ pub spec fn is_true_count(outlook: Outlook, made: Plan, all: Parts) -> Bool {
     and has_open_positions(all, made.holds, ring, open_count)
     and outlook.in_stock == offers_in(made, ring)
     and outlook.buildable == made.kits.count(kit => kit.ring == ring)
-    and outlook.short >= 0
+    and outlook.short == made.set_aside.count(kit => kit.ring == ring)
 }
 
 pub spec fn has_positions(all: Parts, ring: Ring, count: Int) -> Bool {
@@ -310,6 +320,50 @@ pub spec fn borrows_only_the_next_grade(made: Plan, all: Parts) -> Bool {
       turn_of_hold(all, hold) != Int(Ring.outer)
         or every it in hold.parts { not will_do(all, it, :sensor, :a) }
     }
+}
+
+// Each position that's to be built or is short gets the lowest grade of boards that will do, of
+// those that the rings further in have left.
+pub spec fn saves_best_boards(made: Plan, all: Parts) -> Bool {
+  (every kit in made.kits { has_its_boards(made, all, kit) })
+    and every kit in made.set_aside { has_its_boards(made, all, kit) }
+}
+
+pub spec fn has_its_boards(made: Plan, all: Parts, kit: Kit) -> Bool {
+  some(ring) = kit.ring else return true
+  is_lowest_board(made, all, kit.readout, :readout, ring)
+    and is_lowest_board(made, all, kit.power, :power, ring)
+}
+
+pub spec fn is_lowest_board(made: Plan, all: Parts, board: Text?, kind: Kind, ring: Ring) -> Bool {
+  every other: Text {
+    if will_do(all, other, kind, ring.needs) and not is_used_within(made, all, other, Int(ring)) {
+      board is some(chosen)
+        and all.get(chosen) is some(part)
+        and will_do(all, other, kind, part.own_grade())
+    }
+  }
+}
+
+// Among the usable sensors that aren't promised, no four of one grade would make a set.
+pub spec fn overlooks_no_set(made: Plan, all: Parts, tolerance: Int) -> Bool {
+  any left: List<Sensor> {
+    has_no_set_for(left, :outer, tolerance) and every it: Sensor {
+      if is_usable(all, it) {
+        left.has(it) or is_used_within(made, all, it.serial, Ring.all.size)
+      }
+    }
+  }
+}
+
+pub spec fn is_used_within(made: Plan, all: Parts, serial: Text, turn: Int) -> Bool {
+  made.kits.any(kit => turn_of_kit(kit) <= turn and is_in_kit(kit, serial))
+    or made.set_aside.any(kit => turn_of_kit(kit) <= turn and is_in_kit(kit, serial))
+    or made.holds.any(hold => turn_of_hold(all, hold) <= turn and hold.parts.has(serial))
+}
+
+pub spec fn is_in_kit(kit: Kit, serial: Text) -> Bool {
+  kit.readout == serial or kit.power == serial or kit.sensors.any(it => it.serial == serial)
 }
 
 // These say how far out something goes: 0 is the inner ring, and a spare comes after the outer one.

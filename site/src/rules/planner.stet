@@ -3,14 +3,15 @@
 import ./grades { Grade }
 import ./job_rules { is_ready }
 import ./kinds { Ring, ring_of }
-import ./leftovers { has_no_set_for }
-import ./matching { Tolerance }
+import ./leftovers { alike_count, has_no_new_set, has_no_set_for }
+import ./matching { Sensor, Tolerance }
 import ./plan_rules {
-  saves_best_sensors, borrows_only_the_next_grade, awaits_test, goes_within, had_its_turn,
-  offers_lowest_grades, are_the_open_positions, are_the_positions, has_failed_support,
-  has_open_positions, has_positions, is_held_for, is_open, is_true_count, offers_at, offers_in,
-  serves_nothing_twice, turn_of_hold, turn_of_kit, turn_of_offer, is_position, is_sound_hold,
-  is_sound_kit, offers_are_sound, parts_are_sound, ring_at, times_promised,
+  saves_best_sensors, borrows_only_the_next_grade, has_its_boards, is_usable, is_used_within,
+  saves_best_boards, will_do, awaits_test, goes_within, had_its_turn, offers_lowest_grades,
+  are_the_open_positions, are_the_positions, has_failed_support, has_open_positions, has_positions,
+  is_held_for, is_open, is_true_count, offers_at, offers_in, serves_nothing_twice, turn_of_hold,
+  turn_of_kit, turn_of_offer, is_position, is_sound_hold, is_sound_kit, offers_are_sound,
+  parts_are_sound, ring_at, times_promised,
 }
 import ./planning { Hold, Kit, Outlook, Placement, Plan, Position, positions, prospect }
 import ./register { Parts, Register }
@@ -58,6 +59,26 @@ pub type Planner {
     }
   }
   claim offers_lowest_grades(@made, @register.parts)
+  // Nor does a sensor or a board leave it without being promised.
+  claim every it: Sensor {
+    if is_usable(@register.parts, it) {
+      @shelf.sensors.has(it)
+        or is_used_within(@made, @register.parts, it.serial, @made.outlooks.size)
+    }
+  }
+  claim every it: Text {
+    if will_do(@register.parts, it, :readout, :c) {
+      has_spare(@shelf.readouts, it)
+        or is_used_within(@made, @register.parts, it, @made.outlooks.size)
+    }
+  }
+  claim every it: Text {
+    if will_do(@register.parts, it, :power, :c) {
+      has_spare(@shelf.powers, it)
+        or is_used_within(@made, @register.parts, it, @made.outlooks.size)
+    }
+  }
+  claim saves_best_boards(@made, @register.parts)
 
 pub fn Planner.new(register: Register, tolerance: Tolerance) -> Planner {
   Planner { register, tolerance, shelf: shelf_of(register) }
@@ -78,13 +99,9 @@ pub fn Planner.serve(edit self, ring: Ring) {
     and has_open_positions(@register.parts, @made.holds, ring, open.size)
   in_stock = @offer_modules(open, ring)
   buildable = @make_kits(open.size - in_stock, ring)
-  @made.outlooks.push(Outlook {
-    ring,
-    filled: all.size - open.size,
-    in_stock,
-    buildable,
-    short: open.size - in_stock - buildable,
-  })
+  short = open.size - in_stock - buildable
+  @set_boards_aside(short, ring)
+  @made.outlooks.push(Outlook { ring, filled: all.size - open.size, in_stock, buildable, short })
 }
 
 // The rings are served from the inside out.
@@ -100,6 +117,7 @@ pub spec fn stops_before(made: Plan, all: Parts, turn: Int) -> Bool {
     and made.awaited.all(it => turn_of_offer(it) < turn)
     and made.holds.all(it => turn_of_hold(all, it) < turn)
     and made.kits.all(it => turn_of_kit(it) < turn)
+    and made.set_aside.all(it => turn_of_kit(it) < turn)
 }
 
 // Glue is for good, so a set or a repair borrows sensors only from the next ring in, and only once
@@ -268,9 +286,30 @@ fn Planner.make_kits(edit self, wanted: Int, ring: Ring) -> Int {
     count += 1
   }
 
-  // The boards are set aside even if there are no sensors to go with them yet.
-  for _ in count..wanted { _ = @shelf.take_boards(ring.needs) }
   count
+}
+
+// The boards are set aside even if there are no sensors to go with them yet.
+fn Planner.set_boards_aside(edit self, short: Int, ring: Ring) {
+  proved require @is_serving(ring) and short >= 0
+  claim @made.set_aside.count(kit => kit.ring == ring)
+    == old @made.set_aside.count(kit => kit.ring == ring) + short
+
+  for at in 0..short {
+    invariant @made.set_aside.count(kit => kit.ring == ring)
+      == old @made.set_aside.count(kit => kit.ring == ring) + at
+
+    @set_pair_aside(ring)
+  }
+}
+
+fn Planner.set_pair_aside(edit self, ring: Ring) {
+  proved require @is_serving(ring)
+  claim @made.set_aside.count(kit => kit.ring == ring)
+    == old @made.set_aside.count(kit => kit.ring == ring) + 1
+
+  (readout, power) = @shelf.take_boards(ring.needs)
+  @made.set_aside.push(Kit { ring, sensors: [], readout, power })
 }
 
 fn Planner.make_kit(edit self, ring: Ring) -> Bool {
@@ -285,9 +324,26 @@ fn Planner.make_kit(edit self, ring: Ring) -> Bool {
   true
 }
 
+pub fn Planner.make_spares(edit self) {
+  proved require @made.outlooks.size == Ring.all.size
+  claim has_no_set_for(@shelf.sensors, :outer, @tolerance)
+
+  for at, ring in Ring.all {
+    invariant at == 0 or has_no_set_for(@shelf.sensors, Ring.all[at - 1], @tolerance)
+
+    while @make_spare(ring.needs) {
+      invariant at == 0 or has_no_set_for(@shelf.sensors, Ring.all[at - 1], @tolerance)
+    }
+  }
+}
+
 // Returns false if there's no set left of this grade.
-pub fn Planner.make_spare(edit self, grade: Grade) -> Bool {
+fn Planner.make_spare(edit self, grade: Grade) -> Bool {
   proved require @made.outlooks.size == Ring.all.size and grade.is_pass()
+  claim has_no_new_set(old @shelf.sensors, @shelf.sensors, @tolerance)
+  claim result or every it in @shelf.sensors {
+    it.grade != grade or alike_count(@shelf.sensors, it, @tolerance) < 4
+  }
 
   sensors = @shelf.take_set(grade, grade, @tolerance) else return false
   (readout, power) = @shelf.take_boards(grade)
@@ -305,6 +361,7 @@ fn is_on_failed_support(register: Register, position: Position) -> Bool {
 proof fn nothing_comes_early(made: Plan, all: Parts, ring: Ring) {
   require stops_before(made, all, Int(ring))
   claim offers_in(made, ring) == 0 and made.kits.count(kit => kit.ring == ring) == 0
+  claim made.set_aside.count(kit => kit.ring == ring) == 0
   claim every position: Position {
     if ring_at(position) == ring { offers_at(made, position) == 0 }
   }

@@ -6,8 +6,9 @@ import ./matching { Sensor, Tolerance, times_in }
 import ./parts { Part }
 import ./plan_rules {
   offers_lowest_grades, withholds_no_module, saves_best_sensors, borrows_only_the_next_grade,
-  are_the_positions, could_earn, counts_are_true, serves_nothing_twice, is_position, is_usable,
-  no_spare_is_needed, offers_are_sound, parts_are_sound, promises_nothing_twice, ring_at,
+  overlooks_no_set, saves_best_boards, are_the_positions, could_earn, counts_are_true,
+  serves_nothing_twice, is_position, is_usable, no_spare_is_needed, offers_are_sound,
+  parts_are_sound, promises_nothing_twice, ring_at,
 }
 import ./planner { Planner }
 import ./register { Register }
@@ -32,6 +33,7 @@ pub data Plan {
   awaited: List<Placement> = [],  // Nor can these, since the module has yet to be tested.
   holds: List<Hold> = [],
   kits: List<Kit> = [],
+  set_aside: List<Kit> = [],  // These are the boards for the positions that are short of sensors.
   outlooks: List<Outlook> = [],
 }
 
@@ -66,6 +68,8 @@ pub fn plan(register: Register, tolerance: Tolerance) -> Plan {
   claim offers_lowest_grades(result, register.parts)
   claim saves_best_sensors(result, register.parts)
   claim borrows_only_the_next_grade(result, register.parts)
+  claim saves_best_boards(result, register.parts)
+  claim overlooks_no_set(result, register.parts, tolerance)
   claim no_spare_is_needed(result)
 
   var planner = Planner(register, tolerance)
@@ -75,9 +79,7 @@ pub fn plan(register: Register, tolerance: Tolerance) -> Plan {
     planner.serve(ring)
   }
 
-  for grade in [Grade.a, :b, :c] {
-    while planner.make_spare(grade) {}
-  }
+  planner.make_spares()
 
   planner.made
 }

@@ -81,6 +81,8 @@ test "a board that the inner ring will need isn't given to the outer one" {
   var register = workshop(["M1", "M4"], "cccc")
   stock(edit register, "RB1", :readout, :a)
   expect plan(register, 10).kits[0].readout is none
+  expect plan(register, 10).set_aside
+    == [Kit { ring: :inner, sensors: [], readout: "RB1", power: none }]
   stock(edit register, "RB2", :readout, :a)
   expect plan(register, 10).kits[0].readout == "RB2"
 }

@@ -58,6 +58,18 @@ pub spec fn gains_nothing(before: Shelf, after: Shelf) -> Bool {
 
 pub fn shelf_of(register: Register) -> Shelf {
   claim is_true_to(result, register.parts)
+  claim every it: Sensor {
+    if is_usable(register.parts, it) { result.sensors.has(it) }
+  }
+
+  claim every it: Text {
+    if will_do(register.parts, it, :readout, :c) { has_spare(result.readouts, it) }
+  }
+
+  claim every it: Text {
+    if will_do(register.parts, it, :power, :c) { has_spare(result.powers, it) }
+  }
+
   claim every it: Text {
     if is_ready(register.parts, it, :module) { has_spare(result.tested_modules, it) }
   }
@@ -127,9 +139,11 @@ fn untested_modules(register: Register) -> List<Spare> {
 }
 
 pub spec fn is_passed_spare(all: Parts, spare: Spare, kind: Kind) -> Bool {
-  is_ready(all, spare.serial, kind) and every needed: Grade {
-    spare.grade.meets(needed) == earns(all, spare.serial, needed)
-  }
+  is_ready(all, spare.serial, kind)
+    and (kind.is_assembly() or all.get(spare.serial)?.own_grade() == spare.grade)
+    and every needed: Grade {
+      spare.grade.meets(needed) == earns(all, spare.serial, needed)
+    }
 }
 
 pub spec fn is_untested_spare(all: Parts, spare: Spare) -> Bool {
@@ -259,6 +273,10 @@ pub fn Shelf.remove(edit self, serials: [Text]) {
 
   claim gains_nothing(old self, self)
 
+  claim every it in old @sensors { @sensors.has(it) or serials.has(it.serial) }
+  claim every it in old @readouts { @readouts.has(it) or serials.has(it.serial) }
+  claim every it in old @powers { @powers.has(it) or serials.has(it.serial) }
+
   @sensors.retain(sensor => not serials.has(sensor.serial))
   @readouts.retain(board => not serials.has(board.serial))
   @powers.retain(board => not serials.has(board.serial))
@@ -283,6 +301,16 @@ pub fn Shelf.take_boards(edit self, needed: Grade) -> (Text?, Text?) {
     }
   }
 
+  claim every all: Parts {
+    if is_true_to(old self, all) {
+      is_cheapest(all, old @readouts, result.0, :readout, needed)
+        and is_cheapest(all, old @powers, result.1, :power, needed)
+    }
+  }
+
+  claim every it in old @readouts { @readouts.has(it) or result.0 == it.serial }
+  claim every it in old @powers { @powers.has(it) or result.1 == it.serial }
+
   (take_cheapest(edit @readouts, needed), take_cheapest(edit @powers, needed))
 }
 
@@ -296,6 +324,7 @@ pub fn Shelf.take_set_for(
 ) -> List<Sensor>? {
   claim has_no_new_set(old @sensors, @sensors, tolerance)
   claim is_taken(result else [], old @sensors, @sensors)
+  claim loses_only(result else [], old @sensors, @sensors)
   claim gains_nothing(old self, self)
   claim if result is some(set) and best.meets(ring.needs) {
     is_set_of(set, old @sensors, ring.needs, tolerance)
@@ -323,6 +352,7 @@ pub fn Shelf.take_set(
 ) -> List<Sensor>? {
   claim has_no_new_set(old @sensors, @sensors, tolerance)
   claim is_taken(result else [], old @sensors, @sensors)
+  claim loses_only(result else [], old @sensors, @sensors)
   claim gains_nothing(old self, self)
   claim if result is some(set) { is_set_of(set, old @sensors, needed, tolerance) }
   claim if result is none { identical(self, old self) }
@@ -354,6 +384,7 @@ pub fn Shelf.take_set(
 // Returns the set in order of voltage.
 fn take_sensors(edit from: List<Sensor>, set: [Sensor]) -> List<Sensor> {
   claim is_permutation(result, set)
+  claim loses_only(result, old from, from)
   claim every it in from { old from.has(it) }
   claim every tolerance: Int { has_no_new_set(old from, from, tolerance) }
   claim if takes_each_once(set, old from) { is_taken(result, old from, from) }
@@ -390,5 +421,27 @@ pub spec fn is_whole_set(set: [Sensor], pool: [Sensor], tolerance: Int) -> Bool 
 pub spec fn has_no_sensor_above(all: Parts, serials: [Text], best: Grade) -> Bool {
   every it in serials {
     if all.get(it) is some(part) and part.kind == :sensor { best.meets(part.own_grade()) }
+  }
+}
+
+pub spec fn loses_only(set: [Sensor], before: [Sensor], after: [Sensor]) -> Bool {
+  every sensor in before {
+    after.has(sensor) or set.any(it => it.serial == sensor.serial)
+  }
+}
+
+pub spec fn is_cheapest(
+  all: Parts,
+  boards: [Spare],
+  taken: Text?,
+  kind: Kind,
+  needed: Grade,
+) -> Bool {
+  every other in boards {
+    if will_do(all, other.serial, kind, needed) {
+      taken is some(chosen)
+        and all.get(chosen) is some(part)
+        and will_do(all, other.serial, kind, part.own_grade())
+    }
   }
 }
