@@ -2,6 +2,7 @@
 // rules/, the saved state is in workshop.stet, and the screens are in views/.
 import calls { CallError }
 import widgets/dialog
+import ./settings
 import ./views/bench
 import ./views/inventory
 import ./views/layout { Layout }
@@ -12,6 +13,14 @@ import ./workshop
 
 // Nothing swaps the whole register for another without asking first.
 claim before workshop.replace_with(_) { dialog.confirm returned true }
+
+// Nothing else saves at all, apart from doing jobs and changing a setting.
+claim never uses Storage.set except [
+  workshop.replace_with,
+  workshop.run,
+  settings.set_tolerance,
+  settings.set_technician,
+]
 
 view NotFound(error: CallError) at else in Layout {
   <title>"Not found"</title>

@@ -2,50 +2,53 @@
 import json { Json }
 import storage
 import ./rules/example
+import ./rules/job_rules { are_done, logs }
 import ./rules/logbook { Job, Logbook }
-import ./rules/matching { Tolerance }
 import ./rules/parts
 import ./rules/planning
+import ./settings
 
 const register_key = "register"
 
 pub data Saved { book: Logbook, is_example: Bool = false }
 Saved is Json
 
-data Settings { technician: Text = "", tolerance: Tolerance = 10 }
-Settings is Json
-
 live store = storage.slot(register_key, the_example(), area: :unsent, shows_notice: false)
-live settings = storage.slot("settings", Settings {})
 
 pub live book = @store.value.book
 pub live register = @book.register
 pub live is_example = @store.value.is_example
 pub live is_unreadable = @store.is_unreadable
 pub live has_save_failed = @store.has_failed
-pub live technician = @settings.value.technician
-pub live tolerance = @settings.value.tolerance
-pub live plan = planning.plan(@register, @tolerance)
+pub live plan = planning.plan(@register, settings.tolerance)
 
 pub fn the_example() -> Saved { Saved { book: example.workshop(), is_example: true } }
 
 // Does all of the jobs or none of them, and returns a sentence that says what was done. They're
 // done to the newest saved book, so a part that another tab has just used is refused.
 pub fn run(jobs: [Job]) -> Text {
-  stamp = parts.Stamp { at: Clock.now(), by: @technician.trim() }
-  @store.change(saved => {
-    saved.book = (copy saved.book).after(jobs, stamp)
-    if jobs.size == 1 and saved.book.entries.last() is some(entry) {
-      copy entry.text
-    } else {
-      "Added {jobs.size} entries to the log."
-    }
-  })
+  claim if succeeds { Saved.do_jobs returned _ }
+
+  stamp = parts.Stamp { at: Clock.now(), by: settings.technician.trim() }
+  @store.change(saved => saved.do_jobs(jobs, stamp))
 }
 
-pub fn set_tolerance(volts: Tolerance) { @settings.change(it => it.tolerance = volts) }
+// This is the only change that's saved without asking first.
+fn Saved.do_jobs(edit self, jobs: [Job], stamp: parts.Stamp) -> Text {
+  claim if fails { identical(self, old self) }
+  claim if succeeds {
+    are_done(jobs, stamp, old @book.register.parts, @book.register.parts)
+  }
 
-pub fn set_technician(name: Str) { @settings.change(it => it.technician = name) }
+  claim if succeeds { logs(jobs, stamp, old @book.entries, @book.entries) }
+
+  @book = (copy @book).after(jobs, stamp)
+  if jobs.size == 1 and @book.entries.last() is some(entry) {
+    copy entry.text
+  } else {
+    "Added {jobs.size} entries to the log."
+  }
+}
 
 pub fn backup() -> Text { json.encode(@store.value) }
 

@@ -4,13 +4,14 @@ import ../rules/findings
 import ../rules/kinds { Kind }
 import ../rules/logbook { Job }
 import ../rules/planning { Placement }
+import ../settings
 import ../workshop
 import ./consequences { Fate, VoidsTests }
 import ./job_dialog { JobDialog }
 import ./labels { GradeMark, PartLink }
 
 pub view Attention() {
-  live found = findings.all(workshop.register, workshop.tolerance)
+  live found = findings.all(workshop.register, settings.tolerance)
 
   <div class="card agenda">
     <h2>"Needs attention"</h2>

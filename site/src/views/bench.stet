@@ -4,6 +4,7 @@ import extra/data_table/pagination { Pagination }
 import ../rules/kinds { Kind }
 import ../rules/planning { Kit }
 import ../rules/wording
+import ../settings
 import ../workshop
 import ./build_dialog { BuildDialog }
 import ./labels { PartLink }
@@ -44,14 +45,14 @@ view Matching(marked: Int?) {
 
   <div class="card stack">
     <label class="tolerance">
-      <span>"Match sensors within " <strong>"{workshop.tolerance} V"</strong></span>
+      <span>"Match sensors within " <strong>"{settings.tolerance} V"</strong></span>
       <input
         type="range"
         aria-label="Voltage limit"
         min="0"
         max="50"
-        value={workshop.tolerance}
-        on.input={workshop.set_tolerance(value)}
+        value={settings.tolerance}
+        on.input={settings.set_tolerance(value)}
       />
     </label>
     if not @sensors.is_empty() {

@@ -4,6 +4,7 @@ import ../rules/logbook { Job }
 import ../rules/matching
 import ../rules/parts { Part, tidy_serial }
 import ../rules/wording
+import ../settings
 import ../workshop
 import ./job_dialog { JobDialog }
 import ./module_drawing { ModuleDrawing }
@@ -60,9 +61,9 @@ view Forecast(picked: [Text]) {
       "At best {wording.grade(worst)} · {wording.voltage_range(@voltages)}"
     </strong>
   }
-  if @spread > workshop.tolerance {
+  if @spread > settings.tolerance {
     <small class="warning">
-      "These sensors are {@spread} V apart, and your limit is {workshop.tolerance} V."
+      "These sensors are {@spread} V apart, and your limit is {settings.tolerance} V."
     </small>
   }
   <small class="muted">

@@ -8,6 +8,7 @@ import widgets/dialog
 import widgets/menus
 import widgets/toasts
 import ../rules/logbook { Logbook }
+import ../settings
 import ../workshop { Saved }
 
 pub view WorkshopMenu() {
@@ -15,13 +16,13 @@ pub view WorkshopMenu() {
     view label() {
       <Icon name={icons.user_cog}/>
       <span class="wide-only name">
-        if workshop.technician.is_blank() { "Workshop" } else { {workshop.technician} }
+        if settings.technician.is_blank() { "Workshop" } else { {settings.technician} }
       </span>
     }
     <div class="stack">
       <label>
         "Your name, for the log"
-        <input value={workshop.technician} on.input={workshop.set_technician(value)}/>
+        <input value={settings.technician} on.input={settings.set_technician(value)}/>
       </label>
       <small class="muted">"The register is kept only in this browser."</small>
       <div class="buttons">

@@ -41,6 +41,28 @@ test "the example gives way to an empty register only on a yes" {
   expect tab.is_visible("There are no supports yet.") and tab.count(css(".banner")) == 0
 }
 
+test "the register is as it was after any swap that isn't agreed to, and after a change of name" {
+  tab = restoring(backup_of_scene())
+  tab.click("Cancel")
+  tab.reload()
+  expect tab.count(css(".rim")) == 8
+
+  own = open_at("/", scene())
+  own.click("Workshop")
+  own.type("Your name, for the log", "Lise")
+  own.click(each("Load the example", "Start an empty register"))
+  own.click("Cancel")
+  own.reload()
+  expect own.texts(css(".rim")) == ["SUP · A", "TOP · Pending"]
+}
+
+test "settings that were saved before are still read" {
+  tab = open_tab("/nowhere")
+  tab.store(:local, "settings", `{"technician": "Lise", "tolerance": 7}`)
+  tab.visit("/bench")
+  expect tab.value("Voltage limit") == "7" and tab.is_visible("Lise")
+}
+
 test "the log has the technician's name" {
   tab = open_at("/parts/C1", scene())
   tab.click("Workshop")

@@ -3,6 +3,7 @@ import ../rules/choices { Choice }
 import ../rules/logbook { Job }
 import ../rules/parts { Part }
 import ../rules/wording
+import ../settings
 import ../workshop
 import ./consequences { Fate, VoidsTests }
 import ./job_dialog { JobDialog }
@@ -10,7 +11,7 @@ import ./labels { GradeMark }
 
 pub view FitDialog(assembly: Part, slot: Size, on.close) {
   live offered =
-    choices.for_slot(workshop.register, assembly, slot, workshop.tolerance, workshop.plan)
+    choices.for_slot(workshop.register, assembly, slot, settings.tolerance, workshop.plan)
   live best = choices.best_match(@offered)
   var chosen: Text? = @best
   live occupant = assembly.slots[slot]
