@@ -11,6 +11,14 @@ pub data Finding { key serial: Text, severity: Severity, text: Text }
 
 // Loose sensors and boards are left out, since a bad one can't be fitted and so does no harm.
 pub fn all(register: Register, tolerance: Tolerance) -> List<Finding> {
+  // The failures are exactly the parts in use whose own test has failed.
+  claim every serial, part in register.parts {
+    result.any(it => it.serial == serial and it.severity == :failure)
+      == (part.own_grade() == :failed
+        and (part.place is :fitted(_, _)
+          or (part.place == :stock and part.kind is :module | :support)))
+  }
+
   in_use = register.select(
     part => part.holder() is not none or (part.kind.is_assembly() and not part.is_gone())
   )
@@ -23,6 +31,8 @@ pub fn all(register: Register, tolerance: Tolerance) -> List<Finding> {
 }
 
 fn worst_trouble(register: Register, part: Part, tolerance: Tolerance) -> (Severity, Text)? {
+  claim (result is some((:failure, _))) == (part.own_grade() == :failed)
+
   if part.own_grade() == :failed {
     holders = register.holders(part.serial)
     if holders.is_empty() { return (:failure, "Failed its test.") }
