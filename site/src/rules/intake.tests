@@ -1,4 +1,6 @@
+import json
 import ./fixtures { full_support }
+import ./logbook { Logbook }
 
 test "rows can be separated by tabs, semicolons or commas" {
   row = each("s-9\t1.5\t300\t", "S-9;1,5;300", ` s-9 ,"1.50",300`)
@@ -29,4 +31,22 @@ test "each bad row is reported by its line" {
 test "whatever is read can be done" (text: Text, kind: Kind) {
   jobs = read_rows(Register(), kind, "", text).jobs
   expect logbook.Logbook().after(jobs, fixtures.stamp).entries.size == jobs.size
+}
+
+// Random text rarely makes a row, so these are put together from cells that are nearly right.
+test "a paste with good rows among bad ones can be done, and each row is read or reported" (
+  rows: [(u8, u8); 8],
+  kind: Kind,
+) {
+  var register = full_support()
+  register.remove("M1-S1")
+  serials = ["new", "NEW", "X", "M1", "M1-S1", "M1-S2", "M1-RB", "M1-PB", "SUP", "A B"]
+  rests = ["", "\t1", "\t1,5\t300", "\t9999", "\t2\t0", "\t-1"]
+  text =
+    rows.map(row => serials[Int(row.0) % serials.size] + rests[Int(row.1) % rests.size]).join("\n")
+  intake = read_rows(register, kind, "", text)
+  done =
+    json.decode<Logbook>(json.fill(`{"register": ?}`, register)).after(intake.jobs, fixtures.stamp)
+  expect Set.of(done.entries.map(entry => entry.serials[0])).size + intake.problems.size
+    == rows.size
 }

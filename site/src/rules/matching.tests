@@ -83,6 +83,19 @@ fn all_ways(pool: [Sensor], have: [Volts], ranks: Int) -> List<(Int, Int)> {
   ways
 }
 
+test "no other set has lower grades" (seed: Int) {
+  var rng = random.new(seed)
+  pool = pool_of(
+    List.filled_by(
+      rng.below(13),
+      _ => ([Grade.a, :b, :c][rng.below(3)], Volts(rng.between(90, 112))),
+    )
+  )
+  tolerance = Tolerance(rng.below(14))
+  lowest = all_ways(pool, [], 0).filter(way => way.1 <= tolerance).map(way => way.0).min()
+  expect pick_set(pool, tolerance).map(set => set.sum(sensor => sensor.grade.rank)) == lowest
+}
+
 test "no other partners have lower grades, or the same grades and closer voltages" (seed: Int) {
   var rng = random.new(seed)
   staying = List.filled_by(rng.below(4), _ => Volts(rng.between(100, 106)))

@@ -275,6 +275,44 @@ test "a module that's counted as mounted can still be completed once every set i
   }
 }
 
+// A module comes before its own ring's sets and all that's further out, so it could have had those
+// parts.
+test "a mounted module is given up only if the parts that were left couldn't complete it" (
+  seed: Int,
+) {
+  (register, tolerance) = drawn_workshop(seed)
+  made = plan(register, tolerance)
+  for ring in Ring.all {
+    further_in =
+      (made.kits + made.set_aside).filter(kit => kit.ring is some(other) and Int(other) < Int(ring))
+    var used = further_in.flat_map(kit => kit.slots().filter_map(held => held))
+    for hold in made.holds {
+      if register.part(hold.module).place is :fitted(_, slot) and Int(ring_of(slot)) <= Int(ring) {
+        used += hold.parts
+      }
+    }
+
+    left = register.select(
+      part => part.place == :stock
+        and not used.has(part.serial)
+        and if part.kind is :sensor {
+          part.own_grade() == ring.needs
+        } else {
+          part.own_grade().meets(ring.needs)
+        }
+    )
+    for position in positions(register, ring) {
+      module = register.part(position.occupant else continue)
+      if not module.slots.has(none) or made.holds.any(hold => hold.module == module.serial) {
+        continue
+      }
+
+      expect not (prospect(register, module.serial).meets(ring.needs)
+        and can_complete(register, module, left, tolerance))
+    }
+  }
+}
+
 // The register refuses a part that has already been fitted, so this fails if one is promised twice.
 test "the whole plan can be carried out, and completes each module that's counted as mounted" (
   seed: Int,

@@ -1,3 +1,4 @@
+import ./drawn { drawn_workshop }
 import ./fixtures { earning, full_support, retest, stamp, stock }
 
 test "one sensor's retest sets the grade of its module and its support" {
@@ -67,4 +68,26 @@ test "a sensor's test needs a voltage" {
   var register = full_support()
   test_without = Test { measured: earning(:power, :a), stamp }
   expect register.record("M1-S1", test_without) fails Refusal.wrong_measurement("M1-S1")
+}
+
+test "a register reads back as it was saved" (seed: Int) {
+  (register, _) = drawn_workshop(seed)
+  expect json.decode<Register>(json.encode(register)).parts == register.parts
+}
+
+test "a saved register that breaks a rule isn't read" {
+  var register = full_support()
+  register.remove("M6")
+  saved = json.encode(register)
+  (from, to) = each(
+    (`["M2-S1",`, `["M1-S1",`),
+    (`["M2-S1",`, `[null,`),
+    (`["M2-S1",`, `[`),
+    (`"M5",null]`, `"M5","M6"]`),
+    (`"serial":"M6-RB","kind":"readout"`, `"serial":"M6-RB","kind":"power"`),
+    (`"serial":"M6",`, `"serial":"M7",`),
+    (`"void_count":1`, `"void_count":2`),
+  )
+  expect saved.contains(from)
+  expect json.try_decode<Register>(saved.replace(from, to)) is none
 }
