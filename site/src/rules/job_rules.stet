@@ -2,8 +2,10 @@
 import ./kinds { Kind }
 import ./logbook { Entry, Job }
 import ./parts { Part, Stamp, Test, is_serial }
-import ./register { Parts, earns, is_loose_and_empty, is_new, keeps_records }
-import ./register { only_moves, only_sets, place_once_out, voids_tests_around }
+import ./register {
+  Parts, earns, is_loose_and_empty, is_new, keeps_records, only_moves, only_sets, place_once_out,
+  voids_tests_around,
+}
 import ./salvage { is_dismantled, is_standing_assembly }
 
 // These are the jobs that mustn't be refused.

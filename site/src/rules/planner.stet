@@ -2,16 +2,16 @@
 // each step keeps it, including any that's added later.
 import ./grades { Grade }
 import ./job_rules { is_ready }
-import ./kinds { Ring, ring_of }
+import ./kinds { Ring }
 import ./leftovers { alike_count, has_no_new_set, has_no_set_for }
 import ./matching { Sensor, Tolerance }
 import ./plan_rules {
-  saves_best_sensors, borrows_only_the_next_grade, has_its_boards, is_usable, is_used_within,
-  saves_best_boards, will_do, awaits_test, goes_within, had_its_turn, offers_lowest_grades,
-  are_the_open_positions, are_the_positions, has_failed_support, has_open_positions, has_positions,
-  is_held_for, is_open, is_true_count, offers_at, offers_in, serves_nothing_twice, turn_of_hold,
-  turn_of_kit, turn_of_offer, is_position, is_sound_hold, is_sound_kit, offers_are_sound,
-  parts_are_sound, ring_at, times_promised,
+  are_the_open_positions, are_the_positions, awaits_test, borrows_only_the_next_grade, goes_within,
+  had_its_turn, has_failed_support, has_open_positions, has_positions, is_open, is_position,
+  is_sound_hold, is_sound_kit, is_true_count, is_usable, is_used_within, offers_are_sound,
+  offers_at, offers_in, offers_lowest_grades, parts_are_sound, ring_at, saves_best_boards,
+  saves_best_sensors, serves_nothing_twice, times_promised, turn_of_hold, turn_of_kit,
+  turn_of_offer, will_do,
 }
 import ./planning { Hold, Kit, Outlook, Placement, Plan, Position, positions, prospect }
 import ./register { Parts, Register }

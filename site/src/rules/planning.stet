@@ -5,10 +5,10 @@ import ./kinds { Kind, Ring, ring_of }
 import ./matching { Sensor, Tolerance, times_in }
 import ./parts { Part }
 import ./plan_rules {
-  offers_lowest_grades, withholds_no_module, saves_best_sensors, borrows_only_the_next_grade,
-  overlooks_no_set, saves_best_boards, are_the_positions, could_earn, counts_are_true,
-  serves_nothing_twice, is_position, is_usable, no_spare_is_needed, offers_are_sound,
-  parts_are_sound, promises_nothing_twice, ring_at,
+  are_the_positions, borrows_only_the_next_grade, could_earn, counts_are_true, is_position,
+  is_usable, no_spare_is_needed, offers_are_sound, offers_lowest_grades, overlooks_no_set,
+  parts_are_sound, promises_nothing_twice, ring_at, saves_best_boards, saves_best_sensors,
+  serves_nothing_twice, withholds_no_module,
 }
 import ./planner { Planner }
 import ./register { Register }
