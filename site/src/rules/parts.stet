@@ -30,7 +30,11 @@ pub data Part {
   void_count: Size = 0,
 }
 
-pub fn Part.is_gone(self) -> Bool { @place is :lost(_) | :scrapped }
+pub fn Part.is_gone(self) -> Bool {
+  claim result == (@place is not :stock | :fitted(_, _))
+
+  @place is :lost(_) | :scrapped
+}
 
 // Returns the serial of the assembly that the part is fitted in.
 pub fn Part.holder(self) -> Text? {
@@ -63,3 +67,6 @@ pub fn is_serial(text: Str) -> Bool {
 
 // Returns a typed serial as the register spells it, so that "s-1" and "S-1 " are the same part.
 pub fn tidy_serial(typed: Str) -> Text { typed.trim().upper_ascii() }
+
+expect is_serial("A") and is_serial("AZ_09-".repeat(5) + "XX")
+expect ["", "a", "A B", "A/B", "É", "X".repeat(33)].all(text => not is_serial(text))

@@ -183,8 +183,22 @@ pub fn Register.select(self, is_wanted: fn(Part) -> Bool) -> List<Part> {
 
   claim result.all_distinct(part => part.serial)
 
-  var found = @parts.filter_map((_, part) => if is_wanted(part) { part } else { none })
+  var found = List<Part>()
+  for _, part in @parts {
+    invariant every it in found { @parts.get(it.serial) == it and is_wanted(it) }
+    invariant every serial, it in @parts { _rest.has(serial) or not is_wanted(it) or found.has(it) }
+    invariant found.all_distinct(it => it.serial) and found.all(it => not _rest.has(it.serial))
+
+    if not is_wanted(part) { continue }
+
+    // These two lemmas are cited to keep the search short.
+    proof distinct_push(found, part, it => it.serial)
+    found.push(part)
+  }
+
+  spec unsorted = found
   found.sort_by(part => part.serial[..])
+  proof permutation_distinct(found, unsorted, it => it.serial)
   found
 }
 
