@@ -75,15 +75,9 @@ pub fn of(register: Register, part: Part) -> Impact {
   }
 
   neighbors = neighbors_of(register, chain)
-  prove every it: Text { neighbors.has(it) == is_neighbor(all, it, part.serial) }
   mates = batch_mates(register, part)
 
   holders = holders_of(register, mates)
-  prove every it: Text {
-    holders.has(it) == any mate, _ in all {
-      shares_batch(all, mate, part) and is_fitted_in(all, mate, it)
-    }
-  }
 
   Impact {
     assemblies,

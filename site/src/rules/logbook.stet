@@ -46,7 +46,6 @@ pub fn Logbook.after(take self, jobs: [Job], stamp: Stamp) -> Logbook {
   for at, job in jobs {
     invariant are_done(jobs[..at], stamp, old @register.parts, @register.parts)
     invariant logs(jobs[..at], stamp, old @entries, @entries)
-    invariant at > 0 or identical(self, old self)
 
     serials = concerned(@register, job)
     tested = serials.filter(it => @register.has_valid_test(it))

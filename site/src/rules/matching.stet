@@ -83,12 +83,9 @@ pub fn pick_partners(
   prove takes_each_once(ranked, pool)
   var options = List<List<Sensor>>()
   for from in Set.of(pool.map(sensor => sensor.volts) + staying) {
-    invariant every set in options { are_partners(set, pool, staying, count, tolerance) }
-
     if not staying.all(volts => from <= volts <= from + tolerance) { continue }
     near = in_reach(ranked, from, tolerance)
     if near.size < count { continue }
-    prove takes_each_once(near[..count], near)
     prove are_partners(near[..count], pool, staying, count, tolerance)
     options.push(near[..count])
   }

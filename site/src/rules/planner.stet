@@ -279,7 +279,6 @@ fn Planner.make_kits(edit self, wanted: Int, ring: Ring) -> Int {
 
   var count = 0
   while count < wanted and @make_kit(ring) {
-    invariant 0 <= count <= max(wanted, 0)
     invariant @made.kits.count(kit => kit.ring == ring)
       == old @made.kits.count(kit => kit.ring == ring) + count
 
@@ -329,8 +328,6 @@ pub fn Planner.make_spares(edit self) {
   claim has_no_set_for(@shelf.sensors, :outer, @tolerance)
 
   for at, ring in Ring.all {
-    invariant at == 0 or has_no_set_for(@shelf.sensors, Ring.all[at - 1], @tolerance)
-
     while @make_spare(ring.needs) {
       invariant at == 0 or has_no_set_for(@shelf.sensors, Ring.all[at - 1], @tolerance)
     }

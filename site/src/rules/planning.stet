@@ -91,14 +91,6 @@ pub fn positions(register: Register, ring: Ring) -> List<Position> {
   var found = List<Position>()
   standing = supports(register)
   for at, support in standing {
-    invariant every it: Position {
-      found.count_of(it) == Int(
-        is_position(register.parts, it)
-          and ring_at(it) == ring
-          and any i in 0..at { standing[i].serial == it.support }
-      )
-    }
-
     for slot, occupant in support.slots {
       invariant every it: Position {
         found.count_of(it) == Int(

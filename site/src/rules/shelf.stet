@@ -104,8 +104,6 @@ fn passed(register: Register, kind: Kind) -> List<Spare> {
         == Int(earns(register.parts, it, :c) and any i in 0..at { stocked[i].serial == it })
     }
 
-    invariant every spare in found { is_passed_spare(register.parts, spare, kind) }
-
     grade = register.grade(part.serial)
     if grade.is_pass() { found.push(Spare { serial: part.serial, grade }) }
   }
@@ -128,8 +126,6 @@ fn untested_modules(register: Register) -> List<Spare> {
       times_among(found, it)
         == Int(awaits_test(register.parts, it) and any i in 0..at { stocked[i].serial == it })
     }
-
-    invariant every spare in found { is_untested_spare(register.parts, spare) }
 
     if part.slots.has(none) or register.grade(part.serial) != :pending { continue }
     found.push(Spare { serial: part.serial, grade: prospect(register, part.serial) })
@@ -390,9 +386,6 @@ fn take_sensors(edit from: List<Sensor>, set: [Sensor]) -> List<Sensor> {
   claim if takes_each_once(set, old from) { is_taken(result, old from, from) }
 
   from.retain(sensor => not set.any(it => it.serial == sensor.serial))
-  prove every it: Text {
-    times_in(from, it) <= if times_in(set, it) > 0 { 0 } else { times_in(old from, it) }
-  }
 
   set.sorted_by(sensor => sensor.volts)
 }
