@@ -108,12 +108,33 @@ fn break_open(edit register: Register, serial: Str) {
     }
   }
 
-  module = copy register.part(serial)
-  if module.holder() is not none { register.remove(serial) }
-  spec unmounted = register.parts
-  for at, held in module.slots {
-    invariant keeps_records(unmounted, register.parts)
-    invariant every it, was in unmounted {
+  if register.part(serial).holder() is not none { register.remove(serial) }
+  empty_out(edit register, serial)
+  register.scrap(serial)
+}
+
+fn empty_out(edit register: Register, serial: Str) {
+  claim succeeds == (old register.parts).has(serial)
+  claim if succeeds { keeps_records(old register.parts, register.parts) }
+  claim if succeeds {
+    every held in register.parts[serial].slots { held is none }
+  }
+
+  claim if succeeds {
+    every it, was in old register.parts {
+      register.parts.get(it)?.place
+        == if is_fitted_in(old register.parts, it, serial) {
+          place_once_out(was, serial)
+        } else {
+          was.place
+        }
+    }
+  }
+
+  slots = copy register.part(serial).slots
+  for at, held in slots {
+    invariant keeps_records(old register.parts, register.parts)
+    invariant every it, was in old register.parts {
       register.parts.get(it)?.place
         == if was.place is :fitted(holder, slot) and holder == serial and slot < at {
           place_once_out(was, serial)
@@ -122,15 +143,10 @@ fn break_open(edit register: Register, serial: Str) {
         }
     }
 
-    prove if held is some(inner) {
-      (old register.parts).get(inner)?.place == :fitted(serial, at)
-    }
-
-    prove if held is some(inner) { unmounted.get(inner)?.place == :fitted(serial, at) }
-    if held is some(inner) { register.remove(inner) }
+    inner = held else continue
+    prove (old register.parts).get(inner)?.place == :fitted(serial, at)
+    register.remove(inner)
   }
-
-  register.scrap(serial)
 }
 
 // This does the real thing to a copy, so a preview can't differ from what then happens.
