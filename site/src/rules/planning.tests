@@ -71,6 +71,18 @@ test "a set that would be a spare comes after the ring's own, with the lowest bo
   expect plan(register, 10).kits[1].slots()[4..] == ["RB1", "PB1"]
 }
 
+test "a ring's own grade is used up before any is borrowed, and a spare gets boards of its grade" {
+  var register = workshop(["M2"], "aaaabbbbcccc")
+  for i, grade in [Grade.c, :b, :a, :a] {
+    stock(edit register, "RB{i}", :readout, grade)
+    stock(edit register, "PB{i}", :power, grade)
+  }
+
+  expect kits_of(register) == ["middle bbbb", "spare aaaa", "spare cccc"]
+  expect plan(register, 10).kits.map(kit => kit.slots()[4..].map(it => it else "").join(" "))
+    == ["RB1 PB1", "RB2 PB2", "RB0 PB0"]
+}
+
 test "a kit is no better than its boards" {
   var register = workshop(["M4"], "bbbb")
   stock(edit register, "RB", :readout, :c)

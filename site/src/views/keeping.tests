@@ -81,6 +81,16 @@ test "a saved register that can't be read can still be rescued" {
   expect tab.downloads()[0].text() == "damaged"
 }
 
+test "a job that's saved over an unreadable register leaves a copy of it in the browser" {
+  tab = open_tab("/nowhere")
+  tab.store(:unsent, "register", "damaged")
+  tab.visit("/parts")
+  tab.click("Register a part")
+  tab.click(css("dialog button.primary"))
+  expect tab.stored(:unsent, "register") != "damaged"
+  expect tab.stored(:unsent, "register.unread") == "damaged"
+}
+
 test "jobs that can't be saved can be downloaded" {
   tab = open_at("/parts/C1", scene())
   tab.set_storage_full(true)
