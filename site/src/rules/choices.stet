@@ -163,19 +163,30 @@ pub spec fn is_described(
   choice.grade == register.grade(choice.serial)
     and choice.is_too_low == not choice.grade.meets(needed)
     and choice.is_mismatched == (choice.spread > tolerance)
-    and choice.is_mismatched
-      == (part.volts() is some(volts)
-        and not are_within([volts] + register.voltages(others(assembly, slot)), tolerance))
+    and (every limit: Tolerance {
+      (choice.spread > limit)
+        == (part.volts() is some(volts)
+          and not are_within([volts] + register.voltages(others(assembly, slot)), limit))
+    })
     and (choice.is_mismatched
       or is_close_to_the_rest(register.parts, choice.serial, assembly, slot, tolerance))
     and choice.is_due == (holder == assembly.serial and assembly.slots.get(slot) is some(none))
     and choice.held_for == (if holder == assembly.serial { none } else { holder })
-    and (choice.wanted_by is not none)
-      == (not choice.is_due and any it in plan.outlooks {
-        it.ring.needs.rank > needed.rank
-          and choice.grade.meets(it.ring.needs)
-          and (it.buildable + it.short > 0 or (part.kind == :module and it.in_stock > 0))
-      })
+    and if choice.wanted_by is some(ring) {
+      not choice.is_due and any it in plan.outlooks {
+        it.ring == ring and would_miss(it, part.kind, choice.grade, needed)
+      }
+    } else {
+      choice.is_due
+        or every it in plan.outlooks { not would_miss(it, part.kind, choice.grade, needed) }
+    }
+}
+
+// Whether a ring that needs a better grade than this slot does could still use such a part.
+pub spec fn would_miss(outlook: Outlook, kind: kinds.Kind, grade: Grade, needed: Grade) -> Bool {
+  outlook.ring.needs.rank > needed.rank
+    and grade.meets(outlook.ring.needs)
+    and (outlook.buildable + outlook.short > 0 or (kind == :module and outlook.in_stock > 0))
 }
 
 pub spec fn is_close_to_the_rest(

@@ -80,7 +80,6 @@ pub fn plan(register: Register, tolerance: Tolerance) -> Plan {
   }
 
   planner.make_spares()
-
   planner.made
 }
 
