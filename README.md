@@ -66,8 +66,10 @@ experiment. They're in site/src/rules/kinds.stet.
 
 ## What's proved
 
-The first three hold for every change that a register allows. Restoring a backup or starting over
-swaps in a different register, and it's proved that the page asks before it calls the code for that.
+The proofs take the layout and the test limits from kinds.stet, whose figures are only tested. They
+cover calls that return, so they don't rule out a panic, and they don't say what a screen draws.
+
+**The register.** The first three hold for every change that a register allows.
 
 - A part is in at most one slot, and that slot is for its kind.
 - A sensor or a readout board that has been glued never returns to stock or moves to another slot.
@@ -75,34 +77,103 @@ swaps in a different register, and it's proved that the page asks before it call
   good, and no other test does.
 - A part can be fitted exactly when it's in stock and has passed, and the slot is empty, is for its
   kind and is in an assembly that hasn't been written off.
-- An assembly's grade is the worst of its own test and its parts, so a failed part fails it.
-- A worse reading never earns a better grade.
-- The matcher picks four sensors within the voltage limit from those that it's given, and finds a
-  set whenever there is one. That they're four different sensors is only tested.
-- The sensors that the matcher picks to complete a module keep all of its sensors within the voltage
-  limit. That it finds them whenever it can, and picks the best, is only tested.
-- No set is called a spare while a ring that it's good enough for is counted as short. The counts
-  are only tested.
-- A module is kept for a failed support only if, in that ring, one is offered for every position on
-  a sound support that's empty, or whose module has failed or is too low. That this also goes for a
-  module that stock can't complete, and that no module is just left off the list, is only tested.
-- After a dismantling, each part that's reported reusable is in stock, and each that's reported lost
-  is lost. That the report leaves nothing out is only tested.
+- A test can be recorded exactly when the part hasn't been written off, and has a voltage just if
+  it's a sensor's. A part can be scrapped or deleted exactly when it's in stock with nothing in it.
+  None of these changes another part, and a change that's refused changes nothing.
+
+**Grades.**
+
+- A reading earns the best grade whose limit it's within, so a worse one never earns a better grade.
+- A part's own grade is that of its latest test, and is pending if it has no valid one.
+- An assembly's grade is the worst of its own test and of everything inside it, so a failed part
+  fails it. An empty slot counts as pending.
+
+**Jobs.**
+
+- Each job does what it says, and moves no other part. A replacement puts the new part in the old
+  one's slot and voids the tests around it, and a build puts the parts in the slots in order.
+- A job that keeps the rules above isn't refused. Several jobs are done in order, and if one is
+  refused the book stays as it was.
+- Each job adds one entry to the log, which names its part and says who did it and when. Earlier
+  entries never change. The wording, and each part's history, are only tested.
+- A dismantling loses the glued parts of each module that's broken open, returns the rest to stock,
+  and moves nothing else. Its report and its preview list every part that goes back or is lost,
+  and no other.
+
+**Failures.**
+
+- A failed test fails the assemblies around the part, and a retest changes no other part's grade.
+  The preview of a retest lists exactly that part and those assemblies. The grades that it shows
+  are only tested, except that a failing reading shows them all as failed.
+- The lists of what fails with a part, what would be lost with the glue, what can be unbolted, the
+  rest of its batch and the assemblies that have those, each have every such part and no other.
+- "Needs attention" has a failure for each failed part that's fitted or is an assembly still in use.
+
+**The plan.** These are about the whole plan, as the page gets it.
+
+- No part is promised twice, whether to a set, a waiting module or a position. No position is
+  offered two modules, or one that it doesn't need.
+- Each part that's promised is in stock, of the right kind and good enough for its ring, or is an
+  untested module that could be. Only a module that has passed is ready to mount, and never on a
+  failed support.
+- A set is four different sensors within the voltage limit. What's held for a module fills exactly
+  its empty slots, and new sensors keep all four within the limit.
+- A ring's four counts add up to its positions. Those counted as mounted are exactly the ones that
+  need no module, and those that are short are the rest, less the modules and sets that the plan
+  has for them.
+- The best grades are saved for the inner rings:
+  - While a ring is short, no sensor that's good enough for it goes further out or into a spare. The
+    outer ring gets grade A sensors only as a whole set.
+  - Each position that's matched or short gets the lowest grade of boards that will do, of those
+    that the same ring and the ones further in have left. It goes without only if none is left.
+  - A position that needs a module goes without a tested one only if each that would do has gone to
+    the same ring or one further in. Otherwise it gets the lowest grade that's left.
+  - That a set or a repair uses its ring's own grade of sensor before it borrows is only tested.
+- A failed support keeps no module from a sound one in the same ring, and no module that a position
+  could use is left off the list.
+- No set is overlooked: the sensors that aren't promised have no four of one grade that match. With
+  mixed grades, the matcher finds a set whenever there's one among the sensors that it's given, but
+  which ones it's given is only tested.
+
+**Choosing a part for a slot.**
+
+- The list has each part in stock that has passed and is of the slot's kind, once, and no other.
+- Each warning is given exactly when it applies. What's held for the slot comes first, and then the
+  suitable parts, by lowest grade and then closest voltage.
+- The "Best match" is the first with no warning, and there's one whenever there's such a part. It's
+  good enough for the ring, is within the voltage limit of the module's other sensors, and isn't
+  held for another module. The grade that an unmounted module calls for is only tested.
+
+**Saving.** The page saves in only three ways: it does jobs, changes a setting, or swaps in another
+register, as a backup or a fresh start does. It's proved that it asks before each swap, and that
+doing jobs changes the book by those jobs alone. The proof stops at the two short functions that
+hand the result to the browser, `run` and `replace_with` in workshop.stet, which are tested.
+
+## What's checked at run time
+
+A saved register or a backup is read only if each slot and the part in it agree, so no part is in
+two slots. Its history can't be checked, so a file that's edited by hand could free a glued part.
+If what was saved can't be read, the page shows the example and offers the text as a download. A job
+that's done then is saved over it without asking, and the browser keeps a copy under
+"register.unread".
 
 ## What's only tested
 
-- That the best grades are saved for the inner rings, and which parts are held for which module.
-- That no part is promised twice, whether to a set or to a waiting module. A test carries out the
-  whole plan in workshops that are drawn at random.
-- That a job is done whole or not at all, also when two tabs want the same part. A browser has no
-  lock on its storage, so if two tabs save within a few milliseconds, one job may be lost.
-- What a failure affects, the ranking of replacements, pasted rows, backups and the log.
-- Everything that the screens show, in Chromium and in Stet's simulated browser.
+- That parts are held for a module whenever stock can complete it, and which ones.
+- Which of a ring's positions is served first, apart from sound supports before failed ones.
+- That picking one grade's sets in turn makes as many as there can be, and a spare's boards.
+- That two tabs can't use the same part. A browser has no lock on its storage, so if two tabs save
+  within a few milliseconds, one job may be lost.
+- The other findings, the count of finished positions, pasted rows, and that a backup reads back.
+- Everything that the screens show, and that each button asks for the right job, in Chromium and in
+  Stet's simulated browser.
 
 ## The code
 
-site/src/rules has the rules, with no vars or views. Start at register.stet. site/src/workshop.stet
-has the saved state, and site/src/views has the screens.
+site/src/rules has the rules, with no vars or views. Start at register.stet. job_rules.stet and
+plan_rules.stet say what a job and a plan have to get right, and are used only by claims.
+planner.stet makes the plan from the stock in shelf.stet. site/src/workshop.stet has the saved
+register, and site/src/views has the screens.
 
 The page uses Stet's look, data tables, pagination, dialogs, toasts, tooltips, popover, combobox,
 file button and icons. These parts might have fitted, and were left out:
