@@ -73,6 +73,13 @@ test "the log has the technician's name" {
   expect tab.has_text(css(".history"), "· Lise")
 }
 
+fn open_unreadable(path: Str, text: Str = "damaged") -> BrowserTab {
+  tab = open_tab("/nowhere")
+  tab.store(:unsent, "register", text)
+  tab.visit(path)
+  tab
+}
+
 test "a saved register that can't be read can still be rescued" {
   tab = open_tab("/log")
   tab.store(:unsent, "register", "damaged")
@@ -81,14 +88,32 @@ test "a saved register that can't be read can still be rescued" {
   expect tab.downloads()[0].text() == "damaged"
 }
 
-test "a job that's saved over an unreadable register leaves a copy of it in the browser" {
-  tab = open_tab("/nowhere")
-  tab.store(:unsent, "register", "damaged")
-  tab.visit("/parts")
+test "a job on the example isn't saved over a register that can't be read" {
+  tab = open_unreadable("/parts")
   tab.click("Register a part")
-  tab.click(css("dialog button.primary"))
-  expect tab.stored(:unsent, "register") != "damaged"
-  expect tab.stored(:unsent, "register.unread") == "damaged"
+  tab.press_in("Its serial", "enter")
+  expect tab.stored(:unsent, "register") == "damaged"
+  expect tab.texts(css("dialog .alert")) == [
+    "The saved register can't be read, so nothing can be recorded. Download it, and then restore a backup or start again from the Workshop menu.",
+  ]
+}
+
+test "a backup of a register that can't be read is what was saved, and not the example" {
+  tab = open_unreadable("/log")
+  tab.click("Workshop")
+  tab.click("Download a backup")
+  expect tab.downloads()[0].text() == "damaged"
+}
+
+// The Parts screen moves this test to Chromium, whose 5 MB has no room for a second copy.
+test "a large register that can't be read can still be replaced" {
+  set_time_limit(120s)
+  tab = open_unreadable("/parts", "x".repeat(3_000_000))
+  tab.click("Workshop")
+  tab.click("Start an empty register")
+  tab.click("Replace it")
+  tab.reload()
+  expect tab.texts(css(".banner")).is_empty()
 }
 
 test "jobs that can't be saved can be downloaded" {
