@@ -105,6 +105,32 @@ test "a backup of a register that can't be read is what was saved, and not the e
   expect tab.downloads()[0].text() == "damaged"
 }
 
+test "whatever is tried, text that can't be read stays saved and on offer until a swap is agreed to" {
+  set_time_limit(120s)
+  sound = backup_of_scene()
+  text = each(
+    Text(sound.first_bytes(sound.size / 2)),
+    sound.replace(`["M2-S1",`, `["M1-S1",`),
+    sound.replace(`"readout"`, `"a kind from a later version"`),
+  )
+  tab = open_unreadable("/parts/M-006", text)
+  for (path, opener, accept) in [
+    ("/parts/M-006", "Remove S-083", "Remove it"),
+    ("/parts/M-006", "Dismantle", "Dismantle it"),
+    ("/parts/S-209", "Scrap", "Scrap it"),
+    ("/parts/S-209", "Delete", "Delete it"),
+    ("/parts/S-209", "Workshop", "Download a backup"),
+  ] {
+    tab.visit(path)
+    tab.click(opener)
+    tab.click(accept)
+    tab.press("escape")
+    tab.click("Download what was saved")
+    expect tab.stored(:unsent, "register") == text
+    expect tab.downloads().all(it => it.text() == text)
+  }
+}
+
 // The Parts screen moves this test to Chromium, whose 5 MB has no room for a second copy.
 test "a large register that can't be read can still be replaced" {
   set_time_limit(120s)
