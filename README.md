@@ -145,17 +145,17 @@ cover calls that return, so they don't rule out a panic, and they don't say what
   held for another module. The grade that an unmounted module calls for is only tested.
 
 **Saving.** The page saves in only three ways: it does jobs, changes a setting, or swaps in another
-register, as a backup or a fresh start does. It's proved that it asks before each swap, and that
-doing jobs changes the book by those jobs alone. The proof stops at the two short functions that
-hand the result to the browser, `run` and `replace_with` in workshop.stet, which are tested.
+register, as a backup or a fresh start does. It's proved that it asks before each swap, that doing
+jobs changes the book by those jobs alone, and that no job changes a register that can't be read.
+The proof stops at the short functions in workshop.stet that turn the result into text and hand it
+to the browser, which are tested.
 
 ## What's checked at run time
 
 A saved register or a backup is read only if each slot and the part in it agree, so no part is in
 two slots. Its history can't be checked, so a file that's edited by hand could free a glued part.
-If what was saved can't be read, the page shows the example and offers the text as a download. A job
-that's done then is saved over it without asking, and the browser keeps a copy under
-"register.unread".
+If what was saved can't be read, the page shows the example and offers the text as a download, which
+is also what a backup then gives. Jobs are refused until you agree to replace it.
 
 ## What's only tested
 

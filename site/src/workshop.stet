@@ -13,48 +13,75 @@ const register_key = "register"
 pub data Saved { book: Logbook, is_example: Bool = false }
 Saved is Json
 
-live store = storage.slot(register_key, the_example(), area: :unsent, shows_notice: false)
+// Text that can't be read is kept as it is, since it may be the only copy of someone's work.
+type Stored = sound(Saved) | unreadable(Text)
+Stored is Json  // A slot asks for this, though `to_text` is what it saves.
 
-pub live book = @store.value.book
+// A job fails with this while the example stands in for such text.
+pub data Unreadable {}
+
+live store = storage.slot(
+  register_key,
+  Stored.sound(the_example()),
+  from_text: from_text,
+  to_text: to_text,
+  area: :unsent,
+  shows_notice: false,
+)
+
+live shown = if @store.value is :sound(saved) { saved } else { the_example() }
+
+pub live book = @shown.book
 pub live register = @book.register
-pub live is_example = @store.value.is_example
-pub live is_unreadable = @store.is_unreadable
+pub live is_example = @shown.is_example
+pub live is_unreadable = @store.value is :unreadable(_)
 pub live has_save_failed = @store.has_failed
 pub live plan = planning.plan(@register, settings.tolerance)
 
 pub fn the_example() -> Saved { Saved { book: example.workshop(), is_example: true } }
 
+fn from_text(text: Str) -> Stored? {
+  if read_backup(text) is some(saved) { :sound(saved) } else { :unreadable(text) }
+}
+
+fn to_text(stored: Stored) -> Text {
+  match stored {
+    :sound(saved) => json.encode(saved)
+    :unreadable(text) => text
+  }
+}
+
 // Does all of the jobs or none of them, and returns a sentence that says what was done. They're
 // done to the newest saved book, so a part that another tab has just used is refused.
 pub fn run(jobs: [Job]) -> Text {
-  claim if succeeds { Saved.do_jobs returned _ }
+  claim if succeeds { Stored.do_jobs returned _ }
 
   stamp = parts.Stamp { at: Clock.now(), by: settings.technician.trim() }
-  @store.change(saved => saved.do_jobs(jobs, stamp))
+  @store.change(stored => stored.do_jobs(jobs, stamp))
 }
 
 // This is the only change that's saved without asking first.
-fn Saved.do_jobs(edit self, jobs: [Job], stamp: parts.Stamp) -> Text {
+fn Stored.do_jobs(edit self, jobs: [Job], stamp: parts.Stamp) -> Text {
   claim if fails { identical(self, old self) }
   claim if succeeds {
-    are_done(jobs, stamp, old @book.register.parts, @book.register.parts)
+    old self is :sound(was)
+      and self is :sound(now)
+      and are_done(jobs, stamp, was.book.register.parts, now.book.register.parts)
+      and logs(jobs, stamp, was.book.entries, now.book.entries)
   }
 
-  claim if succeeds { logs(jobs, stamp, old @book.entries, @book.entries) }
-
-  @book = (copy @book).after(jobs, stamp)
-  if jobs.size == 1 and @book.entries.last() is some(entry) {
-    copy entry.text
-  } else {
-    "Added {jobs.size} entries to the log."
+  if edit self is :sound(saved) {
+    saved.book = (copy saved.book).after(jobs, stamp)
+    if jobs.size == 1 and saved.book.entries.last() is some(entry) { return copy entry.text }
+    return "Added {jobs.size} entries to the log."
   }
+
+  fail Unreadable {}
 }
 
-pub fn backup() -> Text { json.encode(@store.value) }
+pub fn backup() -> Text { to_text(@store.value) }
 
 // Reading a Register tests its claims, so a file that has a part in two slots gives none.
 pub fn read_backup(text: Str) -> Saved? { json.try_decode<Saved>(text) }
 
-pub fn replace_with(saved: Saved) { @store.set(saved) }
-
-pub fn saved_text() -> Text { Storage.get(:unsent, register_key) else "" }
+pub fn replace_with(saved: Saved) { @store.set(:sound(saved)) }

@@ -2,8 +2,9 @@
 import widgets/dialog
 import widgets/toasts
 import ../rules/logbook { Job }
+import ../rules/register { Refusal }
 import ../rules/wording
-import ../workshop
+import ../workshop { Unreadable }
 
 // `jobs` is empty until the form is complete. If the register refuses them, the dialog stays open
 // and says why. A click outside does nothing, so that a slip can't lose what's been entered.
@@ -22,7 +23,12 @@ pub view JobDialog(
     if jobs.is_empty() { return }
     done = copy jobs
     outcome = workshop.run(done) catch reason {
-      @refused = (done, wording.refusal(reason))
+      why: Text = match reason {
+        Refusal(it) => wording.refusal(it)
+        Unreadable(_) => "The saved register can't be read, so nothing can be recorded. Download it, and then restore a backup or start again from the Workshop menu."
+      }
+
+      @refused = (done, why)
       return
     }
 

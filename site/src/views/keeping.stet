@@ -26,7 +26,7 @@ pub view WorkshopMenu() {
       </label>
       <small class="muted">"The register is kept only in this browser."</small>
       <div class="buttons">
-        <button on.click={download("build-register", workshop.backup())}>
+        <button on.click={download()}>
           <Icon name={icons.download}/>"Download a backup"
         </button>
         <uploads.FileButton
@@ -49,16 +49,12 @@ pub view Banner() {
   if workshop.has_save_failed {
     <p class="banner trouble" role="alert">
       "This browser couldn't save your latest changes, and they'll go when the tab closes."
-      <button class="link" on.click={download("build-register", workshop.backup())}>
-        "Download them"
-      </button>
+      <button class="link" on.click={download()}>"Download them"</button>
     </p>
   } else if workshop.is_unreadable {
     <p class="banner trouble" role="alert">
       "The saved register can't be read, so this is the example."
-      <button class="link" on.click={download("unreadable-register", workshop.saved_text())}>
-        "Download what was saved"
-      </button>
+      <button class="link" on.click={download()}>"Download what was saved"</button>
     </p>
   } else if workshop.is_example {
     <p class="banner">
@@ -68,9 +64,10 @@ pub view Banner() {
   }
 }
 
-fn download(name: Str, text: Str) {
+fn download() {
+  name = if workshop.is_unreadable { "unreadable-register" } else { "build-register" }
   today = locale.local_date(Clock.now()).map(date => "-{date}") else ""
-  Files.download(File([text], "{name}{today}.json"))
+  Files.download(File([workshop.backup()], "{name}{today}.json"))
 }
 
 fn start_afresh() { swap_for(Saved { book: Logbook() }, "an empty one") }

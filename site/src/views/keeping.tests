@@ -127,8 +127,10 @@ test "whatever is tried, text that can't be read stays saved and on offer until 
     tab.press("escape")
     tab.click("Download what was saved")
     expect tab.stored(:unsent, "register") == text
-    expect tab.downloads().all(it => it.text() == text)
   }
+
+  // The browser's first download was the scene's backup.
+  expect tab.downloads()[1..].map(it => it.text()) == List.filled(6, text)
 }
 
 // The Parts screen moves this test to Chromium, whose 5 MB has no room for a second copy.
