@@ -1,4 +1,7 @@
+import json
 import test_tabs { css, open_tab }
+import ../rules/fixtures { earning, stamp }
+import ../rules/logbook { Job, Logbook }
 import ./scene { open_at, scene }
 
 with test_tabs
@@ -26,4 +29,43 @@ test "a reading that was typed before a sensor was replaced doesn't pass the new
   expect second.texts(css(".verdict"))
     == ["Pending, since its parts have changed and its tests are void."]
   expect first.value("Noise (e⁻)") == "600"
+}
+
+const jobs_in_another_tab: List<List<Job>> = [
+  [:remove("M2"), :fit("M2", "TOP", 2)],
+  [:replace("M2-S1", "B2")],
+  [:remove("M2-PB"), :fit("M2-PB", "M2", 5)],
+  [:dismantle("SUP", ["M3"])],
+  [:record("PB", earning(:power, :c))],
+  [:replace("MC-PB", "PB")],
+  [:add("NEW", :sensor, "")],
+]
+
+test "a part's dialog goes ahead just if the part and what's in it are as they were" {
+  set_time_limit(120s)
+  (screen, opener, serial) = each(
+    ("M2", "Record a test", "M2"),
+    ("M2", "Replace M2-S2", "M2"),
+    ("M2", "Dismantle", "M2"),
+    ("M2", "Remove M2-PB", "M2-PB"),
+    ("SUP", "Remove M2", "M2"),
+    ("SUP", "Dismantle", "SUP"),
+    ("PB", "Scrap", "PB"),
+    ("PB", "Delete", "PB"),
+  )
+  start = json.decode<Logbook>(json.fill(`{"register": ?}`, scene()))
+  tab = open_at("/parts/{screen}", scene())
+  for jobs in jobs_in_another_tab {
+    tab.store(:unsent, "register", json.fill(`{"book": ?}`, start))
+    tab.click(opener)
+    if opener == "Record a test" { tab.type("Noise (e⁻)", "600") }
+    changed = start.after(jobs, stamp)
+    tab.store(:unsent, "register", json.fill(`{"book": ?}`, changed))
+
+    // A part that's been taken out and put back has changed too, so this looks after the first job.
+    (was, now) = (start.register, start.after(jobs[..1], stamp).register)
+    is_same = now.part(serial) == was.part(serial) and now.contents(serial) == was.contents(serial)
+    expect tab.is_enabled(css("dialog footer button:last-child")) == is_same
+    tab.click("Cancel")
+  }
 }
