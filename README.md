@@ -61,6 +61,8 @@ experiment. They're in site/src/rules/kinds.stet.
   If a tested one is left over for it, "Ready to mount" says that the module is kept for it.
 - A voltage mismatch, or a grade that's too low for its ring, gets a **warning** and isn't refused,
   since the register has to record what was really built.
+- A dialog on a part's screen stops working if **another tab** does a job on that part, or fits or
+  removes something in it. Close it and look again.
 - There's **no undo**, since that would return glued parts to stock. Correct a reading with another
   test, and delete a loose part that was registered by mistake.
 

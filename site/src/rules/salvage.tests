@@ -22,3 +22,9 @@ test "a module that's opened along with its support is split like any other" {
   expect salvage.reusable == ["M1", "M2", "M3-PB", "M4", "M5", "M6"]
   expect salvage.lost == ["M3-S1", "M3-S2", "M3-S3", "M3-S4", "M3-RB"]
 }
+
+test "a module can't be dismantled twice" {
+  var register = full_support()
+  _ = dismantle(edit register, "M2")
+  expect dismantle(edit register, "M2") fails :not_in_stock("M2")
+}

@@ -23,6 +23,7 @@ pub view DismantleDialog(assembly: Part, on.close) {
     title="Dismantle {assembly.serial}"
     accept="Dismantle it"
     jobs={[:dismantle(assembly.serial, @opened)]}
+    about={assembly.serial}
     is_destructive={true}
     on.close={on.close()}
   >
@@ -89,6 +90,7 @@ pub view ScrapDialog(serial: Str, on.close) {
     title="Scrap {serial}"
     accept="Scrap it"
     jobs={[:scrap(serial)]}
+    about={serial}
     is_destructive={true}
     on.close={on.close()}
   >
@@ -101,6 +103,7 @@ pub view DeleteDialog(serial: Str, on.close) {
     title="Delete the record of {serial}"
     accept="Delete it"
     jobs={[:delete(serial)]}
+    about={serial}
     is_destructive={true}
     on.close={on.close()}
     on.done={router.replace("/parts")}

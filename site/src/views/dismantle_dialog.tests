@@ -47,8 +47,10 @@ test "a module can't be dismantled again from another tab" {
   first = open_at("/parts/MC", scene())
   second = open_tab("/parts/MC")
   for tab in [first, second] { tab.click("Dismantle") }
-  for tab in [first, second] { tab.click("Dismantle it") }
-  expect second.is_visible("MC isn't in stock.") and first.count(css(".history p")) == 1
+  first.click("Dismantle it")
+  expect second.is_disabled("Dismantle it")
+  expect second.is_visible("MC has just been changed in another tab.")
+  expect first.count(css(".history p")) == 1
 }
 
 test "a loose part can be scrapped or deleted" {

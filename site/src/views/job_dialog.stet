@@ -8,19 +8,27 @@ import ../workshop { Unreadable }
 
 // `jobs` is empty until the form is complete. If the register refuses them, the dialog stays open
 // and says why. A click outside does nothing, so that a slip can't lose what's been entered.
+//
+// If the dialog is `about` a part, and another tab then does something to that part or changes
+// what's in it, the jobs may no longer be what was meant, and can't be done.
 pub view JobDialog(
   title: Str,
   accept: Str,
   jobs: [Job],
+  about: Str? = none,
   is_destructive: Bool = false,
   on.close,
   on.done: List<Job>,
   children: view(),
 ) {
   var refused: (List<Job>, Text)? = none
+  live history = about.map(serial => workshop.book.history(serial))
+  var history_at_first = @history
+  live is_stale = @history != @history_at_first
+  live is_ready = not jobs.is_empty() and not @is_stale
 
   fn submit() {
-    if jobs.is_empty() { return }
+    if not @is_ready { return }
     done = copy jobs
     outcome = workshop.run(done) catch reason {
       why: Text = match reason {
@@ -41,15 +49,14 @@ pub view JobDialog(
     <form on.submit={submit()}>
       <h2>{title}</h2>
       children()
-      if @refused is some((tried, reason)) and tried == jobs {
+      if @is_stale and about is some(serial) {
+        <p class="alert danger" role="alert">"{serial} has just been changed in another tab."</p>
+      } else if @refused is some((tried, reason)) and tried == jobs {
         <p class="alert danger" role="alert">{reason}</p>
       }
       <footer>
         <button type="button" on.click={on.close()}>"Cancel"</button>
-        <button
-          class={if is_destructive { "danger" } else { "primary" }}
-          disabled={jobs.is_empty()}
-        >
+        <button class={if is_destructive { "danger" } else { "primary" }} disabled={not @is_ready}>
           {accept}
         </button>
       </footer>

@@ -15,9 +15,7 @@ pub view FitDialog(assembly: Part, slot: Size, on.close) {
   live best = choices.best_match(@offered)
   var chosen: Text? = @best
   live occupant = assembly.slots[slot]
-  var occupant_at_first = @occupant
-  live is_stale = @occupant != @occupant_at_first
-  live picked = @offered.filter(it => @chosen == it.serial and not @is_stale)
+  live picked = @offered.filter(it => @chosen == it.serial)
   live kind = assembly.kind.takes(slot) else panic("only a real slot has a button")
 
   <JobDialog
@@ -30,12 +28,11 @@ pub view FitDialog(assembly: Part, slot: Size, on.close) {
     }
     accept={if @kind.is_glued { "Glue it in" } else { "Bolt it on" }}
     jobs={@picked.map(it => fitting(it.serial, assembly, slot))}
+    about={assembly.serial}
     on.close={on.close()}
   >
     <p class="muted wanted">{wanted(assembly, slot)}</p>
-    if @is_stale {
-      <p class="alert danger" role="alert">"This slot has just been changed in another tab."</p>
-    } else if @offered.is_empty() {
+    if @offered.is_empty() {
       <p class="empty">"No {@kind.noun} in stock has passed its tests."</p>
     } else {
       <div class="choices" role="radiogroup" aria-label="Parts in stock">
@@ -99,6 +96,7 @@ pub view RemoveDialog(serial: Str, on.close) {
     title="Remove {serial}"
     accept="Remove it"
     jobs={[:remove(serial)]}
+    about={serial}
     is_destructive={true}
     on.close={on.close()}
   >

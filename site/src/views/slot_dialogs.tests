@@ -75,6 +75,6 @@ test "a dialog that was left open can't tear out another tab's repair" {
   for tab in [first, second] { tab.click("Replace M2-S1") }
   second.click("B1")
   first.click("Glue it in")
-  expect second.is_visible("This slot has just been changed in another tab.")
+  expect second.is_visible("M2 has just been changed in another tab.")
   expect second.is_disabled("Glue it in")
 }

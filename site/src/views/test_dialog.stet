@@ -30,6 +30,7 @@ pub view TestDialog(part: Part, on.close) {
     title="Test of {part.serial}"
     accept="Save the test"
     jobs={@jobs}
+    about={part.serial}
     on.close={on.close()}
   >
     <div class="fields">
