@@ -1,5 +1,5 @@
 import test_tabs { css, open_tab }
-import ../rules/fixtures { stock }
+import ../rules/fixtures { retest, stock }
 import ./scene { open_at, scene }
 
 with test_tabs
@@ -77,4 +77,20 @@ test "a dialog that was left open can't tear out another tab's repair" {
   first.click("Glue it in")
   expect second.is_visible("M2 has just been changed in another tab.")
   expect second.is_disabled("Glue it in")
+}
+
+test "a support that has failed has no best match, though a module can still be picked" {
+  var register = scene()
+  retest(edit register, "TOP", :failed)
+  tab = open_at("/parts/TOP", register)
+  tab.click("Fit outer position 4")
+  expect tab.texts(css(".choice")) == ["C MC 1000 e⁻"] and tab.is_disabled("Bolt it on")
+  expect tab.texts(css("dialog .alert")) == [
+    "TOP has failed its own test, so no module is suggested for it.",
+    "This voids the tests of TOP.",
+  ]
+
+  tab.click("MC")
+  tab.click("Bolt it on")
+  expect tab.texts(css(".slots a")) == ["B MB", "C MC"]
 }
