@@ -214,8 +214,8 @@ pub spec fn may_precede(first: Choice, second: Choice) -> Bool {
 }
 
 // These are the harms, stated without the warnings. Whoever takes the best match isn't refused,
-// doesn't spoil the assembly for its ring, and doesn't take what only another module is waiting
-// for.
+// doesn't spoil the assembly for its ring, doesn't mount a module on a failed support, and doesn't
+// take what only another module is waiting for.
 pub proof fn the_best_match_does_no_harm(
   register: Register,
   assembly: Part,
@@ -227,7 +227,9 @@ pub proof fn the_best_match_does_no_harm(
   claim if for_slot(register, assembly, slot, tolerance, plan) returns offered
       and best_match(offered) is some(best) {
     is_ready(all, best, assembly.kind.takes(slot))
-      and (if assembly.kind is :support { earns(all, best, ring_of(slot).needs) })
+      and (if assembly.kind is :support {
+        earns(all, best, ring_of(slot).needs) and assembly.own_grade() != :failed
+      })
       and (if assembly.kind is :module and assembly.place is :fitted(_, position) {
         earns(all, best, ring_of(position).needs)
       })
