@@ -58,7 +58,8 @@ experiment. They're in site/src/rules/kinds.stet.
     the "Best match" for another module. It can still be picked by hand.
 - A support that has **failed** its own test is offered nothing to mount, though its positions still
   count in the ring's totals. Within each ring, the other supports get the modules in stock first.
-  If a tested one is left over for it, "Ready to mount" says that the module is kept for it.
+  If a tested one is left over for it, "Ready to mount" says that the module is kept for it. A module
+  can still be picked by hand.
 - A voltage mismatch, or a grade that's too low for its ring, gets a **warning** and isn't refused,
   since the register has to record what was really built.
 - A dialog on a part's screen stops working if **another tab** does a job on that part, or fits or
@@ -142,9 +143,10 @@ cover calls that return, so they don't rule out a panic, and they don't say what
 - The list has each part in stock that has passed and is of the slot's kind, once, and no other.
 - Each warning is given exactly when it applies. What's held for the slot comes first, and then the
   suitable parts, by lowest grade and then closest voltage.
-- The "Best match" is the first with no warning, and there's one whenever there's such a part. It's
-  good enough for the ring, is within the voltage limit of the module's other sensors, and isn't
-  held for another module. The grade that an unmounted module calls for is only tested.
+- The "Best match" is the first with no warning. A failed support never has one, and any other slot
+  does whenever there's such a part. It's good enough for the ring, is within the voltage limit of
+  the module's other sensors, and isn't held for another module. The grade that an unmounted module
+  calls for is only tested.
 
 **Saving.** The page saves in only three ways: it does jobs, changes a setting, or swaps in another
 register, as a backup or a fresh start does. It's proved that it asks before each swap, that doing

@@ -21,17 +21,18 @@ pub data Choice {
 
 pub fn Choice.is_suitable(self) -> Bool { not @is_too_low and not @is_mismatched }
 
-pub fn best_match(offered: [Choice]) -> Text? {
+pub fn best_match(assembly: Part, offered: [Choice]) -> Text? {
   claim if result is some(serial) {
-    any at, choice in offered {
+    not assembly.is_failed_support() and any at, choice in offered {
       choice.serial == serial
         and has_no_concern(choice)
         and every earlier in offered[..at] { not has_no_concern(earlier) }
     }
   } else {
-    every choice in offered { not has_no_concern(choice) }
+    assembly.is_failed_support() or every choice in offered { not has_no_concern(choice) }
   }
 
+  if assembly.is_failed_support() { return none }
   offered.first_where(
     it => it.is_suitable() and it.wanted_by is none and it.held_for is none
   )?.serial
@@ -225,7 +226,7 @@ pub proof fn the_best_match_does_no_harm(
 ) {
   spec all = register.parts
   claim if for_slot(register, assembly, slot, tolerance, plan) returns offered
-      and best_match(offered) is some(best) {
+      and best_match(assembly, offered) is some(best) {
     is_ready(all, best, assembly.kind.takes(slot))
       and (if assembly.kind is :support {
         earns(all, best, ring_of(slot).needs) and assembly.own_grade() != :failed

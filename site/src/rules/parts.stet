@@ -54,6 +54,9 @@ pub fn Part.own_grade(self) -> Grade {
   @kind.gauge().limits.grade(@tests[@tests.size - 1].measured.reading)
 }
 
+// Only the support's own test counts, since a failed module fails its support too.
+pub fn Part.is_failed_support(self) -> Bool { @kind is :support and @own_grade() == :failed }
+
 pub fn Part.volts(self) -> Volts? {
   claim result == if @tests.is_empty() { none } else { @tests[@tests.size - 1].measured.volts }
 

@@ -12,7 +12,7 @@ import ./labels { GradeMark }
 pub view FitDialog(assembly: Part, slot: Size, on.close) {
   live offered =
     choices.for_slot(workshop.register, assembly, slot, settings.tolerance, workshop.plan)
-  live best = choices.best_match(@offered)
+  live best = choices.best_match(assembly, @offered)
   var chosen: Text? = @best
   live occupant = assembly.slots[slot]
   live picked = @offered.filter(it => @chosen == it.serial)
@@ -32,6 +32,11 @@ pub view FitDialog(assembly: Part, slot: Size, on.close) {
     on.close={on.close()}
   >
     <p class="muted wanted">{wanted(assembly, slot)}</p>
+    if assembly.is_failed_support() {
+      <p class="alert danger">
+        "{assembly.serial} has failed its own test, so no module is suggested for it."
+      </p>
+    }
     if @offered.is_empty() {
       <p class="empty">"No {@kind.noun} in stock has passed its tests."</p>
     } else {
