@@ -9,6 +9,30 @@ fails. It runs in the browser, with no server. It's written in Stet, whose pages
     stet prove
     stet release        # writes site/dist, whose host has to answer other paths with index.html
 
+## Questions for the owner
+
+The brief doesn't settle these, and each could mislead someone. The first three matter most.
+
+1. **Should a support's failure outlast a change of modules?** Today, fitting or removing a module
+   voids a failed test like any other. Dismantle a support that failed at 24 K, and nothing needs
+   attention, and the same six modules are suggested for it. It's listed for a retest only once it's
+   full. It could instead stay failed until it passes a test.
+2. **Should pasted rows be able to clear a failure without a warning?** Rows have no dates, so an
+   old sheet that's pasted again counts as new tests. It passes a sensor that has since failed, or a
+   module whose test is void. The dialog could list the grades that would go up.
+3. **Should restoring an older backup say what it undoes?** It returns parts that have since been
+   glued to stock, and its question gives only the backup's number of parts. It could list them.
+4. **Are "W7" and "w7" one batch?** Today they're two, so a failure in one doesn't list the other's
+   parts, and a fitted part's batch can't be corrected. Case could be ignored, as it is in serials.
+5. **Is the plan worth a wider search?** It can call a ring short that stock could fill. With a
+   10 V limit, B sensors at 100, 100, 110 and 110 V and A sensors at 95, 95, 115 and 115 V give the
+   middle ring one set, where mixing them gives two. Likewise a waiting module may be given the only
+   sensor that suits the next, when another would have done.
+6. **Should a deleted serial start with a clean history?** Today the next part to get it shows the
+   deleted one's entries too, and the page suggests that serial if it was the highest.
+7. **Should Enter in "Find a serial" need an exact match?** Today it opens the nearest, so scanning
+   S-01, which isn't registered, opens S-010.
+
 ## Using it
 
 The first visit opens an example workshop. Click the red module to see what its failed sensor
@@ -24,7 +48,8 @@ affects, and then repair it, swap it or dismantle it.
 - **Workshop** takes your name, and downloads or restores a backup.
 
 The register is kept only in this browser, which allows about 5 MB. One of 2,800 mostly loose parts
-took 1.2 MB. If a save fails, the page says so and offers the unsaved work as a download.
+took 1.2 MB. If a save fails, the page says so and offers the unsaved work as a download. If another
+tab saves meanwhile, the first doesn't see that work, and can't save its own.
 
 ## What was decided
 
@@ -72,7 +97,8 @@ experiment. They're in site/src/rules/kinds.stet.
 The proofs take the layout and the test limits from kinds.stet, whose figures are only tested. They
 cover calls that return, so they don't rule out a panic, and they don't say what a screen draws.
 
-**The register.** The first three hold for every change that a register allows.
+**The register.** The first three hold for every change that a register allows. Restoring a backup
+swaps in another register, so an older one can undo gluing and bring back void tests.
 
 - A part is in at most one slot, and that slot is for its kind.
 - A sensor or a readout board that has been glued never returns to stock or moves to another slot.
@@ -108,8 +134,10 @@ cover calls that return, so they don't rule out a panic, and they don't say what
 - A failed test fails the assemblies around the part, and a retest changes no other part's grade.
   The preview of a retest lists exactly that part and those assemblies. The grades that it shows
   are only tested, except that a failing reading shows them all as failed.
-- The lists of what fails with a part, what would be lost with the glue, what can be unbolted, the
-  rest of its batch and the assemblies that have those, each have every such part and no other.
+- The lists of what fails with a part, what would be lost with the glue and what can be unbolted
+  each have every such part and no other.
+- So does the rest of its batch, which is the parts of its kind whose batch is spelled the same. The
+  assemblies that those are fitted in are listed too, but not the supports under such a module.
 - "Needs attention" has a failure for each failed part that's fitted or is an assembly still in use.
 
 **The plan.** These are about the whole plan, as the page gets it.
@@ -166,8 +194,9 @@ is also what a backup then gives. Jobs are refused until you agree to replace it
 - That parts are held for a module whenever stock can complete it, and which ones.
 - Which of a ring's positions is served first, apart from sound supports before failed ones.
 - That picking one grade's sets in turn makes as many as there can be, and a spare's boards.
-- That two tabs can't use the same part. A browser has no lock on its storage, so if two tabs save
-  within a few milliseconds, one job may be lost.
+- That two tabs can't use the same part, and that a dialog stops when another tab changes its part.
+  A browser has no lock on its storage, so if two tabs save within a few milliseconds, one job may
+  be lost.
 - The other findings, the count of finished positions, pasted rows, and that a backup reads back.
 - Everything that the screens show, and that each button asks for the right job, in Chromium and in
   Stet's simulated browser.
