@@ -1,8 +1,14 @@
-import test_tabs { css }
+import test_tabs { BrowserTab, css }
 import ../rules/fixtures { retest, stock }
 import ./scene { one_module, open_at, scene }
 
 with test_tabs
+
+fn test_support(tab: BrowserTab, kelvin: Str) {
+  tab.click("Record a test")
+  tab.type("Temperature rise (K)", kelvin)
+  tab.click("Save the test")
+}
 
 test "each kind of trouble is listed, with failures first" {
   var register = scene()
@@ -50,10 +56,64 @@ test "a module that's left over is kept for a failed support, until that passes"
   expect tab.count(css(".agenda button")) == 0 and not tab.is_visible("Go to the bench")
 
   tab.visit("/parts/SUP-1")
-  tab.click("Record a test")
-  tab.type("Temperature rise (K)", "4")
-  tab.click("Save the test")
+  test_support(tab, "4")
   tab.click("Detector")
   expect tab.texts(css(".placement")) == ["A M-001 → SUP-1, inner position 1 Mount"]
   expect tab.count(css(".kept")) == 0
+}
+
+test "a failed support that's dismantled is still a failure, until it passes a test" {
+  var register = one_module()
+  register.fit("M-001", "SUP-1", 0)
+  tab = open_at("/parts/SUP-1", register)
+  test_support(tab, "24")
+  tab.click("Dismantle")
+  tab.click("Dismantle it")
+  tab.click("Detector")
+  for _ in 0..2 {
+    expect tab.texts(css(".finding .danger"))
+      == ["SUP-1 Failed its last test, and hasn't been retested since its modules changed."]
+    expect tab.texts(css(".rim")) == ["SUP-1 · Pending"]
+    expect tab.texts(css(".kept")) == ["A M-001 is kept for SUP-1, which has failed."]
+    expect tab.count(css(".agenda button")) == 0
+    tab.reload()
+  }
+
+  tab.click(css(".finding"))
+  expect tab.texts(css(".verdict")) == ["Pending, with 6 slots to fill."]
+  expect tab.texts(css(".result")) == ["Void 24 K"]
+  expect tab.texts(css(".failure h2, .failure p")) == [
+    "Support SUP-1 failed its last test",
+    "Temperature rise was 24 K, and the limit is 12 K.",
+    "That test is void, but the support counts as failed until it passes another.",
+  ]
+
+  test_support(tab, "4")
+  expect tab.count(css(".failure")) == 0
+  tab.click("Detector")
+  expect tab.is_visible("No assembly needs attention.")
+  expect tab.texts(css(".placement")) == ["A M-001 → SUP-1, inner position 1 Mount"]
+}
+
+test "a failed support is still a failure after a module is fitted by hand and taken off" {
+  var register = one_module()
+  register.add("SUP-2", :support)
+  tab = open_at("/parts/SUP-1", register)
+  test_support(tab, "24")
+  tab.click("Fit outer position 4")
+  tab.click("M-001")
+  tab.click("Bolt it on")
+  tab.click("Detector")
+  expect tab.texts(css(".finding .danger strong")) == ["SUP-1"]
+
+  tab.click(css(".finding"))
+  tab.click("Remove M-001")
+  tab.click("Remove it")
+  tab.click("Fit inner position 1")
+  expect tab.texts(css(".choice")) == ["A M-001 700 e⁻"] and tab.is_disabled("Bolt it on")
+  expect tab.texts(css("dialog .alert"))
+    == ["SUP-1 has failed its own test, so no module is suggested for it."]
+  tab.click("Cancel")
+  tab.click("Detector")
+  expect tab.texts(css(".placement")) == ["A M-001 → SUP-2, inner position 1 Mount"]
 }
