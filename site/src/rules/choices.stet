@@ -229,7 +229,7 @@ pub proof fn the_best_match_does_no_harm(
       and best_match(assembly, offered) is some(best) {
     is_ready(all, best, assembly.kind.takes(slot))
       and (if assembly.kind is :support {
-        earns(all, best, ring_of(slot).needs) and assembly.own_grade() != :failed
+        earns(all, best, ring_of(slot).needs) and not assembly.is_support_over_limit()
       })
       and (if assembly.kind is :module and assembly.place is :fitted(_, position) {
         earns(all, best, ring_of(position).needs)

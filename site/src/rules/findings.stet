@@ -11,10 +11,11 @@ pub data Finding { key serial: Text, severity: Severity, text: Text }
 
 // Loose sensors and boards are left out, since a bad one can't be fitted and so does no harm.
 pub fn all(register: Register, tolerance: Tolerance) -> List<Finding> {
-  // The failures are exactly the parts in use whose own test has failed.
+  // The failures are exactly the parts in use whose own test has failed. A support's counts even
+  // if it's void.
   claim every serial, part in register.parts {
     result.any(it => it.serial == serial and it.severity == :failure)
-      == (part.own_grade() == :failed
+      == ((part.own_grade() == :failed or part.is_support_over_limit())
         and (part.place is :fitted(_, _)
           or (part.place == :stock and part.kind is :module | :support)))
   }
@@ -31,7 +32,8 @@ pub fn all(register: Register, tolerance: Tolerance) -> List<Finding> {
 }
 
 fn worst_trouble(register: Register, part: Part, tolerance: Tolerance) -> (Severity, Text)? {
-  claim (result is some((:failure, _))) == (part.own_grade() == :failed)
+  claim (result is some((:failure, _)))
+    == (part.own_grade() == :failed or part.is_support_over_limit())
 
   if part.own_grade() == :failed {
     holders = register.holders(part.serial)

@@ -32,7 +32,7 @@ pub fn causes(register: Register, serial: Str) -> List<Part> {
   claim every it, part in register.parts {
     result.has(part)
       == ((it == serial or is_inside(register.parts, it, serial))
-        and part.own_grade() == :failed
+        and (part.own_grade() == :failed or part.is_support_over_limit())
         and not part.is_gone())
   }
 

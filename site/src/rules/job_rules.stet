@@ -73,6 +73,23 @@ pub spec fn is_done(job: Job, stamp: Stamp, before: Parts, after: Parts) -> Bool
   }
 }
 
+// No job clears a support's failure, short of a test that it passes or the deletion of its record.
+pub proof fn only_a_pass_clears_a_support(
+  job: Job,
+  stamp: Stamp,
+  before: Parts,
+  after: Parts,
+  support: Text,
+) {
+  require is_done(job, stamp, before, after)
+  require before.get(support) is some(was) and was.is_support_over_limit()
+  claim (after.get(support) is some(now) and now.is_support_over_limit())
+    or job == :delete(support)
+    or (job is :record(serial, measured)
+      and serial == support
+      and Kind.support.gauge().limits.grade(measured.reading).is_pass())
+}
+
 // The new module is in stock and untested, with the parts in its slots in the order given.
 pub spec fn is_built(before: Parts, after: Parts, serial: Text, parts: [Text]) -> Bool {
   not before.has(serial)

@@ -57,6 +57,13 @@ pub fn Part.own_grade(self) -> Grade {
 // Only the support's own test counts, since a failed module fails its support too.
 pub fn Part.is_failed_support(self) -> Bool { @kind is :support and @own_grade() == :failed }
 
+// This goes by the readings alone, so nothing that voids a test can change it.
+pub spec fn Part.is_support_over_limit(self) -> Bool {
+  @kind == :support
+    and @tests.last() is some(latest)
+    and latest.measured.reading > Kind.support.gauge().limits.c
+}
+
 pub fn Part.volts(self) -> Volts? {
   claim result == if @tests.is_empty() { none } else { @tests[@tests.size - 1].measured.volts }
 

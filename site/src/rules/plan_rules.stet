@@ -148,7 +148,7 @@ pub spec fn is_position(all: Parts, position: Position) -> Bool {
 pub spec fn ring_at(position: Position) -> Ring { ring_of(position.slot) }
 
 pub spec fn has_failed_support(all: Parts, position: Position) -> Bool {
-  all.get(position.support) is some(support) and support.own_grade() == :failed
+  all.get(position.support) is some(support) and support.is_support_over_limit()
 }
 
 // There's one outlook for each ring, from the inside out, and its counts are those of its
