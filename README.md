@@ -11,12 +11,8 @@ fails. It runs in the browser, with no server. It's written in Stet, whose pages
 
 ## Questions for the owner
 
-The brief doesn't settle these, and each could mislead someone. The first three matter most.
+The brief doesn't settle these, and each could mislead someone.
 
-1. **Should a support's failure outlast a change of modules?** Today, fitting or removing a module
-   voids a failed test like any other. Dismantle a support that failed at 24 K, and nothing needs
-   attention, and the same six modules are suggested for it. It's listed for a retest only once it's
-   full. It could instead stay failed until it passes a test.
 2. **Should pasted rows be able to clear a failure without a warning?** Rows have no dates, so an
    old sheet that's pasted again counts as new tests. It passes a sensor that has since failed, or a
    module whose test is void. The dialog could list the grades that would go up.
@@ -81,10 +77,13 @@ experiment. They're in site/src/rules/kinds.stet.
     count as mounted if it were whole.
   - The bench says what's held for which module. A held part is in no suggested set, and is never
     the "Best match" for another module. It can still be picked by hand.
-- A support that has **failed** its own test is offered nothing to mount, though its positions still
-  count in the ring's totals. Within each ring, the other supports get the modules in stock first.
-  If a tested one is left over for it, "Ready to mount" says that the module is kept for it. A module
-  can still be picked by hand.
+- A support whose latest test **failed** counts as failed until it passes one. A change of modules
+  voids that test like any other, so the grade goes to pending, but the support stays among the
+  failures in "Needs attention", and its screen says that it failed its last test.
+  - It's offered nothing to mount, though its positions still count in the ring's totals. A module
+    can still be fitted by hand.
+  - Within each ring, the other supports get the modules in stock first. If a tested one is left
+    over for it, "Ready to mount" says that the module is kept for it.
 - A voltage mismatch, or a grade that's too low for its ring, gets a **warning** and isn't refused,
   since the register has to record what was really built.
 - A dialog on a part's screen stops working if **another tab** does a job on that part, or fits or
@@ -139,6 +138,8 @@ swaps in another register, so an older one can undo gluing and bring back void t
 - So does the rest of its batch, which is the parts of its kind whose batch is spelled the same. The
   assemblies that those are fitted in are listed too, but not the supports under such a module.
 - "Needs attention" has a failure for each failed part that's fitted or is an assembly still in use.
+- Here and below, a failed support is one whose last reading is over the limit, void or not. No job
+  changes that, apart from a test that it passes or deleting its record.
 
 **The plan.** These are about the whole plan, as the page gets it.
 

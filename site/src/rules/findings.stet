@@ -41,6 +41,10 @@ fn worst_trouble(register: Register, part: Part, tolerance: Tolerance) -> (Sever
     return (:failure, "Failed a retest, and takes {wording.list(holders)} with it.")
   }
 
+  if part.is_failed_support() {
+    return (:failure, "Failed its last test, and hasn't been retested since its modules changed.")
+  }
+
   grade = register.grade(part.serial)
   if part.kind is :module
       and part.place is :fitted(_, slot)

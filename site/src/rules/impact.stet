@@ -37,7 +37,7 @@ pub fn causes(register: Register, serial: Str) -> List<Part> {
   }
 
   found = ([Text(serial)] + register.contents(serial)).filter_map(it => register.parts.get(it))
-  found.filter(part => part.own_grade() == :failed and not part.is_gone())
+  found.filter(part => part.has_failed() and not part.is_gone())
 }
 
 pub data Impact {

@@ -54,8 +54,18 @@ pub fn Part.own_grade(self) -> Grade {
   @kind.gauge().limits.grade(@tests[@tests.size - 1].measured.reading)
 }
 
-// Only the support's own test counts, since a failed module fails its support too.
-pub fn Part.is_failed_support(self) -> Bool { @kind is :support and @own_grade() == :failed }
+// Only the support's own test counts, since a failed module fails its support too. It counts even
+// if it's void, since changing the modules doesn't mend the support.
+pub fn Part.is_failed_support(self) -> Bool {
+  claim result == @is_support_over_limit()
+
+  @kind is :support
+    and @tests.last() is some(latest)
+    and @kind.gauge().limits.grade(latest.measured.reading) == :failed
+}
+
+// Whether the part itself has failed, without regard to what's inside it.
+pub fn Part.has_failed(self) -> Bool { @own_grade() == :failed or @is_failed_support() }
 
 // This goes by the readings alone, so nothing that voids a test can change it.
 pub spec fn Part.is_support_over_limit(self) -> Bool {

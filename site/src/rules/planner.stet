@@ -350,9 +350,8 @@ fn Planner.make_spare(edit self, grade: Grade) -> Bool {
   true
 }
 
-// Only the support's own test counts, since a failed module fails its support too.
 fn is_on_failed_support(register: Register, position: Position) -> Bool {
-  register.parts.get(position.support)?.own_grade() == :failed
+  register.parts.get(position.support)?.is_failed_support() == true
 }
 
 proof fn nothing_comes_early(made: Plan, all: Parts, ring: Ring) {

@@ -10,14 +10,19 @@ import ./part_dialogs { Intent }
 pub view Failure(part: Part, on.intend: Intent) {
   live reach = impact.of(workshop.register, part)
   live gauge = part.kind.gauge()
+  live test = if part.kind is :support { "last test" } else { "test" }
 
+  measured = part.tests.last()?.measured else return
   <div class="card stack failure">
     <hgroup>
-      <h2><Icon name={icons.triangle_alert}/>"{part.kind.label} {part.serial} failed its test"</h2>
+      <h2><Icon name={icons.triangle_alert}/>"{part.kind.label} {part.serial} failed its {@test}"</h2>
       <p>
-        "{@gauge.name} was {wording.latest_test(part)}, and the limit is {wording.figure(@gauge.limits.c)} {@gauge.unit}. "
-        "{part.tests.last()?.measured.note else ""}"
+        "{@gauge.name} was {wording.measurement(part.kind, measured)}, and the limit is {wording.figure(@gauge.limits.c)} {@gauge.unit}. "
+        {measured.note}
       </p>
+      if part.own_grade() == :pending {
+        <p>"That test is void, but the support counts as failed until it passes another."</p>
+      }
     </hgroup>
     <dl>
       <Group title="Fails with it" serials={@reach.assemblies}/>
