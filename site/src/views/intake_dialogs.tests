@@ -1,7 +1,9 @@
 import test_tabs { BrowserTab, css }
-import ../rules/fixtures { retest }
+import ../rules/fixtures { earning, retest, stock, stock_module }
+import ../rules/grades { Grade }
 import ../rules/register { Register }
-import ./scene { one_module, open_at, scene }
+import ../workshop
+import ./scene { one_module, open_at, saved_text, scene }
 
 with test_tabs
 
@@ -85,4 +87,73 @@ test "a pasted pass after a void test needs the tick, and a pasted failure doesn
   expect tab.count(css(".raises")) == 0 and not tab.is_visible(tick)
   tab.click("Record them")
   expect tab.is_visible("Tested M-001: 1200 e⁻, failed.")
+}
+
+fn saved_register(tab: BrowserTab) -> Register {
+  saved = workshop.read_backup(tab.stored(:unsent, "register") else "") else panic("it's saved")
+  saved.book.register
+}
+
+// There's a module for each state that a part's tests can be in, and each grade that a row can
+// give.
+test "the parts that are listed are exactly the tested ones whose grade then goes up" {
+  set_time_limit(120s)
+  outcomes = [Grade.a, :b, :c, :failed]
+  var register = Register(), rows = List<Text>()
+  for now in outcomes {
+    var serials: List<Text> = ["NEW-{now.rank}", "RAW-{now.rank}"]
+    register.add(serials[1], :module)
+    for was in outcomes {
+      (valid, void) = ("VALID-{was.rank}-{now.rank}", "VOID-{was.rank}-{now.rank}")
+      stock(edit register, valid, :module, was)
+      stock_module(edit register, void, :a)
+      retest(edit register, void, was)
+      register.remove("{void}-PB")
+      serials += [valid, void]
+    }
+
+    rows += serials.map(it => "{it},{earning(:module, now).reading}")
+  }
+
+  tab = pasting(register, "Module", rows.join("\n"))
+  listed = tab.texts(css(".raises li")).map(line => Text(line.cut(':').0))
+  if not listed.is_empty() { tab.click(tick) }
+  tab.click("Record them")
+  after = saved_register(tab)
+  raised = register.select(
+    was => not was.tests.is_empty()
+      and after.parts[was.serial].own_grade().rank > was.own_grade().rank
+  )
+  expect raised.size == 18 and listed.sorted() == raised.map(part => part.serial)
+}
+
+// A tab that the browser has frozen doesn't hear of another's work.
+test "rows don't clear a failure that another tab records while the dialog is open" {
+  set_time_limit(120s)
+  var register = one_module()
+  retest(edit register, "A2", :b, 300)
+  is_ticked = each(false, true)
+  tab = pasting(register, "Sensor", if is_ticked { "A1,0.5,300\nA2,0.5,300" } else { "A1,0.5,300" })
+  if tab.is_visible(tick) { tab.click(tick) }
+
+  retest(edit register, "A1", :failed, 300)
+  is_heard = each(true, false)
+  tab.store(:unsent, "register", saved_text(register), is_heard: is_heard)
+  if not is_heard { tab.click("Record them") }
+  expect saved_register(tab).grade("A1") == :failed
+  expect tab.is_disabled("Record them") and not tab.is_checked(tick)
+  expect tab.texts(css(".raises li"))[0] == "A1: failed to A"
+}
+
+test "the tick doesn't come back with the list that it was for" {
+  var register = one_module()
+  retest(edit register, "P1", :b)
+  tab = pasting(register, "Power board", "P1,1")
+  tab.click(tick)
+  tab.paste("Rows", "0")
+  expect tab.value("Rows") == "P1,10" and tab.is_checked(tick)
+  tab.paste("Rows", "0")
+  expect tab.count(css(".raises")) == 0
+  tab.press("backspace")
+  expect tab.texts(css(".raises li")) == ["P1: B to A"] and not tab.is_checked(tick)
 }

@@ -47,9 +47,11 @@ pub fn lacking_a_sensor(a5_volts: Volts, b_volts: [Volts]) -> Register {
   register
 }
 
+pub fn saved_text(register: Register) -> Text { json.fill(`{"book": {"register": ?}}`, register) }
+
 pub fn open_at(path: Str, register: Register) -> BrowserTab {
   tab = open_tab("/nowhere")
-  tab.store(:unsent, "register", json.fill(`{"book": {"register": ?}}`, register))
+  tab.store(:unsent, "register", saved_text(register))
   tab.visit(path)
   tab
 }
