@@ -13,9 +13,6 @@ fails. It runs in the browser, with no server. It's written in Stet, whose pages
 
 The brief doesn't settle these, and each could mislead someone.
 
-2. **Should pasted rows be able to clear a failure without a warning?** Rows have no dates, so an
-   old sheet that's pasted again counts as new tests. It passes a sensor that has since failed, or a
-   module whose test is void. The dialog could list the grades that would go up.
 3. **Should restoring an older backup say what it undoes?** It returns parts that have since been
    glued to stock, and its question gives only the backup's number of parts. It could list them.
 4. **Are "W7" and "w7" one batch?** Today they're two, so a failure in one doesn't list the other's
@@ -84,6 +81,10 @@ experiment. They're in site/src/rules/kinds.stet.
     can still be fitted by hand.
   - Within each ring, the other supports get the modules in stock first. If a tested one is left
     over for it, "Ready to mount" says that the module is kept for it.
+- **Pasted rows** have no dates, so an old sheet looks like new tests. The dialog lists each part
+  whose own grade a row would raise, with the old and new grades. A first test doesn't count, but a
+  pass after a void test does. If any is listed, nothing is recorded until you tick that these are
+  new readings, and the tick clears whenever the list changes.
 - A voltage mismatch, or a grade that's too low for its ring, gets a **warning** and isn't refused,
   since the register has to record what was really built.
 - A dialog on a part's screen stops working if **another tab** does a job on that part, or fits or
@@ -177,6 +178,10 @@ swaps in another register, so an older one can undo gluing and bring back void t
   the module's other sensors, and isn't held for another module. The grade that an unmounted module
   calls for is only tested.
 
+**Pasted rows.** The list has exactly the tested parts whose own grade a row would raise. Saving the
+rows raises no such grade in the newest saved register unless it's among those that were agreed to.
+That the dialog draws the list, and passes it on as agreed only once it's ticked, is only tested.
+
 **Saving.** The page saves in only three ways: it does jobs, changes a setting, or swaps in another
 register, as a backup or a fresh start does. It's proved that it asks before each swap, that doing
 jobs changes the book by those jobs alone, and that no job changes a register that can't be read.
@@ -198,7 +203,7 @@ is also what a backup then gives. Jobs are refused until you agree to replace it
 - That two tabs can't use the same part, and that a dialog stops when another tab changes its part.
   A browser has no lock on its storage, so if two tabs save within a few milliseconds, one job may
   be lost.
-- The other findings, the count of finished positions, pasted rows, and that a backup reads back.
+- The other findings, the count of finished positions, reading pasted rows, and that a backup reads back.
 - Everything that the screens show, and that each button asks for the right job, in Chromium and in
   Stet's simulated browser.
 

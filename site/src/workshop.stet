@@ -2,6 +2,8 @@
 import json { Json }
 import storage
 import ./rules/example
+import ./rules/impact { Regrade }
+import ./rules/intake { are_rows, raises_only }
 import ./rules/job_rules { are_done, logs }
 import ./rules/logbook { Job, Logbook }
 import ./rules/parts
@@ -19,6 +21,9 @@ Stored is Json  // A slot asks for this, though `to_text` is what it saves.
 
 // A job fails with this while the example stands in for such text.
 pub data Unreadable {}
+
+// Pasted rows fail with this if they'd raise a grade that wasn't agreed to.
+pub data UnagreedRaise {}
 
 live store = storage.slot(
   register_key,
@@ -52,16 +57,17 @@ fn to_text(stored: Stored) -> Text {
 }
 
 // Does all of the jobs or none of them, and returns a sentence that says what was done. They're
-// done to the newest saved book, so a part that another tab has just used is refused.
-pub fn run(jobs: [Job]) -> Text {
+// done to the newest saved book, so a part that another tab has just used is refused. Pasted rows
+// come with `agreed_raises`, which are checked against that book too.
+pub fn run(jobs: [Job], agreed_raises: [Regrade]?) -> Text {
   claim if succeeds { Stored.do_jobs returned _ }
 
   stamp = parts.Stamp { at: Clock.now(), by: settings.technician.trim() }
-  @store.change(stored => stored.do_jobs(jobs, stamp))
+  @store.change(stored => stored.do_jobs(jobs, stamp, agreed_raises))
 }
 
 // This is the only change that's saved without asking first.
-fn Stored.do_jobs(edit self, jobs: [Job], stamp: parts.Stamp) -> Text {
+fn Stored.do_jobs(edit self, jobs: [Job], stamp: parts.Stamp, agreed_raises: [Regrade]?) -> Text {
   claim if fails { identical(self, old self) }
   claim if succeeds {
     old self is :sound(was)
@@ -70,8 +76,26 @@ fn Stored.do_jobs(edit self, jobs: [Job], stamp: parts.Stamp) -> Text {
       and logs(jobs, stamp, was.book.entries, now.book.entries)
   }
 
+  claim if succeeds and are_rows(jobs) and agreed_raises is some(agreed) {
+    old self is :sound(was)
+      and self is :sound(now)
+      and raises_only(was.book.register.parts, now.book.register.parts, agreed)
+  }
+
   if edit self is :sound(saved) {
+    if agreed_raises is some(agreed) {
+      named = Set.of(agreed)
+      if intake.raises(saved.book.register, jobs).any(it => not named.has(it)) {
+        fail UnagreedRaise {}
+      }
+    }
+
+    spec before = saved.book.register
     saved.book = (copy saved.book).after(jobs, stamp)
+    proof if are_rows(jobs) {
+      intake.grades_come_from_rows(jobs, stamp, before, saved.book.register.parts)
+    }
+
     if jobs.size == 1 and saved.book.entries.last() is some(entry) { return copy entry.text }
     return "Added {jobs.size} entries to the log."
   }

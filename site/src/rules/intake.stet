@@ -1,11 +1,13 @@
 // Reads rows that are pasted from a spreadsheet or a test stand. Each has a serial, and may go on
 // to a reading and then, for a sensor, its operating voltage.
 import csv
-import ./grades { Reading }
+import ./grades { Grade, Reading }
+import ./impact { Regrade }
+import ./job_rules { are_done }
 import ./kinds { Kind }
 import ./logbook { Job }
-import ./parts { Measurement, Volts, is_serial, tidy_serial }
-import ./register { Register }
+import ./parts { Measurement, Part, Stamp, Volts, is_serial, tidy_serial }
+import ./register { Parts, Register }
 import ./wording
 
 pub data Intake { jobs: List<Job> = [], problems: List<Text> = [] }
@@ -18,10 +20,82 @@ pub fn Intake.failures(self, kind: Kind) -> List<Text> {
   })
 }
 
+// Returns the tested parts whose own grade these jobs' tests would raise. Rows have no dates, so
+// only the person who pastes them can tell a retest from an old sheet.
+pub fn raises(register: Register, jobs: [Job]) -> List<Regrade> {
+  claim every it: Regrade {
+    result.has(it)
+      == (register.parts.get(it.serial) is some(part)
+        and not part.tests.is_empty()
+        and it.from == part.own_grade()
+        and it.to.rank > it.from.rank
+        and has_test(jobs, part, it.to))
+  }
+
+  jobs.filter_map(job => {
+    :record(serial, measured) = job else return none
+    part = try register.parts.get(serial)
+    (from, to) = (part.own_grade(), part.kind.gauge().limits.grade(measured.reading))
+    if part.tests.is_empty() or from.meets(to) { none } else { some(Regrade { serial, from, to }) }
+  })
+}
+
+spec fn has_test(jobs: [Job], part: Part, grade: Grade) -> Bool {
+  any job in jobs {
+    job is :record(serial, measured)
+      and serial == part.serial
+      and part.kind.gauge().limits.grade(measured.reading) == grade
+  }
+}
+
+// These are the only jobs that rows can ask for.
+pub spec fn are_rows(jobs: [Job]) -> Bool {
+  every job in jobs { job is :add(_, _, _) | :record(_, _) }
+}
+
+// This is the harm, stated without the jobs: no tested part's own grade goes up unless it's named.
+pub spec fn raises_only(before: Parts, after: Parts, named: [Regrade]) -> Bool {
+  every serial, was in before {
+    if not was.tests.is_empty()
+        and after.get(serial) is some(now)
+        and now.own_grade().rank > was.own_grade().rank {
+      named.has(Regrade { serial, from: was.own_grade(), to: now.own_grade() })
+    }
+  }
+}
+
+// Rows leave each part with the grade that it had, or with that of one of their tests.
+spec fn follows_rows(jobs: [Job], before: Parts, after: Parts) -> Bool {
+  every serial, was in before {
+    after.get(serial) is some(now)
+      and (now.kind, now.void_count) == (was.kind, was.void_count)
+      and now.void_count <= now.tests.size
+      and (now.own_grade() == was.own_grade() or has_test(jobs, was, now.own_grade()))
+  }
+}
+
+pub proof fn grades_come_from_rows(jobs: [Job], stamp: Stamp, before: Register, after: Parts) {
+  require are_rows(jobs) and are_done(jobs, stamp, before.parts, after)
+  claim follows_rows(jobs, before.parts, after)
+
+  if jobs.size > 0 {
+    earlier = jobs[..jobs.size - 1]
+    prove every between: Parts {
+      if are_done(earlier, stamp, before.parts, between) {
+        follows_rows(earlier, before.parts, between)
+      }
+    } by {
+      grades_come_from_rows(earlier, stamp, before, between)
+    }
+  }
+}
+
 data BadRow { why: Text }
 
 // A new serial is registered, and a known one gets a retest.
 pub fn read_rows(register: Register, kind: Kind, batch: Str, text: Str) -> Intake {
+  claim are_rows(result.jobs)
+
   var intake = Intake {}
   var seen = Set<Text>()
   for index, line in text.lines() {

@@ -13,9 +13,12 @@ pub view Failure(part: Part, on.intend: Intent) {
   live test = if part.kind is :support { "last test" } else { "test" }
 
   measured = part.tests.last()?.measured else return
+
   <div class="card stack failure">
     <hgroup>
-      <h2><Icon name={icons.triangle_alert}/>"{part.kind.label} {part.serial} failed its {@test}"</h2>
+      <h2>
+        <Icon name={icons.triangle_alert}/>"{part.kind.label} {part.serial} failed its {@test}"
+      </h2>
       <p>
         "{@gauge.name} was {wording.measurement(part.kind, measured)}, and the limit is {wording.figure(@gauge.limits.c)} {@gauge.unit}. "
         {measured.note}

@@ -1,2 +1,5 @@
 textarea { min-height: 9rem; max-height: 16rem; font-family: ui-monospace, monospace; }
 .problems { margin: 0; overflow-wrap: anywhere; }
+.raises { display: grid; gap: 0.5rem; }
+.raises > * { margin: 0; }
+.raises ul { columns: 14rem; overflow-wrap: anywhere; }

@@ -1,5 +1,7 @@
 // Registering one part, or a whole delivery at once.
 import router
+import ../rules/grades { Grade }
+import ../rules/impact { Regrade }
 import ../rules/intake
 import ../rules/kinds { Kind }
 import ../rules/parts { tidy_serial }
@@ -53,11 +55,21 @@ pub view PasteDialog(on.close) {
   live test_count = @found.jobs.size - @new_count
   live failed = @found.failures(@kind)
   live affected = Set.of(@failed.flat_map(it => workshop.register.holders(it))).into_list()
+  live raises = intake.raises(workshop.register, @found.jobs)
+  var agreed = List<Regrade>()
+  live is_agreed = @agreed == @raises
+
+  task clear_tick {
+    restart on @raises
+
+    @agreed = []
+  }
 
   <JobDialog
     title="Paste parts and tests"
     accept="Record them"
-    jobs={if @found.problems.is_empty() { @found.jobs } else { [] }}
+    jobs={if @found.problems.is_empty() and @is_agreed { @found.jobs } else { [] }}
+    agreed_raises={@agreed}
     on.close={on.close()}
   >
     <KindAndBatch/>
@@ -83,12 +95,40 @@ pub view PasteDialog(on.close) {
       if not @affected.is_empty() {
         <p class="alert danger">"This also fails {wording.list(@affected)}."</p>
       }
+      if not @raises.is_empty() {
+        <Raises
+          raises={@raises}
+          is_agreed={@is_agreed}
+          on.agree={@agreed = if value { @raises } else { [] }}
+        />
+      }
     } else {
       <ul class="danger problems" role="status">
         for i, problem in @found.problems if i < most_problems_shown key i { <li>{problem}</li> }
       </ul>
     }
   </JobDialog>
+}
+
+view Raises(raises: [Regrade], is_agreed: Bool, on.agree: Bool) {
+  <div class="alert warning raises">
+    <p>"These grades would go up. If this is an old sheet, it would undo later results."</p>
+    <ul>
+      for change in raises {
+        <li>
+          <strong>{change.serial}</strong>": {word_for(change.from)} to {word_for(change.to)}"
+        </li>
+      }
+    </ul>
+    <label>
+      <input type="checkbox" checked={is_agreed} on.change={on.agree(checked)}/>
+      "These are new readings"
+    </label>
+  </div>
+}
+
+fn word_for(grade: Grade) -> Text {
+  if grade.is_pass() { grade.label } else { grade.name }
 }
 
 fn sample_row(of: Kind) -> Text {

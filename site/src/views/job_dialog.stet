@@ -1,10 +1,11 @@
 // The dialog in which every job is confirmed.
 import widgets/dialog
 import widgets/toasts
+import ../rules/impact { Regrade }
 import ../rules/logbook { Job }
 import ../rules/register { Refusal }
 import ../rules/wording
-import ../workshop { Unreadable }
+import ../workshop { UnagreedRaise, Unreadable }
 
 // `jobs` is empty until the form is complete. If the register refuses them, the dialog stays open
 // and says why. A click outside does nothing, so that a slip can't lose what's been entered.
@@ -16,6 +17,7 @@ pub view JobDialog(
   accept: Str,
   jobs: [Job],
   about: Str? = none,
+  agreed_raises: [Regrade]? = none,
   is_destructive: Bool = false,
   on.close,
   on.done: List<Job>,
@@ -30,10 +32,14 @@ pub view JobDialog(
   fn submit() {
     if not @is_ready { return }
     done = copy jobs
-    outcome = workshop.run(done) catch reason {
+    outcome = workshop.run(done, agreed_raises) catch reason {
       why: Text = match reason {
         Refusal(it) => wording.refusal(it)
         Unreadable(_) => "The saved register can't be read, so nothing can be recorded. Download it, and then restore a backup or start again from the Workshop menu."
+        UnagreedRaise(_) => {
+          toasts.show("Another tab has changed these parts, so nothing was recorded.", kind: :error)
+          return
+        }
       }
 
       @refused = (done, why)
