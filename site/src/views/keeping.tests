@@ -1,22 +1,34 @@
-import test_tabs { BrowserTab, css, open_tab }
+import test_tabs { BrowserTab, css, open_tab, wait }
+import ../rules/fixtures { stock }
+import ../rules/register { Register }
 import ./scene { open_at, scene }
 
 with test_tabs
 
-fn backup_of_scene() -> Text {
-  tab = open_at("/log", scene())
+fn backup_of(tab: BrowserTab) -> Text {
   tab.click("Workshop")
   tab.click("Download a backup")
-  tab.downloads()[0].text()
+  tab.press("escape")
+  tab.downloads().last()?.text() else panic("it was downloaded")
+}
+
+fn backup_of_scene() -> Text { backup_of(open_at("/log", scene())) }
+
+fn choose_backup(tab: BrowserTab, text: Str) {
+  tab.click("Workshop")
+  tab.add_file("backup.json", "application/json", text.bytes)
+  tab.type(css("input[type=file]"), "backup.json")
 }
 
 fn restoring(text: Str) -> BrowserTab {
   tab = open_tab("/", browser: "another")
-  tab.click("Workshop")
-  tab.add_file("backup.json", "application/json", text.bytes)
-  tab.type(css("input[type=file]"), "backup.json")
+  choose_backup(tab, text)
   tab
 }
+
+const erasing = "All of its parts, tests and history will be erased from this browser. Download a backup first if you need them."
+
+fn question(tab: BrowserTab) -> Text { tab.texts(css("dialog p")).join(" ") }
 
 test "a backup carries the register to another browser" {
   tab = restoring(backup_of_scene())
@@ -24,6 +36,40 @@ test "a backup carries the register to another browser" {
   tab.click("Replace it")
   tab.reload()
   expect tab.texts(css(".rim")) == ["SUP · A", "TOP · Pending"]
+}
+
+test "a restore names the glued parts that it would free, and counts the entries that it lacks" {
+  set_time_limit(120s)
+  var register = Register()
+  for number in 1..=4 { stock(edit register, "A{number}", :sensor, :a, 300) }
+  stock(edit register, "R1", :readout, :a)
+  stock(edit register, "P1", :power, :a)
+  tab = open_at("/bench", register)
+  early = backup_of(tab)
+  wait(1234ms)
+  tab.click("Build set 1")
+  tab.click("Glue it together")
+  tab.click(css(".untested a"))
+  tab.click("Record a test")
+  tab.type("Noise (e⁻)", "600")
+  tab.click("Save the test")
+
+  choose_backup(tab, early)
+  expect question(tab)
+    == "5 parts that are glued in, lost or scrapped here would be back in stock: A1, A2, A3, A4 and R1. The backup lacks 2 log entries that this register has. {erasing}"
+  tab.click("Cancel")
+  tab.reload()
+  expect tab.texts(css(".verdict")) == ["Grade A on its latest test."]
+  expect tab.texts(css(".slots a")) == ["A A1", "A A2", "A A3", "A A4", "A R1", "A P1"]
+
+  choose_backup(tab, backup_of(tab))
+  expect question(tab) == erasing
+  tab.click("Replace it")
+
+  choose_backup(tab, early)
+  tab.click("Replace it")
+  tab.visit("/parts/A1")
+  expect tab.is_visible("In stock")
 }
 
 test "a backup that has a sensor in two slots is refused" {
