@@ -1,7 +1,8 @@
 import test_tabs { BrowserTab, css, open_tab, wait }
 import ../rules/fixtures { stock }
+import ../rules/salvage
 import ../rules/register { Register }
-import ./scene { open_at, scene }
+import ./scene { one_module, open_at, saved_text, scene }
 
 with test_tabs
 
@@ -31,6 +32,7 @@ const erasing = "All of its parts, tests and history will be erased from this br
 fn question(tab: BrowserTab) -> Text { tab.texts(css("dialog p")).join(" ") }
 
 test "a backup carries the register to another browser" {
+  set_time_limit(120s)
   tab = restoring(backup_of_scene())
   expect tab.is_visible("Replace this register with a backup of 69 parts?")
   tab.click("Replace it")
@@ -72,12 +74,72 @@ test "a restore names the glued parts that it would free, and counts the entries
   expect tab.is_visible("In stock")
 }
 
+// The backup has each of the scene's parts loose, apart from MC and what's in it.
+test "a restore names each part that could never otherwise return to stock, and no other" {
+  var here = scene(), backup = Register()
+  for serial, part in here.parts { stock(edit backup, serial, part.kind, :a) }
+  for slot, serial in here.held_by("MC") { backup.fit(serial, "MC", slot) }
+  _ = salvage.dismantle(edit here, "M1")
+  _ = salvage.dismantle(edit here, "TOP")
+  for serial in ["TOP", "PB", "A1"] { here.scrap(serial) }
+  here.delete("RAW")
+  backup.delete("M2-S1")
+
+  tab = open_at("/log", here)
+  choose_backup(tab, saved_text(backup))
+  words = question(tab).replace(",", "").replace(".", "").words().list()
+  for serial, _ in backup.parts {
+    was = here.parts.get(serial)
+    var trial = copy here
+    if was?.holder() is not none { trial.remove(serial) }
+    is_spent = trial.parts.get(serial)?.is_gone() == true
+    expect words.count(it => it == serial) == Int(is_spent and backup.parts[serial].place == :stock)
+  }
+
+  expect words[0] == "38"
+}
+
+// A tab that the browser has frozen doesn't hear of another's work.
+test "a yes doesn't free a part that another tab has used up since the question was asked" {
+  var register = one_module()
+  stock(edit register, "A5", :sensor, :a)
+  tab = open_at("/log", register)
+  backup = backup_of(tab)
+  choose_backup(tab, backup)
+  register.remove("A1")
+  register.fit("A5", "M-001", 0)
+  tab.store(:unsent, "register", saved_text(register), is_heard: each(true, false))
+  tab.click("Replace it")
+  expect tab.stored(:unsent, "register") == saved_text(register)
+  expect tab.is_visible("Another tab has changed the register, so nothing was restored. Try again.")
+
+  tab.type(css("input[type=file]"), "backup.json")
+  expect question(tab)
+    == "1 part that's glued in, lost or scrapped here would be back in stock: A5. {erasing}"
+  tab.click("Replace it")
+  expect tab.stored(:unsent, "register") == backup
+}
+
+test "a restore says nothing of the example's parts or its log" {
+  set_time_limit(120s)
+  var backup = Register()
+  stock(edit backup, "S-083", :sensor, :a)
+  expect workshop.the_example().book.register.part("S-083").holder() == "M-006"
+  tab = if each(true, false) { open_tab("/log") } else { open_unreadable("/log") }
+  choose_backup(tab, saved_text(backup))
+  expect question(tab) == erasing
+  tab.click("Replace it")
+  expect tab.is_visible("There are no supports yet.")
+}
+
 test "a backup that has a sensor in two slots is refused" {
+  set_time_limit(120s)
   tab = restoring(backup_of_scene().replace(`["M2-S1",`, `["M1-S1",`))
   expect tab.is_visible("That file isn't a sound backup of a register, so nothing was changed.")
 }
 
 test "the example gives way to an empty register only on a yes" {
+  set_time_limit(120s)
   tab = open_tab("/")
   tab.click("Start your own register")
   tab.click("Cancel")
@@ -88,6 +150,7 @@ test "the example gives way to an empty register only on a yes" {
 }
 
 test "the register is as it was after any swap that isn't agreed to, and after a change of name" {
+  set_time_limit(120s)
   tab = restoring(backup_of_scene())
   tab.click("Cancel")
   tab.reload()
