@@ -13,8 +13,6 @@ fails. It runs in the browser, with no server. It's written in Stet, whose pages
 
 The brief doesn't settle these, and each could mislead someone.
 
-3. **Should restoring an older backup say what it undoes?** It returns parts that have since been
-   glued to stock, and its question gives only the backup's number of parts. It could list them.
 4. **Are "W7" and "w7" one batch?** Today they're two, so a failure in one doesn't list the other's
    parts, and a fitted part's batch can't be corrected. Case could be ignored, as it is in serials.
 5. **Is the plan worth a wider search?** It can call a ring short that stock could fill. With a
@@ -42,7 +40,8 @@ affects, and then repair it, swap it or dismantle it.
 
 The register is kept only in this browser, which allows about 5 MB. One of 2,800 mostly loose parts
 took 1.2 MB. If a save fails, the page says so and offers the unsaved work as a download. If another
-tab saves meanwhile, the first doesn't see that work, and can't save its own.
+tab saves meanwhile, the first doesn't see that work, and can't save its own or a backup that
+it restores.
 
 ## What was decided
 
@@ -85,6 +84,10 @@ experiment. They're in site/src/rules/kinds.stet.
   whose own grade a row would raise, with the old and new grades. A first test doesn't count, but a
   pass after a void test does. If any is listed, nothing is recorded until you tick that these are
   new readings, and the tick clears whenever the list changes.
+- **Restoring a backup** asks first. The question counts and names the parts that the backup has in
+  stock but that are glued in, lost or scrapped here, and says how many of this register's log
+  entries the backup lacks. It says neither while the example is showing. You can still go ahead,
+  unless another tab has since changed what it would say, and then you have to choose the file again.
 - A voltage mismatch, or a grade that's too low for its ring, gets a **warning** and isn't refused,
   since the register has to record what was really built.
 - A dialog on a part's screen stops working if **another tab** does a job on that part, or fits or
@@ -181,6 +184,11 @@ swaps in another register, so an older one can undo gluing and bring back void t
 **Pasted rows.** The list has exactly the tested parts whose own grade a row would raise. Saving the
 rows raises no such grade in the newest saved register unless it's among those that were agreed to.
 That the dialog draws the list, and passes it on as agreed only once it's ticked, is only tested.
+
+**Restoring.** The list has each glued, lost or scrapped part that the backup has in stock, once, and
+no other. Unless the example is showing, a backup is saved only if the list that was agreed to is
+still that of the newest saved register. That the question shows this list and passes it on, and the
+count of missing log entries, are only tested.
 
 **Saving.** The page saves in only three ways: it does jobs, changes a setting, or swaps in another
 register, as a backup or a fresh start does. It's proved that it asks before each swap, that doing

@@ -5,6 +5,9 @@
 :root { --caution: #f59e0b; }
 :root:has(:modal) { overflow: hidden; }
 
+/* A question may name hundreds of parts, which mustn't push its title out of sight. */
+dialog.confirm > p { max-height: 55dvh; overflow-y: auto; }
+
 /* The passing grades are one scale from dark to light, so only trouble has a warm color. */
 [data-grade="a"] { --grade: light-dark(#0d6660, #12807a); --on-grade: #fff; }
 [data-grade="b"] { --grade: #55b0cf; --on-grade: #06293a; }

@@ -12,7 +12,7 @@ import ./views/part
 import ./workshop
 
 // Nothing swaps the whole register for another without asking first.
-claim before workshop.replace_with(_) { dialog.confirm returned true }
+claim before workshop.replace_with(_, _) { dialog.confirm returned true }
 
 // Nothing else saves at all, apart from doing jobs and changing a setting.
 claim never uses Storage.set except [

@@ -8,6 +8,7 @@ import ./rules/job_rules { are_done, logs }
 import ./rules/logbook { Job, Logbook }
 import ./rules/parts
 import ./rules/planning
+import ./rules/restoring { Undoing, is_freed }
 import ./settings
 
 const register_key = "register"
@@ -24,6 +25,9 @@ pub data Unreadable {}
 
 // Pasted rows fail with this if they'd raise a grade that wasn't agreed to.
 pub data UnagreedRaise {}
+
+// A restore fails with this if it would undo something other than what was agreed to.
+pub data UnagreedUndoing {}
 
 live store = storage.slot(
   register_key,
@@ -108,4 +112,34 @@ pub fn backup() -> Text { to_text(@store.value) }
 // Reading a Register tests its claims, so a file that has a part in two slots gives none.
 pub fn read_backup(text: Str) -> Saved? { json.try_decode<Saved>(text) }
 
-pub fn replace_with(saved: Saved) { @store.set(:sound(saved)) }
+pub fn undone_by(backup: Saved) -> Undoing { @store.value.undone_by(backup) }
+
+// The example's parts and log aren't anyone's work.
+fn Stored.undone_by(self, backup: Saved) -> Undoing {
+  if self is :sound(saved) and not saved.is_example {
+    restoring.undoing(saved.book, backup.book)
+  } else {
+    Undoing {}
+  }
+}
+
+// A backup comes with what it was `agreed` to undo, which is checked against the newest saved book.
+pub fn replace_with(saved: Saved, agreed: Undoing?) {
+  if agreed is some(undoing) {
+    @store.change(stored => stored.restore(saved, undoing))
+  } else {
+    @store.set(:sound(saved))
+  }
+}
+
+fn Stored.restore(edit self, backup: Saved, agreed: Undoing) {
+  claim if fails { identical(self, old self) } else { identical(self, :sound(backup)) }
+  claim if succeeds and old self is :sound(was) and not was.is_example {
+    every it: Text {
+      agreed.freed.has(it) == is_freed(was.book.register.parts, backup.book.register.parts, it)
+    }
+  }
+
+  if agreed != @undone_by(backup) { fail UnagreedUndoing {} }
+  self = :sound(backup)
+}

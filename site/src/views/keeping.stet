@@ -8,6 +8,8 @@ import widgets/dialog
 import widgets/menus
 import widgets/toasts
 import ../rules/logbook { Logbook }
+import ../rules/restoring { Undoing }
+import ../rules/wording
 import ../settings
 import ../workshop { Saved }
 
@@ -76,7 +78,8 @@ action restore(file: File) {
   skip if running
 
   if await Files.read_text(file) is some(text) and workshop.read_backup(text) is some(saved) {
-    swap_for(saved, "a backup of {saved.book.register.parts.size.with_noun("part", "parts")}")
+    count = saved.book.register.parts.size.with_noun("part", "parts")
+    swap_for(saved, "a backup of {count}", workshop.undone_by(saved))
   } else {
     toasts.show(
       "That file isn't a sound backup of a register, so nothing was changed.",
@@ -85,18 +88,42 @@ action restore(file: File) {
   }
 }
 
-action swap_for(saved: Saved, description: Text) {
+action swap_for(saved: Saved, description: Text, undoing: Undoing? = none) {
   skip if running
 
-  detail = "All of its parts, tests and history will be erased from this browser. Download a backup first if you need them."
+  var detail = "All of its parts, tests and history will be erased from this browser. Download a backup first if you need them."
+  if undoing is some(it) { detail += warnings(it) }
   if await dialog.confirm(
     "Replace this register with {description}?",
     detail,
     accept: "Replace it",
     is_destructive: true,
   ) {
-    workshop.replace_with(saved)
+    workshop.replace_with(saved, undoing) catch _ {
+      toasts.show(
+        "Another tab has changed the register, so nothing was restored. Try again.",
+        kind: :error,
+      )
+      return
+    }
+
     menus.close_popover()
     router.push("/")
   }
+}
+
+// The parts come last, since there may be hundreds.
+fn warnings(undoing: Undoing) -> Text {
+  var text = ""
+  if undoing.missing_entries > 0 {
+    count = undoing.missing_entries.with_noun("log entry", "log entries")
+    text += " The backup lacks {count} that this register has."
+  }
+
+  if not undoing.freed.is_empty() {
+    count = undoing.freed.size.with_noun("part that's", "parts that are")
+    text += " {count} glued in, lost or scrapped here would be back in stock: {wording.list(undoing.freed)}."
+  }
+
+  text
 }

@@ -58,7 +58,7 @@ test "a restore names the glued parts that it would free, and counts the entries
 
   choose_backup(tab, early)
   expect question(tab)
-    == "5 parts that are glued in, lost or scrapped here would be back in stock: A1, A2, A3, A4 and R1. The backup lacks 2 log entries that this register has. {erasing}"
+    == "{erasing} The backup lacks 2 log entries that this register has. 5 parts that are glued in, lost or scrapped here would be back in stock: A1, A2, A3, A4 and R1."
   tab.click("Cancel")
   tab.reload()
   expect tab.texts(css(".verdict")) == ["Grade A on its latest test."]
@@ -96,7 +96,7 @@ test "a restore names each part that could never otherwise return to stock, and 
     expect words.count(it => it == serial) == Int(is_spent and backup.parts[serial].place == :stock)
   }
 
-  expect words[0] == "38"
+  expect question(tab).starts_with("{erasing} 38 parts ")
 }
 
 // A tab that the browser has frozen doesn't hear of another's work.
@@ -115,9 +115,25 @@ test "a yes doesn't free a part that another tab has used up since the question 
 
   tab.type(css("input[type=file]"), "backup.json")
   expect question(tab)
-    == "1 part that's glued in, lost or scrapped here would be back in stock: A5. {erasing}"
+    == "{erasing} 1 part that's glued in, lost or scrapped here would be back in stock: A5."
   tab.click("Replace it")
   expect tab.stored(:unsent, "register") == backup
+}
+
+test "a tab whose save has failed can't restore over work that it hasn't seen" {
+  tab = open_at("/parts/C1", scene())
+  tab.set_storage_full(true)
+  tab.click("Scrap")
+  tab.click("Scrap it")
+  tab.set_storage_full(false)
+  has_unseen_work = each(false, true)
+  if has_unseen_work { tab.store(:unsent, "register", saved_text(one_module())) }
+
+  choose_backup(tab, saved_text(scene()))
+  tab.click("Replace it")
+  expect tab.is_visible("Download them") == has_unseen_work
+  tab.reload()
+  expect tab.count(css(".rim")) == if has_unseen_work { 1 } else { 2 }
 }
 
 test "a restore says nothing of the example's parts or its log" {
