@@ -26,3 +26,38 @@ test "an exact match, the arrow keys and a click each open a part" {
   if way == "click" { tab.click(css("[role=option]")) } else { tab.press("enter") }
   expect tab.texts(css("h1")) == ["Sensor S-010"] and tab.value("Find a serial") == ""
 }
+
+// A scanner's list opens under wherever the mouse was left, so pointing at a row isn't choosing it.
+test "unless a row was moved to, Enter opens the part with that very serial or none" {
+  set_time_limit(120s)
+  serials: List<Text> = ["S-010", "S-0100", "XS-01"]
+  (typed, expected): (Text, Text?) =
+    each(("s-010 ", some("S-010")), ("S-01", none), ("010", none), ("X", none))
+  tab = finding(typed, serials)
+  match each("nothing", "point", "point and go", "close", "move and retype") {
+    "point" => tab.hover(css("[role=option]:last-child"))
+    "point and go" => {
+      tab.hover(css("[role=option]:last-child"))
+      tab.hover(css("h1"))
+    }
+    "close" => for key in ["up", "escape"] { tab.press(key) }
+    "move and retype" => {
+      tab.press("up")
+      tab.type("Find a serial", typed)
+    }
+    else => {}
+  }
+
+  tab.press("enter")
+  expect tab.address() == if expected is some(serial) { "/parts/{serial}" } else { "/bench" }
+  expect tab.is_visible("{typed} isn't in the register.") == (expected is none)
+}
+
+test "Enter says nothing of a blank field, and names a serial that's like no other" {
+  tab = finding("  ", ["S-010"])
+  tab.press("enter")
+  expect not tab.screen().contains("isn't in the register.")
+  tab.type("Find a serial", "q7")
+  tab.press("enter")
+  expect tab.is_visible("Q7 isn't in the register.") and tab.address() == "/bench"
+}
