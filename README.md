@@ -21,8 +21,6 @@ The brief doesn't settle these, and each could mislead someone.
    sensor that suits the next, when another would have done.
 6. **Should a deleted serial start with a clean history?** Today the next part to get it shows the
    deleted one's entries too, and the page suggests that serial if it was the highest.
-7. **Should Enter in "Find a serial" need an exact match?** Today it opens the nearest, so scanning
-   S-01, which isn't registered, opens S-010.
 
 ## Using it
 
@@ -36,6 +34,9 @@ affects, and then repair it, swap it or dismantle it.
 - **Parts** lists everything. Register parts one at a time, or paste rows from a spreadsheet. On a
   part's own screen you record tests, and fit, replace, remove or dismantle.
 - **Log** has everything that was done, and by whom.
+- **Find a serial** takes typing or a scanner. Enter opens only an exact match, ignoring case and
+  surrounding spaces, or a row that you've moved to with the arrow keys. Otherwise the page says that
+  the serial isn't in the register, and leaves it in the field. A click opens a near match.
 - **Workshop** takes your name, and downloads or restores a backup.
 
 The register is kept only in this browser, which allows about 5 MB. One of 2,800 mostly loose parts

@@ -1,7 +1,9 @@
 // Goes to a part by its serial, whether that's typed or comes from a barcode scanner.
 import router
 import widgets/combobox
+import widgets/toasts
 import ../rules/parts { tidy_serial }
+import ../rules/wording
 import ../workshop
 import ./labels { GradeMark }
 
@@ -10,25 +12,38 @@ const most_shown = 12
 pub view Finder() {
   var typed = ""
 
-  <combobox.Combobox
-    aria-label="Find a serial"
-    placeholder="Find a serial"
-    mode={:auto_highlight}
-    text={@typed}
-    options={serials_like(tidy_serial(@typed))}
-    on.input={@typed = value}
-    on.pick={
-      @typed = ""
-      router.push("/parts/{value}")
+  fn open(serial: Text) {
+    @typed = ""
+    router.push("/parts/{serial}")
+  }
+
+  // The list leaves Enter to the form, unless a row has been moved to with the arrow keys.
+  fn open_exact() {
+    serial = tidy_serial(@typed)
+    if workshop.register.parts.has(serial) {
+      open(serial)
+    } else if not serial.is_empty() {
+      toasts.show(wording.refusal(:unknown(serial)), kind: :error)
     }
-  >
-    view row(serial) {
-      <GradeMark grade={workshop.register.grade(serial)}/>" {serial}"
-    }
-  </combobox.Combobox>
+  }
+
+  <form on.submit={open_exact()}>
+    <combobox.Combobox
+      aria-label="Find a serial"
+      placeholder="Find a serial"
+      text={@typed}
+      options={serials_like(tidy_serial(@typed))}
+      on.input={@typed = value}
+      on.pick={open(value)}
+    >
+      view row(serial) {
+        <GradeMark grade={workshop.register.grade(serial)}/>" {serial}"
+      }
+    </combobox.Combobox>
+  </form>
 }
 
-// The shortest come first, so Enter takes an exact match if there is one.
+// The shortest come first, which puts an exact match at the top.
 fn serials_like(wanted: Str) -> List<Text> {
   if wanted.is_empty() { return [] }
   var found = workshop.register.parts.keys().filter(serial => serial.contains(wanted))

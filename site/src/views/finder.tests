@@ -17,6 +17,9 @@ test "Enter on a serial that isn't registered opens nothing, and says so" {
   tab.press("enter")
   expect tab.texts(css("h1")) == ["Bench"]
   expect tab.is_visible("S-01 isn't in the register.")
+
+  for key in ["down", "enter"] { tab.press(key) }
+  expect tab.texts(css("h1")) == ["Sensor S-010"]
 }
 
 test "an exact match, the arrow keys and a click each open a part" {
