@@ -39,3 +39,17 @@ test "the tables say when they're empty" {
   tab.click("Log")
   expect tab.is_visible("Nothing has been done yet.")
 }
+
+test "the batch filter has one choice for all of a batch's spellings, and each row keeps its own" {
+  var register = Register()
+  for (serial, batch) in [("A1", "W7"), ("A2", "w7"), ("A3", "W70"), ("A4", "Lot x")] {
+    register.add(serial, :sensor, batch)
+  }
+
+  tab = open_at("/parts", register)
+  tab.click("Filter by Batch")
+  expect tab.texts(css("label:has([type=checkbox])")) == ["Lot x 1", "W7 2", "W70 1"]
+  tab.click("W7")
+  expect tab.texts(css(".row-link")) == ["A1", "A2"]
+  expect tab.texts(css("td:nth-child(6)")) == ["W7", "w7"]
+}
