@@ -155,7 +155,7 @@ pub spec fn shares_batch(all: Parts, serial: Text, part: Part) -> Bool {
   all.get(serial) is some(other)
     and serial != part.serial
     and part.batch != ""
-    and (other.batch, other.kind) == (part.batch, part.kind)
+    and (other.batch.upper_ascii(), other.kind) == (part.batch.upper_ascii(), part.kind)
     and other.place is :stock | :fitted(_, _)
 }
 

@@ -43,3 +43,17 @@ test "a neighbor that has failed too isn't called reusable" {
   expect of(register, register.part("M1")).bolted == ["M1-PB", "M3", "M4", "M5", "M6"]
   expect causes(register, "SUP").map(part => part.serial) == ["M1", "M2"]
 }
+
+test "only the case of the letters A to Z is ignored in a batch" {
+  (first, second, is_same) = each(
+    ("Lot az-9", "lOT AZ-9", true),
+    ("Éa", "ÉA", true),
+    ("É", "é", false),
+    ("[", "\{", false),
+    ("W7", "W 7", false),
+  )
+  var register = Register()
+  register.add("X1", :sensor, first)
+  register.add("X2", :sensor, second)
+  expect of(register, register.part("X1")).batch_mates.has("X2") == is_same
+}
