@@ -13,8 +13,6 @@ fails. It runs in the browser, with no server. It's written in Stet, whose pages
 
 The brief doesn't settle these, and each could mislead someone.
 
-4. **Are "W7" and "w7" one batch?** Today they're two, so a failure in one doesn't list the other's
-   parts, and a fitted part's batch can't be corrected. Case could be ignored, as it is in serials.
 5. **Is the plan worth a wider search?** It can call a ring short that stock could fill. With a
    10 V limit, B sensors at 100, 100, 110 and 110 V and A sensors at 95, 95, 115 and 115 V give the
    middle ring one set, where mixing them gives two. Likewise a waiting module may be given the only
@@ -81,6 +79,8 @@ experiment. They're in site/src/rules/kinds.stet.
     can still be fitted by hand.
   - Within each ring, the other supports get the modules in stock first. If a tested one is left
     over for it, "Ready to mount" says that the module is kept for it.
+- **Batches** that differ only in the case of the letters A to Z are one batch, in a failure's list
+  and in the table's filter. Each part shows its batch as it was typed.
 - **Pasted rows** have no dates, so an old sheet looks like new tests. The dialog lists each part
   whose own grade a row would raise, with the old and new grades. A first test doesn't count, but a
   pass after a void test does. If any is listed, nothing is recorded until you tick that these are
@@ -140,8 +140,9 @@ swaps in another register, so an older one can undo gluing and bring back void t
   are only tested, except that a failing reading shows them all as failed.
 - The lists of what fails with a part, what would be lost with the glue and what can be unbolted
   each have every such part and no other.
-- So does the rest of its batch, which is the parts of its kind whose batch is spelled the same. The
-  assemblies that those are fitted in are listed too, but not the supports under such a module.
+- So does the rest of its batch, which is the parts of its kind whose batch is the same but for the
+  case of A to Z. The assemblies that those are fitted in are listed too, but not the supports under
+  such a module.
 - "Needs attention" has a failure for each failed part that's fitted or is an assembly still in use.
 - Here and below, a failed support is one whose last reading is over the limit, void or not. No job
   changes that, apart from a test that it passes or deleting its record.

@@ -133,7 +133,7 @@ fn batch_mates(register: Register, part: Part) -> List<Text> {
 
 fn is_batch_mate(part: Part, other: Part) -> Bool {
   not part.batch.is_empty()
-    and other.batch == part.batch
+    and other.batch_key() == part.batch_key()
     and other.kind == part.kind
     and other.serial != part.serial
     and not other.is_gone()

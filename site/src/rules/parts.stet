@@ -36,6 +36,9 @@ pub fn Part.is_gone(self) -> Bool {
   @place is :lost(_) | :scrapped
 }
 
+// `batch` is kept as it was typed, so batches are compared by this. "W7" and "w7" are one.
+pub fn Part.batch_key(self) -> Text { @batch.upper_ascii() }
+
 // Returns the serial of the assembly that the part is fitted in.
 pub fn Part.holder(self) -> Text? {
   if @place is :fitted(assembly, _) { assembly } else { none }

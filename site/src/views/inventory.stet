@@ -20,7 +20,8 @@ data Row {
   test: Text,
   volts: Int?,
   voltage_range: Text,
-  batch: Text,
+  batch: Text,  // This is spelled the same for the whole batch, so that the filter has it once.
+  typed_batch: Text,
   state: Text,
   place: Text,
 }
@@ -45,7 +46,14 @@ const columns = [
   data_table.column("state", "Where", filter: true, also_shows: ["place"]),
 ]
 
-fn row_of(register: Register, part: Part) -> Row {
+fn rows_of(register: Register) -> List<Row> {
+  var spellings = Map<Text, Text>()
+  register.parts.map(
+    (_, part) => row_of(register, part, spellings.get_or_insert(part.batch_key(), part.batch))
+  )
+}
+
+fn row_of(register: Register, part: Part, batch: Str) -> Row {
   voltages = register.voltages([part.serial] + register.held_by(part.serial))
   Row {
     serial: part.serial,
@@ -54,7 +62,8 @@ fn row_of(register: Register, part: Part) -> Row {
     test: wording.latest_test(part),
     volts: voltages.min(),
     voltage_range: if voltages.is_empty() { "" } else { wording.voltage_range(voltages) },
-    batch: part.batch,
+    batch,
+    typed_batch: part.batch,
     state: match part.place {
       :stock => if part.kind is :support { "Fitted" } else { "In stock" }
       :fitted(_, _) => "Fitted"
@@ -73,7 +82,7 @@ view Inventory(
 ) at "/parts" in Layout {
   var is_adding = false
   var is_pasting = false
-  live rows = workshop.register.parts.map((_, part) => row_of(workshop.register, part))
+  live rows = rows_of(workshop.register)
   live query = Query {
     search: @search,
     filter: @filter,
@@ -110,6 +119,7 @@ view Inventory(
         "serial" => <a class="row-link" href="/parts/{row.serial}">{row.serial}</a>
         "grade" => <GradeMark grade={row.grade}/>
         "volts" => "{row.voltage_range}"
+        "batch" => "{row.typed_batch}"
         "state" => "{row.place}"
         else => "{@table.cell_text(row, field)}"
       }
