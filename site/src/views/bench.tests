@@ -131,3 +131,16 @@ test "each shortage has a line to itself" {
   lines = open_at("/bench", scene()).bounding_boxes(css(".shortage"))
   expect lines[1].y >= lines[0].y + lines[0].height
 }
+
+test "picking by hand says which board is held, and warns while it's chosen" {
+  var register = one_module()
+  register.fit("M-001", "SUP-1", 0)
+  register.remove("P1")
+  stock(edit register, "P2", :power, :b)
+  tab = open_at("/bench", register)
+  tab.click("Pick by hand")
+  tab.type("Power board", "P1 · A · 10 mV · held for M-001")
+  expect tab.texts(css("dialog .warning")) == ["P1 is held for M-001, which is waiting for it."]
+  tab.type("Power board", "P2 · B · 20 mV")
+  expect tab.count(css("dialog .warning")) == 0
+}
