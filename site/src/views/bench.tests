@@ -144,3 +144,30 @@ test "picking by hand says which board is held, and warns while it's chosen" {
   tab.type("Power board", "P2 · B · 20 mV")
   expect tab.count(css("dialog .warning")) == 0
 }
+
+test "each kind of held part is marked and warned of as the bench says, and can still be used" {
+  var register = scene()
+  for part in ["M1-RB", "M1-PB", "M2-S1", "M2-S2"] { register.remove(part) }
+  stock(edit register, "RB2", :readout, :a)
+  tab = open_at("/bench", register)
+  expect tab.texts(css(".hold"))
+    == ["A RB A M1-PB are held for ? M1", "B B2 B B1 are held for ? M2"]
+
+  tab.click(each("Pick by hand", "Build set 1"))
+  var warnings = List<Text>()
+  for (slot, line, warning) in [
+    ("Sensor 1", "B1 · B · 2.50 µA at 109 V · held for M2", "B1 is held for M2"),
+    ("Sensor 2", "B3 · B · 2.50 µA at 130 V", ""),
+    ("Sensor 3", "C1 · C · 5 µA at 100 V", ""),
+    ("Sensor 4", "B2 · B · 2.50 µA at 102 V · held for M2", "B2 is held for M2"),
+    ("Readout board", "RB · A · 0.10 % · held for M1", "RB is held for M1"),
+    ("Power board", "M1-PB · A · 10 mV · held for M1", "M1-PB is held for M1"),
+  ] {
+    tab.type(slot, line)
+    if warning != "" { warnings.push("{warning}, which is waiting for it.") }
+    expect tab.texts(css("dialog .held")) == warnings
+  }
+
+  tab.click("Glue it together")
+  expect tab.is_visible("Built M-001 from B1, B3, C1, B2, RB and M1-PB.")
+}
