@@ -71,7 +71,8 @@ experiment. They're in site/src/rules/kinds.stet.
   - A module that lacks only boards gets them even if its sensors are too far apart, as it would
     count as mounted if it were whole.
   - The bench says what's held for which module. A held part is in no suggested set, and is never
-    the "Best match" for another module. It can still be picked by hand.
+    the "Best match" for another module. It can still be picked by hand. In the build dialog, its
+    line says which module it's held for, and choosing it gives a warning that names both.
 - A support whose latest test **failed** counts as failed until it passes one. A change of modules
   voids that test like any other, so the grade goes to pending, but the support stays among the
   failures in "Needs attention", and its screen says that it failed its last test.

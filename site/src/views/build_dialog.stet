@@ -3,6 +3,7 @@ import ../rules/kinds { Kind }
 import ../rules/logbook { Job }
 import ../rules/matching
 import ../rules/parts { Part, tidy_serial }
+import ../rules/planning { Plan }
 import ../rules/wording
 import ../settings
 import ../workshop
@@ -30,9 +31,7 @@ pub view BuildDialog(suggested: [Text?], on.close) {
           <select value={edit @slots[slot]}>
             <option value="">"Choose…"</option>
             for part in on_offer(@slots, slot) {
-              <option value={part.serial}>
-                "{part.serial} · {part.own_grade().label} · {wording.latest_test(part)}"
-              </option>
+              <option value={part.serial}>{describe(part, workshop.plan)}</option>
             }
           </select>
         </label>
@@ -52,6 +51,11 @@ fn on_offer(slots: [Text?], slot: Size) -> List<Part> {
   free.sorted_by(part => (part.volts() else 1, -part.own_grade().rank))
 }
 
+fn describe(part: Part, plan: Plan) -> Text {
+  line = "{part.serial} · {part.own_grade().label} · {wording.latest_test(part)}"
+  if plan.held_for(part.serial) is some(module) { "{line} · held for {module}" } else { line }
+}
+
 view Forecast(picked: [Text]) {
   live voltages = workshop.register.voltages(picked)
   live spread = matching.spread(@voltages)
@@ -65,6 +69,10 @@ view Forecast(picked: [Text]) {
     <small class="warning">
       "These sensors are {@spread} V apart, and your limit is {settings.tolerance} V."
     </small>
+  }
+  for serial in picked {
+    module = workshop.plan.held_for(serial) else continue
+    <small class="warning held">"{serial} is held for {module}, which is waiting for it."</small>
   }
   <small class="muted">
     "Once they're glued, the sensors and the readout board can never return to stock."
