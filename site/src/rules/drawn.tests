@@ -17,6 +17,7 @@ pub fn drawn_workshop(seed: Int) -> (Register, Tolerance) {
   for number in 0..rng.between(1, 3) {
     support = "SUP{number}"
     register.add(support, :support)
+    if rng.chance(0.4) { retest(edit register, support, :failed) }  // Mounting a module voids this.
     for slot in 0..6 {
       if not rng.chance(share_mounted) { continue }
       module = "M{number}{slot}"

@@ -368,7 +368,9 @@ test "a sound support goes without a tested module only for the sake of a ring f
 ) {
   (register, tolerance) = drawn_workshop(seed)
   made = plan(register, tolerance)
-  sound = supports(register).filter(it => it.own_grade() != :failed).map(it => it.serial)
+  failed =
+    supports(register).filter(it => it.tests.last() is some(last) and last.measured.reading > 12)
+  sound = supports(register).filter(it => not failed.has(it)).map(it => it.serial)
   expect made.placements.all(it => sound.has(it.position.support))
 
   withheld = in_stock(register, :module)
