@@ -68,6 +68,9 @@ test "a failed support that's dismantled is still a failure, until it passes a t
   tab = open_at("/parts/SUP-1", register)
   test_support(tab, "24")
   tab.click("Dismantle")
+  expect tab.is_visible(
+    "The modules come off whole, but the support counts as failed until it passes a test."
+  )
   tab.click("Dismantle it")
   tab.click("Detector")
   for _ in 0..2 {

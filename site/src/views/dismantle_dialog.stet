@@ -28,7 +28,13 @@ pub view DismantleDialog(assembly: Part, on.close) {
     on.close={on.close()}
   >
     if assembly.kind is :support {
-      <p>"The modules come off whole, and the bare support can be used again."</p>
+      if assembly.is_failed_support() {
+        <p>
+          "The modules come off whole, but the support counts as failed until it passes a test."
+        </p>
+      } else {
+        <p>"The modules come off whole, and the bare support can be used again."</p>
+      }
       <fieldset>
         <legend>"Also break open"</legend>
         <div class="row">
