@@ -9,17 +9,6 @@ fails. It runs in the browser, with no server. It's written in Stet, whose pages
     stet prove
     stet release        # writes site/dist, whose host has to answer other paths with index.html
 
-## Questions for the owner
-
-The brief doesn't settle these, and each could mislead someone.
-
-5. **Is the plan worth a wider search?** It can call a ring short that stock could fill. With a
-   10 V limit, B sensors at 100, 100, 110 and 110 V and A sensors at 95, 95, 115 and 115 V give the
-   middle ring one set, where mixing them gives two. Likewise a waiting module may be given the only
-   sensor that suits the next, when another would have done.
-6. **Should a deleted serial start with a clean history?** Today the next part to get it shows the
-   deleted one's entries too, and the page suggests that serial if it was the highest.
-
 ## Using it
 
 The first visit opens an example workshop. Click the red module to see what its failed sensor
@@ -39,8 +28,8 @@ affects, and then repair it, swap it or dismantle it.
 
 The register is kept only in this browser, which allows about 5 MB. One of 2,800 mostly loose parts
 took 1.2 MB. If a save fails, the page says so and offers the unsaved work as a download. If another
-tab saves meanwhile, the first doesn't see that work, and can't save its own or a backup that
-it restores.
+tab saves meanwhile, the first doesn't see that work, and can't save its own or a restored
+backup.
 
 ## What was decided
 
@@ -56,7 +45,6 @@ experiment. They're in site/src/rules/kinds.stet.
 - **Fitting or removing** a part voids tests, just as replacing one does.
 - **Suggestions** serve the rings from the inside out, each with the lowest grade that will do. A set
   borrows sensors only from the next grade up, and only once that grade's ring has all it needs.
-  Sets are picked one at a time, so with mixed grades there may be a way to make more of them.
 - A set is a **spare** only if no ring that it's good enough for is short. Otherwise it goes to that
   ring, after the ring's other sets, counts as matched, and gets the lowest grade of boards that
   will do there. So the outer ring may get four grade A sensors, but never one to top up a set.
@@ -96,6 +84,19 @@ experiment. They're in site/src/rules/kinds.stet.
   removes something in it. Close it and look again.
 - There's **no undo**, since that would return glued parts to stock. Correct a reading with another
   test, and delete a loose part that was registered by mistake.
+
+## Limits
+
+- **The plan can call a ring short that stock could fill,** since sets are picked one at a time. With
+  a 10 V limit, B sensors at 100, 100, 110 and 110 V and A sensors at 95, 95, 115 and 115 V give the
+  middle ring one set, where mixing them gives two. Likewise a waiting module may be given the only
+  sensor that suits the next, when another would have done.
+- **Boards can sit idle.** A short ring's are set aside before it has sensors for them, so a set or
+  a waiting module further out may go without. Those aren't marked as held in the build dialog.
+- **A reused serial shows the deleted part's history** as well as its own, and the page suggests that
+  serial if it was the highest. It starts with no tests, so a deleted support's failure is gone.
+- **A restore swaps the whole register.** It also undoes later tests, failures included, and its
+  question counts those only as missing log entries.
 
 ## What's proved
 
@@ -146,7 +147,7 @@ swaps in another register, so an older one can undo gluing and bring back void t
   such a module.
 - "Needs attention" has a failure for each failed part that's fitted or is an assembly still in use.
 - Here and below, a failed support is one whose last reading is over the limit, void or not. No job
-  changes that, apart from a test that it passes or deleting its record.
+  clears that, apart from a test that it passes or deleting its record.
 
 **The plan.** These are about the whole plan, as the page gets it.
 
@@ -222,8 +223,9 @@ is also what a backup then gives. Jobs are refused until you agree to replace it
 
 site/src/rules has the rules, with no vars or views. Start at register.stet. job_rules.stet and
 plan_rules.stet say what a job and a plan have to get right, and are used only by claims.
-planner.stet makes the plan from the stock in shelf.stet. site/src/workshop.stet has the saved
-register, and site/src/views has the screens.
+planner.stet makes the plan from the stock in shelf.stet. intake.stet and restoring.stet say what
+pasted rows and a backup would undo. site/src/workshop.stet has the saved register, and
+site/src/views has the screens.
 
 The page uses Stet's look, data tables, pagination, dialogs, toasts, tooltips, popover, combobox,
 file button and icons. These parts might have fitted, and were left out:
