@@ -7,11 +7,11 @@ import ./leftovers { alike_count, has_no_new_set, has_no_set_for }
 import ./matching { Sensor, Tolerance }
 import ./plan_rules {
   are_the_open_positions, are_the_positions, awaits_test, borrows_only_the_next_grade, goes_within,
-  had_its_turn, has_failed_support, has_open_positions, has_positions, is_open, is_position,
-  is_sound_hold, is_sound_kit, is_true_count, is_usable, is_used_within, offers_are_sound,
-  offers_at, offers_in, offers_lowest_grades, parts_are_sound, ring_at, saves_best_boards,
-  saves_best_sensors, serves_nothing_twice, times_promised, turn_of_hold, turn_of_kit,
-  turn_of_offer, will_do,
+  had_its_turn, has_failed_support, has_open_positions, has_positions, is_lowest_left, is_open,
+  is_position, is_sound_hold, is_sound_kit, is_true_count, is_usable, is_used_within,
+  offers_are_sound, offers_at, offers_in, offers_lowest_grades, parts_are_sound, ring_at,
+  saves_best_boards, saves_best_sensors, serves_nothing_twice, times_promised, turn_of_hold,
+  turn_of_kit, turn_of_offer, will_do,
 }
 import ./planning { Hold, Kit, Outlook, Placement, Plan, Position, positions, prospect }
 import ./register { Parts, Register }
@@ -256,6 +256,8 @@ fn Planner.offer_module(edit self, position: Position, ring: Ring) -> Bool {
   }
 
   if take_cheapest(edit @shelf.tested_modules, ring.needs) is some(module) {
+    // This step keeps the search short.
+    prove is_lowest_left(@made, @register.parts, Placement { module, position })
     if is_on_failed_support(@register, position) {
       @made.kept.push(Placement { module, position })
     } else {
