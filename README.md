@@ -20,6 +20,7 @@ affects, and then repair it, swap it or dismantle it.
   says which parts are held for mounted modules.
 - **Parts** lists everything. Register parts one at a time, or paste rows from a spreadsheet. On a
   part's own screen you record tests, and fit, replace, remove or dismantle.
+- **Criteria** has each kind's measurements and their limits, and changes them after a preview.
 - **Log** has everything that was done, and by whom.
 - **Find a serial** takes typing or a scanner. Enter opens only an exact match, ignoring case and
   surrounding spaces, or a row that you've moved to with the arrow keys. Otherwise the page says that
@@ -33,16 +34,36 @@ backup.
 
 ## What was decided
 
-The brief leaves these open. The layout and the test limits are made up, and aren't those of a real
-experiment. They're in site/src/rules/kinds.stet.
+The brief leaves these open. The layout and the criteria that a register starts with are made up, and
+aren't those of a real experiment. They're in kinds.stet and criteria.stet, in site/src/rules.
 
 - A **module** has four sensors and a readout board, which are glued, and a power board, which is
   bolted. One glued part can be replaced without harming the others.
 - A **support** is a wedge with one inner position that needs grade A, two middle ones that need B,
   and three outer ones that need C. The drawing puts eight to a disc, in order of serial.
-- The **grades** are A, B, C, pending and failed, in that order. The latest test counts. An assembly
-  with an empty slot or no valid test is pending at best.
+- The **criteria** give each kind one to four measurements, of which at least one is required.
+  - Each has a name that's unique within its kind, ignoring the case of A to Z, a unit that may be
+    blank, a direction, and limits for A, B and C, each strictly looser than the last.
+  - A new one goes last. Once any part has a reading of one, even a void reading or a written-off
+    part's, it can't be removed, and its unit and direction are fixed.
+  - They belong to the register, and travel in its backups. An empty register, the example, and
+    anything saved before there were criteria all start with the standard ones.
+- A **test** has readings of at least one measurement, and a sensor's has its voltage too.
+- The **grades** are A, B, C, pending and failed, in that order. Each measurement counts by its latest
+  valid reading, and one exactly on a limit earns that grade. With no valid reading, a required one is
+  pending, and an optional one is ignored. A part's own grade is the worst of these, and an assembly
+  with an empty slot is pending at best.
+- A part's screen and "Needs attention" **name the measurements** that fail or are missing. They never
+  put a failure down to a retest, since a change of limits may have caused it.
+- **Changing the criteria** regrades every part from its readings, one kind's criteria at a time.
+  - The preview lists each part whose grade would change, and each support that would start or stop
+    counting as failed, but no written-off part. The log's one entry is in each one's history.
+  - Nothing is saved if another tab has changed any kind's criteria since you began editing, or has
+    changed what the preview lists. An open test or paste dialog records nothing once another tab has
+    changed that kind's criteria.
 - **Fitting or removing** a part voids tests, just as replacing one does.
+- The plan hopes for the best from a **missing reading,** but not from those that a part has. So a
+  module with a grade B reading isn't counted on for the inner ring, even while it's pending.
 - **Suggestions** serve the rings from the inside out, each with the lowest grade that will do. A set
   borrows sensors only from the next grade up, and only once that grade's ring has all it needs.
 - A set is a **spare** only if no ring that it's good enough for is short. Otherwise it goes to that
@@ -61,23 +82,26 @@ experiment. They're in site/src/rules/kinds.stet.
   - The bench says what's held for which module. A held part is in no suggested set, and is never
     the "Best match" for another module. It can still be picked by hand. In the build dialog, its
     line says which module it's held for, and choosing it gives a warning that names both.
-- A support whose latest test **failed** counts as failed until it passes one. A change of modules
-  voids that test like any other, so the grade goes to pending, but the support stays among the
-  failures in "Needs attention", and its screen says that it failed its last test.
+- A support counts as **failed** while any measurement's latest reading fails. A change of modules
+  voids that reading like any other, so the grade goes to pending, but the support stays among the
+  failures in "Needs attention", and its screen says which reading fails.
   - It's offered nothing to mount, though its positions still count in the ring's totals. A module
     can still be fitted by hand.
   - Within each ring, the other supports get the modules in stock first. If a tested one is left
     over for it, "Ready to mount" says that the module is kept for it.
 - **Batches** that differ only in the case of the letters A to Z are one batch, in a failure's list
   and in the table's filter. Each part shows its batch as it was typed.
-- **Pasted rows** have no dates, so an old sheet looks like new tests. The dialog lists each part
-  whose own grade a row would raise, with the old and new grades. A first test doesn't count, but a
-  pass after a void test does. If any is listed, nothing is recorded until you tick that these are
-  new readings, and the tick clears whenever the list changes.
+- **Pasted rows** have the serial, a cell for each measurement in order, and then a sensor's voltage.
+  A blank reading means not measured, and trailing blanks may be left off.
+- Rows have no dates, so **an old sheet** looks like new tests. The dialog lists each part and
+  measurement whose grade a row would raise, with the old and new grades. A measurement's first
+  reading doesn't count, but a pass after a void one does. If any is listed, nothing is recorded until
+  you tick that these are new readings, and the tick clears whenever the list changes.
 - **Restoring a backup** asks first. The question counts and names the parts that the backup has in
   stock but that are glued in, lost or scrapped here, and says how many of this register's log
-  entries the backup lacks. It says neither while the example is showing. You can still go ahead,
-  unless another tab has since changed what it would say, and then you have to choose the file again.
+  entries the backup lacks. It says neither while the example is showing. It always says if the
+  backup's criteria differ. You can still go ahead, unless another tab has since changed what it would
+  say, and then you have to choose the file again.
 - A voltage mismatch, or a grade that's too low for its ring, gets a **warning** and isn't refused,
   since the register has to record what was really built.
 - A dialog on a part's screen stops working if **another tab** does a job on that part, or fits or
