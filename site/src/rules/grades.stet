@@ -25,25 +25,38 @@ pub fn worse(first: Grade, second: Grade) -> Grade {
   if first.meets(second) { second } else { first }
 }
 
-// What a test measures, in the unit of the part's kind. Lower is always better.
+// What a test measures, in the unit of its measurement.
 pub type Figure = Decimal(2)
 pub type Reading = Figure where it >= 0, "A reading can't be negative."
 
-// The highest reading that earns each grade.
-pub data Limits { a: Reading, b: Reading, c: Reading } where a < b < c
+// Which readings are the better ones.
+pub type Direction = lower | higher
+
+pub fn Direction.is_better(self, first: Reading, second: Reading) -> Bool {
+  if self is :lower { first < second } else { first > second }
+}
+
+// The worst reading that earns each grade.
+pub data Limits { better: Direction = :lower, a: Reading, b: Reading, c: Reading }
+  where better.is_better(a, b) and better.is_better(b, c)
 
 pub fn Limits.grade(self, reading: Reading) -> Grade {
-  claim (result == :a) == (reading <= @a)
-  claim (result == :b) == (@a < reading <= @b)
-  claim (result == :c) == (@b < reading <= @c)
-  claim (result == :failed) == (reading > @c)
+  claim (result == :a) == @is_within(reading, @a)
+  claim (result == :b) == (not @is_within(reading, @a) and @is_within(reading, @b))
+  claim (result == :c) == (not @is_within(reading, @b) and @is_within(reading, @c))
+  claim (result == :failed) == not @is_within(reading, @c)
   claim result != :pending
 
-  if reading <= @a { return :a }
-  if reading <= @b { return :b }
-  if reading <= @c { :c } else { :failed }
+  if @better.is_better(@c, reading) { return :failed }
+  if @better.is_better(@b, reading) { return :c }
+  if @better.is_better(@a, reading) { :b } else { :a }
+}
+
+pub spec fn Limits.is_within(self, reading: Reading, limit: Reading) -> Bool {
+  if @better == :higher { reading >= limit } else { reading <= limit }
 }
 
 pub proof fn a_worse_reading_never_grades_higher(limits: Limits, low: Reading, high: Reading) {
-  claim if low <= high { limits.grade(low).meets(limits.grade(high)) }
+  claim if low <= high and limits.better == :lower { limits.grade(low).meets(limits.grade(high)) }
+  claim if low <= high and limits.better == :higher { limits.grade(high).meets(limits.grade(low)) }
 }
