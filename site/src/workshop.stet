@@ -42,6 +42,7 @@ live shown = if @store.value is :sound(saved) { saved } else { the_example() }
 
 pub live book = @shown.book
 pub live register = @book.register
+pub live criteria = @register.criteria
 pub live is_example = @shown.is_example
 pub live is_unreadable = @store.value is :unreadable(_)
 pub live has_save_failed = @store.has_failed
@@ -76,14 +77,14 @@ fn Stored.do_jobs(edit self, jobs: [Job], stamp: parts.Stamp, agreed_raises: [Re
   claim if succeeds {
     old self is :sound(was)
       and self is :sound(now)
-      and are_done(jobs, stamp, was.book.register.parts, now.book.register.parts)
+      and are_done(jobs, stamp, was.book.register, now.book.register)
       and logs(jobs, stamp, was.book.entries, now.book.entries)
   }
 
   claim if succeeds and are_rows(jobs) and agreed_raises is some(agreed) {
     old self is :sound(was)
       and self is :sound(now)
-      and raises_only(was.book.register.parts, now.book.register.parts, agreed)
+      and raises_only(was.book.register, now.book.register, agreed)
   }
 
   if edit self is :sound(saved) {
@@ -97,7 +98,7 @@ fn Stored.do_jobs(edit self, jobs: [Job], stamp: parts.Stamp, agreed_raises: [Re
     spec before = saved.book.register
     saved.book = (copy saved.book).after(jobs, stamp)
     proof if are_rows(jobs) {
-      intake.grades_come_from_rows(jobs, stamp, before, saved.book.register.parts)
+      intake.grades_come_from_rows(jobs, stamp, before, saved.book.register)
     }
 
     if jobs.size == 1 and saved.book.entries.last() is some(entry) { return copy entry.text }

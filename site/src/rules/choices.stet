@@ -21,18 +21,19 @@ pub data Choice {
 
 pub fn Choice.is_suitable(self) -> Bool { not @is_too_low and not @is_mismatched }
 
-pub fn best_match(assembly: Part, offered: [Choice]) -> Text? {
+pub fn best_match(register: Register, assembly: Part, offered: [Choice]) -> Text? {
   claim if result is some(serial) {
-    not assembly.is_failed_support() and any at, choice in offered {
+    not assembly.is_failed_support(register.criteria) and any at, choice in offered {
       choice.serial == serial
         and has_no_concern(choice)
         and every earlier in offered[..at] { not has_no_concern(earlier) }
     }
   } else {
-    assembly.is_failed_support() or every choice in offered { not has_no_concern(choice) }
+    assembly.is_failed_support(register.criteria)
+      or every choice in offered { not has_no_concern(choice) }
   }
 
-  if assembly.is_failed_support() { return none }
+  if assembly.is_failed_support(register.criteria) { return none }
   offered.first_where(
     it => it.is_suitable() and it.wanted_by is none and it.held_for is none
   )?.serial
@@ -49,8 +50,7 @@ pub fn for_slot(
 ) -> List<Choice> {
   // It offers each part that could be fitted, once, and no other.
   claim every it: Text {
-    result.any(choice => choice.serial == it)
-      == is_ready(register.parts, it, assembly.kind.takes(slot))
+    result.any(choice => choice.serial == it) == is_ready(register, it, assembly.kind.takes(slot))
   }
 
   claim result.all_distinct(choice => choice.serial)
@@ -80,7 +80,7 @@ pub fn for_slot(
 
     invariant every it: Text {
       found.any(choice => choice.serial == it)
-        == (earns(register.parts, it, :c) and any i in 0..at { stocked[i].serial == it })
+        == (earns(register, it, :c) and any i in 0..at { stocked[i].serial == it })
     }
 
     invariant found.all_distinct(choice => choice.serial)
@@ -226,13 +226,14 @@ pub proof fn the_best_match_does_no_harm(
 ) {
   spec all = register.parts
   claim if for_slot(register, assembly, slot, tolerance, plan) returns offered
-      and best_match(assembly, offered) is some(best) {
-    is_ready(all, best, assembly.kind.takes(slot))
+      and best_match(register, assembly, offered) is some(best) {
+    is_ready(register, best, assembly.kind.takes(slot))
       and (if assembly.kind is :support {
-        earns(all, best, ring_of(slot).needs) and not assembly.is_support_over_limit()
+        earns(register, best, ring_of(slot).needs)
+          and not assembly.is_support_over_limit(register.criteria)
       })
       and (if assembly.kind is :module and assembly.place is :fitted(_, position) {
-        earns(all, best, ring_of(position).needs)
+        earns(register, best, ring_of(position).needs)
       })
       and is_close_to_the_rest(all, best, assembly, slot, tolerance)
       and if plan.holds.any(hold => hold.parts.has(best)) {

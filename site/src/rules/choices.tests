@@ -16,7 +16,7 @@ test "the closest sensor isn't the best match if it would leave another slot unf
   for volts in [97, 108, 109] { stock(edit register, "V{volts}", :sensor, :a, volts) }
   offered = for_slot(register, register.part("M1"), 0, 10, planning.plan(register, 10))
   expect offered.map(it => it.serial) == ["V108", "V109", "V97"]
-    and best_match(register.part("M1"), offered) == "V108"
+    and best_match(register, register.part("M1"), offered) == "V108"
 }
 
 test "a held part is the best match for its own slot, and is only on offer for other modules" (
@@ -30,7 +30,7 @@ test "a held part is the best match for its own slot, and is only on offer for o
       for hold in plan.holds {
         fitting = hold.parts.filter(it => module.kind.takes(slot) == register.parts[it].kind)
         expect fitting.all(serial => offered.any(it => it.serial == serial))
-        is_best = best_match(module, offered) is some(best) and fitting.has(best)
+        is_best = best_match(register, module, offered) is some(best) and fitting.has(best)
         if hold.module != module.serial {
           expect not is_best
         } else if occupant is none {

@@ -2,6 +2,7 @@
 // rules.
 import random
 import time
+import ./criteria
 import ./grades { Figure, Grade, Reading }
 import ./kinds { Kind }
 import ./logbook { Job, Logbook }
@@ -52,7 +53,7 @@ fn Story.add(edit self, kind: Kind, batch: Str) -> Text {
 }
 
 fn Story.test(edit self, serial: Str, grade: Grade, volts: Volts? = none) {
-  limits = @book.register.part(serial).kind.gauge().limits
+  limits = criteria.standard.of(@book.register.part(serial).kind)[0].limits
   (low, high) = match grade {
     :a => (limits.a.units * 6 / 10, limits.a.units)
     :b => (limits.a.units, limits.b.units)
@@ -104,7 +105,9 @@ fn Story.build_and_mount(edit self, count: Int) {
   }
 
   for support in planning.supports(@book.register) {
-    if not support.slots.has(none) and support.own_grade() == :pending { @test(support.serial, :a) }
+    if not support.slots.has(none) and support.own_grade(@book.register.criteria) == :pending {
+      @test(support.serial, :a)
+    }
   }
 }
 

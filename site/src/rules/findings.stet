@@ -15,7 +15,7 @@ pub fn all(register: Register, tolerance: Tolerance) -> List<Finding> {
   // if it's void.
   claim every serial, part in register.parts {
     result.any(it => it.serial == serial and it.severity == :failure)
-      == ((part.own_grade() == :failed or part.is_support_over_limit())
+      == ((part.own_grade(register.criteria) == :failed or part.is_support_over_limit(register.criteria))
         and (part.place is :fitted(_, _)
           or (part.place == :stock and part.kind is :module | :support)))
   }
@@ -33,15 +33,15 @@ pub fn all(register: Register, tolerance: Tolerance) -> List<Finding> {
 
 fn worst_trouble(register: Register, part: Part, tolerance: Tolerance) -> (Severity, Text)? {
   claim (result is some((:failure, _)))
-    == (part.own_grade() == :failed or part.is_support_over_limit())
+    == (part.own_grade(register.criteria) == :failed or part.is_support_over_limit(register.criteria))
 
-  if part.own_grade() == :failed {
+  if part.own_grade(register.criteria) == :failed {
     holders = register.holders(part.serial)
     if holders.is_empty() { return (:failure, "Failed its test.") }
     return (:failure, "Failed a retest, and takes {wording.list(holders)} with it.")
   }
 
-  if part.is_failed_support() {
+  if part.is_failed_support(register.criteria) {
     return (:failure, "Failed its last test, and hasn't been retested since its modules changed.")
   }
 
@@ -55,16 +55,16 @@ fn worst_trouble(register: Register, part: Part, tolerance: Tolerance) -> (Sever
 
   spread = matching.spread(register.voltages(register.held_by(part.serial)))
   if spread > tolerance { return (:doubt, "Its sensors are {spread} V apart.") }
-  (:chore, try chore(part))
+  (:chore, try chore(register, part))
 }
 
 // A support's empty positions aren't a chore, since the plan deals with those.
-fn chore(part: Part) -> Text? {
+fn chore(register: Register, part: Part) -> Text? {
   if part.slots.has(none) {
     return if part.kind is :module { "Has an empty slot." } else { none }
   }
 
-  if part.own_grade() != :pending { return none }
+  if part.own_grade(register.criteria) != :pending { return none }
   if part.tests.is_empty() {
     "Is waiting for its first test."
   } else {

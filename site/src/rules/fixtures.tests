@@ -1,4 +1,5 @@
 // Short ways for a test to stock a register.
+import ./criteria
 import ./grades { Grade, Reading }
 import ./kinds { Kind }
 import ./parts { Measurement, Stamp, Test, Volts }
@@ -8,7 +9,7 @@ pub const stamp = Stamp { at: Moment.epoch(), by: "Ada" }
 
 // Returns a measurement that earns this grade.
 pub fn earning(kind: Kind, grade: Grade, volts: Volts = 100) -> Measurement {
-  limits = kind.gauge().limits
+  limits = criteria.standard.of(kind)[0].limits
   reading: Reading = match grade {
     :a => limits.a
     :b => limits.b

@@ -16,7 +16,8 @@ pub fn regrades(register: Register, serial: Str, measured: Measurement) -> List<
     }
   }
 
-  claim if succeeds and measured.reading > register.parts[serial].kind.gauge().limits.c {
+  claim if succeeds
+      and measured.reading > register.criteria.of(register.parts[serial].kind)[0].limits.c {
     every change in result { change.to == :failed }
   }
 
@@ -32,12 +33,13 @@ pub fn causes(register: Register, serial: Str) -> List<Part> {
   claim every it, part in register.parts {
     result.has(part)
       == ((it == serial or is_inside(register.parts, it, serial))
-        and (part.own_grade() == :failed or part.is_support_over_limit())
+        and (part.own_grade(register.criteria) == :failed
+          or part.is_support_over_limit(register.criteria))
         and not part.is_gone())
   }
 
   found = ([Text(serial)] + register.contents(serial)).filter_map(it => register.parts.get(it))
-  found.filter(part => part.has_failed() and not part.is_gone())
+  found.filter(part => part.has_failed(register.criteria) and not part.is_gone())
 }
 
 pub data Impact {
@@ -57,7 +59,9 @@ pub fn of(register: Register, part: Part) -> Impact {
 
   claim every it: Text {
     result.bolted.has(it)
-      == (is_neighbor(all, it, part.serial) and not is_glued(all, it) and earns(all, it, :pending))
+      == (is_neighbor(all, it, part.serial)
+        and not is_glued(all, it)
+        and earns(register, it, :pending))
   }
 
   claim every it: Text { result.batch_mates.has(it) == shares_batch(all, it, part) }
@@ -102,9 +106,7 @@ fn neighbors_of(register: Register, chain: [Text]) -> List<Text> {
 fn reusable(register: Register, serials: [Text]) -> List<Text> {
   claim every it: Text {
     result.has(it)
-      == (serials.has(it)
-        and not is_glued(register.parts, it)
-        and earns(register.parts, it, :pending))
+      == (serials.has(it) and not is_glued(register.parts, it) and earns(register, it, :pending))
   }
 
   serials.filter(it => not register.parts[it].kind.is_glued and register.grade(it) != :failed)
@@ -168,13 +170,14 @@ pub proof fn a_retest_reaches_its_assemblies_alone(
   other: Text,
 ) {
   require before.parts.has(serial) and after.parts.has(serial) and before.parts.has(other)
+  require after.criteria == before.criteria
   require only_sets(before.parts, after.parts, serial, Part {
     ..before.parts[serial],
     tests: after.parts[serial].tests,
   })
 
   claim if other == serial or is_inside(before.parts, serial, other) {
-    if after.parts[serial].own_grade() == :failed { after.grade(other) == :failed }
+    if after.parts[serial].own_grade(after.criteria) == :failed { after.grade(other) == :failed }
   } else {
     after.grade(other) == before.grade(other)
   }

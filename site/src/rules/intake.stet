@@ -7,16 +7,20 @@ import ./job_rules { are_done }
 import ./kinds { Kind }
 import ./logbook { Job }
 import ./parts { Measurement, Part, Stamp, Volts, is_serial, tidy_serial }
-import ./register { Parts, Register }
+import ./register { Register }
 import ./wording
 
 pub data Intake { jobs: List<Job> = [], problems: List<Text> = [] }
 
 // Returns the serials of the parts whose test fails.
-pub fn Intake.failures(self, kind: Kind) -> List<Text> {
+pub fn Intake.failures(self, register: Register, kind: Kind) -> List<Text> {
   @jobs.filter_map(job => {
     :record(serial, measured) = job else return none
-    if kind.gauge().limits.grade(measured.reading) == :failed { some(serial) } else { none }
+    if register.criteria.of(kind)[0].limits.grade(measured.reading) == :failed {
+      some(serial)
+    } else {
+      none
+    }
   })
 }
 
@@ -27,24 +31,27 @@ pub fn raises(register: Register, jobs: [Job]) -> List<Regrade> {
     result.has(it)
       == (register.parts.get(it.serial) is some(part)
         and not part.tests.is_empty()
-        and it.from == part.own_grade()
+        and it.from == part.own_grade(register.criteria)
         and it.to.rank > it.from.rank
-        and has_test(jobs, part, it.to))
+        and has_test(register, jobs, part, it.to))
   }
 
   jobs.filter_map(job => {
     :record(serial, measured) = job else return none
     part = try register.parts.get(serial)
-    (from, to) = (part.own_grade(), part.kind.gauge().limits.grade(measured.reading))
+    (from, to) = (
+      part.own_grade(register.criteria),
+      register.criteria.of(part.kind)[0].limits.grade(measured.reading),
+    )
     if part.tests.is_empty() or from.meets(to) { none } else { some(Regrade { serial, from, to }) }
   })
 }
 
-spec fn has_test(jobs: [Job], part: Part, grade: Grade) -> Bool {
+spec fn has_test(register: Register, jobs: [Job], part: Part, grade: Grade) -> Bool {
   any job in jobs {
     job is :record(serial, measured)
       and serial == part.serial
-      and part.kind.gauge().limits.grade(measured.reading) == grade
+      and register.criteria.of(part.kind)[0].limits.grade(measured.reading) == grade
   }
 }
 
@@ -54,36 +61,39 @@ pub spec fn are_rows(jobs: [Job]) -> Bool {
 }
 
 // This is the harm, stated without the jobs: no tested part's own grade goes up unless it's named.
-pub spec fn raises_only(before: Parts, after: Parts, named: [Regrade]) -> Bool {
-  every serial, was in before {
+pub spec fn raises_only(before: Register, after: Register, named: [Regrade]) -> Bool {
+  every serial, was in before.parts {
     if not was.tests.is_empty()
-        and after.get(serial) is some(now)
-        and now.own_grade().rank > was.own_grade().rank {
-      named.has(Regrade { serial, from: was.own_grade(), to: now.own_grade() })
+        and after.parts.get(serial) is some(now)
+        and now.own_grade(after.criteria).rank > was.own_grade(before.criteria).rank {
+      named.has(Regrade {
+        serial,
+        from: was.own_grade(before.criteria),
+        to: now.own_grade(after.criteria),
+      })
     }
   }
 }
 
 // Rows leave each part with the grade that it had, or with that of one of their tests.
-spec fn follows_rows(jobs: [Job], before: Parts, after: Parts) -> Bool {
-  every serial, was in before {
-    after.get(serial) is some(now)
+spec fn follows_rows(jobs: [Job], before: Register, after: Register) -> Bool {
+  after.criteria == before.criteria and every serial, was in before.parts {
+    after.parts.get(serial) is some(now)
       and (now.kind, now.void_count) == (was.kind, was.void_count)
       and now.void_count <= now.tests.size
-      and (now.own_grade() == was.own_grade() or has_test(jobs, was, now.own_grade()))
+      and (now.own_grade(after.criteria) == was.own_grade(before.criteria)
+        or has_test(before, jobs, was, now.own_grade(after.criteria)))
   }
 }
 
-pub proof fn grades_come_from_rows(jobs: [Job], stamp: Stamp, before: Register, after: Parts) {
-  require are_rows(jobs) and are_done(jobs, stamp, before.parts, after)
-  claim follows_rows(jobs, before.parts, after)
+pub proof fn grades_come_from_rows(jobs: [Job], stamp: Stamp, before: Register, after: Register) {
+  require are_rows(jobs) and are_done(jobs, stamp, before, after)
+  claim follows_rows(jobs, before, after)
 
   if jobs.size > 0 {
     earlier = jobs[..jobs.size - 1]
-    prove every between: Parts {
-      if are_done(earlier, stamp, before.parts, between) {
-        follows_rows(earlier, before.parts, between)
-      }
+    prove every between: Register {
+      if are_done(earlier, stamp, before, between) { follows_rows(earlier, before, between) }
     } by {
       grades_come_from_rows(earlier, stamp, before, between)
     }

@@ -3,51 +3,55 @@ import ./kinds { Kind }
 import ./logbook { Entry, Job }
 import ./parts { Part, Stamp, Test, is_serial }
 import ./register {
-  Parts, earns, is_loose_and_empty, is_new, keeps_records, only_moves, only_sets, place_once_out,
+  Parts, Register, earns, is_loose_and_empty, is_new, keeps_records, only_moves, only_sets, place_once_out,
   voids_tests_around,
 }
 import ./salvage { is_dismantled, is_standing_assembly }
 
 // These are the jobs that mustn't be refused.
-pub spec fn is_fair(job: Job, all: Parts) -> Bool {
+pub spec fn is_fair(job: Job, register: Register) -> Bool {
   match job {
-    :add(serial, _, _) => is_serial(serial) and not all.has(serial)
-    :record(serial, measured) => all.get(serial) is some(part)
+    :add(serial, _, _) => is_serial(serial) and not register.parts.has(serial)
+    :record(serial, measured) => register.parts.get(serial) is some(part)
       and not part.is_gone()
       and (measured.volts is not none) == (part.kind == :sensor)
     :build(serial, parts) => is_serial(serial)
-      and not all.has(serial)
+      and not register.parts.has(serial)
       and parts.all_distinct(it => it)
-      and every slot in 0..parts.size { is_ready(all, parts[slot], Kind.module.takes(slot)) }
-    :fit(serial, assembly, slot) => all.get(assembly) is some(holder)
+      and every slot in 0..parts.size { is_ready(register, parts[slot], Kind.module.takes(slot)) }
+    :fit(serial, assembly, slot) => register.parts.get(assembly) is some(holder)
       and not holder.is_gone()
-      and is_ready(all, serial, holder.kind.takes(slot))
+      and is_ready(register, serial, holder.kind.takes(slot))
       and holder.slots.get(slot) is some(none)
-    :replace(serial, replacement) => all.get(serial) is some(part)
+    :replace(serial, replacement) => register.parts.get(serial) is some(part)
       and part.place is :fitted(_, _)
-      and is_ready(all, replacement, part.kind)
-    :remove(serial) => all.get(serial)?.place is some(:fitted(_, _))
-    :dismantle(serial, _) => is_standing_assembly(all, serial)
-    :scrap(serial) | :delete(serial) => is_loose_and_empty(all, serial)
+      and is_ready(register, replacement, part.kind)
+    :remove(serial) => register.parts.get(serial)?.place is some(:fitted(_, _))
+    :dismantle(serial, _) => is_standing_assembly(register.parts, serial)
+    :scrap(serial) | :delete(serial) => is_loose_and_empty(register.parts, serial)
   }
 }
 
-pub spec fn is_ready(all: Parts, serial: Text, kind: Kind?) -> Bool {
-  all.get(serial) is some(part)
+pub spec fn is_ready(register: Register, serial: Text, kind: Kind?) -> Bool {
+  register.parts.get(serial) is some(part)
     and kind == part.kind
     and part.place == :stock
-    and earns(all, serial, :c)
+    and earns(register, serial, :c)
 }
 
 // Each job is done in turn, to what the one before it left, and nothing else happens.
-pub spec fn are_done(jobs: [Job], stamp: Stamp, before: Parts, after: Parts) -> Bool {
+pub spec fn are_done(jobs: [Job], stamp: Stamp, before: Register, after: Register) -> Bool {
   last = jobs.last() else return identical(after, before)
-  any between: Parts {
+  any between: Register {
     are_done(jobs[..jobs.size - 1], stamp, before, between) and is_done(last, stamp, between, after)
   }
 }
 
-pub spec fn is_done(job: Job, stamp: Stamp, before: Parts, after: Parts) -> Bool {
+pub spec fn is_done(job: Job, stamp: Stamp, before: Register, after: Register) -> Bool {
+  after.criteria == before.criteria and is_done_to_parts(job, stamp, before.parts, after.parts)
+}
+
+spec fn is_done_to_parts(job: Job, stamp: Stamp, before: Parts, after: Parts) -> Bool {
   match job {
     :add(serial, kind, batch) => after.get(serial) is some(now)
       and is_new(now, kind, batch)
@@ -77,17 +81,17 @@ pub spec fn is_done(job: Job, stamp: Stamp, before: Parts, after: Parts) -> Bool
 pub proof fn only_a_pass_clears_a_support(
   job: Job,
   stamp: Stamp,
-  before: Parts,
-  after: Parts,
+  before: Register,
+  after: Register,
   support: Text,
 ) {
   require is_done(job, stamp, before, after)
-  require before.get(support) is some(was) and was.is_support_over_limit()
-  claim (after.get(support) is some(now) and now.is_support_over_limit())
+  require before.parts.get(support) is some(was) and was.is_support_over_limit(before.criteria)
+  claim (after.parts.get(support) is some(now) and now.is_support_over_limit(after.criteria))
     or job == :delete(support)
     or (job is :record(serial, measured)
       and serial == support
-      and Kind.support.gauge().limits.grade(measured.reading).is_pass())
+      and before.criteria.of(Kind.support)[0].limits.grade(measured.reading).is_pass())
 }
 
 // The new module is in stock and untested, with the parts in its slots in the order given.

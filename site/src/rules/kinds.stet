@@ -1,5 +1,5 @@
-// The detector's design: the kinds of part, how each is tested, and what goes in each slot.
-import ./grades { Grade, Limits }
+// The detector's design: the kinds of part, and what goes in each slot.
+import ./grades { Grade }
 
 // `depth` is how many layers of parts there are inside one.
 pub table Kind | label: Str      | noun: Str       | prefix: Str | depth: Size | is_glued: Bool {
@@ -11,21 +11,6 @@ pub table Kind | label: Str      | noun: Str       | prefix: Str | depth: Size |
 }
 
 pub fn Kind.is_assembly(self) -> Bool { @depth > 0 }
-
-// The measurement that a kind of part is graded by.
-pub data Gauge { name: Text, unit: Text, limits: Limits }
-
-pub fn Kind.gauge(self) -> Gauge {
-  (name, unit, limits) = match self {
-    :sensor => ("Leakage current", "µA", Limits { a: 1, b: 2.5, c: 5 })
-    :readout => ("Dead channels", "%", Limits { a: 0.1, b: 0.5, c: 1 })
-    :power => ("Output ripple", "mV", Limits { a: 10, b: 20, c: 35 })
-    :module => ("Noise", "e⁻", Limits { a: 700, b: 850, c: 1000 })
-    :support => ("Temperature rise", "K", Limits { a: 5, b: 8, c: 12 })
-  }
-
-  Gauge { name, unit, limits }
-}
 
 // A support is a wedge that points at the beam. Radiation is fiercest there, so the nearer a ring
 // is, the better the grade that it needs.

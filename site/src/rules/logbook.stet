@@ -34,17 +34,15 @@ pub fn Logbook.new() -> Logbook { Logbook {} }
 // Returns the book as it is after the jobs. If one is refused there's no result, so a caller can't
 // be left with a job that's half done.
 pub fn Logbook.after(take self, jobs: [Job], stamp: Stamp) -> Logbook {
-  claim if succeeds {
-    are_done(jobs, stamp, old @register.parts, result.register.parts)
-  }
+  claim if succeeds { are_done(jobs, stamp, old @register, result.register) }
 
-  claim if jobs is [job] and is_fair(job, old @register.parts) { succeeds }
+  claim if jobs is [job] and is_fair(job, old @register) { succeeds }
 
   // Each job adds one entry to the log, and the earlier entries stay as they are.
   claim if succeeds { logs(jobs, stamp, old @entries, result.entries) }
 
   for at, job in jobs {
-    invariant are_done(jobs[..at], stamp, old @register.parts, @register.parts)
+    invariant are_done(jobs[..at], stamp, old @register, @register)
     invariant logs(jobs[..at], stamp, old @entries, @entries)
 
     serials = concerned(@register, job)
@@ -53,7 +51,7 @@ pub fn Logbook.after(take self, jobs: [Job], stamp: Stamp) -> Logbook {
     voided = tested.filter(
       it => @register.parts.get(it) is some(part)
         and not part.is_gone()
-        and part.own_grade() == :pending
+        and part.own_grade(@register.criteria) == :pending
     )
     if not voided.is_empty() { text += " This voided the tests of {wording.list(voided)}." }
     @entries.push(Entry { stamp, text, serials })
@@ -80,8 +78,8 @@ fn concerned(register: Register, job: Job) -> List<Text> {
 
 // Does a job, and returns the log's sentence for it.
 fn perform(edit register: Register, job: Job, stamp: Stamp) -> Text {
-  claim if is_fair(job, old register.parts) { succeeds }
-  claim if succeeds { is_done(job, stamp, old register.parts, register.parts) }
+  claim if is_fair(job, old register) { succeeds }
+  claim if succeeds { is_done(job, stamp, old register, register) }
 
   match job {
     :add(serial, kind, batch) => {
@@ -125,7 +123,7 @@ fn perform(edit register: Register, job: Job, stamp: Stamp) -> Text {
 }
 
 fn build(edit register: Register, serial: Text, parts: List<Text>) {
-  claim if is_fair(:build(serial, parts), old register.parts) { succeeds }
+  claim if is_fair(:build(serial, parts), old register) { succeeds }
   claim if succeeds { is_built(old register.parts, register.parts, serial, parts) }
 
   register.add(serial, :module)
@@ -136,13 +134,14 @@ fn build(edit register: Register, serial: Text, parts: List<Text>) {
       register.parts.get(it)?.void_count == was.void_count
     }
 
-    prove if is_fair(:build(serial, parts), old register.parts) {
-      is_ready(register.parts, part, Kind.module.takes(slot))
+    prove if is_fair(:build(serial, parts), old register) {
+      is_ready(register, part, Kind.module.takes(slot))
     } by {
-      prove is_ready(old register.parts, part, Kind.module.takes(slot))
+      prove is_ready(old register, part, Kind.module.takes(slot))
       prove not parts[..slot].has(part)
       prove register.parts[part].slots.is_empty() and (old register).parts[part].slots.is_empty()
-      prove register.parts[part].own_grade() == (old register).parts[part].own_grade()
+      prove register.parts[part].own_grade(register.criteria)
+        == (old register).parts[part].own_grade(register.criteria)
     }
 
     register.fit(part, serial, slot)
@@ -151,15 +150,15 @@ fn build(edit register: Register, serial: Text, parts: List<Text>) {
 
 // Returns the assembly that the replacement is now in.
 fn swap(edit register: Register, serial: Text, replacement: Text) -> Text {
-  claim if is_fair(:replace(serial, replacement), old register.parts) { succeeds }
+  claim if is_fair(:replace(serial, replacement), old register) { succeeds }
   claim if succeeds {
     is_replaced(old register.parts, register.parts, serial, replacement)
   }
 
   :fitted(assembly, slot) = copy register.part(serial).place else fail Refusal.not_fitted(serial)
   register.remove(serial)
-  prove if is_fair(:replace(serial, replacement), old register.parts) {
-    earns(register.parts, replacement, :c)
+  prove if is_fair(:replace(serial, replacement), old register) {
+    earns(register, replacement, :c)
   } by {
     prove assembly != replacement and not is_inside(old register.parts, assembly, replacement)
     grade_follows_contents(old register, register, replacement)
@@ -171,9 +170,9 @@ fn swap(edit register: Register, serial: Text, replacement: Text) -> Text {
 }
 
 fn test_report(register: Register, part: Part) -> Text {
-  report = "Tested {part.serial}: {wording.latest_test(part)}, {wording.grade(part.own_grade())}."
+  report = "Tested {part.serial}: {wording.latest_test(register.criteria, part)}, {wording.grade(part.own_grade(register.criteria))}."
   overall = register.grade(part.serial)
-  if overall == part.own_grade() { return report }
+  if overall == part.own_grade(register.criteria) { return report }
   "{report} Because of its parts, it's {wording.grade(overall)} overall."
 }
 

@@ -1,4 +1,5 @@
 // What the register knows about one part. A module and a support are parts too.
+import ./criteria { Criteria }
 import ./grades { Grade, Reading }
 import ./kinds { Kind }
 
@@ -45,36 +46,36 @@ pub fn Part.holder(self) -> Text? {
 }
 
 // Returns the grade of the latest test, without regard to what's inside the part.
-pub fn Part.own_grade(self) -> Grade {
+pub fn Part.own_grade(self, criteria: Criteria) -> Grade {
   claim (result == :pending) == (@void_count >= @tests.size)
 
   // The latest test decides, whether it's better or worse than those before it.
   claim if result != :pending and @tests.last() is some(latest) {
-    result == @kind.gauge().limits.grade(latest.measured.reading)
+    result == criteria.of(@kind)[0].limits.grade(latest.measured.reading)
   }
 
   if @void_count >= @tests.size { return :pending }
-  @kind.gauge().limits.grade(@tests[@tests.size - 1].measured.reading)
+  criteria.of(@kind)[0].limits.grade(@tests[@tests.size - 1].measured.reading)
 }
 
 // Only the support's own test counts, since a failed module fails its support too. It counts even
 // if it's void, since changing the modules doesn't mend the support.
-pub fn Part.is_failed_support(self) -> Bool {
-  claim result == @is_support_over_limit()
+pub fn Part.is_failed_support(self, criteria: Criteria) -> Bool {
+  claim result == @is_support_over_limit(criteria)
 
   @kind is :support
     and @tests.last() is some(latest)
-    and @kind.gauge().limits.grade(latest.measured.reading) == :failed
+    and criteria.of(@kind)[0].limits.grade(latest.measured.reading) == :failed
 }
 
 // Whether the part itself has failed, without regard to what's inside it.
-pub fn Part.has_failed(self) -> Bool { @own_grade() == :failed or @is_failed_support() }
+pub fn Part.has_failed(self, criteria: Criteria) -> Bool { @own_grade(criteria) == :failed or @is_failed_support(criteria) }
 
 // This goes by the readings alone, so nothing that voids a test can change it.
-pub spec fn Part.is_support_over_limit(self) -> Bool {
+pub spec fn Part.is_support_over_limit(self, criteria: Criteria) -> Bool {
   @kind == :support
     and @tests.last() is some(latest)
-    and latest.measured.reading > Kind.support.gauge().limits.c
+    and latest.measured.reading > criteria.of(Kind.support)[0].limits.c
 }
 
 pub fn Part.volts(self) -> Volts? {

@@ -6,18 +6,18 @@ import ./leftovers { has_no_set_for }
 import ./matching { Sensor, times_in }
 import ./parts { Part }
 import ./planning { Hold, Kit, Outlook, Placement, Plan, Position }
-import ./register { Parts, earns, is_fitted_in, is_inside }
+import ./register { Parts, Register, earns, is_fitted_in, is_inside }
 
 pub spec fn promises_nothing_twice(made: Plan) -> Bool {
   every serial: Text { times_promised(made, serial) <= 1 }
 }
 
-pub spec fn parts_are_sound(made: Plan, all: Parts, tolerance: Int) -> Bool {
-  (every kit in made.kits { is_sound_kit(all, kit, tolerance) })
+pub spec fn parts_are_sound(made: Plan, register: Register, tolerance: Int) -> Bool {
+  (every kit in made.kits { is_sound_kit(register, kit, tolerance) })
     and (every kit in made.set_aside {
-      kit.ring is not none and kit.sensors.is_empty() and has_sound_boards(all, kit)
+      kit.ring is not none and kit.sensors.is_empty() and has_sound_boards(register, kit)
     })
-    and every hold in made.holds { is_sound_hold(all, hold, tolerance) }
+    and every hold in made.holds { is_sound_hold(register, hold, tolerance) }
 }
 
 pub spec fn times_promised(made: Plan, serial: Text) -> Int {
@@ -39,62 +39,62 @@ pub spec fn times_in_kit(kit: Kit, serial: Text) -> Int {
 
 // A module is offered only for a real position whose ring it's good enough for. It's ready to
 // mount only if it has passed its tests and the support hasn't failed.
-pub spec fn offers_are_sound(made: Plan, all: Parts) -> Bool {
+pub spec fn offers_are_sound(made: Plan, register: Register) -> Bool {
   (every it in made.placements {
-    is_tested_offer(all, it) and not has_failed_support(all, it.position)
+    is_tested_offer(register, it) and not has_failed_support(register, it.position)
   })
     and (every it in made.kept {
-      is_tested_offer(all, it) and has_failed_support(all, it.position)
+      is_tested_offer(register, it) and has_failed_support(register, it.position)
     })
     and every it in made.awaited {
-      is_position(all, it.position)
-        and awaits_test(all, it.module)
-        and could_earn(all, it.module, ring_at(it.position).needs)
+      is_position(register.parts, it.position)
+        and awaits_test(register, it.module)
+        and could_earn(register, it.module, ring_at(it.position).needs)
     }
 }
 
-pub spec fn is_tested_offer(all: Parts, offer: Placement) -> Bool {
-  is_position(all, offer.position)
-    and is_ready(all, offer.module, :module)
-    and earns(all, offer.module, ring_at(offer.position).needs)
+pub spec fn is_tested_offer(register: Register, offer: Placement) -> Bool {
+  is_position(register.parts, offer.position)
+    and is_ready(register, offer.module, :module)
+    and earns(register, offer.module, ring_at(offer.position).needs)
 }
 
 // A set is four usable sensors within the voltage limit. They and its boards are good enough for
 // its ring.
-pub spec fn is_sound_kit(all: Parts, kit: Kit, tolerance: Int) -> Bool {
+pub spec fn is_sound_kit(register: Register, kit: Kit, tolerance: Int) -> Bool {
   opaque
 
   needed = kit.ring?.needs else Grade.c
   kit.sensors.size == 4
     and (every one in kit.sensors {
-      is_usable(all, one)
+      is_usable(register, one)
         and one.grade.meets(needed)
         and every other in kit.sensors { one.volts - other.volts <= tolerance }
     })
-    and has_sound_boards(all, kit)
+    and has_sound_boards(register, kit)
 }
 
-pub spec fn has_sound_boards(all: Parts, kit: Kit) -> Bool {
+pub spec fn has_sound_boards(register: Register, kit: Kit) -> Bool {
   needed = kit.ring?.needs else Grade.c
-  (if kit.readout is some(board) { will_do(all, board, :readout, needed) })
-    and if kit.power is some(board) { will_do(all, board, :power, needed) }
+  (if kit.readout is some(board) { will_do(register, board, :readout, needed) })
+    and if kit.power is some(board) { will_do(register, board, :power, needed) }
 }
 
 // Parts are held only for a mounted module that they'd complete, and make good enough for its ring.
-pub spec fn is_sound_hold(all: Parts, hold: Hold, tolerance: Int) -> Bool {
+pub spec fn is_sound_hold(register: Register, hold: Hold, tolerance: Int) -> Bool {
   opaque
 
-  all.get(hold.module) is some(module)
+  register.parts.get(hold.module) is some(module)
     and module.kind == :module
     and module.place is :fitted(_, slot)
     and module.slots.has(none)
-    and could_earn(all, hold.module, ring_of(slot).needs)
-    and completes(all, hold.parts, module, ring_of(slot).needs, tolerance)
+    and could_earn(register, hold.module, ring_of(slot).needs)
+    and completes(register, hold.parts, module, ring_of(slot).needs, tolerance)
 }
 
 // There's one part for each empty slot, in the order of the slots.
 pub spec fn completes(
-  all: Parts,
+  register: Register,
   parts: [Text],
   module: Part,
   needed: Grade,
@@ -104,14 +104,14 @@ pub spec fn completes(
   missing = module.slots[..4].count(held => held is none)
   (lacks_readout, lacks_power) = (module.slots[4] is none, module.slots[5] is none)
   parts.size == missing + Int(lacks_readout) + Int(lacks_power)
-    and (missing == 0 or are_sensors_for(all, parts[..missing], module.serial, needed, tolerance))
-    and (not lacks_readout or will_do(all, parts[missing], :readout, needed))
-    and (not lacks_power or will_do(all, parts[parts.size - 1], :power, needed))
+    and (missing == 0 or are_sensors_for(register, parts[..missing], module.serial, needed, tolerance))
+    and (not lacks_readout or will_do(register, parts[missing], :readout, needed))
+    and (not lacks_power or will_do(register, parts[parts.size - 1], :power, needed))
 }
 
 // With these added, all of the module's sensors are within the voltage limit.
 pub spec fn are_sensors_for(
-  all: Parts,
+  register: Register,
   added: [Text],
   module: Text,
   needed: Grade,
@@ -119,10 +119,10 @@ pub spec fn are_sensors_for(
 ) -> Bool {
   opaque
 
-  (every it in added { will_do(all, it, :sensor, needed) }) and every one, first in all {
-    every other, second in all {
-      if (added.has(one) or is_fitted_in(all, one, module))
-          and (added.has(other) or is_fitted_in(all, other, module))
+  (every it in added { will_do(register, it, :sensor, needed) }) and every one, first in register.parts {
+    every other, second in register.parts {
+      if (added.has(one) or is_fitted_in(register.parts, one, module))
+          and (added.has(other) or is_fitted_in(register.parts, other, module))
           and first.volts() is some(high)
           and second.volts() is some(low) {
         high - low <= tolerance
@@ -131,11 +131,11 @@ pub spec fn are_sensors_for(
   }
 }
 
-pub spec fn will_do(all: Parts, serial: Text, kind: Kind, needed: Grade) -> Bool {
-  all.get(serial) is some(part)
+pub spec fn will_do(register: Register, serial: Text, kind: Kind, needed: Grade) -> Bool {
+  register.parts.get(serial) is some(part)
     and part.kind == kind
     and part.place == :stock
-    and part.own_grade().meets(needed)
+    and part.own_grade(register.criteria).meets(needed)
 }
 
 pub spec fn is_position(all: Parts, position: Position) -> Bool {
@@ -147,25 +147,25 @@ pub spec fn is_position(all: Parts, position: Position) -> Bool {
 
 pub spec fn ring_at(position: Position) -> Ring { ring_of(position.slot) }
 
-pub spec fn has_failed_support(all: Parts, position: Position) -> Bool {
-  all.get(position.support) is some(support) and support.is_support_over_limit()
+pub spec fn has_failed_support(register: Register, position: Position) -> Bool {
+  register.parts.get(position.support) is some(support) and support.is_support_over_limit(register.criteria)
 }
 
 // There's one outlook for each ring, from the inside out, and its counts are those of its
 // positions.
-pub spec fn counts_are_true(made: Plan, all: Parts) -> Bool {
+pub spec fn counts_are_true(made: Plan, register: Register) -> Bool {
   made.outlooks.size == Ring.all.size and every at, outlook in made.outlooks {
-    Int(outlook.ring) == at and is_true_count(outlook, made, all)
+    Int(outlook.ring) == at and is_true_count(outlook, made, register)
   }
 }
 
 // What's short is the positions that need a module, less the modules and sets that the plan has for
 // them.
-pub spec fn is_true_count(outlook: Outlook, made: Plan, all: Parts) -> Bool {
+pub spec fn is_true_count(outlook: Outlook, made: Plan, register: Register) -> Bool {
   ring = outlook.ring
   open_count = outlook.in_stock + outlook.buildable + outlook.short
-  has_positions(all, ring, outlook.filled + open_count)
-    and has_open_positions(all, made.holds, ring, open_count)
+  has_positions(register.parts, ring, outlook.filled + open_count)
+    and has_open_positions(register, made.holds, ring, open_count)
     and outlook.in_stock == offers_in(made, ring)
     and outlook.buildable == made.kits.count(kit => kit.ring == ring)
     and outlook.short == made.set_aside.count(kit => kit.ring == ring)
@@ -183,30 +183,30 @@ pub spec fn are_the_positions(listed: [Position], all: Parts, ring: Ring) -> Boo
   }
 }
 
-pub spec fn has_open_positions(all: Parts, holds: [Hold], ring: Ring, count: Int) -> Bool {
+pub spec fn has_open_positions(register: Register, holds: [Hold], ring: Ring, count: Int) -> Bool {
   any listed: List<Position> {
-    listed.size == count and are_the_open_positions(listed, all, holds, ring)
+    listed.size == count and are_the_open_positions(listed, register, holds, ring)
   }
 }
 
 pub spec fn are_the_open_positions(
   listed: [Position],
-  all: Parts,
+  register: Register,
   holds: [Hold],
   ring: Ring,
 ) -> Bool {
   every it: Position {
-    listed.count_of(it) == Int(is_open(all, holds, it) and ring_at(it) == ring)
+    listed.count_of(it) == Int(is_open(register, holds, it) and ring_at(it) == ring)
   }
 }
 
 // A position needs a module if it's empty, or if its own has failed, is too low, or lacks parts
 // that aren't held for it.
-pub spec fn is_open(all: Parts, holds: [Hold], position: Position) -> Bool {
-  is_position(all, position)
+pub spec fn is_open(register: Register, holds: [Hold], position: Position) -> Bool {
+  is_position(register.parts, position)
     and if position.occupant is some(module) {
-      not could_earn(all, module, ring_at(position).needs)
-        or (all.get(module) is some(part)
+      not could_earn(register, module, ring_at(position).needs)
+        or (register.parts.get(module) is some(part)
           and part.slots.has(none)
           and not is_held_for(holds, module))
     } else {
@@ -225,9 +225,9 @@ pub spec fn offers_in(made: Plan, ring: Ring) -> Int {
 }
 
 // No position is offered two modules, or one that it doesn't need, and no module has two holds.
-pub spec fn serves_nothing_twice(made: Plan, all: Parts) -> Bool {
+pub spec fn serves_nothing_twice(made: Plan, register: Register) -> Bool {
   made.holds.all_distinct(hold => hold.module) and every position: Position {
-    offers_at(made, position) <= Int(is_open(all, made.holds, position))
+    offers_at(made, position) <= Int(is_open(register, made.holds, position))
   }
 }
 
@@ -239,13 +239,13 @@ pub spec fn offers_at(made: Plan, position: Position) -> Int {
 
 // A position goes without a module only if each one that would do has gone to another that comes
 // first.
-pub spec fn withholds_no_module(made: Plan, all: Parts) -> Bool {
+pub spec fn withholds_no_module(made: Plan, register: Register) -> Bool {
   every position: Position {
-    if is_open(all, made.holds, position) { had_its_turn(made, all, position) }
+    if is_open(register, made.holds, position) { had_its_turn(made, register, position) }
   }
 }
 
-pub spec fn had_its_turn(made: Plan, all: Parts, position: Position) -> Bool {
+pub spec fn had_its_turn(made: Plan, register: Register, position: Position) -> Bool {
   if made.placements.any(it => it.position == position)
       or made.kept.any(it => it.position == position) {
     return true
@@ -253,36 +253,36 @@ pub spec fn had_its_turn(made: Plan, all: Parts, position: Position) -> Bool {
 
   ring = ring_at(position)
   (every module: Text {
-    if is_ready(all, module, :module) and earns(all, module, ring.needs) {
+    if is_ready(register, module, :module) and earns(register, module, ring.needs) {
       // A failed support comes before a sound one only if its position is further in.
       goes_within(made.placements, module, Int(ring))
         or goes_within(
           made.kept,
           module,
-          if has_failed_support(all, position) { Int(ring) } else { Int(ring) - 1 },
+          if has_failed_support(register, position) { Int(ring) } else { Int(ring) - 1 },
         )
     }
   })
     and (made.awaited.any(it => it.position == position) or every module: Text {
-      if awaits_test(all, module) and could_earn(all, module, ring.needs) {
+      if awaits_test(register, module) and could_earn(register, module, ring.needs) {
         goes_within(made.awaited, module, Int(ring))
       }
     })
 }
 
 // A tested module is offered only once those of a lower grade that would do have all been used.
-pub spec fn offers_lowest_grades(made: Plan, all: Parts) -> Bool {
-  (every it in made.placements { is_lowest_left(made, all, it) })
-    and every it in made.kept { is_lowest_left(made, all, it) }
+pub spec fn offers_lowest_grades(made: Plan, register: Register) -> Bool {
+  (every it in made.placements { is_lowest_left(made, register, it) })
+    and every it in made.kept { is_lowest_left(made, register, it) }
 }
 
-pub spec fn is_lowest_left(made: Plan, all: Parts, offer: Placement) -> Bool {
+pub spec fn is_lowest_left(made: Plan, register: Register, offer: Placement) -> Bool {
   every other: Text {
-    if is_ready(all, other, :module) and earns(all, other, ring_at(offer.position).needs) {
+    if is_ready(register, other, :module) and earns(register, other, ring_at(offer.position).needs) {
       goes_within(made.placements, other, turn_of_offer(offer))
         or goes_within(made.kept, other, turn_of_offer(offer))
         or every grade: Grade {
-          if earns(all, offer.module, grade) { earns(all, other, grade) }
+          if earns(register, offer.module, grade) { earns(register, other, grade) }
         }
     }
   }
@@ -293,7 +293,7 @@ pub spec fn goes_within(offers: [Placement], module: Text, turn: Int) -> Bool {
 }
 
 // While a ring is short, no sensor that's good enough for it goes further out, or into a spare.
-pub spec fn saves_best_sensors(made: Plan, all: Parts) -> Bool {
+pub spec fn saves_best_sensors(made: Plan, register: Register) -> Bool {
   every outlook in made.outlooks {
     if outlook.short > 0 {
       (every kit in made.kits {
@@ -301,8 +301,8 @@ pub spec fn saves_best_sensors(made: Plan, all: Parts) -> Bool {
           or every it in kit.sensors { not it.grade.meets(outlook.ring.needs) }
       })
         and every hold in made.holds {
-          turn_of_hold(all, hold) <= Int(outlook.ring)
-            or every it in hold.parts { not will_do(all, it, :sensor, outlook.ring.needs) }
+          turn_of_hold(register.parts, hold) <= Int(outlook.ring)
+            or every it in hold.parts { not will_do(register, it, :sensor, outlook.ring.needs) }
         }
     }
   }
@@ -310,47 +310,47 @@ pub spec fn saves_best_sensors(made: Plan, all: Parts) -> Bool {
 
 // The outer ring gets grade A sensors only as a whole set, and never to top one up or to mend a
 // module.
-pub spec fn borrows_only_the_next_grade(made: Plan, all: Parts) -> Bool {
+pub spec fn borrows_only_the_next_grade(made: Plan, register: Register) -> Bool {
   (every kit in made.kits {
     if kit.ring == :outer and kit.sensors.any(it => it.grade == :a) {
       kit.sensors.all(it => it.grade == :a)
     }
   })
     and every hold in made.holds {
-      turn_of_hold(all, hold) != Int(Ring.outer)
-        or every it in hold.parts { not will_do(all, it, :sensor, :a) }
+      turn_of_hold(register.parts, hold) != Int(Ring.outer)
+        or every it in hold.parts { not will_do(register, it, :sensor, :a) }
     }
 }
 
 // Each position that's to be built or is short gets the lowest grade of boards that will do, of
 // those that the rings further in have left.
-pub spec fn saves_best_boards(made: Plan, all: Parts) -> Bool {
-  (every kit in made.kits { has_its_boards(made, all, kit) })
-    and every kit in made.set_aside { has_its_boards(made, all, kit) }
+pub spec fn saves_best_boards(made: Plan, register: Register) -> Bool {
+  (every kit in made.kits { has_its_boards(made, register, kit) })
+    and every kit in made.set_aside { has_its_boards(made, register, kit) }
 }
 
-pub spec fn has_its_boards(made: Plan, all: Parts, kit: Kit) -> Bool {
+pub spec fn has_its_boards(made: Plan, register: Register, kit: Kit) -> Bool {
   some(ring) = kit.ring else return true
-  is_lowest_board(made, all, kit.readout, :readout, ring)
-    and is_lowest_board(made, all, kit.power, :power, ring)
+  is_lowest_board(made, register, kit.readout, :readout, ring)
+    and is_lowest_board(made, register, kit.power, :power, ring)
 }
 
-pub spec fn is_lowest_board(made: Plan, all: Parts, board: Text?, kind: Kind, ring: Ring) -> Bool {
+pub spec fn is_lowest_board(made: Plan, register: Register, board: Text?, kind: Kind, ring: Ring) -> Bool {
   every other: Text {
-    if will_do(all, other, kind, ring.needs) and not is_used_within(made, all, other, Int(ring)) {
+    if will_do(register, other, kind, ring.needs) and not is_used_within(made, register.parts, other, Int(ring)) {
       board is some(chosen)
-        and all.get(chosen) is some(part)
-        and will_do(all, other, kind, part.own_grade())
+        and register.parts.get(chosen) is some(part)
+        and will_do(register, other, kind, part.own_grade(register.criteria))
     }
   }
 }
 
 // Among the usable sensors that aren't promised, no four of one grade would make a set.
-pub spec fn overlooks_no_set(made: Plan, all: Parts, tolerance: Int) -> Bool {
+pub spec fn overlooks_no_set(made: Plan, register: Register, tolerance: Int) -> Bool {
   any left: List<Sensor> {
     has_no_set_for(left, :outer, tolerance) and every it: Sensor {
-      if is_usable(all, it) {
-        left.has(it) or is_used_within(made, all, it.serial, Ring.all.size)
+      if is_usable(register, it) {
+        left.has(it) or is_used_within(made, register.parts, it.serial, Ring.all.size)
       }
     }
   }
@@ -393,30 +393,30 @@ pub spec fn no_spare_is_needed(made: Plan) -> Bool {
 }
 
 // Whether a part could have this grade, if every test that it's waiting for went well.
-pub spec fn could_earn(all: Parts, serial: Text, needed: Grade) -> Bool {
-  every it, part in all {
-    if it == serial or is_inside(all, it, serial) {
-      part.own_grade() == :pending or part.own_grade().meets(needed)
+pub spec fn could_earn(register: Register, serial: Text, needed: Grade) -> Bool {
+  every it, part in register.parts {
+    if it == serial or is_inside(register.parts, it, serial) {
+      part.own_grade(register.criteria) == :pending or part.own_grade(register.criteria).meets(needed)
     }
   }
 }
 
 // Whether this is a whole module in stock, that has neither passed nor failed.
-pub spec fn awaits_test(all: Parts, serial: Text) -> Bool {
-  all.get(serial) is some(part)
+pub spec fn awaits_test(register: Register, serial: Text) -> Bool {
+  register.parts.get(serial) is some(part)
     and part.kind == :module
     and part.place == :stock
     and not part.slots.has(none)
-    and earns(all, serial, :pending)
-    and not earns(all, serial, :c)
+    and earns(register, serial, :pending)
+    and not earns(register, serial, :c)
 }
 
 // Whether a sensor has passed and is in stock, and has the grade and voltage that the plan says.
-pub spec fn is_usable(all: Parts, sensor: Sensor) -> Bool {
-  all.get(sensor.serial) is some(part)
+pub spec fn is_usable(register: Register, sensor: Sensor) -> Bool {
+  register.parts.get(sensor.serial) is some(part)
     and part.kind == :sensor
     and part.place == :stock
-    and sensor.grade == part.own_grade()
+    and sensor.grade == part.own_grade(register.criteria)
     and sensor.grade.is_pass()
     and part.volts() == sensor.volts
 }

@@ -27,58 +27,58 @@ pub type Planner {
   claim every serial: Text {
     times_promised(@made, serial) + times_on(@shelf, serial) <= 1
   }
-  claim is_true_to(@shelf, @register.parts)
-  claim offers_are_sound(@made, @register.parts)
-  claim parts_are_sound(@made, @register.parts, @tolerance)
+  claim is_true_to(@shelf, @register)
+  claim offers_are_sound(@made, @register)
+  claim parts_are_sound(@made, @register, @tolerance)
   claim every it in @made.outlooks {
     it.short <= 0 or has_no_set_for(@shelf.sensors, it.ring, @tolerance)
   }
   claim stops_before(@made, @register.parts, @made.outlooks.size + 1)
-  claim serves_nothing_twice(@made, @register.parts)
+  claim serves_nothing_twice(@made, @register)
   claim every at, it in @made.outlooks {
-    Int(it.ring) == at and is_true_count(it, @made, @register.parts)
+    Int(it.ring) == at and is_true_count(it, @made, @register)
   }
-  claim saves_best_sensors(@made, @register.parts)
-  claim borrows_only_the_next_grade(@made, @register.parts)
+  claim saves_best_sensors(@made, @register)
+  claim borrows_only_the_next_grade(@made, @register)
   // A module leaves the shelf only by being offered.
   claim every it: Text {
-    if is_ready(@register.parts, it, :module) {
+    if is_ready(@register, it, :module) {
       has_spare(@shelf.tested_modules, it)
         or goes_within(@made.placements, it, @made.outlooks.size)
         or goes_within(@made.kept, it, @made.outlooks.size)
     }
   }
   claim every it: Text {
-    if awaits_test(@register.parts, it) {
+    if awaits_test(@register, it) {
       has_spare(@shelf.untested_modules, it) or goes_within(@made.awaited, it, @made.outlooks.size)
     }
   }
   claim every it: Position {
-    if Int(ring_at(it)) < @made.outlooks.size and is_open(@register.parts, @made.holds, it) {
-      had_its_turn(@made, @register.parts, it)
+    if Int(ring_at(it)) < @made.outlooks.size and is_open(@register, @made.holds, it) {
+      had_its_turn(@made, @register, it)
     }
   }
-  claim offers_lowest_grades(@made, @register.parts)
+  claim offers_lowest_grades(@made, @register)
   // Nor does a sensor or a board leave it without being promised.
   claim every it: Sensor {
-    if is_usable(@register.parts, it) {
+    if is_usable(@register, it) {
       @shelf.sensors.has(it)
         or is_used_within(@made, @register.parts, it.serial, @made.outlooks.size)
     }
   }
   claim every it: Text {
-    if will_do(@register.parts, it, :readout, :c) {
+    if will_do(@register, it, :readout, :c) {
       has_spare(@shelf.readouts, it)
         or is_used_within(@made, @register.parts, it, @made.outlooks.size)
     }
   }
   claim every it: Text {
-    if will_do(@register.parts, it, :power, :c) {
+    if will_do(@register, it, :power, :c) {
       has_spare(@shelf.powers, it)
         or is_used_within(@made, @register.parts, it, @made.outlooks.size)
     }
   }
-  claim saves_best_boards(@made, @register.parts)
+  claim saves_best_boards(@made, @register)
 
 pub fn Planner.new(register: Register, tolerance: Tolerance) -> Planner {
   Planner { register, tolerance, shelf: shelf_of(register) }
@@ -94,9 +94,9 @@ pub fn Planner.serve(edit self, ring: Ring) {
 
   // Sound supports come first, and a module that has to be swapped comes before an empty position.
   open.sort_by(position => (is_on_failed_support(@register, position), position.occupant is none))
-  prove are_the_open_positions(open, @register.parts, @made.holds, ring)
+  prove are_the_open_positions(open, @register, @made.holds, ring)
   prove has_positions(@register.parts, ring, all.size)
-    and has_open_positions(@register.parts, @made.holds, ring, open.size)
+    and has_open_positions(@register, @made.holds, ring, open.size)
   in_stock = @offer_modules(open, ring)
   buildable = @make_kits(open.size - in_stock, ring)
   short = open.size - in_stock - buildable
@@ -138,14 +138,14 @@ fn Planner.best_allowed(self, ring: Ring) -> Grade {
 // another module.
 fn Planner.hold_parts(edit self, all: [Position], ring: Ring) -> List<Position> {
   proved require @has_served_only(Int(ring)) and are_the_positions(all, @register.parts, ring)
-  claim are_the_open_positions(result, @register.parts, @made.holds, ring)
+  claim are_the_open_positions(result, @register, @made.holds, ring)
 
   proof nothing_comes_early(@made, @register.parts, ring)
   proof a_module_has_one_position(@register)
   var open = List<Position>()
   for at, position in all {
     invariant every it: Position {
-      open.count_of(it) == Int(all[..at].has(it) and is_open(@register.parts, @made.holds, it))
+      open.count_of(it) == Int(all[..at].has(it) and is_open(@register, @made.holds, it))
     }
 
     invariant every hold in @made.holds {
@@ -172,10 +172,10 @@ fn Planner.hold_for(edit self, position: Position, ring: Ring) -> Bool {
     and ring_at(position) == ring
   proved require offers_at(@made, position) == 0
     and every hold in @made.holds { position.occupant != hold.module }
-  claim result == not is_open(@register.parts, @made.holds, position)
+  claim result == not is_open(@register, @made.holds, position)
   claim every it: Position {
     it == position
-      or is_open(@register.parts, @made.holds, it) == is_open(@register.parts, old @made.holds, it)
+      or is_open(@register, @made.holds, it) == is_open(@register, old @made.holds, it)
   }
 
   claim every hold in @made.holds {
@@ -188,12 +188,12 @@ fn Planner.hold_for(edit self, position: Position, ring: Ring) -> Bool {
   parts = @shelf.parts_for(@register, module, ring.needs, @best_allowed(ring), @tolerance)
     else return false
   if parts.is_empty() { return true }
-  prove is_sound_hold(@register.parts, Hold { module, parts }, @tolerance)
+  prove is_sound_hold(@register, Hold { module, parts }, @tolerance)
   @shelf.remove(parts)
   @made.holds.push(Hold { module, parts })
   prove every it: Position {
     it == position
-      or is_open(@register.parts, @made.holds, it) == is_open(@register.parts, old @made.holds, it)
+      or is_open(@register, @made.holds, it) == is_open(@register, old @made.holds, it)
   }
 
   true
@@ -202,7 +202,7 @@ fn Planner.hold_for(edit self, position: Position, ring: Ring) -> Bool {
 // Finds a module in stock for each position in turn, and returns how many got one.
 fn Planner.offer_modules(edit self, open: [Position], ring: Ring) -> Int {
   proved require @is_serving(ring)
-    and are_the_open_positions(open, @register.parts, @made.holds, ring)
+    and are_the_open_positions(open, @register, @made.holds, ring)
   proved require every it: Position {
     if ring_at(it) == ring { offers_at(@made, it) == 0 }
   }
@@ -210,20 +210,20 @@ fn Planner.offer_modules(edit self, open: [Position], ring: Ring) -> Int {
   proved require @made.kept.all(it => turn_of_offer(it) < Int(ring))
   proved require every later in 0..open.size {
     every earlier in 0..later {
-      if has_failed_support(@register.parts, open[earlier]) {
-        has_failed_support(@register.parts, open[later])
+      if has_failed_support(@register, open[earlier]) {
+        has_failed_support(@register, open[later])
       }
     }
   }
 
-  claim every position in open { had_its_turn(@made, @register.parts, position) }
+  claim every position in open { had_its_turn(@made, @register, position) }
   claim 0 <= result <= open.size and offers_in(@made, ring) == offers_in(old @made, ring) + result
 
   var found = 0
   for at, position in open {
-    invariant every i in 0..at { had_its_turn(@made, @register.parts, open[i]) }
+    invariant every i in 0..at { had_its_turn(@made, @register, open[i]) }
     invariant @made.kept.all(it => turn_of_offer(it) < Int(ring))
-      or any i in 0..at { has_failed_support(@register.parts, open[i]) }
+      or any i in 0..at { has_failed_support(@register, open[i]) }
     invariant 0 <= found <= at and offers_in(@made, ring) == offers_in(old @made, ring) + found
     invariant every it: Position {
       open[..at].has(it) or offers_at(@made, it) == offers_at(old @made, it)
@@ -238,15 +238,15 @@ fn Planner.offer_modules(edit self, open: [Position], ring: Ring) -> Int {
 
 fn Planner.offer_module(edit self, position: Position, ring: Ring) -> Bool {
   proved require @is_serving(ring) and ring_at(position) == ring
-  proved require is_open(@register.parts, @made.holds, position) and offers_at(@made, position) == 0
-  proved require has_failed_support(@register.parts, position)
+  proved require is_open(@register, @made.holds, position) and offers_at(@made, position) == 0
+  proved require has_failed_support(@register, position)
     or @made.kept.all(it => turn_of_offer(it) < Int(ring))
-  claim had_its_turn(@made, @register.parts, position)
+  claim had_its_turn(@made, @register, position)
   claim every it: Position {
-    if had_its_turn(old @made, @register.parts, it) { had_its_turn(@made, @register.parts, it) }
+    if had_its_turn(old @made, @register, it) { had_its_turn(@made, @register, it) }
   }
 
-  claim has_failed_support(@register.parts, position) or @made.kept == old @made.kept
+  claim has_failed_support(@register, position) or @made.kept == old @made.kept
   claim every it: Ring {
     offers_in(@made, it) == offers_in(old @made, it) + Int(result and it == ring)
   }
@@ -257,7 +257,7 @@ fn Planner.offer_module(edit self, position: Position, ring: Ring) -> Bool {
 
   if take_cheapest(edit @shelf.tested_modules, ring.needs) is some(module) {
     // This step keeps the search short.
-    prove is_lowest_left(@made, @register.parts, Placement { module, position })
+    prove is_lowest_left(@made, @register, Placement { module, position })
     if is_on_failed_support(@register, position) {
       @made.kept.push(Placement { module, position })
     } else {
@@ -320,7 +320,7 @@ fn Planner.make_kit(edit self, ring: Ring) -> Bool {
   sensors = @shelf.take_set_for(ring, @best_allowed(ring), @tolerance) else return false
   (readout, power) = @shelf.take_boards(ring.needs)
   kit = Kit { ring, sensors, readout, power }
-  prove is_sound_kit(@register.parts, kit, @tolerance)
+  prove is_sound_kit(@register, kit, @tolerance)
   @made.kits.push(kit)
   true
 }
@@ -347,13 +347,13 @@ fn Planner.make_spare(edit self, grade: Grade) -> Bool {
   sensors = @shelf.take_set(grade, grade, @tolerance) else return false
   (readout, power) = @shelf.take_boards(grade)
   kit = Kit { ring: none, sensors, readout, power }
-  prove is_sound_kit(@register.parts, kit, @tolerance)
+  prove is_sound_kit(@register, kit, @tolerance)
   @made.kits.push(kit)
   true
 }
 
 fn is_on_failed_support(register: Register, position: Position) -> Bool {
-  register.parts.get(position.support)?.is_failed_support() == true
+  register.parts.get(position.support)?.is_failed_support(register.criteria) == true
 }
 
 proof fn nothing_comes_early(made: Plan, all: Parts, ring: Ring) {

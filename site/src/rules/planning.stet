@@ -60,16 +60,16 @@ pub fn Outlook.total(self) -> Int { @filled + @in_stock + @buildable + @short }
 
 pub fn plan(register: Register, tolerance: Tolerance) -> Plan {
   claim promises_nothing_twice(result)
-  claim offers_are_sound(result, register.parts)
-  claim parts_are_sound(result, register.parts, tolerance)
-  claim serves_nothing_twice(result, register.parts)
-  claim counts_are_true(result, register.parts)
-  claim withholds_no_module(result, register.parts)
-  claim offers_lowest_grades(result, register.parts)
-  claim saves_best_sensors(result, register.parts)
-  claim borrows_only_the_next_grade(result, register.parts)
-  claim saves_best_boards(result, register.parts)
-  claim overlooks_no_set(result, register.parts, tolerance)
+  claim offers_are_sound(result, register)
+  claim parts_are_sound(result, register, tolerance)
+  claim serves_nothing_twice(result, register)
+  claim counts_are_true(result, register)
+  claim withholds_no_module(result, register)
+  claim offers_lowest_grades(result, register)
+  claim saves_best_sensors(result, register)
+  claim borrows_only_the_next_grade(result, register)
+  claim saves_best_boards(result, register)
+  claim overlooks_no_set(result, register, tolerance)
   claim no_spare_is_needed(result)
 
   var planner = Planner(register, tolerance)
@@ -124,11 +124,11 @@ pub fn supports(register: Register) -> List<Part> {
 
 // Returns the best grade that a part could have, if every test that it's waiting for went well.
 pub fn prospect(register: Register, serial: Str) -> Grade {
-  claim every needed: Grade {
-    result.meets(needed) == could_earn(register.parts, serial, needed)
-  }
+  claim every needed: Grade { result.meets(needed) == could_earn(register, serial, needed) }
 
-  grades = ([Text(serial)] + register.contents(serial)).map(it => register.parts[it].own_grade())
+  grades = ([Text(serial)] + register.contents(serial)).map(
+    it => register.parts[it].own_grade(register.criteria)
+  )
   lowest(grades.filter(grade => grade != :pending))
 }
 
@@ -149,7 +149,7 @@ pub fn in_stock(register: Register, kind: Kind) -> List<Part> {
 }
 
 pub fn usable_sensors(register: Register) -> List<Sensor> {
-  claim every sensor: Sensor { result.has(sensor) == is_usable(register.parts, sensor) }
+  claim every sensor: Sensor { result.has(sensor) == is_usable(register, sensor) }
   claim every it: Text {
     times_in(result, it) <= Int(register.parts.get(it)?.kind == :sensor)
   }
@@ -159,15 +159,14 @@ pub fn usable_sensors(register: Register) -> List<Sensor> {
   for at, part in stocked {
     invariant every sensor: Sensor {
       found.has(sensor)
-        == (is_usable(register.parts, sensor)
-          and any i in 0..at { stocked[i].serial == sensor.serial })
+        == (is_usable(register, sensor) and any i in 0..at { stocked[i].serial == sensor.serial })
     }
 
     invariant every it: Text {
       times_in(found, it) <= Int(any i in 0..at { stocked[i].serial == it })
     }
 
-    grade = part.own_grade()
+    grade = part.own_grade(register.criteria)
     if grade.is_pass() and part.volts() is some(volts) {
       found.push(Sensor { serial: part.serial, grade, volts })
     }

@@ -275,7 +275,7 @@ test "a module that's counted as mounted can still be completed once every set i
   used = made.kits.flat_map(kit => kit.slots())
   left = register.select(part => part.place == :stock and not used.has(part.serial))
   for outlook in made.outlooks {
-    usable = left.filter(part => part.own_grade().meets(outlook.ring.needs))
+    usable = left.filter(part => part.own_grade(register.criteria).meets(outlook.ring.needs))
     hopeful = register.select(
       part => part.kind is :module
         and part.place is :fitted(_, slot)
@@ -308,9 +308,9 @@ test "a mounted module is given up only if the parts that were left couldn't com
       part => part.place == :stock
         and not used.has(part.serial)
         and if part.kind is :sensor {
-          part.own_grade() == ring.needs
+          part.own_grade(register.criteria) == ring.needs
         } else {
-          part.own_grade().meets(ring.needs)
+          part.own_grade(register.criteria).meets(ring.needs)
         }
     )
     for position in positions(register, ring) {

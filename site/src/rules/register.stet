@@ -1,6 +1,7 @@
 // The register of parts, and the only code that can change it. The workshop's rules are claims on
 // its type, so every method here has to keep them, including any that's added later.
 import json { Json }
+import ./criteria { Criteria }
 import ./grades { Grade, worse }
 import ./kinds { Kind }
 import ./parts { Part, Place, Test, Volts, is_serial }
@@ -21,7 +22,10 @@ pub type Refusal =
 
 pub type Parts = Map<Text, Part>
 
-pub type Register { pub readonly parts: Parts = Map() }
+pub type Register {
+  pub readonly parts: Parts = Map(),
+  pub readonly criteria: Criteria = criteria.standard,
+}
   claim every serial, part in @parts {
     part.serial == serial
       and part.slots.size == part.kind.slot_count()
@@ -151,10 +155,11 @@ pub spec fn is_inside(all: Parts, serial: Text, assembly: Text) -> Bool {
 }
 
 // Whether a part, and everything inside it, has at least this grade. An empty slot is pending.
-pub spec fn earns(all: Parts, serial: Text, needed: Grade) -> Bool {
-  every it, part in all {
-    if it == serial or is_inside(all, it, serial) {
-      part.own_grade().meets(needed) and (Grade.pending.meets(needed) or not part.slots.has(none))
+pub spec fn earns(register: Register, serial: Text, needed: Grade) -> Bool {
+  every it, part in register.parts {
+    if it == serial or is_inside(register.parts, it, serial) {
+      part.own_grade(register.criteria).meets(needed)
+        and (Grade.pending.meets(needed) or not part.slots.has(none))
     }
   }
 }
@@ -234,7 +239,7 @@ pub fn Register.holders(self, serial: Str) -> List<Text> {
 }
 
 pub fn Register.has_valid_test(self, serial: Str) -> Bool {
-  @parts.get(serial) is some(part) and part.own_grade() != :pending
+  @parts.get(serial) is some(part) and part.own_grade(@criteria) != :pending
 }
 
 // A part's grade is the worst of its own test and of everything in it. An empty slot is pending.
@@ -242,7 +247,7 @@ pub fn Register.grade(self, serial: Str) -> Grade {
   claim terminates
   decreases @parts.get(serial)?.kind.depth else 0
   claim if @parts.get(serial) is some(part) {
-    part.own_grade().meets(result) and every held in part.slots {
+    part.own_grade(@criteria).meets(result) and every held in part.slots {
       if held is some(inner) { @grade(inner).meets(result) } else { not result.is_pass() }
     }
   }
@@ -256,26 +261,22 @@ pub fn Register.grade(self, serial: Str) -> Grade {
 
   // The grade is never lower than it has to be.
   claim if @parts.get(serial) is some(part) {
-    result == part.own_grade() or any held in part.slots {
+    result == part.own_grade(@criteria) or any held in part.slots {
       result == if held is some(inner) { @grade(inner) } else { :pending }
     }
   }
 
   claim if @parts.has(serial) {
-    every needed: Grade { result.meets(needed) == earns(@parts, serial, needed) }
+    every needed: Grade { result.meets(needed) == earns(self, serial, needed) }
   }
 
   part = @parts.get(serial) else return :pending
-  var grade = part.own_grade()
+  var grade = part.own_grade(@criteria)
   for slot, held in part.slots {
     invariant every needed: Grade {
       grade.meets(needed)
-        == (part.own_grade().meets(needed) and every done in part.slots[..slot] {
-          if done is some(inner) {
-            earns(@parts, inner, needed)
-          } else {
-            Grade.pending.meets(needed)
-          }
+        == (part.own_grade(@criteria).meets(needed) and every done in part.slots[..slot] {
+          if done is some(inner) { earns(self, inner, needed) } else { Grade.pending.meets(needed) }
         })
     }
 
@@ -312,7 +313,8 @@ pub fn Register.record(edit self, serial: Str, take test: Test) {
 
   // A new test always counts, even if the earlier ones are void.
   claim if succeeds {
-    @parts[serial].own_grade() == @parts[serial].kind.gauge().limits.grade(test.measured.reading)
+    @parts[serial].own_grade(@criteria)
+      == @criteria.of(@parts[serial].kind)[0].limits.grade(test.measured.reading)
   }
 
   part = @part(serial)
@@ -443,12 +445,12 @@ pub proof fn grade_follows_contents(before: Register, after: Register, serial: T
   require every it, was in before.parts {
     if it == serial or is_inside(before.parts, it, serial) {
       after.parts.get(it) is some(now)
-        and now.own_grade() == was.own_grade()
+        and now.own_grade(after.criteria) == was.own_grade(before.criteria)
         and now.slots == was.slots
     }
   }
 
   claim every needed: Grade {
-    earns(after.parts, serial, needed) == earns(before.parts, serial, needed)
+    earns(after, serial, needed) == earns(before, serial, needed)
   }
 }

@@ -91,3 +91,9 @@ test "a saved register that breaks a rule isn't read" {
   expect saved.contains(from)
   expect json.try_decode<Register>(saved.replace(from, to)) is none
 }
+
+test "a register grades by its own criteria, and keeps them when it's saved" {
+  var register = full_support()
+  register.criteria.sensor[0].limits = grades.Limits { a: 0.8, b: 2.5, c: 5 }
+  expect json.decode<Register>(json.encode(register)).grade("SUP") == :b
+}

@@ -6,7 +6,8 @@ test "a module gives back its power board, and loses the rest with the glue" {
   expect salvage.reusable == ["M2-PB"]
   expect salvage.lost == ["M2-S1", "M2-S2", "M2-S3", "M2-S4", "M2-RB"]
   expect register.part("M2").place == :scrapped
-  expect register.part("SUP").slots[1] is none and register.part("SUP").own_grade() == :pending
+  expect register.part("SUP").slots[1] is none
+    and register.part("SUP").own_grade(register.criteria) == :pending
 }
 
 test "a support gives back whole modules, whose tests stay valid" {

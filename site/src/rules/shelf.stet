@@ -6,7 +6,7 @@ import ./leftovers { alike_are_allowed, alike_count, has_no_new_set, has_no_set_
 import ./matching { Sensor, Tolerance, takes_each_once, times_in }
 import ./plan_rules { are_sensors_for, awaits_test, completes, could_earn, is_usable, will_do }
 import ./planning { in_stock, prospect, usable_sensors }
-import ./register { Parts, Register, earns, is_fitted_in }
+import ./register { Register, earns, is_fitted_in }
 
 // A part in stock that the plan hasn't yet found a use for.
 pub data Spare { serial: Text, grade: Grade }
@@ -40,12 +40,12 @@ pub spec fn has_spare(spares: [Spare], serial: Text) -> Bool {
 }
 
 // Each part on the shelf is in stock, and has the grade that the shelf says.
-pub spec fn is_true_to(shelf: Shelf, all: Parts) -> Bool {
-  (every it in shelf.tested_modules { is_passed_spare(all, it, :module) })
-    and (every it in shelf.untested_modules { is_untested_spare(all, it) })
-    and (every it in shelf.sensors { is_usable(all, it) })
-    and (every it in shelf.readouts { is_passed_spare(all, it, :readout) })
-    and every it in shelf.powers { is_passed_spare(all, it, :power) }
+pub spec fn is_true_to(shelf: Shelf, register: Register) -> Bool {
+  (every it in shelf.tested_modules { is_passed_spare(register, it, :module) })
+    and (every it in shelf.untested_modules { is_untested_spare(register, it) })
+    and (every it in shelf.sensors { is_usable(register, it) })
+    and (every it in shelf.readouts { is_passed_spare(register, it, :readout) })
+    and every it in shelf.powers { is_passed_spare(register, it, :power) }
 }
 
 pub spec fn gains_nothing(before: Shelf, after: Shelf) -> Bool {
@@ -57,25 +57,25 @@ pub spec fn gains_nothing(before: Shelf, after: Shelf) -> Bool {
 }
 
 pub fn shelf_of(register: Register) -> Shelf {
-  claim is_true_to(result, register.parts)
+  claim is_true_to(result, register)
   claim every it: Sensor {
-    if is_usable(register.parts, it) { result.sensors.has(it) }
+    if is_usable(register, it) { result.sensors.has(it) }
   }
 
   claim every it: Text {
-    if will_do(register.parts, it, :readout, :c) { has_spare(result.readouts, it) }
+    if will_do(register, it, :readout, :c) { has_spare(result.readouts, it) }
   }
 
   claim every it: Text {
-    if will_do(register.parts, it, :power, :c) { has_spare(result.powers, it) }
+    if will_do(register, it, :power, :c) { has_spare(result.powers, it) }
   }
 
   claim every it: Text {
-    if is_ready(register.parts, it, :module) { has_spare(result.tested_modules, it) }
+    if is_ready(register, it, :module) { has_spare(result.tested_modules, it) }
   }
 
   claim every it: Text {
-    if awaits_test(register.parts, it) { has_spare(result.untested_modules, it) }
+    if awaits_test(register, it) { has_spare(result.untested_modules, it) }
   }
 
   claim every serial: Text { times_on(result, serial) <= 1 }
@@ -91,17 +91,17 @@ pub fn shelf_of(register: Register) -> Shelf {
 
 fn passed(register: Register, kind: Kind) -> List<Spare> {
   claim every it: Text {
-    times_among(result, it) == Int(is_ready(register.parts, it, kind))
+    times_among(result, it) == Int(is_ready(register, it, kind))
   }
 
-  claim every spare in result { is_passed_spare(register.parts, spare, kind) }
+  claim every spare in result { is_passed_spare(register, spare, kind) }
 
   var found = List<Spare>()
   stocked = in_stock(register, kind)
   for at, part in stocked {
     invariant every it: Text {
       times_among(found, it)
-        == Int(earns(register.parts, it, :c) and any i in 0..at { stocked[i].serial == it })
+        == Int(earns(register, it, :c) and any i in 0..at { stocked[i].serial == it })
     }
 
     grade = register.grade(part.serial)
@@ -114,17 +114,17 @@ fn passed(register: Register, kind: Kind) -> List<Spare> {
 // An untested module is listed with the best grade that it could get.
 fn untested_modules(register: Register) -> List<Spare> {
   claim every it: Text {
-    times_among(result, it) == Int(awaits_test(register.parts, it))
+    times_among(result, it) == Int(awaits_test(register, it))
   }
 
-  claim every spare in result { is_untested_spare(register.parts, spare) }
+  claim every spare in result { is_untested_spare(register, spare) }
 
   var found = List<Spare>()
   stocked = in_stock(register, :module)
   for at, part in stocked {
     invariant every it: Text {
       times_among(found, it)
-        == Int(awaits_test(register.parts, it) and any i in 0..at { stocked[i].serial == it })
+        == Int(awaits_test(register, it) and any i in 0..at { stocked[i].serial == it })
     }
 
     if part.slots.has(none) or register.grade(part.serial) != :pending { continue }
@@ -134,17 +134,17 @@ fn untested_modules(register: Register) -> List<Spare> {
   found
 }
 
-pub spec fn is_passed_spare(all: Parts, spare: Spare, kind: Kind) -> Bool {
-  is_ready(all, spare.serial, kind)
-    and (kind.is_assembly() or all.get(spare.serial)?.own_grade() == spare.grade)
+pub spec fn is_passed_spare(register: Register, spare: Spare, kind: Kind) -> Bool {
+  is_ready(register, spare.serial, kind)
+    and (kind.is_assembly() or register.parts.get(spare.serial)?.own_grade(register.criteria) == spare.grade)
     and every needed: Grade {
-      spare.grade.meets(needed) == earns(all, spare.serial, needed)
+      spare.grade.meets(needed) == earns(register, spare.serial, needed)
     }
 }
 
-pub spec fn is_untested_spare(all: Parts, spare: Spare) -> Bool {
-  awaits_test(all, spare.serial) and every needed: Grade {
-    spare.grade.meets(needed) == could_earn(all, spare.serial, needed)
+pub spec fn is_untested_spare(register: Register, spare: Spare) -> Bool {
+  awaits_test(register, spare.serial) and every needed: Grade {
+    spare.grade.meets(needed) == could_earn(register, spare.serial, needed)
   }
 }
 
@@ -196,14 +196,14 @@ pub fn Shelf.parts_for(
   }
 
   claim if result is some(parts)
-      and is_true_to(self, register.parts)
+      and is_true_to(self, register)
       and needed.is_pass()
       and register.parts[module].kind == :module {
-    completes(register.parts, parts, register.parts[module], needed, tolerance)
+    completes(register, parts, register.parts[module], needed, tolerance)
   }
 
-  claim if result is some(parts) and is_true_to(self, register.parts) {
-    has_no_sensor_above(register.parts, parts, best)
+  claim if result is some(parts) and is_true_to(self, register) {
+    has_no_sensor_above(register, parts, best)
   }
 
   slots = register.parts[module].slots
@@ -234,9 +234,9 @@ fn Shelf.sensors_for(
     found.size == count and every it: Text { found.count_of(it) <= times_in(@sensors, it) }
   }
 
-  claim if result is some(found) and every it in @sensors { is_usable(register.parts, it) } {
-    are_sensors_for(register.parts, found, module, needed, tolerance)
-      and has_no_sensor_above(register.parts, found, best)
+  claim if result is some(found) and every it in @sensors { is_usable(register, it) } {
+    are_sensors_for(register, found, module, needed, tolerance)
+      and has_no_sensor_above(register, found, best)
   }
 
   staying = register.voltages(register.held_by(module))
@@ -290,17 +290,17 @@ pub fn Shelf.take_boards(edit self, needed: Grade) -> (Text?, Text?) {
     times_on(self, it) + Int(result.0 == it) + Int(result.1 == it) <= times_on(old self, it)
   }
 
-  claim every all: Parts {
-    if is_true_to(old self, all) {
-      (if result.0 is some(board) { will_do(all, board, :readout, needed) })
-        and if result.1 is some(board) { will_do(all, board, :power, needed) }
+  claim every register: Register {
+    if is_true_to(old self, register) {
+      (if result.0 is some(board) { will_do(register, board, :readout, needed) })
+        and if result.1 is some(board) { will_do(register, board, :power, needed) }
     }
   }
 
-  claim every all: Parts {
-    if is_true_to(old self, all) {
-      is_cheapest(all, old @readouts, result.0, :readout, needed)
-        and is_cheapest(all, old @powers, result.1, :power, needed)
+  claim every register: Register {
+    if is_true_to(old self, register) {
+      is_cheapest(register, old @readouts, result.0, :readout, needed)
+        and is_cheapest(register, old @powers, result.1, :power, needed)
     }
   }
 
@@ -411,9 +411,9 @@ pub spec fn is_whole_set(set: [Sensor], pool: [Sensor], tolerance: Int) -> Bool 
   }
 }
 
-pub spec fn has_no_sensor_above(all: Parts, serials: [Text], best: Grade) -> Bool {
+pub spec fn has_no_sensor_above(register: Register, serials: [Text], best: Grade) -> Bool {
   every it in serials {
-    if all.get(it) is some(part) and part.kind == :sensor { best.meets(part.own_grade()) }
+    if register.parts.get(it) is some(part) and part.kind == :sensor { best.meets(part.own_grade(register.criteria)) }
   }
 }
 
@@ -424,17 +424,17 @@ pub spec fn loses_only(set: [Sensor], before: [Sensor], after: [Sensor]) -> Bool
 }
 
 pub spec fn is_cheapest(
-  all: Parts,
+  register: Register,
   boards: [Spare],
   taken: Text?,
   kind: Kind,
   needed: Grade,
 ) -> Bool {
   every other in boards {
-    if will_do(all, other.serial, kind, needed) {
+    if will_do(register, other.serial, kind, needed) {
       taken is some(chosen)
-        and all.get(chosen) is some(part)
-        and will_do(all, other.serial, kind, part.own_grade())
+        and register.parts.get(chosen) is some(part)
+        and will_do(register, other.serial, kind, part.own_grade(register.criteria))
     }
   }
 }

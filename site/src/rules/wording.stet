@@ -1,4 +1,5 @@
 // The phrases that the log and the screens share.
+import ./criteria { Criteria }
 import ./grades { Grade }
 import ./kinds { Kind }
 import ./parts { Measurement, Part, Volts }
@@ -20,8 +21,8 @@ pub fn figure(reading: grades.Reading) -> Text {
   text.strip_suffix(".00") else text
 }
 
-pub fn measurement(kind: Kind, measured: Measurement) -> Text {
-  reading = "{figure(measured.reading)} {kind.gauge().unit}"
+pub fn measurement(criteria: Criteria, kind: Kind, measured: Measurement) -> Text {
+  reading = "{figure(measured.reading)} {criteria.of(kind)[0].unit}"
   if measured.volts is some(volts) { "{reading} at {volts} V" } else { reading }
 }
 
@@ -30,9 +31,9 @@ pub fn voltage_range(voltages: [Volts]) -> Text {
   if low == high { "{low} V" } else { "{low}–{high} V" }
 }
 
-pub fn latest_test(part: Part) -> Text {
+pub fn latest_test(criteria: Criteria, part: Part) -> Text {
   latest = part.tests.last() else return "Not tested"
-  if part.own_grade() == :pending { "Tests void" } else { measurement(part.kind, latest.measured) }
+  if part.own_grade(criteria) == :pending { "Tests void" } else { measurement(criteria, part.kind, latest.measured) }
 }
 
 // Says why a part has the grade that it has.
@@ -45,7 +46,7 @@ pub fn verdict(register: Register, part: Part) -> Text {
   }
 
   heading = if overall.is_pass() { "Grade {overall.label}" } else { Text(overall.label) }
-  if part.own_grade() != overall {
+  if part.own_grade(register.criteria) != overall {
     worst = register.held_by(part.serial).filter(it => register.grade(it) == overall)
     return "{heading}, because of {list(worst)}."
   }

@@ -45,14 +45,14 @@ fn on_offer(slots: [Text?], slot: Size) -> List<Part> {
   kind = Kind.module.takes(slot) else return []
   free = workshop.register.select(part => {
     if slots.has(part.serial) { return slots[slot] == part.serial }
-    part.kind == kind and part.place == :stock and part.own_grade().is_pass()
+    part.kind == kind and part.place == :stock and part.own_grade(workshop.criteria).is_pass()
   })
 
-  free.sorted_by(part => (part.volts() else 1, -part.own_grade().rank))
+  free.sorted_by(part => (part.volts() else 1, -part.own_grade(workshop.criteria).rank))
 }
 
 fn describe(part: Part, plan: Plan) -> Text {
-  line = "{part.serial} · {part.own_grade().label} · {wording.latest_test(part)}"
+  line = "{part.serial} · {part.own_grade(workshop.criteria).label} · {wording.latest_test(workshop.criteria, part)}"
   if plan.held_for(part.serial) is some(module) { "{line} · held for {module}" } else { line }
 }
 

@@ -28,7 +28,7 @@ pub view DismantleDialog(assembly: Part, on.close) {
     on.close={on.close()}
   >
     if assembly.kind is :support {
-      if assembly.is_failed_support() {
+      if assembly.is_failed_support(workshop.criteria) {
         <p>
           "The modules come off whole, but the support counts as failed until it passes a test."
         </p>

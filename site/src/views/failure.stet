@@ -9,7 +9,7 @@ import ./part_dialogs { Intent }
 
 pub view Failure(part: Part, on.intend: Intent) {
   live reach = impact.of(workshop.register, part)
-  live gauge = part.kind.gauge()
+  live gauge = workshop.criteria.of(part.kind)[0]
   live test = if part.kind is :support { "last test" } else { "test" }
 
   measured = part.tests.last()?.measured else return
@@ -20,10 +20,10 @@ pub view Failure(part: Part, on.intend: Intent) {
         <Icon name={icons.triangle_alert}/>"{part.kind.label} {part.serial} failed its {@test}"
       </h2>
       <p>
-        "{@gauge.name} was {wording.measurement(part.kind, measured)}, and the limit is {wording.figure(@gauge.limits.c)} {@gauge.unit}. "
+        "{@gauge.name} was {wording.measurement(workshop.criteria, part.kind, measured)}, and the limit is {wording.figure(@gauge.limits.c)} {@gauge.unit}. "
         {measured.note}
       </p>
-      if part.own_grade() == :pending {
+      if part.own_grade(workshop.criteria) == :pending {
         <p>"That test is void, but the support counts as failed until it passes another."</p>
       }
     </hgroup>

@@ -53,7 +53,7 @@ pub view PasteDialog(on.close) {
   live found = intake.read_rows(workshop.register, @kind, @batch.trim(), @text)
   live new_count = @found.jobs.count(job => job is :add(_, _, _))
   live test_count = @found.jobs.size - @new_count
-  live failed = @found.failures(@kind)
+  live failed = @found.failures(workshop.register, @kind)
   live affected = Set.of(@failed.flat_map(it => workshop.register.holders(it))).into_list()
   live raises = intake.raises(workshop.register, @found.jobs)
   var agreed = List<Regrade>()
@@ -83,7 +83,7 @@ pub view PasteDialog(on.close) {
         value={edit @text}
       ></textarea>
       <small>
-        "Each row has a serial, and if it's been tested, the {@kind.gauge().name.lower_ascii()} in {@kind.gauge().unit}"
+        "Each row has a serial, and if it's been tested, the {workshop.criteria.of(@kind)[0].name.lower_ascii()} in {workshop.criteria.of(@kind)[0].unit}"
         if @kind is :sensor { " and the operating voltage" }
         ". A serial that's already registered gets a retest."
       </small>
@@ -132,5 +132,5 @@ fn word_for(grade: Grade) -> Text {
 }
 
 fn sample_row(of: Kind) -> Text {
-  "{of.prefix}-901, {of.gauge().limits.a}{if of is :sensor { ", 345" } else { "" }}"
+  "{of.prefix}-901, {workshop.criteria.of(of)[0].limits.a}{if of is :sensor { ", 345" } else { "" }}"
 }

@@ -59,7 +59,7 @@ fn row_of(register: Register, part: Part, batch: Str) -> Row {
     serial: part.serial,
     kind: part.kind,
     grade: register.grade(part.serial),
-    test: wording.latest_test(part),
+    test: wording.latest_test(register.criteria, part),
     volts: voltages.min(),
     voltage_range: if voltages.is_empty() { "" } else { wording.voltage_range(voltages) },
     batch,

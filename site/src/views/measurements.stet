@@ -2,42 +2,47 @@
 import fields
 import locale
 import extra/data_table
-import ../rules/grades { Grade, Reading }
-import ../rules/kinds { Kind }
+import ../rules/grades { Grade, Limits, Reading }
 import ../rules/parts { Part }
 import ../rules/wording
+import ../workshop
 import ./labels { GradeMark }
 
 // Each grade gets a quarter of the scale, however wide its range is.
-pub view Scale(kind: Kind, reading: Reading?) {
-  live limits = kind.gauge().limits
+pub view Scale(limits: Limits, reading: Reading?) {
+  live sign = if limits.better is :lower { "≤" } else { "≥" }
 
   <div class="scale">
-    <span data-grade="a">"A ≤ {wording.figure(@limits.a)}"</span>
-    <span data-grade="b">"B ≤ {wording.figure(@limits.b)}"</span>
-    <span data-grade="c">"C ≤ {wording.figure(@limits.c)}"</span>
+    <span data-grade="a">"A {@sign} {wording.figure(limits.a)}"</span>
+    <span data-grade="b">"B {@sign} {wording.figure(limits.b)}"</span>
+    <span data-grade="c">"C {@sign} {wording.figure(limits.c)}"</span>
     <span data-grade="failed">"Failed"</span>
     if reading is some(value) {
-      <i class="needle" style.left="{percent_along(kind, value)}%"></i>
+      <i class="needle" style.left="{percent_along(limits, value)}%"></i>
     }
   </div>
 }
 
-fn percent_along(kind: Kind, reading: Reading) -> Int {
-  limits = kind.gauge().limits
-  edges = [0, limits.a.units, limits.b.units, limits.c.units, limits.c.units * 2]
-  for band in 0..4 {
-    (low, high) = (edges[band], edges[band + 1])
-    if reading.units <= high {
-      return 25 * band + (25 * (reading.units - low)).ceil_div(high - low)
-    }
-  }
-
-  100
+// The scale runs from the best readings to the worst. One end is 0, and the other is twice the
+// largest limit.
+fn percent_along(limits: Limits, reading: Reading) -> Int {
+  (a, b, c) = (F64(limits.a.units), F64(limits.b.units), F64(limits.c.units))
+  edges = if limits.better is :lower { [0.0, a, b, c, c * 2.0] } else { [a * 2.0, a, b, c, 0.0] }
+  band = [Grade.a, :b, :c].find(limits.grade(reading)) else 3
+  (best, worst) = (edges[band], edges[band + 1])
+  along = if best == worst { 25.0 } else { 25.0 * (F64(reading.units) - best) / (worst - best) }
+  25 * band + along.ceil().to_int_clamped(0, 25)
 }
 
-expect percent_along(:power, 15) == 38 and percent_along(:power, 35) == 75
-expect percent_along(:power, 0) == 0 and percent_along(:power, 9000) == 100
+test "the needle is in the band of the reading's grade" {
+  ripple = Limits { a: 10, b: 20, c: 35 }
+  expect percent_along(ripple, 15) == 38 and percent_along(ripple, 35) == 75
+  expect percent_along(ripple, 0) == 0 and percent_along(ripple, 9000) == 100
+  breakdown = Limits { better: :higher, a: 500, b: 450, c: 400 }
+  expect percent_along(breakdown, 475) == 38 and percent_along(breakdown, 400) == 75
+  expect percent_along(breakdown, 9000) == 0 and percent_along(breakdown, 0) == 100
+  expect percent_along(Limits { a: 0, b: 1, c: 90_000_000_000_000_000 }, 0) == 25
+}
 
 data TestRow { number: Int, grade: Grade, is_void: Bool, result: Text, note: Text, at: Moment }
 
@@ -53,9 +58,9 @@ fn rows_of(part: Part) -> List<TestRow> {
     test = part.tests[number]
     TestRow {
       number,
-      grade: part.kind.gauge().limits.grade(test.measured.reading),
+      grade: workshop.criteria.of(part.kind)[0].limits.grade(test.measured.reading),
       is_void: number < part.void_count,
-      result: wording.measurement(part.kind, test.measured),
+      result: wording.measurement(workshop.criteria, part.kind, test.measured),
       note: test.measured.note,
       at: test.stamp.at,
     }
@@ -70,14 +75,14 @@ pub view Tests(part: Part) {
     default_sort: "-number",
     is_paged: false,
   )
-  live latest = if part.own_grade() == :pending {
+  live latest = if part.own_grade(workshop.criteria) == :pending {
     none
   } else {
     part.tests.last()?.measured.reading
   }
 
-  <h2>"{part.kind.gauge().name} ({part.kind.gauge().unit})"</h2>
-  <Scale kind={part.kind} reading={@latest}/>
+  <h2>"{workshop.criteria.of(part.kind)[0].name} ({workshop.criteria.of(part.kind)[0].unit})"</h2>
+  <Scale limits={workshop.criteria.of(part.kind)[0].limits} reading={@latest}/>
   <data_table.Table table={@table} label="Tests" empty="It hasn't been tested yet." cards={false}>
     view cell(row, field) {
       match field {

@@ -47,7 +47,7 @@ view Caption(slot: Size, held: Text?) {
       {shortened(serial, if slot == power_slot { 7 } else { 12 })}
     </text>
     <text y="12">
-      " {part.own_grade().label}"
+      " {part.own_grade(workshop.criteria).label}"
       if part.volts() is some(volts) { " · {volts} V" }
     </text>
   } else {

@@ -12,7 +12,7 @@ import ./labels { GradeMark }
 pub view FitDialog(assembly: Part, slot: Size, on.close) {
   live offered =
     choices.for_slot(workshop.register, assembly, slot, settings.tolerance, workshop.plan)
-  live best = choices.best_match(assembly, @offered)
+  live best = choices.best_match(workshop.register, assembly, @offered)
   var chosen: Text? = @best
   live occupant = assembly.slots[slot]
   live picked = @offered.filter(it => @chosen == it.serial)
@@ -32,7 +32,7 @@ pub view FitDialog(assembly: Part, slot: Size, on.close) {
     on.close={on.close()}
   >
     <p class="muted wanted">{wanted(assembly, slot)}</p>
-    if assembly.is_failed_support() {
+    if assembly.is_failed_support(workshop.criteria) {
       <p class="alert danger">
         "{assembly.serial} has failed its own test, so no module is suggested for it."
       </p>
@@ -80,7 +80,7 @@ view Offer(choice: Choice, is_best: Bool) {
   <GradeMark grade={choice.grade}/>
   <strong>" {choice.serial} "</strong>
   if workshop.register.parts.get(choice.serial) is some(part) {
-    <span class="muted">{wording.latest_test(part)}</span>
+    <span class="muted">{wording.latest_test(workshop.criteria, part)}</span>
   }
   <span class="advice">
     if is_best { <span class="badge success">" Best match"</span> }

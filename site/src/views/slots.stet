@@ -52,7 +52,7 @@ fn describe(assembly: Part, slot: Size) -> Text {
   if assembly.kind is :support { facts.push("needs {ring_of(slot).needs.label}") }
   if assembly.slots[slot] is some(serial) and workshop.register.parts.get(serial) is some(part) {
     facts.push(if part.kind.is_glued { "glued" } else { "bolted" })
-    facts.push(wording.latest_test(part))
+    facts.push(wording.latest_test(workshop.criteria, part))
   }
 
   facts.join(" · ")

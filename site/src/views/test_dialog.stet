@@ -12,7 +12,7 @@ pub view TestDialog(part: Part, on.close) {
   var reading: Reading? = none
   var volts: Volts? = part.volts()
   var note = ""
-  live gauge = part.kind.gauge()
+  live gauge = workshop.criteria.of(part.kind)[0]
   live measured: Measurement? = if @reading is some(reading)
       and (part.kind != :sensor or @volts is not none) {
     Measurement { reading, volts: @volts, note: @note.trim() }
@@ -41,7 +41,7 @@ pub view TestDialog(part: Part, on.close) {
         <label>"Operating voltage (V)" <input inputmode="numeric" value={edit @volts}/></label>
       }
     </div>
-    <Scale kind={part.kind} reading={@reading}/>
+    <Scale limits={@gauge.limits} reading={@reading}/>
     <label>"Note" <input placeholder="Optional" value={edit @note}/></label>
     <div class="row regrades" aria-live="polite">
       if @measured is some(measured) {

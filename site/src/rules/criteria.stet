@@ -1,0 +1,69 @@
+// What each kind of part is graded by. Each register has its own.
+import ./grades { Limits }
+import ./kinds { Kind }
+
+// A measurement that a kind of part is graded by. Readings name it by its `id`, so they stay with
+// it when it's renamed, or when another is removed.
+pub data Gauge { key id: Int, name: Text, unit: Text, limits: Limits, is_required: Bool = true }
+
+pub const most_gauges = 4
+
+pub type Flaw = too_many | blank_name | same_name(Text) | none_required
+
+pub fn flaw_of(gauges: [Gauge]) -> Flaw? {
+  claim (result is none)
+    == (1 <= gauges.size <= 4
+      and gauges.any(it => it.is_required)
+      and gauges.all(it => not it.name.is_blank())
+      and gauges.all_distinct(it => it.name.upper_ascii()))
+
+  if gauges.size > most_gauges { return :too_many }
+  if gauges.any(it => it.name.is_blank()) { return :blank_name }
+  for at, gauge in gauges {
+    if gauges[..at].any(it => it.name.upper_ascii() == gauge.name.upper_ascii()) {
+      return :same_name(gauge.name)
+    }
+  }
+
+  if gauges.any(it => it.is_required) { none } else { :none_required }
+}
+
+// One kind's measurements, in the order that they were added.
+pub type Gauges = List<Gauge> where flaw_of(it) is none and are_in_order(it)
+
+fn are_in_order(gauges: [Gauge]) -> Bool {
+  for later in 0..gauges.size {
+    if gauges[..later].any(it => it.id >= gauges[later].id) { return false }
+  }
+
+  true
+}
+
+pub data Criteria {
+  sensor: Gauges,
+  readout: Gauges,
+  power: Gauges,
+  module: Gauges,
+  support: Gauges,
+}
+
+pub fn Criteria.of(self, kind: Kind) -> edit Gauges {
+  match kind {
+    :sensor => @sensor
+    :readout => @readout
+    :power => @power
+    :module => @module
+    :support => @support
+  }
+}
+
+// A register starts with these, as does one that was saved before registers had criteria.
+pub const standard = Criteria {
+  sensor: just("Leakage current", "µA", Limits { a: 1, b: 2.5, c: 5 }),
+  readout: just("Dead channels", "%", Limits { a: 0.1, b: 0.5, c: 1 }),
+  power: just("Output ripple", "mV", Limits { a: 10, b: 20, c: 35 }),
+  module: just("Noise", "e⁻", Limits { a: 700, b: 850, c: 1000 }),
+  support: just("Temperature rise", "K", Limits { a: 5, b: 8, c: 12 }),
+}
+
+fn just(name: Str, unit: Str, limits: Limits) -> Gauges { [Gauge { id: 0, name, unit, limits }] }
