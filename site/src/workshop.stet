@@ -14,7 +14,7 @@ import ./settings
 const register_key = "register"
 
 pub data Saved { book: Logbook, is_example: Bool = false }
-Saved is Json
+Saved is Json { is_saved = true }
 
 // Text that can't be read is kept as it is, since it may be the only copy of someone's work.
 type Stored = sound(Saved) | unreadable(Text)

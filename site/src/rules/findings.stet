@@ -15,7 +15,8 @@ pub fn all(register: Register, tolerance: Tolerance) -> List<Finding> {
   // if it's void.
   claim every serial, part in register.parts {
     result.any(it => it.serial == serial and it.severity == :failure)
-      == ((part.own_grade(register.criteria) == :failed or part.is_support_over_limit(register.criteria))
+      == ((part.own_grade(register.criteria) == :failed
+          or part.is_support_over_limit(register.criteria))
         and (part.place is :fitted(_, _)
           or (part.place == :stock and part.kind is :module | :support)))
   }
@@ -33,7 +34,8 @@ pub fn all(register: Register, tolerance: Tolerance) -> List<Finding> {
 
 fn worst_trouble(register: Register, part: Part, tolerance: Tolerance) -> (Severity, Text)? {
   claim (result is some((:failure, _)))
-    == (part.own_grade(register.criteria) == :failed or part.is_support_over_limit(register.criteria))
+    == (part.own_grade(register.criteria) == :failed
+      or part.is_support_over_limit(register.criteria))
 
   if part.own_grade(register.criteria) == :failed {
     holders = register.holders(part.serial)

@@ -18,7 +18,7 @@ pub fn earning(kind: Kind, grade: Grade, volts: Volts = 100) -> Measurement {
     :pending => panic("no measurement is pending")
   }
 
-  Measurement { reading, volts: if kind is :sensor { volts } else { none } }
+  Measurement { readings: [(0, reading)], volts: if kind is :sensor { volts } else { none } }
 }
 
 pub fn retest(edit register: Register, serial: Str, grade: Grade, volts: Volts = 100) {

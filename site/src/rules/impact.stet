@@ -17,7 +17,7 @@ pub fn regrades(register: Register, serial: Str, measured: Measurement) -> List<
   }
 
   claim if succeeds
-      and measured.reading > register.criteria.of(register.parts[serial].kind)[0].limits.c {
+      and measured.readings[0].1 > register.criteria.of(register.parts[serial].kind)[0].limits.c {
     every change in result { change.to == :failed }
   }
 

@@ -16,7 +16,7 @@ pub data Intake { jobs: List<Job> = [], problems: List<Text> = [] }
 pub fn Intake.failures(self, register: Register, kind: Kind) -> List<Text> {
   @jobs.filter_map(job => {
     :record(serial, measured) = job else return none
-    if register.criteria.of(kind)[0].limits.grade(measured.reading) == :failed {
+    if register.criteria.of(kind)[0].limits.grade(measured.readings[0].1) == :failed {
       some(serial)
     } else {
       none
@@ -41,7 +41,7 @@ pub fn raises(register: Register, jobs: [Job]) -> List<Regrade> {
     part = try register.parts.get(serial)
     (from, to) = (
       part.own_grade(register.criteria),
-      register.criteria.of(part.kind)[0].limits.grade(measured.reading),
+      register.criteria.of(part.kind)[0].limits.grade(measured.readings[0].1),
     )
     if part.tests.is_empty() or from.meets(to) { none } else { some(Regrade { serial, from, to }) }
   })
@@ -51,7 +51,7 @@ spec fn has_test(register: Register, jobs: [Job], part: Part, grade: Grade) -> B
   any job in jobs {
     job is :record(serial, measured)
       and serial == part.serial
-      and register.criteria.of(part.kind)[0].limits.grade(measured.reading) == grade
+      and register.criteria.of(part.kind)[0].limits.grade(measured.readings[0].1) == grade
   }
 }
 
@@ -163,13 +163,13 @@ fn cells_of(line: Str) -> List<Text> {
 fn measurement(kind: Kind, cells: [Text]) -> Measurement {
   if kind != :sensor {
     [reading] = cells else fail BadRow { why: "A {kind.noun} has just one reading." }
-    return Measurement { reading: read_reading(reading) }
+    return Measurement { readings: [(0, read_reading(reading))] }
   }
 
   [reading, voltage] = cells else fail BadRow { why: "A sensor has a current and then a voltage." }
   volts = Volts.of(voltage.to_int() else 0)
     else fail BadRow { why: "“{voltage}” isn't a whole number of volts from 1 to 9999." }
-  Measurement { reading: read_reading(reading), volts }
+  Measurement { readings: [(0, read_reading(reading))], volts }
 }
 
 // Three decimals are refused even if they end in a zero, since 1,200 may mean twelve hundred.

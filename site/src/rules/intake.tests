@@ -5,13 +5,16 @@ import ./logbook { Logbook }
 test "rows can be separated by tabs, semicolons or commas" {
   row = each("s-9\t1.5\t300\t", "S-9;1,5;300", ` s-9 ,"1.50",300`)
   expect read_rows(Register(), :sensor, "W1", "Serial,I,V\r\n\r\n{row}\r\n") == Intake {
-    jobs: [:add("S-9", :sensor, "W1"), :record("S-9", Measurement { reading: 1.5, volts: 300 })],
+    jobs: [
+      :add("S-9", :sensor, "W1"),
+      :record("S-9", Measurement { readings: [(0, 1.5)], volts: 300 }),
+    ],
   }
 }
 
 test "a known serial is retested, and a bare one is only registered" {
   expect read_rows(full_support(), :power, "", "M1-PB,12\nNEW").jobs
-    == [:record("M1-PB", Measurement { reading: 12 }), :add("NEW", :power, "")]
+    == [:record("M1-PB", Measurement { readings: [(0, 12)] }), :add("NEW", :power, "")]
 }
 
 test "each bad row is reported by its line" {

@@ -3,8 +3,8 @@ import ./kinds { Kind }
 import ./logbook { Entry, Job }
 import ./parts { Part, Stamp, Test, is_serial }
 import ./register {
-  Parts, Register, earns, is_loose_and_empty, is_new, keeps_records, only_moves, only_sets, place_once_out,
-  voids_tests_around,
+  Parts, Register, earns, is_loose_and_empty, is_new, keeps_records, only_moves, only_sets,
+  place_once_out, voids_tests_around,
 }
 import ./salvage { is_dismantled, is_standing_assembly }
 
@@ -15,6 +15,7 @@ pub spec fn is_fair(job: Job, register: Register) -> Bool {
     :record(serial, measured) => register.parts.get(serial) is some(part)
       and not part.is_gone()
       and (measured.volts is not none) == (part.kind == :sensor)
+      and measured.is_of(register.criteria.of(part.kind))
     :build(serial, parts) => is_serial(serial)
       and not register.parts.has(serial)
       and parts.all_distinct(it => it)
@@ -91,7 +92,7 @@ pub proof fn only_a_pass_clears_a_support(
     or job == :delete(support)
     or (job is :record(serial, measured)
       and serial == support
-      and before.criteria.of(Kind.support)[0].limits.grade(measured.reading).is_pass())
+      and before.criteria.of(Kind.support)[0].limits.grade(measured.readings[0].1).is_pass())
 }
 
 // The new module is in stock and untested, with the parts in its slots in the order given.

@@ -1,5 +1,6 @@
 // What the register knows about one part. A module and a support are parts too.
-import ./criteria { Criteria }
+import json { Json }
+import ./criteria { Criteria, Gauge }
 import ./grades { Grade, Reading }
 import ./kinds { Kind }
 
@@ -8,8 +9,34 @@ pub type Volts = Int where 1 <= it <= 9999, "A voltage is a whole number from 1 
 // When something was done, and by whom.
 pub data Stamp { at: Moment, by: Text = "" }
 
+// Each reading comes after the id of the measurement that it's of.
+pub type Readings = List<(Int, Reading)> where it.size >= 1 and has_each_once(it)
+
+fn has_each_once(readings: [(Int, Reading)]) -> Bool {
+  readings.size < 2 or readings.all(one => readings.count(other => other.0 == one.0) == 1)
+}
+
 // Only a sensor's test has `volts`, which is its operating voltage.
-pub data Measurement { reading: Reading, volts: Volts? = none, note: Text = "" }
+pub data Measurement { readings: Readings, volts: Volts? = none, note: Text = "" }
+
+pub Measurement is Json {
+  version = 2
+  fn upgrade(take old: MeasurementV1) -> Measurement {
+    Measurement { readings: [(0, old.reading)], volts: old.volts, note: old.note }
+  }
+}
+
+// A kind used to have one measurement, which is the one with id 0 in the standard criteria.
+data MeasurementV1 { reading: Reading, volts: Volts? = none, note: Text = "" }
+pub MeasurementV1 is Json
+
+pub fn Measurement.reading_of(self, gauge: Gauge) -> Reading? {
+  (try @readings.first_where(it => it.0 == gauge.id)).1
+}
+
+pub fn Measurement.is_of(self, gauges: [Gauge]) -> Bool {
+  @readings.all(it => gauges.any(gauge => gauge.id == it.0))
+}
 
 pub data Test { measured: Measurement, stamp: Stamp }
 
@@ -45,17 +72,21 @@ pub fn Part.holder(self) -> Text? {
   if @place is :fitted(assembly, _) { assembly } else { none }
 }
 
+pub fn Part.is_tested_by(self, gauges: [Gauge]) -> Bool {
+  @tests.all(test => test.measured.is_of(gauges))
+}
+
 // Returns the grade of the latest test, without regard to what's inside the part.
 pub fn Part.own_grade(self, criteria: Criteria) -> Grade {
   claim (result == :pending) == (@void_count >= @tests.size)
 
   // The latest test decides, whether it's better or worse than those before it.
   claim if result != :pending and @tests.last() is some(latest) {
-    result == criteria.of(@kind)[0].limits.grade(latest.measured.reading)
+    result == criteria.of(@kind)[0].limits.grade(latest.measured.readings[0].1)
   }
 
   if @void_count >= @tests.size { return :pending }
-  criteria.of(@kind)[0].limits.grade(@tests[@tests.size - 1].measured.reading)
+  criteria.of(@kind)[0].limits.grade(@tests[@tests.size - 1].measured.readings[0].1)
 }
 
 // Only the support's own test counts, since a failed module fails its support too. It counts even
@@ -65,17 +96,19 @@ pub fn Part.is_failed_support(self, criteria: Criteria) -> Bool {
 
   @kind is :support
     and @tests.last() is some(latest)
-    and criteria.of(@kind)[0].limits.grade(latest.measured.reading) == :failed
+    and criteria.of(@kind)[0].limits.grade(latest.measured.readings[0].1) == :failed
 }
 
 // Whether the part itself has failed, without regard to what's inside it.
-pub fn Part.has_failed(self, criteria: Criteria) -> Bool { @own_grade(criteria) == :failed or @is_failed_support(criteria) }
+pub fn Part.has_failed(self, criteria: Criteria) -> Bool {
+  @own_grade(criteria) == :failed or @is_failed_support(criteria)
+}
 
 // This goes by the readings alone, so nothing that voids a test can change it.
 pub spec fn Part.is_support_over_limit(self, criteria: Criteria) -> Bool {
   @kind == :support
     and @tests.last() is some(latest)
-    and latest.measured.reading > criteria.of(Kind.support)[0].limits.c
+    and latest.measured.readings[0].1 > criteria.of(Kind.support)[0].limits.c
 }
 
 pub fn Part.volts(self) -> Volts? {

@@ -104,7 +104,8 @@ pub spec fn completes(
   missing = module.slots[..4].count(held => held is none)
   (lacks_readout, lacks_power) = (module.slots[4] is none, module.slots[5] is none)
   parts.size == missing + Int(lacks_readout) + Int(lacks_power)
-    and (missing == 0 or are_sensors_for(register, parts[..missing], module.serial, needed, tolerance))
+    and (missing == 0
+      or are_sensors_for(register, parts[..missing], module.serial, needed, tolerance))
     and (not lacks_readout or will_do(register, parts[missing], :readout, needed))
     and (not lacks_power or will_do(register, parts[parts.size - 1], :power, needed))
 }
@@ -119,16 +120,17 @@ pub spec fn are_sensors_for(
 ) -> Bool {
   opaque
 
-  (every it in added { will_do(register, it, :sensor, needed) }) and every one, first in register.parts {
-    every other, second in register.parts {
-      if (added.has(one) or is_fitted_in(register.parts, one, module))
-          and (added.has(other) or is_fitted_in(register.parts, other, module))
-          and first.volts() is some(high)
-          and second.volts() is some(low) {
-        high - low <= tolerance
+  (every it in added { will_do(register, it, :sensor, needed) })
+    and every one, first in register.parts {
+      every other, second in register.parts {
+        if (added.has(one) or is_fitted_in(register.parts, one, module))
+            and (added.has(other) or is_fitted_in(register.parts, other, module))
+            and first.volts() is some(high)
+            and second.volts() is some(low) {
+          high - low <= tolerance
+        }
       }
     }
-  }
 }
 
 pub spec fn will_do(register: Register, serial: Text, kind: Kind, needed: Grade) -> Bool {
@@ -148,7 +150,8 @@ pub spec fn is_position(all: Parts, position: Position) -> Bool {
 pub spec fn ring_at(position: Position) -> Ring { ring_of(position.slot) }
 
 pub spec fn has_failed_support(register: Register, position: Position) -> Bool {
-  register.parts.get(position.support) is some(support) and support.is_support_over_limit(register.criteria)
+  register.parts.get(position.support) is some(support)
+    and support.is_support_over_limit(register.criteria)
 }
 
 // There's one outlook for each ring, from the inside out, and its counts are those of its
@@ -278,7 +281,8 @@ pub spec fn offers_lowest_grades(made: Plan, register: Register) -> Bool {
 
 pub spec fn is_lowest_left(made: Plan, register: Register, offer: Placement) -> Bool {
   every other: Text {
-    if is_ready(register, other, :module) and earns(register, other, ring_at(offer.position).needs) {
+    if is_ready(register, other, :module)
+        and earns(register, other, ring_at(offer.position).needs) {
       goes_within(made.placements, other, turn_of_offer(offer))
         or goes_within(made.kept, other, turn_of_offer(offer))
         or every grade: Grade {
@@ -335,9 +339,16 @@ pub spec fn has_its_boards(made: Plan, register: Register, kit: Kit) -> Bool {
     and is_lowest_board(made, register, kit.power, :power, ring)
 }
 
-pub spec fn is_lowest_board(made: Plan, register: Register, board: Text?, kind: Kind, ring: Ring) -> Bool {
+pub spec fn is_lowest_board(
+  made: Plan,
+  register: Register,
+  board: Text?,
+  kind: Kind,
+  ring: Ring,
+) -> Bool {
   every other: Text {
-    if will_do(register, other, kind, ring.needs) and not is_used_within(made, register.parts, other, Int(ring)) {
+    if will_do(register, other, kind, ring.needs)
+        and not is_used_within(made, register.parts, other, Int(ring)) {
       board is some(chosen)
         and register.parts.get(chosen) is some(part)
         and will_do(register, other, kind, part.own_grade(register.criteria))
@@ -396,7 +407,8 @@ pub spec fn no_spare_is_needed(made: Plan) -> Bool {
 pub spec fn could_earn(register: Register, serial: Text, needed: Grade) -> Bool {
   every it, part in register.parts {
     if it == serial or is_inside(register.parts, it, serial) {
-      part.own_grade(register.criteria) == :pending or part.own_grade(register.criteria).meets(needed)
+      part.own_grade(register.criteria) == :pending
+        or part.own_grade(register.criteria).meets(needed)
     }
   }
 }

@@ -174,8 +174,7 @@ fn Planner.hold_for(edit self, position: Position, ring: Ring) -> Bool {
     and every hold in @made.holds { position.occupant != hold.module }
   claim result == not is_open(@register, @made.holds, position)
   claim every it: Position {
-    it == position
-      or is_open(@register, @made.holds, it) == is_open(@register, old @made.holds, it)
+    it == position or is_open(@register, @made.holds, it) == is_open(@register, old @made.holds, it)
   }
 
   claim every hold in @made.holds {
@@ -192,8 +191,7 @@ fn Planner.hold_for(edit self, position: Position, ring: Ring) -> Bool {
   @shelf.remove(parts)
   @made.holds.push(Hold { module, parts })
   prove every it: Position {
-    it == position
-      or is_open(@register, @made.holds, it) == is_open(@register, old @made.holds, it)
+    it == position or is_open(@register, @made.holds, it) == is_open(@register, old @made.holds, it)
   }
 
   true
@@ -201,8 +199,7 @@ fn Planner.hold_for(edit self, position: Position, ring: Ring) -> Bool {
 
 // Finds a module in stock for each position in turn, and returns how many got one.
 fn Planner.offer_modules(edit self, open: [Position], ring: Ring) -> Int {
-  proved require @is_serving(ring)
-    and are_the_open_positions(open, @register, @made.holds, ring)
+  proved require @is_serving(ring) and are_the_open_positions(open, @register, @made.holds, ring)
   proved require every it: Position {
     if ring_at(it) == ring { offers_at(@made, it) == 0 }
   }
@@ -210,9 +207,7 @@ fn Planner.offer_modules(edit self, open: [Position], ring: Ring) -> Int {
   proved require @made.kept.all(it => turn_of_offer(it) < Int(ring))
   proved require every later in 0..open.size {
     every earlier in 0..later {
-      if has_failed_support(@register, open[earlier]) {
-        has_failed_support(@register, open[later])
-      }
+      if has_failed_support(@register, open[earlier]) { has_failed_support(@register, open[later]) }
     }
   }
 

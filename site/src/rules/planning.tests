@@ -368,8 +368,8 @@ test "a sound support goes without a tested module only for the sake of a ring f
 ) {
   (register, tolerance) = drawn_workshop(seed)
   made = plan(register, tolerance)
-  failed =
-    supports(register).filter(it => it.tests.last() is some(last) and last.measured.reading > 12)
+  failed = supports(register)
+    .filter(it => it.tests.last() is some(last) and last.measured.readings[0].1 > 12)
   sound = supports(register).filter(it => not failed.has(it)).map(it => it.serial)
   expect made.placements.all(it => sound.has(it.position.support))
 

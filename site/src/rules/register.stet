@@ -13,6 +13,7 @@ pub type Refusal =
   | unknown(Text)
   | gone(Text)
   | wrong_measurement(Text)
+  | stray_reading(Text)
   | not_in_stock(Text)
   | not_passed(Text)
   | wrong_kind(Text)
@@ -36,6 +37,8 @@ pub type Register {
     every slot in 0..assembly.slots.size { is_slot_sound(@parts, assembly, slot) }
   }
   claim every _, part in @parts { is_place_sound(@parts, part) }
+  // Every reading is of one of the measurements that its part's kind has.
+  claim every _, part in @parts { part.is_tested_by(@criteria.of(part.kind)) }
   claim every method { glue_holds(old @parts, @parts) }
   // This is the harm that the glue's rule prevents, stated without the table of kinds.
   claim every method {
@@ -305,7 +308,8 @@ pub fn Register.record(edit self, serial: Str, take test: Test) {
   claim succeeds
     == ((old @parts).get(serial) is some(was)
       and not was.is_gone()
-      and (test.measured.volts is not none) == (was.kind == :sensor))
+      and (test.measured.volts is not none) == (was.kind == :sensor)
+      and test.measured.is_of(@criteria.of(was.kind)))
   claim if fails { identical(self, old self) }
   claim if succeeds and (old @parts).get(serial) is some(was) {
     only_sets(old @parts, @parts, serial, Part { ..was, tests: was.tests + [test] })
@@ -314,7 +318,7 @@ pub fn Register.record(edit self, serial: Str, take test: Test) {
   // A new test always counts, even if the earlier ones are void.
   claim if succeeds {
     @parts[serial].own_grade(@criteria)
-      == @criteria.of(@parts[serial].kind)[0].limits.grade(test.measured.reading)
+      == @criteria.of(@parts[serial].kind)[0].limits.grade(test.measured.readings[0].1)
   }
 
   part = @part(serial)
@@ -323,6 +327,7 @@ pub fn Register.record(edit self, serial: Str, take test: Test) {
     fail Refusal.wrong_measurement(serial)
   }
 
+  if not test.measured.is_of(@criteria.of(part.kind)) { fail Refusal.stray_reading(serial) }
   @parts[serial].tests.push(test)
 }
 

@@ -70,6 +70,12 @@ test "a sensor's test needs a voltage" {
   expect register.record("M1-S1", test_without) fails Refusal.wrong_measurement("M1-S1")
 }
 
+test "a test can't have a reading of a measurement that its kind lacks" {
+  var register = full_support()
+  stray = Test { measured: parts.Measurement { readings: [(0, 5), (1, 5)] }, stamp }
+  expect register.record("M1-PB", stray) fails Refusal.stray_reading("M1-PB")
+}
+
 test "a register reads back as it was saved" (seed: Int) {
   (register, _) = drawn_workshop(seed)
   expect json.decode<Register>(json.encode(register)).parts == register.parts
@@ -87,6 +93,11 @@ test "a saved register that breaks a rule isn't read" {
     (`"serial":"M6-RB","kind":"readout"`, `"serial":"M6-RB","kind":"power"`),
     (`"serial":"M6",`, `"serial":"M7",`),
     (`"void_count":1`, `"void_count":2`),
+    (`[[0,700.00]]`, `[]`),
+    (`[[0,700.00]]`, `[[1,700.00]]`),
+    (`[[0,700.00]]`, `[[0,700.00],[0,2000.00]]`),
+    (`"is_required":true`, `"is_required":false`),
+    (`"better":"lower"`, `"better":"higher"`),
   )
   expect saved.contains(from)
   expect json.try_decode<Register>(saved.replace(from, to)) is none

@@ -90,9 +90,7 @@ pub fn shelf_of(register: Register) -> Shelf {
 }
 
 fn passed(register: Register, kind: Kind) -> List<Spare> {
-  claim every it: Text {
-    times_among(result, it) == Int(is_ready(register, it, kind))
-  }
+  claim every it: Text { times_among(result, it) == Int(is_ready(register, it, kind)) }
 
   claim every spare in result { is_passed_spare(register, spare, kind) }
 
@@ -113,9 +111,7 @@ fn passed(register: Register, kind: Kind) -> List<Spare> {
 
 // An untested module is listed with the best grade that it could get.
 fn untested_modules(register: Register) -> List<Spare> {
-  claim every it: Text {
-    times_among(result, it) == Int(awaits_test(register, it))
-  }
+  claim every it: Text { times_among(result, it) == Int(awaits_test(register, it)) }
 
   claim every spare in result { is_untested_spare(register, spare) }
 
@@ -136,7 +132,8 @@ fn untested_modules(register: Register) -> List<Spare> {
 
 pub spec fn is_passed_spare(register: Register, spare: Spare, kind: Kind) -> Bool {
   is_ready(register, spare.serial, kind)
-    and (kind.is_assembly() or register.parts.get(spare.serial)?.own_grade(register.criteria) == spare.grade)
+    and (kind.is_assembly()
+      or register.parts.get(spare.serial)?.own_grade(register.criteria) == spare.grade)
     and every needed: Grade {
       spare.grade.meets(needed) == earns(register, spare.serial, needed)
     }
@@ -413,7 +410,9 @@ pub spec fn is_whole_set(set: [Sensor], pool: [Sensor], tolerance: Int) -> Bool 
 
 pub spec fn has_no_sensor_above(register: Register, serials: [Text], best: Grade) -> Bool {
   every it in serials {
-    if register.parts.get(it) is some(part) and part.kind == :sensor { best.meets(part.own_grade(register.criteria)) }
+    if register.parts.get(it) is some(part) and part.kind == :sensor {
+      best.meets(part.own_grade(register.criteria))
+    }
   }
 }
 

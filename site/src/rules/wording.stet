@@ -22,7 +22,7 @@ pub fn figure(reading: grades.Reading) -> Text {
 }
 
 pub fn measurement(criteria: Criteria, kind: Kind, measured: Measurement) -> Text {
-  reading = "{figure(measured.reading)} {criteria.of(kind)[0].unit}"
+  reading = "{figure(measured.readings[0].1)} {criteria.of(kind)[0].unit}"
   if measured.volts is some(volts) { "{reading} at {volts} V" } else { reading }
 }
 
@@ -33,7 +33,11 @@ pub fn voltage_range(voltages: [Volts]) -> Text {
 
 pub fn latest_test(criteria: Criteria, part: Part) -> Text {
   latest = part.tests.last() else return "Not tested"
-  if part.own_grade(criteria) == :pending { "Tests void" } else { measurement(criteria, part.kind, latest.measured) }
+  if part.own_grade(criteria) == :pending {
+    "Tests void"
+  } else {
+    measurement(criteria, part.kind, latest.measured)
+  }
 }
 
 // Says why a part has the grade that it has.
@@ -76,6 +80,7 @@ pub fn refusal(reason: Refusal) -> Text {
     :unknown(serial) => "{serial} isn't in the register."
     :gone(serial) => "{serial} has been written off."
     :wrong_measurement(_) => "A sensor's test needs a voltage, and no other test has one."
+    :stray_reading(serial) => "{serial}'s test has a reading that isn't in the criteria."
     :not_in_stock(serial) => "{serial} isn't in stock."
     :not_passed(serial) => "{serial} hasn't passed its tests."
     :wrong_kind(serial) => "{serial} doesn't fit that slot."

@@ -93,7 +93,8 @@ view Kits(on.build: Kit, on.point: Kit?) {
 // Modules come first, since one that has just been built is the next thing to test.
 view Untested() {
   live waiting = [Kind.module, :sensor, :readout, :power].flat_map(
-    kind => planning.in_stock(workshop.register, kind).filter(part => part.own_grade(workshop.criteria) == :pending)
+    kind => planning.in_stock(workshop.register, kind)
+      .filter(part => part.own_grade(workshop.criteria) == :pending)
   )
 
   if not @waiting.is_empty() {

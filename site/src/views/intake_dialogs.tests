@@ -112,7 +112,7 @@ test "the parts that are listed are exactly the tested ones whose grade then goe
       serials += [valid, void]
     }
 
-    rows += serials.map(it => "{it},{earning(:module, now).reading}")
+    rows += serials.map(it => "{it},{earning(:module, now).readings[0].1}")
   }
 
   tab = pasting(register, "Module", rows.join("\n"))
@@ -122,7 +122,8 @@ test "the parts that are listed are exactly the tested ones whose grade then goe
   after = saved_register(tab)
   raised = register.select(
     was => not was.tests.is_empty()
-      and after.parts[was.serial].own_grade(register.criteria).rank > was.own_grade(register.criteria).rank
+      and after.parts[was.serial].own_grade(register.criteria).rank
+        > was.own_grade(register.criteria).rank
   )
   expect raised.size == 18 and listed.sorted() == raised.map(part => part.serial)
 }

@@ -2,7 +2,7 @@ import test_tabs { BrowserTab, css, open_tab, wait }
 import ../rules/fixtures { stock }
 import ../rules/salvage
 import ../rules/register { Register }
-import ./scene { one_module, open_at, saved_text, scene }
+import ./scene { old_backup, one_module, open_at, saved_text, scene }
 
 with test_tabs
 
@@ -129,7 +129,10 @@ test "a tab whose save has failed can't restore over work that it hasn't seen" {
   has_unseen_work = each(false, true)
   if has_unseen_work { tab.store(:unsent, "register", saved_text(one_module())) }
 
-  choose_backup(tab, saved_text(scene()))
+  // A backup that's exactly the text which this tab last saved would leave it nothing to save.
+  var backup = scene()
+  backup.add("NEW", :sensor)
+  choose_backup(tab, saved_text(backup))
   tab.click("Replace it")
   expect tab.is_visible("Download them") == has_unseen_work
   tab.reload()
@@ -186,6 +189,19 @@ test "settings that were saved before are still read" {
   tab.store(:local, "settings", `{"technician": "Lise", "tolerance": 7}`)
   tab.visit("/bench")
   expect tab.value("Voltage limit") == "7" and tab.is_visible("Lise")
+}
+
+test "a register that was saved before there were criteria grades as it did, and can be added to" {
+  tab = open_tab("/nowhere")
+  tab.store(:unsent, "register", old_backup)
+  tab.visit("/parts/A4")
+  expect tab.texts(css(".result")) == ["A 0.50 µA at 300 V Edge chip"]
+  expect tab.texts(css(".facts .part")) == ["A M-001"]
+  tab.click("Record a test")
+  tab.type("Leakage current (µA)", "1.01")
+  tab.click("Save the test")
+  tab.reload()
+  expect tab.texts(css(".result")) == ["B 1.01 µA at 300 V", "A 0.50 µA at 300 V Edge chip"]
 }
 
 test "the log has the technician's name" {

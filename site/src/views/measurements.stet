@@ -58,7 +58,7 @@ fn rows_of(part: Part) -> List<TestRow> {
     test = part.tests[number]
     TestRow {
       number,
-      grade: workshop.criteria.of(part.kind)[0].limits.grade(test.measured.reading),
+      grade: workshop.criteria.of(part.kind)[0].limits.grade(test.measured.readings[0].1),
       is_void: number < part.void_count,
       result: wording.measurement(workshop.criteria, part.kind, test.measured),
       note: test.measured.note,
@@ -78,7 +78,7 @@ pub view Tests(part: Part) {
   live latest = if part.own_grade(workshop.criteria) == :pending {
     none
   } else {
-    part.tests.last()?.measured.reading
+    part.tests.last()?.measured.readings[0].1
   }
 
   <h2>"{workshop.criteria.of(part.kind)[0].name} ({workshop.criteria.of(part.kind)[0].unit})"</h2>

@@ -2,6 +2,7 @@ import json
 import test_tabs { css, open_tab }
 import ../rules/fixtures { earning, stamp }
 import ../rules/logbook { Job, Logbook }
+import ../workshop { Saved }
 import ./scene { open_at, scene }
 
 with test_tabs
@@ -56,11 +57,11 @@ test "a part's dialog goes ahead just if the part and what's in it are as they w
   start = json.decode<Logbook>(json.fill(`{"register": ?}`, scene()))
   tab = open_at("/parts/{screen}", scene())
   for jobs in jobs_in_another_tab {
-    tab.store(:unsent, "register", json.fill(`{"book": ?}`, start))
+    tab.store(:unsent, "register", json.encode(Saved { book: start }))
     tab.click(opener)
     if opener == "Record a test" { tab.type("Noise (e⁻)", "600") }
     changed = start.after(jobs, stamp)
-    tab.store(:unsent, "register", json.fill(`{"book": ?}`, changed))
+    tab.store(:unsent, "register", json.encode(Saved { book: changed }))
 
     // A part that's been taken out and put back has changed too, so this looks after the first job.
     (was, now) = (start.register, start.after(jobs[..1], stamp).register)

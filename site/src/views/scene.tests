@@ -2,8 +2,10 @@
 import json
 import test_tabs { BrowserTab, open_tab }
 import ../rules/fixtures { full_support, retest, stock, stock_module }
+import ../rules/logbook { Logbook }
 import ../rules/parts { Volts }
 import ../rules/register { Register }
+import ../workshop { Saved }
 
 // SUP is full and all grade A. TOP has only MB, a grade B module, in a middle position. In stock
 // are MC, a grade C module, four matching A sensors, three B, a stray C, an untested one and two
@@ -47,7 +49,12 @@ pub fn lacking_a_sensor(a5_volts: Volts, b_volts: [Volts]) -> Register {
   register
 }
 
-pub fn saved_text(register: Register) -> Text { json.fill(`{"book": {"register": ?}}`, register) }
+pub fn saved_text(register: Register) -> Text {
+  json.encode(Saved { book: json.decode<Logbook>(json.fill(`{"register": ?}`, register)) })
+}
+
+// The page saved this before registers had criteria. It has M-001 and its parts, all grade A.
+pub const old_backup: Str = embed "before_criteria.json"
 
 pub fn open_at(path: Str, register: Register) -> BrowserTab {
   tab = open_tab("/nowhere")

@@ -15,7 +15,7 @@ pub view TestDialog(part: Part, on.close) {
   live gauge = workshop.criteria.of(part.kind)[0]
   live measured: Measurement? = if @reading is some(reading)
       and (part.kind != :sensor or @volts is not none) {
-    Measurement { reading, volts: @volts, note: @note.trim() }
+    Measurement { readings: [(0, reading)], volts: @volts, note: @note.trim() }
   } else {
     none
   }
