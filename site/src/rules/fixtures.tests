@@ -1,11 +1,38 @@
 // Short ways for a test to stock a register.
-import ./criteria
-import ./grades { Grade, Reading }
+import ./criteria { Gauge }
+import ./grades { Grade, Limits, Reading }
 import ./kinds { Kind }
 import ./parts { Measurement, Stamp, Test, Volts }
 import ./register { Register }
 
 pub const stamp = Stamp { at: Moment.epoch(), by: "Ada" }
+
+pub const breakdown = Gauge {
+  id: 1,
+  name: "Breakdown",
+  unit: "V",
+  limits: Limits { better: :higher, a: 500, b: 450, c: 400 },
+}
+
+pub const flatness =
+  Gauge { id: 1, name: "Flatness", unit: "µm", limits: Limits { a: 50, b: 100, c: 150 } }
+
+// Gives a kind this measurement, after its standard one.
+pub fn give(edit register: Register, kind: Kind, gauge: Gauge) {
+  register.revise(kind, [criteria.standard.of(kind)[0], gauge])
+}
+
+// Records a test with a reading, or none, for each measurement in order. A sensor is at 300 V.
+pub fn measure(edit register: Register, serial: Str, cells: [Reading?]) {
+  kind = register.part(serial).kind
+  var readings = List<(Int, Reading)>()
+  for at, cell in cells {
+    if cell is some(reading) { readings.push((register.criteria.of(kind)[at].id, reading)) }
+  }
+
+  measured = Measurement { readings, volts: if kind is :sensor { 300 } else { none } }
+  register.record(serial, Test { measured, stamp })
+}
 
 // Returns a measurement that earns this grade.
 pub fn earning(kind: Kind, grade: Grade, volts: Volts = 100) -> Measurement {

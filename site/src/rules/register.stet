@@ -1,12 +1,12 @@
 // The register of parts, and the only code that can change it. The workshop's rules are claims on
 // its type, so every method here has to keep them, including any that's added later.
 import json { Json }
-import ./criteria { Criteria }
+import ./criteria { Criteria, Gauge, Gauges }
 import ./grades { Grade, worse }
 import ./kinds { Kind }
 import ./parts { Part, Place, Test, Volts, is_serial }
 
-// Each case has the serial of the part that it's about.
+// Each case has the serial of the part that it's about, or the name of the measurement.
 pub type Refusal =
   | bad_serial(Text)
   | serial_taken(Text)
@@ -20,6 +20,8 @@ pub type Refusal =
   | slot_taken(Text)
   | not_fitted(Text)
   | not_empty(Text)
+  | measurement_kept(Text)
+  | measurement_fixed(Text)
 
 pub type Parts = Map<Text, Part>
 
@@ -423,6 +425,62 @@ fn Register.check_loose(self, serial: Str) {
   part = @part(serial)
   if part.place != :stock { fail Refusal.not_in_stock(serial) }
   if part.slots.any(held => held is not none) { fail Refusal.not_empty(serial) }
+}
+
+// Whether any part has a reading of this measurement, even a void one or a written-off part's.
+pub fn Register.has_readings(self, kind: Kind, gauge: Gauge) -> Bool {
+  claim result == is_measured(@parts, kind, gauge)
+
+  @parts.any(
+    (_, part) => part.kind == kind
+      and part.tests.any(test => test.measured.reading_of(gauge) is not none)
+  )
+}
+
+pub spec fn is_measured(all: Parts, kind: Kind, gauge: Gauge) -> Bool {
+  any _, part in all {
+    part.kind == kind and any test in part.tests {
+      any pair in test.measured.readings { pair.0 == gauge.id }
+    }
+  }
+}
+
+// Each reading still means what it did: its measurement is there, with its unit and direction.
+pub spec fn keeps_readings(register: Register, kind: Kind, gauges: [Gauge]) -> Bool {
+  every was in register.criteria.of(kind) {
+    if is_measured(register.parts, kind, was) {
+      any now in gauges {
+        now.id == was.id and now.unit == was.unit and now.limits.better == was.limits.better
+      }
+    }
+  }
+}
+
+pub spec fn only_revises(before: Criteria, after: Criteria, kind: Kind, gauges: Gauges) -> Bool {
+  every it: Kind {
+    after.of(it) == if it == kind { gauges } else { before.of(it) }
+  }
+}
+
+// Changes a kind's criteria. No grade is stored, so every part is then graded by the new ones.
+pub fn Register.revise(edit self, kind: Kind, gauges: Gauges) {
+  claim succeeds == keeps_readings(old self, kind, gauges)
+  claim if fails { identical(self, old self) }
+  claim if succeeds { only_revises(old @criteria, @criteria, kind, gauges) }
+
+  // It alters no reading, moves no part, and voids or revives no test.
+  claim identical(@parts, old @parts)
+
+  for was in @criteria.of(kind) {
+    if not @has_readings(kind, was) { continue }
+    now = gauges.first_where(it => it.id == was.id) else fail Refusal.measurement_kept(was.name)
+    if now.unit != was.unit or now.limits.better != was.limits.better {
+      fail Refusal.measurement_fixed(was.name)
+    }
+  }
+
+  edit revised = @criteria.of(kind)
+  revised = gauges
 }
 
 pub proof fn no_part_is_in_two_slots(

@@ -87,5 +87,7 @@ pub fn refusal(reason: Refusal) -> Text {
     :slot_taken(serial) => "{serial} is already in that slot."
     :not_fitted(serial) => "{serial} isn't fitted in anything."
     :not_empty(serial) => "{serial} still has parts in it."
+    :measurement_kept(name) => "{name} has readings, so it can't be removed."
+    :measurement_fixed(name) => "{name} has readings, so its unit and direction can't change."
   }
 }
