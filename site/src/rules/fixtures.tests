@@ -14,8 +14,12 @@ pub const breakdown = Gauge {
   limits: Limits { better: :higher, a: 500, b: 450, c: 400 },
 }
 
-pub const flatness =
-  Gauge { id: 1, name: "Flatness", unit: "µm", limits: Limits { a: 50, b: 100, c: 150 } }
+pub const flatness = Gauge {
+  id: 1,
+  name: "Flatness",
+  unit: "µm",
+  limits: Limits { a: 50, b: 100, c: 150 },
+}
 
 // Gives a kind this measurement, after its standard one.
 pub fn give(edit register: Register, kind: Kind, gauge: Gauge) {

@@ -16,8 +16,9 @@ pub fn regrades(register: Register, serial: Str, measured: Measurement) -> List<
     }
   }
 
-  claim if succeeds
-      and measured.readings[0].1 > register.criteria.of(register.parts[serial].kind)[0].limits.c {
+  claim if succeeds and any gauge in register.criteria.of(register.parts[serial].kind) {
+    measured.reading_of(gauge) is some(reading) and gauge.limits.grade(reading) == :failed
+  } {
     every change in result { change.to == :failed }
   }
 

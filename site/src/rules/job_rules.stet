@@ -1,4 +1,5 @@
 // When each job is allowed, and all that it does to the register. Only claims use these.
+import ./criteria { Gauge }
 import ./kinds { Kind }
 import ./logbook { Entry, Job }
 import ./parts { Part, Stamp, Test, is_serial }
@@ -78,21 +79,24 @@ spec fn is_done_to_parts(job: Job, stamp: Stamp, before: Parts, after: Parts) ->
   }
 }
 
-// No job clears a support's failure, short of a test that it passes or the deletion of its record.
+// No job clears a support's failure, short of a pass of that same measurement or the deletion of
+// its record.
 pub proof fn only_a_pass_clears_a_support(
   job: Job,
   stamp: Stamp,
   before: Register,
   after: Register,
   support: Text,
+  gauge: Gauge,
 ) {
-  require is_done(job, stamp, before, after)
-  require before.parts.get(support) is some(was) and was.is_support_over_limit(before.criteria)
+  require is_done(job, stamp, before, after) and before.criteria.support.has(gauge)
+  require before.parts.get(support) is some(was) and was.kind == :support and was.is_failed_on(gauge)
   claim (after.parts.get(support) is some(now) and now.is_support_over_limit(after.criteria))
     or job == :delete(support)
     or (job is :record(serial, measured)
       and serial == support
-      and before.criteria.of(Kind.support)[0].limits.grade(measured.readings[0].1).is_pass())
+      and measured.reading_of(gauge) is some(reading)
+      and gauge.limits.grade(reading).is_pass())
 }
 
 // The new module is in stock and untested, with the parts in its slots in the order given.

@@ -51,7 +51,7 @@ pub fn Logbook.after(take self, jobs: [Job], stamp: Stamp) -> Logbook {
     voided = tested.filter(
       it => @register.parts.get(it) is some(part)
         and not part.is_gone()
-        and part.own_grade(@register.criteria) == :pending
+        and not part.has_valid_test()
     )
     if not voided.is_empty() { text += " This voided the tests of {wording.list(voided)}." }
     @entries.push(Entry { stamp, text, serials })

@@ -1,7 +1,7 @@
 // What the register knows about one part. A module and a support are parts too.
 import json { Json }
 import ./criteria { Criteria, Gauge }
-import ./grades { Grade, Reading }
+import ./grades { Grade, Reading, worse }
 import ./kinds { Kind }
 
 pub type Volts = Int where 1 <= it <= 9999, "A voltage is a whole number from 1 to 9999."
@@ -32,6 +32,12 @@ pub MeasurementV1 is Json
 
 pub fn Measurement.reading_of(self, gauge: Gauge) -> Reading? {
   (try @readings.first_where(it => it.0 == gauge.id)).1
+}
+
+// Returns the worst grade of this one test's readings.
+pub fn Measurement.grade(self, gauges: [Gauge]) -> Grade {
+  grades = gauges.filter_map(gauge => gauge.limits.grade(try @reading_of(gauge)))
+  grades.min_by(grade => grade.rank) else :pending
 }
 
 pub fn Measurement.is_of(self, gauges: [Gauge]) -> Bool {
@@ -76,39 +82,120 @@ pub fn Part.is_tested_by(self, gauges: [Gauge]) -> Bool {
   @tests.all(test => test.measured.is_of(gauges))
 }
 
-// Returns the grade of the latest test, without regard to what's inside the part.
-pub fn Part.own_grade(self, criteria: Criteria) -> Grade {
-  claim (result == :pending) == (@void_count >= @tests.size)
+pub fn Part.has_valid_test(self) -> Bool { @void_count < @tests.size }
 
-  // The latest test decides, whether it's better or worse than those before it.
-  claim if result != :pending and @tests.last() is some(latest) {
-    result == criteria.of(@kind)[0].limits.grade(latest.measured.readings[0].1)
+// Returns the position of the latest test that has a reading of this measurement, void or not.
+pub fn Part.last_test_of(self, gauge: Gauge) -> Size? {
+  claim if result is some(at) {
+    at < @tests.size and @tests[at].measured.reading_of(gauge) is not none
   }
 
-  if @void_count >= @tests.size { return :pending }
-  criteria.of(@kind)[0].limits.grade(@tests[@tests.size - 1].measured.readings[0].1)
+  claim every at, test in @tests {
+    if test.measured.reading_of(gauge) is not none { result is some(last) and at <= last }
+  }
+
+  @tests.find_last_where(test => test.measured.reading_of(gauge) is not none)
 }
 
-// Only the support's own test counts, since a failed module fails its support too. It counts even
-// if it's void, since changing the modules doesn't mend the support.
-pub fn Part.is_failed_support(self, criteria: Criteria) -> Bool {
-  claim result == @is_support_over_limit(criteria)
+pub fn Part.last_reading(self, gauge: Gauge) -> Reading? {
+  @tests[try @last_test_of(gauge)].measured.reading_of(gauge)
+}
 
-  @kind is :support
-    and @tests.last() is some(latest)
-    and criteria.of(@kind)[0].limits.grade(latest.measured.readings[0].1) == :failed
+// Returns the reading that counts. It's the latest, whether it's better or worse than those before.
+pub fn Part.valid_reading(self, gauge: Gauge) -> Reading? {
+  claim (result is none)
+    == every at, test in @tests { at < @void_count or test.measured.reading_of(gauge) is none }
+
+  claim result is none or result == @last_reading(gauge)
+
+  if (try @last_test_of(gauge)) < @void_count { none } else { @last_reading(gauge) }
+}
+
+// Returns the grade of one measurement, which is pending if it has no valid reading.
+pub fn Part.grade_by(self, gauge: Gauge) -> Grade {
+  if @valid_reading(gauge) is some(reading) { gauge.limits.grade(reading) } else { :pending }
+}
+
+pub fn Part.lacks(self, gauge: Gauge) -> Bool { gauge.is_required and @grade_by(gauge) == :pending }
+
+// Returns the part's own grade if every reading that it lacks turned out well.
+pub fn Part.best_case(self, criteria: Criteria) -> Grade {
+  claim every needed: Grade {
+    result.meets(needed) == every gauge in criteria.of(@kind) {
+      @grade_by(gauge) == :pending or @grade_by(gauge).meets(needed)
+    }
+  }
+
+  claim result != :pending
+
+  var worst = Grade.a
+  for gauge in criteria.of(@kind) {
+    grade = @grade_by(gauge)
+    if grade != :pending { worst = worse(worst, grade) }
+  }
+
+  worst
+}
+
+// Returns the worst grade of the part's measurements, without regard to what's inside the part.
+pub fn Part.own_grade(self, criteria: Criteria) -> Grade {
+  claim every needed: Grade {
+    result.meets(needed) == every gauge in criteria.of(@kind) {
+      if gauge.is_required or @valid_reading(gauge) is not none { @grade_by(gauge).meets(needed) }
+    }
+  }
+
+  best = @best_case(criteria)
+  if criteria.of(@kind).any(gauge => @lacks(gauge)) { worse(best, :pending) } else { best }
+}
+
+// These are the harms, stated from the tests alone. Whatever the other readings are, a valid one
+// that's past its limit fails the part until that same measurement is taken again, and a part
+// doesn't pass without a valid reading of each required one.
+pub proof fn a_good_reading_hides_nothing(part: Part, criteria: Criteria, gauge: Gauge, at: Size) {
+  require criteria.of(part.kind).has(gauge)
+  claim if part.void_count <= at < part.tests.size
+      and part.tests[at].measured.reading_of(gauge) is some(reading)
+      and not gauge.limits.is_within(reading, gauge.limits.c)
+      and every later in at + 1..part.tests.size {
+        part.tests[later].measured.reading_of(gauge) is none
+      } {
+    part.own_grade(criteria) == :failed
+  }
+
+  claim if gauge.is_required and part.own_grade(criteria).is_pass() {
+    any valid, test in part.tests {
+      valid >= part.void_count and test.measured.reading_of(gauge) is not none
+    }
+  }
+}
+
+// A support's reading counts as a failure even if it's void, since changing the modules doesn't
+// mend the support.
+pub fn Part.is_failed_on(self, gauge: Gauge) -> Bool {
+  reading = if @kind is :support { @last_reading(gauge) } else { @valid_reading(gauge) }
+  reading is some(it) and gauge.limits.grade(it) == :failed
 }
 
 // Whether the part itself has failed, without regard to what's inside it.
 pub fn Part.has_failed(self, criteria: Criteria) -> Bool {
-  @own_grade(criteria) == :failed or @is_failed_support(criteria)
+  claim result == (@own_grade(criteria) == :failed or @is_support_over_limit(criteria))
+
+  criteria.of(@kind).any(gauge => @is_failed_on(gauge))
+}
+
+// Only the support's own readings count, since a failed module fails its support too.
+pub fn Part.is_failed_support(self, criteria: Criteria) -> Bool {
+  claim result == @is_support_over_limit(criteria)
+
+  @kind is :support and @has_failed(criteria)
 }
 
 // This goes by the readings alone, so nothing that voids a test can change it.
 pub spec fn Part.is_support_over_limit(self, criteria: Criteria) -> Bool {
-  @kind == :support
-    and @tests.last() is some(latest)
-    and latest.measured.readings[0].1 > criteria.of(Kind.support)[0].limits.c
+  @kind == :support and any gauge in criteria.support {
+    @last_reading(gauge) is some(reading) and not gauge.limits.is_within(reading, gauge.limits.c)
+  }
 }
 
 pub fn Part.volts(self) -> Volts? {

@@ -407,8 +407,7 @@ pub spec fn no_spare_is_needed(made: Plan) -> Bool {
 pub spec fn could_earn(register: Register, serial: Text, needed: Grade) -> Bool {
   every it, part in register.parts {
     if it == serial or is_inside(register.parts, it, serial) {
-      part.own_grade(register.criteria) == :pending
-        or part.own_grade(register.criteria).meets(needed)
+      part.best_case(register.criteria).meets(needed)
     }
   }
 }

@@ -126,10 +126,8 @@ pub fn supports(register: Register) -> List<Part> {
 pub fn prospect(register: Register, serial: Str) -> Grade {
   claim every needed: Grade { result.meets(needed) == could_earn(register, serial, needed) }
 
-  grades = ([Text(serial)] + register.contents(serial)).map(
-    it => register.parts[it].own_grade(register.criteria)
-  )
-  lowest(grades.filter(grade => grade != :pending))
+  serials = [Text(serial)] + register.contents(serial)
+  lowest(serials.map(it => register.parts[it].best_case(register.criteria)))
 }
 
 fn lowest(grades: [Grade]) -> Grade { grades.min_by(grade => grade.rank) else :a }

@@ -395,3 +395,19 @@ test "a sound support goes without a tested module only for the sake of a ring f
     withheld_further_in += outlook.in_stock - offered.size
   }
 }
+
+test "a missing reading doesn't make a grade B module a hope for the inner ring" {
+  var register = Register()
+  register.add("SUP", :support)
+  for module in ["MOUNTED", "LOOSE"] { stock_module(edit register, module, :b) }
+  register.fit("MOUNTED", "SUP", 0)
+  fixtures.give(edit register, :sensor, fixtures.breakdown)
+  fixtures.give(edit register, :module, fixtures.flatness)
+  for module in ["MOUNTED", "LOOSE"] {
+    for board in ["RB", "PB"] { retest(edit register, "{module}-{board}", :a) }
+  }
+
+  made = plan(register, 10)
+  expect register.grade("MOUNTED") == :pending and made.outlooks[0].filled == 0
+  expect made.awaited.map(it => (it.module, it.position.slot)) == [("LOOSE", 1)]
+}

@@ -244,7 +244,7 @@ pub fn Register.holders(self, serial: Str) -> List<Text> {
 }
 
 pub fn Register.has_valid_test(self, serial: Str) -> Bool {
-  @parts.get(serial) is some(part) and part.own_grade(@criteria) != :pending
+  @parts.get(serial) is some(part) and part.has_valid_test()
 }
 
 // A part's grade is the worst of its own test and of everything in it. An empty slot is pending.
@@ -317,10 +317,16 @@ pub fn Register.record(edit self, serial: Str, take test: Test) {
     only_sets(old @parts, @parts, serial, Part { ..was, tests: was.tests + [test] })
   }
 
-  // A new test always counts, even if the earlier ones are void.
-  claim if succeeds {
-    @parts[serial].own_grade(@criteria)
-      == @criteria.of(@parts[serial].kind)[0].limits.grade(test.measured.readings[0].1)
+  // A new reading always counts, even if the earlier ones are void, and it replaces no other.
+  claim if succeeds and (old @parts).get(serial) is some(was) {
+    every gauge: Gauge {
+      @parts[serial].valid_reading(gauge)
+        == if test.measured.reading_of(gauge) is some(reading) {
+          some(reading)
+        } else {
+          was.valid_reading(gauge)
+        }
+    }
   }
 
   part = @part(serial)
