@@ -2,7 +2,7 @@
 import ./criteria { Gauge }
 import ./grades { Grade, Limits, Reading }
 import ./kinds { Kind }
-import ./parts { Measurement, Stamp, Test, Volts }
+import ./parts { Measurement, Stamp, Test, Volts, readings_of }
 import ./register { Register }
 
 pub const stamp = Stamp { at: Moment.epoch(), by: "Ada" }
@@ -29,11 +29,7 @@ pub fn give(edit register: Register, kind: Kind, gauge: Gauge) {
 // Records a test with a reading, or none, for each measurement in order. A sensor is at 300 V.
 pub fn measure(edit register: Register, serial: Str, cells: [Reading?]) {
   kind = register.part(serial).kind
-  var readings = List<(Int, Reading)>()
-  for at, cell in cells {
-    if cell is some(reading) { readings.push((register.criteria.of(kind)[at].id, reading)) }
-  }
-
+  readings = readings_of(register.criteria.of(kind), cells) else panic("a test has a reading")
   measured = Measurement { readings, volts: if kind is :sensor { 300 } else { none } }
   register.record(serial, Test { measured, stamp })
 }

@@ -88,7 +88,7 @@ fn perform(edit register: Register, job: Job, stamp: Stamp) -> Text {
     }
     :record(serial, measured) => {
       register.record(serial, Test { measured, stamp })
-      test_report(register, register.part(serial))
+      test_report(register, register.part(serial), measured)
     }
     :build(serial, parts) => {
       build(edit register, serial, parts)
@@ -169,11 +169,19 @@ fn swap(edit register: Register, serial: Text, replacement: Text) -> Text {
   assembly
 }
 
-fn test_report(register: Register, part: Part) -> Text {
-  report = "Tested {part.serial}: {wording.latest_test(register.criteria, part)}, {wording.grade(part.own_grade(register.criteria))}."
+fn test_report(register: Register, part: Part, measured: Measurement) -> Text {
+  gauges = register.criteria.of(part.kind)
+  earned = measured.grade(gauges)
+  report = "Tested {part.serial}: {wording.measurement(gauges, measured)}, {wording.grade(earned)}."
   overall = register.grade(part.serial)
-  if overall == part.own_grade(register.criteria) { return report }
-  "{report} Because of its parts, it's {wording.grade(overall)} overall."
+  if overall == earned { return report }
+  cause: Text = if overall == part.own_grade(register.criteria) {
+    wording.names(part.deciders(register.criteria))
+  } else {
+    "its parts"
+  }
+
+  "{report} Because of {cause}, it's {wording.grade(overall)} overall."
 }
 
 fn fate(register: Register, serial: Str) -> Text {

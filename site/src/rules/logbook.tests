@@ -1,5 +1,6 @@
 import random
-import ./fixtures { earning, full_support, stamp, stock, stock_module }
+import ./criteria { Gauge }
+import ./fixtures { breakdown, earning, full_support, give, stamp, stock, stock_module }
 import ./grades { Grade }
 
 test "the log says what a replacement cost" {
@@ -44,6 +45,26 @@ test "the log doesn't let a good test pass for the grade of a poor module" {
   stock_module(edit register, "M", :c)
   expect Logbook { register }.after([:record("M", earning(:module, :a))], stamp).entries[0].text
     == "Tested M: 700 e⁻, grade A. Because of its parts, it's grade C overall."
+}
+
+test "the log names each reading, and the measurement that keeps a good test from counting" {
+  var register = Register()
+  give(edit register, :sensor, Gauge { ..breakdown, unit: "" })
+  register.add("S", :sensor)
+  tests: List<parts.Readings> = [[(0, 0.5)], [(0, 2), (1, 399)], [(0, 0.5)]]
+  jobs = tests.map(readings => Job.record("S", Measurement { readings, volts: 300 }))
+  expect Logbook { register }.after(jobs, stamp).entries.map(entry => entry.text) == [
+    "Tested S: Leakage current 0.50 µA, operating at 300 V, grade A. Because of Breakdown, it's pending overall.",
+    "Tested S: Leakage current 2 µA, Breakdown 399, operating at 300 V, failed.",
+    "Tested S: Leakage current 0.50 µA, operating at 300 V, grade A. Because of Breakdown, it's failed overall.",
+  ]
+}
+
+test "the log says that a test is voided even if it had left its module pending" {
+  var register = full_support()
+  give(edit register, :module, fixtures.flatness)
+  expect Logbook { register }.after([:remove("M1-PB")], stamp).entries[0].text
+    .ends_with("This voided the tests of M1 and SUP.")
 }
 
 test "a module can't be built with one sensor twice" {

@@ -16,6 +16,17 @@ fn has_each_once(readings: [(Int, Reading)]) -> Bool {
   readings.size < 2 or readings.all(one => readings.count(other => other.0 == one.0) == 1)
 }
 
+// `cells` has a reading or a blank for each measurement in order, and may stop early. If they're
+// all blank, there's no test.
+pub fn readings_of(gauges: [Gauge], cells: [Reading?]) -> Readings? {
+  var readings = List<(Int, Reading)>()
+  for at, cell in cells {
+    if cell is some(reading) { readings.push((gauges[at].id, reading)) }
+  }
+
+  Readings.of(readings)
+}
+
 // Only a sensor's test has `volts`, which is its operating voltage.
 pub data Measurement { readings: Readings, volts: Volts? = none, note: Text = "" }
 
@@ -147,6 +158,13 @@ pub fn Part.own_grade(self, criteria: Criteria) -> Grade {
 
   best = @best_case(criteria)
   if criteria.of(@kind).any(gauge => @lacks(gauge)) { worse(best, :pending) } else { best }
+}
+
+// Returns the measurements that hold the part's own grade down to what it is.
+pub fn Part.deciders(self, criteria: Criteria) -> List<Gauge> {
+  grade = @own_grade(criteria)
+  criteria.of(@kind)
+    .filter(it => if grade == :pending { @lacks(it) } else { @grade_by(it) == grade })
 }
 
 // These are the harms, stated from the tests alone. Whatever the other readings are, a valid one

@@ -1,5 +1,5 @@
 // The phrases that the log and the screens share.
-import ./criteria { Criteria }
+import ./criteria { Criteria, Gauge }
 import ./grades { Grade }
 import ./kinds { Kind }
 import ./parts { Measurement, Part, Volts }
@@ -21,9 +21,27 @@ pub fn figure(reading: grades.Reading) -> Text {
   text.strip_suffix(".00") else text
 }
 
-pub fn measurement(criteria: Criteria, kind: Kind, measured: Measurement) -> Text {
-  reading = "{figure(measured.readings[0].1)} {criteria.of(kind)[0].unit}"
-  if measured.volts is some(volts) { "{reading} at {volts} V" } else { reading }
+pub fn quantity(gauge: Gauge, reading: grades.Reading) -> Text {
+  if gauge.unit.is_empty() { figure(reading) } else { "{figure(reading)} {gauge.unit}" }
+}
+
+pub fn heading(gauge: Gauge) -> Text {
+  if gauge.unit.is_empty() { gauge.name } else { "{gauge.name} ({gauge.unit})" }
+}
+
+pub fn names(gauges: [Gauge]) -> Text { list(gauges.map(gauge => gauge.name)) }
+
+// A reading is named only if its kind has several measurements.
+pub fn measurement(gauges: [Gauge], measured: Measurement) -> Text {
+  is_named = gauges.size > 1
+  readings = gauges.filter_map(gauge => {
+    amount = quantity(gauge, try measured.reading_of(gauge))
+    if is_named { "{gauge.name} {amount}" } else { amount }
+  })
+
+  text = readings.join(", ")
+  volts = measured.volts else return text
+  if is_named { "{text}, operating at {volts} V" } else { "{text} at {volts} V" }
 }
 
 pub fn voltage_range(voltages: [Volts]) -> Text {
@@ -31,13 +49,13 @@ pub fn voltage_range(voltages: [Volts]) -> Text {
   if low == high { "{low} V" } else { "{low}–{high} V" }
 }
 
+// Gives each reading that counts, even if they're from different tests.
 pub fn latest_test(criteria: Criteria, part: Part) -> Text {
-  latest = part.tests.last() else return "Not tested"
-  if part.own_grade(criteria) == :pending {
-    "Tests void"
-  } else {
-    measurement(criteria, part.kind, latest.measured)
-  }
+  if part.tests.is_empty() { return "Not tested" }
+  if not part.has_valid_test() { return "Tests void" }
+  gauges = criteria.of(part.kind)
+  readings = gauges.filter_map(gauge => (gauge.id, try part.valid_reading(gauge)))
+  measurement(gauges, Measurement { readings, volts: part.volts() })
 }
 
 // Says why a part has the grade that it has.

@@ -20,7 +20,7 @@ pub view Failure(part: Part, on.intend: Intent) {
         <Icon name={icons.triangle_alert}/>"{part.kind.label} {part.serial} failed its {@test}"
       </h2>
       <p>
-        "{@gauge.name} was {wording.measurement(workshop.criteria, part.kind, measured)}, and the limit is {wording.figure(@gauge.limits.c)} {@gauge.unit}. "
+        "{@gauge.name} was {wording.measurement([@gauge], measured)}, and the limit is {wording.figure(@gauge.limits.c)} {@gauge.unit}. "
         {measured.note}
       </p>
       if part.own_grade(workshop.criteria) == :pending {

@@ -27,3 +27,6 @@
 
 .result { display: flex; flex-wrap: wrap; align-items: center; gap: 0.15rem 0.5rem; }
 .result small { width: 100%; overflow-wrap: anywhere; }
+
+.standing header { display: flex; flex-wrap: wrap; align-items: baseline; gap: 0.25rem 1rem; }
+.standing h2 { flex: 1; min-width: 8rem; margin: 0; overflow-wrap: anywhere; }

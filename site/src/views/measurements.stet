@@ -2,6 +2,7 @@
 import fields
 import locale
 import extra/data_table
+import ../rules/criteria { Gauge }
 import ../rules/grades { Grade, Limits, Reading }
 import ../rules/parts { Part }
 import ../rules/wording
@@ -53,14 +54,14 @@ const columns = [
   data_table.column("number", "Date"),
 ]
 
-fn rows_of(part: Part) -> List<TestRow> {
+fn rows_of(part: Part, gauges: [Gauge]) -> List<TestRow> {
   List.filled_by(part.tests.size, number => {
     test = part.tests[number]
     TestRow {
       number,
-      grade: workshop.criteria.of(part.kind)[0].limits.grade(test.measured.readings[0].1),
+      grade: test.measured.grade(gauges),
       is_void: number < part.void_count,
-      result: wording.measurement(workshop.criteria, part.kind, test.measured),
+      result: wording.measurement(gauges, test.measured),
       note: test.measured.note,
       at: test.stamp.at,
     }
@@ -68,21 +69,16 @@ fn rows_of(part: Part) -> List<TestRow> {
 }
 
 pub view Tests(part: Part) {
+  live gauges = workshop.criteria.of(part.kind)
   live table = data_table.table(
-    rows_of(part),
+    rows_of(part, @gauges),
     row => "{row.number}",
     columns,
     default_sort: "-number",
     is_paged: false,
   )
-  live latest = if part.own_grade(workshop.criteria) == :pending {
-    none
-  } else {
-    part.tests.last()?.measured.readings[0].1
-  }
 
-  <h2>"{workshop.criteria.of(part.kind)[0].name} ({workshop.criteria.of(part.kind)[0].unit})"</h2>
-  <Scale limits={workshop.criteria.of(part.kind)[0].limits} reading={@latest}/>
+  for gauge in @gauges { <Standing part={part} gauge={gauge}/> }
   <data_table.Table table={@table} label="Tests" empty="It hasn't been tested yet." cards={false}>
     view cell(row, field) {
       match field {
@@ -91,6 +87,24 @@ pub view Tests(part: Part) {
       }
     }
   </data_table.Table>
+}
+
+view Standing(part: Part, gauge: Gauge) {
+  live reading = part.valid_reading(gauge)
+
+  <div class="standing">
+    <header>
+      <h2>{wording.heading(gauge)}</h2>
+      if @reading is some(value) {
+        <span>" " <GradeMark grade={part.grade_by(gauge)}/>" {wording.quantity(gauge, value)}"</span>
+      } else if gauge.is_required {
+        <span class="badge warning">" Missing"</span>
+      } else {
+        <span class="muted">" Optional, with no valid reading"</span>
+      }
+    </header>
+    <Scale limits={gauge.limits} reading={@reading}/>
+  </div>
 }
 
 view Result(row: TestRow) {

@@ -1,1 +1,2 @@
 .regrades { min-height: 2.1rem; }
+.gauge { align-items: end; overflow-wrap: anywhere; }

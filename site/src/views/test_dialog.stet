@@ -1,21 +1,23 @@
 // Records a test, and shows beforehand what it will do to the grades.
+import ../rules/criteria { Gauge }
 import ../rules/grades { Reading }
 import ../rules/impact
 import ../rules/logbook { Job }
-import ../rules/parts { Measurement, Part, Volts }
+import ../rules/parts { Measurement, Part, Volts, readings_of }
+import ../rules/wording
 import ../workshop
 import ./job_dialog { JobDialog }
 import ./labels { GradeMark }
 import ./measurements { Scale }
 
 pub view TestDialog(part: Part, on.close) {
-  var reading: Reading? = none
+  var gauges: List<Gauge> = workshop.criteria.of(part.kind)
+  var cells: List<Reading?> = List.filled(@gauges.size, none)
   var volts: Volts? = part.volts()
   var note = ""
-  live gauge = workshop.criteria.of(part.kind)[0]
-  live measured: Measurement? = if @reading is some(reading)
-      and (part.kind != :sensor or @volts is not none) {
-    Measurement { readings: [(0, reading)], volts: @volts, note: @note.trim() }
+  live measured: Measurement? = if part.kind != :sensor or @volts is not none {
+    readings_of(@gauges, @cells)
+      .map(readings => Measurement { readings, volts: @volts, note: @note.trim() })
   } else {
     none
   }
@@ -33,15 +35,18 @@ pub view TestDialog(part: Part, on.close) {
     about={part.serial}
     on.close={on.close()}
   >
-    <div class="fields">
-      <label>
-        "{@gauge.name} ({@gauge.unit})" <input inputmode="decimal" autofocus value={edit @reading}/>
-      </label>
-      if part.kind is :sensor {
-        <label>"Operating voltage (V)" <input inputmode="numeric" value={edit @volts}/></label>
-      }
-    </div>
-    <Scale limits={@gauge.limits} reading={@reading}/>
+    for at, gauge in @gauges {
+      <div class="fields gauge">
+        <label>
+          {wording.heading(gauge)}
+          <input inputmode="decimal" autofocus={at == 0} value={edit @cells[at]}/>
+        </label>
+        <Scale limits={gauge.limits} reading={@cells[at]}/>
+      </div>
+    }
+    if part.kind is :sensor {
+      <label>"Operating voltage (V)" <input inputmode="numeric" value={edit @volts}/></label>
+    }
     <label>"Note" <input placeholder="Optional" value={edit @note}/></label>
     <div class="row regrades" aria-live="polite">
       if @measured is some(measured) {
@@ -54,6 +59,7 @@ pub view TestDialog(part: Part, on.close) {
         <small class="muted">
           "Enter a reading of 0 or more, with at most two decimals"
           if part.kind is :sensor { ", and a whole number of volts." } else { "." }
+          if @gauges.size > 1 { " Leave blank what you didn't measure." }
         </small>
       }
     </div>

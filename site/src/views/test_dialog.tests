@@ -1,4 +1,6 @@
 import test_tabs { css }
+import ../rules/fixtures { breakdown, give, measure }
+import ../rules/register { Register }
 import ./scene { open_at, scene }
 
 with test_tabs
@@ -45,4 +47,42 @@ test "a double click saves one test" {
   tab.type("Output ripple (mV)", "21")
   tab.double_click("Save the test")
   expect tab.texts(css(".history p")) == ["Tested PB: 21 mV, grade C."]
+}
+
+test "a test has any of its kind's readings, but not none, and the rest stay as they were" {
+  var register = Register()
+  give(edit register, :sensor, breakdown)
+  register.add("S1", :sensor)
+  measure(edit register, "S1", [0.5])
+  tab = open_at("/parts/S1", register)
+  expect tab.texts(css(".standing header"))
+    == ["Leakage current (µA) A 0.50 µA", "Breakdown (V) Missing"]
+  expect tab.texts(css(".scale span"))[4..] == ["A ≥ 500", "B ≥ 450", "C ≥ 400", "Failed"]
+
+  tab.click("Record a test")
+  expect tab.value("Operating voltage (V)") == "300" and tab.is_disabled("Save the test")
+  tab.type("Breakdown (V)", "460")
+  expect tab.texts(css(".regrade")) == ["S1 ? → B"]
+  tab.click("Save the test")
+  expect tab.texts(css(".standing header"))
+    == ["Leakage current (µA) A 0.50 µA", "Breakdown (V) B 460 V"]
+  expect tab.texts(css(".result"))
+    == ["B Breakdown 460 V, operating at 300 V", "A Leakage current 0.50 µA, operating at 300 V"]
+
+  tab.click("Parts")
+  expect tab.is_visible("Leakage current 0.50 µA, Breakdown 460 V, operating at 300 V")
+}
+
+test "a reading that's mistyped isn't taken for a blank" {
+  var register = Register()
+  give(edit register, :sensor, breakdown)
+  register.add("S1", :sensor)
+  tab = open_at("/parts/S1", register)
+  tab.click("Record a test")
+  tab.type("Operating voltage (V)", "300")
+  tab.type("Leakage current (µA)", each("9.123", "9 µA", "-9"))
+  tab.type("Breakdown (V)", "520")
+  tab.press("enter")
+  tab.click("Save the test")
+  expect tab.is_visible("It hasn't been tested yet.") and tab.is_visible("Test of S1")
 }
