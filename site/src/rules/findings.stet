@@ -11,7 +11,7 @@ pub data Finding { key serial: Text, severity: Severity, text: Text }
 
 // Loose sensors and boards are left out, since a bad one can't be fitted and so does no harm.
 pub fn all(register: Register, tolerance: Tolerance) -> List<Finding> {
-  // The failures are exactly the parts in use whose own test has failed. A support's counts even
+  // The failures are exactly the parts in use that have a failed reading. A support's counts even
   // if it's void.
   claim every serial, part in register.parts {
     result.any(it => it.serial == serial and it.severity == :failure)
@@ -26,7 +26,7 @@ pub fn all(register: Register, tolerance: Tolerance) -> List<Finding> {
   )
   found = in_use.filter_map(part => {
     (severity, text) = try worst_trouble(register, part, tolerance)
-    Finding { serial: part.serial, severity, text }
+    Finding { serial: part.serial, severity, text: text + gaps(register, part) }
   })
 
   found.sorted_by(finding => Int(finding.severity))
@@ -37,16 +37,7 @@ fn worst_trouble(register: Register, part: Part, tolerance: Tolerance) -> (Sever
     == (part.own_grade(register.criteria) == :failed
       or part.is_support_over_limit(register.criteria))
 
-  if part.own_grade(register.criteria) == :failed {
-    holders = register.holders(part.serial)
-    if holders.is_empty() { return (:failure, "Failed its test.") }
-    return (:failure, "Failed a retest, and takes {wording.list(holders)} with it.")
-  }
-
-  if part.is_failed_support(register.criteria) {
-    return (:failure, "Failed its last test, and hasn't been retested since its modules changed.")
-  }
-
+  if part.has_failed(register.criteria) { return (:failure, failure(register, part)) }
   grade = register.grade(part.serial)
   if part.kind is :module
       and part.place is :fitted(_, slot)
@@ -60,16 +51,33 @@ fn worst_trouble(register: Register, part: Part, tolerance: Tolerance) -> (Sever
   (:chore, try chore(register, part))
 }
 
+// This doesn't say that a test was failed, since the reading may have passed until its limits changed.
+fn failure(register: Register, part: Part) -> Text {
+  fails_on = "Fails on {wording.names(part.failures(register.criteria))}"
+  holders = register.holders(part.serial)
+  if not holders.is_empty() { return "{fails_on}, and takes {wording.list(holders)} with it." }
+  if part.own_grade(register.criteria) == :failed { return "{fails_on}." }
+  "{fails_on}, as measured before its modules changed."
+}
+
 // A support's empty positions aren't a chore, since the plan deals with those.
 fn chore(register: Register, part: Part) -> Text? {
   if part.slots.has(none) {
     return if part.kind is :module { "Has an empty slot." } else { none }
   }
 
-  if part.own_grade(register.criteria) != :pending { return none }
-  if part.tests.is_empty() {
-    "Is waiting for its first test."
-  } else {
+  lacking = register.criteria.of(part.kind).filter(gauge => part.lacks(gauge))
+  if lacking.is_empty() { return none }
+  if part.tests.is_empty() { return "Is waiting for its first test." }
+  if lacking.any(gauge => part.last_reading(gauge) is not none) {
     "Needs a retest, since its parts have changed."
+  } else {
+    "Needs another test."
   }
+}
+
+// A support's void failure is missing too, but has been named already.
+fn gaps(register: Register, part: Part) -> Text {
+  lacking = register.criteria.of(part.kind).filter(it => part.lacks(it) and not part.is_failed_on(it))
+  if lacking.is_empty() { "" } else { " {wording.missing(lacking)}." }
 }

@@ -195,6 +195,10 @@ pub fn Part.is_failed_on(self, gauge: Gauge) -> Bool {
   reading is some(it) and gauge.limits.grade(it) == :failed
 }
 
+pub fn Part.failures(self, criteria: Criteria) -> List<Gauge> {
+  criteria.of(@kind).filter(gauge => @is_failed_on(gauge))
+}
+
 // Whether the part itself has failed, without regard to what's inside it.
 pub fn Part.has_failed(self, criteria: Criteria) -> Bool {
   claim result == (@own_grade(criteria) == :failed or @is_support_over_limit(criteria))

@@ -73,12 +73,23 @@ pub fn verdict(register: Register, part: Part) -> Text {
     return "{heading}, because of {list(worst)}."
   }
 
-  if overall != :pending { return "{heading} on its latest test." }
-  if part.tests.is_empty() {
-    "Pending until it's tested."
+  deciders = part.deciders(register.criteria)
+  if overall == :failed { return "Failed on {names(deciders)}." }
+  if overall != :pending {
+    is_one_test = register.criteria.of(part.kind).size == 1
+    return "{heading} on its latest {if is_one_test { "test" } else { "readings" }}."
+  }
+
+  if part.tests.is_empty() { return "Pending until it's tested." }
+  if part.has_valid_test() {
+    "Pending, since {missing(deciders)}."
   } else {
     "Pending, since its parts have changed and its tests are void."
   }
+}
+
+pub fn missing(gauges: [Gauge]) -> Text {
+  "{names(gauges)} {if gauges.size == 1 { "is" } else { "are" }} missing"
 }
 
 pub fn place(register: Register, part: Part) -> Text {

@@ -1,5 +1,5 @@
 import test_tabs { BrowserTab, css }
-import ../rules/fixtures { retest, stock }
+import ../rules/fixtures { breakdown, flatness, give, measure, retest, stock }
 import ./scene { one_module, open_at, scene }
 
 with test_tabs
@@ -19,11 +19,11 @@ test "each kind of trouble is listed, with failures first" {
   retest(edit register, "C1", :failed)
   register.remove("M4-PB")
   expect open_at("/", register).texts(css(".finding")) == [
-    "✕ M5-RB Failed a retest, and takes M5 and SUP with it.",
+    "✕ M5-RB Fails on Dead channels, and takes M5 and SUP with it.",
     "B M1 Grade B is too low for the inner ring.",
     "A M2 Its sensors are 11 V apart.",
-    "? M4 Has an empty slot.",
-    "✕ SUP Needs a retest, since its parts have changed.",
+    "? M4 Has an empty slot. Noise is missing.",
+    "✕ SUP Needs a retest, since its parts have changed. Temperature rise is missing.",
   ]
 }
 
@@ -75,7 +75,7 @@ test "a failed support that's dismantled is still a failure, until it passes a t
   tab.click("Detector")
   for _ in 0..2 {
     expect tab.texts(css(".finding .danger"))
-      == ["SUP-1 Failed its last test, and hasn't been retested since its modules changed."]
+      == ["SUP-1 Fails on Temperature rise, as measured before its modules changed."]
     expect tab.texts(css(".rim")) == ["SUP-1 · Pending"]
     expect tab.texts(css(".kept")) == ["A M-001 is kept for SUP-1, which has failed."]
     expect tab.count(css(".agenda button")) == 0
@@ -86,9 +86,9 @@ test "a failed support that's dismantled is still a failure, until it passes a t
   expect tab.texts(css(".verdict")) == ["Pending, with 6 slots to fill."]
   expect tab.texts(css(".result")) == ["Void 24 K"]
   expect tab.texts(css(".failure h2, .failure p")) == [
-    "Support SUP-1 failed its last test",
+    "Support SUP-1 fails on Temperature rise",
     "Temperature rise was 24 K, and the limit is 12 K.",
-    "That test is void, but the support counts as failed until it passes another.",
+    "That reading is void, but the support counts as failed until it has a good one.",
   ]
 
   test_support(tab, "4")
@@ -119,4 +119,33 @@ test "a failed support is still a failure after a module is fitted by hand and t
   tab.click("Cancel")
   tab.click("Detector")
   expect tab.texts(css(".placement")) == ["A M-001 → SUP-2, inner position 1 Mount"]
+}
+
+test "each measurement that fails or is missing is named" {
+  var register = one_module()
+  give(edit register, :sensor, breakdown)
+  give(edit register, :module, flatness)
+  measure(edit register, "A1", [9, 390])
+  measure(edit register, "A2", [none, 399])
+  measure(edit register, "A3", [none, 500])
+  measure(edit register, "M-001", [1200])
+  tab = open_at("/", register)
+  expect tab.texts(css(".finding")) == [
+    "✕ A1 Fails on Leakage current and Breakdown, and takes M-001 with it.",
+    "✕ A2 Fails on Breakdown, and takes M-001 with it.",
+    "✕ M-001 Fails on Noise. Flatness is missing.",
+    "? A4 Needs another test. Breakdown is missing.",
+  ]
+
+  tab.visit("/parts/A1")
+  expect tab.texts(css(".verdict, .failure h2, .failure p")) == [
+    "Failed on Leakage current and Breakdown.",
+    "Sensor A1 fails on Leakage current and Breakdown",
+    "Leakage current was 9 µA, and the limit is 5 µA.",
+    "Breakdown was 390 V, and the limit is 400 V.",
+  ]
+  tab.visit("/parts/A3")
+  expect tab.texts(css(".verdict")) == ["Grade A on its latest readings."]
+  tab.visit("/parts/A4")
+  expect tab.texts(css(".verdict")) == ["Pending, since Breakdown is missing."]
 }

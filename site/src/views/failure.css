@@ -10,3 +10,4 @@ dl:empty, .row:empty { display: none; }
 dt { width: 15rem; color: var(--muted-foreground); }
 dd { flex: 1 1 18rem; margin: 0; }
 details { border-bottom: 0; }
+hgroup { overflow-wrap: anywhere; }

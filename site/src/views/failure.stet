@@ -1,5 +1,6 @@
-// Everything that a failed test affects.
+// Everything that a failed reading affects.
 import icons { Icon }
+import ../rules/criteria { Gauge }
 import ../rules/impact
 import ../rules/parts { Part }
 import ../rules/wording
@@ -9,23 +10,15 @@ import ./part_dialogs { Intent }
 
 pub view Failure(part: Part, on.intend: Intent) {
   live reach = impact.of(workshop.register, part)
-  live gauge = workshop.criteria.of(part.kind)[0]
-  live test = if part.kind is :support { "last test" } else { "test" }
-
-  measured = part.tests.last()?.measured else return
+  live failures = part.failures(workshop.criteria)
 
   <div class="card stack failure">
     <hgroup>
       <h2>
-        <Icon name={icons.triangle_alert}/>"{part.kind.label} {part.serial} failed its {@test}"
+        <Icon name={icons.triangle_alert}/>
+        "{part.kind.label} {part.serial} fails on {wording.names(@failures)}"
       </h2>
-      <p>
-        "{@gauge.name} was {wording.measurement([@gauge], measured)}, and the limit is {wording.figure(@gauge.limits.c)} {@gauge.unit}. "
-        {measured.note}
-      </p>
-      if part.own_grade(workshop.criteria) == :pending {
-        <p>"That test is void, but the support counts as failed until it passes another."</p>
-      }
+      for gauge in @failures { <FailedReading part={part} gauge={gauge}/> }
     </hgroup>
     <dl>
       <Group title="Fails with it" serials={@reach.assemblies}/>
@@ -45,6 +38,26 @@ pub view Failure(part: Part, on.intend: Intent) {
     }
     <Remedies part={part} on.intend={on.intend(value)}/>
   </div>
+}
+
+view FailedReading(part: Part, gauge: Gauge) {
+  measured = part.tests[part.last_test_of(gauge) else return].measured
+  reading = measured.reading_of(gauge) else return
+
+  // Among several measurements, the operating voltage could be taken for one of the readings.
+  amount = if workshop.criteria.of(part.kind).size == 1 {
+    wording.measurement([gauge], measured)
+  } else {
+    wording.quantity(gauge, reading)
+  }
+
+  <p>
+    "{gauge.name} was {amount}, and the limit is {wording.quantity(gauge, gauge.limits.c)}. "
+    {measured.note}
+  </p>
+  if part.valid_reading(gauge) is none {
+    <p>"That reading is void, but the support counts as failed until it has a good one."</p>
+  }
 }
 
 view Group(title: Str, serials: [Text]) {
