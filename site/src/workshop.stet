@@ -2,8 +2,7 @@
 import json { Json }
 import storage
 import ./rules/example
-import ./rules/impact { Regrade }
-import ./rules/intake { are_rows, raises_only }
+import ./rules/intake { Raise, are_rows, raises_only }
 import ./rules/job_rules { are_done, logs }
 import ./rules/logbook { Job, Logbook }
 import ./rules/parts
@@ -64,7 +63,7 @@ fn to_text(stored: Stored) -> Text {
 // Does all of the jobs or none of them, and returns a sentence that says what was done. They're
 // done to the newest saved book, so a part that another tab has just used is refused. Pasted rows
 // come with `agreed_raises`, which are checked against that book too.
-pub fn run(jobs: [Job], agreed_raises: [Regrade]?) -> Text {
+pub fn run(jobs: [Job], agreed_raises: [Raise]?) -> Text {
   claim if succeeds { Stored.do_jobs returned _ }
 
   stamp = parts.Stamp { at: Clock.now(), by: settings.technician.trim() }
@@ -72,7 +71,7 @@ pub fn run(jobs: [Job], agreed_raises: [Regrade]?) -> Text {
 }
 
 // This is the only change that's saved without asking first.
-fn Stored.do_jobs(edit self, jobs: [Job], stamp: parts.Stamp, agreed_raises: [Regrade]?) -> Text {
+fn Stored.do_jobs(edit self, jobs: [Job], stamp: parts.Stamp, agreed_raises: [Raise]?) -> Text {
   claim if fails { identical(self, old self) }
   claim if succeeds {
     old self is :sound(was)

@@ -29,6 +29,13 @@ pub fn worse(first: Grade, second: Grade) -> Grade {
 pub type Figure = Decimal(2)
 pub type Reading = Figure where it >= 0, "A reading can't be negative."
 
+// Three decimals are refused even if they end in a zero, since 1,200 may mean twelve hundred.
+pub fn read_reading(typed: Str) -> Reading? {
+  text = typed.replace(",", ".")
+  if (text.cut('.').1 else "").size > 2 { return none }
+  Reading.of(try Figure.read(text))
+}
+
 // Which readings are the better ones.
 pub type Direction = lower | higher
 

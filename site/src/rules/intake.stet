@@ -1,57 +1,62 @@
 // Reads rows that are pasted from a spreadsheet or a test stand. Each has a serial, and may go on
-// to a reading and then, for a sensor, its operating voltage.
+// to a cell for each measurement and then, for a sensor, its operating voltage.
 import csv
+import ./criteria { Gauge }
 import ./grades { Grade, Reading }
-import ./impact { Regrade }
 import ./job_rules { are_done }
 import ./kinds { Kind }
 import ./logbook { Job }
-import ./parts { Measurement, Part, Stamp, Volts, is_serial, tidy_serial }
+import ./parts { Measurement, Part, Stamp, Volts, is_serial, readings_of, tidy_serial }
 import ./register { Register }
 import ./wording
 
 pub data Intake { jobs: List<Job> = [], problems: List<Text> = [] }
 
-// Returns the serials of the parts whose test fails.
-pub fn Intake.failures(self, register: Register, kind: Kind) -> List<Text> {
+// Returns the serials of the parts whose test has a reading that fails.
+pub fn Intake.failures(self, gauges: [Gauge]) -> List<Text> {
   @jobs.filter_map(job => {
     :record(serial, measured) = job else return none
-    if register.criteria.of(kind)[0].limits.grade(measured.readings[0].1) == :failed {
-      some(serial)
-    } else {
-      none
-    }
+    if measured.grade(gauges) == :failed { some(serial) } else { none }
   })
 }
 
-// Returns the tested parts whose own grade these jobs' tests would raise. Rows have no dates, so
-// only the person who pastes them can tell a retest from an old sheet.
-pub fn raises(register: Register, jobs: [Job]) -> List<Regrade> {
-  claim every it: Regrade {
+// A row would raise the grade of one of a part's measurements.
+pub data Raise { serial: Text, gauge: Gauge, from: Grade, to: Grade }
+
+// Returns what these jobs' tests would raise, of the measurements that have been taken before. Rows
+// have no dates, so only the person who pastes them can tell a retest from an old sheet.
+pub fn raises(register: Register, jobs: [Job]) -> List<Raise> {
+  claim every it: Raise {
     result.has(it)
       == (register.parts.get(it.serial) is some(part)
-        and not part.tests.is_empty()
-        and it.from == part.own_grade(register.criteria)
-        and it.to.rank > it.from.rank
-        and has_test(register, jobs, part, it.to))
+        and is_raise(register, part, it)
+        and has_test(jobs, it.serial, it.gauge, it.to))
   }
 
-  jobs.filter_map(job => {
-    :record(serial, measured) = job else return none
-    part = try register.parts.get(serial)
-    (from, to) = (
-      part.own_grade(register.criteria),
-      register.criteria.of(part.kind)[0].limits.grade(measured.readings[0].1),
-    )
-    if part.tests.is_empty() or from.meets(to) { none } else { some(Regrade { serial, from, to }) }
+  jobs.flat_map(job => {
+    :record(serial, measured) = job else return []
+    part = register.parts.get(serial) else return []
+    register.criteria.of(part.kind).filter_map(gauge => {
+      (from, to) = (part.grade_by(gauge), gauge.limits.grade(try measured.reading_of(gauge)))
+      is_first = part.last_reading(gauge) is none
+      if is_first or from.meets(to) { none } else { some(Raise { serial, gauge, from, to }) }
+    })
   })
 }
 
-spec fn has_test(register: Register, jobs: [Job], part: Part, grade: Grade) -> Bool {
+spec fn is_raise(register: Register, part: Part, raise: Raise) -> Bool {
+  register.criteria.of(part.kind).has(raise.gauge)
+    and part.last_reading(raise.gauge) is not none
+    and raise.from == part.grade_by(raise.gauge)
+    and raise.to.rank > raise.from.rank
+}
+
+spec fn has_test(jobs: [Job], serial: Text, gauge: Gauge, grade: Grade) -> Bool {
   any job in jobs {
-    job is :record(serial, measured)
-      and serial == part.serial
-      and register.criteria.of(part.kind)[0].limits.grade(measured.readings[0].1) == grade
+    job is :record(tested, measured)
+      and tested == serial
+      and measured.reading_of(gauge) is some(reading)
+      and gauge.limits.grade(reading) == grade
   }
 }
 
@@ -60,29 +65,27 @@ pub spec fn are_rows(jobs: [Job]) -> Bool {
   every job in jobs { job is :add(_, _, _) | :record(_, _) }
 }
 
-// This is the harm, stated without the jobs: no tested part's own grade goes up unless it's named.
-pub spec fn raises_only(before: Register, after: Register, named: [Regrade]) -> Bool {
+// This is the harm, stated without the jobs: of the measurements that a part has had, none gets a
+// better grade unless it's named.
+pub spec fn raises_only(before: Register, after: Register, named: [Raise]) -> Bool {
   every serial, was in before.parts {
-    if not was.tests.is_empty()
-        and after.parts.get(serial) is some(now)
-        and now.own_grade(after.criteria).rank > was.own_grade(before.criteria).rank {
-      named.has(Regrade {
-        serial,
-        from: was.own_grade(before.criteria),
-        to: now.own_grade(after.criteria),
-      })
+    every gauge in before.criteria.of(was.kind) {
+      if was.last_reading(gauge) is not none
+          and after.parts.get(serial) is some(now)
+          and now.grade_by(gauge).rank > was.grade_by(gauge).rank {
+        named.has(Raise { serial, gauge, from: was.grade_by(gauge), to: now.grade_by(gauge) })
+      }
     }
   }
 }
 
-// Rows leave each part with the grade that it had, or with that of one of their tests.
+// Rows leave each measurement with the grade that it had, or with that of one of their readings.
 spec fn follows_rows(jobs: [Job], before: Register, after: Register) -> Bool {
-  after.criteria == before.criteria and every serial, was in before.parts {
-    after.parts.get(serial) is some(now)
-      and (now.kind, now.void_count) == (was.kind, was.void_count)
-      and now.void_count <= now.tests.size
-      and (now.own_grade(after.criteria) == was.own_grade(before.criteria)
-        or has_test(before, jobs, was, now.own_grade(after.criteria)))
+  every serial, was in before.parts {
+    after.parts.get(serial) is some(now) and every gauge: Gauge {
+      now.grade_by(gauge) == was.grade_by(gauge)
+        or has_test(jobs, serial, gauge, now.grade_by(gauge))
+    }
   }
 }
 
@@ -136,7 +139,7 @@ fn read_row(
   seen.add(serial)
 
   tests: List<Job> = if cells.size > 1 {
-    [:record(serial, measurement(kind, cells[1..]))]
+    [:record(serial, measurement(kind, register.criteria.of(kind), cells[1..]))]
   } else {
     []
   }
@@ -160,26 +163,35 @@ fn cells_of(line: Str) -> List<Text> {
   cells
 }
 
-fn measurement(kind: Kind, cells: [Text]) -> Measurement {
-  if kind != :sensor {
-    [reading] = cells else fail BadRow { why: "A {kind.noun} has just one reading." }
-    return Measurement { readings: [(0, read_reading(reading))] }
-  }
-
-  [reading, voltage] = cells else fail BadRow { why: "A sensor has a current and then a voltage." }
-  volts = Volts.of(voltage.to_int() else 0)
-    else fail BadRow { why: "“{voltage}” isn't a whole number of volts from 1 to 9999." }
-  Measurement { readings: [(0, read_reading(reading))], volts }
+// Returns the headings of a row's cells.
+pub fn columns(kind: Kind, gauges: [Gauge]) -> List<Text> {
+  voltage: List<Text> = if kind is :sensor { ["Operating voltage (V)"] } else { [] }
+  [Text("Serial")] + gauges.map(gauge => wording.heading(gauge)) + voltage
 }
 
-// Three decimals are refused even if they end in a zero, since 1,200 may mean twelve hundred.
-fn read_reading(cell: Str) -> Reading {
-  text = cell.replace(",", ".")
-  if (text.cut('.').1 else "").size <= 2
-      and grades.Figure.read(text) is some(figure)
-      and figure >= 0 {
-    return figure
+// `cells` are those after the serial, without any trailing blanks.
+fn measurement(kind: Kind, gauges: [Gauge], cells: [Text]) -> Measurement {
+  width = gauges.size + Int(kind is :sensor)
+  if cells.size > width {
+    fail BadRow { why: "A {kind.noun}'s row has at most {width + 1} cells." }
   }
 
-  fail BadRow { why: "“{cell}” isn't a reading of 0 or more, with at most two decimals." }
+  volts: Volts? = if kind is :sensor {
+    voltage = cells.get(gauges.size)
+      else fail BadRow { why: "A sensor's test needs its operating voltage, in cell {width + 1}." }
+    Volts.of(voltage.to_int() else 0)
+      else fail BadRow { why: "“{voltage}” isn't a whole number of volts from 1 to 9999." }
+  } else {
+    none
+  }
+
+  readings = readings_of(gauges, cells[..min(cells.size, gauges.size)].map(cell => read_cell(cell)))
+    else fail BadRow { why: "A test needs at least one reading." }
+  Measurement { readings, volts }
+}
+
+fn read_cell(cell: Str) -> Reading? {
+  if cell.is_empty() { return none }
+  grades.read_reading(cell)
+    else fail BadRow { why: "“{cell}” isn't a reading of 0 or more, with at most two decimals." }
 }

@@ -1,5 +1,5 @@
 import json
-import ./fixtures { full_support }
+import ./fixtures { breakdown, flatness, full_support, give }
 import ./logbook { Logbook }
 
 test "rows can be separated by tabs, semicolons or commas" {
@@ -21,7 +21,7 @@ test "each bad row is reported by its line" {
   text = "A B\nX,1\nY,-1,300\nZ,1,0\nZ\nM1,1,300\nM1-S1\nQ;1,200;300"
   expect read_rows(full_support(), :sensor, "", text).problems == [
     "Line 1: A serial has 1 to 32 letters, digits, hyphens or underscores.",
-    "Line 2: A sensor has a current and then a voltage.",
+    "Line 2: A sensor's test needs its operating voltage, in cell 3.",
     "Line 3: “-1” isn't a reading of 0 or more, with at most two decimals.",
     "Line 4: “0” isn't a whole number of volts from 1 to 9999.",
     "Line 5: Z is listed twice.",
@@ -29,6 +29,30 @@ test "each bad row is reported by its line" {
     "Line 7: M1-S1 is already in the register.",
     "Line 8: “1,200” isn't a reading of 0 or more, with at most two decimals.",
   ]
+}
+
+test "a row has a cell for each measurement, and its blanks weren't measured" {
+  var register = Register()
+  give(edit register, :sensor, breakdown)
+  give(edit register, :module, flatness)
+  expect read_rows(register, :module, "", "M1,600\nM2, ,40,,\nM3,,\nM4,1,2,3") == Intake {
+    jobs: [
+      :add("M1", :module, ""),
+      :record("M1", Measurement { readings: [(0, 600)] }),
+      :add("M2", :module, ""),
+      :record("M2", Measurement { readings: [(1, 40)] }),
+      :add("M3", :module, ""),
+    ],
+    problems: ["Line 4: A module's row has at most 3 cells."],
+  }
+
+  expect read_rows(register, :sensor, "", "S7,80,300\nS8,,,300\nS9,1,x,300\nS0,1,2,3,4").problems
+    == [
+      "Line 1: A sensor's test needs its operating voltage, in cell 4.",
+      "Line 2: A test needs at least one reading.",
+      "Line 3: “x” isn't a reading of 0 or more, with at most two decimals.",
+      "Line 4: A sensor's row has at most 4 cells.",
+    ]
 }
 
 test "whatever is read can be done" (text: Text, kind: Kind) {
@@ -43,8 +67,9 @@ test "a paste with good rows among bad ones can be done, and each row is read or
 ) {
   var register = full_support()
   register.remove("M1-S1")
+  if each(false, true) { give(edit register, kind, breakdown) }
   serials = ["new", "NEW", "X", "M1", "M1-S1", "M1-S2", "M1-RB", "M1-PB", "SUP", "A B"]
-  rests = ["", "\t1", "\t1,5\t300", "\t9999", "\t2\t0", "\t-1"]
+  rests = ["", "\t1", "\t1,5\t300", "\t9999", "\t2\t0", "\t-1", "\t\t4", "\t\t4\t300", "\t\t\t300"]
   text =
     rows.map(row => serials[Int(row.0) % serials.size] + rests[Int(row.1) % rests.size]).join("\n")
   intake = read_rows(register, kind, "", text)

@@ -1,8 +1,8 @@
 // Registering one part, or a whole delivery at once.
 import router
+import ../rules/criteria { Gauge }
 import ../rules/grades { Grade }
-import ../rules/impact { Regrade }
-import ../rules/intake
+import ../rules/intake { Raise }
 import ../rules/kinds { Kind }
 import ../rules/parts { tidy_serial }
 import ../rules/wording
@@ -50,13 +50,14 @@ pub view AddDialog(on.close) {
 
 pub view PasteDialog(on.close) {
   var text = ""
+  live gauges = workshop.criteria.of(@kind)
   live found = intake.read_rows(workshop.register, @kind, @batch.trim(), @text)
   live new_count = @found.jobs.count(job => job is :add(_, _, _))
   live test_count = @found.jobs.size - @new_count
-  live failed = @found.failures(workshop.register, @kind)
+  live failed = @found.failures(@gauges)
   live affected = Set.of(@failed.flat_map(it => workshop.register.holders(it))).into_list()
   live raises = intake.raises(workshop.register, @found.jobs)
-  var agreed = List<Regrade>()
+  var agreed = List<Raise>()
   live is_agreed = @agreed == @raises
 
   task clear_tick {
@@ -73,19 +74,20 @@ pub view PasteDialog(on.close) {
     on.close={on.close()}
   >
     <KindAndBatch/>
+    <ol class="row columns-named" aria-label="Columns">
+      for i, heading in intake.columns(@kind, @gauges) key i { <li class="token">{heading}</li> }
+    </ol>
     <label>
       "Rows"
       <textarea
         aria-label="Rows"
         autofocus
         spellcheck={false}
-        placeholder={sample_row(@kind)}
+        placeholder={sample_row(@kind, @gauges)}
         value={edit @text}
       ></textarea>
       <small>
-        "Each row has a serial, and if it's been tested, the {workshop.criteria.of(@kind)[0].name.lower_ascii()} in {workshop.criteria.of(@kind)[0].unit}"
-        if @kind is :sensor { " and the operating voltage" }
-        ". A serial that's already registered gets a retest."
+        "Each row has these columns, in order. A blank reading wasn't measured, and a part that hasn't been tested needs only its serial. A serial that's already registered gets a retest."
       </small>
     </label>
     if @found.problems.is_empty() {
@@ -110,13 +112,14 @@ pub view PasteDialog(on.close) {
   </JobDialog>
 }
 
-view Raises(raises: [Regrade], is_agreed: Bool, on.agree: Bool) {
+view Raises(raises: [Raise], is_agreed: Bool, on.agree: Bool) {
   <div class="alert warning raises">
     <p>"These grades would go up. If this is an old sheet, it would undo later results."</p>
     <ul>
-      for change in raises {
+      for change in raises key (change.serial, change.gauge.id) {
         <li>
-          <strong>{change.serial}</strong>": {word_for(change.from)} to {word_for(change.to)}"
+          <strong>{change.serial}</strong>
+          ": {change.gauge.name}, {word_for(change.from)} to {word_for(change.to)}"
         </li>
       }
     </ul>
@@ -131,6 +134,7 @@ fn word_for(grade: Grade) -> Text {
   if grade.is_pass() { grade.label } else { grade.name }
 }
 
-fn sample_row(of: Kind) -> Text {
-  "{of.prefix}-901, {workshop.criteria.of(of)[0].limits.a}{if of is :sensor { ", 345" } else { "" }}"
+fn sample_row(of: Kind, gauges: [Gauge]) -> Text {
+  readings = gauges.map(gauge => "{gauge.limits.a}").join(", ")
+  "{of.prefix}-901, {readings}{if of is :sensor { ", 345" } else { "" }}"
 }

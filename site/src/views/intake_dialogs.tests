@@ -1,5 +1,7 @@
 import test_tabs { BrowserTab, css }
-import ../rules/fixtures { earning, retest, stock, stock_module }
+import ../rules/fixtures {
+  breakdown, earning, flatness, give, measure, retest, stock, stock_module,
+}
 import ../rules/grades { Grade }
 import ../rules/register { Register }
 import ../workshop
@@ -24,7 +26,8 @@ test "pasted rows are recorded only once they're all good" {
   tab.click("Paste rows")
   tab.type("Rows", "s1,0.5,300\ns2,9\ns3")
   expect tab.is_disabled("Record them")
-  expect tab.texts(css(".problems li")) == ["Line 2: A sensor has a current and then a voltage."]
+  expect tab.texts(css(".problems li"))
+    == ["Line 2: A sensor's test needs its operating voltage, in cell 3."]
 
   tab.type("Rows", "s1,0.5,300\ns2,9,310\ns3")
   expect tab.is_visible("3 new parts and 2 tests, of which 1 failed.")
@@ -59,12 +62,13 @@ test "an old sheet raises no grade until it's ticked as new, and a changed list 
   retest(edit register, "A2", :b, 300)
   tab = pasting(register, "Sensor", "A1,0.5,300\nA2,0.5,300\nA3,0.5,300\nA9,0.5,300")
   expect tab.is_disabled("Record them")
-  expect tab.texts(css(".raises li")) == ["A1: failed to A", "A2: B to A"]
+  expect tab.texts(css(".raises li"))
+    == ["A1: Leakage current, failed to A", "A2: Leakage current, B to A"]
 
   tab.click(tick)
   expect tab.is_enabled("Record them")
   tab.type("Rows", "A1,0.5,300\nA3,0.5,300\nA9,0.5,300")
-  expect tab.texts(css(".raises li")) == ["A1: failed to A"]
+  expect tab.texts(css(".raises li")) == ["A1: Leakage current, failed to A"]
   expect not tab.is_checked(tick) and tab.is_disabled("Record them")
 
   tab.click(tick)
@@ -81,7 +85,7 @@ test "a pasted pass after a void test needs the tick, and a pasted failure doesn
   register.fit("P1", "M-001", 5)
   tab = pasting(register, "Module", "M-001,600")
   expect tab.is_disabled("Record them")
-  expect tab.texts(css(".raises li")) == ["M-001: pending to A"]
+  expect tab.texts(css(".raises li")) == ["M-001: Noise, pending to A"]
 
   tab.type("Rows", "M-001,1200")
   expect tab.count(css(".raises")) == 0 and not tab.is_visible(tick)
@@ -92,6 +96,56 @@ test "a pasted pass after a void test needs the tick, and a pasted failure doesn
 fn saved_register(tab: BrowserTab) -> Register {
   saved = workshop.read_backup(tab.stored(:unsent, "register") else "") else panic("it's saved")
   saved.book.register
+}
+
+fn test_alone(tab: BrowserTab, serial: Str, field: Str, reading: Str) {
+  tab.visit("/parts/{serial}")
+  tab.click("Record a test")
+  expect tab.is_disabled("Save the test")
+  tab.type(field, reading)
+  tab.click("Save the test")
+}
+
+test "the tick goes by measurement, and isn't needed for a measurement's first reading" {
+  set_time_limit(120s)
+  var register = Register()
+  give(edit register, :sensor, breakdown)
+  for serial in ["S1", "S2"] { register.add(serial, :sensor) }
+  measure(edit register, "S1", [9, 390])
+  measure(edit register, "S2", [0.5])
+  tab = pasting(register, "Sensor", "S1,0.5,,300\nS2,,520,300")
+  expect tab.texts(css(".columns-named li"))
+    == ["Serial", "Leakage current (µA)", "Breakdown (V)", "Operating voltage (V)"]
+  expect tab.texts(css(".raises li")) == ["S1: Leakage current, failed to A"]
+  expect tab.is_disabled("Record them")
+  tab.click(tick)
+  tab.click("Record them")
+  expect saved_register(tab).grade("S2") == :a
+  tab.visit("/parts/S1")
+  expect tab.texts(css(".verdict")) == ["Failed on Breakdown."]
+
+  test_alone(tab, "S1", "Breakdown (V)", "460")
+  expect tab.texts(css(".verdict")) == ["Grade B on its latest readings."]
+}
+
+test "a row that renews one void reading leaves the other missing" {
+  set_time_limit(120s)
+  var register = one_module()
+  give(edit register, :module, flatness)
+  measure(edit register, "M-001", [600, 40])
+  expect register.grade("M-001") == :a
+  register.remove("P1")
+  register.fit("P1", "M-001", 5)
+  tab = pasting(register, "Module", "M-001,600")
+  expect tab.texts(css(".raises li")) == ["M-001: Noise, pending to A"]
+  expect tab.is_disabled("Record them")
+  tab.click(tick)
+  tab.click("Record them")
+  tab.visit("/parts/M-001")
+  expect tab.texts(css(".verdict")) == ["Pending, since Flatness is missing."]
+
+  test_alone(tab, "M-001", "Flatness (µm)", "120")
+  expect tab.texts(css(".verdict")) == ["Grade C on its latest readings."]
 }
 
 // There's a module for each state that a part's tests can be in, and each grade that a row can
@@ -143,7 +197,7 @@ test "rows don't clear a failure that another tab records while the dialog is op
   if not is_heard { tab.click("Record them") }
   expect saved_register(tab).grade("A1") == :failed
   expect tab.is_disabled("Record them") and not tab.is_checked(tick)
-  expect tab.texts(css(".raises li"))[0] == "A1: failed to A"
+  expect tab.texts(css(".raises li"))[0] == "A1: Leakage current, failed to A"
 }
 
 test "the tick doesn't come back with the list that it was for" {
@@ -156,5 +210,5 @@ test "the tick doesn't come back with the list that it was for" {
   tab.paste("Rows", "0")
   expect tab.count(css(".raises")) == 0
   tab.press("backspace")
-  expect tab.texts(css(".raises li")) == ["P1: B to A"] and not tab.is_checked(tick)
+  expect tab.texts(css(".raises li")) == ["P1: Output ripple, B to A"] and not tab.is_checked(tick)
 }

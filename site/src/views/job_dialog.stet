@@ -1,7 +1,7 @@
 // The dialog in which every job is confirmed.
 import widgets/dialog
 import widgets/toasts
-import ../rules/impact { Regrade }
+import ../rules/intake { Raise }
 import ../rules/logbook { Job }
 import ../rules/register { Refusal }
 import ../rules/wording
@@ -17,7 +17,7 @@ pub view JobDialog(
   accept: Str,
   jobs: [Job],
   about: Str? = none,
-  agreed_raises: [Regrade]? = none,
+  agreed_raises: [Raise]? = none,
   is_destructive: Bool = false,
   on.close,
   on.done: List<Job>,
