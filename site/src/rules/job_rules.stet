@@ -7,6 +7,7 @@ import ./register {
   Parts, Register, earns, is_loose_and_empty, is_new, keeps_records, only_moves, only_sets,
   place_once_out, voids_tests_around,
 }
+import ./revising { Revision, is_current, is_revised }
 import ./salvage { is_dismantled, is_standing_assembly }
 
 // These are the jobs that mustn't be refused.
@@ -31,6 +32,7 @@ pub spec fn is_fair(job: Job, register: Register) -> Bool {
     :remove(serial) => register.parts.get(serial)?.place is some(:fitted(_, _))
     :dismantle(serial, _) => is_standing_assembly(register.parts, serial)
     :scrap(serial) | :delete(serial) => is_loose_and_empty(register.parts, serial)
+    :revise(revision) => is_current(register, revision)
   }
 }
 
@@ -50,6 +52,7 @@ pub spec fn are_done(jobs: [Job], stamp: Stamp, before: Register, after: Registe
 }
 
 pub spec fn is_done(job: Job, stamp: Stamp, before: Register, after: Register) -> Bool {
+  if job is :revise(revision) { return is_revised(before, after, revision) }
   after.criteria == before.criteria and is_done_to_parts(job, stamp, before.parts, after.parts)
 }
 
@@ -76,11 +79,12 @@ spec fn is_done_to_parts(job: Job, stamp: Stamp, before: Parts, after: Parts) ->
     :scrap(serial) => before.get(serial) is some(was)
       and only_sets(before, after, serial, Part { ..was, place: :scrapped })
     :delete(serial) => only_sets(before, after, serial, none)
+    :revise(_) => identical(after, before)
   }
 }
 
-// No job clears a support's failure, short of a pass of that same measurement or the deletion of
-// its record.
+// No job clears a support's failure, short of a pass of that same measurement, the deletion of its
+// record, or a change of criteria whose preview says so.
 pub proof fn only_a_pass_clears_a_support(
   job: Job,
   stamp: Stamp,
@@ -93,6 +97,7 @@ pub proof fn only_a_pass_clears_a_support(
   require before.parts.get(support) is some(was) and was.kind == :support and was.is_failed_on(gauge)
   claim (after.parts.get(support) is some(now) and now.is_support_over_limit(after.criteria))
     or job == :delete(support)
+    or (job is :revise(revision) and revision.preview.no_longer_failed.has(support))
     or (job is :record(serial, measured)
       and serial == support
       and measured.reading_of(gauge) is some(reading)
@@ -134,18 +139,47 @@ pub spec fn is_replaced(before: Parts, after: Parts, serial: Text, replacement: 
     }
 }
 
-// The new entries say who did each job and when, and are in the history of the part that it names.
+// The new entries say who did each job and when, and are in the history of the part that it names,
+// or of each part that its preview lists.
 pub spec fn logs(jobs: [Job], stamp: Stamp, before: [Entry], after: [Entry]) -> Bool {
   before.is_prefix_of(after) and after.size == before.size + jobs.size and every at, job in jobs {
     entry = after[before.size + at]
-    entry.stamp == stamp and entry.serials.first() == subject(job)
+    entry.stamp == stamp and is_about(entry, job)
   }
 }
 
-spec fn subject(job: Job) -> Text {
+spec fn is_about(entry: Entry, job: Job) -> Bool {
+  if job is :revise(revision) {
+    entry.criteria_of == revision.kind
+      and every it: Text { entry.serials.has(it) == revision.preview.lists(it) }
+  } else {
+    entry.criteria_of is none and entry.serials.first() == subject(job)
+  }
+}
+
+spec fn subject(job: Job) -> Text? {
   match job {
     :add(serial, _, _) | :record(serial, _) | :build(serial, _) | :fit(serial, _, _) => serial
     :replace(serial, _) | :remove(serial) | :dismantle(serial, _) => serial
     :scrap(serial) | :delete(serial) => serial
+    :revise(_) => none
+  }
+}
+
+// This is the harm, stated without the job: a change of criteria regrades no part in use or in
+// stock that its preview didn't list, and no part's record is any different for it.
+pub proof fn new_criteria_surprise_nobody(
+  revision: Revision,
+  stamp: Stamp,
+  before: Register,
+  after: Register,
+  serial: Text,
+) {
+  require is_done(:revise(revision), stamp, before, after)
+  claim after.parts.get(serial) == before.parts.get(serial)
+  claim if before.parts.get(serial) is some(part) and not part.is_gone() {
+    revision.preview.lists(serial)
+      or (after.grade(serial) == before.grade(serial)
+        and part.is_failed_support(after.criteria) == part.is_failed_support(before.criteria))
   }
 }

@@ -5,6 +5,7 @@ import ./job_rules { are_done, is_built, is_done, is_fair, is_ready, is_replaced
 import ./kinds { Kind }
 import ./parts { Measurement, Part, Stamp, Test }
 import ./register { Refusal, Register, earns, grade_follows_contents, is_inside }
+import ./revising { Revision }
 import ./salvage
 import ./wording
 
@@ -18,9 +19,11 @@ pub type Job =
   | dismantle(serial: Text, opened: List<Text>)
   | scrap(serial: Text)
   | delete(serial: Text)
+  | revise(Revision)
 
-// `serials` are the parts whose history the entry belongs to. The first is its main subject.
-pub data Entry { stamp: Stamp, text: Text, serials: List<Text> }
+// `serials` are the parts whose history the entry belongs to. The first is its main subject,
+// unless it's about a kind's criteria.
+pub data Entry { stamp: Stamp, text: Text, serials: List<Text>, criteria_of: Kind? = none }
 
 pub type Logbook {
   pub readonly register: Register = Register(),
@@ -54,7 +57,8 @@ pub fn Logbook.after(take self, jobs: [Job], stamp: Stamp) -> Logbook {
         and not part.has_valid_test()
     )
     if not voided.is_empty() { text += " This voided the tests of {wording.list(voided)}." }
-    @entries.push(Entry { stamp, text, serials })
+    criteria_of: Kind? = if job is :revise(revision) { revision.kind } else { none }
+    @entries.push(Entry { stamp, text, serials, criteria_of })
   }
 
   self
@@ -73,6 +77,7 @@ fn concerned(register: Register, job: Job) -> List<Text> {
     :remove(serial) => [serial] + register.holders(serial)
     :dismantle(serial, opened) =>
       [serial] + register.holders(serial) + ([serial] + opened).flat_map(it => register.held_by(it))
+    :revise(revision) => revision.preview.serials()
   }
 }
 
@@ -118,6 +123,10 @@ fn perform(edit register: Register, job: Job, stamp: Stamp) -> Text {
     :delete(serial) => {
       register.delete(serial)
       "Deleted the record of {serial}."
+    }
+    :revise(revision) => {
+      revising.apply(edit register, revision)
+      revision.report()
     }
   }
 }

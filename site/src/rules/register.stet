@@ -6,7 +6,7 @@ import ./grades { Grade, worse }
 import ./kinds { Kind }
 import ./parts { Part, Place, Test, Volts, is_serial }
 
-// Each case has the serial of the part that it's about, or the name of the measurement.
+// A case's text is the serial of the part that it's about, or the name of the measurement.
 pub type Refusal =
   | bad_serial(Text)
   | serial_taken(Text)
@@ -22,6 +22,8 @@ pub type Refusal =
   | not_empty(Text)
   | measurement_kept(Text)
   | measurement_fixed(Text)
+  | criteria_changed
+  | preview_changed
 
 pub type Parts = Map<Text, Part>
 

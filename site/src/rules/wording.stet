@@ -29,6 +29,10 @@ pub fn heading(gauge: Gauge) -> Text {
   if gauge.unit.is_empty() { gauge.name } else { "{gauge.name} ({gauge.unit})" }
 }
 
+pub fn terms(gauge: Gauge) -> Text {
+  "{if gauge.is_required { "required" } else { "optional" }}, {gauge.limits.better.name} is better"
+}
+
 pub fn names(gauges: [Gauge]) -> Text { list(gauges.map(gauge => gauge.name)) }
 
 // A reading is named only if its kind has several measurements.
@@ -118,5 +122,7 @@ pub fn refusal(reason: Refusal) -> Text {
     :not_empty(serial) => "{serial} still has parts in it."
     :measurement_kept(name) => "{name} has readings, so it can't be removed."
     :measurement_fixed(name) => "{name} has readings, so its unit and direction can't change."
+    :criteria_changed => "Another tab has changed the criteria, so nothing was saved. Cancel, and look again."
+    :preview_changed => "Another tab has changed what this would regrade, so nothing was saved."
   }
 }
