@@ -4,6 +4,7 @@ import calls { CallError }
 import widgets/dialog
 import ./settings
 import ./views/bench
+import ./views/criteria_screen
 import ./views/inventory
 import ./views/layout { Layout }
 import ./views/log

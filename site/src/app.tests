@@ -50,13 +50,18 @@ test "every screen fits a phone" {
   set_time_limit(120s)
   tab = open_tab("/")
   tab.resize(360, 740)
-  for path in ["/", "/bench", "/parts", "/parts/SUP-002", "/parts/M-006", "/parts/S-001", "/log"] {
+  for path in [
+    "/", "/bench", "/parts", "/parts/SUP-002", "/parts/M-006", "/parts/S-001", "/log", "/criteria",
+  ] {
     tab.visit(path)
     expect not tab.overflows_horizontally(css("html"))
   }
+
+  tab.click("Edit the criteria for sensors")
+  expect not tab.overflows_horizontally(css("html"))
 }
 
 test "random clicks and typing never break the page" {
   set_time_limit(120s)
-  open_at(each("/bench", "/parts/M2", "/parts/SUP"), scene()).run_random_steps(60)
+  open_at(each("/bench", "/parts/M2", "/parts/SUP", "/criteria"), scene()).run_random_steps(60)
 }

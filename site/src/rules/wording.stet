@@ -15,6 +15,11 @@ pub fn grade(of: Grade) -> Text {
   if of.is_pass() { "grade {of.label}" } else { of.label.lower_ascii() }
 }
 
+// This is short, as in "failed to A", since it goes in long lists.
+pub fn change(from: Grade, to: Grade) -> Text {
+  [from, to].map(it => Text(if it.is_pass() { it.label } else { it.name })).join(" to ")
+}
+
 // Whole readings are written without their decimals.
 pub fn figure(reading: grades.Reading) -> Text {
   text = "{reading}"
@@ -122,7 +127,7 @@ pub fn refusal(reason: Refusal) -> Text {
     :not_empty(serial) => "{serial} still has parts in it."
     :measurement_kept(name) => "{name} has readings, so it can't be removed."
     :measurement_fixed(name) => "{name} has readings, so its unit and direction can't change."
-    :criteria_changed => "Another tab has changed the criteria, so nothing was saved. Cancel, and look again."
+    :criteria_changed => "Another tab has changed the criteria, so nothing was saved. Discard this change, and start again."
     :preview_changed => "Another tab has changed what this would regrade, so nothing was saved."
   }
 }

@@ -1,7 +1,6 @@
 // Registering one part, or a whole delivery at once.
 import router
 import ../rules/criteria { Gauge }
-import ../rules/grades { Grade }
 import ../rules/intake { Raise }
 import ../rules/kinds { Kind }
 import ../rules/parts { tidy_serial }
@@ -87,7 +86,7 @@ pub view PasteDialog(on.close) {
         value={edit @text}
       ></textarea>
       <small>
-        "Each row has these columns, in order. A blank reading wasn't measured, and a part that hasn't been tested needs only its serial. A serial that's already registered gets a retest."
+        "Each row has the columns above, in order. A blank reading wasn't measured, and a part that hasn't been tested needs only its serial. A serial that's already registered gets a retest."
       </small>
     </label>
     if @found.problems.is_empty() {
@@ -119,7 +118,7 @@ view Raises(raises: [Raise], is_agreed: Bool, on.agree: Bool) {
       for change in raises key (change.serial, change.gauge.id) {
         <li>
           <strong>{change.serial}</strong>
-          ": {change.gauge.name}, {word_for(change.from)} to {word_for(change.to)}"
+          ": {change.gauge.name}, {wording.change(change.from, change.to)}"
         </li>
       }
     </ul>
@@ -128,10 +127,6 @@ view Raises(raises: [Raise], is_agreed: Bool, on.agree: Bool) {
       "These are new readings"
     </label>
   </div>
-}
-
-fn word_for(grade: Grade) -> Text {
-  if grade.is_pass() { grade.label } else { grade.name }
 }
 
 fn sample_row(of: Kind, gauges: [Gauge]) -> Text {

@@ -26,6 +26,9 @@ pub view Layout(children: view()) {
         <a href="/parts" aria-current={if @section == "parts" { "page" }}>
           <Icon name={icons.boxes}/>"Parts"
         </a>
+        <a href="/criteria" aria-current={if @section == "criteria" { "page" }}>
+          <Icon name={icons.ruler}/>"Criteria"
+        </a>
         <a href="/log" aria-current={if @section == "log" { "page" }}>
           <Icon name={icons.scroll_text}/>"Log"
         </a>

@@ -5,7 +5,7 @@ import extra/data_table { DataTable }
 import ../workshop
 import ./layout { Layout }
 
-data Row { number: Int, at: Moment, serial: Text, text: Text, technician: Text }
+data Row { number: Int, at: Moment, serial: Text, is_criteria: Bool, text: Text, technician: Text }
 Row is fields.Fields
 
 // The dates sort by the order of the entries, which holds even if a computer's clock was wrong.
@@ -22,7 +22,8 @@ view LogScreen() at "/log" in Layout {
     Row {
       number,
       at: entry.stamp.at,
-      serial: entry.serials.first() else "",
+      serial: if entry.criteria_of is none { entry.serials.first() else "" } else { "Criteria" },
+      is_criteria: entry.criteria_of is not none,
       text: entry.text,
       technician: entry.stamp.by,
     }
@@ -35,6 +36,7 @@ view LogScreen() at "/log" in Layout {
   <DataTable table={@table} label="Log" empty="Nothing has been done yet.">
     view cell(row, field) {
       match field {
+        "serial" if row.is_criteria => <a class="row-link" href="/criteria">{row.serial}</a>
         "serial" => <a class="row-link" href="/parts/{row.serial}">{row.serial}</a>
         "number" => "{locale.date_time(row.at)}"
         else => "{@table.cell_text(row, field)}"

@@ -26,6 +26,7 @@
 }
 
 .result { display: flex; flex-wrap: wrap; align-items: center; gap: 0.15rem 0.5rem; }
+.readings { flex: 1; overflow-wrap: anywhere; }
 .result small { width: 100%; overflow-wrap: anywhere; }
 
 .standing header { display: flex; flex-wrap: wrap; align-items: baseline; gap: 0.25rem 1rem; }

@@ -111,10 +111,10 @@ view Result(row: TestRow) {
   <div class="result">
     if row.is_void {
       <span class="badge">"Void"</span>
-      <del>" {row.result}"</del>
+      <del class="readings">" {row.result}"</del>
     } else {
       <GradeMark grade={row.grade}/>
-      " {row.result}"
+      <span class="readings">" {row.result}"</span>
     }
     if not row.note.is_empty() { <small class="muted">" {row.note}"</small> }
   </div>
