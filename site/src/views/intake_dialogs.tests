@@ -5,7 +5,7 @@ import ../rules/fixtures {
 import ../rules/grades { Grade }
 import ../rules/register { Register }
 import ../workshop
-import ./scene { one_module, open_at, saved_text, scene }
+import ./scene { one_module, open_at, record_test, saved_text, scene }
 
 with test_tabs
 
@@ -98,14 +98,6 @@ fn saved_register(tab: BrowserTab) -> Register {
   saved.book.register
 }
 
-fn test_alone(tab: BrowserTab, serial: Str, field: Str, reading: Str) {
-  tab.visit("/parts/{serial}")
-  tab.click("Record a test")
-  expect tab.is_disabled("Save the test")
-  tab.type(field, reading)
-  tab.click("Save the test")
-}
-
 test "the tick goes by measurement, and isn't needed for a measurement's first reading" {
   set_time_limit(120s)
   var register = Register()
@@ -124,7 +116,7 @@ test "the tick goes by measurement, and isn't needed for a measurement's first r
   tab.visit("/parts/S1")
   expect tab.texts(css(".verdict")) == ["Failed on Breakdown."]
 
-  test_alone(tab, "S1", "Breakdown (V)", "460")
+  record_test(tab, "S1", "Breakdown (V)", "460")
   expect tab.texts(css(".verdict")) == ["Grade B on its latest readings."]
 }
 
@@ -144,7 +136,7 @@ test "a row that renews one void reading leaves the other missing" {
   tab.visit("/parts/M-001")
   expect tab.texts(css(".verdict")) == ["Pending, since Flatness is missing."]
 
-  test_alone(tab, "M-001", "Flatness (µm)", "120")
+  record_test(tab, "M-001", "Flatness (µm)", "120")
   expect tab.texts(css(".verdict")) == ["Grade C on its latest readings."]
 }
 

@@ -1,7 +1,7 @@
 // The small workshop that the page tests start from.
 import json
 import test_tabs { BrowserTab, open_tab }
-import ../rules/fixtures { full_support, retest, stock, stock_module }
+import ../rules/fixtures { full_support, measure, retest, stock, stock_module }
 import ../rules/logbook { Logbook }
 import ../rules/parts { Volts }
 import ../rules/register { Register }
@@ -55,6 +55,25 @@ pub fn saved_text(register: Register) -> Text {
 
 // The page saved this before registers had criteria. It has M-001 and its parts, all grade A.
 pub const old_backup: Str = embed "before_criteria.json"
+
+// Records a test of one measurement, from the part's own screen.
+pub fn record_test(tab: BrowserTab, serial: Str, field: Str, reading: Str) {
+  tab.visit("/parts/{serial}")
+  tab.click("Record a test")
+  expect tab.is_disabled("Save the test")
+  tab.type(field, reading)
+  tab.click("Save the test")
+}
+
+// This is `one_module`, with readings that are well inside the limits.
+pub fn measured_module() -> Register {
+  var register = one_module()
+  for number in 1..=4 { measure(edit register, "A{number}", [0.5]) }
+  measure(edit register, "R1", [0.05])
+  measure(edit register, "P1", [5])
+  measure(edit register, "M-001", [600])
+  register
+}
 
 pub fn open_at(path: Str, register: Register) -> BrowserTab {
   tab = open_tab("/nowhere")
