@@ -1,9 +1,11 @@
 // The workshop's logbook, which is saved in the browser. Only this file can change it.
 import json { Json }
 import storage
+import ./rules/criteria { Criteria, Gauges }
 import ./rules/example
 import ./rules/intake { Raise, are_rows, raises_only }
 import ./rules/job_rules { are_done, logs }
+import ./rules/kinds { Kind }
 import ./rules/logbook { Job, Logbook }
 import ./rules/parts
 import ./rules/planning
@@ -24,6 +26,15 @@ pub data Unreadable {}
 
 // Pasted rows fail with this if they'd raise a grade that wasn't agreed to.
 pub data UnagreedRaise {}
+
+// The criteria that readings were entered against. Under others, the same figures might be in
+// another unit, or of another measurement.
+pub data Basis { kind: Kind, gauges: Gauges }
+
+pub fn Basis.holds_in(self, now: Criteria) -> Bool { now.of(@kind) == @gauges }
+
+// Tests fail with this if their basis is no longer the register's.
+pub data StaleBasis {}
 
 // A restore fails with this if it would undo something other than what was agreed to.
 pub data UnagreedUndoing {}
@@ -62,16 +73,16 @@ fn to_text(stored: Stored) -> Text {
 
 // Does all of the jobs or none of them, and returns a sentence that says what was done. They're
 // done to the newest saved book, so a part that another tab has just used is refused. Pasted rows
-// come with `agreed_raises`, which are checked against that book too.
-pub fn run(jobs: [Job], agreed_raises: [Raise]?) -> Text {
+// come with `agreed_raises`, and any test with its `basis`, which are checked against that book too.
+pub fn run(jobs: [Job], agreed_raises: [Raise]?, basis: Basis?) -> Text {
   claim if succeeds { Stored.do_jobs returned _ }
 
   stamp = parts.Stamp { at: Clock.now(), by: settings.technician.trim() }
-  @store.change(stored => stored.do_jobs(jobs, stamp, agreed_raises))
+  @store.change(stored => stored.do_jobs(jobs, stamp, agreed_raises, basis))
 }
 
 // This is the only change that's saved without asking first.
-fn Stored.do_jobs(edit self, jobs: [Job], stamp: parts.Stamp, agreed_raises: [Raise]?) -> Text {
+fn Stored.do_jobs(edit self, jobs: [Job], stamp: parts.Stamp, agreed_raises: [Raise]?, basis: Basis?) -> Text {
   claim if fails { identical(self, old self) }
   claim if succeeds {
     old self is :sound(was)
@@ -86,7 +97,12 @@ fn Stored.do_jobs(edit self, jobs: [Job], stamp: parts.Stamp, agreed_raises: [Ra
       and raises_only(was.book.register, now.book.register, agreed)
   }
 
+  claim if succeeds and basis is some(seen) {
+    old self is :sound(was) and was.book.register.criteria.of(seen.kind) == seen.gauges
+  }
+
   if edit self is :sound(saved) {
+    if basis is some(seen) and not seen.holds_in(saved.book.register.criteria) { fail StaleBasis {} }
     if agreed_raises is some(agreed) {
       named = Set.of(agreed)
       if intake.raises(saved.book.register, jobs).any(it => not named.has(it)) {

@@ -1,11 +1,11 @@
 // Registering one part, or a whole delivery at once.
 import router
-import ../rules/criteria { Gauge }
+import ../rules/criteria { Criteria, Gauge }
 import ../rules/intake { Raise }
 import ../rules/kinds { Kind }
 import ../rules/parts { tidy_serial }
 import ../rules/wording
-import ../workshop
+import ../workshop { Basis }
 import ./job_dialog { JobDialog }
 
 const most_problems_shown = 5
@@ -49,6 +49,7 @@ pub view AddDialog(on.close) {
 
 pub view PasteDialog(on.close) {
   var text = ""
+  var at_first: Criteria = workshop.criteria
   live gauges = workshop.criteria.of(@kind)
   live found = intake.read_rows(workshop.register, @kind, @batch.trim(), @text)
   live new_count = @found.jobs.count(job => job is :add(_, _, _))
@@ -70,6 +71,7 @@ pub view PasteDialog(on.close) {
     accept="Record them"
     jobs={if @found.problems.is_empty() and @is_agreed { @found.jobs } else { [] }}
     agreed_raises={@agreed}
+    basis={Basis { kind: @kind, gauges: @at_first.of(@kind) }}
     on.close={on.close()}
   >
     <KindAndBatch/>

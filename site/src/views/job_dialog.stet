@@ -5,19 +5,23 @@ import ../rules/intake { Raise }
 import ../rules/logbook { Job }
 import ../rules/register { Refusal }
 import ../rules/wording
-import ../workshop { UnagreedRaise, Unreadable }
+import ../workshop { Basis, StaleBasis, UnagreedRaise, Unreadable }
+
+const stale_basis = "Another tab has changed these parts' criteria, so nothing was recorded. Cancel, and start again."
 
 // `jobs` is empty until the form is complete. If the register refuses them, the dialog stays open
 // and says why. A click outside does nothing, so that a slip can't lose what's been entered.
 //
 // If the dialog is `about` a part, and another tab then does something to that part or changes
-// what's in it, the jobs may no longer be what was meant, and can't be done.
+// what's in it, the jobs may no longer be what was meant, and can't be done. Nor can tests,
+// once another tab has changed the criteria that are their `basis`.
 pub view JobDialog(
   title: Str,
   accept: Str,
   jobs: [Job],
   about: Str? = none,
   agreed_raises: [Raise]? = none,
+  basis: Basis? = none,
   is_destructive: Bool = false,
   on.close,
   on.done: List<Job>,
@@ -27,15 +31,17 @@ pub view JobDialog(
   live history = about.map(serial => workshop.book.history(serial))
   var history_at_first = @history
   live is_stale = @history != @history_at_first
-  live is_ready = not jobs.is_empty() and not @is_stale
+  live is_basis_stale = basis is some(seen) and not seen.holds_in(workshop.criteria)
+  live is_ready = not jobs.is_empty() and not @is_stale and not @is_basis_stale
 
   fn submit() {
     if not @is_ready { return }
     done = copy jobs
-    outcome = workshop.run(done, agreed_raises) catch reason {
+    outcome = workshop.run(done, agreed_raises, basis) catch reason {
       why: Text = match reason {
         Refusal(it) => wording.refusal(it)
         Unreadable(_) => "The saved register can't be read, so nothing can be recorded. Download it, and then restore a backup or start again from the Workshop menu."
+        StaleBasis(_) => stale_basis
         UnagreedRaise(_) => {
           toasts.show("Another tab has changed these parts, so nothing was recorded.", kind: :error)
           return
@@ -55,7 +61,9 @@ pub view JobDialog(
     <form on.submit={submit()}>
       <h2>{title}</h2>
       children()
-      if @is_stale and about is some(serial) {
+      if @is_basis_stale {
+        <p class="alert danger" role="alert">{stale_basis}</p>
+      } else if @is_stale and about is some(serial) {
         <p class="alert danger" role="alert">"{serial} has just been changed in another tab."</p>
       } else if @refused is some((tried, reason)) and tried == jobs {
         <p class="alert danger" role="alert">{reason}</p>

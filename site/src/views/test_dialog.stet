@@ -1,17 +1,17 @@
 // Records a test, and shows beforehand what it will do to the grades.
-import ../rules/criteria { Gauge }
+import ../rules/criteria { Gauges }
 import ../rules/grades { Reading }
 import ../rules/impact
 import ../rules/logbook { Job }
 import ../rules/parts { Measurement, Part, Volts, readings_of }
 import ../rules/wording
-import ../workshop
+import ../workshop { Basis }
 import ./job_dialog { JobDialog }
 import ./labels { GradeMark }
 import ./measurements { Scale }
 
 pub view TestDialog(part: Part, on.close) {
-  var gauges: List<Gauge> = workshop.criteria.of(part.kind)
+  var gauges: Gauges = workshop.criteria.of(part.kind)
   var cells: List<Reading?> = List.filled(@gauges.size, none)
   var volts: Volts? = part.volts()
   var note = ""
@@ -33,6 +33,7 @@ pub view TestDialog(part: Part, on.close) {
     accept="Save the test"
     jobs={@jobs}
     about={part.serial}
+    basis={Basis { kind: part.kind, gauges: @gauges }}
     on.close={on.close()}
   >
     for at, gauge in @gauges {

@@ -1,7 +1,8 @@
 import test_tabs { css }
+import ../rules/criteria { Gauge }
 import ../rules/fixtures { breakdown, give, measure }
 import ../rules/register { Register }
-import ./scene { open_at, scene }
+import ./scene { open_at, saved_text, scene }
 
 with test_tabs
 
@@ -85,4 +86,35 @@ test "a reading that's mistyped isn't taken for a blank" {
   tab.press("enter")
   tab.click("Save the test")
   expect tab.is_visible("It hasn't been tested yet.") and tab.is_visible("Test of S1")
+}
+
+// A tab that the browser has frozen doesn't hear of another's work.
+test "a reading in µA isn't recorded once another tab has put sensors in nA" {
+  set_time_limit(120s)
+  var register = Register()
+  register.add("S1", :sensor)
+  is_pasted = each(false, true)
+  tab = open_at(if is_pasted { "/parts" } else { "/parts/S1" }, register)
+  if is_pasted {
+    tab.click("Paste rows")
+    tab.type("Rows", "S1,0.5,300")
+  } else {
+    tab.click("Record a test")
+    tab.type("Leakage current (µA)", "0.5")
+    tab.type("Operating voltage (V)", "300")
+  }
+
+  accept = css("dialog footer button:last-child")
+  is_heard = each(true, false)
+  give(edit register, :module, fixtures.flatness)
+  tab.store(:unsent, "register", saved_text(register))
+  expect tab.is_enabled(accept)
+
+  register.revise(:sensor, [Gauge { ..register.criteria.sensor[0], unit: "nA" }])
+  tab.store(:unsent, "register", saved_text(register), is_heard: is_heard)
+  if not is_heard { tab.click(accept) }
+  expect tab.stored(:unsent, "register") == saved_text(register) and tab.is_disabled(accept)
+  expect tab.texts(css("dialog [role=alert]")) == [
+    "Another tab has changed these parts' criteria, so nothing was recorded. Cancel, and start again.",
+  ]
 }
