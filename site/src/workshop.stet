@@ -1,7 +1,7 @@
 // The workshop's logbook, which is saved in the browser. Only this file can change it.
 import json { Json }
 import storage
-import ./rules/criteria { Criteria, Gauges }
+import ./rules/criteria { Criteria, Gauges, standard }
 import ./rules/example
 import ./rules/intake { Raise, are_rows, raises_only }
 import ./rules/job_rules { are_done, logs }
@@ -130,13 +130,14 @@ pub fn read_backup(text: Str) -> Saved? { json.try_decode<Saved>(text) }
 
 pub fn undone_by(backup: Saved) -> Undoing { @store.value.undone_by(backup) }
 
-// The example's parts and log aren't anyone's work.
+// The example's parts and log aren't anyone's work, but its criteria are still the ones on show.
 fn Stored.undone_by(self, backup: Saved) -> Undoing {
   if self is :sound(saved) and not saved.is_example {
-    restoring.undoing(saved.book, backup.book)
-  } else {
-    Undoing {}
+    return restoring.undoing(saved.book, backup.book)
   }
+
+  here = if self is :sound(saved) { saved.book.register.criteria } else { standard }
+  Undoing { has_other_criteria: backup.book.register.criteria.differs_from(here) }
 }
 
 // A backup comes with what it was `agreed` to undo, which is checked against the newest saved book.

@@ -57,6 +57,13 @@ pub fn Criteria.of(self, kind: Kind) -> edit Gauges {
   }
 }
 
+// Ids are left out, since two registers may have come to the same measurements in different ways.
+pub fn Criteria.differs_from(self, other: Criteria) -> Bool {
+  Kind.all.any(kind => without_ids(@of(kind)) != without_ids(other.of(kind)))
+}
+
+fn without_ids(gauges: [Gauge]) -> List<Gauge> { gauges.map(gauge => Gauge { ..gauge, id: 0 }) }
+
 // A register starts with these, as does one that was saved before registers had criteria.
 pub const standard = Criteria {
   sensor: just("Leakage current", "µA", Limits { a: 1, b: 2.5, c: 5 }),

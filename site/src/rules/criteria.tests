@@ -29,3 +29,18 @@ test "a kind has one to four measurements with different names, and one is requi
     == :same_name("leakage CURRENT")
   expect flaw_of([four[3], Gauge { ..first, name: "é3" }]) is none
 }
+
+test "criteria differ if any kind's measurements do, in anything but their ids" {
+  kind = each(Kind.all)
+  was = standard.of(kind)[0]
+  (now, differs) = each(
+    (Gauge { ..was, id: 3 }, false),
+    (Gauge { ..was, name: was.name.upper_ascii() }, true),
+    (Gauge { ..was, unit: "" }, true),
+    (Gauge { ..was, limits: Limits { ..was.limits, c: was.limits.c + 0.01 } }, true),
+  )
+  var other = copy standard
+  edit gauges = other.of(kind)
+  gauges = [now]
+  expect other.differs_from(standard) == differs and standard.differs_from(other) == differs
+}

@@ -5,6 +5,7 @@ import ./register { Parts, Register }
 pub data Undoing {
   freed: List<Text> = [],    // These are glued in, lost or scrapped, and would be back in stock.
   missing_entries: Int = 0,  // This many of the log's entries aren't in the backup.
+  has_other_criteria: Bool = false,
 }
 
 pub fn undoing(here: Logbook, backup: Logbook) -> Undoing {
@@ -15,6 +16,7 @@ pub fn undoing(here: Logbook, backup: Logbook) -> Undoing {
   Undoing {
     freed: freed(here.register, backup.register),
     missing_entries: count_missing(here.entries, backup.entries),
+    has_other_criteria: backup.register.criteria.differs_from(here.register.criteria),
   }
 }
 

@@ -115,6 +115,10 @@ action swap_for(saved: Saved, description: Text, undoing: Undoing? = none) {
 // The parts come last, since there may be hundreds.
 fn warnings(undoing: Undoing) -> Text {
   var text = ""
+  if undoing.has_other_criteria {
+    text += " The backup's criteria differ from this register's, and will replace them."
+  }
+
   if undoing.missing_entries > 0 {
     count = undoing.missing_entries.with_noun("log entry", "log entries")
     text += " The backup lacks {count} that this register has."

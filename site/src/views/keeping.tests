@@ -2,7 +2,7 @@ import test_tabs { BrowserTab, css, open_tab, wait }
 import ../rules/fixtures { stock }
 import ../rules/salvage
 import ../rules/register { Register }
-import ./scene { old_backup, one_module, open_at, saved_text, scene }
+import ./scene { old_backup, one_module, open_at, record_test, saved_text, scene }
 
 with test_tabs
 
@@ -202,6 +202,33 @@ test "a register that was saved before there were criteria grades as it did, and
   tab.click("Save the test")
   tab.reload()
   expect tab.texts(css(".result")) == ["B 1.01 µA at 300 V", "A 0.50 µA at 300 V Edge chip"]
+}
+
+test "an old backup has the standard criteria, and a new one carries its own to another browser" {
+  set_time_limit(120s)
+  tab = open_at("/log", Register())
+  choose_backup(tab, old_backup)
+  expect question(tab) == erasing
+  tab.click("Replace it")
+  tab.visit("/parts/M-001")
+  expect tab.texts(css(".verdict")) == ["Grade A on its latest test."]
+  record_test(tab, "A1", "Leakage current (µA)", "0.9")
+  tab.visit("/criteria")
+  tab.click("Edit the criteria for sensors")
+  tab.type("Limit for A 1", "0.8")
+  tab.click("Preview the change")
+  tab.click("Save the criteria")
+  backup = backup_of(tab)
+
+  other = open_tab("/nowhere", browser: "another")
+  if each(true, false) { other.store(:unsent, "register", saved_text(Register())) }
+  choose_backup(other, backup)
+  expect question(other)
+    == "{erasing} The backup's criteria differ from this register's, and will replace them."
+  other.click("Replace it")
+  other.visit("/parts/A1")
+  expect other.texts(css(".scale span"))[0] == "A ≤ 0.80"
+  expect other.texts(css(".facts .part")) == ["B M-001"]
 }
 
 test "the log has the technician's name" {
