@@ -40,7 +40,7 @@ const columns = [
     options: Grade.all.reversed().map(it => FilterOption { value: it.name, label: it.label }),
     cell_class: "card-top",
   ),
-  data_table.column("test", "Latest readings", sortable: false),
+  data_table.column("test", "Latest readings", sortable: false, cell_class: "wrap"),
   data_table.column("volts", "Voltage", cell_class: "wide-only"),
   data_table.column("batch", "Batch", filter: true, cell_class: "wide-only"),
   data_table.column("state", "Where", filter: true, also_shows: ["place"]),
