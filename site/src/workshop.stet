@@ -73,7 +73,8 @@ fn to_text(stored: Stored) -> Text {
 
 // Does all of the jobs or none of them, and returns a sentence that says what was done. They're
 // done to the newest saved book, so a part that another tab has just used is refused. Pasted rows
-// come with `agreed_raises`, and any test with its `basis`, which are checked against that book too.
+// come with `agreed_raises`, and any test with its `basis`, which are checked against that book
+// too.
 pub fn run(jobs: [Job], agreed_raises: [Raise]?, basis: Basis?) -> Text {
   claim if succeeds { Stored.do_jobs returned _ }
 
@@ -82,7 +83,13 @@ pub fn run(jobs: [Job], agreed_raises: [Raise]?, basis: Basis?) -> Text {
 }
 
 // This is the only change that's saved without asking first.
-fn Stored.do_jobs(edit self, jobs: [Job], stamp: parts.Stamp, agreed_raises: [Raise]?, basis: Basis?) -> Text {
+fn Stored.do_jobs(
+  edit self,
+  jobs: [Job],
+  stamp: parts.Stamp,
+  agreed_raises: [Raise]?,
+  basis: Basis?,
+) -> Text {
   claim if fails { identical(self, old self) }
   claim if succeeds {
     old self is :sound(was)
@@ -102,7 +109,10 @@ fn Stored.do_jobs(edit self, jobs: [Job], stamp: parts.Stamp, agreed_raises: [Ra
   }
 
   if edit self is :sound(saved) {
-    if basis is some(seen) and not seen.holds_in(saved.book.register.criteria) { fail StaleBasis {} }
+    if basis is some(seen) and not seen.holds_in(saved.book.register.criteria) {
+      fail StaleBasis {}
+    }
+
     if agreed_raises is some(agreed) {
       named = Set.of(agreed)
       if intake.raises(saved.book.register, jobs).any(it => not named.has(it)) {

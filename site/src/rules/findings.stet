@@ -51,11 +51,15 @@ fn worst_trouble(register: Register, part: Part, tolerance: Tolerance) -> (Sever
   (:chore, try chore(register, part))
 }
 
-// This doesn't say that a test was failed, since the reading may have passed until its limits changed.
+// This doesn't say that a test was failed, since the reading may have passed until its limits
+// changed.
 fn failure(register: Register, part: Part) -> Text {
   fails_on = "Fails on {wording.names(part.failures(register.criteria))}"
   holders = register.holders(part.serial)
-  if not holders.is_empty() { return "{fails_on}, and takes {wording.list(holders)} with it." }
+  if not holders.is_empty() {
+    return "{fails_on}, and takes {wording.list(holders)} with it."
+  }
+
   if part.own_grade(register.criteria) == :failed { return "{fails_on}." }
   "{fails_on}, as measured before its modules changed."
 }
@@ -78,6 +82,7 @@ fn chore(register: Register, part: Part) -> Text? {
 
 // A support's void failure is missing too, but has been named already.
 fn gaps(register: Register, part: Part) -> Text {
-  lacking = register.criteria.of(part.kind).filter(it => part.lacks(it) and not part.is_failed_on(it))
+  lacking =
+    register.criteria.of(part.kind).filter(it => part.lacks(it) and not part.is_failed_on(it))
   if lacking.is_empty() { "" } else { " {wording.missing(lacking)}." }
 }

@@ -24,6 +24,17 @@ pub fn regrades(register: Register, serial: Str, measured: Measurement) -> List<
 
   var trial = copy register
   trial.record(serial, Test { measured, stamp: Stamp { at: Moment.epoch() } })
+  prove every gauge in register.criteria.of(register.parts[serial].kind) {
+    if measured.reading_of(gauge) is some(reading) and gauge.limits.grade(reading) == :failed {
+      trial.parts[serial].grade_by(gauge) == :failed
+        and trial.parts[serial].own_grade(trial.criteria) == :failed
+    }
+  }
+
+  prove every it: Text {
+    is_inside(trial.parts, serial, it) == is_inside(register.parts, serial, it)
+  }
+
   chain = [Text(serial)] + register.holders(serial)
   chain.map(it => Regrade { serial: it, from: register.grade(it), to: trial.grade(it) })
 }

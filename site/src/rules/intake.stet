@@ -6,7 +6,7 @@ import ./grades { Grade, Reading }
 import ./job_rules { are_done }
 import ./kinds { Kind }
 import ./logbook { Job }
-import ./parts { Measurement, Part, Stamp, Volts, is_serial, readings_of, tidy_serial }
+import ./parts { Measurement, Part, Stamp, Test, Volts, is_serial, readings_of, tidy_serial }
 import ./register { Register }
 import ./wording
 
@@ -33,15 +33,36 @@ pub fn raises(register: Register, jobs: [Job]) -> List<Raise> {
         and has_test(jobs, it.serial, it.gauge, it.to))
   }
 
-  jobs.flat_map(job => {
-    :record(serial, measured) = job else return []
-    part = register.parts.get(serial) else return []
-    register.criteria.of(part.kind).filter_map(gauge => {
-      (from, to) = (part.grade_by(gauge), gauge.limits.grade(try measured.reading_of(gauge)))
-      is_first = part.last_reading(gauge) is none
-      if is_first or from.meets(to) { none } else { some(Raise { serial, gauge, from, to }) }
-    })
-  })
+  jobs.flat_map(job => raises_of(register, job))
+}
+
+fn raises_of(register: Register, job: Job) -> List<Raise> {
+  claim every it: Raise {
+    result.has(it)
+      == (register.parts.get(it.serial) is some(part)
+        and is_raise(register, part, it)
+        and is_test(job, it.serial, it.gauge, it.to))
+  }
+
+  :record(serial, measured) = job else return []
+  part = register.parts.get(serial) else return []
+  var found = List<Raise>()
+  gauges = register.criteria.of(part.kind)
+  for at, gauge in gauges {
+    invariant every it: Raise {
+      found.has(it)
+        == (gauges[..at].has(it.gauge)
+          and is_raise(register, part, it)
+          and is_test(job, it.serial, it.gauge, it.to))
+    }
+
+    reading = measured.reading_of(gauge) else continue
+    (from, to) = (part.grade_by(gauge), gauge.limits.grade(reading))
+    if part.last_reading(gauge) is none or from.meets(to) { continue }
+    found.push(Raise { serial, gauge, from, to })
+  }
+
+  found
 }
 
 spec fn is_raise(register: Register, part: Part, raise: Raise) -> Bool {
@@ -52,12 +73,14 @@ spec fn is_raise(register: Register, part: Part, raise: Raise) -> Bool {
 }
 
 spec fn has_test(jobs: [Job], serial: Text, gauge: Gauge, grade: Grade) -> Bool {
-  any job in jobs {
-    job is :record(tested, measured)
-      and tested == serial
-      and measured.reading_of(gauge) is some(reading)
-      and gauge.limits.grade(reading) == grade
-  }
+  any job in jobs { is_test(job, serial, gauge, grade) }
+}
+
+spec fn is_test(job: Job, serial: Text, gauge: Gauge, grade: Grade) -> Bool {
+  job is :record(tested, measured)
+    and tested == serial
+    and measured.reading_of(gauge) is some(reading)
+    and gauge.limits.grade(reading) == grade
 }
 
 // These are the only jobs that rows can ask for.
@@ -99,6 +122,20 @@ pub proof fn grades_come_from_rows(jobs: [Job], stamp: Stamp, before: Register, 
       if are_done(earlier, stamp, before, between) { follows_rows(earlier, before, between) }
     } by {
       grades_come_from_rows(earlier, stamp, before, between)
+    }
+
+    if jobs[jobs.size - 1] is :record(serial, measured) {
+      prove every between: Register {
+        if between.parts.get(serial) is some(was)
+            and after.parts.get(serial) is some(now)
+            and now.tests == was.tests + [Test { measured, stamp }]
+            and now.void_count == was.void_count {
+          every gauge: Gauge {
+            now.grade_by(gauge) == was.grade_by(gauge)
+              or is_test(jobs[jobs.size - 1], serial, gauge, now.grade_by(gauge))
+          }
+        }
+      }
     }
   }
 }

@@ -1,5 +1,6 @@
 // When each job is allowed, and all that it does to the register. Only claims use these.
 import ./criteria { Gauge }
+import ./impact { Regrade }
 import ./kinds { Kind }
 import ./logbook { Entry, Job }
 import ./parts { Part, Stamp, Test, is_serial }
@@ -51,13 +52,9 @@ pub spec fn are_done(jobs: [Job], stamp: Stamp, before: Register, after: Registe
   }
 }
 
-pub spec fn is_done(job: Job, stamp: Stamp, before: Register, after: Register) -> Bool {
-  if job is :revise(revision) { return is_revised(before, after, revision) }
-  after.criteria == before.criteria and is_done_to_parts(job, stamp, before.parts, after.parts)
-}
-
-spec fn is_done_to_parts(job: Job, stamp: Stamp, before: Parts, after: Parts) -> Bool {
-  match job {
+pub spec fn is_done(job: Job, stamp: Stamp, earlier: Register, later: Register) -> Bool {
+  (before, after) = (earlier.parts, later.parts)
+  (job is :revise(_) or later.criteria == earlier.criteria) and match job {
     :add(serial, kind, batch) => after.get(serial) is some(now)
       and is_new(now, kind, batch)
       and not before.has(serial)
@@ -73,13 +70,13 @@ spec fn is_done_to_parts(job: Job, stamp: Stamp, before: Parts, after: Parts) ->
     :replace(serial, replacement) => is_replaced(before, after, serial, replacement)
     :remove(serial) => before.get(serial) is some(was)
       and was.place is :fitted(assembly, _)
-      and only_moves(before, after, serial, place_once_out(was, assembly))
+      and only_moves(before, after, serial, place_once_out(was))
       and voids_tests_around(before, after, assembly)
     :dismantle(serial, opened) => is_dismantled(before, after, serial, opened)
     :scrap(serial) => before.get(serial) is some(was)
       and only_sets(before, after, serial, Part { ..was, place: :scrapped })
     :delete(serial) => only_sets(before, after, serial, none)
-    :revise(_) => identical(after, before)
+    :revise(revision) => is_revised(earlier, later, revision)
   }
 }
 
@@ -94,14 +91,19 @@ pub proof fn only_a_pass_clears_a_support(
   gauge: Gauge,
 ) {
   require is_done(job, stamp, before, after) and before.criteria.support.has(gauge)
-  require before.parts.get(support) is some(was) and was.kind == :support and was.is_failed_on(gauge)
+  require before.parts.get(support) is some(was)
+    and was.kind == :support
+    and was.is_failed_on(gauge)
   claim (after.parts.get(support) is some(now) and now.is_support_over_limit(after.criteria))
     or job == :delete(support)
-    or (job is :revise(revision) and revision.preview.no_longer_failed.has(support))
+    or (job is :revise(revision)
+      and (before.parts[support].is_gone() or revision.preview.no_longer_failed.has(support)))
     or (job is :record(serial, measured)
       and serial == support
       and measured.reading_of(gauge) is some(reading)
       and gauge.limits.grade(reading).is_pass())
+
+  prove before.parts[support].is_support_over_limit(before.criteria)
 }
 
 // The new module is in stock and untested, with the parts in its slots in the order given.
@@ -109,7 +111,9 @@ pub spec fn is_built(before: Parts, after: Parts, serial: Text, parts: [Text]) -
   not before.has(serial)
     and after.get(serial) is some(module)
     and is_new(module, :module, "")
-    and (every slot in 0..parts.size { after.get(parts[slot])?.place == :fitted(serial, slot) })
+    and (every slot in 0..parts.size {
+      after.get(parts[slot])?.place is some(:fitted(holder, at)) and holder == serial and at == slot
+    })
     and (every it, _ in after { it == serial or before.has(it) })
     and every it, was in before {
       after.get(it) is some(now)
@@ -132,7 +136,7 @@ pub spec fn is_replaced(before: Parts, after: Parts, serial: Text, replacement: 
         == if it == replacement {
           outgoing.place
         } else if it == serial {
-          place_once_out(was, assembly)
+          place_once_out(was)
         } else {
           was.place
         }
@@ -181,5 +185,10 @@ pub proof fn new_criteria_surprise_nobody(
     revision.preview.lists(serial)
       or (after.grade(serial) == before.grade(serial)
         and part.is_failed_support(after.criteria) == part.is_failed_support(before.criteria))
+  }
+
+  if before.parts.get(serial) is some(part) and not part.is_gone() {
+    change = Regrade { serial, from: before.grade(serial), to: after.grade(serial) }
+    prove change.from == change.to or revision.preview.regrades.has(change)
   }
 }

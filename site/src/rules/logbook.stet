@@ -169,6 +169,14 @@ fn swap(edit register: Register, serial: Text, replacement: Text) -> Text {
   prove if is_fair(:replace(serial, replacement), old register) {
     earns(register, replacement, :c)
   } by {
+    prove (old register).parts[assembly].kind.depth
+      == (old register).parts[replacement].kind.depth + 1
+    prove every _, part in (old register).parts {
+      if part.place is :fitted(holder, _) {
+        (old register).parts[holder].kind.depth == part.kind.depth + 1
+      }
+    }
+
     prove assembly != replacement and not is_inside(old register.parts, assembly, replacement)
     grade_follows_contents(old register, register, replacement)
   }

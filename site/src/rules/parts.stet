@@ -45,6 +45,10 @@ pub fn Measurement.reading_of(self, gauge: Gauge) -> Reading? {
   (try @readings.first_where(it => it.0 == gauge.id)).1
 }
 
+pub proof fn a_reading_is_found_by_its_id(measured: Measurement, gauge: Gauge, reading: Reading) {
+  claim (measured.reading_of(gauge) == reading) == measured.readings.has((gauge.id, reading))
+}
+
 // Returns the worst grade of this one test's readings.
 pub fn Measurement.grade(self, gauges: [Gauge]) -> Grade {
   grades = gauges.filter_map(gauge => gauge.limits.grade(try @reading_of(gauge)))

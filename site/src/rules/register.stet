@@ -135,8 +135,9 @@ pub spec fn voids_tests_around(before: Parts, after: Parts, assembly: Text) -> B
   }
 }
 
-// Where a part goes when it's taken out of an assembly, stated without the table of kinds.
-pub spec fn place_once_out(part: Part, assembly: Text) -> Place {
+// Where a part goes when it's taken out of its assembly, stated without the table of kinds.
+pub spec fn place_once_out(part: Part) -> Place {
+  :fitted(assembly, _) = part.place else return part.place
   if part.kind is :sensor | :readout { :lost(assembly) } else { :stock }
 }
 
@@ -292,7 +293,38 @@ pub fn Register.grade(self, serial: Str) -> Grade {
     grade = worse(grade, if held is some(inner) { @grade(inner) } else { :pending })
   }
 
+  prove every needed: Grade { grade.meets(needed) == earns(self, serial, needed) } by {
+    earns_by_slots(self, serial, needed)
+  }
+
   grade
+}
+
+proof fn earns_by_slots(register: Register, serial: Text, needed: Grade) {
+  spec all = register.parts
+
+  require all.has(serial)
+
+  claim earns(register, serial, needed)
+    == (all[serial].own_grade(register.criteria).meets(needed) and every held in all[serial].slots {
+      if held is some(inner) { earns(register, inner, needed) } else { Grade.pending.meets(needed) }
+    })
+
+  prove every inner: Text {
+    all[serial].slots.has(inner) == is_fitted_in(all, inner, serial)
+  }
+
+  prove every _, part in all {
+    if part.place is :fitted(holder, _) { all[holder].kind.depth == part.kind.depth + 1 }
+  }
+
+  prove every it: Text {
+    every inner: Text {
+      if is_fitted_in(all, inner, serial) and is_inside(all, it, inner) {
+        is_fitted_in(all, it, inner)
+      }
+    }
+  }
 }
 
 pub fn Register.add(edit self, serial: Str, kind: Kind, batch: Str = "") {
@@ -372,6 +404,11 @@ pub fn Register.fit(edit self, serial: Str, assembly: Str, slot: Size) {
 
   @parts[serial].place = :fitted(assembly, slot)
   change_slot(edit @parts, assembly, slot, serial)
+  prove every it: Text { slots_differ(it, old @parts, @parts) == (it == assembly) }
+  prove every it, was in old @parts {
+    has_changed(was, old @parts, @parts)
+      == (it == assembly or is_fitted_in(old @parts, assembly, it))
+  }
 }
 
 // Takes a part out of its slot. A bolted one goes back to stock, and a glued one is lost.
@@ -387,7 +424,7 @@ pub fn Register.remove(edit self, serial: Str) {
   }
 
   claim if (old @parts).get(serial) is some(was) and was.place is :fitted(holder, _) {
-    only_moves(old @parts, @parts, serial, place_once_out(was, holder))
+    only_moves(old @parts, @parts, serial, place_once_out(was))
       and voids_tests_around(old @parts, @parts, holder)
   }
 
@@ -398,11 +435,27 @@ pub fn Register.remove(edit self, serial: Str) {
   :fitted(assembly, slot) = copy @part(serial).place else fail Refusal.not_fitted(serial)
   @parts[serial].place = if @parts[serial].kind.is_glued { :lost(assembly) } else { :stock }
   change_slot(edit @parts, assembly, slot, none)
+  prove every it, now in @parts {
+    every at in 0..now.slots.size {
+      if now.slots[at] is some(inner) {
+        inner != serial
+          and is_slot_sound(old @parts, (old @parts)[it], at)
+          and (old @parts)[it].slots[at] == inner
+      }
+    }
+  }
+
+  prove every it: Text { slots_differ(it, old @parts, @parts) == (it == assembly) }
 }
 
 // The tests of the assembly, and of the support that it's on, were of something that no longer
 // exists.
 fn change_slot(edit all: Parts, serial: Str, slot: Size, take held: Text?) {
+  claim every it, now in all {
+    (old all).get(it) is some(was)
+      and now == Part { ..was, slots: now.slots, void_count: now.void_count }
+  }
+
   all[serial].slots[slot] = held
   all[serial].void_count = all[serial].tests.size
   if all[serial].holder() is some(outer) { all[outer].void_count = all[outer].tests.size }

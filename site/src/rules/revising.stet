@@ -1,8 +1,9 @@
 // A change to one kind's criteria, and what it does to the grades.
 import ./criteria { Criteria, Gauge, Gauges }
+import ./grades { Grade }
 import ./impact { Regrade }
 import ./kinds { Kind }
-import ./register { Refusal, Register, keeps_readings, only_revises }
+import ./register { Refusal, Register, earns, keeps_readings, only_revises }
 import ./wording
 
 pub data Preview {
@@ -65,6 +66,7 @@ pub spec fn is_revised(before: Register, after: Register, revision: Revision) ->
 }
 
 fn compare(before: Register, after: Register) -> Preview {
+  proved require identical(after.parts, before.parts)
   claim is_full_preview(result, before, after)
 
   standing = before.select(part => not part.is_gone())
@@ -91,8 +93,8 @@ pub spec fn is_full_preview(preview: Preview, before: Register, after: Register)
   (every it: Regrade {
     preview.regrades.has(it)
       == (before.parts.get(it.serial)?.place is some(:stock | :fitted(_, _))
-        and it.from == before.grade(it.serial)
-        and it.to == after.grade(it.serial)
+        and has_grade(before, it.serial, it.from)
+        and has_grade(after, it.serial, it.to)
         and it.from != it.to)
   })
     and every it: Text {
@@ -100,6 +102,10 @@ pub spec fn is_full_preview(preview: Preview, before: Register, after: Register)
         and preview.no_longer_failed.has(it)
           == starts_failing(before, it, after.criteria, before.criteria)
     }
+}
+
+spec fn has_grade(register: Register, serial: Text, grade: Grade) -> Bool {
+  every needed: Grade { grade.meets(needed) == earns(register, serial, needed) }
 }
 
 spec fn starts_failing(register: Register, serial: Text, from: Criteria, to: Criteria) -> Bool {

@@ -62,7 +62,7 @@ pub spec fn fate(all: Parts, part: Part, serial: Text, opened: [Text]) -> Place 
   if is_broken_open(all, part.serial, serial, opened) { return :scrapped }
   :fitted(holder, _) = part.place else return part.place
   if holder == serial or is_broken_open(all, holder, serial, opened) {
-    place_once_out(part, holder)
+    place_once_out(part)
   } else {
     part.place
   }
@@ -101,7 +101,7 @@ fn break_open(edit register: Register, serial: Str) {
         == if it == serial {
           Place.scrapped
         } else if is_fitted_in(old register.parts, it, serial) {
-          place_once_out(was, serial)
+          place_once_out(was)
         } else {
           was.place
         }
@@ -124,7 +124,7 @@ fn empty_out(edit register: Register, serial: Str) {
     every it, was in old register.parts {
       register.parts.get(it)?.place
         == if is_fitted_in(old register.parts, it, serial) {
-          place_once_out(was, serial)
+          place_once_out(was)
         } else {
           was.place
         }
@@ -137,7 +137,7 @@ fn empty_out(edit register: Register, serial: Str) {
     invariant every it, was in old register.parts {
       register.parts.get(it)?.place
         == if was.place is :fitted(holder, slot) and holder == serial and slot < at {
-          place_once_out(was, serial)
+          place_once_out(was)
         } else {
           was.place
         }

@@ -255,6 +255,19 @@ fn Shelf.sensors_for(
     any sensor in picked { sensor.serial == it }
   }
 
+  spec is_true = every it in @sensors { is_usable(register, it) }
+  prove every it in found {
+    if is_true { will_do(register, it, :sensor, needed) }
+  }
+
+  prove every it, part in register.parts {
+    if is_true
+        and (found.has(it) or is_fitted_in(register.parts, it, module))
+        and part.volts() is some(volts) {
+      (picked.map(sensor => sensor.volts) + staying).has(volts)
+    }
+  }
+
   found
 }
 

@@ -78,7 +78,12 @@ view DraftFields(number: Int, edit draft: Draft, is_fixed: Bool, on.remove) {
       </label>
       <label>
         "Unit"
-        <input aria-label="Unit {number}" placeholder="None" disabled={is_fixed} value={edit @draft.unit}/>
+        <input
+          aria-label="Unit {number}"
+          placeholder="None"
+          disabled={is_fixed}
+          value={edit @draft.unit}
+        />
       </label>
       <label>
         "Better"
@@ -100,7 +105,12 @@ view DraftFields(number: Int, edit draft: Draft, is_fixed: Bool, on.remove) {
           "It has readings, so it can't be removed, and its unit and direction are fixed."
         </small>
       } else {
-        <button type="button" class="ghost small end" aria-label="Remove {number}" on.click={on.remove()}>
+        <button
+          type="button"
+          class="ghost small end"
+          aria-label="Remove {number}"
+          on.click={on.remove()}
+        >
           "Remove"
         </button>
       }

@@ -7,7 +7,8 @@ import ../rules/register { Refusal }
 import ../rules/wording
 import ../workshop { Basis, StaleBasis, UnagreedRaise, Unreadable }
 
-const stale_basis = "Another tab has changed these parts' criteria, so nothing was recorded. Cancel, and start again."
+const stale_basis =
+  "Another tab has changed these parts' criteria, so nothing was recorded. Cancel, and start again."
 
 // `jobs` is empty until the form is complete. If the register refuses them, the dialog stays open
 // and says why. A click outside does nothing, so that a slip can't lose what's been entered.

@@ -96,7 +96,9 @@ view Standing(part: Part, gauge: Gauge) {
     <header>
       <h2>{wording.heading(gauge)}</h2>
       if @reading is some(value) {
-        <span>" " <GradeMark grade={part.grade_by(gauge)}/>" {wording.quantity(gauge, value)}"</span>
+        <span>
+          " " <GradeMark grade={part.grade_by(gauge)}/>" {wording.quantity(gauge, value)}"
+        </span>
       } else if gauge.is_required {
         <span class="badge warning">" Missing"</span>
       } else {
