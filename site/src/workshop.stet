@@ -124,6 +124,9 @@ fn Stored.do_jobs(
     saved.book = (copy saved.book).after(jobs, stamp)
     proof if are_rows(jobs) {
       intake.grades_come_from_rows(jobs, stamp, before, saved.book.register)
+      if agreed_raises is some(agreed) {
+        intake.listed_raises_are_all(jobs, before, saved.book.register, agreed)
+      }
     }
 
     if jobs.size == 1 and saved.book.entries.last() is some(entry) { return copy entry.text }

@@ -140,6 +140,12 @@ pub proof fn grades_come_from_rows(jobs: [Job], stamp: Stamp, before: Register, 
   }
 }
 
+pub proof fn listed_raises_are_all(jobs: [Job], before: Register, after: Register, named: [Raise]) {
+  require follows_rows(jobs, before, after)
+  require every it in raises(before, jobs) { named.has(it) }
+  claim raises_only(before, after, named)
+}
+
 data BadRow { why: Text }
 
 // A new serial is registered, and a known one gets a retest.

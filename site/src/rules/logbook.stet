@@ -1,6 +1,7 @@
 // The jobs that people do at the bench. Each is done whole or not at all, and is written in the
 // log.
 import json { Json }
+import ./criteria { Gauge }
 import ./job_rules { are_done, is_built, is_done, is_fair, is_ready, is_replaced, logs }
 import ./kinds { Kind }
 import ./parts { Measurement, Part, Stamp, Test }
@@ -46,6 +47,8 @@ pub fn Logbook.after(take self, jobs: [Job], stamp: Stamp) -> Logbook {
 
   for at, job in jobs {
     invariant are_done(jobs[..at], stamp, old @register, @register)
+
+    // The jobs so far have their entries too.
     invariant logs(jobs[..at], stamp, old @entries, @entries)
 
     serials = concerned(@register, job)
@@ -149,6 +152,13 @@ fn build(edit register: Register, serial: Text, parts: List<Text>) {
       prove is_ready(old register, part, Kind.module.takes(slot))
       prove not parts[..slot].has(part)
       prove register.parts[part].slots.is_empty() and (old register).parts[part].slots.is_empty()
+      prove register.parts[part].kind == (old register).parts[part].kind
+        and register.parts[part].tests == (old register).parts[part].tests
+        and register.parts[part].void_count == (old register).parts[part].void_count
+      prove every gauge: Gauge {
+        register.parts[part].grade_by(gauge) == (old register).parts[part].grade_by(gauge)
+      }
+
       prove register.parts[part].own_grade(register.criteria)
         == (old register).parts[part].own_grade(register.criteria)
     }
@@ -177,6 +187,7 @@ fn swap(edit register: Register, serial: Text, replacement: Text) -> Text {
       }
     }
 
+    // The replacement has fewer layers than the assembly, so it can't contain it.
     prove assembly != replacement and not is_inside(old register.parts, assembly, replacement)
     grade_follows_contents(old register, register, replacement)
   }

@@ -1,5 +1,4 @@
 import random
-import ./criteria { Gauge }
 import ./fixtures { breakdown, earning, full_support, give, stamp, stock, stock_module }
 import ./grades { Grade }
 

@@ -74,6 +74,7 @@ pub fn plan(register: Register, tolerance: Tolerance) -> Plan {
 
   var planner = Planner(register, tolerance)
   for at, ring in Ring.all {
+    // The rings are served from the inside out.
     invariant planner.has_served_only(at)
 
     planner.serve(ring)
