@@ -160,6 +160,8 @@ pub fn Part.own_grade(self, criteria: Criteria) -> Grade {
     }
   }
 
+  claim if not @has_valid_test() { result == :pending }
+
   best = @best_case(criteria)
   if criteria.of(@kind).any(gauge => @lacks(gauge)) { worse(best, :pending) } else { best }
 }
