@@ -27,9 +27,9 @@ affects, and then repair it, swap it or dismantle it.
   the serial isn't in the register, and leaves it in the field. A click opens a near match.
 - **Workshop** takes your name, and downloads or restores a backup.
 
-The register is kept only in this browser, which allows about 5 MB. One of 2,800 mostly loose parts
-took 1.2 MB. If a save fails, the page says so and offers the unsaved work as a download. If another
-tab saves meanwhile, the first doesn't see that work, and can't save its own or a restored
+The register is kept only in this browser, which allows about 5 MB. One of 4,900 parts and 2,400 log
+entries took 1.9 MB. If a save fails, the page says so and offers the unsaved work as a download. If
+another tab saves meanwhile, the first doesn't see that work, and can't save its own or a restored
 backup.
 
 ## What was decided
@@ -104,8 +104,8 @@ aren't those of a real experiment. They're in kinds.stet and criteria.stet, in s
   say, and then you have to choose the file again.
 - A voltage mismatch, or a grade that's too low for its ring, gets a **warning** and isn't refused,
   since the register has to record what was really built.
-- A dialog on a part's screen stops working if **another tab** does a job on that part, or fits or
-  removes something in it. Close it and look again.
+- A dialog on a part's screen stops working if **another tab** does a job on that part, fits or
+  removes something in it, or regrades it with new criteria. Close it and look again.
 - There's **no undo**, since that would return glued parts to stock. Correct a reading with another
   test, and delete a loose part that was registered by mistake.
 
@@ -120,11 +120,14 @@ aren't those of a real experiment. They're in kinds.stet and criteria.stet, in s
 - **A reused serial shows the deleted part's history** as well as its own, and the page suggests that
   serial if it was the highest. It starts with no tests, so a deleted support's failure is gone.
 - **A restore swaps the whole register.** It also undoes later tests, failures included, and its
-  question counts those only as missing log entries.
+  question counts those only as missing log entries. Starting an empty register or loading the example
+  goes back to the standard criteria, and its question doesn't mention them.
+- **A register from before there were criteria grows** by about a tenth when it's next saved, and the
+  earlier page can't read it after that.
 
 ## What's proved
 
-The proofs take the layout and the test limits from kinds.stet, whose figures are only tested. They
+The proofs hold for any criteria. The layout and the standard criteria are only tested. The proofs
 cover calls that return, so they don't rule out a panic, and they don't say what a screen draws.
 
 **The register.** The first three hold for every change that a register allows. Restoring a backup
@@ -136,16 +139,32 @@ swaps in another register, so an older one can undo gluing and bring back void t
   good, and no other test does.
 - A part can be fitted exactly when it's in stock and has passed, and the slot is empty, is for its
   kind and is in an assembly that hasn't been written off.
-- A test can be recorded exactly when the part hasn't been written off, and has a voltage just if
-  it's a sensor's. A part can be scrapped or deleted exactly when it's in stock with nothing in it.
-  None of these changes another part, and a change that's refused changes nothing.
+- A test can be recorded exactly when the part hasn't been written off, its readings are of that
+  kind's measurements, and it has a voltage just if it's a sensor's. A part can be scrapped or deleted
+  exactly when it's in stock with nothing in it. None of these changes another part, and a change
+  that's refused changes nothing.
 
 **Grades.**
 
 - A reading earns the best grade whose limit it's within, so a worse one never earns a better grade.
-- A part's own grade is that of its latest test, and is pending if it has no valid one.
-- An assembly's grade is the worst of its own test and of everything inside it, so a failed part
+- A part's own grade is the worst of its measurements, each by its latest valid reading. A required
+  one that has none is pending, and an optional one is ignored.
+- So no other reading hides a valid one that fails, and no part passes without a valid reading of each
+  required measurement.
+- An assembly's grade is the worst of its own grade and of everything inside it, so a failed part
   fails it. An empty slot counts as pending.
+
+**Changing the criteria.**
+
+- It's allowed exactly when each measurement that has a reading stays, with its unit and direction,
+  and the criteria and the preview that were agreed to are still those of the newest saved register.
+- It changes no other kind's criteria and no part's record, so no reading, place or void test.
+- The preview has each part in use or in stock whose grade changes, with both grades, and each such
+  support that starts or stops counting as failed, and no other. The log's entry names just those.
+- No other job changes the criteria. A test that comes with the criteria that it was entered against
+  is recorded only if they're still its kind's.
+- Reading the form, the wording of refusals and of the entry, that the dialog draws the preview that
+  it saves, and that the test and paste dialogs pass on their criteria, are only tested.
 
 **Jobs.**
 
@@ -153,8 +172,8 @@ swaps in another register, so an older one can undo gluing and bring back void t
   one's slot and voids the tests around it, and a build puts the parts in the slots in order.
 - A job that keeps the rules above isn't refused. Several jobs are done in order, and if one is
   refused the book stays as it was.
-- Each job adds one entry to the log, which names its part and says who did it and when. Earlier
-  entries never change. The wording, and each part's history, are only tested.
+- Each job adds one entry to the log, which names its part or kind and says who did it and when.
+  Earlier entries never change. The wording, and each part's history, are only tested.
 - A dismantling loses the glued parts of each module that's broken open, returns the rest to stock,
   and moves nothing else. Its report and its preview list every part that goes back or is lost,
   and no other.
@@ -170,16 +189,18 @@ swaps in another register, so an older one can undo gluing and bring back void t
   case of A to Z. The assemblies that those are fitted in are listed too, but not the supports under
   such a module.
 - "Needs attention" has a failure for each failed part that's fitted or is an assembly still in use.
-- Here and below, a failed support is one whose last reading is over the limit, void or not. No job
-  clears that, apart from a test that it passes or deleting its record.
+  Which measurements it names is only tested.
+- Here and below, a failed support is one whose last reading of some measurement is past the limit,
+  void or not. While it's in use, no job clears that, apart from a pass of that same measurement,
+  deleting its record, or new criteria whose preview says so.
 
 **The plan.** These are about the whole plan, as the page gets it.
 
 - No part is promised twice, whether to a set, a waiting module or a position. No position is
   offered two modules, or one that it doesn't need.
-- Each part that's promised is in stock, of the right kind and good enough for its ring, or is an
-  untested module that could be. Only a module that has passed is ready to mount, and never on a
-  failed support.
+- Each part that's promised is in stock, of the right kind and good enough for its ring, or is a
+  pending module whose valid readings are. Only a module that has passed is ready to mount, and
+  never on a failed support.
 - A set is four different sensors within the voltage limit. What's held for a module fills exactly
   its empty slots, and new sensors keep all four within the limit.
 - A ring's four counts add up to its positions. Those counted as mounted are exactly the ones that
@@ -209,14 +230,15 @@ swaps in another register, so an older one can undo gluing and bring back void t
   the module's other sensors, and isn't held for another module. The grade that an unmounted module
   calls for is only tested.
 
-**Pasted rows.** The list has exactly the tested parts whose own grade a row would raise. Saving the
-rows raises no such grade in the newest saved register unless it's among those that were agreed to.
-That the dialog draws the list, and passes it on as agreed only once it's ticked, is only tested.
+**Pasted rows.** The list has exactly the measurements, of those that a part has had before, whose
+grade a row would raise. Saving the rows raises no such grade in the newest saved register unless
+it's among those that were agreed to. That the dialog draws the list, and passes it on as agreed
+only once it's ticked, is only tested.
 
 **Restoring.** The list has each glued, lost or scrapped part that the backup has in stock, once, and
 no other. Unless the example is showing, a backup is saved only if the list that was agreed to is
-still that of the newest saved register. That the question shows this list and passes it on, and the
-count of missing log entries, are only tested.
+still that of the newest saved register. That the question shows this list and passes it on, the count
+of missing log entries, and whether the criteria differ, are only tested.
 
 **Saving.** The page saves in only three ways: it does jobs, changes a setting, or swaps in another
 register, as a backup or a fresh start does. It's proved that it asks before each swap, that doing
@@ -227,7 +249,8 @@ to the browser, which are tested.
 ## What's checked at run time
 
 A saved register or a backup is read only if each slot and the part in it agree, so no part is in
-two slots. Its history can't be checked, so a file that's edited by hand could free a glued part.
+two slots. Its criteria have to keep their rules too, and each reading has to be of one of its kind's
+measurements. Its history can't be checked, so a file that's edited by hand could free a glued part.
 If what was saved can't be read, the page shows the example and offers the text as a download, which
 is also what a backup then gives. Jobs are refused until you agree to replace it.
 
@@ -239,7 +262,8 @@ is also what a backup then gives. Jobs are refused until you agree to replace it
 - That two tabs can't use the same part, and that a dialog stops when another tab changes its part.
   A browser has no lock on its storage, so if two tabs save within a few milliseconds, one job may
   be lost.
-- The other findings, the count of finished positions, reading pasted rows, and that a backup reads back.
+- The other findings, the count of finished positions, reading pasted rows, and that a backup reads
+  back, including one from before there were criteria.
 - Everything that the screens show, and that each button asks for the right job, in Chromium and in
   Stet's simulated browser.
 
@@ -248,13 +272,16 @@ is also what a backup then gives. Jobs are refused until you agree to replace it
 site/src/rules has the rules, with no vars or views. Start at register.stet. job_rules.stet and
 plan_rules.stet say what a job and a plan have to get right, and are used only by claims.
 planner.stet makes the plan from the stock in shelf.stet. intake.stet and restoring.stet say what
-pasted rows and a backup would undo. site/src/workshop.stet has the saved register, and
-site/src/views has the screens.
+pasted rows and a backup would undo. criteria.stet has the measurements, drafts.stet reads them from
+the form, and revising.stet previews and makes a change. site/src/workshop.stet has the saved
+register, and site/src/views has the screens.
 
 The page uses Stet's look, data tables, pagination, dialogs, toasts, tooltips, popover, combobox,
 file button and icons. These parts might have fitted, and were left out:
 
 - **tree_view,** since an assembly is six fixed slots, whose buttons have to show without a hover.
 - **zoomable,** since a disc fits the window, and a click on it opens that part at full size.
+- **A data table** for the criteria, since each is drawn as a scale and edited in a form.
 - **undo,** for the reason above.
-- **SearchableSelect** in the build dialog, since a plain select shows the sensors in order of voltage.
+- **SearchableSelect** in the build dialog, since a plain select shows the sensors in order of
+  voltage.
