@@ -31,11 +31,13 @@ pub fn regrades(register: Register, serial: Str, measured: Measurement) -> List<
     }
   }
 
-  prove every it: Text {
-    is_inside(trial.parts, serial, it) == is_inside(register.parts, serial, it)
+  chain = [Text(serial)] + register.holders(serial)
+  prove every it in chain {
+    if trial.parts[serial].own_grade(trial.criteria) == :failed { trial.grade(it) == :failed }
+  } by {
+    a_retest_reaches_its_assemblies_alone(register, trial, serial, it)
   }
 
-  chain = [Text(serial)] + register.holders(serial)
   chain.map(it => Regrade { serial: it, from: register.grade(it), to: trial.grade(it) })
 }
 
