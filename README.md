@@ -49,6 +49,17 @@ aren't those of a real experiment. They're in kinds.stet and criteria.stet, in s
   - They belong to the register, and travel in its backups. An empty register, the example, and
     anything saved before there were criteria all start with the standard ones.
 - A **test** has readings of at least one measurement, and a sensor's has its voltage too.
+- A test may say **when it was measured,** to the minute, in the browser's time zone. Otherwise it's
+  measured as it's entered, and is the part's newest. So are pasted rows.
+  - "Latest" goes by that time, for readings and for a sensor's voltage. Of two tests at the same
+    moment, the one entered last is the later. The log stays in the order of entry.
+  - A time that's in the future, is incomplete or doesn't exist is refused. That includes one that
+    the clocks skip in spring. One that they repeat in autumn means the first of the two.
+  - **An assembly's test is void if it was measured before the assembly last changed,** however late
+    it's entered. Building a module counts as a change. The dialog warns of it, and the test is
+    saved as void. The ticket doesn't mention this, but the brief's rule on replacing calls for it.
+  - In anything saved before tests had times, each was measured when it was recorded, and the log
+    says when each assembly last changed.
 - The **grades** are A, B, C, pending and failed, in that order. Each measurement counts by its latest
   valid reading, and one exactly on a limit earns that grade. With no valid reading, a required one is
   pending, and an optional one is ignored. A part's own grade is the worst of these, and an assembly
