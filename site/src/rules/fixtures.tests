@@ -1,4 +1,5 @@
 // Short ways for a test to stock a register.
+import time
 import ./criteria { Gauge }
 import ./grades { Grade, Limits, Reading }
 import ./kinds { Kind }
@@ -32,6 +33,12 @@ pub fn measure(edit register: Register, serial: Str, cells: [Reading?]) {
   readings = readings_of(register.criteria.of(kind), cells) else panic("a test has a reading")
   measured = Measurement { readings, volts: if kind is :sensor { 300 } else { none } }
   register.record(serial, Test { measured, stamp })
+}
+
+// Returns a moment in January 2027, in UTC.
+pub fn january(day: Int, hour: Int = 9, minute: Int = 0) -> Moment {
+  new_year = time.parse("2027-01-01T00:00:00Z") else panic("that's a moment")
+  new_year + 24h * (day - 1) + 1h * hour + 1m * minute
 }
 
 // Returns a measurement that earns this grade.

@@ -1,4 +1,5 @@
 // What a retest changes, and how far a failure reaches.
+import ./criteria { Gauge }
 import ./grades { Grade }
 import ./parts { Measurement, Part, Stamp, Test }
 import ./register {
@@ -17,15 +18,15 @@ pub fn regrades(register: Register, serial: Str, measured: Measurement) -> List<
   }
 
   claim if succeeds and any gauge in register.criteria.of(register.parts[serial].kind) {
-    measured.reading_of(gauge) is some(reading) and gauge.limits.grade(reading) == :failed
+    would_fail(register.parts[serial], measured, gauge)
   } {
     every change in result { change.to == :failed }
   }
 
   var trial = copy register
-  trial.record(serial, Test { measured, stamp: Stamp { at: Moment.epoch() } })
+  trial.record(serial, Test { measured, stamp: Stamp { at: measured.at else Moment.epoch() } })
   prove every gauge in register.criteria.of(register.parts[serial].kind) {
-    if measured.reading_of(gauge) is some(reading) and gauge.limits.grade(reading) == :failed {
+    if would_fail(register.parts[serial], measured, gauge) {
       trial.parts[serial].grade_by(gauge) == :failed
         and trial.parts[serial].own_grade(trial.criteria) == :failed
     }
@@ -39,6 +40,16 @@ pub fn regrades(register: Register, serial: Str, measured: Measurement) -> List<
   }
 
   chain.map(it => Regrade { serial: it, from: register.grade(it), to: trial.grade(it) })
+}
+
+// The reading is past its limit and isn't void, and no later test has that measurement.
+pub spec fn would_fail(part: Part, measured: Measurement, gauge: Gauge) -> Bool {
+  measured.reading_of(gauge) is some(reading)
+    and gauge.limits.grade(reading) == :failed
+    and not part.would_void(measured)
+    and every at, test in part.tests {
+      at < part.position_for(measured) or test.measured.reading_of(gauge) is none
+    }
 }
 
 // Returns the parts whose own test has failed, out of this one and all that's inside it.
@@ -188,6 +199,7 @@ pub proof fn a_retest_reaches_its_assemblies_alone(
   require only_sets(before.parts, after.parts, serial, Part {
     ..before.parts[serial],
     tests: after.parts[serial].tests,
+    void_count: after.parts[serial].void_count,
   })
 
   claim if other == serial or is_inside(before.parts, serial, other) {

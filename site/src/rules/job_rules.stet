@@ -3,7 +3,7 @@ import ./criteria { Gauge }
 import ./impact { Regrade }
 import ./kinds { Kind }
 import ./logbook { Entry, Job }
-import ./parts { Part, Stamp, Test, is_serial }
+import ./parts { Part, Stamp, Test, is_entered, is_serial }
 import ./register {
   Parts, Register, earns, is_loose_and_empty, is_new, keeps_records, only_moves, only_sets,
   place_once_out, voids_tests_around,
@@ -12,13 +12,14 @@ import ./revising { Revision, is_current, is_revised }
 import ./salvage { is_dismantled, is_standing_assembly }
 
 // These are the jobs that mustn't be refused.
-pub spec fn is_fair(job: Job, register: Register) -> Bool {
+pub spec fn is_fair(job: Job, stamp: Stamp, register: Register) -> Bool {
   match job {
     :add(serial, _, _) => is_serial(serial) and not register.parts.has(serial)
     :record(serial, measured) => register.parts.get(serial) is some(part)
       and not part.is_gone()
       and (measured.volts is not none) == (part.kind == :sensor)
       and measured.is_of(register.criteria.of(part.kind))
+      and (if measured.at is some(at) { at <= stamp.at })
     :build(serial, parts) => is_serial(serial)
       and not register.parts.has(serial)
       and parts.all_distinct(it => it)
@@ -61,8 +62,8 @@ pub spec fn is_done(job: Job, stamp: Stamp, earlier: Register, later: Register) 
       and only_sets(before, after, serial, now)
     :record(serial, measured) => before.get(serial) is some(was)
       and after.get(serial) is some(now)
-      and now.tests == was.tests + [Test { measured, stamp }]
-      and only_sets(before, after, serial, Part { ..was, tests: now.tests })
+      and is_entered(was, now, Test { measured, stamp })
+      and only_sets(before, after, serial, now)
     :build(serial, parts) => is_built(before, after, serial, parts)
     :fit(serial, assembly, slot) => only_moves(before, after, serial, :fitted(assembly, slot))
       and before.has(serial)

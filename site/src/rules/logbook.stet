@@ -40,7 +40,7 @@ pub fn Logbook.new() -> Logbook { Logbook {} }
 pub fn Logbook.after(take self, jobs: [Job], stamp: Stamp) -> Logbook {
   claim if succeeds { are_done(jobs, stamp, old @register, result.register) }
 
-  claim if jobs is [job] and is_fair(job, old @register) { succeeds }
+  claim if jobs is [job] and is_fair(job, stamp, old @register) { succeeds }
 
   // Each job adds one entry to the log, and the earlier entries stay as they are.
   claim if succeeds { logs(jobs, stamp, old @entries, result.entries) }
@@ -86,7 +86,7 @@ fn concerned(register: Register, job: Job) -> List<Text> {
 
 // Does a job, and returns the log's sentence for it.
 fn perform(edit register: Register, job: Job, stamp: Stamp) -> Text {
-  claim if is_fair(job, old register) { succeeds }
+  claim if is_fair(job, stamp, old register) { succeeds }
   claim if succeeds { is_done(job, stamp, old register, register) }
 
   match job {
@@ -99,7 +99,7 @@ fn perform(edit register: Register, job: Job, stamp: Stamp) -> Text {
       test_report(register, register.part(serial), measured)
     }
     :build(serial, parts) => {
-      build(edit register, serial, parts)
+      build(edit register, serial, parts, stamp)
       "Built {serial} from {wording.list(parts)}."
     }
     :fit(serial, assembly, slot) => {
@@ -107,7 +107,7 @@ fn perform(edit register: Register, job: Job, stamp: Stamp) -> Text {
       "Fitted {serial} in {wording.place(register, register.part(serial))}."
     }
     :replace(serial, replacement) => {
-      assembly = swap(edit register, serial, replacement)
+      assembly = swap(edit register, serial, replacement, stamp)
       "Replaced {serial} with {replacement} in {assembly}. {fate(register, serial)}"
     }
     :remove(serial) => {
@@ -134,8 +134,8 @@ fn perform(edit register: Register, job: Job, stamp: Stamp) -> Text {
   }
 }
 
-fn build(edit register: Register, serial: Text, parts: List<Text>) {
-  claim if is_fair(:build(serial, parts), old register) { succeeds }
+fn build(edit register: Register, serial: Text, parts: List<Text>, stamp: Stamp) {
+  claim if is_fair(:build(serial, parts), stamp, old register) { succeeds }
   claim if succeeds { is_built(old register.parts, register.parts, serial, parts) }
 
   register.add(serial, :module)
@@ -146,7 +146,7 @@ fn build(edit register: Register, serial: Text, parts: List<Text>) {
       register.parts.get(it)?.void_count == was.void_count
     }
 
-    prove if is_fair(:build(serial, parts), old register) {
+    prove if is_fair(:build(serial, parts), stamp, old register) {
       is_ready(register, part, Kind.module.takes(slot))
     } by {
       prove is_ready(old register, part, Kind.module.takes(slot))
@@ -168,15 +168,15 @@ fn build(edit register: Register, serial: Text, parts: List<Text>) {
 }
 
 // Returns the assembly that the replacement is now in.
-fn swap(edit register: Register, serial: Text, replacement: Text) -> Text {
-  claim if is_fair(:replace(serial, replacement), old register) { succeeds }
+fn swap(edit register: Register, serial: Text, replacement: Text, stamp: Stamp) -> Text {
+  claim if is_fair(:replace(serial, replacement), stamp, old register) { succeeds }
   claim if succeeds {
     is_replaced(old register.parts, register.parts, serial, replacement)
   }
 
   :fitted(assembly, slot) = copy register.part(serial).place else fail Refusal.not_fitted(serial)
   register.remove(serial)
-  prove if is_fair(:replace(serial, replacement), old register) {
+  prove if is_fair(:replace(serial, replacement), stamp, old register) {
     earns(register, replacement, :c)
   } by {
     prove (old register).parts[assembly].kind.depth

@@ -27,8 +27,14 @@ pub fn readings_of(gauges: [Gauge], cells: [Reading?]) -> Readings? {
   Readings.of(readings)
 }
 
-// Only a sensor's test has `volts`, which is its operating voltage.
-pub data Measurement { readings: Readings, volts: Volts? = none, note: Text = "" }
+// Only a sensor's test has `volts`, which is its operating voltage. `at` is when it was measured,
+// if that wasn't just as it was entered.
+pub data Measurement {
+  readings: Readings,
+  volts: Volts? = none,
+  note: Text = "",
+  at: Moment? = none,
+}
 
 pub Measurement is Json {
   version = 2
@@ -61,13 +67,15 @@ pub fn Measurement.is_of(self, gauges: [Gauge]) -> Bool {
 
 pub data Test { measured: Measurement, stamp: Stamp }
 
+pub fn Test.measured_at(self) -> Moment { @measured.at else @stamp.at }
+
 pub type Place =
   | stock
   | fitted(assembly: Text, slot: Size)
   | lost(module: Text)  // It was glued into this module, and didn't survive being taken out.
   | scrapped
 
-// `slots` has the serial of the part in each slot. `tests` are in the order they were recorded, and
+// `slots` has the serial of the part in each slot. `tests` are in the order they were measured, and
 // the first `void_count` of them are from before the assembly was last changed.
 pub data Part {
   key serial: Text,
@@ -98,6 +106,38 @@ pub fn Part.is_tested_by(self, gauges: [Gauge]) -> Bool {
 }
 
 pub fn Part.has_valid_test(self) -> Bool { @void_count < @tests.size }
+
+// Returns where a new test goes among the others. One with no time of its own goes last, and the
+// others keep their order, even if a computer's clock was wrong.
+pub fn Part.position_for(self, measured: Measurement) -> Size {
+  at = measured.at else return @tests.size
+  @tests.find_where(test => test.measured_at() > at) else @tests.size
+}
+
+pub fn Part.would_void(self, measured: Measurement) -> Bool {
+  @position_for(measured) < @void_count
+}
+
+pub fn Part.enter(edit self, take test: Test) {
+  position = @position_for(test.measured)
+  if @would_void(test.measured) { @void_count += 1 }
+  @tests.insert(position, test)
+}
+
+// The part has this one test more, and nothing else about it is different.
+pub spec fn is_entered(was: Part, now: Part, test: Test) -> Bool {
+  adds_test(was, now, test, was.position_for(test.measured))
+    and now.void_count == was.void_count + Int(was.would_void(test.measured))
+    and now == Part { ..was, tests: now.tests, void_count: now.void_count }
+}
+
+// The other tests are as they were and in the same order, and the same ones of them are void.
+pub spec fn adds_test(was: Part, now: Part, test: Test, at: Size) -> Bool {
+  at <= was.tests.size
+    and now.tests == was.tests[..at] + [test] + was.tests[at..]
+    and ((at >= was.void_count and now.void_count == was.void_count)
+      or (at <= was.void_count and now.void_count == was.void_count + 1))
+}
 
 // Returns the position of the latest test that has a reading of this measurement, void or not.
 pub fn Part.last_test_of(self, gauge: Gauge) -> Size? {

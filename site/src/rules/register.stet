@@ -4,7 +4,7 @@ import json { Json }
 import ./criteria { Criteria, Gauge, Gauges }
 import ./grades { Grade, worse }
 import ./kinds { Kind }
-import ./parts { Part, Place, Test, Volts, is_serial }
+import ./parts { Part, Place, Test, Volts, adds_test, is_entered, is_serial }
 
 // A case's text is the serial of the part that it's about, or the name of the measurement.
 pub type Refusal =
@@ -14,6 +14,7 @@ pub type Refusal =
   | gone(Text)
   | wrong_measurement(Text)
   | stray_reading(Text)
+  | future_time
   | not_in_stock(Text)
   | not_passed(Text)
   | wrong_kind(Text)
@@ -81,9 +82,12 @@ spec fn glue_holds(before: Parts, after: Parts) -> Bool {
 spec fn changes_void_tests(before: Parts, after: Parts) -> Bool {
   every serial, was in before {
     if after.get(serial) is some(now) {
-      was.tests.is_prefix_of(now.tests)
-        and now.void_count
-          == (if has_changed(was, before, after) { was.tests.size } else { was.void_count })
+      if has_changed(was, before, after) {
+        now.tests == was.tests and now.void_count == was.tests.size
+      } else {
+        (now.tests == was.tests and now.void_count == was.void_count)
+          or any at, test in now.tests { adds_test(was, now, test, at) }
+      }
     }
   }
 }
@@ -345,14 +349,16 @@ pub fn Register.record(edit self, serial: Str, take test: Test) {
     == ((old @parts).get(serial) is some(was)
       and not was.is_gone()
       and (test.measured.volts is not none) == (was.kind == :sensor)
-      and test.measured.is_of(@criteria.of(was.kind)))
+      and test.measured.is_of(@criteria.of(was.kind))
+      and test.measured_at() <= test.stamp.at)
   claim if fails { identical(self, old self) }
   claim if succeeds and (old @parts).get(serial) is some(was) {
-    only_sets(old @parts, @parts, serial, Part { ..was, tests: was.tests + [test] })
+    is_entered(was, @parts[serial], test) and only_sets(old @parts, @parts, serial, @parts[serial])
   }
 
-  // A new reading always counts, even if the earlier ones are void, and it replaces no other.
-  claim if succeeds and (old @parts).get(serial) is some(was) {
+  // A reading that's measured now always counts, even if the earlier ones are void, and it replaces
+  // no other.
+  claim if succeeds and test.measured.at is none and (old @parts).get(serial) is some(was) {
     every gauge: Gauge {
       @parts[serial].valid_reading(gauge)
         == if test.measured.reading_of(gauge) is some(reading) {
@@ -370,7 +376,8 @@ pub fn Register.record(edit self, serial: Str, take test: Test) {
   }
 
   if not test.measured.is_of(@criteria.of(part.kind)) { fail Refusal.stray_reading(serial) }
-  @parts[serial].tests.push(test)
+  if test.measured_at() > test.stamp.at { fail Refusal.future_time }
+  @parts[serial].enter(test)
 }
 
 // Puts a part from stock into an empty slot. It has to have passed its tests.

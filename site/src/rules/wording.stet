@@ -119,6 +119,7 @@ pub fn refusal(reason: Refusal) -> Text {
     :gone(serial) => "{serial} has been written off."
     :wrong_measurement(_) => "A sensor's test needs a voltage, and no other test has one."
     :stray_reading(serial) => "{serial}'s test has a reading that isn't in the criteria."
+    :future_time => "That time is in the future."
     :not_in_stock(serial) => "{serial} isn't in stock."
     :not_passed(serial) => "{serial} hasn't passed its tests."
     :wrong_kind(serial) => "{serial} doesn't fit that slot."
