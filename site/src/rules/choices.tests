@@ -1,5 +1,5 @@
 import ./drawn { drawn_workshop }
-import ./fixtures { full_support, retest, stock, stock_module }
+import ./fixtures { full_support, retest, stamp, stock, stock_module }
 
 test "a loose module's slot calls for the grade of its worst other part that passes" {
   var register = Register()
@@ -12,7 +12,7 @@ test "a loose module's slot calls for the grade of its worst other part that pas
 
 test "the closest sensor isn't the best match if it would leave another slot unfillable" {
   var register = full_support()
-  for part in ["M1-S1", "M1-S2"] { register.remove(part) }
+  for part in ["M1-S1", "M1-S2"] { register.remove(part, stamp.at) }
   for volts in [97, 108, 109] { stock(edit register, "V{volts}", :sensor, :a, volts) }
   offered = for_slot(register, register.part("M1"), 0, 10, planning.plan(register, 10))
   expect offered.map(it => it.serial) == ["V108", "V109", "V97"]

@@ -1,6 +1,6 @@
 // Draws workshops that are partway through a build, for the tests of the plan.
 import random { Rng }
-import ./fixtures { retest, stock }
+import ./fixtures { retest, stamp, stock }
 import ./grades { Grade }
 import ./kinds { Kind, ring_of }
 import ./matching { Tolerance }
@@ -22,7 +22,7 @@ pub fn drawn_workshop(seed: Int) -> (Register, Tolerance) {
       if not rng.chance(share_mounted) { continue }
       module = "M{number}{slot}"
       build(edit register, edit rng, module, ring_of(slot).needs)
-      register.fit(module, support, slot)
+      register.fit(module, support, slot, stamp.at)
       if rng.chance(0.6) { damage(edit register, edit rng, module) }
     }
 
@@ -58,13 +58,13 @@ fn damage(edit register: Register, edit rng: Rng, module: Str) {
   match rng.below(6) {
     0 => retest(edit register, module, one_of(edit rng, [Grade.c, :failed]))
     1 => {
-      register.remove("{module}-PB")
-      register.fit("{module}-PB", module, kinds.power_slot)
+      register.remove("{module}-PB", stamp.at)
+      register.fit("{module}-PB", module, kinds.power_slot, stamp.at)
     }
     else => {
       if rng.chance(0.2) { retest(edit register, "{module}-RB", :c) }
       count = one_of(edit rng, [1, 1, 1, 2, 2, 3, 4, 6])
-      for part in rng.sample(register.held_by(module), count) { register.remove(part) }
+      for part in rng.sample(register.held_by(module), count) { register.remove(part, stamp.at) }
     }
   }
 }

@@ -71,7 +71,7 @@ pub fn stock_module(edit register: Register, serial: Str, grade: Grade) {
   for slot, name in ["S1", "S2", "S3", "S4", "RB", "PB"] {
     kind = Kind.module.takes(slot) else panic("a module has six slots")
     stock(edit register, "{serial}-{name}", kind, grade)
-    register.fit("{serial}-{name}", serial, slot)
+    register.fit("{serial}-{name}", serial, slot, stamp.at)
   }
 
   retest(edit register, serial, grade)
@@ -83,7 +83,7 @@ pub fn full_support() -> Register {
   register.add("SUP", :support)
   for slot in 0..6 {
     stock_module(edit register, "M{slot + 1}", :a)
-    register.fit("M{slot + 1}", "SUP", slot)
+    register.fit("M{slot + 1}", "SUP", slot, stamp.at)
   }
 
   retest(edit register, "SUP", :a)

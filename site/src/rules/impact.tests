@@ -1,6 +1,6 @@
 import random
 import ./drawn { drawn_workshop }
-import ./fixtures { earning, full_support, retest }
+import ./fixtures { earning, full_support, retest, stamp }
 
 test "a failure points to the rest of its batch, wherever those are" {
   var register = full_support()
@@ -12,8 +12,8 @@ test "a failure points to the rest of its batch, wherever those are" {
   register.add("BOARD", :readout, "W1")
   register.scrap("X4")
   for number in 1..=2 {
-    register.remove("M{number}-S1")
-    register.fit("X{number}", "M{number}", 0)
+    register.remove("M{number}-S1", stamp.at)
+    register.fit("X{number}", "M{number}", 0, stamp.at)
   }
 
   reach = of(register, register.part("X1"))

@@ -85,7 +85,9 @@ spec fn is_test(job: Job, serial: Text, gauge: Gauge, grade: Grade) -> Bool {
 
 // These are the only jobs that rows can ask for.
 pub spec fn are_rows(jobs: [Job]) -> Bool {
-  every job in jobs { job is :add(_, _, _) or (job is :record(_, measured) and measured.at is none) }
+  every job in jobs {
+    job is :add(_, _, _) or (job is :record(_, measured) and measured.at is none)
+  }
 }
 
 // This is the harm, stated without the jobs: of the measurements that a part has had, none gets a

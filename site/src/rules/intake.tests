@@ -1,5 +1,5 @@
 import json
-import ./fixtures { breakdown, flatness, full_support, give }
+import ./fixtures { breakdown, flatness, full_support, give, stamp }
 import ./logbook { Logbook }
 
 test "rows can be separated by tabs, semicolons or commas" {
@@ -66,7 +66,7 @@ test "a paste with good rows among bad ones can be done, and each row is read or
   kind: Kind,
 ) {
   var register = full_support()
-  register.remove("M1-S1")
+  register.remove("M1-S1", stamp.at)
   if each(false, true) { give(edit register, kind, breakdown) }
   serials = ["new", "NEW", "X", "M1", "M1-S1", "M1-S2", "M1-RB", "M1-PB", "SUP", "A B"]
   rests = ["", "\t1", "\t1,5\t300", "\t9999", "\t2\t0", "\t-1", "\t\t4", "\t\t4\t300", "\t\t\t300"]

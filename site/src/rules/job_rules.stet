@@ -67,12 +67,12 @@ pub spec fn is_done(job: Job, stamp: Stamp, earlier: Register, later: Register) 
     :build(serial, parts) => is_built(before, after, serial, parts)
     :fit(serial, assembly, slot) => only_moves(before, after, serial, :fitted(assembly, slot))
       and before.has(serial)
-      and voids_tests_around(before, after, assembly)
-    :replace(serial, replacement) => is_replaced(before, after, serial, replacement)
+      and voids_tests_around(before, after, assembly, stamp.at)
+    :replace(serial, replacement) => is_replaced(before, after, serial, replacement, stamp.at)
     :remove(serial) => before.get(serial) is some(was)
       and was.place is :fitted(assembly, _)
       and only_moves(before, after, serial, place_once_out(was))
-      and voids_tests_around(before, after, assembly)
+      and voids_tests_around(before, after, assembly, stamp.at)
     :dismantle(serial, opened) => is_dismantled(before, after, serial, opened)
     :scrap(serial) => before.get(serial) is some(was)
       and only_sets(before, after, serial, Part { ..was, place: :scrapped })
@@ -126,12 +126,18 @@ pub spec fn is_built(before: Parts, after: Parts, serial: Text, parts: [Text]) -
 }
 
 // The new part is in the old one's slot, the old one is out, and nothing else has moved.
-pub spec fn is_replaced(before: Parts, after: Parts, serial: Text, replacement: Text) -> Bool {
+pub spec fn is_replaced(
+  before: Parts,
+  after: Parts,
+  serial: Text,
+  replacement: Text,
+  at: Moment,
+) -> Bool {
   some(outgoing) = before.get(serial) else return false
   :fitted(assembly, _) = outgoing.place else return false
   before.has(replacement)
     and keeps_records(before, after)
-    and voids_tests_around(before, after, assembly)
+    and voids_tests_around(before, after, assembly, at)
     and every it, was in before {
       after.get(it)?.place
         == if it == replacement {

@@ -103,7 +103,7 @@ fn perform(edit register: Register, job: Job, stamp: Stamp) -> Text {
       "Built {serial} from {wording.list(parts)}."
     }
     :fit(serial, assembly, slot) => {
-      register.fit(serial, assembly, slot)
+      register.fit(serial, assembly, slot, stamp.at)
       "Fitted {serial} in {wording.place(register, register.part(serial))}."
     }
     :replace(serial, replacement) => {
@@ -112,11 +112,11 @@ fn perform(edit register: Register, job: Job, stamp: Stamp) -> Text {
     }
     :remove(serial) => {
       from = wording.place(register, register.part(serial))
-      register.remove(serial)
+      register.remove(serial, stamp.at)
       "Removed {serial} from {from}. {fate(register, serial)}"
     }
     :dismantle(serial, opened) => {
-      saved = salvage.dismantle(edit register, serial, opened)
+      saved = salvage.dismantle(edit register, serial, stamp.at, opened)
       "Dismantled {wording.list([serial] + opened)}: {saved.reusable.size} back in stock, {saved.lost.size} lost with the glue."
     }
     :scrap(serial) => {
@@ -163,7 +163,7 @@ fn build(edit register: Register, serial: Text, parts: List<Text>, stamp: Stamp)
         == (old register).parts[part].own_grade(register.criteria)
     }
 
-    register.fit(part, serial, slot)
+    register.fit(part, serial, slot, stamp.at)
   }
 }
 
@@ -171,11 +171,11 @@ fn build(edit register: Register, serial: Text, parts: List<Text>, stamp: Stamp)
 fn swap(edit register: Register, serial: Text, replacement: Text, stamp: Stamp) -> Text {
   claim if is_fair(:replace(serial, replacement), stamp, old register) { succeeds }
   claim if succeeds {
-    is_replaced(old register.parts, register.parts, serial, replacement)
+    is_replaced(old register.parts, register.parts, serial, replacement, stamp.at)
   }
 
   :fitted(assembly, slot) = copy register.part(serial).place else fail Refusal.not_fitted(serial)
-  register.remove(serial)
+  register.remove(serial, stamp.at)
   prove if is_fair(:replace(serial, replacement), stamp, old register) {
     earns(register, replacement, :c)
   } by {
@@ -193,7 +193,7 @@ fn swap(edit register: Register, serial: Text, replacement: Text, stamp: Stamp) 
   }
 
   prove register.parts[assembly].slots[slot] is none
-  register.fit(replacement, assembly, slot)
+  register.fit(replacement, assembly, slot, stamp.at)
   assembly
 }
 

@@ -1,5 +1,5 @@
 import random
-import ./fixtures { breakdown, earning, full_support, give, stamp, stock, stock_module }
+import ./fixtures { breakdown, earning, full_support, give, january, stamp, stock, stock_module }
 import ./grades { Grade }
 
 test "the log says what a replacement cost" {
@@ -120,4 +120,77 @@ test "no run of jobs doubles a part, frees a glued one or trusts a stale test" {
   }
 
   expect book.entries.size > 20
+}
+
+fn measured_on(serial: Text, kind: Kind, grade: Grade, at: Moment) -> Job {
+  :record(serial, Measurement { ..earning(kind, grade), at })
+}
+
+test "a pass from before a replacement is void, however late it's entered" {
+  var register = full_support()
+  stock(edit register, "NEW", :sensor, :a)
+  changed = january(6)
+  book = Logbook { register }.after([:replace("M1-S2", "NEW")], Stamp { at: changed })
+  (at, grade) = each((changed - 1ms, Grade.pending), (changed, Grade.a))
+  jobs = [
+    measured_on("M1", :module, :a, at),
+    measured_on("SUP", :support, :a, at),
+    measured_on("M2", :module, :b, at),
+  ]
+  now = book.after(jobs, Stamp { at: january(8) }).register
+  expect ["M1", "SUP", "M2"].map(it => now.parts[it].own_grade(now.criteria)) == [grade, grade, :b]
+}
+
+test "a clock that has gone back lets no test from before a change count" {
+  var book = Logbook { register: full_support() }
+  book = book.after([:remove("M1-PB")], Stamp { at: january(6) })
+  jobs: List<Job> = [:fit("M1-PB", "M1", 5), :record("M1", earning(:module, :b))]
+  book = book.after(jobs, Stamp { at: january(2) })
+  expect book.register.grade("M1") == :b
+  book = book.after([measured_on("M1", :module, :a, january(4))], Stamp { at: january(8) })
+  expect book.register.grade("M1") == :b
+}
+
+test "a support's failure is cleared by a later pass, and not by an earlier one" {
+  var book = Logbook { register: full_support() }.after([:remove("M1")], Stamp { at: january(7) })
+  for (day, grade, is_failed) in [
+    (5, Grade.failed, true),
+    (4, Grade.a, true),
+    (6, Grade.a, false),
+  ] {
+    book = book.after([measured_on("SUP", :support, grade, january(day))], Stamp { at: january(8) })
+    support = book.register.part("SUP")
+    expect support.is_failed_support(book.register.criteria) == is_failed
+    expect not support.has_valid_test()
+  }
+}
+
+test "tests that are entered late, in any order, count as they would have on the day" (seed: Int) {
+  var rng = random.new(seed), register = full_support(), on_paper = List<Job>()
+  stock(edit register, "X", :power, :a)
+  var prompt = Logbook { register }, late = copy prompt
+  for minute in 0..20 {
+    now = Stamp { at: january(4, 9, minute) }
+    serial: Text = ["M1", "M2", "SUP"][rng.below(3)]
+    part = copy prompt.register.part(serial)
+    if part.kind is :module and rng.chance(0.3) {
+      spare = prompt.register.select(it => it.kind == :power and it.place == :stock)[0].serial
+      job = Job.replace(prompt.register.held_by(serial)[5], spare)
+      prompt = prompt.after([job], now)
+      late = late.after([job], now)
+    } else {
+      grade = [Grade.a, :b, :c, :failed][rng.below(4)]
+      prompt = prompt.after([:record(serial, earning(part.kind, grade))], now)
+      on_paper.push(measured_on(serial, part.kind, grade, now.at))
+    }
+  }
+
+  rng.shuffle(edit on_paper)
+  late = late.after(on_paper, Stamp { at: january(8) })
+  for serial, expected in prompt.register.parts {
+    part = late.register.part(serial)
+    expect part.void_count == expected.void_count
+    expect part.tests.map(it => (it.measured_at(), it.measured.readings))
+      == expected.tests.map(it => (it.measured_at(), it.measured.readings))
+  }
 }

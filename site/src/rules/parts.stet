@@ -76,7 +76,8 @@ pub type Place =
   | scrapped
 
 // `slots` has the serial of the part in each slot. `tests` are in the order they were measured, and
-// the first `void_count` of them are from before the assembly was last changed.
+// the first `void_count` of them are from before the assembly was last changed. That was at
+// `changed_at`, which is when a part last came or went, in its own slots or in its modules'.
 pub data Part {
   key serial: Text,
   kind: Kind,
@@ -85,6 +86,7 @@ pub data Part {
   slots: List<Text?> = [],
   tests: List<Test> = [],
   void_count: Size = 0,
+  changed_at: Moment? = none,
 }
 
 pub fn Part.is_gone(self) -> Bool {
@@ -111,11 +113,20 @@ pub fn Part.has_valid_test(self) -> Bool { @void_count < @tests.size }
 // others keep their order, even if a computer's clock was wrong.
 pub fn Part.position_for(self, measured: Measurement) -> Size {
   at = measured.at else return @tests.size
-  @tests.find_where(test => test.measured_at() > at) else @tests.size
+  position = @tests.find_where(test => test.measured_at() > at) else @tests.size
+  if @has_changed_since(at) { min(position, @void_count) } else { position }
 }
 
+pub fn Part.has_changed_since(self, at: Moment) -> Bool { @changed_at is some(last) and at < last }
+
+// A clock that has gone back doesn't make an earlier change any older.
+pub fn Part.last_change_with(self, at: Moment) -> Moment {
+  if @changed_at is some(last) and at < last { last } else { at }
+}
+
+// A test from before the assembly last changed is void, however late it's entered.
 pub fn Part.would_void(self, measured: Measurement) -> Bool {
-  @position_for(measured) < @void_count
+  (measured.at is some(at) and @has_changed_since(at)) or @position_for(measured) < @void_count
 }
 
 pub fn Part.enter(edit self, take test: Test) {

@@ -1,5 +1,5 @@
 import random
-import ./fixtures { breakdown, earning, flatness, give, january, measure, stock_module }
+import ./fixtures { breakdown, earning, flatness, give, january, measure, stamp, stock_module }
 import ./grades { Limits }
 import ./register { Refusal, Register }
 
@@ -29,8 +29,8 @@ test "an optional measurement is ignored until it has a valid reading, and once 
   measure(edit register, "M", [none, 151])
   expect register.grade("M") == :failed
 
-  register.remove("M-PB")
-  register.fit("M-PB", "M", 5)
+  register.remove("M-PB", stamp.at)
+  register.fit("M-PB", "M", 5, stamp.at)
   measure(edit register, "M", [600])
   expect register.grade("M") == :a
 }
@@ -61,8 +61,8 @@ test "a part is graded as a plain model grades it" (seed: Int) {
   var valid: List<Grade?> = List.filled(gauges.size, none), last = copy valid
   for _ in 0..12 {
     if rng.chance(0.2) {
-      register.fit("M", "SUP", 0)
-      register.remove("M")
+      register.fit("M", "SUP", 0, stamp.at)
+      register.remove("M", stamp.at)
       valid.fill(none)
     } else {
       var cells: List<Reading?> = List.filled(gauges.size, none)
@@ -118,12 +118,12 @@ test "a test with no time is the newest, even if the clock has gone back" {
   var register = Register()
   register.add("P", :power)
   register.record("P", Test { measured: earning(:power, :a), stamp: Stamp { at: january(20) } })
-  stamp = Stamp { at: january(8) }
-  register.record("P", Test { measured: earning(:power, :failed), stamp })
+  today = Stamp { at: january(8) }
+  register.record("P", Test { measured: earning(:power, :failed), stamp: today })
   expect register.grade("P") == :failed
 
   measured = Measurement { ..earning(:power, :b), at: january(7) }
-  register.record("P", Test { measured, stamp })
+  register.record("P", Test { measured, stamp: today })
   expect register.part("P").tests.map(it => it.measured_at()) == [7, 20, 8].map(it => january(it))
 }
 

@@ -1,12 +1,12 @@
 import ./drawn { drawn_workshop }
-import ./fixtures { full_support, retest, stock, stock_module }
+import ./fixtures { full_support, retest, stamp, stock, stock_module }
 import ./parts { Volts }
 
 // Returns a support with these modules scrapped, and a sensor in stock for each letter of `grades`.
 fn workshop(missing: [Text], grades: Str) -> Register {
   var register = full_support()
   for module in missing {
-    register.remove(module)
+    register.remove(module, stamp.at)
     retest(edit register, module, :failed)
   }
 
@@ -114,7 +114,7 @@ test "each position gets the lowest grade of module that will do" {
 
 test "nothing is suggested for a support that has failed its own test" {
   var register = full_support()
-  register.remove("M1")
+  register.remove("M1", stamp.at)
   expect plan(register, 10).placements.size == 1
   retest(edit register, "SUP", :failed)
   expect plan(register, 10).placements.is_empty()
@@ -135,9 +135,9 @@ test "a sound support gets a module before a failed one's swap, but not before a
 
 test "a module that's waiting for its test is counted, but not mounted" {
   var register = full_support()
-  register.remove("M1")
-  register.remove("M1-PB")
-  register.fit("M1-PB", "M1", 5)
+  register.remove("M1", stamp.at)
+  register.remove("M1-PB", stamp.at)
+  register.fit("M1-PB", "M1", 5, stamp.at)
   made = plan(register, 10)
   expect made.placements.is_empty() and made.outlooks[0].in_stock == 1
   expect made.awaited.map(it => (it.module, it.position.slot)) == [("M1", 0)]
@@ -147,7 +147,7 @@ test "a module that's waiting for its test is counted, but not mounted" {
 fn lacking(removed: [Text], missing: [Text], grades: Str) -> Register {
   var register = workshop(missing, grades)
   for part in removed {
-    register.remove(part)
+    register.remove(part, stamp.at)
     if not register.part(part).is_gone() { register.scrap(part) }
   }
 
@@ -201,9 +201,9 @@ test "waiting modules come after the rings further in, and before their own ring
 test "sensors that are already too far apart rule out another sensor, but not a board" {
   var register = workshop([], "a")
   retest(edit register, "M1-S2", :a, 111)
-  register.remove("M1-PB")
+  register.remove("M1-PB", stamp.at)
   expect holds_of(register) == ["M1: M1-PB"]
-  register.remove("M1-S1")
+  register.remove("M1-S1", stamp.at)
   expect holds_of(register).is_empty()
 }
 
@@ -223,7 +223,7 @@ test "every kit can be built, and none takes what a short ring further in could 
   for i, kit in made.kits {
     register.add("M{i}", :module)
     for slot, part in kit.slots() {
-      if part is some(serial) { register.fit(serial, "M{i}", slot) }
+      if part is some(serial) { register.fit(serial, "M{i}", slot, stamp.at) }
     }
 
     expect matching.spread(kit.sensors.map(it => it.volts)) <= tolerance
@@ -335,14 +335,16 @@ test "the whole plan can be carried out, and completes each module that's counte
   for i, kit in made.kits {
     register.add("NEW{i}", :module)
     for slot, part in kit.slots() {
-      if part is some(serial) { register.fit(serial, "NEW{i}", slot) }
+      if part is some(serial) { register.fit(serial, "NEW{i}", slot, stamp.at) }
     }
   }
 
   for hold in made.holds {
     var unfitted = copy hold.parts
     for slot, held in start.part(hold.module).slots {
-      if held is none { register.fit(unfitted.remove(0), hold.module, slot) }
+      if held is none {
+        register.fit(unfitted.remove(0), hold.module, slot, stamp.at)
+      }
     }
 
     expect unfitted.is_empty()
@@ -358,8 +360,8 @@ test "the whole plan can be carried out, and completes each module that's counte
   }
 
   for placement in made.placements + made.kept {
-    if placement.position.occupant is some(other) { register.remove(other) }
-    register.fit(placement.module, placement.position.support, placement.position.slot)
+    if placement.position.occupant is some(other) { register.remove(other, stamp.at) }
+    register.fit(placement.module, placement.position.support, placement.position.slot, stamp.at)
   }
 }
 
@@ -400,7 +402,7 @@ test "a missing reading doesn't make a grade B module a hope for the inner ring"
   var register = Register()
   register.add("SUP", :support)
   for module in ["MOUNTED", "LOOSE"] { stock_module(edit register, module, :b) }
-  register.fit("MOUNTED", "SUP", 0)
+  register.fit("MOUNTED", "SUP", 0, stamp.at)
   fixtures.give(edit register, :sensor, fixtures.breakdown)
   fixtures.give(edit register, :module, fixtures.flatness)
   for module in ["MOUNTED", "LOOSE"] {

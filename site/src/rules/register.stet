@@ -127,14 +127,15 @@ pub spec fn keeps_records(before: Parts, after: Parts) -> Bool {
   }
 }
 
-// The assembly and the support that it's on have no valid test left, and no other test is voided.
-pub spec fn voids_tests_around(before: Parts, after: Parts, assembly: Text) -> Bool {
+// The assembly and the support that it's on have no valid test left, and have changed at this
+// moment. No other test is voided, now or when it's entered.
+pub spec fn voids_tests_around(before: Parts, after: Parts, assembly: Text, at: Moment) -> Bool {
   every it, was in before {
-    after.get(it)?.void_count
-      == if it == assembly or is_fitted_in(before, assembly, it) {
-        was.tests.size
+    after.get(it) is some(now)
+      and if it == assembly or is_fitted_in(before, assembly, it) {
+        now.void_count == was.tests.size and now.changed_at == was.last_change_with(at)
       } else {
-        was.void_count
+        now.void_count == was.void_count and now.changed_at == was.changed_at
       }
   }
 }
@@ -381,7 +382,7 @@ pub fn Register.record(edit self, serial: Str, take test: Test) {
 }
 
 // Puts a part from stock into an empty slot. It has to have passed its tests.
-pub fn Register.fit(edit self, serial: Str, assembly: Str, slot: Size) {
+pub fn Register.fit(edit self, serial: Str, assembly: Str, slot: Size, at: Moment) {
   claim succeeds
     == ((old @parts).get(serial) is some(part)
       and part.place == :stock
@@ -398,7 +399,7 @@ pub fn Register.fit(edit self, serial: Str, assembly: Str, slot: Size) {
 
   claim if succeeds {
     only_moves(old @parts, @parts, serial, :fitted(assembly, slot))
-      and voids_tests_around(old @parts, @parts, assembly)
+      and voids_tests_around(old @parts, @parts, assembly, at)
   }
 
   part = @part(serial)
@@ -410,7 +411,7 @@ pub fn Register.fit(edit self, serial: Str, assembly: Str, slot: Size) {
   if not @grade(serial).is_pass() { fail Refusal.not_passed(serial) }
 
   @parts[serial].place = :fitted(assembly, slot)
-  change_slot(edit @parts, assembly, slot, serial)
+  change_slot(edit @parts, assembly, slot, serial, at)
   prove every it: Text { slots_differ(it, old @parts, @parts) == (it == assembly) }
   prove every it, was in old @parts {
     has_changed(was, old @parts, @parts)
@@ -419,7 +420,7 @@ pub fn Register.fit(edit self, serial: Str, assembly: Str, slot: Size) {
 }
 
 // Takes a part out of its slot. A bolted one goes back to stock, and a glued one is lost.
-pub fn Register.remove(edit self, serial: Str) {
+pub fn Register.remove(edit self, serial: Str, at: Moment) {
   claim succeeds == ((old @parts).get(serial)?.place is some(:fitted(_, _)))
   claim if fails { identical(self, old self) }
   claim if succeeds {
@@ -432,7 +433,7 @@ pub fn Register.remove(edit self, serial: Str) {
 
   claim if (old @parts).get(serial) is some(was) and was.place is :fitted(holder, _) {
     only_moves(old @parts, @parts, serial, place_once_out(was))
-      and voids_tests_around(old @parts, @parts, holder)
+      and voids_tests_around(old @parts, @parts, holder, at)
   }
 
   claim every it, was in old @parts {
@@ -441,13 +442,13 @@ pub fn Register.remove(edit self, serial: Str) {
 
   :fitted(assembly, slot) = copy @part(serial).place else fail Refusal.not_fitted(serial)
   @parts[serial].place = if @parts[serial].kind.is_glued { :lost(assembly) } else { :stock }
-  change_slot(edit @parts, assembly, slot, none)
+  change_slot(edit @parts, assembly, slot, none, at)
   prove every it, now in @parts {
-    every at in 0..now.slots.size {
-      if now.slots[at] is some(inner) {
+    every other in 0..now.slots.size {
+      if now.slots[other] is some(inner) {
         inner != serial
-          and is_slot_sound(old @parts, (old @parts)[it], at)
-          and (old @parts)[it].slots[at] == inner
+          and is_slot_sound(old @parts, (old @parts)[it], other)
+          and (old @parts)[it].slots[other] == inner
       }
     }
   }
@@ -457,15 +458,21 @@ pub fn Register.remove(edit self, serial: Str) {
 
 // The tests of the assembly, and of the support that it's on, were of something that no longer
 // exists.
-fn change_slot(edit all: Parts, serial: Str, slot: Size, take held: Text?) {
+fn change_slot(edit all: Parts, serial: Str, slot: Size, take held: Text?, at: Moment) {
   claim every it, now in all {
     (old all).get(it) is some(was)
-      and now == Part { ..was, slots: now.slots, void_count: now.void_count }
+      and now
+        == Part { ..was, slots: now.slots, void_count: now.void_count, changed_at: now.changed_at }
   }
 
   all[serial].slots[slot] = held
-  all[serial].void_count = all[serial].tests.size
-  if all[serial].holder() is some(outer) { all[outer].void_count = all[outer].tests.size }
+  void_tests(edit all[serial], at)
+  if all[serial].holder() is some(outer) { void_tests(edit all[outer], at) }
+}
+
+fn void_tests(edit assembly: Part, at: Moment) {
+  assembly.void_count = assembly.tests.size
+  assembly.changed_at = assembly.last_change_with(at)
 }
 
 // Writes off a part that's in stock, and keeps its record.

@@ -16,8 +16,8 @@ test "one sensor's retest sets the grade of its module and its support" {
 test "replacing a sensor loses it, and voids the tests of just the assemblies around it" {
   var register = full_support()
   stock(edit register, "NEW", :sensor, :b)
-  register.remove("M1-S2")
-  register.fit("NEW", "M1", 1)
+  register.remove("M1-S2", stamp.at)
+  register.fit("NEW", "M1", 1, stamp.at)
   expect register.part("M1-S2").place == :lost("M1")
   expect ["M1", "SUP", "M2", "NEW"].map(it => register.grade(it)) == [:pending, :pending, :a, :b]
 
@@ -27,42 +27,42 @@ test "replacing a sensor loses it, and voids the tests of just the assemblies ar
 
 test "putting the same part back doesn't revive a test" {
   var register = full_support()
-  register.remove("M1-PB")
+  register.remove("M1-PB", stamp.at)
   expect register.part("M1-PB").place == :stock
-  register.fit("M1-PB", "M1", 5)
+  register.fit("M1-PB", "M1", 5, stamp.at)
   expect register.grade("M1") == :pending
 }
 
 test "a void test doesn't hide a failed part" {
   var register = full_support()
   retest(edit register, "M1-S1", :failed)
-  register.remove("M1-PB")
+  register.remove("M1-PB", stamp.at)
   expect register.grade("SUP") == :failed
 }
 
 test "a fit is refused for the right reason" {
   var register = full_support()
-  register.remove("M1-S1")
+  register.remove("M1-S1", stamp.at)
   stock(edit register, "GOOD", :sensor, :c)
   stock(edit register, "BAD", :sensor, :failed)
   stock(edit register, "RAW", :sensor, :pending)
-  expect register.fit("M1-S1", "M1", 0) fails Refusal.not_in_stock("M1-S1")
-  expect register.fit("M2-S1", "M1", 0) fails Refusal.not_in_stock("M2-S1")
-  expect register.fit("BAD", "M1", 0) fails Refusal.not_passed("BAD")
-  expect register.fit("RAW", "M1", 0) fails Refusal.not_passed("RAW")
-  expect register.fit("GOOD", "M1", 1) fails Refusal.slot_taken("M1-S2")
-  expect register.fit("GOOD", "M1", 4) fails Refusal.wrong_kind("GOOD")
-  expect register.fit("GOOD", "M9", 0) fails Refusal.unknown("M9")
+  expect register.fit("M1-S1", "M1", 0, stamp.at) fails Refusal.not_in_stock("M1-S1")
+  expect register.fit("M2-S1", "M1", 0, stamp.at) fails Refusal.not_in_stock("M2-S1")
+  expect register.fit("BAD", "M1", 0, stamp.at) fails Refusal.not_passed("BAD")
+  expect register.fit("RAW", "M1", 0, stamp.at) fails Refusal.not_passed("RAW")
+  expect register.fit("GOOD", "M1", 1, stamp.at) fails Refusal.slot_taken("M1-S2")
+  expect register.fit("GOOD", "M1", 4, stamp.at) fails Refusal.wrong_kind("GOOD")
+  expect register.fit("GOOD", "M9", 0, stamp.at) fails Refusal.unknown("M9")
 }
 
 test "only a loose and empty part can be scrapped or deleted" {
   var register = full_support()
-  register.remove("M1-S1")
+  register.remove("M1-S1", stamp.at)
   expect register.delete("M1-S1") fails Refusal.not_in_stock("M1-S1")
   expect register.scrap("M1-S2") fails Refusal.not_in_stock("M1-S2")
   expect register.scrap("SUP") fails Refusal.not_empty("SUP")
 
-  register.remove("M1-PB")
+  register.remove("M1-PB", stamp.at)
   register.scrap("M1-PB")
   expect retest(edit register, "M1-PB", :a) fails Refusal.gone("M1-PB")
 }
@@ -86,7 +86,7 @@ test "a register reads back as it was saved" (seed: Int) {
 
 test "a saved register that breaks a rule isn't read" {
   var register = full_support()
-  register.remove("M6")
+  register.remove("M6", stamp.at)
   saved = json.encode(register)
   (from, to) = each(
     (`["M2-S1",`, `["M1-S1",`),

@@ -16,7 +16,7 @@ fn with_limits(register: Register, kind: Kind, limits: Limits) -> Revision {
 test "a change is one entry, with the old and new values, in each listed part's history" {
   var register = full_support()
   retest(edit register, "SUP", :c)
-  register.remove("M1-S1")
+  register.remove("M1-S1", stamp.at)
   var book = book_of(register)
   leakage = register.criteria.sensor[0]
   optional = Gauge { ..breakdown, unit: "", is_required: false }

@@ -7,7 +7,7 @@ pub data Salvage { reusable: List<Text> = [], lost: List<Text> = [] }
 
 // A support's modules are unbolted whole, except that those in `opened` are dismantled too. The
 // bare support stays in stock. A module comes off its support first, and nothing is left of it.
-pub fn dismantle(edit register: Register, serial: Str, opened: [Text] = []) -> Salvage {
+pub fn dismantle(edit register: Register, serial: Str, at: Moment, opened: [Text] = []) -> Salvage {
   claim if is_standing_assembly(old register.parts, serial) { succeeds }
   claim if succeeds {
     is_dismantled(old register.parts, register.parts, serial, opened)
@@ -19,11 +19,11 @@ pub fn dismantle(edit register: Register, serial: Str, opened: [Text] = []) -> S
   assembly = copy register.part(serial)
   inside = register.contents(serial)
   if assembly.kind is :support {
-    for at, held in assembly.slots {
+    for position, held in assembly.slots {
       invariant keeps_records(old register.parts, register.parts)
       invariant every it, was in old register.parts {
         register.parts.get(it)?.place
-          == if is_on_first(old register.parts, was, serial, at) {
+          == if is_on_first(old register.parts, was, serial, position) {
             fate(old register.parts, was, serial, opened)
           } else {
             was.place
@@ -31,10 +31,14 @@ pub fn dismantle(edit register: Register, serial: Str, opened: [Text] = []) -> S
       }
 
       module = held else continue
-      if opened.has(module) { break_open(edit register, module) } else { register.remove(module) }
+      if opened.has(module) {
+        break_open(edit register, module, at)
+      } else {
+        register.remove(module, at)
+      }
     }
   } else {
-    break_open(edit register, serial)
+    break_open(edit register, serial, at)
   }
 
   Salvage {
@@ -92,7 +96,7 @@ spec fn is_on_first(all: Parts, part: Part, support: Text, count: Int) -> Bool {
   all.get(holder)?.place is some(:fitted(outer, position)) and outer == support and position < count
 }
 
-fn break_open(edit register: Register, serial: Str) {
+fn break_open(edit register: Register, serial: Str, at: Moment) {
   claim if is_standing_assembly(old register.parts, serial) { succeeds }
   claim if succeeds { keeps_records(old register.parts, register.parts) }
   claim if succeeds {
@@ -108,12 +112,12 @@ fn break_open(edit register: Register, serial: Str) {
     }
   }
 
-  if register.part(serial).holder() is not none { register.remove(serial) }
-  empty_out(edit register, serial)
+  if register.part(serial).holder() is not none { register.remove(serial, at) }
+  empty_out(edit register, serial, at)
   register.scrap(serial)
 }
 
-fn empty_out(edit register: Register, serial: Str) {
+fn empty_out(edit register: Register, serial: Str, at: Moment) {
   claim succeeds == (old register.parts).has(serial)
   claim if succeeds { keeps_records(old register.parts, register.parts) }
   claim if succeeds {
@@ -132,11 +136,11 @@ fn empty_out(edit register: Register, serial: Str) {
   }
 
   slots = copy register.part(serial).slots
-  for at, held in slots {
+  for next, held in slots {
     invariant keeps_records(old register.parts, register.parts)
     invariant every it, was in old register.parts {
       register.parts.get(it)?.place
-        == if was.place is :fitted(holder, slot) and holder == serial and slot < at {
+        == if was.place is :fitted(holder, slot) and holder == serial and slot < next {
           place_once_out(was)
         } else {
           was.place
@@ -144,8 +148,8 @@ fn empty_out(edit register: Register, serial: Str) {
     }
 
     inner = held else continue
-    prove (old register.parts).get(inner)?.place == :fitted(serial, at)
-    register.remove(inner)
+    prove (old register.parts).get(inner)?.place == :fitted(serial, next)
+    register.remove(inner, at)
   }
 }
 
@@ -155,5 +159,5 @@ pub fn preview(register: Register, serial: Str, opened: [Text] = []) -> Salvage 
   claim if succeeds { is_full_report(result, register.parts, serial, opened) }
 
   var trial = copy register
-  dismantle(edit trial, serial, opened)
+  dismantle(edit trial, serial, Moment.epoch(), opened)
 }

@@ -1,8 +1,8 @@
-import ./fixtures { full_support }
+import ./fixtures { full_support, stamp }
 
 test "a module gives back its power board, and loses the rest with the glue" {
   var register = full_support()
-  salvage = dismantle(edit register, "M2")
+  salvage = dismantle(edit register, "M2", stamp.at)
   expect salvage.reusable == ["M2-PB"]
   expect salvage.lost == ["M2-S1", "M2-S2", "M2-S3", "M2-S4", "M2-RB"]
   expect register.part("M2").place == :scrapped
@@ -12,7 +12,7 @@ test "a module gives back its power board, and loses the rest with the glue" {
 
 test "a support gives back whole modules, whose tests stay valid" {
   var register = full_support()
-  salvage = dismantle(edit register, "SUP")
+  salvage = dismantle(edit register, "SUP", stamp.at)
   expect salvage == Salvage { reusable: ["M1", "M2", "M3", "M4", "M5", "M6"] }
   expect register.grade("M4") == :a
   expect register.part("SUP").place == :stock and register.contents("SUP").is_empty()
@@ -26,6 +26,6 @@ test "a module that's opened along with its support is split like any other" {
 
 test "a module can't be dismantled twice" {
   var register = full_support()
-  _ = dismantle(edit register, "M2")
-  expect dismantle(edit register, "M2") fails :not_in_stock("M2")
+  _ = dismantle(edit register, "M2", stamp.at)
+  expect dismantle(edit register, "M2", stamp.at) fails :not_in_stock("M2")
 }

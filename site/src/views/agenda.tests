@@ -1,5 +1,5 @@
 import test_tabs { BrowserTab, css }
-import ../rules/fixtures { breakdown, flatness, give, measure, retest, stock }
+import ../rules/fixtures { breakdown, flatness, give, measure, retest, stamp, stock }
 import ./scene { one_module, open_at, scene }
 
 with test_tabs
@@ -17,7 +17,7 @@ test "each kind of trouble is listed, with failures first" {
   retest(edit register, "M3-S1", :a, 110)
   retest(edit register, "M5-RB", :failed)
   retest(edit register, "C1", :failed)
-  register.remove("M4-PB")
+  register.remove("M4-PB", stamp.at)
   expect open_at("/", register).texts(css(".finding")) == [
     "✕ M5-RB Fails on Dead channels, and takes M5 and SUP with it.",
     "B M1 Grade B is too low for the inner ring.",
@@ -64,7 +64,7 @@ test "a module that's left over is kept for a failed support, until that passes"
 
 test "a failed support that's dismantled is still a failure, until it passes a test" {
   var register = one_module()
-  register.fit("M-001", "SUP-1", 0)
+  register.fit("M-001", "SUP-1", 0, stamp.at)
   tab = open_at("/parts/SUP-1", register)
   test_support(tab, "24")
   tab.click("Dismantle")

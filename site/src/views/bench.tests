@@ -1,5 +1,5 @@
 import test_tabs { css, open_tab }
-import ../rules/fixtures { retest, stock }
+import ../rules/fixtures { retest, stamp, stock }
 import ../rules/register { Register }
 import ./scene { lacking_a_sensor, one_module, open_at, scene }
 
@@ -103,8 +103,8 @@ test "a module that stock can't complete leaves its ring short" {
 
 test "an inner module's unbolted power board isn't given to a set" {
   var register = one_module()
-  register.fit("M-001", "SUP-1", 0)
-  register.remove("P1")
+  register.fit("M-001", "SUP-1", 0, stamp.at)
+  register.remove("P1", stamp.at)
   for i, volts in [300, 301, 303, 304] { stock(edit register, "B{i + 1}", :sensor, :b, volts) }
   stock(edit register, "R2", :readout, :b)
   tab = open_at("/bench", register)
@@ -122,7 +122,7 @@ test "an inner module's unbolted power board isn't given to a set" {
 
 test "the bench lists each waiting module with all of its parts" {
   var register = scene()
-  for part in ["M1-PB", "M2-S1", "M2-S2"] { register.remove(part) }
+  for part in ["M1-PB", "M2-S1", "M2-S2"] { register.remove(part, stamp.at) }
   expect open_at("/bench", register).texts(css(".hold"))
     == ["A M1-PB is held for ? M1", "B B2 B B1 are held for ? M2"]
 }
@@ -134,8 +134,8 @@ test "each shortage has a line to itself" {
 
 test "picking by hand says which board is held, and warns while it's chosen" {
   var register = one_module()
-  register.fit("M-001", "SUP-1", 0)
-  register.remove("P1")
+  register.fit("M-001", "SUP-1", 0, stamp.at)
+  register.remove("P1", stamp.at)
   stock(edit register, "P2", :power, :b)
   tab = open_at("/bench", register)
   tab.click("Pick by hand")
@@ -147,7 +147,7 @@ test "picking by hand says which board is held, and warns while it's chosen" {
 
 test "each kind of held part is marked and warned of as the bench says, and can still be used" {
   var register = scene()
-  for part in ["M1-RB", "M1-PB", "M2-S1", "M2-S2"] { register.remove(part) }
+  for part in ["M1-RB", "M1-PB", "M2-S1", "M2-S2"] { register.remove(part, stamp.at) }
   stock(edit register, "RB2", :readout, :a)
   tab = open_at("/bench", register)
   expect tab.texts(css(".hold"))

@@ -1,6 +1,6 @@
 import test_tabs { BrowserTab, css }
 import ../rules/criteria { Gauge }
-import ../rules/fixtures { flatness, give, measure }
+import ../rules/fixtures { flatness, give, measure, stamp }
 import ../rules/register { Register }
 import ./scene { measured_module, open_at, record_test, saved_text }
 
@@ -124,7 +124,7 @@ fn on_detector(tab: BrowserTab, selector: Str) -> List<Text> {
 test "new limits regrade a mounted module, and putting the old ones back undoes that" {
   set_time_limit(120s)
   var register = measured_module()
-  register.fit("M-001", "SUP-1", 0)
+  register.fit("M-001", "SUP-1", 0, stamp.at)
   measure(edit register, "A1", [0.9])
   tab = open_at("/criteria", register)
   expect preview_leakage(tab, ["0.8", "2.5", "5"])
@@ -190,8 +190,8 @@ test "a support's void failure outlasts another measurement's pass, but not loos
   var register = measured_module()
   give(edit register, :support, flatness)
   measure(edit register, "SUP-1", [24, 40])
-  register.fit("M-001", "SUP-1", 0)
-  register.remove("M-001")
+  register.fit("M-001", "SUP-1", 0, stamp.at)
+  register.remove("M-001", stamp.at)
   tab = open_at("/", register)
   record_test(tab, "SUP-1", "Flatness (µm)", "40")
   expect on_detector(tab, ".finding .danger, .kept") == [

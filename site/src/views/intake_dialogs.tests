@@ -1,6 +1,6 @@
 import test_tabs { BrowserTab, css }
 import ../rules/fixtures {
-  breakdown, earning, flatness, give, measure, retest, stock, stock_module,
+  breakdown, earning, flatness, give, measure, retest, stamp, stock, stock_module,
 }
 import ../rules/grades { Grade }
 import ../rules/register { Register }
@@ -81,8 +81,8 @@ test "an old sheet raises no grade until it's ticked as new, and a changed list 
 
 test "a pasted pass after a void test needs the tick, and a pasted failure doesn't" {
   var register = one_module()
-  register.remove("P1")
-  register.fit("P1", "M-001", 5)
+  register.remove("P1", stamp.at)
+  register.fit("P1", "M-001", 5, stamp.at)
   tab = pasting(register, "Module", "M-001,600")
   expect tab.is_disabled("Record them")
   expect tab.texts(css(".raises li")) == ["M-001: Noise, pending to A"]
@@ -126,8 +126,8 @@ test "a row that renews one void reading leaves the other missing" {
   give(edit register, :module, flatness)
   measure(edit register, "M-001", [600, 40])
   expect register.grade("M-001") == :a
-  register.remove("P1")
-  register.fit("P1", "M-001", 5)
+  register.remove("P1", stamp.at)
+  register.fit("P1", "M-001", 5, stamp.at)
   tab = pasting(register, "Module", "M-001,600")
   expect tab.texts(css(".raises li")) == ["M-001: Noise, pending to A"]
   expect tab.is_disabled("Record them")
@@ -154,7 +154,7 @@ test "the parts that are listed are exactly the tested ones whose grade then goe
       stock(edit register, valid, :module, was)
       stock_module(edit register, void, :a)
       retest(edit register, void, was)
-      register.remove("{void}-PB")
+      register.remove("{void}-PB", stamp.at)
       serials += [valid, void]
     }
 

@@ -1,5 +1,5 @@
 import test_tabs { BrowserTab, css, open_tab, wait }
-import ../rules/fixtures { stock }
+import ../rules/fixtures { stamp, stock }
 import ../rules/salvage
 import ../rules/register { Register }
 import ./scene { old_backup, one_module, open_at, record_test, saved_text, scene }
@@ -78,9 +78,9 @@ test "a restore names the glued parts that it would free, and counts the entries
 test "a restore names each part that could never otherwise return to stock, and no other" {
   var here = scene(), backup = Register()
   for serial, part in here.parts { stock(edit backup, serial, part.kind, :a) }
-  for slot, serial in here.held_by("MC") { backup.fit(serial, "MC", slot) }
-  _ = salvage.dismantle(edit here, "M1")
-  _ = salvage.dismantle(edit here, "TOP")
+  for slot, serial in here.held_by("MC") { backup.fit(serial, "MC", slot, stamp.at) }
+  _ = salvage.dismantle(edit here, "M1", stamp.at)
+  _ = salvage.dismantle(edit here, "TOP", stamp.at)
   for serial in ["TOP", "PB", "A1"] { here.scrap(serial) }
   here.delete("RAW")
   backup.delete("M2-S1")
@@ -91,7 +91,7 @@ test "a restore names each part that could never otherwise return to stock, and 
   for serial, _ in backup.parts {
     was = here.parts.get(serial)
     var trial = copy here
-    if was?.holder() is not none { trial.remove(serial) }
+    if was?.holder() is not none { trial.remove(serial, stamp.at) }
     is_spent = trial.parts.get(serial)?.is_gone() == true
     expect words.count(it => it == serial) == Int(is_spent and backup.parts[serial].place == :stock)
   }
@@ -106,8 +106,8 @@ test "a yes doesn't free a part that another tab has used up since the question 
   tab = open_at("/log", register)
   backup = backup_of(tab)
   choose_backup(tab, backup)
-  register.remove("A1")
-  register.fit("A5", "M-001", 0)
+  register.remove("A1", stamp.at)
+  register.fit("A5", "M-001", 0, stamp.at)
   tab.store(:unsent, "register", saved_text(register), is_heard: each(true, false))
   tab.click("Replace it")
   expect tab.stored(:unsent, "register") == saved_text(register)

@@ -1,5 +1,5 @@
 import test_tabs { css, open_tab }
-import ../rules/fixtures { retest }
+import ../rules/fixtures { retest, stamp }
 import ./scene { open_at, scene }
 
 with test_tabs
@@ -25,7 +25,7 @@ test "a first visit shows the example" { expect open_tab("/").count(css(".rim"))
 
 test "a mounted module whose tests are void isn't called suitable" {
   var register = scene()
-  register.remove("M1-PB")
+  register.remove("M1-PB", stamp.at)
   expect open_at("/", register).is_visible("6 of 12 positions have a suitable module.")
 }
 

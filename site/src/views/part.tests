@@ -1,5 +1,5 @@
 import test_tabs { css }
-import ../rules/fixtures { retest }
+import ../rules/fixtures { retest, stamp }
 import ./scene { open_at, scene }
 
 with test_tabs
@@ -25,7 +25,7 @@ test "a module on the disc leads to its parts, and says which one sets its grade
 
 test "a void test is shown as void" {
   var register = scene()
-  register.remove("M2-PB")
+  register.remove("M2-PB", stamp.at)
   tab = open_at("/parts/SUP", register)
   expect tab.texts(css(".result")) == ["Void 5 K"] and tab.count(css(".needle")) == 0
   expect tab.is_visible("Pending, since its parts have changed and its tests are void.")

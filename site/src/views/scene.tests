@@ -1,7 +1,7 @@
 // The small workshop that the page tests start from.
 import json
 import test_tabs { BrowserTab, open_tab }
-import ../rules/fixtures { full_support, measure, retest, stock, stock_module }
+import ../rules/fixtures { full_support, measure, retest, stamp, stock, stock_module }
 import ../rules/logbook { Logbook }
 import ../rules/parts { Volts }
 import ../rules/register { Register }
@@ -14,7 +14,7 @@ pub fn scene() -> Register {
   var register = full_support()
   register.add("TOP", :support)
   stock_module(edit register, "MB", :b)
-  register.fit("MB", "TOP", 1)
+  register.fit("MB", "TOP", 1, stamp.at)
   stock_module(edit register, "MC", :c)
   for i, volts in [200, 203, 204, 208] { stock(edit register, "A{i + 1}", :sensor, :a, volts) }
   for i, volts in [109, 102, 130] { stock(edit register, "B{i + 1}", :sensor, :b, volts) }
@@ -33,7 +33,10 @@ pub fn one_module() -> Register {
   for number in 1..=4 { stock(edit register, "A{number}", :sensor, :a, 300) }
   stock(edit register, "R1", :readout, :a)
   stock(edit register, "P1", :power, :a)
-  for slot, part in ["A1", "A2", "A3", "A4", "R1", "P1"] { register.fit(part, "M-001", slot) }
+  for slot, part in ["A1", "A2", "A3", "A4", "R1", "P1"] {
+    register.fit(part, "M-001", slot, stamp.at)
+  }
+
   retest(edit register, "M-001", :a)
   register
 }
@@ -41,9 +44,9 @@ pub fn one_module() -> Register {
 // M-001 is in SUP-1's inner position, and has lost A1. In stock are A5, and B1 and so on.
 pub fn lacking_a_sensor(a5_volts: Volts, b_volts: [Volts]) -> Register {
   var register = one_module()
-  register.fit("M-001", "SUP-1", 0)
+  register.fit("M-001", "SUP-1", 0, stamp.at)
   retest(edit register, "A1", :failed, 300)
-  register.remove("A1")
+  register.remove("A1", stamp.at)
   stock(edit register, "A5", :sensor, :a, a5_volts)
   for i, volts in b_volts { stock(edit register, "B{i + 1}", :sensor, :b, volts) }
   register

@@ -1,5 +1,5 @@
 import test_tabs { css, open_tab }
-import ../rules/fixtures { retest, stock }
+import ../rules/fixtures { retest, stamp, stock }
 import ./scene { open_at, scene }
 
 with test_tabs
@@ -33,7 +33,7 @@ test "a replacement is ranked, loses the glued part and voids the tests around i
 
 test "a part that one module is waiting for isn't another's best match, but can be picked" {
   var register = scene()
-  register.remove("M2-S1")
+  register.remove("M2-S1", stamp.at)
   tab = open_at("/parts/M3", register)
   tab.click("Replace M3-S1")
   expect tab.texts(css(".choice"))[..2]
