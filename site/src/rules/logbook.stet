@@ -31,7 +31,42 @@ pub type Logbook {
   pub readonly entries: List<Entry> = [],
 }
 
-pub Logbook is Json
+pub Logbook is Json {
+  version = 2
+  fn upgrade(take old: LogbookV1) -> Logbook {
+    Logbook { register: with_logged_changes(old.register, old.entries), entries: old.entries }
+  }
+}
+
+// An assembly didn't use to say when it last changed, so only the log knows.
+data LogbookV1 { register: Register = Register(), entries: List<Entry> = [] }
+pub LogbookV1 is Json
+
+fn with_logged_changes(take register: Register, entries: [Entry]) -> Register {
+  // A serial may have been used before, so what came before a deletion was another part's.
+  var deleted = Set<Text>()
+  for entry in reverse entries {
+    verb = entry.text.cut(' ').0
+    for position, serial in entry.serials {
+      if deleted.has(serial) { continue }
+      kind = register.parts.get(serial)?.kind else continue
+      if was_changed(verb, position, kind) { register.date_change(serial, entry.stamp.at) }
+      if verb == "Deleted" { deleted.add(serial) }
+    }
+  }
+
+  register
+}
+
+// Whether an old entry's job changed what's in the part at this position in its `serials`. A module
+// that's dismantled is written off, and has no more tests.
+table was_changed(verb: Str, position: Int, kind: Kind) -> Bool {
+  "Built"               | 0   | _        => true
+  "Fitted" or "Removed" | 1.. | _        => true
+  "Replaced"            | 2.. | _        => true
+  "Dismantled"          | _   | :support => true
+  _                     | _   | _        => false
+}
 
 pub fn Logbook.new() -> Logbook { Logbook {} }
 

@@ -194,3 +194,39 @@ test "tests that are entered late, in any order, count as they would have on the
       == expected.tests.map(it => (it.measured_at(), it.measured.readings))
   }
 }
+
+// Returns the book as it's read from a page that didn't save when assemblies changed.
+fn upgraded(book: Logbook) -> Logbook {
+  undated = json.encode(book.register).replace(`"changed_at"`, `"skipped"`)
+  register = json.decode<Register>(undated)
+  expect register.parts.all((_, part) => part.changed_at is none)
+  Logbook { register: with_logged_changes(register, book.entries), entries: book.entries }
+}
+
+test "an old log says when each assembly last changed" (seed: Int) {
+  var rng = random.new(seed), register = full_support()
+  stock_module(edit register, "SPARE", :b)
+  for i in 0..18 { stock(edit register, "X{i}", Kind.all[i % 3], :a) }
+  var book = upgraded(Logbook { register })
+  book = book.after([:build("NEW", ["X0", "X3", "X6", "X9", "X1", "X2"])], stamp)
+  for minute in 0..40 {
+    job = random_job(edit rng, book.register)
+
+    // The page offers to dismantle only an assembly that has something in it.
+    if job is :dismantle(serial, _) and book.register.held_by(serial).is_empty() { continue }
+    book = book.after([job], Stamp { at: january(4, 9, minute) }) catch _ { continue }
+  }
+
+  read_back = upgraded(book).register
+  for serial, part in book.register.parts {
+    expect part.is_gone() or read_back.part(serial) == part
+  }
+}
+
+test "a reused serial doesn't take a deleted part's changes from an old log" {
+  var register = Register()
+  stock(edit register, "P", :power, :a)
+  jobs: List<Job> = [:add("X", :module, ""), :fit("P", "X", 5), :remove("P"), :delete("X")]
+  book = Logbook { register }.after(jobs + [Job.add("X", :support, "")], stamp)
+  expect upgraded(book).register.part("X").changed_at is none
+}

@@ -475,6 +475,15 @@ fn void_tests(edit assembly: Part, at: Moment) {
   assembly.changed_at = assembly.last_change_with(at)
 }
 
+// Says when an assembly changed, for a register that was saved without those times.
+pub fn Register.date_change(edit self, serial: Str, at: Moment) {
+  claim if (old @parts).get(serial) is some(was) {
+    only_sets(old @parts, @parts, serial, Part { ..was, changed_at: was.last_change_with(at) })
+  }
+
+  if edit @parts.get(serial) is some(part) { part.changed_at = part.last_change_with(at) }
+}
+
 // Writes off a part that's in stock, and keeps its record.
 pub fn Register.scrap(edit self, serial: Str) {
   claim succeeds == is_loose_and_empty(old @parts, serial)

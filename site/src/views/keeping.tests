@@ -1,8 +1,9 @@
+import json
 import test_tabs { BrowserTab, css, open_tab, wait }
-import ../rules/fixtures { stamp, stock }
+import ../rules/fixtures { january, stamp, stock }
 import ../rules/salvage
 import ../rules/register { Register }
-import ./scene { old_backup, one_module, open_at, record_test, saved_text, scene }
+import ./scene { old_backup, undated_backup, one_module, open_at, record_test, saved_text, scene }
 
 with test_tabs
 
@@ -202,6 +203,14 @@ test "a register that was saved before there were criteria grades as it did, and
   tab.click("Save the test")
   tab.reload()
   expect tab.texts(css(".result")) == ["B 1.01 µA at 300 V", "A 0.50 µA at 300 V Edge chip"]
+}
+
+test "a backup from before tests had times is read with its assemblies' last changes" {
+  saved = workshop.read_backup(undated_backup) else panic("it's a backup")
+  changed = saved.book.register.select(part => part.changed_at is not none)
+  expect changed.map(part => (part.serial, part.changed_at))
+    == [("M-001", some(january(5))), ("SUP-1", some(january(5)))]
+  expect workshop.read_backup(json.encode(saved))?.book.register.parts == saved.book.register.parts
 }
 
 test "an old backup has the standard criteria, and a new one carries its own to another browser" {

@@ -59,6 +59,11 @@ pub fn saved_text(register: Register) -> Text {
 // The page saved this before registers had criteria. It has M-001 and its parts, all grade A.
 pub const old_backup: Str = embed "before_criteria.json"
 
+// The page saved this before tests had times, in January 2027, always at 09:00. M-001 was built,
+// tested and mounted on SUP-1 on the 2nd, and its power board was replaced on the 5th. S5 read
+// 0.5 µA on the 4th, and 2 µA on the 6th.
+pub const undated_backup: Str = embed "before_times.json"
+
 // Records a test of one measurement, from the part's own screen.
 pub fn record_test(tab: BrowserTab, serial: Str, field: Str, reading: Str) {
   tab.visit("/parts/{serial}")
