@@ -151,11 +151,13 @@ pub spec fn is_replaced(
 }
 
 // The new entries say who did each job and when, and are in the history of the part that it names,
-// or of each part that its preview lists.
+// or of each part that its preview lists. A dated test's also says when it was measured.
 pub spec fn logs(jobs: [Job], stamp: Stamp, before: [Entry], after: [Entry]) -> Bool {
   before.is_prefix_of(after) and after.size == before.size + jobs.size and every at, job in jobs {
     entry = after[before.size + at]
-    entry.stamp == stamp and is_about(entry, job)
+    entry.stamp == stamp
+      and is_about(entry, job)
+      and entry.measured_at == if job is :record(_, measured) { measured.at } else { none }
   }
 }
 

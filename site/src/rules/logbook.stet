@@ -23,8 +23,15 @@ pub type Job =
   | revise(Revision)
 
 // `serials` are the parts whose history the entry belongs to. The first is its main subject,
-// unless it's about a kind's criteria.
-pub data Entry { stamp: Stamp, text: Text, serials: List<Text>, criteria_of: Kind? = none }
+// unless it's about a kind's criteria. A dated test's `measured_at` is kept out of the text, so
+// that it can be shown in the reader's time zone, as the stamp is.
+pub data Entry {
+  stamp: Stamp,
+  text: Text,
+  serials: List<Text>,
+  criteria_of: Kind? = none,
+  measured_at: Moment? = none,
+}
 
 pub type Logbook {
   pub readonly register: Register = Register(),
@@ -96,7 +103,8 @@ pub fn Logbook.after(take self, jobs: [Job], stamp: Stamp) -> Logbook {
     )
     if not voided.is_empty() { text += " This voided the tests of {wording.list(voided)}." }
     criteria_of: Kind? = if job is :revise(revision) { revision.kind } else { none }
-    @entries.push(Entry { stamp, text, serials, criteria_of })
+    measured_at = if job is :record(_, measured) { measured.at } else { none }
+    @entries.push(Entry { stamp, text, serials, criteria_of, measured_at })
   }
 
   self
@@ -130,8 +138,9 @@ fn perform(edit register: Register, job: Job, stamp: Stamp) -> Text {
       "Registered {kind.noun} {serial}."
     }
     :record(serial, measured) => {
+      caveat = wording.caveat(register.criteria, register.part(serial), measured)
       register.record(serial, Test { measured, stamp })
-      test_report(register, register.part(serial), measured)
+      test_report(register, register.part(serial), measured, caveat)
     }
     :build(serial, parts) => {
       build(edit register, serial, parts, stamp)
@@ -232,10 +241,12 @@ fn swap(edit register: Register, serial: Text, replacement: Text, stamp: Stamp) 
   assembly
 }
 
-fn test_report(register: Register, part: Part, measured: Measurement) -> Text {
+fn test_report(register: Register, part: Part, measured: Measurement, caveat: Text?) -> Text {
   gauges = register.criteria.of(part.kind)
   earned = measured.grade(gauges)
-  report = "Tested {part.serial}: {wording.measurement(gauges, measured)}, {wording.grade(earned)}."
+  var report =
+    "Tested {part.serial}: {wording.measurement(gauges, measured)}, {wording.grade(earned)}."
+  if caveat is some(text) { report += " {text}" }
   overall = register.grade(part.serial)
   if overall == earned { return report }
   cause: Text = if overall == part.own_grade(register.criteria) {

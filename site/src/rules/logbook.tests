@@ -230,3 +230,22 @@ test "a reused serial doesn't take a deleted part's changes from an old log" {
   book = Logbook { register }.after(jobs + [Job.add("X", :support, "")], stamp)
   expect upgraded(book).register.part("X").changed_at is none
 }
+
+test "the log says why a dated test doesn't count" {
+  var register = full_support()
+  give(edit register, :sensor, Gauge { ..breakdown, is_required: false })
+  book = Logbook { register }.after(
+    [
+      :remove("M2"),
+      measured_on("SUP", :support, :a, january(5)),
+      measured_on("M1-S1", :sensor, :b, january(6)),
+      :record("M1-S1", Measurement { readings: [(0, 9), (1, 500)], volts: 90, at: january(5) }),
+    ],
+    Stamp { at: january(8) },
+  )
+  expect book.entries[1..].map(entry => entry.text) == [
+    "Tested SUP: 5 K, grade A. This test is void, since it was measured before SUP's parts last changed. Because of Temperature rise, it's pending overall.",
+    "Tested M1-S1: Leakage current 2.50 µA, operating at 100 V, grade B.",
+    "Tested M1-S1: Leakage current 9 µA, Breakdown 500 V, operating at 90 V, failed. A later reading of Leakage current counts instead. Because of Leakage current, it's grade B overall.",
+  ]
+}

@@ -53,6 +53,21 @@ pub fn measurement(gauges: [Gauge], measured: Measurement) -> Text {
   if is_named { "{text}, operating at {volts} V" } else { "{text} at {volts} V" }
 }
 
+// Says why a test that's about to be entered won't count, or which of its readings won't.
+pub fn caveat(criteria: Criteria, part: Part, measured: Measurement) -> Text? {
+  if part.would_void(measured) {
+    return "This test is void, since it was measured before {part.serial}'s parts last changed."
+  }
+
+  overridden = criteria.of(part.kind).filter(
+    gauge => measured.reading_of(gauge) is not none
+      and part.last_test_of(gauge) is some(last)
+      and last >= part.position_for(measured)
+  )
+  if overridden.is_empty() { return none }
+  "A later reading of {names(overridden)} counts instead."
+}
+
 pub fn voltage_range(voltages: [Volts]) -> Text {
   (some(low), some(high)) = (voltages.min(), voltages.max()) else return "No sensors"
   if low == high { "{low} V" } else { "{low}–{high} V" }

@@ -1,6 +1,7 @@
 // The small marks that name a grade or a part wherever one appears.
 import locale
 import ../rules/grades { Grade }
+import ../rules/logbook { Entry }
 import ../rules/parts { Stamp }
 import ../rules/wording
 import ../workshop
@@ -17,6 +18,11 @@ pub view PartLink(serial: Str) {
     <GradeMark grade={workshop.register.grade(serial)}/>
     " {serial}"
   </a>
+}
+
+pub fn entry_text(entry: Entry) -> Text {
+  at = entry.measured_at else return entry.text
+  "{entry.text} Measured on {locale.date_time(at)}."
 }
 
 pub fn stamp_text(stamp: Stamp) -> Text {

@@ -3,6 +3,7 @@ import fields
 import locale
 import extra/data_table { DataTable }
 import ../workshop
+import ./labels { entry_text }
 import ./layout { Layout }
 
 data Row { number: Int, at: Moment, serial: Text, is_criteria: Bool, text: Text, technician: Text }
@@ -24,7 +25,7 @@ view LogScreen() at "/log" in Layout {
       at: entry.stamp.at,
       serial: if entry.criteria_of is none { entry.serials.first() else "" } else { "Criteria" },
       is_criteria: entry.criteria_of is not none,
-      text: entry.text,
+      text: entry_text(entry),
       technician: entry.stamp.by,
     }
   })

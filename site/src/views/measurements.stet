@@ -51,7 +51,7 @@ TestRow is fields.Fields
 
 const columns = [
   data_table.column("result", "Result", sortable: false, cell_class: "wrap"),
-  data_table.column("number", "Date"),
+  data_table.column("number", "Measured"),
 ]
 
 fn rows_of(part: Part, gauges: [Gauge]) -> List<TestRow> {
@@ -63,7 +63,7 @@ fn rows_of(part: Part, gauges: [Gauge]) -> List<TestRow> {
       is_void: number < part.void_count,
       result: wording.measurement(gauges, test.measured),
       note: test.measured.note,
-      at: test.stamp.at,
+      at: test.measured_at(),
     }
   })
 }
@@ -83,7 +83,7 @@ pub view Tests(part: Part) {
     view cell(row, field) {
       match field {
         "result" => <Result row={row}/>
-        else => "{locale.moment_date(row.at)}"
+        else => "{locale.date_time(row.at)}"
       }
     }
   </data_table.Table>

@@ -6,7 +6,7 @@ import ../rules/wording
 import ../workshop
 import ./disc { SupportDrawing }
 import ./failure { Failure }
-import ./labels { PartLink, stamp_text }
+import ./labels { PartLink, entry_text, stamp_text }
 import ./layout { Layout }
 import ./measurements { Tests }
 import ./module_drawing { ModuleDrawing }
@@ -117,7 +117,7 @@ view History(serial: Str) {
   <h2>"History"</h2>
   <ol class="history">
     for i, entry in workshop.book.history(serial) key i {
-      <li><p>{entry.text}</p><small class="muted">{stamp_text(entry.stamp)}</small></li>
+      <li><p>{entry_text(entry)}</p><small class="muted">{stamp_text(entry.stamp)}</small></li>
     }
   </ol>
 }

@@ -1,5 +1,9 @@
-import test_tabs { css }
-import ../rules/fixtures { retest, stamp }
+import json
+import test_tabs { css, open_blank_tab }
+import ../rules/fixtures { earning, january, retest, stamp }
+import ../rules/logbook { Job, Logbook }
+import ../rules/parts { Measurement, Stamp }
+import ../workshop { Saved }
 import ./scene { open_at, scene }
 
 with test_tabs
@@ -31,6 +35,27 @@ test "a void test is shown as void" {
   expect tab.is_visible("Pending, since its parts have changed and its tests are void.")
   tab.visit("/parts/M2")
   expect tab.is_visible("Pending, with 1 slot to fill.")
+}
+
+test "the tests and the log say when each was measured, in the reader's time zone" {
+  jobs: List<Job> = [
+    :add("P", :power, ""),
+    :record("P", earning(:power, :b)),
+    :record("P", Measurement { ..earning(:power, :b), note: "Vendor's", at: january(5, 20, 30) }),
+  ]
+  book = Logbook().after(jobs, Stamp { at: january(8, 12) })
+  tab = open_blank_tab()
+  tab.set_time_zone("Asia/Tokyo")
+  tab.visit("/nowhere")
+  tab.store(:unsent, "register", json.encode(Saved { book }))
+  tab.visit("/parts/P")
+  expect tab.texts(css("tbody tr"))
+    == ["B 20 mV Jan 8, 2027, 9:00 PM", "B 20 mV Vendor's Jan 6, 2027, 5:30 AM"]
+
+  dated = "Tested P: 20 mV, grade B. A later reading of Output ripple counts instead. Measured on Jan 6, 2027, 5:30 AM."
+  expect tab.texts(css(".history p"))[..2] == [dated, "Tested P: 20 mV, grade B."]
+  tab.visit("/log")
+  expect tab.texts(css("tbody tr"))[0] == "P {dated} Jan 8, 2027, 9:00 PM"
 }
 
 test "a serial that isn't there says so" {
