@@ -9,15 +9,18 @@ import ../workshop { Basis }
 import ./job_dialog { JobDialog }
 import ./labels { GradeMark }
 import ./measurements { Scale }
+import ./time_field { TimeField, Timing }
 
 pub view TestDialog(part: Part, on.close) {
   var gauges: Gauges = workshop.criteria.of(part.kind)
   var cells: List<Reading?> = List.filled(@gauges.size, none)
   var volts: Volts? = part.volts()
   var note = ""
-  live measured: Measurement? = if part.kind != :sensor or @volts is not none {
+  var timing = Timing.blank
+  live is_complete = (part.kind != :sensor or @volts is not none) and @timing.problem() is none
+  live measured: Measurement? = if @is_complete {
     readings_of(@gauges, @cells)
-      .map(readings => Measurement { readings, volts: @volts, note: @note.trim() })
+      .map(readings => Measurement { readings, volts: @volts, note: @note.trim(), at: @timing.moment() })
   } else {
     none
   }
@@ -48,6 +51,7 @@ pub view TestDialog(part: Part, on.close) {
     if part.kind is :sensor {
       <label>"Operating voltage (V)" <input inputmode="numeric" value={edit @volts}/></label>
     }
+    <TimeField timing={edit @timing}/>
     <label>"Note" <input placeholder="Optional" value={edit @note}/></label>
     <div class="row regrades" aria-live="polite">
       if @measured is some(measured) {
@@ -56,6 +60,11 @@ pub view TestDialog(part: Part, on.close) {
             "{change.serial} " <GradeMark grade={change.from}/> " → " <GradeMark grade={change.to}/>
           </span>
         }
+        if wording.caveat(workshop.criteria, part, measured) is some(caveat) {
+          <p class="alert warning">{caveat}</p>
+        }
+      } else if @timing.problem() is some(problem) {
+        <p class="alert danger" role="alert">{problem}</p>
       } else {
         <small class="muted">
           "Enter a reading of 0 or more, with at most two decimals"
