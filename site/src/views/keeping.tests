@@ -3,24 +3,14 @@ import test_tabs { BrowserTab, css, open_tab, wait }
 import ../rules/fixtures { january, stamp, stock }
 import ../rules/salvage
 import ../rules/register { Register }
-import ./scene { old_backup, undated_backup, one_module, open_at, record_test, saved_text, scene }
+import ./scene {
+  backup_of, choose_backup, old_backup, one_module, open_at, record_test, saved_text, scene,
+  undated_backup,
+}
 
 with test_tabs
 
-fn backup_of(tab: BrowserTab) -> Text {
-  tab.click("Workshop")
-  tab.click("Download a backup")
-  tab.press("escape")
-  tab.downloads().last()?.text() else panic("it was downloaded")
-}
-
 fn backup_of_scene() -> Text { backup_of(open_at("/log", scene())) }
-
-fn choose_backup(tab: BrowserTab, text: Str) {
-  tab.click("Workshop")
-  tab.add_file("backup.json", "application/json", text.bytes)
-  tab.type(css("input[type=file]"), "backup.json")
-}
 
 fn restoring(text: Str) -> BrowserTab {
   tab = open_tab("/", browser: "another")

@@ -1,6 +1,6 @@
 // The small workshop that the page tests start from.
 import json
-import test_tabs { BrowserTab, open_tab }
+import test_tabs { BrowserTab, css, open_tab }
 import ../rules/fixtures { full_support, measure, retest, stamp, stock, stock_module }
 import ../rules/logbook { Logbook }
 import ../rules/parts { Volts }
@@ -88,4 +88,17 @@ pub fn open_at(path: Str, register: Register) -> BrowserTab {
   tab.store(:unsent, "register", saved_text(register))
   tab.visit(path)
   tab
+}
+
+pub fn backup_of(tab: BrowserTab) -> Text {
+  tab.click("Workshop")
+  tab.click("Download a backup")
+  tab.press("escape")
+  tab.downloads().last()?.text() else panic("it was downloaded")
+}
+
+pub fn choose_backup(tab: BrowserTab, text: Str) {
+  tab.click("Workshop")
+  tab.add_file("backup.json", "application/json", text.bytes)
+  tab.type(css("input[type=file]"), "backup.json")
 }

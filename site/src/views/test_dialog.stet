@@ -19,8 +19,12 @@ pub view TestDialog(part: Part, on.close) {
   var timing = Timing.blank
   live is_complete = (part.kind != :sensor or @volts is not none) and @timing.problem() is none
   live measured: Measurement? = if @is_complete {
-    readings_of(@gauges, @cells)
-      .map(readings => Measurement { readings, volts: @volts, note: @note.trim(), at: @timing.moment() })
+    readings_of(@gauges, @cells).map(readings => Measurement {
+      readings,
+      volts: @volts,
+      note: @note.trim(),
+      at: @timing.moment(),
+    })
   } else {
     none
   }
