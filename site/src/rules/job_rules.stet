@@ -3,10 +3,10 @@ import ./criteria { Gauge }
 import ./impact { Regrade }
 import ./kinds { Kind }
 import ./logbook { Entry, Job }
-import ./parts { Part, Stamp, Test, is_entered, is_serial }
+import ./parts { Part, Stamp, Test, a_late_entry_hides_nothing, is_entered, is_serial }
 import ./register {
-  Parts, Register, earns, is_loose_and_empty, is_new, keeps_records, only_moves, only_sets,
-  place_once_out, voids_tests_around,
+  Parts, Register, dates_removals, earns, is_loose_and_empty, is_new, keeps_records, only_moves,
+  only_sets, place_once_out, voids_tests_around,
 }
 import ./revising { Revision, is_current, is_revised }
 import ./salvage { is_dismantled, is_standing_assembly }
@@ -58,13 +58,14 @@ pub spec fn is_done(job: Job, stamp: Stamp, earlier: Register, later: Register) 
   (job is :revise(_) or later.criteria == earlier.criteria) and match job {
     :add(serial, kind, batch) => after.get(serial) is some(now)
       and is_new(now, kind, batch)
+      and now.changed_at is none
       and not before.has(serial)
       and only_sets(before, after, serial, now)
     :record(serial, measured) => before.get(serial) is some(was)
       and after.get(serial) is some(now)
       and is_entered(was, now, Test { measured, stamp })
       and only_sets(before, after, serial, now)
-    :build(serial, parts) => is_built(before, after, serial, parts)
+    :build(serial, parts) => is_built(before, after, serial, parts, stamp.at)
     :fit(serial, assembly, slot) => only_moves(before, after, serial, :fitted(assembly, slot))
       and before.has(serial)
       and voids_tests_around(before, after, assembly, stamp.at)
@@ -73,7 +74,8 @@ pub spec fn is_done(job: Job, stamp: Stamp, earlier: Register, later: Register) 
       and was.place is :fitted(assembly, _)
       and only_moves(before, after, serial, place_once_out(was))
       and voids_tests_around(before, after, assembly, stamp.at)
-    :dismantle(serial, opened) => is_dismantled(before, after, serial, opened)
+    :dismantle(serial, opened) =>
+      is_dismantled(before, after, serial, opened) and dates_removals(before, after, stamp.at)
     :scrap(serial) => before.get(serial) is some(was)
       and only_sets(before, after, serial, Part { ..was, place: :scrapped })
     :delete(serial) => only_sets(before, after, serial, none)
@@ -81,8 +83,8 @@ pub spec fn is_done(job: Job, stamp: Stamp, earlier: Register, later: Register) 
   }
 }
 
-// No job clears a support's failure, short of a pass of that same measurement, the deletion of its
-// record, or a change of criteria whose preview says so.
+// No job clears a support's failure, short of a pass of that same measurement that's no older, the
+// deletion of its record, or a change of criteria whose preview says so.
 pub proof fn only_a_pass_clears_a_support(
   job: Job,
   stamp: Stamp,
@@ -102,18 +104,35 @@ pub proof fn only_a_pass_clears_a_support(
     or (job is :record(serial, measured)
       and serial == support
       and measured.reading_of(gauge) is some(reading)
-      and gauge.limits.grade(reading).is_pass())
+      and gauge.limits.grade(reading).is_pass()
+      and every other in before.parts[support].tests {
+        if measured.at is some(at) and other.measured.reading_of(gauge) is not none {
+          other.measured_at() <= at
+        }
+      })
 
   prove before.parts[support].is_support_over_limit(before.criteria)
+
+  if job is :record(serial, measured) and serial == support {
+    a_late_entry_hides_nothing(
+      before.parts[support],
+      after.parts[support],
+      Test { measured, stamp },
+      gauge,
+    )
+  }
 }
 
 // The new module is in stock and untested, with the parts in its slots in the order given.
-pub spec fn is_built(before: Parts, after: Parts, serial: Text, parts: [Text]) -> Bool {
+pub spec fn is_built(before: Parts, after: Parts, serial: Text, parts: [Text], at: Moment) -> Bool {
   not before.has(serial)
     and after.get(serial) is some(module)
     and is_new(module, :module, "")
+    and module.changed_at == (if parts.is_empty() { none } else { some(at) })
     and (every slot in 0..parts.size {
-      after.get(parts[slot])?.place is some(:fitted(holder, at)) and holder == serial and at == slot
+      after.get(parts[slot])?.place is some(:fitted(holder, held))
+        and holder == serial
+        and held == slot
     })
     and (every it, _ in after { it == serial or before.has(it) })
     and every it, was in before {

@@ -4,7 +4,7 @@ import json { Json }
 import ./criteria { Gauge }
 import ./job_rules { are_done, is_built, is_done, is_fair, is_ready, is_replaced, logs }
 import ./kinds { Kind }
-import ./parts { Measurement, Part, Stamp, Test }
+import ./parts { Measurement, Part, Stamp, Test, own_grade_follows_tests }
 import ./register { Refusal, Register, earns, grade_follows_contents, is_inside }
 import ./revising { Revision }
 import ./salvage
@@ -180,11 +180,13 @@ fn perform(edit register: Register, job: Job, stamp: Stamp) -> Text {
 
 fn build(edit register: Register, serial: Text, parts: List<Text>, stamp: Stamp) {
   claim if is_fair(:build(serial, parts), stamp, old register) { succeeds }
-  claim if succeeds { is_built(old register.parts, register.parts, serial, parts) }
+  claim if succeeds {
+    is_built(old register.parts, register.parts, serial, parts, stamp.at)
+  }
 
   register.add(serial, :module)
   for slot, part in parts {
-    invariant is_built(old register.parts, register.parts, serial, parts[..slot])
+    invariant is_built(old register.parts, register.parts, serial, parts[..slot], stamp.at)
     invariant every later in slot..6 { register.parts[serial].slots[later] is none }
     invariant every it, was in old register.parts {
       register.parts.get(it)?.void_count == was.void_count
@@ -199,12 +201,11 @@ fn build(edit register: Register, serial: Text, parts: List<Text>, stamp: Stamp)
       prove register.parts[part].kind == (old register).parts[part].kind
         and register.parts[part].tests == (old register).parts[part].tests
         and register.parts[part].void_count == (old register).parts[part].void_count
-      prove every gauge: Gauge {
-        register.parts[part].grade_by(gauge) == (old register).parts[part].grade_by(gauge)
-      }
-
-      prove register.parts[part].own_grade(register.criteria)
-        == (old register).parts[part].own_grade(register.criteria)
+      own_grade_follows_tests((old register).parts[part], register.parts[part], register.criteria)
+      prove register.criteria == (old register).criteria
+      prove every it: Text { not is_inside(register.parts, it, part) }
+      prove (old register).parts[part].own_grade(register.criteria).meets(:c)
+      prove earns(register, part, :c)
     }
 
     register.fit(part, serial, slot, stamp.at)

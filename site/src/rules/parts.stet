@@ -217,6 +217,19 @@ pub fn Part.own_grade(self, criteria: Criteria) -> Grade {
   if criteria.of(@kind).any(gauge => @lacks(gauge)) { worse(best, :pending) } else { best }
 }
 
+pub proof fn own_grade_follows_tests(was: Part, now: Part, criteria: Criteria) {
+  require now.kind == was.kind and now.tests == was.tests and now.void_count == was.void_count
+  claim now.own_grade(criteria) == was.own_grade(criteria)
+
+  prove every gauge: Gauge { now.valid_reading(gauge) == was.valid_reading(gauge) }
+  prove every needed: Grade {
+    now.own_grade(criteria).meets(needed) == was.own_grade(criteria).meets(needed)
+  }
+
+  prove now.own_grade(criteria).meets(was.own_grade(criteria))
+  prove was.own_grade(criteria).meets(now.own_grade(criteria))
+}
+
 // Returns the measurements that hold the part's own grade down to what it is.
 pub fn Part.deciders(self, criteria: Criteria) -> List<Gauge> {
   grade = @own_grade(criteria)
@@ -243,6 +256,70 @@ pub proof fn a_good_reading_hides_nothing(part: Part, criteria: Criteria, gauge:
       valid >= part.void_count and test.measured.reading_of(gauge) is not none
     }
   }
+}
+
+// These harms are stated from the times alone, and hold whatever any clock has said.
+pub proof fn a_late_entry_hides_nothing(was: Part, now: Part, test: Test, gauge: Gauge) {
+  require is_entered(was, now, test)
+
+  // A dated reading overrides none that was measured later.
+  claim if test.measured.at is some(at) and any other in was.tests {
+    other.measured_at() > at and other.measured.reading_of(gauge) is not none
+  } {
+    now.last_reading(gauge) == was.last_reading(gauge)
+      and now.valid_reading(gauge) == was.valid_reading(gauge)
+  }
+
+  // Nor does it count if it's from before the assembly last changed.
+  claim if test.measured.at is some(at) and was.changed_at is some(changed) and at < changed {
+    now.valid_reading(gauge) == was.valid_reading(gauge)
+  }
+
+  // A test does nothing to a measurement that it doesn't have.
+  claim if test.measured.reading_of(gauge) is none {
+    now.last_reading(gauge) == was.last_reading(gauge)
+      and now.valid_reading(gauge) == was.valid_reading(gauge)
+  }
+}
+
+// The tests are in order of time, and the last change comes between the void ones and the rest.
+// Only a clock that goes back can make this false.
+pub spec fn Part.is_in_order(self) -> Bool {
+  every at, test in @tests {
+    (every earlier in 0..at { @tests[earlier].measured_at() <= test.measured_at() })
+      and if at < @void_count {
+        @changed_at is some(changed) and test.measured_at() <= changed
+      } else {
+        not @has_changed_since(test.measured_at())
+      }
+  }
+}
+
+// Whether nothing in the part's record is from after this moment.
+pub spec fn Part.is_all_before(self, at: Moment) -> Bool {
+  not @has_changed_since(at) and every test in @tests { test.measured_at() <= at }
+}
+
+pub proof fn the_latest_measured_counts(was: Part, now: Part, test: Test, gauge: Gauge) {
+  require is_entered(was, now, test) and was.void_count <= was.tests.size
+  require was.is_in_order() and was.is_all_before(test.stamp.at)
+  claim now.is_in_order()
+
+  // Of two that were measured at the same moment, the one entered last is the later.
+  claim if test.measured.reading_of(gauge) is some(reading)
+      and not was.has_changed_since(test.measured_at())
+      and every other in was.tests {
+        other.measured_at() <= test.measured_at() or other.measured.reading_of(gauge) is none
+      } {
+    now.valid_reading(gauge) == reading
+  }
+
+  claim now.volts()
+    == if was.tests.any(it => it.measured_at() > test.measured_at()) {
+      was.volts()
+    } else {
+      test.measured.volts
+    }
 }
 
 // A support's reading counts as a failure even if it's void, since changing the modules doesn't

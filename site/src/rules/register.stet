@@ -140,6 +140,17 @@ pub spec fn voids_tests_around(before: Parts, after: Parts, assembly: Text, at: 
   }
 }
 
+// Each assembly that a part has left has changed at this moment, and no time has gone back.
+pub spec fn dates_removals(before: Parts, after: Parts, at: Moment) -> Bool {
+  every it, was in before {
+    after.get(it) is some(now)
+      and (now.changed_at == was.changed_at or now.changed_at == was.last_change_with(at))
+      and if now.place != was.place and was.place is :fitted(holder, _) {
+        after.get(holder)?.changed_at is some(changed) and changed >= at
+      }
+  }
+}
+
 // Where a part goes when it's taken out of its assembly, stated without the table of kinds.
 pub spec fn place_once_out(part: Part) -> Place {
   :fitted(assembly, _) = part.place else return part.place
@@ -337,7 +348,9 @@ pub fn Register.add(edit self, serial: Str, kind: Kind, batch: Str = "") {
   claim if fails { identical(self, old self) }
   claim if succeeds { only_sets(old @parts, @parts, serial, @parts[serial]) }
   claim if succeeds {
-    is_loose_and_empty(@parts, serial) and is_new(@parts[serial], kind, batch)
+    is_loose_and_empty(@parts, serial)
+      and is_new(@parts[serial], kind, batch)
+      and @parts[serial].changed_at is none
   }
 
   if not is_serial(serial) { fail Refusal.bad_serial(serial) }
@@ -411,7 +424,12 @@ pub fn Register.fit(edit self, serial: Str, assembly: Str, slot: Size, at: Momen
   if not @grade(serial).is_pass() { fail Refusal.not_passed(serial) }
 
   @parts[serial].place = :fitted(assembly, slot)
+  prove every it: Text {
+    is_fitted_in(@parts, assembly, it) == is_fitted_in(old @parts, assembly, it)
+  }
+
   change_slot(edit @parts, assembly, slot, serial, at)
+  prove voids_tests_around(old @parts, @parts, assembly, at)
   prove every it: Text { slots_differ(it, old @parts, @parts) == (it == assembly) }
   prove every it, was in old @parts {
     has_changed(was, old @parts, @parts)
@@ -442,7 +460,12 @@ pub fn Register.remove(edit self, serial: Str, at: Moment) {
 
   :fitted(assembly, slot) = copy @part(serial).place else fail Refusal.not_fitted(serial)
   @parts[serial].place = if @parts[serial].kind.is_glued { :lost(assembly) } else { :stock }
+  prove every it: Text {
+    is_fitted_in(@parts, assembly, it) == is_fitted_in(old @parts, assembly, it)
+  }
+
   change_slot(edit @parts, assembly, slot, none, at)
+  prove voids_tests_around(old @parts, @parts, assembly, at)
   prove every it, now in @parts {
     every other in 0..now.slots.size {
       if now.slots[other] is some(inner) {
@@ -454,6 +477,10 @@ pub fn Register.remove(edit self, serial: Str, at: Moment) {
   }
 
   prove every it: Text { slots_differ(it, old @parts, @parts) == (it == assembly) }
+  prove every it, was in old @parts {
+    has_changed(was, old @parts, @parts)
+      == (it == assembly or is_fitted_in(old @parts, assembly, it))
+  }
 }
 
 // The tests of the assembly, and of the support that it's on, were of something that no longer
@@ -465,12 +492,25 @@ fn change_slot(edit all: Parts, serial: Str, slot: Size, take held: Text?, at: M
         == Part { ..was, slots: now.slots, void_count: now.void_count, changed_at: now.changed_at }
   }
 
+  claim voids_tests_around(old all, all, serial, at)
+  claim every it, was in old all { it == serial or all.get(it)?.slots == was.slots }
+
   all[serial].slots[slot] = held
   void_tests(edit all[serial], at)
   if all[serial].holder() is some(outer) { void_tests(edit all[outer], at) }
 }
 
 fn void_tests(edit assembly: Part, at: Moment) {
+  claim assembly == Part {
+    ..old assembly,
+    void_count: (old assembly).tests.size,
+    changed_at: (old assembly).last_change_with(at),
+  }
+
+  claim if (old assembly).is_in_order() and (old assembly).is_all_before(at) {
+    assembly.is_in_order()
+  }
+
   assembly.void_count = assembly.tests.size
   assembly.changed_at = assembly.last_change_with(at)
 }

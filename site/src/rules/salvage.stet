@@ -1,6 +1,6 @@
 // Taking an assembly apart, and what can be recovered from it.
 import ./parts { Part, Place }
-import ./register { Parts, Register, is_fitted_in, keeps_records, place_once_out }
+import ./register { Parts, Register, dates_removals, is_fitted_in, keeps_records, place_once_out }
 
 // The serials of the parts that go back to stock, and of those that are lost with the glue.
 pub data Salvage { reusable: List<Text> = [], lost: List<Text> = [] }
@@ -13,6 +13,7 @@ pub fn dismantle(edit register: Register, serial: Str, at: Moment, opened: [Text
     is_dismantled(old register.parts, register.parts, serial, opened)
   }
 
+  claim if succeeds { dates_removals(old register.parts, register.parts, at) }
   claim if succeeds { is_true_of(result, register) }
   claim if succeeds { is_full_report(result, old register.parts, serial, opened) }
 
@@ -21,6 +22,7 @@ pub fn dismantle(edit register: Register, serial: Str, at: Moment, opened: [Text
   if assembly.kind is :support {
     for position, held in assembly.slots {
       invariant keeps_records(old register.parts, register.parts)
+      invariant dates_removals(old register.parts, register.parts, at)
       invariant every it, was in old register.parts {
         register.parts.get(it)?.place
           == if is_on_first(old register.parts, was, serial, position) {
@@ -99,6 +101,7 @@ spec fn is_on_first(all: Parts, part: Part, support: Text, count: Int) -> Bool {
 fn break_open(edit register: Register, serial: Str, at: Moment) {
   claim if is_standing_assembly(old register.parts, serial) { succeeds }
   claim if succeeds { keeps_records(old register.parts, register.parts) }
+  claim if succeeds { dates_removals(old register.parts, register.parts, at) }
   claim if succeeds {
     every it, was in old register.parts {
       register.parts.get(it)?.place
@@ -113,13 +116,25 @@ fn break_open(edit register: Register, serial: Str, at: Moment) {
   }
 
   if register.part(serial).holder() is not none { register.remove(serial, at) }
+  prove dates_removals(old register.parts, register.parts, at)
+  spec unmounted = register.parts
   empty_out(edit register, serial, at)
+  proof removals_add_up(old register.parts, unmounted, register.parts, at)
+  spec emptied = register.parts
   register.scrap(serial)
+  prove dates_removals(emptied, register.parts, at)
+  proof removals_add_up(old register.parts, emptied, register.parts, at)
+}
+
+proof fn removals_add_up(first: Parts, second: Parts, third: Parts, at: Moment) {
+  require dates_removals(first, second, at) and dates_removals(second, third, at)
+  claim dates_removals(first, third, at)
 }
 
 fn empty_out(edit register: Register, serial: Str, at: Moment) {
   claim succeeds == (old register.parts).has(serial)
   claim if succeeds { keeps_records(old register.parts, register.parts) }
+  claim if succeeds { dates_removals(old register.parts, register.parts, at) }
   claim if succeeds {
     every held in register.parts[serial].slots { held is none }
   }
@@ -138,6 +153,7 @@ fn empty_out(edit register: Register, serial: Str, at: Moment) {
   slots = copy register.part(serial).slots
   for next, held in slots {
     invariant keeps_records(old register.parts, register.parts)
+    invariant dates_removals(old register.parts, register.parts, at)
     invariant every it, was in old register.parts {
       register.parts.get(it)?.place
         == if was.place is :fitted(holder, slot) and holder == serial and slot < next {
