@@ -195,17 +195,10 @@ fn build(edit register: Register, serial: Text, parts: List<Text>, stamp: Stamp)
     prove if is_fair(:build(serial, parts), stamp, old register) {
       is_ready(register, part, Kind.module.takes(slot))
     } by {
-      prove is_ready(old register, part, Kind.module.takes(slot))
       prove not parts[..slot].has(part)
       prove register.parts[part].slots.is_empty() and (old register).parts[part].slots.is_empty()
-      prove register.parts[part].kind == (old register).parts[part].kind
-        and register.parts[part].tests == (old register).parts[part].tests
-        and register.parts[part].void_count == (old register).parts[part].void_count
       own_grade_follows_tests((old register).parts[part], register.parts[part], register.criteria)
-      prove register.criteria == (old register).criteria
       prove every it: Text { not is_inside(register.parts, it, part) }
-      prove (old register).parts[part].own_grade(register.criteria).meets(:c)
-      prove earns(register, part, :c)
     }
 
     register.fit(part, serial, slot, stamp.at)

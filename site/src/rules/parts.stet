@@ -220,14 +220,6 @@ pub fn Part.own_grade(self, criteria: Criteria) -> Grade {
 pub proof fn own_grade_follows_tests(was: Part, now: Part, criteria: Criteria) {
   require now.kind == was.kind and now.tests == was.tests and now.void_count == was.void_count
   claim now.own_grade(criteria) == was.own_grade(criteria)
-
-  prove every gauge: Gauge { now.valid_reading(gauge) == was.valid_reading(gauge) }
-  prove every needed: Grade {
-    now.own_grade(criteria).meets(needed) == was.own_grade(criteria).meets(needed)
-  }
-
-  prove now.own_grade(criteria).meets(was.own_grade(criteria))
-  prove was.own_grade(criteria).meets(now.own_grade(criteria))
 }
 
 // Returns the measurements that hold the part's own grade down to what it is.

@@ -120,10 +120,7 @@ fn break_open(edit register: Register, serial: Str, at: Moment) {
   spec unmounted = register.parts
   empty_out(edit register, serial, at)
   proof removals_add_up(old register.parts, unmounted, register.parts, at)
-  spec emptied = register.parts
   register.scrap(serial)
-  prove dates_removals(emptied, register.parts, at)
-  proof removals_add_up(old register.parts, emptied, register.parts, at)
 }
 
 proof fn removals_add_up(first: Parts, second: Parts, third: Parts, at: Moment) {
