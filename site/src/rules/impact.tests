@@ -1,6 +1,6 @@
 import random
 import ./drawn { drawn_workshop }
-import ./fixtures { earning, full_support, retest, stamp }
+import ./fixtures { earning, full_support, january, retest, stamp }
 
 test "a failure points to the rest of its batch, wherever those are" {
   var register = full_support()
@@ -34,6 +34,20 @@ test "a retest's preview has the grades that recording it then gives" (seed: Int
   for serial, _ in register.parts {
     change = Regrade { serial, from: register.grade(serial), to: retested.grade(serial) }
     expect shown.has(change) or (change.from == change.to and shown.all(it => it.serial != serial))
+  }
+}
+
+test "a dated test's preview has the grades that recording it then gives" (seed: Int) {
+  var rng = random.new(seed), register = full_support()
+  register.remove("M1-PB", january(4))
+  register.fit("M1-PB", "M1", 5, january(4))
+  for _ in 0..12 {
+    part = copy register.part(["M1-S1", "M1", "SUP"][rng.below(3)])
+    grade = [Grade.a, :b, :c, :failed][rng.below(4)]
+    measured = Measurement { ..earning(part.kind, grade), at: january(rng.between(1, 7)) }
+    shown = regrades(register, part.serial, measured)
+    register.record(part.serial, Test { measured, stamp: Stamp { at: january(8) } })
+    for change in shown { expect change.to == register.grade(change.serial) }
   }
 }
 
