@@ -19,7 +19,8 @@ affects, and then repair it, swap it or dismantle it.
 - **Bench** suggests sets of sensors with similar voltages, and builds modules from them. It also
   says which parts are held for mounted modules.
 - **Parts** lists everything. Register parts one at a time, or paste rows from a spreadsheet. On a
-  part's own screen you record tests, and fit, replace, remove or dismantle.
+  part's own screen you record tests, and fit, replace, remove or dismantle. A result that's typed in
+  late can say when it was measured.
 - **Criteria** has each kind's measurements and their limits, and changes them after a preview.
 - **Log** has everything that was done, and by whom.
 - **Find a serial** takes typing or a scanner. Enter opens only an exact match, ignoring case and
@@ -118,7 +119,7 @@ aren't those of a real experiment. They're in kinds.stet and criteria.stet, in s
 - A dialog on a part's screen stops working if **another tab** does a job on that part, fits or
   removes something in it, or regrades it with new criteria. Close it and look again.
 - There's **no undo**, since that would return glued parts to stock. Correct a reading with another
-  test, and delete a loose part that was registered by mistake.
+  test that's no older, and delete a loose part that was registered by mistake.
 
 ## Limits
 
@@ -133,8 +134,14 @@ aren't those of a real experiment. They're in kinds.stet and criteria.stet, in s
 - **A restore swaps the whole register.** It also undoes later tests, failures included, and its
   question counts those only as missing log entries. Starting an empty register or loading the example
   goes back to the standard criteria, and its question doesn't mention them.
-- **A register from before there were criteria grows** by about a tenth when it's next saved, and the
-  earlier page can't read it after that.
+- **Builds and repairs are dated when they're entered.** If one is typed in late, a test that was
+  measured in between is void. So is one that's dated the very minute of the change, since that means
+  the minute's start. Leave "Measured at" blank for it to count.
+- **A wrong clock can put tests out of order.** A test with no time is still the newest, and saved ones
+  keep their order. A dated one goes before the first that's stamped later, and so before all that
+  follow that one. The preview shows what will count.
+- **An earlier page can't read a register once this one has saved it.** One from before there were
+  criteria also grows by about a tenth.
 
 ## What's proved
 
@@ -151,9 +158,21 @@ swaps in another register, so an older one can undo gluing and bring back void t
 - A part can be fitted exactly when it's in stock and has passed, and the slot is empty, is for its
   kind and is in an assembly that hasn't been written off.
 - A test can be recorded exactly when the part hasn't been written off, its readings are of that
-  kind's measurements, and it has a voltage just if it's a sensor's. A part can be scrapped or deleted
-  exactly when it's in stock with nothing in it. None of these changes another part, and a change
-  that's refused changes nothing.
+  kind's measurements, it has a voltage just if it's a sensor's, and its time isn't in the future. A
+  part can be scrapped or deleted exactly when it's in stock with nothing in it. None of these changes
+  another part, and a change that's refused changes nothing.
+
+**When a test was measured.**
+
+- Entering a test alters no other test's readings, time or order, and voids or revives none.
+- A dated reading never overrides one of the same measurement that was measured later, and never counts
+  if it's from before the assembly last changed. Each job that fits or removes a part records when.
+- A reading with no time of its own always counts.
+- So long as no clock has gone back, a part's tests stay in order of time, a new reading counts if it's
+  from after the last change and none of that measurement is later, and a sensor's voltage is that of
+  its latest test. A tie goes to the one entered last.
+- Reading the field, its time zone, the times that the screens show, and finding an old register's
+  last changes in its log, are only tested.
 
 **Grades.**
 
@@ -183,8 +202,9 @@ swaps in another register, so an older one can undo gluing and bring back void t
   one's slot and voids the tests around it, and a build puts the parts in the slots in order.
 - A job that keeps the rules above isn't refused. Several jobs are done in order, and if one is
   refused the book stays as it was.
-- Each job adds one entry to the log, which names its part or kind and says who did it and when.
-  Earlier entries never change. The wording, and each part's history, are only tested.
+- Each job adds one entry to the log, which names its part or kind and says who did it and when, and
+  when a dated test was measured. Earlier entries never change. The wording, and each part's history,
+  are only tested.
 - A dismantling loses the glued parts of each module that's broken open, returns the rest to stock,
   and moves nothing else. Its report and its preview list every part that goes back or is lost,
   and no other.
@@ -193,7 +213,8 @@ swaps in another register, so an older one can undo gluing and bring back void t
 
 - A failed test fails the assemblies around the part, and a retest changes no other part's grade.
   The preview of a retest lists exactly that part and those assemblies. The grades that it shows
-  are only tested, except that a failing reading shows them all as failed.
+  are only tested, except that a failing reading shows them all as failed, unless it's void or a
+  later one overrides it.
 - The lists of what fails with a part, what would be lost with the glue and what can be unbolted
   each have every such part and no other.
 - So does the rest of its batch, which is the parts of its kind whose batch is the same but for the
@@ -202,8 +223,8 @@ swaps in another register, so an older one can undo gluing and bring back void t
 - "Needs attention" has a failure for each failed part that's fitted or is an assembly still in use.
   Which measurements it names is only tested.
 - Here and below, a failed support is one whose last reading of some measurement is past the limit,
-  void or not. While it's in use, no job clears that, apart from a pass of that same measurement,
-  deleting its record, or new criteria whose preview says so.
+  void or not. While it's in use, no job clears that, apart from a pass of that same measurement
+  that's no older, deleting its record, or new criteria whose preview says so.
 
 **The plan.** These are about the whole plan, as the page gets it.
 
@@ -274,7 +295,7 @@ is also what a backup then gives. Jobs are refused until you agree to replace it
   A browser has no lock on its storage, so if two tabs save within a few milliseconds, one job may
   be lost.
 - The other findings, the count of finished positions, reading pasted rows, and that a backup reads
-  back, including one from before there were criteria.
+  back, including one from before there were criteria or times.
 - Everything that the screens show, and that each button asks for the right job, in Chromium and in
   Stet's simulated browser.
 
