@@ -165,22 +165,26 @@ swaps in another register, so an older one can undo gluing and bring back void t
 **When a test was measured.**
 
 - Entering a test alters no other test's readings, time or order, and voids or revives none.
-- A dated reading never overrides one of the same measurement that was measured later, and never counts
-  if it's from before the assembly last changed. Each job that fits or removes a part records when.
-- A reading with no time of its own always counts.
-- So long as no clock has gone back, a part's tests stay in order of time, a new reading counts if it's
-  from after the last change and none of that measurement is later, and a sensor's voltage is that of
-  its latest test. A tie goes to the one entered last.
-- Reading the field, its time zone, the times that the screens show, and finding an old register's
-  last changes in its log, are only tested.
+- A dated reading that's entered late never overrides a later one of the same measurement.
+- A reading that's dated before the assembly last changed has no effect on its grade. It can still
+  make a support count as failed, or clear that, as Failures says below.
+- Each job that fits or removes a part records when it was entered, and that's taken as the time of
+  the change.
+- A reading with no time of its own becomes the one that counts.
+- So long as no clock has gone back:
+  - A part's tests stay in order of time. Of two at the same moment, the one entered last is the later.
+  - A new reading counts, unless it's from before the last change or that measurement has a later one.
+  - A sensor's voltage is that of its latest test.
+- Which times the field accepts, their time zone, the times that the screens show, and finding an old
+  register's last changes in its log, are only tested.
 
 **Grades.**
 
 - A reading earns the best grade whose limit it's within, so a worse one never earns a better grade.
 - A part's own grade is the worst of its measurements, each by its latest valid reading. A required
   one that has none is pending, and an optional one is ignored.
-- So no other reading hides a valid one that fails, and no part passes without a valid reading of each
-  required measurement.
+- So a valid reading that fails is never hidden by a reading of another measurement, and no part
+  passes without a valid reading of each required one.
 - An assembly's grade is the worst of its own grade and of everything inside it, so a failed part
   fails it. An empty slot counts as pending.
 
@@ -211,20 +215,21 @@ swaps in another register, so an older one can undo gluing and bring back void t
 
 **Failures.**
 
-- A failed test fails the assemblies around the part, and a retest changes no other part's grade.
-  The preview of a retest lists exactly that part and those assemblies. The grades that it shows
-  are only tested, except that a failing reading shows them all as failed, unless it's void or a
-  later one overrides it.
+- A failing reading fails its part and the assemblies around it, unless it's void or a later one
+  overrides it. A retest changes no other part's grade.
+- The preview of a retest lists exactly that part and those assemblies, and shows them all as failed
+  if a failing reading would count. Any other grades that it shows are only tested.
 - The lists of what fails with a part, what would be lost with the glue and what can be unbolted
   each have every such part and no other.
 - So does the rest of its batch, which is the parts of its kind whose batch is the same but for the
   case of A to Z. The assemblies that those are fitted in are listed too, but not the supports under
   such a module.
-- "Needs attention" has a failure for each failed part that's fitted or is an assembly still in use.
-  Which measurements it names is only tested.
-- Here and below, a failed support is one whose last reading of some measurement is past the limit,
-  void or not. While it's in use, no job clears that, apart from a pass of that same measurement
-  that's no older, deleting its record, or new criteria whose preview says so.
+- "Needs attention" has a failure for each part that fails on a reading of its own, if it's fitted or
+  is an assembly still in use. Which measurements and assemblies it names is only tested.
+- Here and below, a failed support is one whose latest reading of some measurement is past the limit,
+  void or not. So its grade may be pending, or even a pass if that measurement is optional.
+- While a support is in use, only three things clear its failure: a pass of the same measurement that's
+  no older, even a void one; deleting its record; or new criteria whose preview says so.
 
 **The plan.** These are about the whole plan, as the page gets it.
 
@@ -262,15 +267,21 @@ swaps in another register, so an older one can undo gluing and bring back void t
   the module's other sensors, and isn't held for another module. The grade that an unmounted module
   calls for is only tested.
 
-**Pasted rows.** The list has exactly the measurements, of those that a part has had before, whose
-grade a row would raise. Saving the rows raises no such grade in the newest saved register unless
-it's among those that were agreed to. That the dialog draws the list, and passes it on as agreed
-only once it's ticked, is only tested.
+**Pasted rows.**
 
-**Restoring.** The list has each glued, lost or scrapped part that the backup has in stock, once, and
-no other. Unless the example is showing, a backup is saved only if the list that was agreed to is
-still that of the newest saved register. That the question shows this list and passes it on, the count
-of missing log entries, and whether the criteria differ, are only tested.
+- The dialog's list has exactly the measurements whose grade a row would raise, of those that the part
+  has had before. A row can lower a grade or change a voltage without being listed.
+- Saving the rows makes no such raise unless it was agreed to, even if another tab has saved since.
+- That the dialog draws the list, and passes it on as agreed only once it's ticked, is only tested.
+
+**Restoring.**
+
+- The question's list has each glued, lost or scrapped part that the backup has in stock, once, and no
+  other. So it leaves out a lost part that the backup still has in a module.
+- Unless the example is showing, a backup is restored only if the list that was agreed to is still
+  right for the newest saved register.
+- That the question shows this list and passes it on, the count of missing log entries, and whether the
+  criteria differ, are only tested.
 
 **Saving.** The page saves in only three ways: it does jobs, changes a setting, or swaps in another
 register, as a backup or a fresh start does. It's proved that it asks before each swap, that doing
