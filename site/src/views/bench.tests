@@ -1,7 +1,9 @@
 import test_tabs { css, open_tab }
 import ../rules/fixtures { retest, stamp, stock }
 import ../rules/register { Register }
-import ./scene { lacking_a_sensor, one_module, open_at, scene }
+import ./scene {
+  lacking_a_sensor, one_module, open_at, record_test, saved_text, scan, scene, tab_to,
+}
 
 with test_tabs
 
@@ -170,4 +172,30 @@ test "each kind of held part is marked and warned of as the bench says, and can 
 
   tab.click("Glue it together")
   expect tab.is_visible("Built M-001 from B1, B3, C1, B2, RB and M1-PB.")
+}
+
+test "a scan names a module and doesn't build it, and nor does one dismantle its support" {
+  set_time_limit(120s)
+  var register = Register()
+  register.add("SUP-1", :support)
+  for number in 1..=4 { stock(edit register, "A{number}", :sensor, :a, 300) }
+  stock(edit register, "R1", :readout, :a)
+  stock(edit register, "P1", :power, :a)
+  tab = open_at("/bench", register)
+  tab.click("Build set 1")
+  for label in ["M-046", "M-047"] { scan(tab, label) }
+  expect tab.stored(:unsent, "register") == saved_text(register)
+  expect tab.value("Module serial") == "M-047"
+  tab_to(tab, "Glue it together")
+  tab.press("enter")
+  expect tab.texts(css(".untested a")) == ["? M-047"]
+
+  record_test(tab, "M-047", "Noise (e⁻)", "600")
+  tab.visit("/parts/SUP-1")
+  tab.click("Fit inner position 1")
+  tab.click("Bolt it on")
+  mounted = tab.stored(:unsent, "register")
+  tab.click("Dismantle")
+  scan(tab, "A1")
+  expect tab.stored(:unsent, "register") == mounted and tab.texts(css(".slots a")) == ["A M-047"]
 }

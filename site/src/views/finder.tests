@@ -1,6 +1,6 @@
 import test_tabs { BrowserTab, css }
 import ../rules/register { Register }
-import ./scene { open_at }
+import ./scene { open_at, scan }
 
 with test_tabs
 
@@ -63,4 +63,13 @@ test "Enter says nothing of a blank field, and names a serial that's like no oth
   tab.type("Find a serial", "q7")
   tab.press("enter")
   expect tab.is_visible("Q7 isn't in the register.") and tab.address() == "/bench"
+}
+
+test "a scan after a miss looks for its own serial" {
+  set_time_limit(120s)
+  tab = finding("", ["A1"])
+  scan(tab, "A9")
+  expect tab.is_visible("A9 isn't in the register.") and tab.value("Find a serial") == "A9"
+  scan(tab, "A1")
+  expect tab.texts(css("h1")) == ["Sensor A1"]
 }

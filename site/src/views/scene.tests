@@ -90,6 +90,24 @@ pub fn open_at(path: Str, register: Register) -> BrowserTab {
   tab
 }
 
+// A scanner types a label's text and Enter, wherever the focus is.
+pub fn scan(tab: BrowserTab, label: Str) {
+  for key in label.chars {
+    tab.press(if key == ' ' { "space" } else { "{key}" })
+  }
+
+  tab.press("enter")
+}
+
+// Moves to a control by the keyboard.
+pub fn tab_to(tab: BrowserTab, target: Str) {
+  for _ in 0..20 {
+    if not tab.is_focused(target) { tab.press("tab") }
+  }
+
+  expect tab.is_focused(target)
+}
+
 pub fn backup_of(tab: BrowserTab) -> Text {
   tab.click("Workshop")
   tab.click("Download a backup")

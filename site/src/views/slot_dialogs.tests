@@ -1,6 +1,6 @@
 import test_tabs { css, open_tab }
 import ../rules/fixtures { retest, stamp, stock }
-import ./scene { open_at, scene }
+import ./scene { measured_module, open_at, saved_text, scan, scene }
 
 with test_tabs
 
@@ -93,4 +93,32 @@ test "a support that has failed has no best match, though a module can still be 
   tab.click("MC")
   tab.click("Bolt it on")
   expect tab.texts(css(".slots a")) == ["B MB", "C MC"]
+}
+
+test "a scan chooses the part with that serial or none, and only the button glues it in" {
+  set_time_limit(120s)
+  var register = measured_module()
+  for serial in ["A5", "A6", "A7"] { stock(edit register, serial, :sensor, :a, 300) }
+  tab = open_at("/parts/M-001", register)
+  tab.click("Replace A1")
+  expect tab.is_checked("A5")
+  scan(tab, "A2")
+  expect tab.stored(:unsent, "register") == saved_text(register)
+  expect tab.texts(css("dialog [role=alert]")) == ["A2 isn't on offer, so nothing is chosen."]
+  expect tab.count(css("dialog :checked")) == 0 and tab.is_disabled("Glue it in")
+
+  for label in ["A6", "a7"] { scan(tab, label) }
+  expect tab.is_checked("A7") and tab.count(css("dialog [role=alert]")) == 0
+  expect tab.stored(:unsent, "register") == saved_text(register)
+
+  tab.click("Glue it in")
+  for (serial, place) in [
+    ("A7", "M-001, sensor 1"),
+    ("A1", "Lost with the glue of M-001"),
+    ("A5", "In stock"),
+    ("A6", "In stock"),
+  ] {
+    tab.visit("/parts/{serial}")
+    expect tab.texts(css(".facts dd"))[0] == place
+  }
 }
