@@ -73,3 +73,25 @@ test "a scan after a miss looks for its own serial" {
   scan(tab, "A1")
   expect tab.texts(css("h1")) == ["Sensor A1"]
 }
+
+test "whatever was clicked since a miss, a scan is the whole of the serial that's looked for" {
+  set_time_limit(120s)
+  tab = finding("", ["S-010"])
+  clicks: List<Text> = each([], ["Find a serial"], ["Log", "Find a serial"])
+  for label in ["S-01", "0", "S-01", "S-010"] {
+    scan(tab, label)
+    if label == "S-010" { break }
+    expect tab.value("Find a serial") == label
+    for target in clicks { tab.click(target) }
+  }
+
+  expect tab.texts(css("h1")) == ["Sensor S-010"]
+}
+
+test "a serial that was missed can still be corrected by hand" {
+  set_time_limit(120s)
+  tab = finding("", ["S-010"])
+  scan(tab, "S-01")
+  for key in ["right", "0", "enter"] { tab.press(key) }
+  expect tab.texts(css("h1")) == ["Sensor S-010"]
+}
