@@ -25,7 +25,16 @@ affects, and then repair it, swap it or dismantle it.
 - **Log** has everything that was done, and by whom.
 - **Find a serial** takes typing or a scanner. Enter opens only an exact match, ignoring case and
   surrounding spaces, or a row that you've moved to with the arrow keys. Otherwise the page says that
-  the serial isn't in the register, and leaves it in the field. A click opens a near match.
+  the serial isn't in the register, and leaves it selected, so that the next scan replaces it. A click
+  opens a near match.
+- **A scanner** types a serial and Enter, so a scan never confirms building, fitting, replacing,
+  mounting, removing, dismantling, scrapping or deleting. Enter does that only once you've moved to
+  the button. It still saves a test and registers a part.
+  - In "Fit" and "Replace", a scan chooses the offered part with exactly that serial, ignoring case
+    and surrounding spaces. If there's none, the dialog says so, and nothing is chosen.
+  - In "Build a module", a scan replaces the serial, even if one of the lists has the focus. So
+    letters don't pick from a closed list. A click selects the whole serial, as it does in the finder
+    after a miss, so use the arrow keys to change just a part of it.
 - **Workshop** takes your name, and downloads or restores a backup.
 
 The register is kept only in this browser, which allows about 5 MB. One of 4,900 parts and 2,400 log
@@ -305,6 +314,7 @@ is also what a backup then gives. Jobs are refused until you agree to replace it
 - That two tabs can't use the same part, and that a dialog stops when another tab changes its part.
   A browser has no lock on its storage, so if two tabs save within a few milliseconds, one job may
   be lost.
+- What a scan and Enter do in each dialog, wherever the focus is.
 - The other findings, the count of finished positions, reading pasted rows, and that a backup reads
   back, including one from before there were criteria or times.
 - Everything that the screens show, and that each button asks for the right job, in Chromium and in

@@ -9,6 +9,7 @@ import ../settings
 import ../workshop
 import ./job_dialog { JobDialog }
 import ./module_drawing { ModuleDrawing }
+import ./scanning { select_text }
 
 pub view BuildDialog(suggested: [Text?], on.close) {
   var serial = workshop.register.next_serial(:module)
@@ -16,11 +17,26 @@ pub view BuildDialog(suggested: [Text?], on.close) {
   live picked = @slots.filter_map(held => held)
   live jobs: List<Job> = if @slots.has(none) { [] } else { [:build(tidy_serial(@serial), @picked)] }
 
-  <JobDialog title="Build a module" accept="Glue it together" jobs={@jobs} on.close={on.close()}>
+  <JobDialog
+    title="Build a module"
+    accept="Glue it together"
+    jobs={@jobs}
+    on.scan={@serial = value}
+    on.close={on.close()}
+  >
     <div class="fields">
       <ModuleDrawing slots={@slots}/>
       <div class="stack">
-        <label>"Module serial" <input value={edit @serial}/></label>
+        <label>
+          "Module serial"
+          <input
+            id="module-serial"
+            value={edit @serial}
+            on.focus={select_text("module-serial")}
+            on.mousedown.prevent={select_text("module-serial")}
+            on.keydown.enter={select_text("module-serial")}
+          />
+        </label>
         <Forecast picked={@picked}/>
       </div>
     </div>

@@ -6,11 +6,13 @@ import ../rules/parts { tidy_serial }
 import ../rules/wording
 import ../workshop
 import ./labels { GradeMark }
+import ./scanning { select_text }
 
 const most_shown = 12
 
 pub view Finder() {
   var typed = ""
+  var is_missed = false
 
   fn open(serial: Text) {
     @typed = ""
@@ -24,16 +26,27 @@ pub view Finder() {
       open(serial)
     } else if not serial.is_empty() {
       toasts.show(wording.refusal(:unknown(serial)), kind: :error)
+      @is_missed = true
+      select_text("finder")
     }
   }
 
   <form on.submit={open_exact()}>
     <combobox.Combobox
+      id="finder"
       aria-label="Find a serial"
       placeholder="Find a serial"
       text={@typed}
       options={serials_like(tidy_serial(@typed))}
-      on.input={@typed = value}
+      on.input={
+        @typed = value
+        @is_missed = false
+      }
+      on.mousedown={
+        if not @is_missed { return }
+        event.prevent_default()
+        select_text("finder")
+      }
       on.pick={open(value)}
     >
       view row(serial) {

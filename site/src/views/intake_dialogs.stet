@@ -35,6 +35,7 @@ pub view AddDialog(on.close) {
     title="Register a part"
     accept="Register {@serial}"
     jobs={[:add(@serial, @kind, @batch.trim())]}
+    confirms_on_enter={true}
     on.close={on.close()}
     on.done={if value is [:add(added, _, _)] { router.push("/parts/{added}") }}
   >
@@ -72,6 +73,7 @@ pub view PasteDialog(on.close) {
     jobs={if @found.problems.is_empty() and @is_agreed { @found.jobs } else { [] }}
     agreed_raises={@agreed}
     basis={Basis { kind: @kind, gauges: @at_first.of(@kind) }}
+    confirms_on_enter={true}
     on.close={on.close()}
   >
     <KindAndBatch/>

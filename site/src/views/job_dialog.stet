@@ -6,12 +6,19 @@ import ../rules/logbook { Job }
 import ../rules/register { Refusal }
 import ../rules/wording
 import ../workshop { Basis, StaleBasis, UnagreedRaise, Unreadable }
+import ./scanning { scanner }
+
+// A scanner's keys come closer together than this.
+const longest_scan_gap = 200ms
 
 const stale_basis =
   "Another tab has changed these parts' criteria, so nothing was recorded. Cancel, and start again."
 
 // `jobs` is empty until the form is complete. If the register refuses them, the dialog stays open
 // and says why. A click outside does nothing, so that a slip can't lose what's been entered.
+//
+// A scan ends in Enter, so only the button itself does the jobs, unless `confirms_on_enter` says
+// that a field may too. Otherwise a scan that no text field takes goes to `on.scan`.
 //
 // If the dialog is `about` a part, and another tab then does something to that part or changes
 // what's in it, the jobs may no longer be what was meant, and can't be done. Nor can tests,
@@ -24,6 +31,8 @@ pub view JobDialog(
   agreed_raises: [Raise]? = none,
   basis: Basis? = none,
   is_destructive: Bool = false,
+  confirms_on_enter: Bool = false,
+  on.scan: Text,
   on.close,
   on.done: List<Job>,
   children: view(),
@@ -34,6 +43,26 @@ pub view JobDialog(
   live is_stale = @history != @history_at_first
   live is_basis_stale = basis is some(seen) and not seen.holds_in(workshop.criteria)
   live is_ready = not jobs.is_empty() and not @is_stale and not @is_basis_stale
+  live scans = scanner(on.scan: take_scan(value))
+
+  // The focus leaves the button, which the scan may disable.
+  fn take_scan(label: Text) {
+    Window.focus("job")
+    on.scan(label)
+  }
+
+  // A space presses a button, but may turn out to be the start of a scan.
+  action press_button() {
+    skip if running
+
+    if @scans.typed == " " {
+      await sleep(longest_scan_gap)
+      if @scans.typed != " " { return }
+    }
+
+    @scans.start_over()
+    submit()
+  }
 
   fn submit() {
     if not @is_ready { return }
@@ -58,8 +87,16 @@ pub view JobDialog(
     on.close()
   }
 
-  <dialog.AlertDialog class="job" aria-label={title} on.close={on.close()}>
-    <form on.submit={submit()}>
+  <dialog.AlertDialog
+    id="job"
+    class="job"
+    tabindex="-1"
+    aria-label={title}
+    on.keydown={if not confirms_on_enter { @scans.hear(event) }}
+    on.focusin={@scans.start_over()}
+    on.close={on.close()}
+  >
+    <form on.submit={if confirms_on_enter { submit() }}>
       <h2>{title}</h2>
       children()
       if @is_basis_stale {
@@ -71,7 +108,12 @@ pub view JobDialog(
       }
       <footer>
         <button type="button" on.click={on.close()}>"Cancel"</button>
-        <button class={if is_destructive { "danger" } else { "primary" }} disabled={not @is_ready}>
+        <button
+          type={if confirms_on_enter { "submit" } else { "button" }}
+          class={if is_destructive { "danger" } else { "primary" }}
+          disabled={not @is_ready}
+          on.click={if not confirms_on_enter { press_button() }}
+        >
           {accept}
         </button>
       </footer>

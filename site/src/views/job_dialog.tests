@@ -9,7 +9,7 @@ const accept = css("dialog footer button:last-child")
 
 // Opens a dialog afresh, and moves its focus on by some presses of Tab.
 fn ready(tab: BrowserTab, opener: Str, moves: Int) {
-  tab.reload()
+  while tab.count(css("dialog")) > 0 { tab.press("escape") }
   tab.click(opener)
   expect tab.is_enabled(accept)
   for _ in 0..moves { tab.press("tab") }

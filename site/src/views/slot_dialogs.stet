@@ -1,7 +1,7 @@
 // Fitting, replacing and removing the part in one slot.
 import ../rules/choices { Choice }
 import ../rules/logbook { Job }
-import ../rules/parts { Part }
+import ../rules/parts { Part, tidy_serial }
 import ../rules/wording
 import ../settings
 import ../workshop
@@ -14,9 +14,17 @@ pub view FitDialog(assembly: Part, slot: Size, on.close) {
     choices.for_slot(workshop.register, assembly, slot, settings.tolerance, workshop.plan)
   live best = choices.best_match(workshop.register, assembly, @offered)
   var chosen: Text? = @best
+  var missed: Text? = none
   live occupant = assembly.slots[slot]
   live picked = @offered.filter(it => @chosen == it.serial)
   live kind = assembly.kind.takes(slot) else panic("only a real slot has a button")
+
+  fn choose(serial: Text) {
+    is_offered = @offered.any(it => it.serial == serial)
+    @chosen = if is_offered { serial } else { none }
+    @missed = if is_offered { none } else { serial }
+    if is_offered { Window.scroll_into_view("choice-{serial}") }
+  }
 
   <JobDialog
     title={
@@ -29,6 +37,7 @@ pub view FitDialog(assembly: Part, slot: Size, on.close) {
     accept={if @kind.is_glued { "Glue it in" } else { "Bolt it on" }}
     jobs={@picked.map(it => fitting(it.serial, assembly, slot))}
     about={assembly.serial}
+    on.scan={choose(tidy_serial(value))}
     on.close={on.close()}
   >
     <p class="muted wanted">{wanted(assembly, slot)}</p>
@@ -37,18 +46,21 @@ pub view FitDialog(assembly: Part, slot: Size, on.close) {
         "{assembly.serial} has failed its own test, so no module is suggested for it."
       </p>
     }
+    if @missed is some(serial) {
+      <p class="alert danger" role="alert">"{serial} isn't on offer, so nothing is chosen."</p>
+    }
     if @offered.is_empty() {
       <p class="empty">"No {@kind.noun} in stock has passed its tests."</p>
     } else {
       <div class="choices" role="radiogroup" aria-label="Parts in stock">
         for choice in @offered {
-          <label class="choice">
+          <label class="choice" id="choice-{choice.serial}">
             <input
               type="radio"
               name="part"
               aria-label={choice.serial}
               checked={@chosen == choice.serial}
-              on.change={@chosen = choice.serial}
+              on.change={choose(choice.serial)}
             />
             <Offer choice={choice} is_best={@best == choice.serial}/>
           </label>

@@ -41,6 +41,7 @@ pub view TestDialog(part: Part, on.close) {
     jobs={@jobs}
     about={part.serial}
     basis={Basis { kind: part.kind, gauges: @gauges }}
+    confirms_on_enter={true}
     on.close={on.close()}
   >
     for at, gauge in @gauges {
