@@ -22,6 +22,8 @@ pub const flatness = Gauge {
   limits: Limits { a: 50, b: 100, c: 150 },
 }
 
+pub const bow = Gauge { id: 1, name: "Bow", unit: "", limits: Limits { a: 10, b: 20, c: 30 } }
+
 // Gives a kind this measurement, after its standard one.
 pub fn give(edit register: Register, kind: Kind, gauge: Gauge) {
   register.revise(kind, [criteria.standard.of(kind)[0], gauge])
