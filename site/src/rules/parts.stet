@@ -229,18 +229,19 @@ pub fn Part.deciders(self, criteria: Criteria) -> List<Gauge> {
     .filter(it => if grade == :pending { @lacks(it) } else { @grade_by(it) == grade })
 }
 
-// These are the harms, stated from the tests alone. Whatever the other readings are, a valid one
-// that's past its limit fails the part until that same measurement is taken again, and a part
-// doesn't pass without a valid reading of each required one.
+// These are the harms, stated from the tests alone. Whatever the other readings are, one that's
+// past its limit fails the part until that same measurement is taken again, or if it's void, keeps
+// the part from passing. Nor does a part pass without a valid reading of each required one.
 pub proof fn a_good_reading_hides_nothing(part: Part, criteria: Criteria, gauge: Gauge, at: Size) {
   require criteria.of(part.kind).has(gauge)
-  claim if part.void_count <= at < part.tests.size
+  claim if at < part.tests.size
       and part.tests[at].measured.reading_of(gauge) is some(reading)
       and not gauge.limits.is_within(reading, gauge.limits.c)
       and every later in at + 1..part.tests.size {
         part.tests[later].measured.reading_of(gauge) is none
       } {
-    part.own_grade(criteria) == :failed
+    not part.own_grade(criteria).is_pass()
+      and (at < part.void_count or part.own_grade(criteria) == :failed)
   }
 
   claim if gauge.is_required and part.own_grade(criteria).is_pass() {

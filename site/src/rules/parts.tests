@@ -35,8 +35,8 @@ test "an optional measurement is ignored until it has a valid reading, and once 
   expect register.grade("M") == :a
 }
 
-// The model keeps just the latest reading of each measurement, and forgets it when the part
-// changes.
+// The model keeps just the latest reading of each measurement. When the part changes it forgets
+// them, apart from which had failed.
 test "a part is graded as a plain model grades it" (seed: Int) {
   var rng = random.new(seed), register = Register()
   stock_module(edit register, "M", :a)
@@ -76,7 +76,7 @@ test "a part is graded as a plain model grades it" (seed: Int) {
       measure(edit register, "SUP", cells)
     }
 
-    counted = gauges.filter_map(it => if it.is_required {
+    counted = gauges.filter_map(it => if it.is_required or last[it.id] == :failed {
       some(valid[it.id] else :pending)
     } else {
       valid[it.id]
