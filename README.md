@@ -74,6 +74,8 @@ aren't those of a real experiment. They're in kinds.stet and criteria.stet, in s
   valid reading, and one exactly on a limit earns that grade. With no valid reading, a required one is
   pending, and an optional one is ignored. A part's own grade is the worst of these, and an assembly
   with an empty slot is pending at best.
+  - An optional measurement whose latest reading is **void and past the limit** is missing, like a
+    required one, even if the test was entered as void. That's a void reading's only effect on a grade.
 - A part's screen and "Needs attention" **name the measurements** that fail or are missing. They never
   put a failure down to a retest, since a change of limits may have caused it.
 - **Changing the criteria** regrades every part from its readings, one kind's criteria at a time.
@@ -175,8 +177,8 @@ swaps in another register, so an older one can undo gluing and bring back void t
 
 - Entering a test alters no other test's readings, time or order, and voids or revives none.
 - A dated reading that's entered late never overrides a later one of the same measurement.
-- A reading that's dated before the assembly last changed has no effect on its grade. It can still
-  make a support count as failed, or clear that, as Failures says below.
+- A reading that's dated before the assembly last changed is void, and replaces no valid one. It can
+  still make an optional measurement missing, or a support count as failed, or clear either of those.
 - Each job that fits or removes a part records when it was entered, and that's taken as the time of
   the change.
 - A reading with no time of its own becomes the one that counts.
@@ -191,9 +193,11 @@ swaps in another register, so an older one can undo gluing and bring back void t
 
 - A reading earns the best grade whose limit it's within, so a worse one never earns a better grade.
 - A part's own grade is the worst of its measurements, each by its latest valid reading. A required
-  one that has none is pending, and an optional one is ignored.
-- So a valid reading that fails is never hidden by a reading of another measurement, and no part
-  passes without a valid reading of each required one.
+  one that has none is pending. So is an optional one whose latest reading is void and past the limit,
+  and any other optional one that has none is ignored.
+- So a valid reading that fails is never hidden by a reading of another measurement. No part passes
+  while any measurement's latest reading is past its limit, void or not, or without a valid reading of
+  each required one.
 - An assembly's grade is the worst of its own grade and of everything inside it, so a failed part
   fails it. An empty slot counts as pending.
 
@@ -236,7 +240,7 @@ swaps in another register, so an older one can undo gluing and bring back void t
 - "Needs attention" has a failure for each part that fails on a reading of its own, if it's fitted or
   is an assembly still in use. Which measurements and assemblies it names is only tested.
 - Here and below, a failed support is one whose latest reading of some measurement is past the limit,
-  void or not. So its grade may be pending, or even a pass if that measurement is optional.
+  void or not. So its grade may be pending, but is never a pass.
 - While a support is in use, only three things clear its failure: a pass of the same measurement that's
   no older, even a void one; deleting its record; or new criteria whose preview says so.
 

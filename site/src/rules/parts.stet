@@ -182,7 +182,16 @@ pub fn Part.grade_by(self, gauge: Gauge) -> Grade {
   if @valid_reading(gauge) is some(reading) { gauge.limits.grade(reading) } else { :pending }
 }
 
-pub fn Part.lacks(self, gauge: Gauge) -> Bool { gauge.is_required and @grade_by(gauge) == :pending }
+// Whether a measurement is missing. An optional one is needed only if it last failed, since a
+// repair may not have mended that.
+pub fn Part.lacks(self, gauge: Gauge) -> Bool {
+  @grade_by(gauge) == :pending and (gauge.is_required or @last_failed_on(gauge))
+}
+
+// Whether the latest reading is past its limit, void or not.
+fn Part.last_failed_on(self, gauge: Gauge) -> Bool {
+  @last_reading(gauge) is some(reading) and gauge.limits.grade(reading) == :failed
+}
 
 // Returns the part's own grade if every reading that it lacks turned out well.
 pub fn Part.best_case(self, criteria: Criteria) -> Grade {
@@ -207,7 +216,11 @@ pub fn Part.best_case(self, criteria: Criteria) -> Grade {
 pub fn Part.own_grade(self, criteria: Criteria) -> Grade {
   claim every needed: Grade {
     result.meets(needed) == every gauge in criteria.of(@kind) {
-      if gauge.is_required or @valid_reading(gauge) is not none { @grade_by(gauge).meets(needed) }
+      if gauge.is_required
+          or @valid_reading(gauge) is not none
+          or (@last_reading(gauge) is some(it) and not gauge.limits.is_within(it, gauge.limits.c)) {
+        @grade_by(gauge).meets(needed)
+      }
     }
   }
 

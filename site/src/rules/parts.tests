@@ -21,7 +21,7 @@ test "a good reading of one measurement hides neither a failure nor a gap in ano
   }
 }
 
-test "an optional measurement is ignored until it has a valid reading, and once that's void" {
+test "an optional measurement is ignored until it has a reading, and once that's a void pass" {
   var register = Register()
   give(edit register, :module, Gauge { ..flatness, is_required: false })
   stock_module(edit register, "M", :a)
@@ -29,10 +29,13 @@ test "an optional measurement is ignored until it has a valid reading, and once 
   measure(edit register, "M", [none, 151])
   expect register.grade("M") == :failed
 
-  register.remove("M-PB", stamp.at)
-  register.fit("M-PB", "M", 5, stamp.at)
-  measure(edit register, "M", [600])
-  expect register.grade("M") == :a
+  for (reading, grade) in [(Reading(151), Grade.pending), (150, :a)] {
+    measure(edit register, "M", [none, reading])
+    register.remove("M-PB", stamp.at)
+    register.fit("M-PB", "M", 5, stamp.at)
+    measure(edit register, "M", [600])
+    expect register.grade("M") == grade
+  }
 }
 
 // The model keeps just the latest reading of each measurement. When the part changes it forgets

@@ -99,7 +99,7 @@ view Standing(part: Part, gauge: Gauge) {
         <span>
           " " <GradeMark grade={part.grade_by(gauge)}/>" {wording.quantity(gauge, value)}"
         </span>
-      } else if gauge.is_required {
+      } else if part.lacks(gauge) {
         <span class="badge warning">" Missing"</span>
       } else {
         <span class="muted">" Optional, with no valid reading"</span>
