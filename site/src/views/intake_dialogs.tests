@@ -1,6 +1,6 @@
 import test_tabs { BrowserTab, css }
 import ../rules/fixtures {
-  breakdown, earning, flatness, give, measure, retest, stamp, stock, stock_module,
+  bow, breakdown, earning, flatness, give, measure, retest, stamp, stock, stock_module,
 }
 import ../rules/grades { Grade }
 import ../rules/register { Register }
@@ -203,4 +203,26 @@ test "the tick doesn't come back with the list that it was for" {
   expect tab.count(css(".raises")) == 0
   tab.press("backspace")
   expect tab.texts(css(".raises li")) == ["P1: Output ripple, B to A"] and not tab.is_checked(tick)
+}
+
+test "rows aren't recorded under headings that aren't the dialog's" {
+  set_time_limit(120s)
+  var register = Register()
+  give(edit register, :sensor, bow)
+  tab = pasting(register, "Sensor", "")
+  for (headings, wrong) in [
+    ("Serial,Bow,Leakage current (µA),Operating voltage (V)", "Bow"),
+    ("Serial,Leakage current (mA),Bow,Operating voltage (V)", "Leakage current (mA)"),
+    ("Serial,I,B,V", "I"),
+  ] {
+    tab.type("Rows", "{headings}\nS2,0.5,9,300")
+    expect tab.is_disabled("Record them")
+    expect tab.texts(css(".problems li"))
+      == ["Line 1: The headings have “{wrong}” where “Leakage current (µA)” belongs."]
+  }
+
+  tab.type("Rows", "serial, LEAKAGE CURRENT ,Bow\nS2,9,0.5,300")
+  tab.click("Record them")
+  tab.visit("/parts/S2")
+  expect tab.texts(css(".verdict")) == ["Failed on Leakage current."]
 }
