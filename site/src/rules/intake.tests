@@ -1,5 +1,6 @@
 import json
-import ./fixtures { breakdown, flatness, full_support, give, stamp }
+import random
+import ./fixtures { bow, breakdown, flatness, full_support, give, stamp }
 import ./logbook { Logbook }
 
 test "rows can be separated by tabs, semicolons or commas" {
@@ -77,4 +78,51 @@ test "a paste with good rows among bad ones can be done, and each row is read or
     json.decode<Logbook>(json.fill(`{"register": ?}`, register)).after(intake.jobs, fixtures.stamp)
   expect Set.of(done.entries.map(entry => entry.serials[0])).size + intake.problems.size
     == rows.size
+}
+
+// Each column of the sheet has its own figure, which shows where it ends up.
+test "a reading is saved only as the measurement that its heading names" (seed: Int) {
+  var rng = random.new(seed), register = Register()
+  register.revise(:sensor, [register.criteria.sensor[0], bow, Gauge { ..breakdown, id: 2 }])
+  spellings: List<List<Text>> = [
+    ["Leakage current (µA)", "LEAKAGE current", " leakage current (µa) "],
+    ["Bow", " bow"],
+    ["Breakdown (V)", "breakdown"],
+    ["Operating voltage (V)", "operating voltage "],
+    ["", "Leakage", "Leakage current (mA)", "Bow (mm)", "Bow ()", "Breakdown V", "Serial"],
+  ]
+  var sheet: List<Int> = [0, 1, 2, 3]
+  match rng.below(4) {
+    0 => rng.shuffle(edit sheet)
+    1 => sheet[rng.below(4)] = rng.below(5)
+    2 => sheet.insert(rng.below(5), rng.below(5))
+    else => {}
+  }
+
+  headings =
+    sheet[..rng.below(sheet.size + 1)].map(it => spellings[it][rng.below(spellings[it].size)])
+  separator = [",", ";", "\t"][rng.below(3)]
+  first: Text = [" serial", "Serial"][rng.below(2)]
+  row = ([Text("S2")] + sheet[..4].map(it => "{it + 1}")).join(separator)
+  above = ["", "S1\n", "Serial\n\n"][rng.below(3)]
+  intake = read_rows(register, :sensor, "", "{above}{([first] + headings).join(separator)}\n{row}")
+
+  named_count = (headings.find_last_where(it => not it.is_empty()) else -1) + 1
+  is_in_order = named_count <= 4 and sheet[..named_count] == [0, 1, 2, 3][..named_count]
+  expect intake.problems.is_empty() == is_in_order
+  if is_in_order {
+    some(:record(_, measured)) = intake.jobs.last() else panic("S2 has a test")
+    saved = measured.readings.map(it => it.1.units / 100) + [Int(measured.volts else 1)]
+    for column in sheet[..named_count] { expect saved[column] == column + 1 }
+  }
+}
+
+test "the first wrong heading is reported by its line, with what belongs there" {
+  text =
+    "P1,5\nSerial,Ripple,Notes\nSerial,,Notes\n\nSerial,Output ripple,Notes\nSerial,Output ripple,,"
+  expect read_rows(Register(), :power, "", text).problems == [
+    "Line 2: The headings have “Ripple” where “Output ripple (mV)” belongs.",
+    "Line 3: The headings have a blank where “Output ripple (mV)” belongs.",
+    "Line 5: The headings have “Notes” where nothing belongs.",
+  ]
 }
