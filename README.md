@@ -116,6 +116,12 @@ aren't those of a real experiment. They're in kinds.stet and criteria.stet, in s
   and in the table's filter. Each part shows its batch as it was typed.
 - **Pasted rows** have the serial, a cell for each measurement in order, and then a sensor's voltage.
   A blank reading means not measured, and trailing blanks may be left off.
+  - A row that begins "Serial" has **headings.** Each must be the one that the dialog shows for its
+    column, with or without its unit in brackets, ignoring the case of A to Z and surrounding spaces.
+    Trailing ones may be left off. Otherwise nothing is recorded, and the dialog gives the line, the
+    first wrong heading and what belongs there. Columns are never reordered.
+  - **In rows without headings, the order of the columns can't be checked.** They're taken to be in
+    the dialog's order, as are any whose headings are left off.
 - Rows have no dates, so **an old sheet** looks like new tests. The dialog lists each part and
   measurement whose grade a row would raise, with the old and new grades. A measurement's first
   reading doesn't count, but a pass after a void one does. If any is listed, nothing is recorded until
@@ -319,7 +325,8 @@ is also what a backup then gives. Jobs are refused until you agree to replace it
   A browser has no lock on its storage, so if two tabs save within a few milliseconds, one job may
   be lost.
 - What a scan and Enter do in each dialog, wherever the focus is.
-- The other findings, the count of finished positions, reading pasted rows, and that a backup reads
+- The other findings, the count of finished positions, reading pasted rows and their headings,
+  and that a backup reads
   back, including one from before there were criteria or times.
 - Everything that the screens show, and that each button asks for the right job, in Chromium and in
   Stet's simulated browser.

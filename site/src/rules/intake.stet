@@ -178,7 +178,11 @@ fn read_row(
 ) -> List<Job> {
   cells = cells_of(line)
   serial = tidy_serial(cells.first() else return [])
-  if serial == "SERIAL" { return [] }  // This is a row of headings.
+  if serial == "SERIAL" {
+    check_headings(columns(kind, register.criteria.of(kind)), cells)
+    return []
+  }
+
   if not is_serial(serial) { fail BadRow { why: wording.refusal(:bad_serial(serial)) } }
   if seen.has(serial) { fail BadRow { why: "{serial} is listed twice." } }
   seen.add(serial)
@@ -208,10 +212,30 @@ fn cells_of(line: Str) -> List<Text> {
   cells
 }
 
-// Returns the headings of a row's cells.
-pub fn columns(kind: Kind, gauges: [Gauge]) -> List<Text> {
-  voltage: List<Text> = if kind is :sensor { ["Operating voltage (V)"] } else { [] }
-  [Text("Serial")] + gauges.map(gauge => wording.heading(gauge)) + voltage
+// `heading` is the name, with any unit in brackets.
+pub data Column { name: Text, heading: Text }
+
+// Returns what each of a row's cells holds.
+pub fn columns(kind: Kind, gauges: [Gauge]) -> List<Column> {
+  var found: List<Column> = [Column { name: "Serial", heading: "Serial" }]
+  found += gauges.map(gauge => Column { name: gauge.name, heading: wording.heading(gauge) })
+  if kind is :sensor {
+    found.push(Column { name: "Operating voltage", heading: "Operating voltage (V)" })
+  }
+
+  found
+}
+
+// Cells are read by their position, so a sheet that names its columns otherwise is refused.
+fn check_headings(expected: [Column], cells: [Text]) {
+  for at, cell in cells {
+    found: Text = if cell.is_empty() { "a blank" } else { "“{cell}”" }
+    column = expected.get(at)
+      else fail BadRow { why: "The headings have {found} where nothing belongs." }
+    if not (cell.equals_no_case_ascii(column.heading) or cell.equals_no_case_ascii(column.name)) {
+      fail BadRow { why: "The headings have {found} where “{column.heading}” belongs." }
+    }
+  }
 }
 
 // `cells` are those after the serial, without any trailing blanks.

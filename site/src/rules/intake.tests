@@ -5,7 +5,8 @@ import ./logbook { Logbook }
 
 test "rows can be separated by tabs, semicolons or commas" {
   row = each("s-9\t1.5\t300\t", "S-9;1,5;300", ` s-9 ,"1.50",300`)
-  expect read_rows(Register(), :sensor, "W1", "Serial,I,V\r\n\r\n{row}\r\n") == Intake {
+  headings = "Serial,Leakage current,Operating voltage"
+  expect read_rows(Register(), :sensor, "W1", "{headings}\r\n\r\n{row}\r\n") == Intake {
     jobs: [
       :add("S-9", :sensor, "W1"),
       :record("S-9", Measurement { readings: [(0, 1.5)], volts: 300 }),

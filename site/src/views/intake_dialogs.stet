@@ -78,7 +78,9 @@ pub view PasteDialog(on.close) {
   >
     <KindAndBatch/>
     <ol class="row columns-named" aria-label="Columns">
-      for i, heading in intake.columns(@kind, @gauges) key i { <li class="token">{heading}</li> }
+      for i, column in intake.columns(@kind, @gauges) key i {
+        <li class="token">{column.heading}</li>
+      }
     </ol>
     <label>
       "Rows"
