@@ -1,7 +1,8 @@
 import json
-import test_tabs { css, open_tab }
+import test_tabs { BrowserTab, css, open_tab }
 import ../rules/fixtures { earning, stamp }
 import ../rules/logbook { Job, Logbook }
+import ../rules/register { Register }
 import ../workshop { Saved }
 import ./scene { open_at, scene }
 
@@ -69,4 +70,36 @@ test "a part's dialog goes ahead just if the part and what's in it are as they w
     expect tab.is_enabled(css("dialog footer button:last-child")) == is_same
     tab.click("Cancel")
   }
+}
+
+fn paste(tab: BrowserTab, kind: Str, rows: Str) {
+  tab.click("Paste rows")
+  tab.type("Kind of part", kind)
+  tab.type("Rows", rows)
+  tab.click("Record them")
+}
+
+test "a deleted part's dialog doesn't come back for the next part with its serial" {
+  set_time_limit(120s)
+  (was, opener, kind, row) = each(
+    ("Sensor", "Scrap", "Power board", "X1,5"),
+    ("Module", "Fit sensor 1", "Sensor", "X1,0.5,300"),
+  )
+  first = open_at("/parts", Register())
+  paste(first, was, "X1")
+  first.visit("/parts/X1")
+  first.click(opener)
+
+  second = open_tab("/parts/X1")
+  second.click("Delete")
+  second.click("Delete it")
+  paste(second, kind, row)
+  expect first.count(css("dialog")) == 0
+  expect first.is_visible("X1 has been deleted in another tab.")
+  expect first.texts(css("h1")) == ["{kind} X1"] and first.texts(css(".facts dd"))[0] == "In stock"
+  expect first.is_visible("Grade A on its latest test.")
+
+  first.click("Scrap")
+  first.click("Scrap it")
+  expect first.is_visible("Scrapped")
 }
