@@ -1,10 +1,11 @@
 import json
 import test_tabs { BrowserTab, css, open_tab }
 import ../rules/fixtures { earning, stamp }
+import ../rules/kinds { Kind }
 import ../rules/logbook { Job, Logbook }
 import ../rules/register { Register }
 import ../workshop { Saved }
-import ./scene { open_at, scene }
+import ./scene { one_module, open_at, scene }
 
 with test_tabs
 
@@ -102,4 +103,58 @@ test "a deleted part's dialog doesn't come back for the next part with its seria
   first.click("Scrap")
   first.click("Scrap it")
   expect first.is_visible("Scrapped")
+}
+
+fn hear(tab: BrowserTab, book: Logbook, is_heard: Bool) {
+  tab.store(:unsent, "register", json.encode(Saved { book }), is_heard: is_heard)
+}
+
+// A tab that the browser has frozen may hear of only the later save, or of neither. The new part
+// may even be of the same kind, and be registered at the same moment as the old one.
+test "no dialog acts on a new part that has its deleted part's serial" {
+  set_time_limit(120s)
+  (path, opener, serial, emptying): (Text, Text, Text, List<Job>) = each(
+    ("/parts/P2", "Scrap", "P2", []),
+    ("/parts/P2", "Delete", "P2", []),
+    ("/parts/P2", "Record a test", "P2", []),
+    ("/parts/SUP-1", "Fit inner position 1", "SUP-1", []),
+    ("/", "Mount M-001", "SUP-1", []),
+    ("/parts/M-001", "Remove P1", "P1", [:remove("P1")]),
+    ("/parts/M-002", "Dismantle", "M-002", [:remove("P3")]),
+    ("/parts/M-002", "Replace P3", "M-002", [:remove("P3")]),
+  )
+  start = json.decode<Logbook>(json.fill(`{"register": ?}`, one_module())).after(
+    [
+      :add("P2", :power, ""),
+      :record("P2", earning(:power, :a)),
+      :add("P3", :power, ""),
+      :record("P3", earning(:power, :a)),
+      :add("M-002", :module, ""),
+      :fit("P3", "M-002", 5),
+    ],
+    stamp,
+  )
+  deleted = start.after(emptying + [:delete(serial)], stamp)
+  tab = open_at(path, one_module())
+  accept = css("dialog footer button:last-child")
+  for kind in [start.register.part(serial).kind, Kind.sensor] {
+    for heard_count in 0..=2 {
+      hear(tab, start, true)
+      tab.click(opener)
+      if opener == "Record a test" { tab.type("Output ripple (mV)", "5") }
+      expect tab.is_enabled(accept)
+
+      reused = deleted.after([:add(serial, kind, "")], stamp)
+      hear(tab, deleted, heard_count == 2)
+      hear(tab, reused, heard_count >= 1)
+      if heard_count == 0 { tab.click(accept) }
+      expect tab.stored(:unsent, "register") == json.encode(Saved { book: reused })
+      if tab.count(css("dialog")) > 0 {
+        expect tab.is_disabled(accept)
+        expect tab.texts(css("dialog [role=alert]"))
+          == ["{serial} has been deleted in another tab."]
+        tab.click("Cancel")
+      }
+    }
+  }
 }
