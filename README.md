@@ -135,6 +135,9 @@ aren't those of a real experiment. They're in kinds.stet and criteria.stet, in s
   since the register has to record what was really built.
 - A dialog on a part's screen stops working if **another tab** does a job on that part, fits or
   removes something in it, or regrades it with new criteria. Close it and look again.
+  - If the part is **deleted,** the dialog closes and the page says so, and it stays shut even if the
+    serial is used again. "Mount" stays open, says so and can't be used. Even a tab that hasn't heard of
+    the deletion saves nothing.
 - There's **no undo**, since that would return glued parts to stock. Correct a reading with another
   test that's no older, and delete a loose part that was registered by mistake.
 

@@ -6,7 +6,7 @@ import ./rules/example
 import ./rules/intake { Raise, are_rows, raises_only }
 import ./rules/job_rules { are_done, logs }
 import ./rules/kinds { Kind }
-import ./rules/logbook { Job, Logbook }
+import ./rules/logbook { Identity, Job, Logbook }
 import ./rules/parts
 import ./rules/planning
 import ./rules/restoring { Undoing, is_freed }
@@ -35,6 +35,10 @@ pub fn Basis.holds_in(self, now: Criteria) -> Bool { now.of(@kind) == @gauges }
 
 // Tests fail with this if their basis is no longer the register's.
 pub data StaleBasis {}
+
+// Jobs fail with this if a part that they were meant for has been deleted, even if its serial is in
+// use again.
+pub data Deleted { serial: Text }
 
 // A restore fails with this if it would undo something other than what was agreed to.
 pub data UnagreedUndoing {}
@@ -72,14 +76,14 @@ fn to_text(stored: Stored) -> Text {
 }
 
 // Does all of the jobs or none of them, and returns a sentence that says what was done. They're
-// done to the newest saved book, so a part that another tab has just used is refused. Pasted rows
-// come with `agreed_raises`, and any test with its `basis`, which are checked against that book
-// too.
-pub fn run(jobs: [Job], agreed_raises: [Raise]?, basis: Basis?) -> Text {
+// done to the newest saved book, so a part that another tab has just used is refused. The parts
+// that they're `meant_for`, pasted rows' `agreed_raises` and any test's `basis` are checked against
+// that book too.
+pub fn run(jobs: [Job], meant_for: [Identity], agreed_raises: [Raise]?, basis: Basis?) -> Text {
   claim if succeeds { Stored.do_jobs returned _ }
 
   stamp = parts.Stamp { at: Clock.now(), by: settings.technician.trim() }
-  @store.change(stored => stored.do_jobs(jobs, stamp, agreed_raises, basis))
+  @store.change(stored => stored.do_jobs(jobs, stamp, meant_for, agreed_raises, basis))
 }
 
 // This is the only change that's saved without asking first.
@@ -87,6 +91,7 @@ fn Stored.do_jobs(
   edit self,
   jobs: [Job],
   stamp: parts.Stamp,
+  meant_for: [Identity],
   agreed_raises: [Raise]?,
   basis: Basis?,
 ) -> Text {
@@ -108,7 +113,15 @@ fn Stored.do_jobs(
     old self is :sound(was) and was.book.register.criteria.of(seen.kind) == seen.gauges
   }
 
+  claim if succeeds {
+    old self is :sound(was) and every part in meant_for { was.book.still_has(part) }
+  }
+
   if edit self is :sound(saved) {
+    if meant_for.first_where(it => not saved.book.still_has(it)) is some(part) {
+      fail Deleted { serial: part.serial }
+    }
+
     if basis is some(seen) and not seen.holds_in(saved.book.register.criteria) {
       fail StaleBasis {}
     }

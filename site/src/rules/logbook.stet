@@ -114,6 +114,20 @@ pub fn Logbook.history(self, serial: Str) -> List<Entry> {
   @entries.filter(entry => entry.serials.has(serial)).reversed()
 }
 
+// Tells a part from any other that has had its serial. `entry` is the position in the log of the
+// one that registered or built it, with its stamp, since a whole log can be swapped for another.
+pub data Identity { serial: Text, kind: Kind, entry: (Size, Stamp)? }
+
+pub fn Logbook.identity(self, serial: Str) -> Identity? {
+  kind = (try @register.parts.get(serial)).kind
+  position = @entries.find_last_where(
+    entry => entry.serials.first() == serial and entry.text.cut(' ').0 is "Registered" | "Built"
+  )
+  Identity { serial, kind, entry: position.map(at => (at, @entries[at].stamp)) }
+}
+
+pub fn Logbook.still_has(self, part: Identity) -> Bool { @identity(part.serial) == part }
+
 fn concerned(register: Register, job: Job) -> List<Text> {
   match job {
     :add(serial, _, _) | :record(serial, _) | :scrap(serial) | :delete(serial) => [serial]

@@ -249,3 +249,22 @@ test "the log says why a dated test doesn't count" {
     "Tested M1-S1: Leakage current 9 µA, Breakdown 500 V, operating at 90 V, failed. A later reading of Leakage current counts instead. Because of Leakage current, it's grade B overall.",
   ]
 }
+
+test "a part keeps its identity through any job, and one that reuses its serial has another" (
+  seed: Int,
+) {
+  var rng = random.new(seed), book = Logbook { register: full_support() }
+  for _ in 0..30 {
+    job = random_job(edit rng, book.register)
+    known = book.register.parts.keys().filter_map(it => book.identity(it))
+    book = (copy book).after([job], stamp) catch _ { continue }
+    for part in known { expect book.still_has(part) == (job != :delete(part.serial)) }
+  }
+
+  add = Job.add("REUSED", :module, "")
+  book = book.after([add], stamp)
+  first = book.identity("REUSED") else panic("it's registered")
+  for job in [add, :build("REUSED", [])] {
+    expect not (copy book).after([:delete("REUSED"), job], stamp).still_has(first)
+  }
+}

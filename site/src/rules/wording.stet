@@ -116,6 +116,8 @@ pub fn missing(gauges: [Gauge]) -> Text {
   "{names(gauges)} {if gauges.size == 1 { "is" } else { "are" }} missing"
 }
 
+pub fn deleted(serial: Str) -> Text { "{serial} has been deleted in another tab." }
+
 pub fn place(register: Register, part: Part) -> Text {
   match part.place {
     :stock => if part.kind is :support { "In the detector" } else { "In stock" }

@@ -91,6 +91,7 @@ view MountDialog(placement: Placement, on.close) {
     title="Mount {placement.module}"
     accept="Bolt it on"
     jobs={if @is_current { [@job] } else { [] }}
+    also_needs={[placement.module, @position.support]}
     on.close={on.close()}
   >
     <p>"It goes on {destination(placement)}."</p>

@@ -2,10 +2,10 @@
 import widgets/dialog
 import widgets/toasts
 import ../rules/intake { Raise }
-import ../rules/logbook { Job }
+import ../rules/logbook { Identity, Job }
 import ../rules/register { Refusal }
 import ../rules/wording
-import ../workshop { Basis, StaleBasis, UnagreedRaise, Unreadable }
+import ../workshop { Basis, Deleted, StaleBasis, UnagreedRaise, Unreadable }
 import ./scanning { scanner }
 
 // A scanner's keys come closer together than this.
@@ -22,12 +22,14 @@ const stale_basis =
 //
 // If the dialog is `about` a part, and another tab then does something to that part or changes
 // what's in it, the jobs may no longer be what was meant, and can't be done. Nor can tests,
-// once another tab has changed the criteria that are their `basis`.
+// once another tab has changed the criteria that are their `basis`, or any job once that part or
+// one that it `also_needs` has been deleted.
 pub view JobDialog(
   title: Str,
   accept: Str,
   jobs: [Job],
   about: Str? = none,
+  also_needs: [Text] = [],
   agreed_raises: [Raise]? = none,
   basis: Basis? = none,
   is_destructive: Bool = false,
@@ -41,8 +43,10 @@ pub view JobDialog(
   live history = about.map(serial => workshop.book.history(serial))
   var history_at_first = @history
   live is_stale = @history != @history_at_first
+  var meant_for = identities(about, also_needs)
+  live deleted = @meant_for.first_where(it => not workshop.book.still_has(it))?.serial
   live is_basis_stale = basis is some(seen) and not seen.holds_in(workshop.criteria)
-  live is_ready = not jobs.is_empty() and not @is_stale and not @is_basis_stale
+  live is_ready = not jobs.is_empty() and not @is_stale and not @is_basis_stale and @deleted is none
   live scans = scanner(on.scan: take_scan(value))
 
   // The focus leaves the button, which the scan may disable.
@@ -67,10 +71,11 @@ pub view JobDialog(
   fn submit() {
     if not @is_ready { return }
     done = copy jobs
-    outcome = workshop.run(done, agreed_raises, basis) catch reason {
+    outcome = workshop.run(done, @meant_for, agreed_raises, basis) catch reason {
       why: Text = match reason {
         Refusal(it) => wording.refusal(it)
         Unreadable(_) => "The saved register can't be read, so nothing can be recorded. Download it, and then restore a backup or start again from the Workshop menu."
+        Deleted(it) => wording.deleted(it.serial)
         StaleBasis(_) => stale_basis
         UnagreedRaise(_) => {
           toasts.show("Another tab has changed these parts, so nothing was recorded.", kind: :error)
@@ -99,7 +104,9 @@ pub view JobDialog(
     <form on.submit={if confirms_on_enter { submit() }}>
       <h2>{title}</h2>
       children()
-      if @is_basis_stale {
+      if @deleted is some(serial) {
+        <p class="alert danger" role="alert">{wording.deleted(serial)}</p>
+      } else if @is_basis_stale {
         <p class="alert danger" role="alert">{stale_basis}</p>
       } else if @is_stale and about is some(serial) {
         <p class="alert danger" role="alert">"{serial} has just been changed in another tab."</p>
@@ -119,4 +126,9 @@ pub view JobDialog(
       </footer>
     </form>
   </dialog.AlertDialog>
+}
+
+fn identities(about: Str?, others: [Text]) -> List<Identity> {
+  serials: List<Text> = if about is some(serial) { [Text(serial)] + others } else { others }
+  serials.filter_map(it => workshop.book.identity(it))
 }

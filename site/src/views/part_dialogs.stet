@@ -1,4 +1,6 @@
 // The dialogs that a part's screen can open.
+import widgets/toasts
+import ../rules/wording
 import ../workshop
 import ./dismantle_dialog { DeleteDialog, DismantleDialog, ScrapDialog }
 import ./slot_dialogs { FitDialog, RemoveDialog }
@@ -11,8 +13,21 @@ pub data Intent { serial: Text, step: Step }
 
 pub fn Intent.new(take serial: Text, step: Step) -> Intent { Intent { serial, step } }
 
+// It closes once its part is deleted, since the next part with that serial may be of any kind.
 pub view PartDialog(intent: Intent, on.close) {
-  part = workshop.register.parts.get(intent.serial) else return
+  var meant_for = workshop.book.identity(intent.serial)
+  live is_deleted = not (@meant_for is some(it) and workshop.book.still_has(it))
+
+  task close_once_deleted {
+    run while @is_deleted
+
+    toasts.show(wording.deleted(intent.serial), kind: :error)
+    on.close()
+  }
+
+  if @is_deleted { return }
+
+  part = workshop.register.parts[intent.serial]
 
   match intent.step {
     :test => <TestDialog key={part.serial} part={part} on.close={on.close()}/>

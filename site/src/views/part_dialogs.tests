@@ -94,6 +94,7 @@ test "a deleted part's dialog doesn't come back for the next part with its seria
   second = open_tab("/parts/X1")
   second.click("Delete")
   second.click("Delete it")
+  expect not second.is_visible("X1 has been deleted in another tab.")
   paste(second, kind, row)
   expect first.count(css("dialog")) == 0
   expect first.is_visible("X1 has been deleted in another tab.")
@@ -142,6 +143,7 @@ test "no dialog acts on a new part that has its deleted part's serial" {
       hear(tab, start, true)
       tab.click(opener)
       if opener == "Record a test" { tab.type("Output ripple (mV)", "5") }
+      if opener == "Replace P3" { tab.click("P2") }
       expect tab.is_enabled(accept)
 
       reused = deleted.after([:add(serial, kind, "")], stamp)
