@@ -98,3 +98,22 @@ test "a time that the clocks skipped is refused, and one that they repeated is t
   tab.click("Save the test")
   expect (tab.stored(:unsent, "register") else "").contains(`"at":"2026-11-01T05:30:00.000Z"`)
 }
+
+const check_year = "That time is before 2000. Check the year."
+
+test "a time before 2000 is refused, with a word about the year" {
+  set_time_limit(120s)
+  tab = testing_in("UTC")
+  tab.focus("Measured at")
+  for key in ["0", "1", "0", "5", "2", "7", "tab", "0", "9", "0", "0", "a"] { tab.press(key) }
+  expect tab.value("Measured at") == "0027-01-05T09:00"
+  expect_refusal(tab, check_year)
+  for typed in ["1927-01-05T09:00", "1999-12-31T23:59"] {
+    tab.type("Measured at", typed)
+    expect_refusal(tab, check_year)
+  }
+
+  tab.type("Measured at", "2000-01-01T00:00")
+  tab.click("Save the test")
+  expect tab.is_visible("Grade A on its latest test.")
+}
