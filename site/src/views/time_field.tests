@@ -1,8 +1,9 @@
 import clock { FakeClock }
 import test_tabs { BrowserTab, css, open_blank_tab, wait }
-import ../rules/fixtures { january }
+import ../rules/fixtures { earning, january, stamp }
+import ../rules/parts { Measurement, Test }
 import ../rules/register { Register }
-import ./scene { saved_text }
+import ./scene { open_at, saved_text }
 
 with test_tabs
 with Clock = FakeClock { ms: january(8, 12).ms() }
@@ -116,4 +117,33 @@ test "a time before 2000 is refused, with a word about the year" {
   tab.type("Measured at", "2000-01-01T00:00")
   tab.click("Save the test")
   expect tab.is_visible("Grade A on its latest test.")
+}
+
+test "in any zone, each time is either saved or refused with a reason" {
+  set_time_limit(120s)
+  tab = testing_in(each("Pacific/Kiritimati", "America/Los_Angeles"))
+  for year in [1, 99, 207, 999, 1000, 1969, 1999, 2000, 2026, 2028, 9999] {
+    for rest in ["01-01T00:00", "12-31T23:59"] {
+      saved = tab.stored(:unsent, "register")
+      tab.type("Measured at", "{year.zero_pad(4)}-{rest}")
+      if not 2000 <= year <= 2026 {
+        expect_refusal(tab, if year < 2000 { check_year } else { in_future })
+        continue
+      }
+
+      tab.click("Save the test")
+      expect tab.stored(:unsent, "register") != saved
+      tab.click("Record a test")
+      tab.type("Output ripple (mV)", "5")
+    }
+  }
+}
+
+test "a test that was saved with an earlier year stays" {
+  set_time_limit(120s)
+  var register = Register()
+  register.add("P2", :power)
+  measured = Measurement { ..earning(:power, :a), at: time.parse("1927-01-05T09:00:00Z") }
+  register.record("P2", Test { measured, stamp })
+  expect open_at("/parts/P2", register).texts(css("tbody tr")) == ["A 10 mV Jan 5, 1927, 9:00 AM"]
 }
