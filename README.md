@@ -65,6 +65,7 @@ aren't those of a real experiment. They're in kinds.stet and criteria.stet, in s
     moment, the one entered last is the later. The log stays in the order of entry.
   - A time that's in the future, is incomplete or doesn't exist is refused. That includes one that
     the clocks skip in spring. One that they repeat in autumn means the first of the two.
+  - So is a time before 2000, and the dialog says to check the year. Tests that are already saved stay.
   - **An assembly's test is void if it was measured before the assembly last changed,** however late
     it's entered. Building a module counts as a change. The dialog warns of it, and the test is
     saved as void. The ticket doesn't mention this, but the brief's rule on replacing calls for it.

@@ -3,7 +3,10 @@ import locale
 import time { Date, TimeOfDay }
 import ../rules/wording
 
-pub type Timing = blank | at(Moment) | incomplete | skipped | future
+// An earlier year is a slip, such as 27 for 2027.
+const first_year = 2000
+
+pub type Timing = blank | at(Moment) | incomplete | skipped | early | future
 
 pub fn Timing.moment(self) -> Moment? {
   if self is :at(moment) { moment } else { none }
@@ -16,6 +19,7 @@ pub fn Timing.problem(self) -> Text? {
     :incomplete =>
       "That date and time is incomplete, or doesn't exist. Finish it, or clear all of it."
     :skipped => "That time doesn't exist, since the clocks went forward."
+    :early => "That time is before {first_year}. Check the year."
     :future => wording.refusal(:future_time)
   }
 }
@@ -25,6 +29,7 @@ fn read_timing(typed: Str, now: Moment) -> Timing {
   (day_text, some(time_text)) = typed.cut('T') else return :incomplete
   (some(day), some(of_day)) =
     (Date.parse(day_text), TimeOfDay.parse(time_text)) else return :incomplete
+  if day.year < first_year { return :early }
   at = locale.moment_at(day, of_day) else panic("a browser knows its own time zone")
   if at > now { return :future }
 

@@ -91,7 +91,7 @@ test "a time that the clocks skipped is refused, and one that they repeated is t
   expect_refusal(tab, in_future)
   tab.type("Measured at", "2026-03-08T02:30")
   expect_refusal(tab, "That time doesn't exist, since the clocks went forward.")
-  for typed in ["0001-01-01T00:00", "2026-03-08T01:59", "2026-03-08T03:00", "2026-11-01T01:30"] {
+  for typed in ["2000-01-01T00:00", "2026-03-08T01:59", "2026-03-08T03:00", "2026-11-01T01:30"] {
     tab.type("Measured at", typed)
     expect tab.is_enabled("Save the test")
   }
