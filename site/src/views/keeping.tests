@@ -324,3 +324,31 @@ test "jobs that can't be saved can be downloaded" {
     it => tab.downloads()[0].text().contains(it)
   )
 }
+
+const not_restored = "Another tab has changed the register, so nothing was restored. Try again."
+
+fn paste_sensor(tab: BrowserTab, serial: Str) {
+  tab.click("Paste rows")
+  tab.type("Rows", "{serial},0.5,300")
+  tab.click("Record them")
+}
+
+test "a backup of a tab's own last save isn't silently passed over for another tab's work" {
+  set_time_limit(120s)
+  first = open_at("/parts", Register())
+  paste_sensor(first, "S1")
+  backup = backup_of(first)
+  first.visit("/parts/S1")
+  first.set_storage_full(true)
+  first.click("Scrap")
+  first.click("Scrap it")
+  first.set_storage_full(false)
+  paste_sensor(open_tab("/parts"), "S2")
+
+  choose_backup(first, backup)
+  first.click("Replace it")
+  expect first.is_visible(not_restored)
+  for serial in ["S1", "S2"] {
+    expect open_tab("/parts/{serial}").texts(css(".facts dd"))[0] == "In stock"
+  }
+}
