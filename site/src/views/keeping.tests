@@ -352,3 +352,63 @@ test "a backup of a tab's own last save isn't silently passed over for another t
     expect open_tab("/parts/{serial}").texts(css(".facts dd"))[0] == "In stock"
   }
 }
+
+const not_saved = "The backup is showing, but it wasn't saved in this browser."
+
+fn with_sensor(serial: Str) -> Register {
+  var register = Register()
+  register.add(serial, :sensor)
+  register
+}
+
+test "a backup is either showing and saved, or the page says that it isn't" {
+  set_time_limit(120s)
+  (own, theirs) = (with_sensor("OWN"), saved_text(with_sensor("THEIRS")))
+  (has_failed, other_tab, is_full) = each(
+    (true, "saves", false),
+    (true, "saves unheard", false),
+    (true, "saves", true),
+    (true, "idles", false),
+    (true, "idles", true),
+    (false, "saves", false),
+    (false, "saves unheard", false),
+    (false, "idles", true),
+  )
+  backup = each(saved_text(own), theirs, saved_text(with_sensor("THIRD")))
+  tab = open_at("/parts/OWN", own)
+  if has_failed {
+    tab.set_storage_full(true)
+    tab.click("Scrap")
+    tab.click("Scrap it")
+    tab.set_storage_full(false)
+  }
+
+  if other_tab != "idles" {
+    tab.store(:unsent, "register", theirs, is_heard: other_tab == "saves")
+  }
+
+  tab.set_storage_full(is_full)
+  choose_backup(tab, backup)
+  tab.click("Replace it")
+
+  is_told = tab.is_visible(not_restored) or tab.is_visible(not_saved)
+  has_unseen_work = has_failed and other_tab != "idles"
+  if has_unseen_work { expect tab.stored(:unsent, "register") == theirs }
+  if not has_unseen_work and not is_full { expect not is_told }
+  if not is_told { expect tab.stored(:unsent, "register") == backup }
+  if not tab.is_visible(not_restored) { expect backup_of(tab) == backup }
+}
+
+test "an empty register is started even if that's what a tab whose save failed had last saved" {
+  set_time_limit(120s)
+  tab = open_at("/parts", Register())
+  tab.set_storage_full(true)
+  paste_sensor(tab, "S1")
+  tab.set_storage_full(false)
+  tab.store(:unsent, "register", saved_text(with_sensor("THEIRS")))
+  tab.click("Workshop")
+  tab.click("Start an empty register")
+  tab.click("Replace it")
+  expect tab.stored(:unsent, "register") == saved_text(Register())
+  expect backup_of(tab) == saved_text(Register())
+}
