@@ -40,7 +40,7 @@ affects, and then repair it, swap it or dismantle it.
 The register is kept only in this browser, which allows about 5 MB. One of 4,900 parts and 2,400 log
 entries took 1.9 MB. If a save fails, the page says so and offers the unsaved work as a download. If
 another tab saves meanwhile, the first doesn't see that work, and can't save its own or a restored
-backup.
+backup. The other tab's work is kept, and the page says that the backup wasn't restored or wasn't saved.
 
 ## What was decided
 

@@ -40,7 +40,8 @@ pub data StaleBasis {}
 // use again.
 pub data Deleted { serial: Text }
 
-// A restore fails with this if it would undo something other than what was agreed to.
+// A restore fails with this if it would undo something that wasn't agreed to, such as another tab's
+// work.
 pub data UnagreedUndoing {}
 
 live store = storage.slot(
@@ -170,6 +171,11 @@ fn Stored.undone_by(self, backup: Saved) -> Undoing {
 pub fn replace_with(saved: Saved, agreed: Undoing?) {
   if agreed is some(undoing) {
     @store.change(stored => stored.restore(saved, undoing))
+
+    // After a failed save, a backup of this tab's last good one leaves the slot nothing to write,
+    // and it then takes what another tab has saved. This makes it do so now, to find that out.
+    @store.read_again()
+    if @store.value != :sound(saved) { fail UnagreedUndoing {} }
   } else {
     @store.set(:sound(saved))
   }

@@ -107,6 +107,10 @@ action swap_for(saved: Saved, description: Text, undoing: Undoing? = none) {
       return
     }
 
+    if undoing is not none and workshop.has_save_failed {
+      toasts.show("The backup is showing, but it wasn't saved in this browser.", kind: :error)
+    }
+
     menus.close_popover()
     router.push("/")
   }

@@ -209,6 +209,7 @@ test "an old backup has the standard criteria, and a new one carries its own to 
   choose_backup(tab, old_backup)
   expect question(tab) == erasing
   tab.click("Replace it")
+  expect not tab.is_visible(not_restored) and not tab.is_visible(not_saved)
   tab.visit("/parts/M-001")
   expect tab.texts(css(".verdict")) == ["Grade A on its latest test."]
   record_test(tab, "A1", "Leakage current (µA)", "0.9")
