@@ -129,6 +129,6 @@ pub view JobDialog(
 }
 
 fn identities(about: Str?, others: [Text]) -> List<Identity> {
-  serials: List<Text> = if about is some(serial) { [Text(serial)] + others } else { others }
+  serials: List<Text> = if about is some(serial) { [Text(serial)] + others } else { copy others }
   serials.filter_map(it => workshop.book.identity(it))
 }
