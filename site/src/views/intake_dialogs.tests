@@ -5,7 +5,7 @@ import ../rules/fixtures {
 import ../rules/grades { Grade }
 import ../rules/register { Register }
 import ../workshop
-import ./scene { one_module, open_at, record_test, saved_text, scene }
+import ./scene { one_module, open_at, record_test, saved_text, scan, scene }
 
 with test_tabs
 
@@ -19,6 +19,14 @@ test "a part gets the next number, unless it's given a serial that's free" {
   tab.type("Its serial", "")
   tab.click("Register SUP-001")
   expect tab.texts(css("h1")) == ["Support SUP-001"]
+}
+
+test "a scan after one that's refused registers its own serial" {
+  set_time_limit(120s)
+  tab = open_at("/parts", one_module())
+  tab.click("Register a part")
+  for label in ["A1", "A2", "A9"] { scan(tab, label) }
+  expect tab.texts(css("h1")) == ["Sensor A9"]
 }
 
 test "pasted rows are recorded only once they're all good" {
