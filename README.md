@@ -35,6 +35,7 @@ affects, and then repair it, swap it or dismantle it.
   - In "Build a module", a scan replaces the serial, even if one of the lists has the focus. So
     letters don't pick from a closed list. A click selects the whole serial, as it does in the finder
     after a miss, so use the arrow keys to change just a part of it.
+  - In "Register a part", a serial that's refused is left selected too.
 - **Workshop** takes your name, and downloads or restores a backup.
 
 The register is kept only in this browser, which allows about 5 MB. One of 4,900 parts and 2,400 log

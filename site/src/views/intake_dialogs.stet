@@ -7,6 +7,7 @@ import ../rules/parts { tidy_serial }
 import ../rules/wording
 import ../workshop { Basis }
 import ./job_dialog { JobDialog }
+import ./scanning { select_text }
 
 const most_problems_shown = 5
 
@@ -42,7 +43,14 @@ pub view AddDialog(on.close) {
     <KindAndBatch/>
     <label>
       "Its serial"
-      <input aria-label="Its serial" autofocus placeholder={@suggested} value={edit @typed}/>
+      <input
+        id="new-serial"
+        aria-label="Its serial"
+        autofocus
+        placeholder={@suggested}
+        value={edit @typed}
+        on.keydown.enter={select_text("new-serial")}
+      />
       <small>"Scan or type it, or leave this blank for the next number."</small>
     </label>
   </JobDialog>
