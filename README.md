@@ -41,7 +41,8 @@ affects, and then repair it, swap it or dismantle it.
 The register is kept only in this browser, which allows about 5 MB. One of 4,900 parts and 2,400 log
 entries took 1.9 MB. If a save fails, the page says so and offers the unsaved work as a download. If
 another tab saves meanwhile, the first doesn't see that work, and can't save its own or a restored
-backup. The other tab's work is kept, and the page says that the backup wasn't restored or wasn't saved.
+backup. The other tab's work is kept, and the page says that the backup wasn't restored or wasn't
+saved.
 
 ## What was decided
 
@@ -66,7 +67,7 @@ aren't those of a real experiment. They're in kinds.stet and criteria.stet, in s
     moment, the one entered last is the later. The log stays in the order of entry.
   - A time that's in the future, is incomplete or doesn't exist is refused. That includes one that
     the clocks skip in spring. One that they repeat in autumn means the first of the two.
-  - So is a time before 2000, and the dialog says to check the year. Tests that are already saved stay.
+  - A time before 2000 is refused too, with a word about the year. Tests that are already saved stay.
   - **An assembly's test is void if it was measured before the assembly last changed,** however late
     it's entered. Building a module counts as a change. The dialog warns of it, and the test is
     saved as void. The ticket doesn't mention this, but the brief's rule on replacing calls for it.
@@ -74,10 +75,11 @@ aren't those of a real experiment. They're in kinds.stet and criteria.stet, in s
     says when each assembly last changed.
 - The **grades** are A, B, C, pending and failed, in that order. Each measurement counts by its latest
   valid reading, and one exactly on a limit earns that grade. With no valid reading, a required one is
-  pending, and an optional one is ignored. A part's own grade is the worst of these, and an assembly
-  with an empty slot is pending at best.
-  - An optional measurement whose latest reading is **void and past the limit** is missing, like a
-    required one, even if the test was entered as void. That's a void reading's only effect on a grade.
+  pending. A part's own grade is the worst of these, and an assembly with an empty slot is pending at
+  best.
+  - An **optional** measurement is ignored if it has no reading, or its latest is a void pass. If its
+    latest is void and past the limit, it's missing like a required one, even if the test was entered
+    as void. That's a void reading's only effect on a grade.
 - A part's screen and "Needs attention" **name the measurements** that fail or are missing. They never
   put a failure down to a retest, since a change of limits may have caused it.
 - **Changing the criteria** regrades every part from its readings, one kind's criteria at a time.
@@ -310,6 +312,8 @@ swaps in another register, so an older one can undo gluing and bring back void t
 **Saving.** The page saves in only three ways: it does jobs, changes a setting, or swaps in another
 register, as a backup or a fresh start does. It's proved that it asks before each swap, that doing
 jobs changes the book by those jobs alone, and that no job changes a register that can't be read.
+Nor is a job done once a part that its dialog names is no longer the same one, though telling a part
+from a later one with its serial, and that each dialog names its part, are only tested.
 The proof stops at the short functions in workshop.stet that turn the result into text and hand it
 to the browser, which are tested.
 
@@ -330,9 +334,9 @@ is also what a backup then gives. Jobs are refused until you agree to replace it
   A browser has no lock on its storage, so if two tabs save within a few milliseconds, one job may
   be lost.
 - What a scan and Enter do in each dialog, wherever the focus is.
-- The other findings, the count of finished positions, reading pasted rows and their headings,
-  and that a backup reads
-  back, including one from before there were criteria or times.
+- That a deleted part's dialog closes, and that a restore which doesn't take says so.
+- The other findings, the count of finished positions, reading pasted rows and their headings, and
+  that a backup reads back, including one from before there were criteria or times.
 - Everything that the screens show, and that each button asks for the right job, in Chromium and in
   Stet's simulated browser.
 
@@ -343,7 +347,7 @@ plan_rules.stet say what a job and a plan have to get right, and are used only b
 planner.stet makes the plan from the stock in shelf.stet. intake.stet and restoring.stet say what
 pasted rows and a backup would undo. criteria.stet has the measurements, drafts.stet reads them from
 the form, and revising.stet previews and makes a change. site/src/workshop.stet has the saved
-register, and site/src/views has the screens.
+register, and site/src/views has the screens, with scanning.stet for a scanner's keys.
 
 The page uses Stet's look, data tables, pagination, dialogs, toasts, tooltips, popover, combobox,
 file button and icons. These parts might have fitted, and were left out:
