@@ -1,31 +1,25 @@
 import test_tabs { BrowserTab, css, open_tab }
 import ./rules/register { Register }
 import ./views/scene { open_at, scene }
+import ./views/steps { record_rows }
 
 with test_tabs
-
-fn paste(tab: BrowserTab, kind: Str, rows: Str) {
-  tab.click("Paste rows")
-  tab.type("Kind of part", kind)
-  tab.type("Rows", rows)
-  tab.click("Record them")
-}
 
 test "a new workshop gets from loose parts to a mounted module" {
   set_time_limit(120s)
   tab = open_at("/", Register())
   tab.click("Register parts")
-  paste(tab, "Support", "WEDGE")
-  paste(tab, "Sensor", "S1,0.4,300\nS2,2,304\nS3,2,340\nS4,1.2,306\nS5,2.5,310")
-  paste(tab, "Readout board", "R1,0.05\nR2,0.3")
-  paste(tab, "Power board", "P1,15")
+  record_rows(tab, "Support", "WEDGE")
+  record_rows(tab, "Sensor", "S1,0.4,300\nS2,2,304\nS3,2,340\nS4,1.2,306\nS5,2.5,310")
+  record_rows(tab, "Readout board", "R1,0.05\nR2,0.3")
+  record_rows(tab, "Power board", "P1,15")
 
   // S1 would complete a set, but it's grade A and the inner ring has nothing yet.
   tab.click("Bench")
   expect tab.count(css(".kit")) == 0
   expect tab.is_visible("The inner ring is 1 set short, so grade A sensors are held for it.")
   tab.click("Parts")
-  paste(tab, "Sensor", "S6,1.4,300")
+  record_rows(tab, "Sensor", "S6,1.4,300")
 
   tab.click("Bench")
   expect tab.is_visible("Set 1 · Middle ring") and tab.is_visible("Grade B · 300–310 V")

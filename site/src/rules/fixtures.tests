@@ -1,8 +1,10 @@
 // Short ways for a test to stock a register.
+import json
 import time
 import ./criteria { Gauge }
 import ./grades { Grade, Limits, Reading }
 import ./kinds { Kind }
+import ./logbook { Logbook }
 import ./parts { Measurement, Stamp, Test, Volts, readings_of }
 import ./register { Register }
 
@@ -90,4 +92,17 @@ pub fn full_support() -> Register {
 
   retest(edit register, "SUP", :a)
   register
+}
+
+pub fn with_sensor(serial: Str) -> Register {
+  var register = Register()
+  register.add(serial, :sensor)
+  register
+}
+
+// Returns a book with this register and an empty log. Only logbook.stet can build a Logbook, so
+// that nothing changes a register without an entry, and a test has to read one as if it had been
+// saved.
+pub fn book_of(register: Register) -> Logbook {
+  json.decode<Logbook>(json.fill(`{"register": ?}`, register))
 }

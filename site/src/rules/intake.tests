@@ -1,6 +1,5 @@
-import json
 import random
-import ./fixtures { bow, breakdown, flatness, full_support, give, stamp }
+import ./fixtures { book_of, bow, breakdown, flatness, full_support, give, stamp }
 import ./logbook { Logbook }
 
 test "rows can be separated by tabs, semicolons or commas" {
@@ -75,8 +74,7 @@ test "a paste with good rows among bad ones can be done, and each row is read or
   text =
     rows.map(row => serials[Int(row.0) % serials.size] + rests[Int(row.1) % rests.size]).join("\n")
   intake = read_rows(register, kind, "", text)
-  done =
-    json.decode<Logbook>(json.fill(`{"register": ?}`, register)).after(intake.jobs, fixtures.stamp)
+  done = book_of(register).after(intake.jobs, fixtures.stamp)
   expect Set.of(done.entries.map(entry => entry.serials[0])).size + intake.problems.size
     == rows.size
 }

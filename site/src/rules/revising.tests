@@ -1,13 +1,7 @@
-import json
 import random
 import ./drawn { drawn_workshop }
-import ./fixtures { breakdown, full_support, measure, retest, stamp }
+import ./fixtures { book_of, breakdown, full_support, measure, retest, stamp }
 import ./grades { Figure, Limits, Reading }
-import ./logbook { Logbook }
-
-fn book_of(register: Register) -> Logbook {
-  json.decode<Logbook>(json.fill(`{"register": ?}`, register))
-}
 
 fn with_limits(register: Register, kind: Kind, limits: Limits) -> Revision {
   propose(register, kind, [Gauge { ..register.criteria.of(kind)[0], limits }])

@@ -1,14 +1,11 @@
 import test_tabs { BrowserTab, css }
 import ../rules/fixtures { breakdown, flatness, give, measure, retest, stamp, stock }
 import ./scene { one_module, open_at, scene }
+import ./steps { record_reading }
 
 with test_tabs
 
-fn test_support(tab: BrowserTab, kelvin: Str) {
-  tab.click("Record a test")
-  tab.type("Temperature rise (K)", kelvin)
-  tab.click("Save the test")
-}
+const temperature = "Temperature rise (K)"
 
 test "each kind of trouble is listed, with failures first" {
   var register = scene()
@@ -56,7 +53,7 @@ test "a module that's left over is kept for a failed support, until that passes"
   expect tab.count(css(".agenda button")) == 0 and not tab.is_visible("Go to the bench")
 
   tab.visit("/parts/SUP-1")
-  test_support(tab, "4")
+  record_reading(tab, temperature, "4")
   tab.click("Detector")
   expect tab.texts(css(".placement")) == ["A M-001 → SUP-1, inner position 1 Mount"]
   expect tab.count(css(".kept")) == 0
@@ -66,7 +63,7 @@ test "a failed support that's dismantled is still a failure, until it passes a t
   var register = one_module()
   register.fit("M-001", "SUP-1", 0, stamp.at)
   tab = open_at("/parts/SUP-1", register)
-  test_support(tab, "24")
+  record_reading(tab, temperature, "24")
   tab.click("Dismantle")
   expect tab.is_visible(
     "The modules come off whole, but the support counts as failed until it passes a test."
@@ -91,7 +88,7 @@ test "a failed support that's dismantled is still a failure, until it passes a t
     "That reading is void, but the support counts as failed until it has a good one.",
   ]
 
-  test_support(tab, "4")
+  record_reading(tab, temperature, "4")
   expect tab.count(css(".failure")) == 0
   tab.click("Detector")
   expect tab.is_visible("No assembly needs attention.")
@@ -102,7 +99,7 @@ test "a failed support is still a failure after a module is fitted by hand and t
   var register = one_module()
   register.add("SUP-2", :support)
   tab = open_at("/parts/SUP-1", register)
-  test_support(tab, "24")
+  record_reading(tab, temperature, "24")
   tab.click("Fit outer position 4")
   tab.click("M-001")
   tab.click("Bolt it on")

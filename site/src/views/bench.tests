@@ -1,9 +1,8 @@
 import test_tabs { css, open_tab }
 import ../rules/fixtures { retest, stamp, stock }
 import ../rules/register { Register }
-import ./scene {
-  lacking_a_sensor, one_module, open_at, record_test, saved_text, scan, scene, tab_to,
-}
+import ./scene { lacking_a_sensor, one_module, open_at, saved_text, scene }
+import ./steps { record_test, scan, tab_to }
 
 with test_tabs
 

@@ -2,7 +2,8 @@ import test_tabs { BrowserTab, css }
 import ../rules/criteria { Gauge }
 import ../rules/fixtures { flatness, give, measure, stamp }
 import ../rules/register { Register }
-import ./scene { measured_module, open_at, record_test, saved_text }
+import ./scene { measured_module, open_at, saved_text }
+import ./steps { record_test }
 
 with test_tabs
 

@@ -1,6 +1,7 @@
 import test_tabs { BrowserTab, css }
 import ../rules/register { Register }
-import ./scene { open_at, scan }
+import ./scene { open_at }
+import ./steps { scan }
 
 with test_tabs
 

@@ -5,7 +5,8 @@ import ../rules/fixtures {
 import ../rules/grades { Grade }
 import ../rules/register { Register }
 import ../workshop
-import ./scene { one_module, open_at, record_test, saved_text, scan, scene }
+import ./scene { one_module, open_at, saved_text, scene }
+import ./steps { paste_rows, record_test, scan }
 
 with test_tabs
 
@@ -57,9 +58,7 @@ const tick = "These are new readings"
 
 fn pasting(register: Register, kind: Str, rows: Str) -> BrowserTab {
   tab = open_at("/parts", register)
-  tab.click("Paste rows")
-  tab.type("Kind of part", kind)
-  tab.paste("Rows", rows)
+  paste_rows(tab, kind, rows)
   tab
 }
 

@@ -1,17 +1,16 @@
 import test_tabs { BrowserTab, css, wait }
 import ../rules/fixtures { stock }
 import ../rules/register { Register }
-import ./scene { one_module, open_at, saved_text, scan, scene, tab_to }
+import ./scene { one_module, open_at, saved_text, scene }
+import ./steps { accept_button, scan, tab_to }
 
 with test_tabs
-
-const accept = css("dialog footer button:last-child")
 
 // Opens a dialog afresh, and moves its focus on by some presses of Tab.
 fn ready(tab: BrowserTab, opener: Str, moves: Int) {
   while tab.count(css("dialog")) > 0 { tab.press("escape") }
   tab.click(opener)
-  expect tab.is_enabled(accept)
+  expect tab.is_enabled(accept_button)
   for _ in 0..moves { tab.press("tab") }
 }
 
@@ -32,7 +31,7 @@ test "wherever the focus is, a scan does no job, and Enter does it only on its b
   saved = saved_text(scene())
   for moves in 0..20 {
     ready(tab, opener, moves)
-    is_last = tab.is_focused(accept)
+    is_last = tab.is_focused(accept_button)
     if not is_last {
       tab.press("enter")
       expect tab.stored(:unsent, "register") == saved
@@ -45,7 +44,7 @@ test "wherever the focus is, a scan does no job, and Enter does it only on its b
   }
 
   ready(tab, opener, 0)
-  tab_to(tab, accept)
+  tab_to(tab, accept_button)
   tab.press("enter")
   expect tab.stored(:unsent, "register") != saved
 }
@@ -112,13 +111,13 @@ test "whatever was clicked or scanned before, a scan chooses just the part with 
     match before {
       "heading" => tab.click(css("dialog h2"))
       "part" => tab.click("A50")
-      "button" => if tab.is_enabled(accept) { tab.focus(accept) }
+      "button" => if tab.is_enabled(accept_button) { tab.focus(accept_button) }
       else => {}
     }
 
     scan(tab, label)
     for serial in ["A5", "A50", "XA5"] { expect tab.is_checked(serial) == (expected == serial) }
-    expect tab.is_enabled(accept) == (expected is not none)
+    expect tab.is_enabled(accept_button) == (expected is not none)
     expect tab.count(css("dialog [role=alert]")) == Int(expected is none)
   }
 
@@ -136,7 +135,7 @@ test "whatever was clicked or scanned before, a scan is the whole of a module's 
       "heading" => tab.click(css("dialog h2"))
       "field" => tab.click("Module serial")
       "select" => tab.focus("Sensor 1")
-      "refusal" => if label != "M2" { tab.click(accept) }
+      "refusal" => if label != "M2" { tab.click(accept_button) }
       else => {}
     }
 

@@ -1,24 +1,20 @@
 import json
 import test_tabs { BrowserTab, css, open_tab, wait }
-import ../rules/fixtures { january, stamp, stock }
+import ../rules/fixtures { january, stamp, stock, with_sensor }
 import ../rules/salvage
 import ../rules/register { Register }
-import ./scene {
-  backup_of, choose_backup, old_backup, one_module, open_at, record_test, saved_text, scene,
-  undated_backup,
-}
+import ./scene { old_backup, one_module, open_at, open_saved, saved_text, scene, undated_backup }
+import ./steps { backup_of, choose_backup, record_rows, record_test, restoring }
 
 with test_tabs
 
-fn backup_of_scene() -> Text { backup_of(open_at("/log", scene())) }
-
-fn restoring(text: Str) -> BrowserTab {
-  tab = open_tab("/", browser: "another")
-  choose_backup(tab, text)
-  tab
-}
-
 const erasing = "All of its parts, tests and history will be erased from this browser. Download a backup first if you need them."
+
+const not_restored = "Another tab has changed the register, so nothing was restored. Try again."
+
+const not_saved = "The backup is showing, but it wasn't saved in this browser."
+
+fn backup_of_scene() -> Text { backup_of(open_at("/log", scene())) }
 
 fn question(tab: BrowserTab) -> Text { tab.texts(css("dialog p")).join(" ") }
 
@@ -102,7 +98,7 @@ test "a yes doesn't free a part that another tab has used up since the question 
   tab.store(:unsent, "register", saved_text(register), is_heard: each(true, false))
   tab.click("Replace it")
   expect tab.stored(:unsent, "register") == saved_text(register)
-  expect tab.is_visible("Another tab has changed the register, so nothing was restored. Try again.")
+  expect tab.is_visible(not_restored)
 
   tab.type(css("input[type=file]"), "backup.json")
   expect question(tab)
@@ -135,7 +131,7 @@ test "a restore says nothing of the example's parts or its log" {
   var backup = Register()
   stock(edit backup, "S-083", :sensor, :a)
   expect workshop.the_example().book.register.part("S-083").holder() == "M-006"
-  tab = if each(true, false) { open_tab("/log") } else { open_unreadable("/log") }
+  tab = if each(true, false) { open_tab("/log") } else { open_saved("/log", "damaged") }
   choose_backup(tab, saved_text(backup))
   expect question(tab) == erasing
   tab.click("Replace it")
@@ -183,9 +179,7 @@ test "settings that were saved before are still read" {
 }
 
 test "a register that was saved before there were criteria grades as it did, and can be added to" {
-  tab = open_tab("/nowhere")
-  tab.store(:unsent, "register", old_backup)
-  tab.visit("/parts/A4")
+  tab = open_saved("/parts/A4", old_backup)
   expect tab.texts(css(".result")) == ["A 0.50 µA at 300 V Edge chip"]
   expect tab.texts(css(".facts .part")) == ["A M-001"]
   tab.click("Record a test")
@@ -241,13 +235,6 @@ test "the log has the technician's name" {
   expect tab.has_text(css(".history"), "· Lise")
 }
 
-fn open_unreadable(path: Str, text: Str = "damaged") -> BrowserTab {
-  tab = open_tab("/nowhere")
-  tab.store(:unsent, "register", text)
-  tab.visit(path)
-  tab
-}
-
 test "a saved register that can't be read can still be rescued" {
   tab = open_tab("/log")
   tab.store(:unsent, "register", "damaged")
@@ -257,7 +244,7 @@ test "a saved register that can't be read can still be rescued" {
 }
 
 test "a job on the example isn't saved over a register that can't be read" {
-  tab = open_unreadable("/parts")
+  tab = open_saved("/parts", "damaged")
   tab.click("Register a part")
   tab.press_in("Its serial", "enter")
   expect tab.stored(:unsent, "register") == "damaged"
@@ -267,7 +254,7 @@ test "a job on the example isn't saved over a register that can't be read" {
 }
 
 test "a backup of a register that can't be read is what was saved, and not the example" {
-  tab = open_unreadable("/log")
+  tab = open_saved("/log", "damaged")
   tab.click("Workshop")
   tab.click("Download a backup")
   expect tab.downloads()[0].text() == "damaged"
@@ -281,7 +268,7 @@ test "whatever is tried, text that can't be read stays saved and on offer until 
     sound.replace(`["M2-S1",`, `["M1-S1",`),
     sound.replace(`"readout"`, `"a kind from a later version"`),
   )
-  tab = open_unreadable("/parts/M-006", text)
+  tab = open_saved("/parts/M-006", text)
   for (path, opener, accept) in [
     ("/parts/M-006", "Remove S-083", "Remove it"),
     ("/parts/M-006", "Dismantle", "Dismantle it"),
@@ -304,7 +291,7 @@ test "whatever is tried, text that can't be read stays saved and on offer until 
 // The Parts screen moves this test to Chromium, whose 5 MB has no room for a second copy.
 test "a large register that can't be read can still be replaced" {
   set_time_limit(120s)
-  tab = open_unreadable("/parts", "x".repeat(3_000_000))
+  tab = open_saved("/parts", "x".repeat(3_000_000))
   tab.click("Workshop")
   tab.click("Start an empty register")
   tab.click("Replace it")
@@ -326,25 +313,17 @@ test "jobs that can't be saved can be downloaded" {
   )
 }
 
-const not_restored = "Another tab has changed the register, so nothing was restored. Try again."
-
-fn paste_sensor(tab: BrowserTab, serial: Str) {
-  tab.click("Paste rows")
-  tab.type("Rows", "{serial},0.5,300")
-  tab.click("Record them")
-}
-
 test "a backup of a tab's own last save isn't silently passed over for another tab's work" {
   set_time_limit(120s)
   first = open_at("/parts", Register())
-  paste_sensor(first, "S1")
+  record_rows(first, "Sensor", "S1,0.5,300")
   backup = backup_of(first)
   first.visit("/parts/S1")
   first.set_storage_full(true)
   first.click("Scrap")
   first.click("Scrap it")
   first.set_storage_full(false)
-  paste_sensor(open_tab("/parts"), "S2")
+  record_rows(open_tab("/parts"), "Sensor", "S2,0.5,300")
 
   choose_backup(first, backup)
   first.click("Replace it")
@@ -352,14 +331,6 @@ test "a backup of a tab's own last save isn't silently passed over for another t
   for serial in ["S1", "S2"] {
     expect open_tab("/parts/{serial}").texts(css(".facts dd"))[0] == "In stock"
   }
-}
-
-const not_saved = "The backup is showing, but it wasn't saved in this browser."
-
-fn with_sensor(serial: Str) -> Register {
-  var register = Register()
-  register.add(serial, :sensor)
-  register
 }
 
 test "a backup is either showing and saved, or the page says that it isn't" {
@@ -404,7 +375,7 @@ test "an empty register is started even if that's what a tab whose save failed h
   set_time_limit(120s)
   tab = open_at("/parts", Register())
   tab.set_storage_full(true)
-  paste_sensor(tab, "S1")
+  record_rows(tab, "Sensor", "S1,0.5,300")
   tab.set_storage_full(false)
   tab.store(:unsent, "register", saved_text(with_sensor("THEIRS")))
   tab.click("Workshop")

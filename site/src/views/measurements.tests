@@ -1,20 +1,15 @@
 import clock { FakeClock }
 import test_tabs { BrowserTab, css, open_tab }
 import ../rules/criteria { Gauge }
-import ../rules/fixtures { bow, breakdown, give, january, measure, stock }
+import ../rules/fixtures { bow, breakdown, give, january, measure, stock, with_sensor }
 import ../rules/register { Register }
-import ./scene { backup_of, choose_backup, measured_module, open_at, record_test, undated_backup }
+import ./scene { measured_module, open_at, undated_backup }
+import ./steps { backup_of, paste_rows, record_test, restoring }
 
 with test_tabs
 with Clock = FakeClock { ms: january(8, 12).ms() }
 
 const leakage = "Leakage current (µA)"
-
-fn with_sensor(serial: Str) -> Register {
-  var register = Register()
-  register.add(serial, :sensor)
-  register
-}
 
 // Fills in a sensor's test. `when` is a day of January and a time, as in "05T09:00", or is blank.
 fn fill(tab: BrowserTab, reading: Str, when: Str, volts: Str = "300") {
@@ -32,8 +27,7 @@ fn enter(tab: BrowserTab, reading: Str, when: Str, volts: Str = "300") {
 fn grade(tab: BrowserTab) -> Text { tab.texts(css(".emblem")).join("") }
 
 fn restored(backup: Str) -> BrowserTab {
-  tab = open_tab("/log", browser: "another")
-  choose_backup(tab, backup)
+  tab = restoring(backup)
   tab.click("Replace it")
   tab
 }
@@ -132,8 +126,7 @@ test "a pasted row is measured when it's pasted" {
   tab = open_at("/parts/S4", with_sensor("S4"))
   enter(tab, "9", "06T09:00")
   tab.click("Parts")
-  tab.click("Paste rows")
-  tab.paste("Rows", "S4,0.5,300")
+  paste_rows(tab, "Sensor", "S4,0.5,300")
   expect tab.is_disabled("Record them")
   tab.click("These are new readings")
   tab.click("Record them")

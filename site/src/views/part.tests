@@ -1,10 +1,8 @@
-import json
 import test_tabs { css, open_blank_tab }
 import ../rules/fixtures { earning, january, retest, stamp }
 import ../rules/logbook { Job, Logbook }
 import ../rules/parts { Measurement, Stamp }
-import ../workshop { Saved }
-import ./scene { open_at, scene }
+import ./scene { book_text, open_at, scene }
 
 with test_tabs
 
@@ -47,7 +45,7 @@ test "the tests and the log say when each was measured, in the reader's time zon
   tab = open_blank_tab()
   tab.set_time_zone("Asia/Tokyo")
   tab.visit("/nowhere")
-  tab.store(:unsent, "register", json.encode(Saved { book }))
+  tab.store(:unsent, "register", book_text(book))
   tab.visit("/parts/P")
   expect tab.texts(css("tbody tr"))
     == ["B 20 mV Jan 8, 2027, 9:00 PM", "B 20 mV Vendor's Jan 6, 2027, 5:30 AM"]

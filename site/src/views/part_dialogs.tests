@@ -1,11 +1,10 @@
-import json
 import test_tabs { BrowserTab, css, open_tab }
-import ../rules/fixtures { earning, stamp }
+import ../rules/fixtures { book_of, earning, stamp }
 import ../rules/kinds { Kind }
 import ../rules/logbook { Job, Logbook }
 import ../rules/register { Register }
-import ../workshop { Saved }
-import ./scene { one_module, open_at, scene }
+import ./scene { book_text, one_module, open_at, scene }
+import ./steps { accept_button, record_rows }
 
 with test_tabs
 
@@ -56,28 +55,21 @@ test "a part's dialog goes ahead just if the part and what's in it are as they w
     ("PB", "Scrap", "PB"),
     ("PB", "Delete", "PB"),
   )
-  start = json.decode<Logbook>(json.fill(`{"register": ?}`, scene()))
+  start = book_of(scene())
   tab = open_at("/parts/{screen}", scene())
   for jobs in jobs_in_another_tab {
-    tab.store(:unsent, "register", json.encode(Saved { book: start }))
+    tab.store(:unsent, "register", book_text(start))
     tab.click(opener)
     if opener == "Record a test" { tab.type("Noise (e⁻)", "600") }
     changed = start.after(jobs, stamp)
-    tab.store(:unsent, "register", json.encode(Saved { book: changed }))
+    tab.store(:unsent, "register", book_text(changed))
 
     // A part that's been taken out and put back has changed too, so this looks after the first job.
     (was, now) = (start.register, start.after(jobs[..1], stamp).register)
     is_same = now.part(serial) == was.part(serial) and now.contents(serial) == was.contents(serial)
-    expect tab.is_enabled(css("dialog footer button:last-child")) == is_same
+    expect tab.is_enabled(accept_button) == is_same
     tab.click("Cancel")
   }
-}
-
-fn paste(tab: BrowserTab, kind: Str, rows: Str) {
-  tab.click("Paste rows")
-  tab.type("Kind of part", kind)
-  tab.type("Rows", rows)
-  tab.click("Record them")
 }
 
 test "a deleted part's dialog doesn't come back for the next part with its serial" {
@@ -87,7 +79,7 @@ test "a deleted part's dialog doesn't come back for the next part with its seria
     ("Module", "Fit sensor 1", "Sensor", "X1,0.5,300"),
   )
   first = open_at("/parts", Register())
-  paste(first, was, "X1")
+  record_rows(first, was, "X1")
   first.visit("/parts/X1")
   first.click(opener)
 
@@ -95,7 +87,7 @@ test "a deleted part's dialog doesn't come back for the next part with its seria
   second.click("Delete")
   second.click("Delete it")
   expect not second.is_visible("X1 has been deleted in another tab.")
-  paste(second, kind, row)
+  record_rows(second, kind, row)
   expect first.count(css("dialog")) == 0
   expect first.is_visible("X1 has been deleted in another tab.")
   expect first.texts(css("h1")) == ["{kind} X1"] and first.texts(css(".facts dd"))[0] == "In stock"
@@ -107,7 +99,7 @@ test "a deleted part's dialog doesn't come back for the next part with its seria
 }
 
 fn hear(tab: BrowserTab, book: Logbook, is_heard: Bool) {
-  tab.store(:unsent, "register", json.encode(Saved { book }), is_heard: is_heard)
+  tab.store(:unsent, "register", book_text(book), is_heard: is_heard)
 }
 
 // A tab that the browser has frozen may hear of only the later save, or of neither. The new part
@@ -124,7 +116,7 @@ test "no dialog acts on a new part that has its deleted part's serial" {
     ("/parts/M-002", "Dismantle", "M-002", [:remove("P3")]),
     ("/parts/M-002", "Replace P3", "M-002", [:remove("P3")]),
   )
-  start = json.decode<Logbook>(json.fill(`{"register": ?}`, one_module())).after(
+  start = book_of(one_module()).after(
     [
       :add("P2", :power, ""),
       :record("P2", earning(:power, :a)),
@@ -137,22 +129,21 @@ test "no dialog acts on a new part that has its deleted part's serial" {
   )
   deleted = start.after(emptying + [:delete(serial)], stamp)
   tab = open_at(path, one_module())
-  accept = css("dialog footer button:last-child")
   for kind in [start.register.part(serial).kind, Kind.sensor] {
     for heard_count in 0..=2 {
       hear(tab, start, true)
       tab.click(opener)
       if opener == "Record a test" { tab.type("Output ripple (mV)", "5") }
       if opener == "Replace P3" { tab.click("P2") }
-      expect tab.is_enabled(accept)
+      expect tab.is_enabled(accept_button)
 
       reused = deleted.after([:add(serial, kind, "")], stamp)
       hear(tab, deleted, heard_count == 2)
       hear(tab, reused, heard_count >= 1)
-      if heard_count == 0 { tab.click(accept) }
-      expect tab.stored(:unsent, "register") == json.encode(Saved { book: reused })
+      if heard_count == 0 { tab.click(accept_button) }
+      expect tab.stored(:unsent, "register") == book_text(reused)
       if tab.count(css("dialog")) > 0 {
-        expect tab.is_disabled(accept)
+        expect tab.is_disabled(accept_button)
         expect tab.texts(css("dialog [role=alert]"))
           == ["{serial} has been deleted in another tab."]
         tab.click("Cancel")

@@ -1,7 +1,7 @@
-// The small workshop that the page tests start from.
+// The small workshops that the page tests start from.
 import json
 import test_tabs { BrowserTab, css, open_tab }
-import ../rules/fixtures { full_support, measure, retest, stamp, stock, stock_module }
+import ../rules/fixtures { book_of, full_support, measure, retest, stamp, stock, stock_module }
 import ../rules/logbook { Logbook }
 import ../rules/parts { Volts }
 import ../rules/register { Register }
@@ -52,10 +52,6 @@ pub fn lacking_a_sensor(a5_volts: Volts, b_volts: [Volts]) -> Register {
   register
 }
 
-pub fn saved_text(register: Register) -> Text {
-  json.encode(Saved { book: json.decode<Logbook>(json.fill(`{"register": ?}`, register)) })
-}
-
 // The page saved this before registers had criteria. It has M-001 and its parts, all grade A.
 pub const old_backup: Str = embed "before_criteria.json"
 
@@ -63,15 +59,6 @@ pub const old_backup: Str = embed "before_criteria.json"
 // tested and mounted on SUP-1 on the 2nd, and its power board was replaced on the 5th. S5 read
 // 0.5 µA on the 4th, and 2 µA on the 6th.
 pub const undated_backup: Str = embed "before_times.json"
-
-// Records a test of one measurement, from the part's own screen.
-pub fn record_test(tab: BrowserTab, serial: Str, field: Str, reading: Str) {
-  tab.visit("/parts/{serial}")
-  tab.click("Record a test")
-  expect tab.is_disabled("Save the test")
-  tab.type(field, reading)
-  tab.click("Save the test")
-}
 
 // This is `one_module`, with readings that are well inside the limits.
 pub fn measured_module() -> Register {
@@ -83,40 +70,18 @@ pub fn measured_module() -> Register {
   register
 }
 
-pub fn open_at(path: Str, register: Register) -> BrowserTab {
+pub fn book_text(book: Logbook) -> Text { json.encode(Saved { book }) }
+
+pub fn saved_text(register: Register) -> Text { book_text(book_of(register)) }
+
+// Opens a screen in a browser that has this text as its saved register.
+pub fn open_saved(path: Str, text: Str) -> BrowserTab {
   tab = open_tab("/nowhere")
-  tab.store(:unsent, "register", saved_text(register))
+  tab.store(:unsent, "register", text)
   tab.visit(path)
   tab
 }
 
-// A scanner types a label's text and Enter, wherever the focus is.
-pub fn scan(tab: BrowserTab, label: Str) {
-  for key in label.chars {
-    tab.press(if key == ' ' { "space" } else { "{key}" })
-  }
-
-  tab.press("enter")
-}
-
-// Moves to a control by the keyboard.
-pub fn tab_to(tab: BrowserTab, target: Str) {
-  for _ in 0..20 {
-    if not tab.is_focused(target) { tab.press("tab") }
-  }
-
-  expect tab.is_focused(target)
-}
-
-pub fn backup_of(tab: BrowserTab) -> Text {
-  tab.click("Workshop")
-  tab.click("Download a backup")
-  tab.press("escape")
-  tab.downloads().last()?.text() else panic("it was downloaded")
-}
-
-pub fn choose_backup(tab: BrowserTab, text: Str) {
-  tab.click("Workshop")
-  tab.add_file("backup.json", "application/json", text.bytes)
-  tab.type(css("input[type=file]"), "backup.json")
+pub fn open_at(path: Str, register: Register) -> BrowserTab {
+  open_saved(path, saved_text(register))
 }

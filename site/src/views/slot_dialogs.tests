@@ -1,6 +1,7 @@
 import test_tabs { css, open_tab }
 import ../rules/fixtures { retest, stamp, stock }
-import ./scene { measured_module, open_at, saved_text, scan, scene }
+import ./scene { measured_module, open_at, saved_text, scene }
+import ./steps { scan }
 
 with test_tabs
 

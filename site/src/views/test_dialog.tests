@@ -3,6 +3,7 @@ import ../rules/criteria { Gauge }
 import ../rules/fixtures { breakdown, give, measure }
 import ../rules/register { Register }
 import ./scene { open_at, saved_text, scene }
+import ./steps { accept_button }
 
 with test_tabs
 
@@ -104,16 +105,15 @@ test "a reading in µA isn't recorded once another tab has put sensors in nA" {
     tab.type("Operating voltage (V)", "300")
   }
 
-  accept = css("dialog footer button:last-child")
   is_heard = each(true, false)
   give(edit register, :module, fixtures.flatness)
   tab.store(:unsent, "register", saved_text(register))
-  expect tab.is_enabled(accept)
+  expect tab.is_enabled(accept_button)
 
   register.revise(:sensor, [Gauge { ..register.criteria.sensor[0], unit: "nA" }])
   tab.store(:unsent, "register", saved_text(register), is_heard: is_heard)
-  if not is_heard { tab.click(accept) }
-  expect tab.stored(:unsent, "register") == saved_text(register) and tab.is_disabled(accept)
+  if not is_heard { tab.click(accept_button) }
+  expect tab.stored(:unsent, "register") == saved_text(register) and tab.is_disabled(accept_button)
   expect tab.texts(css("dialog [role=alert]")) == [
     "Another tab has changed these parts' criteria, so nothing was recorded. Cancel, and start again.",
   ]
