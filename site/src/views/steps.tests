@@ -4,6 +4,9 @@ import test_tabs { BrowserTab, css, open_tab }
 // The button that does a dialog's jobs, whatever its label is.
 pub const accept_button = css("dialog footer button:last-child")
 
+// Returns the symbol for the grade of the part whose screen is showing.
+pub fn shown_grade(tab: BrowserTab) -> Text { tab.texts(css(".emblem")).join("") }
+
 // Opens the paste dialog from the Parts screen, and leaves it open with these rows in it.
 pub fn paste_rows(tab: BrowserTab, kind: Str, rows: Str) {
   tab.click("Paste rows")
