@@ -1,7 +1,7 @@
-import test_tabs { BrowserTab, css }
+import test_tabs { BrowserTab, css, open_tab }
 import ../rules/fixtures { breakdown, flatness, give, measure, retest, stamp, stock }
-import ./scene { one_module, open_at, scene }
-import ./steps { record_reading }
+import ./scene { measured_module, one_module, open_at, scene }
+import ./steps { record_reading, scan }
 
 with test_tabs
 
@@ -145,4 +145,21 @@ test "each measurement that fails or is missing is named" {
   expect tab.texts(css(".verdict")) == ["Grade A on its latest readings."]
   tab.visit("/parts/A4")
   expect tab.texts(css(".verdict")) == ["Pending, since Breakdown is missing."]
+}
+
+test "a module isn't mounted as suggested once another tab has fitted it by hand" {
+  set_time_limit(120s)
+  first = open_at("/", measured_module())
+  first.click("Mount M-001")
+  second = open_tab("/parts/SUP-1")
+  second.click("Fit outer position 4")
+  expect second.texts(css(".choice")) == ["A M-001 600 e⁻ Save for the inner ring"]
+  expect not second.is_checked("M-001")
+  scan(second, "m-001")
+  second.click("Bolt it on")
+
+  expect first.is_visible("The register has changed, and this is no longer suggested.")
+  expect first.is_disabled("Bolt it on")
+  second.visit("/parts/M-001")
+  expect second.texts(css(".facts dd"))[0] == "SUP-1, outer position 4"
 }

@@ -1,8 +1,8 @@
 import test_tabs { css, open_tab }
-import ../rules/fixtures { retest, stamp, stock }
+import ../rules/fixtures { measure, retest, stamp, stock }
 import ../rules/register { Register }
 import ./scene { lacking_a_sensor, one_module, open_at, saved_text, scene }
-import ./steps { record_test, scan, tab_to }
+import ./steps { record_rows, record_test, scan, tab_to }
 
 with test_tabs
 
@@ -197,4 +197,29 @@ test "a scan names a module and doesn't build it, and nor does one dismantle its
   tab.click("Dismantle")
   scan(tab, "A1")
   expect tab.stored(:unsent, "register") == mounted and tab.texts(css(".slots a")) == ["A M-047"]
+}
+
+test "a set with no boards takes a scanned serial, but can't be glued" {
+  set_time_limit(120s)
+  var register = Register()
+  register.add("SUP-1", :support)
+  for number in 1..=4 {
+    register.add("A{number}", :sensor)
+    measure(edit register, "A{number}", [0.5])
+  }
+
+  tab = open_at("/bench", register)
+  tab.click("Build set 1")
+  scan(tab, "M-047")
+  expect tab.value("Module serial") == "M-047" and tab.is_disabled("Glue it together")
+}
+
+test "the bench names ten of the parts that are waiting for a test, and counts the rest" {
+  set_time_limit(120s)
+  serials = List.filled_by(12, at => "U{(at + 1).zero_pad(2)}")
+  tab = open_at("/parts", Register())
+  record_rows(tab, "Sensor", serials.join("\n"))
+  tab.click("Bench")
+  expect tab.texts(css(".untested a")) == serials[..10].map(it => "? {it}")
+  expect tab.texts(css(".untested"))[0].ends_with("and 2 more")
 }

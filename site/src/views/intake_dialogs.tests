@@ -47,6 +47,22 @@ test "pasted rows are recorded only once they're all good" {
   expect tab.is_visible("Tested S2: 9 µA at 310 V, failed.")
 }
 
+test "a pasted cell may be in quotation marks, but only if they're closed" {
+  set_time_limit(120s)
+  tab = open_at("/parts", Register())
+  paste_rows(tab, "Sensor", `S1,"0,5,300`)
+  expect tab.texts(css(".problems li")) == ["Line 1: A quotation mark is out of place."]
+  expect tab.is_disabled("Record them")
+
+  tab.type("Rows", `"S1","0,5",300` + "\nS2,2,310")
+  tab.click("Record them")
+  expect tab.is_visible("Added 4 entries to the log.")
+  for (serial, result) in [("S1", "A 0.50 µA at 300 V"), ("S2", "B 2 µA at 310 V")] {
+    tab.visit("/parts/{serial}")
+    expect tab.texts(css(".result")) == [result]
+  }
+}
+
 test "a pasted retest names the assemblies that it fails" {
   tab = open_at("/parts", scene())
   tab.click("Paste rows")

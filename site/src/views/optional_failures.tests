@@ -2,10 +2,10 @@
 import clock { FakeClock }
 import test_tabs { BrowserTab, css }
 import ../rules/criteria { Gauge }
-import ../rules/fixtures { bow, give, january, measure, stock }
+import ../rules/fixtures { bow, give, january, measure, stamp, stock }
 import ../rules/register { Register }
 import ./scene { measured_module, open_at }
-import ./steps { record_test, shown_grade }
+import ./steps { paste_rows, record_test, shown_grade }
 
 with test_tabs
 with Clock = FakeClock { ms: january(8, 12).ms() }
@@ -82,4 +82,32 @@ test "a support doesn't pass while an optional measurement's failure is void" {
   tab.click("Detector")
   expect tab.texts(css(".finding"))
     == ["? SUP Fails on Bow, as measured before its modules changed."]
+}
+
+test "a repaired module counts as mounted, but not as suitable until its void failure is retaken" {
+  set_time_limit(120s)
+  var register = with_optional_bow()
+  register.fit("M-001", "SUP-1", 0, stamp.at)
+  stock(edit register, "P2", :power, :a)
+  measure(edit register, "P2", [5])
+  tab = open_at("/", register)
+  record_test(tab, "M-001", "Bow", "40")
+  tab.click("Detector")
+  expect tab.texts(css(".ring small"))[0] == "0 mounted · 0 built · 0 matched · 1 short"
+
+  tab.visit("/parts/M-001")
+  replace_and_retest(tab, "P1")
+  tab.click("Detector")
+  expect tab.texts(css(".ring small"))[0] == "1 mounted · 0 built · 0 matched · 0 short"
+  expect tab.is_visible("0 of 6 positions have a suitable module.")
+
+  tab.click("Parts")
+  paste_rows(tab, "Module", "M-001,,5")
+  expect tab.texts(css(".raises li")) == ["M-001: Bow, pending to A"]
+  expect tab.is_disabled("Record them")
+  tab.click("These are new readings")
+  tab.click("Record them")
+  tab.click("Detector")
+  expect tab.is_visible("M-001: grade A")
+  expect tab.is_visible("1 of 6 positions have a suitable module.")
 }

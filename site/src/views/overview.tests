@@ -23,6 +23,17 @@ test "the disc and the rings show each position's grade" {
 
 test "a first visit shows the example" { expect open_tab("/").count(css(".rim")) == 8 }
 
+test "the example has its troubles, its shortage and its sets" {
+  set_time_limit(120s)
+  tab = open_tab("/")
+  expect tab.is_visible("32 of 48 positions have a suitable module.")
+  expect tab.texts(css(".finding strong")) == ["S-083", "M-019", "M-037"]
+  expect tab.texts(css(".ring small"))[2] == "13 mounted · 0 built · 7 matched · 4 short"
+  tab.click("Bench")
+  expect tab.count(css(".kit")) == 9
+  expect tab.texts(css(".kit h2, .kit p"))[..2] == ["Set 1 · Inner ring", "Grade A · 328–333 V"]
+}
+
 test "a mounted module whose tests are void isn't called suitable" {
   var register = scene()
   register.remove("M1-PB", stamp.at)

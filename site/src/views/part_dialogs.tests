@@ -4,7 +4,7 @@ import ../rules/kinds { Kind }
 import ../rules/logbook { Job, Logbook }
 import ../rules/register { Register }
 import ./scene { book_text, one_module, open_at, scene }
-import ./steps { accept_button, record_rows }
+import ./steps { accept_button, backup_of, choose_backup, record_rows, shown_grade }
 
 with test_tabs
 
@@ -96,6 +96,26 @@ test "a deleted part's dialog doesn't come back for the next part with its seria
   first.click("Scrap")
   first.click("Scrap it")
   expect first.is_visible("Scrapped")
+}
+
+test "a dialog closes when a restore puts back an earlier part that had its serial" {
+  set_time_limit(120s)
+  first = open_at("/parts", Register())
+  record_rows(first, "Power board", "X1,5")
+  backup = backup_of(first)
+  first.visit("/parts/X1")
+  first.click("Delete")
+  first.click("Delete it")
+  record_rows(first, "Power board", "X1,15")
+  first.visit("/parts/X1")
+  first.click("Scrap")
+
+  second = open_tab("/log")
+  choose_backup(second, backup)
+  second.click("Replace it")
+  expect first.count(css("dialog")) == 0
+  expect first.is_visible("X1 has been deleted in another tab.")
+  expect first.texts(css(".facts dd")) == ["In stock"] and shown_grade(first) == "A"
 }
 
 fn hear(tab: BrowserTab, book: Logbook, is_heard: Bool) {

@@ -1,7 +1,7 @@
 import test_tabs { css, open_tab }
 import ../rules/fixtures { retest, stamp, stock }
 import ./scene { measured_module, open_at, saved_text, scene }
-import ./steps { scan }
+import ./steps { record_reading, record_rows, scan }
 
 with test_tabs
 
@@ -122,4 +122,23 @@ test "a scan chooses the part with that serial or none, and only the button glue
     tab.visit("/parts/{serial}")
     expect tab.texts(css(".facts dd"))[0] == place
   }
+}
+
+test "a scan can choose a part that has warnings, which then holds its module down" {
+  set_time_limit(120s)
+  var register = measured_module()
+  register.fit("M-001", "SUP-1", 0, stamp.at)
+  tab = open_at("/parts", register)
+  record_rows(tab, "Sensor", "A5,0.5,300\nB1,2,340")
+  tab.visit("/parts/M-001")
+  tab.click("Replace A1")
+  scan(tab, "B1")
+  expect tab.is_checked("B1")
+  expect tab.texts(css(".choice"))[1] == "B B1 2 µA at 340 V 40 V apart Grade too low"
+  tab.click("Glue it in")
+
+  record_reading(tab, "Noise (e⁻)", "600")
+  expect tab.texts(css(".verdict")) == ["Grade B, because of B1."]
+  tab.click("Detector")
+  expect tab.texts(css(".finding")) == ["B M-001 Grade B is too low for the inner ring."]
 }
