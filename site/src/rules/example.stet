@@ -6,7 +6,7 @@ import ./criteria
 import ./grades { Figure, Grade, Reading }
 import ./kinds { Kind }
 import ./logbook { Job, Logbook }
-import ./parts { Measurement, Stamp, Volts }
+import ./parts { TestResult, Stamp, Volts }
 import ./planning
 
 const technicians: List<Text> = ["Amara", "Jonas", "Mei", "Tomás"]
@@ -63,7 +63,7 @@ fn Story.test(edit self, serial: Str, grade: Grade, volts: Volts? = none) {
 
   step = if high > 10_000 { 100 } else { 1 }  // A reading in the hundreds has no decimals.
   reading = Reading(Figure.units(@rng.between(low + 1, high).ceil_div(step) * step))
-  @run(:record(serial, Measurement { readings: [(0, reading)], volts }))
+  @run(:record(serial, TestResult { readings: [(0, reading)], volts }))
 }
 
 fn Story.take_delivery(edit self, batch: Str, supports: Int, modules: Int, volts: Int) {
@@ -115,9 +115,5 @@ fn Story.retest_sensor(edit self, support: Str, slot: Size, reading: Reading, no
   module = @book.register.held_by(support)[slot]
   sensor = copy @book.register.part(@book.register.held_by(module)[2])
   @now += 24h
-  @run(:record(sensor.serial, Measurement {
-    readings: [(0, reading)],
-    volts: sensor.volts(),
-    note,
-  }))
+  @run(:record(sensor.serial, TestResult { readings: [(0, reading)], volts: sensor.volts(), note }))
 }

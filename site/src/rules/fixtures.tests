@@ -5,7 +5,7 @@ import ./criteria { Gauge }
 import ./grades { Grade, Limits, Reading }
 import ./kinds { Kind }
 import ./logbook { Logbook }
-import ./parts { Measurement, Stamp, Test, Volts, readings_of }
+import ./parts { TestResult, Stamp, Test, Volts, readings_of }
 import ./register { Register }
 
 pub const stamp = Stamp { at: Moment.epoch(), by: "Ada" }
@@ -35,7 +35,7 @@ pub fn give(edit register: Register, kind: Kind, gauge: Gauge) {
 pub fn measure(edit register: Register, serial: Str, cells: [Reading?]) {
   kind = register.part(serial).kind
   readings = readings_of(register.criteria.of(kind), cells) else panic("a test has a reading")
-  measured = Measurement { readings, volts: if kind is :sensor { 300 } else { none } }
+  measured = TestResult { readings, volts: if kind is :sensor { 300 } else { none } }
   register.record(serial, Test { measured, stamp })
 }
 
@@ -45,18 +45,18 @@ pub fn january(day: Int, hour: Int = 9, minute: Int = 0) -> Moment {
   new_year + 24h * (day - 1) + 1h * hour + 1m * minute
 }
 
-// Returns a measurement that earns this grade.
-pub fn earning(kind: Kind, grade: Grade, volts: Volts = 100) -> Measurement {
+// Returns a test's result that earns this grade.
+pub fn earning(kind: Kind, grade: Grade, volts: Volts = 100) -> TestResult {
   limits = criteria.standard.of(kind)[0].limits
   reading: Reading = match grade {
     :a => limits.a
     :b => limits.b
     :c => limits.c
     :failed => limits.c * 2
-    :pending => panic("no measurement is pending")
+    :pending => panic("no result is pending")
   }
 
-  Measurement { readings: [(0, reading)], volts: if kind is :sensor { volts } else { none } }
+  TestResult { readings: [(0, reading)], volts: if kind is :sensor { volts } else { none } }
 }
 
 pub fn retest(edit register: Register, serial: Str, grade: Grade, volts: Volts = 100) {

@@ -1,15 +1,15 @@
 // What a retest changes, and how far a failure reaches.
 import ./criteria { Gauge }
 import ./grades { Grade }
-import ./parts { Measurement, Part, Stamp, Test }
+import ./parts { TestResult, Part, Stamp, Test }
 import ./register {
   Parts, Register, earns, grade_follows_contents, is_fitted_in, is_inside, only_sets,
 }
 
 pub data Regrade { key serial: Text, from: Grade, to: Grade }
 
-// Returns what a measurement would do to the grades of a part and of the assemblies that it's in.
-pub fn regrades(register: Register, serial: Str, measured: Measurement) -> List<Regrade> {
+// Returns what a test would do to the grades of a part and of the assemblies that it's in.
+pub fn regrades(register: Register, serial: Str, measured: TestResult) -> List<Regrade> {
   claim if succeeds {
     every it: Text {
       result.any(change => change.serial == it)
@@ -43,7 +43,7 @@ pub fn regrades(register: Register, serial: Str, measured: Measurement) -> List<
 }
 
 // The reading is past its limit and isn't void, and no later test has that measurement.
-pub spec fn would_fail(part: Part, measured: Measurement, gauge: Gauge) -> Bool {
+pub spec fn would_fail(part: Part, measured: TestResult, gauge: Gauge) -> Bool {
   measured.reading_of(gauge) is some(reading)
     and gauge.limits.grade(reading) == :failed
     and not part.would_void(measured)

@@ -44,7 +44,7 @@ test "a dated test's preview has the grades that recording it then gives" (seed:
   for _ in 0..12 {
     part = copy register.part(["M1-S1", "M1", "SUP"][rng.below(3)])
     grade = [Grade.a, :b, :c, :failed][rng.below(4)]
-    measured = Measurement { ..earning(part.kind, grade), at: january(rng.between(1, 7)) }
+    measured = TestResult { ..earning(part.kind, grade), at: january(rng.between(1, 7)) }
     shown = regrades(register, part.serial, measured)
     register.record(part.serial, Test { measured, stamp: Stamp { at: january(8) } })
     for change in shown { expect change.to == register.grade(change.serial) }

@@ -6,7 +6,7 @@ import ./grades { Grade, Reading }
 import ./job_rules { are_done }
 import ./kinds { Kind }
 import ./logbook { Job }
-import ./parts { Measurement, Part, Stamp, Test, Volts, is_serial, readings_of, tidy_serial }
+import ./parts { TestResult, Part, Stamp, Test, Volts, is_serial, readings_of, tidy_serial }
 import ./register { Register }
 import ./wording
 
@@ -188,7 +188,7 @@ fn read_row(
   seen.add(serial)
 
   tests: List<Job> = if cells.size > 1 {
-    [:record(serial, measurement(kind, register.criteria.of(kind), cells[1..]))]
+    [:record(serial, read_result(kind, register.criteria.of(kind), cells[1..]))]
   } else {
     []
   }
@@ -239,7 +239,7 @@ fn check_headings(expected: [Column], cells: [Text]) {
 }
 
 // `cells` are those after the serial, without any trailing blanks.
-fn measurement(kind: Kind, gauges: [Gauge], cells: [Text]) -> Measurement {
+fn read_result(kind: Kind, gauges: [Gauge], cells: [Text]) -> TestResult {
   width = gauges.size + Int(kind is :sensor)
   if cells.size > width {
     fail BadRow { why: "A {kind.noun}'s row has at most {width + 1} cells." }
@@ -256,7 +256,7 @@ fn measurement(kind: Kind, gauges: [Gauge], cells: [Text]) -> Measurement {
 
   readings = readings_of(gauges, cells[..min(cells.size, gauges.size)].map(cell => read_cell(cell)))
     else fail BadRow { why: "A test needs at least one reading." }
-  Measurement { readings, volts }
+  TestResult { readings, volts }
 }
 
 fn read_cell(cell: Str) -> Reading? {

@@ -8,14 +8,14 @@ test "rows can be separated by tabs, semicolons or commas" {
   expect read_rows(Register(), :sensor, "W1", "{headings}\r\n\r\n{row}\r\n") == Intake {
     jobs: [
       :add("S-9", :sensor, "W1"),
-      :record("S-9", Measurement { readings: [(0, 1.5)], volts: 300 }),
+      :record("S-9", TestResult { readings: [(0, 1.5)], volts: 300 }),
     ],
   }
 }
 
 test "a known serial is retested, and a bare one is only registered" {
   expect read_rows(full_support(), :power, "", "M1-PB,12\nNEW").jobs
-    == [:record("M1-PB", Measurement { readings: [(0, 12)] }), :add("NEW", :power, "")]
+    == [:record("M1-PB", TestResult { readings: [(0, 12)] }), :add("NEW", :power, "")]
 }
 
 test "each bad row is reported by its line" {
@@ -39,9 +39,9 @@ test "a row has a cell for each measurement, and its blanks weren't measured" {
   expect read_rows(register, :module, "", "M1,600\nM2, ,40,,\nM3,,\nM4,1,2,3") == Intake {
     jobs: [
       :add("M1", :module, ""),
-      :record("M1", Measurement { readings: [(0, 600)] }),
+      :record("M1", TestResult { readings: [(0, 600)] }),
       :add("M2", :module, ""),
-      :record("M2", Measurement { readings: [(1, 40)] }),
+      :record("M2", TestResult { readings: [(1, 40)] }),
       :add("M3", :module, ""),
     ],
     problems: ["Line 4: A module's row has at most 3 cells."],

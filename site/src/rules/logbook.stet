@@ -4,7 +4,7 @@ import json { Json }
 import ./criteria { Gauge }
 import ./job_rules { are_done, is_built, is_done, is_fair, is_ready, is_replaced, logs }
 import ./kinds { Kind }
-import ./parts { Measurement, Part, Stamp, Test, own_grade_follows_tests }
+import ./parts { TestResult, Part, Stamp, Test, own_grade_follows_tests }
 import ./register { Refusal, Register, earns, grade_follows_contents, is_inside }
 import ./revising { Revision }
 import ./salvage
@@ -12,7 +12,7 @@ import ./wording
 
 pub type Job =
   | add(serial: Text, kind: Kind, batch: Text)
-  | record(serial: Text, measured: Measurement)
+  | record(serial: Text, measured: TestResult)
   | build(serial: Text, parts: List<Text>)
   | fit(serial: Text, assembly: Text, slot: Size)
   | replace(serial: Text, replacement: Text)
@@ -249,11 +249,11 @@ fn swap(edit register: Register, serial: Text, replacement: Text, stamp: Stamp) 
   assembly
 }
 
-fn test_report(register: Register, part: Part, measured: Measurement, caveat: Text?) -> Text {
+fn test_report(register: Register, part: Part, measured: TestResult, caveat: Text?) -> Text {
   gauges = register.criteria.of(part.kind)
   earned = measured.grade(gauges)
   var report =
-    "Tested {part.serial}: {wording.measurement(gauges, measured)}, {wording.grade(earned)}."
+    "Tested {part.serial}: {wording.test_result(gauges, measured)}, {wording.grade(earned)}."
   if caveat is some(text) { report += " {text}" }
   overall = register.grade(part.serial)
   if overall == earned { return report }

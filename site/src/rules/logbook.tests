@@ -51,7 +51,7 @@ test "the log names each reading, and the measurement that keeps a good test fro
   give(edit register, :sensor, Gauge { ..breakdown, unit: "" })
   register.add("S", :sensor)
   tests: List<parts.Readings> = [[(0, 0.5)], [(0, 2), (1, 399)], [(0, 0.5)]]
-  jobs = tests.map(readings => Job.record("S", Measurement { readings, volts: 300 }))
+  jobs = tests.map(readings => Job.record("S", TestResult { readings, volts: 300 }))
   expect Logbook { register }.after(jobs, stamp).entries.map(entry => entry.text) == [
     "Tested S: Leakage current 0.50 µA, operating at 300 V, grade A. Because of Breakdown, it's pending overall.",
     "Tested S: Leakage current 2 µA, Breakdown 399, operating at 300 V, failed.",
@@ -123,7 +123,7 @@ test "no run of jobs doubles a part, frees a glued one or trusts a stale test" {
 }
 
 fn measured_on(serial: Text, kind: Kind, grade: Grade, at: Moment) -> Job {
-  :record(serial, Measurement { ..earning(kind, grade), at })
+  :record(serial, TestResult { ..earning(kind, grade), at })
 }
 
 test "a pass from before a replacement is void, however late it's entered" {
@@ -239,7 +239,7 @@ test "the log says why a dated test doesn't count" {
       :remove("M2"),
       measured_on("SUP", :support, :a, january(5)),
       measured_on("M1-S1", :sensor, :b, january(6)),
-      :record("M1-S1", Measurement { readings: [(0, 9), (1, 500)], volts: 90, at: january(5) }),
+      :record("M1-S1", TestResult { readings: [(0, 9), (1, 500)], volts: 90, at: january(5) }),
     ],
     Stamp { at: january(8) },
   )

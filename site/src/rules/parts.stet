@@ -27,45 +27,45 @@ pub fn readings_of(gauges: [Gauge], cells: [Reading?]) -> Readings? {
   Readings.of(readings)
 }
 
-// Only a sensor's test has `volts`, which is its operating voltage. `at` is when it was measured,
-// if that wasn't just as it was entered.
-pub data Measurement {
+// All that one test measured. Only a sensor's has `volts`, which is its operating voltage. `at` is
+// when it was measured, if that wasn't just as it was entered.
+pub data TestResult {
   readings: Readings,
   volts: Volts? = none,
   note: Text = "",
   at: Moment? = none,
 }
 
-pub Measurement is Json {
+pub TestResult is Json {
   version = 2
-  fn upgrade(take old: MeasurementV1) -> Measurement {
-    Measurement { readings: [(0, old.reading)], volts: old.volts, note: old.note }
+  fn upgrade(take old: TestResultV1) -> TestResult {
+    TestResult { readings: [(0, old.reading)], volts: old.volts, note: old.note }
   }
 }
 
 // A kind used to have one measurement, which is the one with id 0 in the standard criteria.
-data MeasurementV1 { reading: Reading, volts: Volts? = none, note: Text = "" }
-pub MeasurementV1 is Json
+data TestResultV1 { reading: Reading, volts: Volts? = none, note: Text = "" }
+pub TestResultV1 is Json
 
-pub fn Measurement.reading_of(self, gauge: Gauge) -> Reading? {
+pub fn TestResult.reading_of(self, gauge: Gauge) -> Reading? {
   (try @readings.first_where(it => it.0 == gauge.id)).1
 }
 
-pub proof fn a_reading_is_found_by_its_id(measured: Measurement, gauge: Gauge, reading: Reading) {
+pub proof fn a_reading_is_found_by_its_id(measured: TestResult, gauge: Gauge, reading: Reading) {
   claim (measured.reading_of(gauge) == reading) == measured.readings.has((gauge.id, reading))
 }
 
 // Returns the worst grade of this one test's readings.
-pub fn Measurement.grade(self, gauges: [Gauge]) -> Grade {
+pub fn TestResult.grade(self, gauges: [Gauge]) -> Grade {
   grades = gauges.filter_map(gauge => gauge.limits.grade(try @reading_of(gauge)))
   grades.min_by(grade => grade.rank) else :pending
 }
 
-pub fn Measurement.is_of(self, gauges: [Gauge]) -> Bool {
+pub fn TestResult.is_of(self, gauges: [Gauge]) -> Bool {
   @readings.all(it => gauges.any(gauge => gauge.id == it.0))
 }
 
-pub data Test { measured: Measurement, stamp: Stamp }
+pub data Test { measured: TestResult, stamp: Stamp }
 
 pub fn Test.measured_at(self) -> Moment { @measured.at else @stamp.at }
 
@@ -111,7 +111,7 @@ pub fn Part.has_valid_test(self) -> Bool { @void_count < @tests.size }
 
 // Returns where a new test goes among the others. One with no time of its own goes last, and the
 // others keep their order, even if a computer's clock was wrong.
-pub fn Part.position_for(self, measured: Measurement) -> Size {
+pub fn Part.position_for(self, measured: TestResult) -> Size {
   at = measured.at else return @tests.size
   position = @tests.find_where(test => test.measured_at() > at) else @tests.size
   if @has_changed_since(at) { min(position, @void_count) } else { position }
@@ -125,7 +125,7 @@ pub fn Part.last_change_with(self, at: Moment) -> Moment {
 }
 
 // A test from before the assembly last changed is void, however late it's entered.
-pub fn Part.would_void(self, measured: Measurement) -> Bool {
+pub fn Part.would_void(self, measured: TestResult) -> Bool {
   (measured.at is some(at) and @has_changed_since(at)) or @position_for(measured) < @void_count
 }
 

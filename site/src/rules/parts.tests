@@ -103,7 +103,7 @@ test "a sensor's readings and voltage go by when they were measured" (seed: Int)
     cells: List<List<Reading?>> = [[reading], [none, reading], [reading, reading]]
     readings = readings_of(gauges, cells[rng.below(3)]) else panic("it has a reading")
     at: Moment? = if rng.chance(0.3) { none } else { now - 1m * rng.below(6) }
-    measured = Measurement { readings, volts: Volts(number), at }
+    measured = TestResult { readings, volts: Volts(number), at }
     entered.push(Test { measured, stamp: Stamp { at: now } })
     register.record("S", entered[number - 1])
 
@@ -125,7 +125,7 @@ test "a test with no time is the newest, even if the clock has gone back" {
   register.record("P", Test { measured: earning(:power, :failed), stamp: today })
   expect register.grade("P") == :failed
 
-  measured = Measurement { ..earning(:power, :b), at: january(7) }
+  measured = TestResult { ..earning(:power, :b), at: january(7) }
   register.record("P", Test { measured, stamp: today })
   expect register.part("P").tests.map(it => it.measured_at()) == [7, 20, 8].map(it => january(it))
 }
@@ -133,7 +133,7 @@ test "a test with no time is the newest, even if the clock has gone back" {
 test "a test can be measured just as it's entered, and no later" {
   var register = Register()
   register.add("P", :power)
-  measured = Measurement { ..earning(:power, :a), at: january(8) }
+  measured = TestResult { ..earning(:power, :a), at: january(8) }
   early = Test { measured, stamp: Stamp { at: january(8) - 1ms } }
   expect register.record("P", early) fails Refusal.future_time
   register.record("P", Test { measured, stamp: Stamp { at: january(8) } })

@@ -12,7 +12,7 @@ pub type Refusal =
   | serial_taken(Text)
   | unknown(Text)
   | gone(Text)
-  | wrong_measurement(Text)
+  | wrong_voltage(Text)
   | stray_reading(Text)
   | future_time
   | not_in_stock(Text)
@@ -385,9 +385,7 @@ pub fn Register.record(edit self, serial: Str, take test: Test) {
 
   part = @part(serial)
   if part.is_gone() { fail Refusal.gone(serial) }
-  if (test.measured.volts is none) == (part.kind is :sensor) {
-    fail Refusal.wrong_measurement(serial)
-  }
+  if (test.measured.volts is none) == (part.kind is :sensor) { fail Refusal.wrong_voltage(serial) }
 
   if not test.measured.is_of(@criteria.of(part.kind)) { fail Refusal.stray_reading(serial) }
   if test.measured_at() > test.stamp.at { fail Refusal.future_time }

@@ -70,12 +70,12 @@ test "only a loose and empty part can be scrapped or deleted" {
 test "a sensor's test needs a voltage" {
   var register = full_support()
   test_without = Test { measured: earning(:power, :a), stamp }
-  expect register.record("M1-S1", test_without) fails Refusal.wrong_measurement("M1-S1")
+  expect register.record("M1-S1", test_without) fails Refusal.wrong_voltage("M1-S1")
 }
 
 test "a test can't have a reading of a measurement that its kind lacks" {
   var register = full_support()
-  stray = Test { measured: parts.Measurement { readings: [(0, 5), (1, 5)] }, stamp }
+  stray = Test { measured: parts.TestResult { readings: [(0, 5), (1, 5)] }, stamp }
   expect register.record("M1-PB", stray) fails Refusal.stray_reading("M1-PB")
 }
 

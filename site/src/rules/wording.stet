@@ -2,7 +2,7 @@
 import ./criteria { Criteria, Gauge }
 import ./grades { Grade }
 import ./kinds { Kind }
-import ./parts { Measurement, Part, Volts }
+import ./parts { TestResult, Part, Volts }
 import ./register { Refusal, Register }
 
 // Joins items as a sentence does, as in "a, b and c".
@@ -41,7 +41,7 @@ pub fn terms(gauge: Gauge) -> Text {
 pub fn names(gauges: [Gauge]) -> Text { list(gauges.map(gauge => gauge.name)) }
 
 // A reading is named only if its kind has several measurements.
-pub fn measurement(gauges: [Gauge], measured: Measurement) -> Text {
+pub fn test_result(gauges: [Gauge], measured: TestResult) -> Text {
   is_named = gauges.size > 1
   readings = gauges.filter_map(gauge => {
     amount = quantity(gauge, try measured.reading_of(gauge))
@@ -54,7 +54,7 @@ pub fn measurement(gauges: [Gauge], measured: Measurement) -> Text {
 }
 
 // Says why a test that's about to be entered won't count, or which of its readings won't.
-pub fn caveat(criteria: Criteria, part: Part, measured: Measurement) -> Text? {
+pub fn caveat(criteria: Criteria, part: Part, measured: TestResult) -> Text? {
   if part.would_void(measured) {
     return "This test is void, since it was measured before {part.serial}'s parts last changed."
   }
@@ -79,7 +79,7 @@ pub fn latest_test(criteria: Criteria, part: Part) -> Text {
   if not part.has_valid_test() { return "Tests void" }
   gauges = criteria.of(part.kind)
   readings = gauges.filter_map(gauge => (gauge.id, try part.valid_reading(gauge)))
-  measurement(gauges, Measurement { readings, volts: part.volts() })
+  test_result(gauges, TestResult { readings, volts: part.volts() })
 }
 
 // Says why a part has the grade that it has.
@@ -134,7 +134,7 @@ pub fn refusal(reason: Refusal) -> Text {
     :serial_taken(serial) => "{serial} is already in the register."
     :unknown(serial) => "{serial} isn't in the register."
     :gone(serial) => "{serial} has been written off."
-    :wrong_measurement(_) => "A sensor's test needs a voltage, and no other test has one."
+    :wrong_voltage(_) => "A sensor's test needs a voltage, and no other test has one."
     :stray_reading(serial) => "{serial}'s test has a reading that isn't in the criteria."
     :future_time => "That time is in the future."
     :not_in_stock(serial) => "{serial} isn't in stock."

@@ -5,7 +5,7 @@ import ../rules/wording
 import ../workshop
 import ./criteria_form { CriteriaForm }
 import ./layout { Layout }
-import ./measurements { Scale }
+import ./part_tests { Scale }
 
 view CriteriaScreen() at "/criteria" in Layout {
   // Saving one kind would put another's form out of date, so only one is open at a time.

@@ -46,7 +46,7 @@ view FailedReading(part: Part, gauge: Gauge) {
 
   // Among several measurements, the operating voltage could be taken for one of the readings.
   amount = if workshop.criteria.of(part.kind).size == 1 {
-    wording.measurement([gauge], measured)
+    wording.test_result([gauge], measured)
   } else {
     wording.quantity(gauge, reading)
   }

@@ -8,7 +8,7 @@ import ./disc { SupportDrawing }
 import ./failure { Failure }
 import ./labels { PartLink, entry_text, stamp_text }
 import ./layout { Layout }
-import ./measurements { Tests }
+import ./part_tests { Tests }
 import ./module_drawing { ModuleDrawing }
 import ./part_dialogs { Intent, PartDialog, Step }
 import ./slots { Slots }

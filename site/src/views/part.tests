@@ -1,7 +1,7 @@
 import test_tabs { css, open_blank_tab }
 import ../rules/fixtures { earning, january, retest, stamp }
 import ../rules/logbook { Job, Logbook }
-import ../rules/parts { Measurement, Stamp }
+import ../rules/parts { TestResult, Stamp }
 import ./scene { book_text, open_at, scene }
 
 with test_tabs
@@ -39,7 +39,7 @@ test "the tests and the log say when each was measured, in the reader's time zon
   jobs: List<Job> = [
     :add("P", :power, ""),
     :record("P", earning(:power, :b)),
-    :record("P", Measurement { ..earning(:power, :b), note: "Vendor's", at: january(5, 20, 30) }),
+    :record("P", TestResult { ..earning(:power, :b), note: "Vendor's", at: january(5, 20, 30) }),
   ]
   book = Logbook().after(jobs, Stamp { at: january(8, 12) })
   tab = open_blank_tab()

@@ -3,12 +3,12 @@ import ../rules/criteria { Gauges }
 import ../rules/grades { Reading }
 import ../rules/impact
 import ../rules/logbook { Job }
-import ../rules/parts { Measurement, Part, Volts, readings_of }
+import ../rules/parts { TestResult, Part, Volts, readings_of }
 import ../rules/wording
 import ../workshop { Basis }
 import ./job_dialog { JobDialog }
 import ./labels { GradeMark }
-import ./measurements { Scale }
+import ./part_tests { Scale }
 import ./time_field { TimeField, Timing }
 
 pub view TestDialog(part: Part, on.close) {
@@ -18,8 +18,8 @@ pub view TestDialog(part: Part, on.close) {
   var note = ""
   var timing = Timing.blank
   live is_complete = (part.kind != :sensor or @volts is not none) and @timing.problem() is none
-  live measured: Measurement? = if @is_complete {
-    readings_of(@gauges, @cells).map(readings => Measurement {
+  live measured: TestResult? = if @is_complete {
+    readings_of(@gauges, @cells).map(readings => TestResult {
       readings,
       volts: @volts,
       note: @note.trim(),

@@ -1,7 +1,7 @@
 import clock { FakeClock }
 import test_tabs { BrowserTab, css, open_blank_tab, wait }
 import ../rules/fixtures { earning, january, stamp }
-import ../rules/parts { Measurement, Test }
+import ../rules/parts { TestResult, Test }
 import ../rules/register { Register }
 import ./scene { open_at, saved_text }
 
@@ -143,7 +143,7 @@ test "a test that was saved with an earlier year stays" {
   set_time_limit(120s)
   var register = Register()
   register.add("P2", :power)
-  measured = Measurement { ..earning(:power, :a), at: time.parse("1927-01-05T09:00:00Z") }
+  measured = TestResult { ..earning(:power, :a), at: time.parse("1927-01-05T09:00:00Z") }
   register.record("P2", Test { measured, stamp })
   expect open_at("/parts/P2", register).texts(css("tbody tr")) == ["A 10 mV Jan 5, 1927, 9:00 AM"]
 }

@@ -61,7 +61,7 @@ fn rows_of(part: Part, gauges: [Gauge]) -> List<TestRow> {
       number,
       grade: test.measured.grade(gauges),
       is_void: number < part.void_count,
-      result: wording.measurement(gauges, test.measured),
+      result: wording.test_result(gauges, test.measured),
       note: test.measured.note,
       at: test.measured_at(),
     }
