@@ -1,7 +1,7 @@
 // The workshop's logbook, which is saved in the browser. Only this file can change it.
 import json { Json }
 import storage
-import ./rules/criteria { Criteria, Gauges, standard }
+import ./rules/criteria { Criteria, Measurements, standard }
 import ./rules/example
 import ./rules/intake { Raise, are_rows, raises_only }
 import ./rules/job_rules { are_done, logs }
@@ -29,9 +29,9 @@ pub data UnagreedRaise {}
 
 // The criteria that readings were entered against. Under others, the same figures might be in
 // another unit, or of another measurement.
-pub data Basis { kind: Kind, gauges: Gauges }
+pub data Basis { kind: Kind, measurements: Measurements }
 
-pub fn Basis.holds_in(self, now: Criteria) -> Bool { now.of(@kind) == @gauges }
+pub fn Basis.holds_in(self, now: Criteria) -> Bool { now.of(@kind) == @measurements }
 
 // Tests fail with this if their basis is no longer the register's.
 pub data StaleBasis {}
@@ -111,7 +111,7 @@ fn Stored.do_jobs(
   }
 
   claim if succeeds and basis is some(seen) {
-    old self is :sound(was) and was.book.register.criteria.of(seen.kind) == seen.gauges
+    old self is :sound(was) and was.book.register.criteria.of(seen.kind) == seen.measurements
   }
 
   claim if succeeds {

@@ -4,50 +4,56 @@ import ./kinds { Kind }
 
 // A measurement that a kind of part is graded by. Readings name it by its `id`, so they stay with
 // it when it's renamed, or when another is removed.
-pub data Gauge { key id: Int, name: Text, unit: Text, limits: Limits, is_required: Bool = true }
+pub data Measurement {
+  key id: Int,
+  name: Text,
+  unit: Text,
+  limits: Limits,
+  is_required: Bool = true,
+}
 
-pub const most_gauges = 4
+pub const most_measurements = 4
 
 pub type Flaw = too_many | blank_name | same_name(Text) | none_required
 
-pub fn flaw_of(gauges: [Gauge]) -> Flaw? {
+pub fn flaw_of(measurements: [Measurement]) -> Flaw? {
   claim (result is none)
-    == (1 <= gauges.size <= 4
-      and gauges.any(it => it.is_required)
-      and gauges.all(it => not it.name.is_blank())
-      and gauges.all_distinct(it => it.name.upper_ascii()))
+    == (1 <= measurements.size <= 4
+      and measurements.any(it => it.is_required)
+      and measurements.all(it => not it.name.is_blank())
+      and measurements.all_distinct(it => it.name.upper_ascii()))
 
-  if gauges.size > most_gauges { return :too_many }
-  if gauges.any(it => it.name.is_blank()) { return :blank_name }
-  for at, gauge in gauges {
-    if gauges[..at].any(it => it.name.upper_ascii() == gauge.name.upper_ascii()) {
-      return :same_name(gauge.name)
+  if measurements.size > most_measurements { return :too_many }
+  if measurements.any(it => it.name.is_blank()) { return :blank_name }
+  for at, measurement in measurements {
+    if measurements[..at].any(it => it.name.upper_ascii() == measurement.name.upper_ascii()) {
+      return :same_name(measurement.name)
     }
   }
 
-  if gauges.any(it => it.is_required) { none } else { :none_required }
+  if measurements.any(it => it.is_required) { none } else { :none_required }
 }
 
 // One kind's measurements, in the order that they were added.
-pub type Gauges = List<Gauge> where flaw_of(it) is none and are_in_order(it)
+pub type Measurements = List<Measurement> where flaw_of(it) is none and are_in_order(it)
 
-fn are_in_order(gauges: [Gauge]) -> Bool {
-  for later in 0..gauges.size {
-    if gauges[..later].any(it => it.id >= gauges[later].id) { return false }
+fn are_in_order(measurements: [Measurement]) -> Bool {
+  for later in 0..measurements.size {
+    if measurements[..later].any(it => it.id >= measurements[later].id) { return false }
   }
 
   true
 }
 
 pub data Criteria {
-  sensor: Gauges,
-  readout: Gauges,
-  power: Gauges,
-  module: Gauges,
-  support: Gauges,
+  sensor: Measurements,
+  readout: Measurements,
+  power: Measurements,
+  module: Measurements,
+  support: Measurements,
 }
 
-pub fn Criteria.of(self, kind: Kind) -> edit Gauges {
+pub fn Criteria.of(self, kind: Kind) -> edit Measurements {
   match kind {
     :sensor => @sensor
     :readout => @readout
@@ -62,7 +68,9 @@ pub fn Criteria.differs_from(self, other: Criteria) -> Bool {
   Kind.all.any(kind => without_ids(@of(kind)) != without_ids(other.of(kind)))
 }
 
-fn without_ids(gauges: [Gauge]) -> List<Gauge> { gauges.map(gauge => Gauge { ..gauge, id: 0 }) }
+fn without_ids(measurements: [Measurement]) -> List<Measurement> {
+  measurements.map(it => Measurement { ..it, id: 0 })
+}
 
 // A register starts with these, as does one that was saved before registers had criteria.
 pub const standard = Criteria {
@@ -73,4 +81,6 @@ pub const standard = Criteria {
   support: just("Temperature rise", "K", Limits { a: 5, b: 8, c: 12 }),
 }
 
-fn just(name: Str, unit: Str, limits: Limits) -> Gauges { [Gauge { id: 0, name, unit, limits }] }
+fn just(name: Str, unit: Str, limits: Limits) -> Measurements {
+  [Measurement { id: 0, name, unit, limits }]
+}

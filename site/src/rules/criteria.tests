@@ -20,27 +20,27 @@ test "each kind of part has its own limits" {
 
 test "a kind has one to four measurements with different names, and one is required" {
   first = standard.sensor[0]
-  four = List.filled_by(4, id => Gauge { ..first, id, name: "É{id}", is_required: id == 3 })
+  four = List.filled_by(4, id => Measurement { ..first, id, name: "É{id}", is_required: id == 3 })
   expect flaw_of(four) is none
   expect flaw_of(four + [first]) == :too_many
   expect flaw_of(four[..3]) == :none_required and flaw_of([]) == :none_required
-  expect flaw_of([Gauge { ..first, name: " " }]) == :blank_name
-  expect flaw_of([first, four[1], Gauge { ..first, name: "leakage CURRENT" }])
+  expect flaw_of([Measurement { ..first, name: " " }]) == :blank_name
+  expect flaw_of([first, four[1], Measurement { ..first, name: "leakage CURRENT" }])
     == :same_name("leakage CURRENT")
-  expect flaw_of([four[3], Gauge { ..first, name: "é3" }]) is none
+  expect flaw_of([four[3], Measurement { ..first, name: "é3" }]) is none
 }
 
 test "criteria differ if any kind's measurements do, in anything but their ids" {
   kind = each(Kind.all)
   was = standard.of(kind)[0]
   (now, differs) = each(
-    (Gauge { ..was, id: 3 }, false),
-    (Gauge { ..was, name: was.name.upper_ascii() }, true),
-    (Gauge { ..was, unit: "" }, true),
-    (Gauge { ..was, limits: Limits { ..was.limits, c: was.limits.c + 0.01 } }, true),
+    (Measurement { ..was, id: 3 }, false),
+    (Measurement { ..was, name: was.name.upper_ascii() }, true),
+    (Measurement { ..was, unit: "" }, true),
+    (Measurement { ..was, limits: Limits { ..was.limits, c: was.limits.c + 0.01 } }, true),
   )
   var other = copy standard
-  edit gauges = other.of(kind)
-  gauges = [now]
+  edit measurements = other.of(kind)
+  measurements = [now]
   expect other.differs_from(standard) == differs and standard.differs_from(other) == differs
 }

@@ -1,5 +1,5 @@
 // A kind's measurements as they're being typed, and why they can't be used if they can't.
-import ./criteria { Flaw, Gauge, Gauges, flaw_of, most_gauges }
+import ./criteria { Flaw, Measurement, Measurements, flaw_of, most_measurements }
 import ./grades { Direction, Limits, Reading, read_reading }
 import ./wording
 
@@ -16,35 +16,35 @@ pub data Draft {
 
 pub data BadDraft { why: Text }
 
-pub fn of(gauge: Gauge) -> Draft {
+pub fn of(measurement: Measurement) -> Draft {
   Draft {
-    id: gauge.id,
-    name: gauge.name,
-    unit: gauge.unit,
-    better: gauge.limits.better,
-    a: wording.figure(gauge.limits.a),
-    b: wording.figure(gauge.limits.b),
-    c: wording.figure(gauge.limits.c),
-    is_required: gauge.is_required,
+    id: measurement.id,
+    name: measurement.name,
+    unit: measurement.unit,
+    better: measurement.limits.better,
+    a: wording.figure(measurement.limits.a),
+    b: wording.figure(measurement.limits.b),
+    c: wording.figure(measurement.limits.c),
+    is_required: measurement.is_required,
   }
 }
 
 // Its id is new even to those that have been removed from the drafts, so it can't take their place.
-pub fn blank(saved: [Gauge], drafts: [Draft]) -> Draft {
+pub fn blank(saved: [Measurement], drafts: [Draft]) -> Draft {
   claim saved.all(it => it.id < result.id) and drafts.all(it => it.id < result.id)
 
   Draft { id: ((saved.map(it => it.id) + drafts.map(it => it.id)).max() else 0) + 1 }
 }
 
-pub fn read_all(drafts: [Draft]) -> Gauges {
+pub fn read_all(drafts: [Draft]) -> Measurements {
   // The other reasons go by name, so a blank one is reported first.
   if drafts.any(it => it.name.is_blank()) { fail BadDraft { why: reason(:blank_name) } }
-  gauges = drafts.map(draft => read_draft(draft))
-  if flaw_of(gauges) is some(flaw) { fail BadDraft { why: reason(flaw) } }
-  gauges
+  measurements = drafts.map(draft => read_draft(draft))
+  if flaw_of(measurements) is some(flaw) { fail BadDraft { why: reason(flaw) } }
+  measurements
 }
 
-fn read_draft(draft: Draft) -> Gauge {
+fn read_draft(draft: Draft) -> Measurement {
   (name, better) = (draft.name.trim(), draft.better)
   a = read_limit(name, "A", draft.a)
   b = read_limit(name, "B", draft.b)
@@ -56,7 +56,7 @@ fn read_draft(draft: Draft) -> Gauge {
     }
   }
 
-  Gauge {
+  Measurement {
     id: draft.id,
     name,
     unit: draft.unit.trim(),
@@ -73,7 +73,7 @@ fn read_limit(name: Str, grade: Str, typed: Str) -> Reading {
 
 pub fn reason(flaw: Flaw) -> Text {
   match flaw {
-    :too_many => "A kind has at most {most_gauges} measurements."
+    :too_many => "A kind has at most {most_measurements} measurements."
     :blank_name => "Each measurement needs a name."
     :same_name(name) => "Two measurements are named “{name}”."
     :none_required => "At least one measurement has to be required."

@@ -4,14 +4,14 @@ import ./fixtures { breakdown }
 const leakage = of(criteria.standard.sensor[0])
 
 test "a measurement reads back from its draft" {
-  gauges: List<Gauge> = [criteria.standard.of(each(kinds.Kind.all))[0], breakdown]
-  expect read_all(gauges.map(it => of(it))) == gauges
+  measurements: List<Measurement> = [criteria.standard.of(each(kinds.Kind.all))[0], breakdown]
+  expect read_all(measurements.map(it => of(it))) == measurements
 }
 
 test "a draft is trimmed, and its limits are written like readings" {
   typed = Draft { id: 7, name: " Bow ", unit: " ", a: "0", b: " 0,5", c: "12.25 " }
   expect read_all([typed])
-    == [Gauge { id: 7, name: "Bow", unit: "", limits: Limits { a: 0, b: 0.5, c: 12.25 } }]
+    == [Measurement { id: 7, name: "Bow", unit: "", limits: Limits { a: 0, b: 0.5, c: 12.25 } }]
   expect read_all([
     Draft { ..typed, c: each("", "-1", "1.234", "1,200", "lots", "9".repeat(30)) },
   ]) fails BadDraft { why: "Bow needs a limit for C that's 0 or more, with at most two decimals." }

@@ -70,10 +70,10 @@ fn chore(register: Register, part: Part) -> Text? {
     return if part.kind is :module { "Has an empty slot." } else { none }
   }
 
-  lacking = register.criteria.of(part.kind).filter(gauge => part.lacks(gauge))
+  lacking = register.criteria.of(part.kind).filter(it => part.lacks(it))
   if lacking.is_empty() { return none }
   if part.tests.is_empty() { return "Is waiting for its first test." }
-  if lacking.any(gauge => part.last_reading(gauge) is not none) {
+  if lacking.any(it => part.last_reading(it) is not none) {
     "Needs a retest, since its parts have changed."
   } else {
     "Needs another test."

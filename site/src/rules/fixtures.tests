@@ -1,7 +1,7 @@
 // Short ways for a test to stock a register.
 import json
 import time
-import ./criteria { Gauge }
+import ./criteria { Measurement }
 import ./grades { Grade, Limits, Reading }
 import ./kinds { Kind }
 import ./logbook { Logbook }
@@ -10,25 +10,25 @@ import ./register { Register }
 
 pub const stamp = Stamp { at: Moment.epoch(), by: "Ada" }
 
-pub const breakdown = Gauge {
+pub const breakdown = Measurement {
   id: 1,
   name: "Breakdown",
   unit: "V",
   limits: Limits { better: :higher, a: 500, b: 450, c: 400 },
 }
 
-pub const flatness = Gauge {
+pub const flatness = Measurement {
   id: 1,
   name: "Flatness",
   unit: "µm",
   limits: Limits { a: 50, b: 100, c: 150 },
 }
 
-pub const bow = Gauge { id: 1, name: "Bow", unit: "", limits: Limits { a: 10, b: 20, c: 30 } }
+pub const bow = Measurement { id: 1, name: "Bow", unit: "", limits: Limits { a: 10, b: 20, c: 30 } }
 
 // Gives a kind this measurement, after its standard one.
-pub fn give(edit register: Register, kind: Kind, gauge: Gauge) {
-  register.revise(kind, [criteria.standard.of(kind)[0], gauge])
+pub fn give(edit register: Register, kind: Kind, measurement: Measurement) {
+  register.revise(kind, [criteria.standard.of(kind)[0], measurement])
 }
 
 // Records a test with a reading, or none, for each measurement in order. A sensor is at 300 V.

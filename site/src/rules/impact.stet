@@ -1,5 +1,5 @@
 // What a retest changes, and how far a failure reaches.
-import ./criteria { Gauge }
+import ./criteria { Measurement }
 import ./grades { Grade }
 import ./parts { TestResult, Part, Stamp, Test }
 import ./register {
@@ -17,17 +17,17 @@ pub fn regrades(register: Register, serial: Str, measured: TestResult) -> List<R
     }
   }
 
-  claim if succeeds and any gauge in register.criteria.of(register.parts[serial].kind) {
-    would_fail(register.parts[serial], measured, gauge)
+  claim if succeeds and any measurement in register.criteria.of(register.parts[serial].kind) {
+    would_fail(register.parts[serial], measured, measurement)
   } {
     every change in result { change.to == :failed }
   }
 
   var trial = copy register
   trial.record(serial, Test { measured, stamp: Stamp { at: measured.at else Moment.epoch() } })
-  prove every gauge in register.criteria.of(register.parts[serial].kind) {
-    if would_fail(register.parts[serial], measured, gauge) {
-      trial.parts[serial].grade_by(gauge) == :failed
+  prove every measurement in register.criteria.of(register.parts[serial].kind) {
+    if would_fail(register.parts[serial], measured, measurement) {
+      trial.parts[serial].grade_by(measurement) == :failed
         and trial.parts[serial].own_grade(trial.criteria) == :failed
     }
   }
@@ -43,12 +43,12 @@ pub fn regrades(register: Register, serial: Str, measured: TestResult) -> List<R
 }
 
 // The reading is past its limit and isn't void, and no later test has that measurement.
-pub spec fn would_fail(part: Part, measured: TestResult, gauge: Gauge) -> Bool {
-  measured.reading_of(gauge) is some(reading)
-    and gauge.limits.grade(reading) == :failed
+pub spec fn would_fail(part: Part, measured: TestResult, measurement: Measurement) -> Bool {
+  measured.reading_of(measurement) is some(reading)
+    and measurement.limits.grade(reading) == :failed
     and not part.would_void(measured)
     and every at, test in part.tests {
-      at < part.position_for(measured) or test.measured.reading_of(gauge) is none
+      at < part.position_for(measured) or test.measured.reading_of(measurement) is none
     }
 }
 

@@ -1,7 +1,7 @@
 // Reads rows that are pasted from a spreadsheet or a test stand. Each has a serial, and may go on
 // to a cell for each measurement and then, for a sensor, its operating voltage.
 import csv
-import ./criteria { Gauge }
+import ./criteria { Measurement }
 import ./grades { Grade, Reading }
 import ./job_rules { are_done }
 import ./kinds { Kind }
@@ -13,15 +13,15 @@ import ./wording
 pub data Intake { jobs: List<Job> = [], problems: List<Text> = [] }
 
 // Returns the serials of the parts whose test has a reading that fails.
-pub fn Intake.failures(self, gauges: [Gauge]) -> List<Text> {
+pub fn Intake.failures(self, measurements: [Measurement]) -> List<Text> {
   @jobs.filter_map(job => {
     :record(serial, measured) = job else return none
-    if measured.grade(gauges) == :failed { some(serial) } else { none }
+    if measured.grade(measurements) == :failed { some(serial) } else { none }
   })
 }
 
 // A row would raise the grade of one of a part's measurements.
-pub data Raise { serial: Text, gauge: Gauge, from: Grade, to: Grade }
+pub data Raise { serial: Text, measurement: Measurement, from: Grade, to: Grade }
 
 // Returns what these jobs' tests would raise, of the measurements that have been taken before. Rows
 // have no dates, so only the person who pastes them can tell a retest from an old sheet.
@@ -30,7 +30,7 @@ pub fn raises(register: Register, jobs: [Job]) -> List<Raise> {
     result.has(it)
       == (register.parts.get(it.serial) is some(part)
         and is_raise(register, part, it)
-        and has_test(jobs, it.serial, it.gauge, it.to))
+        and has_test(jobs, it.serial, it.measurement, it.to))
   }
 
   jobs.flat_map(job => raises_of(register, job))
@@ -41,46 +41,46 @@ fn raises_of(register: Register, job: Job) -> List<Raise> {
     result.has(it)
       == (register.parts.get(it.serial) is some(part)
         and is_raise(register, part, it)
-        and is_test(job, it.serial, it.gauge, it.to))
+        and is_test(job, it.serial, it.measurement, it.to))
   }
 
   :record(serial, measured) = job else return []
   part = register.parts.get(serial) else return []
   var found = List<Raise>()
-  gauges = register.criteria.of(part.kind)
-  for at, gauge in gauges {
+  measurements = register.criteria.of(part.kind)
+  for at, measurement in measurements {
     invariant every it: Raise {
       found.has(it)
-        == (gauges[..at].has(it.gauge)
+        == (measurements[..at].has(it.measurement)
           and is_raise(register, part, it)
-          and is_test(job, it.serial, it.gauge, it.to))
+          and is_test(job, it.serial, it.measurement, it.to))
     }
 
-    reading = measured.reading_of(gauge) else continue
-    (from, to) = (part.grade_by(gauge), gauge.limits.grade(reading))
-    if part.last_reading(gauge) is none or from.meets(to) { continue }
-    found.push(Raise { serial, gauge, from, to })
+    reading = measured.reading_of(measurement) else continue
+    (from, to) = (part.grade_by(measurement), measurement.limits.grade(reading))
+    if part.last_reading(measurement) is none or from.meets(to) { continue }
+    found.push(Raise { serial, measurement, from, to })
   }
 
   found
 }
 
 spec fn is_raise(register: Register, part: Part, raise: Raise) -> Bool {
-  register.criteria.of(part.kind).has(raise.gauge)
-    and part.last_reading(raise.gauge) is not none
-    and raise.from == part.grade_by(raise.gauge)
+  register.criteria.of(part.kind).has(raise.measurement)
+    and part.last_reading(raise.measurement) is not none
+    and raise.from == part.grade_by(raise.measurement)
     and raise.to.rank > raise.from.rank
 }
 
-spec fn has_test(jobs: [Job], serial: Text, gauge: Gauge, grade: Grade) -> Bool {
-  any job in jobs { is_test(job, serial, gauge, grade) }
+spec fn has_test(jobs: [Job], serial: Text, measurement: Measurement, grade: Grade) -> Bool {
+  any job in jobs { is_test(job, serial, measurement, grade) }
 }
 
-spec fn is_test(job: Job, serial: Text, gauge: Gauge, grade: Grade) -> Bool {
+spec fn is_test(job: Job, serial: Text, measurement: Measurement, grade: Grade) -> Bool {
   job is :record(tested, measured)
     and tested == serial
-    and measured.reading_of(gauge) is some(reading)
-    and gauge.limits.grade(reading) == grade
+    and measured.reading_of(measurement) is some(reading)
+    and measurement.limits.grade(reading) == grade
 }
 
 // These are the only jobs that rows can ask for.
@@ -94,11 +94,16 @@ pub spec fn are_rows(jobs: [Job]) -> Bool {
 // better grade unless it's named.
 pub spec fn raises_only(before: Register, after: Register, named: [Raise]) -> Bool {
   every serial, was in before.parts {
-    every gauge in before.criteria.of(was.kind) {
-      if was.last_reading(gauge) is not none
+    every measurement in before.criteria.of(was.kind) {
+      if was.last_reading(measurement) is not none
           and after.parts.get(serial) is some(now)
-          and now.grade_by(gauge).rank > was.grade_by(gauge).rank {
-        named.has(Raise { serial, gauge, from: was.grade_by(gauge), to: now.grade_by(gauge) })
+          and now.grade_by(measurement).rank > was.grade_by(measurement).rank {
+        named.has(Raise {
+          serial,
+          measurement,
+          from: was.grade_by(measurement),
+          to: now.grade_by(measurement),
+        })
       }
     }
   }
@@ -107,9 +112,9 @@ pub spec fn raises_only(before: Register, after: Register, named: [Raise]) -> Bo
 // Rows leave each measurement with the grade that it had, or with that of one of their readings.
 spec fn follows_rows(jobs: [Job], before: Register, after: Register) -> Bool {
   every serial, was in before.parts {
-    after.parts.get(serial) is some(now) and every gauge: Gauge {
-      now.grade_by(gauge) == was.grade_by(gauge)
-        or has_test(jobs, serial, gauge, now.grade_by(gauge))
+    after.parts.get(serial) is some(now) and every measurement: Measurement {
+      now.grade_by(measurement) == was.grade_by(measurement)
+        or has_test(jobs, serial, measurement, now.grade_by(measurement))
     }
   }
 }
@@ -132,9 +137,9 @@ pub proof fn grades_come_from_rows(jobs: [Job], stamp: Stamp, before: Register, 
             and after.parts.get(serial) is some(now)
             and now.tests == was.tests + [Test { measured, stamp }]
             and now.void_count == was.void_count {
-          every gauge: Gauge {
-            now.grade_by(gauge) == was.grade_by(gauge)
-              or is_test(jobs[jobs.size - 1], serial, gauge, now.grade_by(gauge))
+          every measurement: Measurement {
+            now.grade_by(measurement) == was.grade_by(measurement)
+              or is_test(jobs[jobs.size - 1], serial, measurement, now.grade_by(measurement))
           }
         }
       }
@@ -216,9 +221,13 @@ fn cells_of(line: Str) -> List<Text> {
 pub data Column { name: Text, heading: Text }
 
 // Returns what each of a row's cells holds.
-pub fn columns(kind: Kind, gauges: [Gauge]) -> List<Column> {
+pub fn columns(kind: Kind, measurements: [Measurement]) -> List<Column> {
   var found: List<Column> = [Column { name: "Serial", heading: "Serial" }]
-  found += gauges.map(gauge => Column { name: gauge.name, heading: wording.heading(gauge) })
+  found += measurements.map(measurement => Column {
+    name: measurement.name,
+    heading: wording.heading(measurement),
+  })
+
   if kind is :sensor {
     found.push(Column { name: "Operating voltage", heading: "Operating voltage (V)" })
   }
@@ -239,14 +248,14 @@ fn check_headings(expected: [Column], cells: [Text]) {
 }
 
 // `cells` are those after the serial, without any trailing blanks.
-fn read_result(kind: Kind, gauges: [Gauge], cells: [Text]) -> TestResult {
-  width = gauges.size + Int(kind is :sensor)
+fn read_result(kind: Kind, measurements: [Measurement], cells: [Text]) -> TestResult {
+  width = measurements.size + Int(kind is :sensor)
   if cells.size > width {
     fail BadRow { why: "A {kind.noun}'s row has at most {width + 1} cells." }
   }
 
   volts: Volts? = if kind is :sensor {
-    voltage = cells.get(gauges.size)
+    voltage = cells.get(measurements.size)
       else fail BadRow { why: "A sensor's test needs its operating voltage, in cell {width + 1}." }
     Volts.of(voltage.to_int() else 0)
       else fail BadRow { why: "“{voltage}” isn't a whole number of volts from 1 to 9999." }
@@ -254,8 +263,10 @@ fn read_result(kind: Kind, gauges: [Gauge], cells: [Text]) -> TestResult {
     none
   }
 
-  readings = readings_of(gauges, cells[..min(cells.size, gauges.size)].map(cell => read_cell(cell)))
-    else fail BadRow { why: "A test needs at least one reading." }
+  readings = readings_of(
+    measurements,
+    cells[..min(cells.size, measurements.size)].map(cell => read_cell(cell)),
+  ) else fail BadRow { why: "A test needs at least one reading." }
   TestResult { readings, volts }
 }
 

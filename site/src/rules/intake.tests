@@ -82,7 +82,7 @@ test "a paste with good rows among bad ones can be done, and each row is read or
 // Each column of the sheet has its own figure, which shows where it ends up.
 test "a reading is saved only as the measurement that its heading names" (seed: Int) {
   var rng = random.new(seed), register = Register()
-  register.revise(:sensor, [register.criteria.sensor[0], bow, Gauge { ..breakdown, id: 2 }])
+  register.revise(:sensor, [register.criteria.sensor[0], bow, Measurement { ..breakdown, id: 2 }])
   spellings: List<List<Text>> = [
     ["Leakage current (µA)", "LEAKAGE current", " leakage current (µa) "],
     ["Bow", " bow"],

@@ -1,5 +1,5 @@
 // When each job is allowed, and all that it does to the register. Only claims use these.
-import ./criteria { Gauge }
+import ./criteria { Measurement }
 import ./impact { Regrade }
 import ./kinds { Kind }
 import ./logbook { Entry, Job }
@@ -91,22 +91,22 @@ pub proof fn only_a_pass_clears_a_support(
   before: Register,
   after: Register,
   support: Text,
-  gauge: Gauge,
+  measurement: Measurement,
 ) {
-  require is_done(job, stamp, before, after) and before.criteria.support.has(gauge)
+  require is_done(job, stamp, before, after) and before.criteria.support.has(measurement)
   require before.parts.get(support) is some(was)
     and was.kind == :support
-    and was.is_failed_on(gauge)
+    and was.is_failed_on(measurement)
   claim (after.parts.get(support) is some(now) and now.is_support_over_limit(after.criteria))
     or job == :delete(support)
     or (job is :revise(revision)
       and (before.parts[support].is_gone() or revision.preview.no_longer_failed.has(support)))
     or (job is :record(serial, measured)
       and serial == support
-      and measured.reading_of(gauge) is some(reading)
-      and gauge.limits.grade(reading).is_pass()
+      and measured.reading_of(measurement) is some(reading)
+      and measurement.limits.grade(reading).is_pass()
       and every other in before.parts[support].tests {
-        if measured.at is some(at) and other.measured.reading_of(gauge) is not none {
+        if measured.at is some(at) and other.measured.reading_of(measurement) is not none {
           other.measured_at() <= at
         }
       })
@@ -118,7 +118,7 @@ pub proof fn only_a_pass_clears_a_support(
       before.parts[support],
       after.parts[support],
       Test { measured, stamp },
-      gauge,
+      measurement,
     )
   }
 }

@@ -1,7 +1,7 @@
 // The jobs that people do at the bench. Each is done whole or not at all, and is written in the
 // log.
 import json { Json }
-import ./criteria { Gauge }
+import ./criteria { Measurement }
 import ./job_rules { are_done, is_built, is_done, is_fair, is_ready, is_replaced, logs }
 import ./kinds { Kind }
 import ./parts { TestResult, Part, Stamp, Test, own_grade_follows_tests }
@@ -250,10 +250,10 @@ fn swap(edit register: Register, serial: Text, replacement: Text, stamp: Stamp) 
 }
 
 fn test_report(register: Register, part: Part, measured: TestResult, caveat: Text?) -> Text {
-  gauges = register.criteria.of(part.kind)
-  earned = measured.grade(gauges)
+  measurements = register.criteria.of(part.kind)
+  earned = measured.grade(measurements)
   var report =
-    "Tested {part.serial}: {wording.test_result(gauges, measured)}, {wording.grade(earned)}."
+    "Tested {part.serial}: {wording.test_result(measurements, measured)}, {wording.grade(earned)}."
   if caveat is some(text) { report += " {text}" }
   overall = register.grade(part.serial)
   if overall == earned { return report }

@@ -48,7 +48,7 @@ test "the log doesn't let a good test pass for the grade of a poor module" {
 
 test "the log names each reading, and the measurement that keeps a good test from counting" {
   var register = Register()
-  give(edit register, :sensor, Gauge { ..breakdown, unit: "" })
+  give(edit register, :sensor, Measurement { ..breakdown, unit: "" })
   register.add("S", :sensor)
   tests: List<parts.Readings> = [[(0, 0.5)], [(0, 2), (1, 399)], [(0, 0.5)]]
   jobs = tests.map(readings => Job.record("S", TestResult { readings, volts: 300 }))
@@ -233,7 +233,7 @@ test "a reused serial doesn't take a deleted part's changes from an old log" {
 
 test "the log says why a dated test doesn't count" {
   var register = full_support()
-  give(edit register, :sensor, Gauge { ..breakdown, is_required: false })
+  give(edit register, :sensor, Measurement { ..breakdown, is_required: false })
   book = Logbook { register }.after(
     [
       :remove("M2"),

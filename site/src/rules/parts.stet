@@ -1,6 +1,6 @@
 // What the register knows about one part. A module and a support are parts too.
 import json { Json }
-import ./criteria { Criteria, Gauge }
+import ./criteria { Criteria, Measurement }
 import ./grades { Grade, Reading, worse }
 import ./kinds { Kind }
 
@@ -18,10 +18,10 @@ fn has_each_once(readings: [(Int, Reading)]) -> Bool {
 
 // `cells` has a reading or a blank for each measurement in order, and may stop early. If they're
 // all blank, there's no test.
-pub fn readings_of(gauges: [Gauge], cells: [Reading?]) -> Readings? {
+pub fn readings_of(measurements: [Measurement], cells: [Reading?]) -> Readings? {
   var readings = List<(Int, Reading)>()
   for at, cell in cells {
-    if cell is some(reading) { readings.push((gauges[at].id, reading)) }
+    if cell is some(reading) { readings.push((measurements[at].id, reading)) }
   }
 
   Readings.of(readings)
@@ -47,22 +47,27 @@ pub TestResult is Json {
 data TestResultV1 { reading: Reading, volts: Volts? = none, note: Text = "" }
 pub TestResultV1 is Json
 
-pub fn TestResult.reading_of(self, gauge: Gauge) -> Reading? {
-  (try @readings.first_where(it => it.0 == gauge.id)).1
+pub fn TestResult.reading_of(self, measurement: Measurement) -> Reading? {
+  (try @readings.first_where(it => it.0 == measurement.id)).1
 }
 
-pub proof fn a_reading_is_found_by_its_id(measured: TestResult, gauge: Gauge, reading: Reading) {
-  claim (measured.reading_of(gauge) == reading) == measured.readings.has((gauge.id, reading))
+pub proof fn a_reading_is_found_by_its_id(
+  measured: TestResult,
+  measurement: Measurement,
+  reading: Reading,
+) {
+  claim (measured.reading_of(measurement) == reading)
+    == measured.readings.has((measurement.id, reading))
 }
 
 // Returns the worst grade of this one test's readings.
-pub fn TestResult.grade(self, gauges: [Gauge]) -> Grade {
-  grades = gauges.filter_map(gauge => gauge.limits.grade(try @reading_of(gauge)))
+pub fn TestResult.grade(self, measurements: [Measurement]) -> Grade {
+  grades = measurements.filter_map(it => it.limits.grade(try @reading_of(it)))
   grades.min_by(grade => grade.rank) else :pending
 }
 
-pub fn TestResult.is_of(self, gauges: [Gauge]) -> Bool {
-  @readings.all(it => gauges.any(gauge => gauge.id == it.0))
+pub fn TestResult.is_of(self, measurements: [Measurement]) -> Bool {
+  @readings.all(it => measurements.any(measurement => measurement.id == it.0))
 }
 
 pub data Test { measured: TestResult, stamp: Stamp }
@@ -103,8 +108,8 @@ pub fn Part.holder(self) -> Text? {
   if @place is :fitted(assembly, _) { assembly } else { none }
 }
 
-pub fn Part.is_tested_by(self, gauges: [Gauge]) -> Bool {
-  @tests.all(test => test.measured.is_of(gauges))
+pub fn Part.is_tested_by(self, measurements: [Measurement]) -> Bool {
+  @tests.all(test => test.measured.is_of(measurements))
 }
 
 pub fn Part.has_valid_test(self) -> Bool { @void_count < @tests.size }
@@ -151,61 +156,66 @@ pub spec fn adds_test(was: Part, now: Part, test: Test, at: Size) -> Bool {
 }
 
 // Returns the position of the latest test that has a reading of this measurement, void or not.
-pub fn Part.last_test_of(self, gauge: Gauge) -> Size? {
+pub fn Part.last_test_of(self, measurement: Measurement) -> Size? {
   claim if result is some(at) {
-    at < @tests.size and @tests[at].measured.reading_of(gauge) is not none
+    at < @tests.size and @tests[at].measured.reading_of(measurement) is not none
   }
 
   claim every at, test in @tests {
-    if test.measured.reading_of(gauge) is not none { result is some(last) and at <= last }
+    if test.measured.reading_of(measurement) is not none { result is some(last) and at <= last }
   }
 
-  @tests.find_last_where(test => test.measured.reading_of(gauge) is not none)
+  @tests.find_last_where(test => test.measured.reading_of(measurement) is not none)
 }
 
-pub fn Part.last_reading(self, gauge: Gauge) -> Reading? {
-  @tests[try @last_test_of(gauge)].measured.reading_of(gauge)
+pub fn Part.last_reading(self, measurement: Measurement) -> Reading? {
+  @tests[try @last_test_of(measurement)].measured.reading_of(measurement)
 }
 
 // Returns the reading that counts. It's the latest, whether it's better or worse than those before.
-pub fn Part.valid_reading(self, gauge: Gauge) -> Reading? {
-  claim (result is none)
-    == every at, test in @tests { at < @void_count or test.measured.reading_of(gauge) is none }
+pub fn Part.valid_reading(self, measurement: Measurement) -> Reading? {
+  claim (result is none) == every at, test in @tests {
+    at < @void_count or test.measured.reading_of(measurement) is none
+  }
 
-  claim result is none or result == @last_reading(gauge)
+  claim result is none or result == @last_reading(measurement)
 
-  if (try @last_test_of(gauge)) < @void_count { none } else { @last_reading(gauge) }
+  if (try @last_test_of(measurement)) < @void_count { none } else { @last_reading(measurement) }
 }
 
 // Returns the grade of one measurement, which is pending if it has no valid reading.
-pub fn Part.grade_by(self, gauge: Gauge) -> Grade {
-  if @valid_reading(gauge) is some(reading) { gauge.limits.grade(reading) } else { :pending }
+pub fn Part.grade_by(self, measurement: Measurement) -> Grade {
+  if @valid_reading(measurement) is some(reading) {
+    measurement.limits.grade(reading)
+  } else {
+    :pending
+  }
 }
 
 // Whether a measurement is missing. An optional one is needed only if it last failed, since a
 // repair may not have mended that.
-pub fn Part.lacks(self, gauge: Gauge) -> Bool {
-  @grade_by(gauge) == :pending and (gauge.is_required or @last_failed_on(gauge))
+pub fn Part.lacks(self, measurement: Measurement) -> Bool {
+  @grade_by(measurement) == :pending and (measurement.is_required or @last_failed_on(measurement))
 }
 
 // Whether the latest reading is past its limit, void or not.
-fn Part.last_failed_on(self, gauge: Gauge) -> Bool {
-  @last_reading(gauge) is some(reading) and gauge.limits.grade(reading) == :failed
+fn Part.last_failed_on(self, measurement: Measurement) -> Bool {
+  @last_reading(measurement) is some(reading) and measurement.limits.grade(reading) == :failed
 }
 
 // Returns the part's own grade if every reading that it lacks turned out well.
 pub fn Part.best_case(self, criteria: Criteria) -> Grade {
   claim every needed: Grade {
-    result.meets(needed) == every gauge in criteria.of(@kind) {
-      @grade_by(gauge) == :pending or @grade_by(gauge).meets(needed)
+    result.meets(needed) == every measurement in criteria.of(@kind) {
+      @grade_by(measurement) == :pending or @grade_by(measurement).meets(needed)
     }
   }
 
   claim result != :pending
 
   var worst = Grade.a
-  for gauge in criteria.of(@kind) {
-    grade = @grade_by(gauge)
+  for measurement in criteria.of(@kind) {
+    grade = @grade_by(measurement)
     if grade != :pending { worst = worse(worst, grade) }
   }
 
@@ -215,11 +225,12 @@ pub fn Part.best_case(self, criteria: Criteria) -> Grade {
 // Returns the worst grade of the part's measurements, without regard to what's inside the part.
 pub fn Part.own_grade(self, criteria: Criteria) -> Grade {
   claim every needed: Grade {
-    result.meets(needed) == every gauge in criteria.of(@kind) {
-      if gauge.is_required
-          or @valid_reading(gauge) is not none
-          or (@last_reading(gauge) is some(it) and not gauge.limits.is_within(it, gauge.limits.c)) {
-        @grade_by(gauge).meets(needed)
+    result.meets(needed) == every measurement in criteria.of(@kind) {
+      if measurement.is_required
+          or @valid_reading(measurement) is not none
+          or (@last_reading(measurement) is some(it)
+            and not measurement.limits.is_within(it, measurement.limits.c)) {
+        @grade_by(measurement).meets(needed)
       }
     }
   }
@@ -227,7 +238,7 @@ pub fn Part.own_grade(self, criteria: Criteria) -> Grade {
   claim if not @has_valid_test() { result == :pending }
 
   best = @best_case(criteria)
-  if criteria.of(@kind).any(gauge => @lacks(gauge)) { worse(best, :pending) } else { best }
+  if criteria.of(@kind).any(it => @lacks(it)) { worse(best, :pending) } else { best }
 }
 
 pub proof fn own_grade_follows_tests(was: Part, now: Part, criteria: Criteria) {
@@ -236,7 +247,7 @@ pub proof fn own_grade_follows_tests(was: Part, now: Part, criteria: Criteria) {
 }
 
 // Returns the measurements that hold the part's own grade down to what it is.
-pub fn Part.deciders(self, criteria: Criteria) -> List<Gauge> {
+pub fn Part.deciders(self, criteria: Criteria) -> List<Measurement> {
   grade = @own_grade(criteria)
   criteria.of(@kind)
     .filter(it => if grade == :pending { @lacks(it) } else { @grade_by(it) == grade })
@@ -245,46 +256,56 @@ pub fn Part.deciders(self, criteria: Criteria) -> List<Gauge> {
 // These are the harms, stated from the tests alone. Whatever the other readings are, one that's
 // past its limit fails the part until that same measurement is taken again, or if it's void, keeps
 // the part from passing. Nor does a part pass without a valid reading of each required one.
-pub proof fn a_good_reading_hides_nothing(part: Part, criteria: Criteria, gauge: Gauge, at: Size) {
-  require criteria.of(part.kind).has(gauge)
+pub proof fn a_good_reading_hides_nothing(
+  part: Part,
+  criteria: Criteria,
+  measurement: Measurement,
+  at: Size,
+) {
+  require criteria.of(part.kind).has(measurement)
   claim if at < part.tests.size
-      and part.tests[at].measured.reading_of(gauge) is some(reading)
-      and not gauge.limits.is_within(reading, gauge.limits.c)
+      and part.tests[at].measured.reading_of(measurement) is some(reading)
+      and not measurement.limits.is_within(reading, measurement.limits.c)
       and every later in at + 1..part.tests.size {
-        part.tests[later].measured.reading_of(gauge) is none
+        part.tests[later].measured.reading_of(measurement) is none
       } {
     not part.own_grade(criteria).is_pass()
       and (at < part.void_count or part.own_grade(criteria) == :failed)
   }
 
-  claim if gauge.is_required and part.own_grade(criteria).is_pass() {
+  claim if measurement.is_required and part.own_grade(criteria).is_pass() {
     any valid, test in part.tests {
-      valid >= part.void_count and test.measured.reading_of(gauge) is not none
+      valid >= part.void_count and test.measured.reading_of(measurement) is not none
     }
   }
 }
 
 // These harms are stated from the times alone, and hold whatever any clock has said.
-pub proof fn a_late_entry_hides_nothing(was: Part, now: Part, test: Test, gauge: Gauge) {
+pub proof fn a_late_entry_hides_nothing(
+  was: Part,
+  now: Part,
+  test: Test,
+  measurement: Measurement,
+) {
   require is_entered(was, now, test)
 
   // A dated reading overrides none that was measured later.
   claim if test.measured.at is some(at) and any other in was.tests {
-    other.measured_at() > at and other.measured.reading_of(gauge) is not none
+    other.measured_at() > at and other.measured.reading_of(measurement) is not none
   } {
-    now.last_reading(gauge) == was.last_reading(gauge)
-      and now.valid_reading(gauge) == was.valid_reading(gauge)
+    now.last_reading(measurement) == was.last_reading(measurement)
+      and now.valid_reading(measurement) == was.valid_reading(measurement)
   }
 
   // Nor does it count if it's from before the assembly last changed.
   claim if test.measured.at is some(at) and was.changed_at is some(changed) and at < changed {
-    now.valid_reading(gauge) == was.valid_reading(gauge)
+    now.valid_reading(measurement) == was.valid_reading(measurement)
   }
 
   // A test does nothing to a measurement that it doesn't have.
-  claim if test.measured.reading_of(gauge) is none {
-    now.last_reading(gauge) == was.last_reading(gauge)
-      and now.valid_reading(gauge) == was.valid_reading(gauge)
+  claim if test.measured.reading_of(measurement) is none {
+    now.last_reading(measurement) == was.last_reading(measurement)
+      and now.valid_reading(measurement) == was.valid_reading(measurement)
   }
 }
 
@@ -306,18 +327,23 @@ pub spec fn Part.is_all_before(self, at: Moment) -> Bool {
   not @has_changed_since(at) and every test in @tests { test.measured_at() <= at }
 }
 
-pub proof fn the_latest_measured_counts(was: Part, now: Part, test: Test, gauge: Gauge) {
+pub proof fn the_latest_measured_counts(
+  was: Part,
+  now: Part,
+  test: Test,
+  measurement: Measurement,
+) {
   require is_entered(was, now, test) and was.void_count <= was.tests.size
   require was.is_in_order() and was.is_all_before(test.stamp.at)
   claim now.is_in_order()
 
   // Of two that were measured at the same moment, the one entered last is the later.
-  claim if test.measured.reading_of(gauge) is some(reading)
+  claim if test.measured.reading_of(measurement) is some(reading)
       and not was.has_changed_since(test.measured_at())
       and every other in was.tests {
-        other.measured_at() <= test.measured_at() or other.measured.reading_of(gauge) is none
+        other.measured_at() <= test.measured_at() or other.measured.reading_of(measurement) is none
       } {
-    now.valid_reading(gauge) == reading
+    now.valid_reading(measurement) == reading
   }
 
   claim now.volts()
@@ -330,20 +356,20 @@ pub proof fn the_latest_measured_counts(was: Part, now: Part, test: Test, gauge:
 
 // A support's reading counts as a failure even if it's void, since changing the modules doesn't
 // mend the support.
-pub fn Part.is_failed_on(self, gauge: Gauge) -> Bool {
-  reading = if @kind is :support { @last_reading(gauge) } else { @valid_reading(gauge) }
-  reading is some(it) and gauge.limits.grade(it) == :failed
+pub fn Part.is_failed_on(self, measurement: Measurement) -> Bool {
+  reading = if @kind is :support { @last_reading(measurement) } else { @valid_reading(measurement) }
+  reading is some(it) and measurement.limits.grade(it) == :failed
 }
 
-pub fn Part.failures(self, criteria: Criteria) -> List<Gauge> {
-  criteria.of(@kind).filter(gauge => @is_failed_on(gauge))
+pub fn Part.failures(self, criteria: Criteria) -> List<Measurement> {
+  criteria.of(@kind).filter(it => @is_failed_on(it))
 }
 
 // Whether the part itself has failed, without regard to what's inside it.
 pub fn Part.has_failed(self, criteria: Criteria) -> Bool {
   claim result == (@own_grade(criteria) == :failed or @is_support_over_limit(criteria))
 
-  criteria.of(@kind).any(gauge => @is_failed_on(gauge))
+  criteria.of(@kind).any(it => @is_failed_on(it))
 }
 
 // Only the support's own readings count, since a failed module fails its support too.
@@ -355,8 +381,9 @@ pub fn Part.is_failed_support(self, criteria: Criteria) -> Bool {
 
 // This goes by the readings alone, so nothing that voids a test can change it.
 pub spec fn Part.is_support_over_limit(self, criteria: Criteria) -> Bool {
-  @kind == :support and any gauge in criteria.support {
-    @last_reading(gauge) is some(reading) and not gauge.limits.is_within(reading, gauge.limits.c)
+  @kind == :support and any measurement in criteria.support {
+    @last_reading(measurement) is some(reading)
+      and not measurement.limits.is_within(reading, measurement.limits.c)
   }
 }
 

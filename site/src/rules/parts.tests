@@ -23,7 +23,7 @@ test "a good reading of one measurement hides neither a failure nor a gap in ano
 
 test "an optional measurement is ignored until it has a reading, and once that's a void pass" {
   var register = Register()
-  give(edit register, :module, Gauge { ..flatness, is_required: false })
+  give(edit register, :module, Measurement { ..flatness, is_required: false })
   stock_module(edit register, "M", :a)
   expect register.grade("M") == :a
   measure(edit register, "M", [none, 151])
@@ -44,7 +44,7 @@ test "a part is graded as a plain model grades it" (seed: Int) {
   var rng = random.new(seed), register = Register()
   stock_module(edit register, "M", :a)
   register.add("SUP", :support)
-  var gauges = List.filled_by(rng.between(1, 4), id => Gauge {
+  var measurements = List.filled_by(rng.between(1, 4), id => Measurement {
     id,
     name: "G{id}",
     unit: "",
@@ -56,21 +56,21 @@ test "a part is graded as a plain model grades it" (seed: Int) {
     is_required: rng.chance(0.5),
   })
 
-  needed = rng.below(gauges.size)
-  gauges[needed].is_required = true
-  register.revise(:support, gauges)
+  needed = rng.below(measurements.size)
+  measurements[needed].is_required = true
+  register.revise(:support, measurements)
 
   by_steps_off = [Grade.a, :a, :b, :c, :failed]
-  var valid: List<Grade?> = List.filled(gauges.size, none), last = copy valid
+  var valid: List<Grade?> = List.filled(measurements.size, none), last = copy valid
   for _ in 0..12 {
     if rng.chance(0.2) {
       register.fit("M", "SUP", 0, stamp.at)
       register.remove("M", stamp.at)
       valid.fill(none)
     } else {
-      var cells: List<Reading?> = List.filled(gauges.size, none)
+      var cells: List<Reading?> = List.filled(measurements.size, none)
       for _ in 0..rng.between(1, 3) {
-        (at, off) = (rng.below(gauges.size), rng.below(5))
+        (at, off) = (rng.below(measurements.size), rng.below(5))
         cells[at] = Reading(grades.Figure.units(100 * if at % 2 == 0 { off } else { 4 - off }))
         valid[at] = by_steps_off[off]
         last[at] = by_steps_off[off]
@@ -79,7 +79,7 @@ test "a part is graded as a plain model grades it" (seed: Int) {
       measure(edit register, "SUP", cells)
     }
 
-    counted = gauges.filter_map(it => if it.is_required or last[it.id] == :failed {
+    counted = measurements.filter_map(it => if it.is_required or last[it.id] == :failed {
       some(valid[it.id] else :pending)
     } else {
       valid[it.id]
@@ -96,12 +96,12 @@ test "a sensor's readings and voltage go by when they were measured" (seed: Int)
   var rng = random.new(seed), register = Register(), now = january(8), entered = List<Test>()
   give(edit register, :sensor, breakdown)
   register.add("S", :sensor)
-  gauges = copy register.criteria.sensor
+  measurements = copy register.criteria.sensor
   for number in 1..=12 {
     now += 1m * rng.below(2)
     reading = Reading(grades.Figure.units(number))
     cells: List<List<Reading?>> = [[reading], [none, reading], [reading, reading]]
-    readings = readings_of(gauges, cells[rng.below(3)]) else panic("it has a reading")
+    readings = readings_of(measurements, cells[rng.below(3)]) else panic("it has a reading")
     at: Moment? = if rng.chance(0.3) { none } else { now - 1m * rng.below(6) }
     measured = TestResult { readings, volts: Volts(number), at }
     entered.push(Test { measured, stamp: Stamp { at: now } })
@@ -110,9 +110,9 @@ test "a sensor's readings and voltage go by when they were measured" (seed: Int)
     by_time = entered.sorted_by(it => (it.measured.at else it.stamp.at, it.measured.volts else 1))
     sensor = register.part("S")
     expect sensor.tests == by_time and sensor.volts() == by_time[number - 1].measured.volts
-    for gauge in gauges {
-      expect sensor.valid_reading(gauge)
-        == by_time.filter_map(it => it.measured.reading_of(gauge)).last()
+    for measurement in measurements {
+      expect sensor.valid_reading(measurement)
+        == by_time.filter_map(it => it.measured.reading_of(measurement)).last()
     }
   }
 }

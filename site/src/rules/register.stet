@@ -1,7 +1,7 @@
 // The register of parts, and the only code that can change it. The workshop's rules are claims on
 // its type, so every method here has to keep them, including any that's added later.
 import json { Json }
-import ./criteria { Criteria, Gauge, Gauges }
+import ./criteria { Criteria, Measurement, Measurements }
 import ./grades { Grade, worse }
 import ./kinds { Kind }
 import ./parts { Part, Place, Test, Volts, adds_test, is_entered, is_serial }
@@ -373,12 +373,12 @@ pub fn Register.record(edit self, serial: Str, take test: Test) {
   // A reading that's measured now always counts, even if the earlier ones are void, and it replaces
   // no other.
   claim if succeeds and test.measured.at is none and (old @parts).get(serial) is some(was) {
-    every gauge: Gauge {
-      @parts[serial].valid_reading(gauge)
-        == if test.measured.reading_of(gauge) is some(reading) {
+    every measurement: Measurement {
+      @parts[serial].valid_reading(measurement)
+        == if test.measured.reading_of(measurement) is some(reading) {
           some(reading)
         } else {
-          was.valid_reading(gauge)
+          was.valid_reading(measurement)
         }
     }
   }
@@ -550,59 +550,65 @@ fn Register.check_loose(self, serial: Str) {
 }
 
 // Whether any part has a reading of this measurement, even a void one or a written-off part's.
-pub fn Register.has_readings(self, kind: Kind, gauge: Gauge) -> Bool {
-  claim result == is_measured(@parts, kind, gauge)
+pub fn Register.has_readings(self, kind: Kind, measurement: Measurement) -> Bool {
+  claim result == is_measured(@parts, kind, measurement)
 
   @parts.any(
     (_, part) => part.kind == kind
-      and part.tests.any(test => test.measured.reading_of(gauge) is not none)
+      and part.tests.any(test => test.measured.reading_of(measurement) is not none)
   )
 }
 
-pub spec fn is_measured(all: Parts, kind: Kind, gauge: Gauge) -> Bool {
+pub spec fn is_measured(all: Parts, kind: Kind, measurement: Measurement) -> Bool {
   any _, part in all {
     part.kind == kind and any test in part.tests {
-      any pair in test.measured.readings { pair.0 == gauge.id }
+      any pair in test.measured.readings { pair.0 == measurement.id }
     }
   }
 }
 
 // Each reading still means what it did: its measurement is there, with its unit and direction.
-pub spec fn keeps_readings(register: Register, kind: Kind, gauges: [Gauge]) -> Bool {
+pub spec fn keeps_readings(register: Register, kind: Kind, measurements: [Measurement]) -> Bool {
   every was in register.criteria.of(kind) {
     if is_measured(register.parts, kind, was) {
-      any now in gauges {
+      any now in measurements {
         now.id == was.id and now.unit == was.unit and now.limits.better == was.limits.better
       }
     }
   }
 }
 
-pub spec fn only_revises(before: Criteria, after: Criteria, kind: Kind, gauges: Gauges) -> Bool {
+pub spec fn only_revises(
+  before: Criteria,
+  after: Criteria,
+  kind: Kind,
+  measurements: Measurements,
+) -> Bool {
   every it: Kind {
-    after.of(it) == if it == kind { gauges } else { before.of(it) }
+    after.of(it) == if it == kind { measurements } else { before.of(it) }
   }
 }
 
 // Changes a kind's criteria. No grade is stored, so every part is then graded by the new ones.
-pub fn Register.revise(edit self, kind: Kind, gauges: Gauges) {
-  claim succeeds == keeps_readings(old self, kind, gauges)
+pub fn Register.revise(edit self, kind: Kind, measurements: Measurements) {
+  claim succeeds == keeps_readings(old self, kind, measurements)
   claim if fails { identical(self, old self) }
-  claim if succeeds { only_revises(old @criteria, @criteria, kind, gauges) }
+  claim if succeeds { only_revises(old @criteria, @criteria, kind, measurements) }
 
   // It alters no reading, moves no part, and voids or revives no test.
   claim identical(@parts, old @parts)
 
   for was in @criteria.of(kind) {
     if not @has_readings(kind, was) { continue }
-    now = gauges.first_where(it => it.id == was.id) else fail Refusal.measurement_kept(was.name)
+    now = measurements.first_where(it => it.id == was.id)
+      else fail Refusal.measurement_kept(was.name)
     if now.unit != was.unit or now.limits.better != was.limits.better {
       fail Refusal.measurement_fixed(was.name)
     }
   }
 
   edit revised = @criteria.of(kind)
-  revised = gauges
+  revised = measurements
 }
 
 pub proof fn no_part_is_in_two_slots(

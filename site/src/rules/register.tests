@@ -109,7 +109,7 @@ test "a saved register that breaks a rule isn't read" {
 test "a register grades by its own criteria, and keeps them when it's saved" {
   var register = full_support()
   leakage = register.criteria.sensor[0]
-  register.revise(:sensor, [Gauge { ..leakage, limits: Limits { a: 0.8, b: 2.5, c: 5 } }])
+  register.revise(:sensor, [Measurement { ..leakage, limits: Limits { a: 0.8, b: 2.5, c: 5 } }])
   expect json.decode<Register>(json.encode(register)).grade("SUP") == :b
 }
 
@@ -117,20 +117,25 @@ test "a measurement is fixed by its first reading, even one of a part that's bee
   var register = Register()
   leakage = register.criteria.sensor[0]
   stock(edit register, "P1", :power, :a)
-  give(edit register, :sensor, Gauge { ..breakdown, unit: "kV", limits: flatness.limits })
+  give(edit register, :sensor, Measurement { ..breakdown, unit: "kV", limits: flatness.limits })
   give(edit register, :sensor, breakdown)
   register.add("S1", :sensor)
   measure(edit register, "S1", [none, 500])
   register.scrap("S1")
 
   expect register.revise(:sensor, [leakage]) fails Refusal.measurement_kept("Breakdown")
-  expect give(edit register, :sensor, Gauge { ..breakdown, id: 2 }) fails Refusal.measurement_kept(
-    "Breakdown"
+  expect give(edit register, :sensor, Measurement {
+    ..breakdown,
+    id: 2,
+  }) fails Refusal.measurement_kept("Breakdown")
+
+  changed = each(
+    Measurement { ..breakdown, unit: "kV" },
+    Measurement { ..breakdown, limits: flatness.limits },
   )
-  changed = each(Gauge { ..breakdown, unit: "kV" }, Gauge { ..breakdown, limits: flatness.limits })
   expect give(edit register, :sensor, changed) fails Refusal.measurement_fixed("Breakdown")
 
   // No sensor has a leakage current, and the power board's reading is of something else.
-  register.revise(:sensor, [Gauge { ..breakdown, name: "Vbd" }])
+  register.revise(:sensor, [Measurement { ..breakdown, name: "Vbd" }])
   expect register.parts["S1"].tests[0].measured.reading_of(register.criteria.sensor[0]) == 500
 }

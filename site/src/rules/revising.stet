@@ -1,5 +1,5 @@
 // A change to one kind's criteria, and what it does to the grades.
-import ./criteria { Criteria, Gauge, Gauges }
+import ./criteria { Criteria, Measurement, Measurements }
 import ./grades { Grade }
 import ./impact { Regrade }
 import ./kinds { Kind }
@@ -13,7 +13,7 @@ pub data Preview {
 }
 
 // `was` and `preview` are what someone saw before they agreed to the change.
-pub data Revision { kind: Kind, gauges: Gauges, was: Criteria, preview: Preview }
+pub data Revision { kind: Kind, measurements: Measurements, was: Criteria, preview: Preview }
 
 pub fn Preview.serials(self) -> List<Text> {
   claim every it: Text { result.has(it) == @lists(it) }
@@ -29,12 +29,12 @@ pub spec fn Preview.lists(self, serial: Text) -> Bool {
 }
 
 // This does the real thing to a copy, so a preview can't differ from what then happens.
-pub fn propose(register: Register, kind: Kind, gauges: Gauges) -> Revision {
-  claim succeeds == keeps_readings(register, kind, gauges)
+pub fn propose(register: Register, kind: Kind, measurements: Measurements) -> Revision {
+  claim succeeds == keeps_readings(register, kind, measurements)
 
   var trial = copy register
-  trial.revise(kind, gauges)
-  Revision { kind, gauges, was: register.criteria, preview: compare(register, trial) }
+  trial.revise(kind, measurements)
+  Revision { kind, measurements, was: register.criteria, preview: compare(register, trial) }
 }
 
 // Makes the change, unless the criteria or the preview are no longer what was seen.
@@ -48,19 +48,19 @@ pub fn apply(edit register: Register, revision: Revision) {
 
   if register.criteria != revision.was { fail Refusal.criteria_changed }
   var revised = copy register
-  revised.revise(revision.kind, revision.gauges)
+  revised.revise(revision.kind, revision.measurements)
   if compare(register, revised) != revision.preview { fail Refusal.preview_changed }
   register = revised
 }
 
 pub spec fn is_current(register: Register, revision: Revision) -> Bool {
-  propose(register, revision.kind, revision.gauges) returns fresh and fresh == revision
+  propose(register, revision.kind, revision.measurements) returns fresh and fresh == revision
 }
 
 // Nothing changes but one kind's criteria, and the preview has just what that does.
 pub spec fn is_revised(before: Register, after: Register, revision: Revision) -> Bool {
   before.criteria == revision.was
-    and only_revises(before.criteria, after.criteria, revision.kind, revision.gauges)
+    and only_revises(before.criteria, after.criteria, revision.kind, revision.measurements)
     and identical(after.parts, before.parts)
     and is_full_preview(revision.preview, before, after)
 }
@@ -120,22 +120,23 @@ pub fn Revision.report(self) -> Text {
   earlier = @was.of(@kind)
   var text = "Changed the criteria for {@kind.noun}s."
   for was in earlier {
-    if @gauges.first_where(it => it.id == was.id) is some(now) {
+    if @measurements.first_where(it => it.id == was.id) is some(now) {
       if now != was { text += " {describe(was)} is now {describe(now)}." }
     } else {
       text += " Removed {describe(was)}."
     }
   }
 
-  for now in @gauges {
+  for now in @measurements {
     if not earlier.any(it => it.id == now.id) { text += " Added {describe(now)}." }
   }
 
   text
 }
 
-fn describe(gauge: Gauge) -> Text {
-  limits = [gauge.limits.a, gauge.limits.b, gauge.limits.c].map(it => wording.figure(it))
-  unit: Text = if gauge.unit.is_empty() { "no unit" } else { gauge.unit }
-  "{gauge.name} ({unit}; {wording.terms(gauge)}; limits {wording.list(limits)})"
+fn describe(measurement: Measurement) -> Text {
+  limits = measurement.limits
+  figures = [limits.a, limits.b, limits.c].map(it => wording.figure(it))
+  unit: Text = if measurement.unit.is_empty() { "no unit" } else { measurement.unit }
+  "{measurement.name} ({unit}; {wording.terms(measurement)}; limits {wording.list(figures)})"
 }

@@ -4,7 +4,7 @@ import ./fixtures { book_of, breakdown, full_support, measure, retest, stamp }
 import ./grades { Figure, Limits, Reading }
 
 fn with_limits(register: Register, kind: Kind, limits: Limits) -> Revision {
-  propose(register, kind, [Gauge { ..register.criteria.of(kind)[0], limits }])
+  propose(register, kind, [Measurement { ..register.criteria.of(kind)[0], limits }])
 }
 
 test "a change is one entry, with the old and new values, in each listed part's history" {
@@ -13,10 +13,10 @@ test "a change is one entry, with the old and new values, in each listed part's 
   register.remove("M1-S1", stamp.at)
   var book = book_of(register)
   leakage = register.criteria.sensor[0]
-  optional = Gauge { ..breakdown, unit: "", is_required: false }
-  sensors: List<Gauges> = [[leakage, optional], [Gauge { ..leakage, name: "Ileak" }]]
-  for gauges in sensors {
-    book = book.after([:revise(propose(book.register, :sensor, gauges))], stamp)
+  optional = Measurement { ..breakdown, unit: "", is_required: false }
+  sensors: List<Measurements> = [[leakage, optional], [Measurement { ..leakage, name: "Ileak" }]]
+  for measurements in sensors {
+    book = book.after([:revise(propose(book.register, :sensor, measurements))], stamp)
   }
 
   stricter = with_limits(book.register, :support, Limits { a: 5, b: 8, c: 11.99 })
@@ -56,12 +56,12 @@ test "a change regrades just what its preview lists, and alters no part's record
   [a, b, c] = [first.limits.a, first.limits.b, first.limits.c].map(
     it => Reading(Figure.units(it.units * percent / 100))
   ) else panic("there are three")
-  var gauges: List<Gauge> = [Gauge { ..first, limits: Limits { a, b, c } }]
+  var measurements: List<Measurement> = [Measurement { ..first, limits: Limits { a, b, c } }]
   if rng.chance(0.4) {
-    gauges.push(Gauge { ..breakdown, is_required: rng.chance(0.5) })
+    measurements.push(Measurement { ..breakdown, is_required: rng.chance(0.5) })
   }
 
-  revision = propose(before, kind, gauges)
+  revision = propose(before, kind, measurements)
   book = book_of(before).after([:revise(revision)], stamp)
   after = book.register
 

@@ -1,5 +1,5 @@
 // The phrases that the log and the screens share.
-import ./criteria { Criteria, Gauge }
+import ./criteria { Criteria, Measurement }
 import ./grades { Grade }
 import ./kinds { Kind }
 import ./parts { TestResult, Part, Volts }
@@ -26,26 +26,30 @@ pub fn figure(reading: grades.Reading) -> Text {
   text.strip_suffix(".00") else text
 }
 
-pub fn quantity(gauge: Gauge, reading: grades.Reading) -> Text {
-  if gauge.unit.is_empty() { figure(reading) } else { "{figure(reading)} {gauge.unit}" }
+pub fn quantity(measurement: Measurement, reading: grades.Reading) -> Text {
+  if measurement.unit.is_empty() { figure(reading) } else { "{figure(reading)} {measurement.unit}" }
 }
 
-pub fn heading(gauge: Gauge) -> Text {
-  if gauge.unit.is_empty() { gauge.name } else { "{gauge.name} ({gauge.unit})" }
+pub fn heading(measurement: Measurement) -> Text {
+  if measurement.unit.is_empty() {
+    measurement.name
+  } else {
+    "{measurement.name} ({measurement.unit})"
+  }
 }
 
-pub fn terms(gauge: Gauge) -> Text {
-  "{if gauge.is_required { "required" } else { "optional" }}, {gauge.limits.better.name} is better"
+pub fn terms(measurement: Measurement) -> Text {
+  "{if measurement.is_required { "required" } else { "optional" }}, {measurement.limits.better.name} is better"
 }
 
-pub fn names(gauges: [Gauge]) -> Text { list(gauges.map(gauge => gauge.name)) }
+pub fn names(measurements: [Measurement]) -> Text { list(measurements.map(it => it.name)) }
 
 // A reading is named only if its kind has several measurements.
-pub fn test_result(gauges: [Gauge], measured: TestResult) -> Text {
-  is_named = gauges.size > 1
-  readings = gauges.filter_map(gauge => {
-    amount = quantity(gauge, try measured.reading_of(gauge))
-    if is_named { "{gauge.name} {amount}" } else { amount }
+pub fn test_result(measurements: [Measurement], measured: TestResult) -> Text {
+  is_named = measurements.size > 1
+  readings = measurements.filter_map(measurement => {
+    amount = quantity(measurement, try measured.reading_of(measurement))
+    if is_named { "{measurement.name} {amount}" } else { amount }
   })
 
   text = readings.join(", ")
@@ -60,8 +64,8 @@ pub fn caveat(criteria: Criteria, part: Part, measured: TestResult) -> Text? {
   }
 
   overridden = criteria.of(part.kind).filter(
-    gauge => measured.reading_of(gauge) is not none
-      and part.last_test_of(gauge) is some(last)
+    measurement => measured.reading_of(measurement) is not none
+      and part.last_test_of(measurement) is some(last)
       and last >= part.position_for(measured)
   )
   if overridden.is_empty() { return none }
@@ -77,9 +81,9 @@ pub fn voltage_range(voltages: [Volts]) -> Text {
 pub fn latest_test(criteria: Criteria, part: Part) -> Text {
   if part.tests.is_empty() { return "Not tested" }
   if not part.has_valid_test() { return "Tests void" }
-  gauges = criteria.of(part.kind)
-  readings = gauges.filter_map(gauge => (gauge.id, try part.valid_reading(gauge)))
-  test_result(gauges, TestResult { readings, volts: part.volts() })
+  measurements = criteria.of(part.kind)
+  readings = measurements.filter_map(it => (it.id, try part.valid_reading(it)))
+  test_result(measurements, TestResult { readings, volts: part.volts() })
 }
 
 // Says why a part has the grade that it has.
@@ -112,8 +116,8 @@ pub fn verdict(register: Register, part: Part) -> Text {
   }
 }
 
-pub fn missing(gauges: [Gauge]) -> Text {
-  "{names(gauges)} {if gauges.size == 1 { "is" } else { "are" }} missing"
+pub fn missing(measurements: [Measurement]) -> Text {
+  "{names(measurements)} {if measurements.size == 1 { "is" } else { "are" }} missing"
 }
 
 pub fn deleted(serial: Str) -> Text { "{serial} has been deleted in another tab." }

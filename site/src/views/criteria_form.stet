@@ -1,6 +1,6 @@
 // Edits one kind's measurements. Nothing is saved until the preview has been agreed to.
 import icons { Icon }
-import ../rules/criteria { Criteria, most_gauges }
+import ../rules/criteria { Criteria, most_measurements }
 import ../rules/drafts { Draft }
 import ../rules/grades { Direction }
 import ../rules/kinds { Kind }
@@ -11,11 +11,11 @@ import ./preview_dialog { PreviewDialog }
 
 pub view CriteriaForm(kind: Kind, on.close) {
   var at_first: Criteria = workshop.criteria
-  var typed = @at_first.of(kind).map(gauge => drafts.of(gauge))
+  var typed = @at_first.of(kind).map(it => drafts.of(it))
   var refused: (List<Draft>, Text)? = none
   var shown: Revision? = none
   live is_stale = workshop.criteria != @at_first
-  live measured = @at_first.of(kind).filter(gauge => workshop.register.has_readings(kind, gauge))
+  live fixed = @at_first.of(kind).filter(it => workshop.register.has_readings(kind, it))
 
   fn refuse(why: Str) { @refused = (@typed, why) }
 
@@ -23,9 +23,9 @@ pub view CriteriaForm(kind: Kind, on.close) {
     @shown = none
     @refused = none
     if @is_stale { return }
-    gauges = drafts.read_all(@typed) catch bad { return refuse(bad.why) }
-    if gauges == @at_first.of(kind) { return refuse("Nothing has been changed.") }
-    @shown = revising.propose(workshop.register, kind, gauges) catch reason {
+    measurements = drafts.read_all(@typed) catch bad { return refuse(bad.why) }
+    if measurements == @at_first.of(kind) { return refuse("Nothing has been changed.") }
+    @shown = revising.propose(workshop.register, kind, measurements) catch reason {
       return refuse(wording.refusal(reason))
     }
   }
@@ -35,19 +35,21 @@ pub view CriteriaForm(kind: Kind, on.close) {
       <DraftFields
         number={at + 1}
         draft={edit @typed[at]}
-        is_fixed={@measured.any(gauge => gauge.id == draft.id)}
+        is_fixed={@fixed.any(it => it.id == draft.id)}
         on.remove={@typed.retain(it => it.id != draft.id)}
       />
     }
     <div class="row">
       <button
         type="button"
-        disabled={@typed.size >= most_gauges}
+        disabled={@typed.size >= most_measurements}
         on.click={@typed.push(drafts.blank(@at_first.of(kind), @typed))}
       >
         <Icon name={icons.plus}/>"Add a measurement"
       </button>
-      if @typed.size >= most_gauges { <small class="muted">{drafts.reason(:too_many)}</small> }
+      if @typed.size >= most_measurements {
+        <small class="muted">{drafts.reason(:too_many)}</small>
+      }
     </div>
     if @is_stale {
       <p class="alert danger" role="alert">{wording.refusal(:criteria_changed)}</p>

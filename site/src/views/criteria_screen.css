@@ -1,4 +1,4 @@
 header.row, h2 { margin: 0; }
-.gauge { align-items: center; overflow-wrap: anywhere; }
-.gauge small { display: block; }
-.gauge :global(.scale) { margin: 0; }
+.measurement { align-items: center; overflow-wrap: anywhere; }
+.measurement small { display: block; }
+.measurement :global(.scale) { margin: 0; }

@@ -36,13 +36,13 @@ view CriteriaScreen() at "/criteria" in Layout {
       if @editing == kind {
         <CriteriaForm kind={kind} on.close={@editing = none}/>
       } else {
-        for gauge in workshop.criteria.of(kind) {
-          <div class="fields gauge">
+        for measurement in workshop.criteria.of(kind) {
+          <div class="fields measurement">
             <div>
-              <strong>{wording.heading(gauge)}</strong>
-              <small class="muted">" {wording.terms(gauge)}"</small>
+              <strong>{wording.heading(measurement)}</strong>
+              <small class="muted">" {wording.terms(measurement)}"</small>
             </div>
-            <Scale limits={gauge.limits} reading={none}/>
+            <Scale limits={measurement.limits} reading={none}/>
           </div>
         }
       }

@@ -1,5 +1,5 @@
 import test_tabs { BrowserTab, css }
-import ../rules/criteria { Gauge }
+import ../rules/criteria { Measurement }
 import ../rules/fixtures { flatness, give, measure, stamp }
 import ../rules/register { Register }
 import ./scene { measured_module, open_at, saved_text }
@@ -40,7 +40,7 @@ test "sensors are graded by a new unit and a second measurement, which their rea
   add_breakdown(tab)
   expect preview(tab) == ["No part's grade would change."]
   save(tab)
-  expect tab.texts(css(".gauge"))[..2] == [
+  expect tab.texts(css(".measurement"))[..2] == [
     "Leakage current (nA) required, lower is better A ≤ 100 B ≤ 250 C ≤ 500 Failed",
     "Breakdown (V) required, higher is better A ≥ 500 B ≥ 450 C ≥ 400 Failed",
   ]
@@ -243,7 +243,7 @@ test "criteria aren't saved over another tab's" {
   var register = measured_module()
   tab = open_at("/criteria", register)
   _ = preview_leakage(tab, ["0.8", "2.5", "5"])
-  give(edit register, each(:sensor, :power), Gauge { ..flatness, is_required: false })
+  give(edit register, each(:sensor, :power), Measurement { ..flatness, is_required: false })
   is_heard = each(true, false)
   tab.store(:unsent, "register", saved_text(register), is_heard: is_heard)
   if not is_heard { save(tab) }

@@ -1,6 +1,6 @@
 // Everything that a failed reading affects.
 import icons { Icon }
-import ../rules/criteria { Gauge }
+import ../rules/criteria { Measurement }
 import ../rules/impact
 import ../rules/parts { Part }
 import ../rules/wording
@@ -18,7 +18,7 @@ pub view Failure(part: Part, on.intend: Intent) {
         <Icon name={icons.triangle_alert}/>
         "{part.kind.label} {part.serial} fails on {wording.names(@failures)}"
       </h2>
-      for gauge in @failures { <FailedReading part={part} gauge={gauge}/> }
+      for measurement in @failures { <FailedReading part={part} measurement={measurement}/> }
     </hgroup>
     <dl>
       <Group title="Fails with it" serials={@reach.assemblies}/>
@@ -40,22 +40,22 @@ pub view Failure(part: Part, on.intend: Intent) {
   </div>
 }
 
-view FailedReading(part: Part, gauge: Gauge) {
-  measured = part.tests[part.last_test_of(gauge) else return].measured
-  reading = measured.reading_of(gauge) else return
+view FailedReading(part: Part, measurement: Measurement) {
+  measured = part.tests[part.last_test_of(measurement) else return].measured
+  reading = measured.reading_of(measurement) else return
 
   // Among several measurements, the operating voltage could be taken for one of the readings.
   amount = if workshop.criteria.of(part.kind).size == 1 {
-    wording.test_result([gauge], measured)
+    wording.test_result([measurement], measured)
   } else {
-    wording.quantity(gauge, reading)
+    wording.quantity(measurement, reading)
   }
 
   <p>
-    "{gauge.name} was {amount}, and the limit is {wording.quantity(gauge, gauge.limits.c)}. "
+    "{measurement.name} was {amount}, and the limit is {wording.quantity(measurement, measurement.limits.c)}. "
     {measured.note}
   </p>
-  if part.valid_reading(gauge) is none {
+  if part.valid_reading(measurement) is none {
     <p>"That reading is void, but the support counts as failed until it has a good one."</p>
   }
 }

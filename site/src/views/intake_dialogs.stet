@@ -1,6 +1,6 @@
 // Registering one part, or a whole delivery at once.
 import router
-import ../rules/criteria { Criteria, Gauge }
+import ../rules/criteria { Criteria, Measurement }
 import ../rules/intake { Raise }
 import ../rules/kinds { Kind }
 import ../rules/parts { tidy_serial }
@@ -59,11 +59,11 @@ pub view AddDialog(on.close) {
 pub view PasteDialog(on.close) {
   var text = ""
   var at_first: Criteria = workshop.criteria
-  live gauges = workshop.criteria.of(@kind)
+  live measurements = workshop.criteria.of(@kind)
   live found = intake.read_rows(workshop.register, @kind, @batch.trim(), @text)
   live new_count = @found.jobs.count(job => job is :add(_, _, _))
   live test_count = @found.jobs.size - @new_count
-  live failed = @found.failures(@gauges)
+  live failed = @found.failures(@measurements)
   live affected = Set.of(@failed.flat_map(it => workshop.register.holders(it))).into_list()
   live raises = intake.raises(workshop.register, @found.jobs)
   var agreed = List<Raise>()
@@ -80,13 +80,13 @@ pub view PasteDialog(on.close) {
     accept="Record them"
     jobs={if @found.problems.is_empty() and @is_agreed { @found.jobs } else { [] }}
     agreed_raises={@agreed}
-    basis={Basis { kind: @kind, gauges: @at_first.of(@kind) }}
+    basis={Basis { kind: @kind, measurements: @at_first.of(@kind) }}
     confirms_on_enter={true}
     on.close={on.close()}
   >
     <KindAndBatch/>
     <ol class="row columns-named" aria-label="Columns">
-      for i, column in intake.columns(@kind, @gauges) key i {
+      for i, column in intake.columns(@kind, @measurements) key i {
         <li class="token">{column.heading}</li>
       }
     </ol>
@@ -96,7 +96,7 @@ pub view PasteDialog(on.close) {
         aria-label="Rows"
         autofocus
         spellcheck={false}
-        placeholder={sample_row(@kind, @gauges)}
+        placeholder={sample_row(@kind, @measurements)}
         value={edit @text}
       ></textarea>
       <small>
@@ -129,10 +129,10 @@ view Raises(raises: [Raise], is_agreed: Bool, on.agree: Bool) {
   <div class="alert warning raises">
     <p>"These grades would go up. If this is an old sheet, it would undo later results."</p>
     <ul>
-      for change in raises key (change.serial, change.gauge.id) {
+      for change in raises key (change.serial, change.measurement.id) {
         <li>
           <strong>{change.serial}</strong>
-          ": {change.gauge.name}, {wording.change(change.from, change.to)}"
+          ": {change.measurement.name}, {wording.change(change.from, change.to)}"
         </li>
       }
     </ul>
@@ -143,7 +143,7 @@ view Raises(raises: [Raise], is_agreed: Bool, on.agree: Bool) {
   </div>
 }
 
-fn sample_row(of: Kind, gauges: [Gauge]) -> Text {
-  readings = gauges.map(gauge => "{gauge.limits.a}").join(", ")
+fn sample_row(of: Kind, measurements: [Measurement]) -> Text {
+  readings = measurements.map(it => "{it.limits.a}").join(", ")
   "{of.prefix}-901, {readings}{if of is :sensor { ", 345" } else { "" }}"
 }

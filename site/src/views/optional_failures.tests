@@ -1,7 +1,7 @@
 // An optional measurement whose failure is void counts as missing.
 import clock { FakeClock }
 import test_tabs { BrowserTab, css }
-import ../rules/criteria { Gauge }
+import ../rules/criteria { Measurement }
 import ../rules/fixtures { bow, give, january, measure, stamp, stock }
 import ../rules/register { Register }
 import ./scene { measured_module, open_at }
@@ -12,7 +12,7 @@ with Clock = FakeClock { ms: january(8, 12).ms() }
 
 fn with_optional_bow() -> Register {
   var register = measured_module()
-  give(edit register, :module, Gauge { ..bow, is_required: false })
+  give(edit register, :module, Measurement { ..bow, is_required: false })
   register
 }
 
@@ -72,7 +72,7 @@ test "an optional failure that's entered as void is missing, until its limit is 
 test "a support doesn't pass while an optional measurement's failure is void" {
   set_time_limit(120s)
   var register = fixtures.full_support()
-  give(edit register, :support, Gauge { ..bow, is_required: false })
+  give(edit register, :support, Measurement { ..bow, is_required: false })
   measure(edit register, "SUP", [none, 40])
   register.remove("M6", january(1))
   register.fit("M6", "SUP", 5, january(1))

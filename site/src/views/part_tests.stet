@@ -2,7 +2,7 @@
 import fields
 import locale
 import extra/data_table
-import ../rules/criteria { Gauge }
+import ../rules/criteria { Measurement }
 import ../rules/grades { Grade, Limits, Reading }
 import ../rules/parts { Part }
 import ../rules/wording
@@ -54,14 +54,14 @@ const columns = [
   data_table.column("number", "Measured"),
 ]
 
-fn rows_of(part: Part, gauges: [Gauge]) -> List<TestRow> {
+fn rows_of(part: Part, measurements: [Measurement]) -> List<TestRow> {
   List.filled_by(part.tests.size, number => {
     test = part.tests[number]
     TestRow {
       number,
-      grade: test.measured.grade(gauges),
+      grade: test.measured.grade(measurements),
       is_void: number < part.void_count,
-      result: wording.test_result(gauges, test.measured),
+      result: wording.test_result(measurements, test.measured),
       note: test.measured.note,
       at: test.measured_at(),
     }
@@ -69,16 +69,16 @@ fn rows_of(part: Part, gauges: [Gauge]) -> List<TestRow> {
 }
 
 pub view Tests(part: Part) {
-  live gauges = workshop.criteria.of(part.kind)
+  live measurements = workshop.criteria.of(part.kind)
   live table = data_table.table(
-    rows_of(part, @gauges),
+    rows_of(part, @measurements),
     row => "{row.number}",
     columns,
     default_sort: "-number",
     is_paged: false,
   )
 
-  for gauge in @gauges { <Standing part={part} gauge={gauge}/> }
+  for measurement in @measurements { <Standing part={part} measurement={measurement}/> }
   <data_table.Table table={@table} label="Tests" empty="It hasn't been tested yet." cards={false}>
     view cell(row, field) {
       match field {
@@ -89,23 +89,25 @@ pub view Tests(part: Part) {
   </data_table.Table>
 }
 
-view Standing(part: Part, gauge: Gauge) {
-  live reading = part.valid_reading(gauge)
+view Standing(part: Part, measurement: Measurement) {
+  live reading = part.valid_reading(measurement)
 
   <div class="standing">
     <header>
-      <h2>{wording.heading(gauge)}</h2>
+      <h2>{wording.heading(measurement)}</h2>
       if @reading is some(value) {
         <span>
-          " " <GradeMark grade={part.grade_by(gauge)}/>" {wording.quantity(gauge, value)}"
+          " "
+          <GradeMark grade={part.grade_by(measurement)}/>
+          " {wording.quantity(measurement, value)}"
         </span>
-      } else if part.lacks(gauge) {
+      } else if part.lacks(measurement) {
         <span class="badge warning">" Missing"</span>
       } else {
         <span class="muted">" Optional, with no valid reading"</span>
       }
     </header>
-    <Scale limits={gauge.limits} reading={@reading}/>
+    <Scale limits={measurement.limits} reading={@reading}/>
   </div>
 }
 

@@ -6,7 +6,7 @@ import ./job_dialog { JobDialog }
 
 // The lists stay as they were first shown, so that they can't change under someone who's saving.
 pub view PreviewDialog(revision: Revision, on.again, on.close, on.done) {
-  live is_current = (revising.propose(workshop.register, revision.kind, revision.gauges)
+  live is_current = (revising.propose(workshop.register, revision.kind, revision.measurements)
       == revision) catch _ {
     false
   }

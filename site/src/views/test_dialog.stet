@@ -1,5 +1,5 @@
 // Records a test, and shows beforehand what it will do to the grades.
-import ../rules/criteria { Gauges }
+import ../rules/criteria { Measurements }
 import ../rules/grades { Reading }
 import ../rules/impact
 import ../rules/logbook { Job }
@@ -12,14 +12,14 @@ import ./part_tests { Scale }
 import ./time_field { TimeField, Timing }
 
 pub view TestDialog(part: Part, on.close) {
-  var gauges: Gauges = workshop.criteria.of(part.kind)
-  var cells: List<Reading?> = List.filled(@gauges.size, none)
+  var measurements: Measurements = workshop.criteria.of(part.kind)
+  var cells: List<Reading?> = List.filled(@measurements.size, none)
   var volts: Volts? = part.volts()
   var note = ""
   var timing = Timing.blank
   live is_complete = (part.kind != :sensor or @volts is not none) and @timing.problem() is none
   live measured: TestResult? = if @is_complete {
-    readings_of(@gauges, @cells).map(readings => TestResult {
+    readings_of(@measurements, @cells).map(readings => TestResult {
       readings,
       volts: @volts,
       note: @note.trim(),
@@ -40,17 +40,17 @@ pub view TestDialog(part: Part, on.close) {
     accept="Save the test"
     jobs={@jobs}
     about={part.serial}
-    basis={Basis { kind: part.kind, gauges: @gauges }}
+    basis={Basis { kind: part.kind, measurements: @measurements }}
     confirms_on_enter={true}
     on.close={on.close()}
   >
-    for at, gauge in @gauges {
-      <div class="fields gauge">
+    for at, measurement in @measurements {
+      <div class="fields measurement">
         <label>
-          {wording.heading(gauge)}
+          {wording.heading(measurement)}
           <input inputmode="decimal" autofocus={at == 0} value={edit @cells[at]}/>
         </label>
-        <Scale limits={gauge.limits} reading={@cells[at]}/>
+        <Scale limits={measurement.limits} reading={@cells[at]}/>
       </div>
     }
     if part.kind is :sensor {
@@ -74,7 +74,7 @@ pub view TestDialog(part: Part, on.close) {
         <small class="muted">
           "Enter a reading of 0 or more, with at most two decimals"
           if part.kind is :sensor { ", and a whole number of volts." } else { "." }
-          if @gauges.size > 1 { " Leave blank what you didn't measure." }
+          if @measurements.size > 1 { " Leave blank what you didn't measure." }
         </small>
       }
     </div>

@@ -1,5 +1,5 @@
 import test_tabs { css }
-import ../rules/criteria { Gauge }
+import ../rules/criteria { Measurement }
 import ../rules/fixtures { breakdown, give, measure }
 import ../rules/register { Register }
 import ./scene { open_at, saved_text, scene }
@@ -110,7 +110,7 @@ test "a reading in µA isn't recorded once another tab has put sensors in nA" {
   tab.store(:unsent, "register", saved_text(register))
   expect tab.is_enabled(accept_button)
 
-  register.revise(:sensor, [Gauge { ..register.criteria.sensor[0], unit: "nA" }])
+  register.revise(:sensor, [Measurement { ..register.criteria.sensor[0], unit: "nA" }])
   tab.store(:unsent, "register", saved_text(register), is_heard: is_heard)
   if not is_heard { tab.click(accept_button) }
   expect tab.stored(:unsent, "register") == saved_text(register) and tab.is_disabled(accept_button)
