@@ -65,8 +65,10 @@ pub fn for_slot(
   kind = assembly.kind.takes(slot) else return []
   needed = grade_needed(register, assembly, slot)
   staying = register.voltages(others(assembly, slot))
-  prove every at, held in assembly.slots {
-    if at != slot and held is some(other) and register.parts.get(other)?.volts() is some(volts) {
+  prove every at, occupant in assembly.slots {
+    if at != slot
+        and occupant is some(other)
+        and register.parts.get(other)?.volts() is some(volts) {
       staying.has(volts)
     }
   }
@@ -132,10 +134,10 @@ pub fn grade_needed(register: Register, assembly: Part, slot: Size) -> Grade {
 
 pub fn others(assembly: Part, slot: Size) -> List<Text> {
   claim every it: Text {
-    result.has(it) == any at, held in assembly.slots { at != slot and held == it }
+    result.has(it) == any at, occupant in assembly.slots { at != slot and occupant == it }
   }
 
-  (assembly.slots[..slot] + assembly.slots[slot + 1..]).filter_map(held => held)
+  (assembly.slots[..slot] + assembly.slots[slot + 1..]).filter_map(it => it)
 }
 
 fn is_wanting(outlook: Outlook, kind: kinds.Kind) -> Bool {
@@ -160,7 +162,7 @@ pub spec fn is_described(
 ) -> Bool {
   some(part) = register.parts.get(choice.serial) else return false
   needed = grade_needed(register, assembly, slot)
-  holder = plan.held_for(choice.serial)
+  waiting = plan.held_for(choice.serial)
   choice.grade == register.grade(choice.serial)
     and choice.is_too_low == not choice.grade.meets(needed)
     and choice.is_mismatched == (choice.spread > tolerance)
@@ -171,8 +173,8 @@ pub spec fn is_described(
     })
     and (choice.is_mismatched
       or is_close_to_the_rest(register.parts, choice.serial, assembly, slot, tolerance))
-    and choice.is_due == (holder == assembly.serial and assembly.slots.get(slot) is some(none))
-    and choice.held_for == (if holder == assembly.serial { none } else { holder })
+    and choice.is_due == (waiting == assembly.serial and assembly.slots.get(slot) is some(none))
+    and choice.held_for == (if waiting == assembly.serial { none } else { waiting })
     and if choice.wanted_by is some(ring) {
       not choice.is_due and any it in plan.outlooks {
         it.ring == ring and would_miss(it, part.kind, choice.grade, needed)
@@ -198,8 +200,8 @@ pub spec fn is_close_to_the_rest(
   tolerance: Int,
 ) -> Bool {
   some(own) = all.get(serial)?.volts() else return true
-  every at, held in assembly.slots {
-    if at != slot and held is some(other) and all.get(other)?.volts() is some(theirs) {
+  every at, occupant in assembly.slots {
+    if at != slot and occupant is some(other) and all.get(other)?.volts() is some(theirs) {
       own - theirs <= tolerance and theirs - own <= tolerance
     }
   }

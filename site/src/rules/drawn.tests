@@ -64,7 +64,7 @@ fn damage(edit register: Register, edit rng: Rng, module: Str) {
     else => {
       if rng.chance(0.2) { retest(edit register, "{module}-RB", :c) }
       count = one_of(edit rng, [1, 1, 1, 2, 2, 3, 4, 6])
-      for part in rng.sample(register.held_by(module), count) { register.remove(part, stamp.at) }
+      for part in rng.sample(register.parts_in(module), count) { register.remove(part, stamp.at) }
     }
   }
 }

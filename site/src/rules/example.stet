@@ -112,8 +112,8 @@ fn Story.build_and_mount(edit self, count: Int) {
 }
 
 fn Story.retest_sensor(edit self, support: Str, slot: Size, reading: Reading, note: Str) {
-  module = @book.register.held_by(support)[slot]
-  sensor = copy @book.register.part(@book.register.held_by(module)[2])
+  module = @book.register.parts_in(support)[slot]
+  sensor = copy @book.register.part(@book.register.parts_in(module)[2])
   @now += 24h
   @run(:record(sensor.serial, TestResult { readings: [(0, reading)], volts: sensor.volts(), note }))
 }

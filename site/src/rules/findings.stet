@@ -22,7 +22,7 @@ pub fn all(register: Register, tolerance: Tolerance) -> List<Finding> {
   }
 
   in_use = register.select(
-    part => part.holder() is not none or (part.kind.is_assembly() and not part.is_gone())
+    part => part.parent() is not none or (part.kind.is_assembly() and not part.is_gone())
   )
   found = in_use.filter_map(part => {
     (severity, text) = try worst_trouble(register, part, tolerance)
@@ -46,7 +46,7 @@ fn worst_trouble(register: Register, part: Part, tolerance: Tolerance) -> (Sever
     return (:doubt, "Grade {grade.label} is too low for the {ring_of(slot).name} ring.")
   }
 
-  spread = matching.spread(register.voltages(register.held_by(part.serial)))
+  spread = matching.spread(register.voltages(register.parts_in(part.serial)))
   if spread > tolerance { return (:doubt, "Its sensors are {spread} V apart.") }
   (:chore, try chore(register, part))
 }
@@ -55,9 +55,9 @@ fn worst_trouble(register: Register, part: Part, tolerance: Tolerance) -> (Sever
 // changed.
 fn failure(register: Register, part: Part) -> Text {
   fails_on = "Fails on {wording.names(part.failures(register.criteria))}"
-  holders = register.holders(part.serial)
-  if not holders.is_empty() {
-    return "{fails_on}, and takes {wording.list(holders)} with it."
+  around = register.assemblies_around(part.serial)
+  if not around.is_empty() {
+    return "{fails_on}, and takes {wording.list(around)} with it."
   }
 
   if part.own_grade(register.criteria) == :failed { return "{fails_on}." }

@@ -32,7 +32,7 @@ pub fn regrades(register: Register, serial: Str, measured: TestResult) -> List<R
     }
   }
 
-  chain = [Text(serial)] + register.holders(serial)
+  chain = [Text(serial)] + register.assemblies_around(serial)
   prove every it in chain {
     if trial.parts[serial].own_grade(trial.criteria) == :failed { trial.grade(it) == :failed }
   } by {
@@ -68,11 +68,11 @@ pub fn causes(register: Register, serial: Str) -> List<Part> {
 }
 
 pub data Impact {
-  assemblies: List<Text>,     // These fail because they contain the part.
-  glued: List<Text>,          // These are lost if its module is dismantled.
-  bolted: List<Text>,         // These haven't failed, and can be unbolted.
-  batch_mates: List<Text>,    // These may have the same fault.
-  batch_holders: List<Text>,  // These are the other assemblies that have one of those.
+  assemblies: List<Text>,        // These fail because they contain the part.
+  glued: List<Text>,             // These are lost if its module is dismantled.
+  bolted: List<Text>,            // These haven't failed, and can be unbolted.
+  batch_mates: List<Text>,       // These may have the same fault.
+  batch_assemblies: List<Text>,  // These are the other assemblies that have one of those.
 }
 
 pub fn of(register: Register, part: Part) -> Impact {
@@ -91,13 +91,13 @@ pub fn of(register: Register, part: Part) -> Impact {
 
   claim every it: Text { result.batch_mates.has(it) == shares_batch(all, it, part) }
   claim every it: Text {
-    result.batch_holders.has(it)
+    result.batch_assemblies.has(it)
       == (it != part.serial and not is_inside(all, part.serial, it) and any mate, _ in all {
         shares_batch(all, mate, part) and is_fitted_in(all, mate, it)
       })
   }
 
-  assemblies = register.holders(part.serial)
+  assemblies = register.assemblies_around(part.serial)
   chain = [part.serial] + assemblies
   prove every it: Text {
     chain.has(it) == (it == part.serial or is_inside(all, part.serial, it))
@@ -106,14 +106,14 @@ pub fn of(register: Register, part: Part) -> Impact {
   neighbors = neighbors_of(register, chain)
   mates = batch_mates(register, part)
 
-  holders = holders_of(register, mates)
+  parents = parents_of(register, mates)
 
   Impact {
     assemblies,
     glued: neighbors.filter(it => register.parts[it].kind.is_glued),
     bolted: reusable(register, neighbors),
     batch_mates: mates,
-    batch_holders: holders.filter(it => not chain.has(it)),
+    batch_assemblies: parents.filter(it => not chain.has(it)),
   }
 }
 
@@ -121,11 +121,11 @@ fn neighbors_of(register: Register, chain: [Text]) -> List<Text> {
   claim every it: Text {
     result.has(it)
       == (not chain.has(it)
-        and register.parts.get(it)?.place is some(:fitted(holder, _))
-        and chain.has(holder))
+        and register.parts.get(it)?.place is some(:fitted(parent, _))
+        and chain.has(parent))
   }
 
-  chain.flat_map(it => register.held_by(it)).filter(it => not chain.has(it))
+  chain.flat_map(it => register.parts_in(it)).filter(it => not chain.has(it))
 }
 
 fn reusable(register: Register, serials: [Text]) -> List<Text> {
@@ -137,19 +137,19 @@ fn reusable(register: Register, serials: [Text]) -> List<Text> {
   serials.filter(it => not register.parts[it].kind.is_glued and register.grade(it) != :failed)
 }
 
-fn holders_of(register: Register, serials: [Text]) -> List<Text> {
+fn parents_of(register: Register, serials: [Text]) -> List<Text> {
   claim every it: Text {
     result.has(it) == any serial in serials { is_fitted_in(register.parts, serial, it) }
   }
 
-  holders = Set.of(serials.filter_map(it => register.parts.get(it)?.holder()))
+  parents = Set.of(serials.filter_map(it => register.parts.get(it)?.parent()))
   prove every serial in serials {
-    if register.parts.get(serial)?.place is some(:fitted(holder, _)) {
-      holders.has(holder) and register.parts.keys().has(holder)
+    if register.parts.get(serial)?.place is some(:fitted(parent, _)) {
+      parents.has(parent) and register.parts.keys().has(parent)
     }
   }
 
-  register.parts.keys().filter(it => holders.has(it)).sorted()
+  register.parts.keys().filter(it => parents.has(it)).sorted()
 }
 
 fn batch_mates(register: Register, part: Part) -> List<Text> {
@@ -168,8 +168,8 @@ fn is_batch_mate(part: Part, other: Part) -> Bool {
 
 // A neighbor is in a slot of the part, or of an assembly around it, and doesn't contain the part.
 pub spec fn is_neighbor(all: Parts, other: Text, serial: Text) -> Bool {
-  all.get(other)?.place is some(:fitted(holder, _))
-    and (holder == serial or is_inside(all, serial, holder))
+  all.get(other)?.place is some(:fitted(parent, _))
+    and (parent == serial or is_inside(all, serial, parent))
     and other != serial
     and not is_inside(all, serial, other)
 }

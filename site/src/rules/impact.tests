@@ -17,7 +17,7 @@ test "a failure points to the rest of its batch, wherever those are" {
   }
 
   reach = of(register, register.part("X1"))
-  expect reach.batch_mates == ["X2", "X3"] and reach.batch_holders == ["M2"]
+  expect reach.batch_mates == ["X2", "X3"] and reach.batch_assemblies == ["M2"]
   expect of(register, register.part("M3-S1")).batch_mates.is_empty()
 }
 

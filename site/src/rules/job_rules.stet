@@ -24,10 +24,10 @@ pub spec fn is_fair(job: Job, stamp: Stamp, register: Register) -> Bool {
       and not register.parts.has(serial)
       and parts.all_distinct(it => it)
       and every slot in 0..parts.size { is_ready(register, parts[slot], Kind.module.takes(slot)) }
-    :fit(serial, assembly, slot) => register.parts.get(assembly) is some(holder)
-      and not holder.is_gone()
-      and is_ready(register, serial, holder.kind.takes(slot))
-      and holder.slots.get(slot) is some(none)
+    :fit(serial, assembly, slot) => register.parts.get(assembly) is some(parent)
+      and not parent.is_gone()
+      and is_ready(register, serial, parent.kind.takes(slot))
+      and parent.slots.get(slot) is some(none)
     :replace(serial, replacement) => register.parts.get(serial) is some(part)
       and part.place is :fitted(_, _)
       and is_ready(register, replacement, part.kind)
@@ -130,9 +130,9 @@ pub spec fn is_built(before: Parts, after: Parts, serial: Text, parts: [Text], a
     and is_new(module, :module, "")
     and module.changed_at == (if parts.is_empty() { none } else { some(at) })
     and (every slot in 0..parts.size {
-      after.get(parts[slot])?.place is some(:fitted(holder, held))
-        and holder == serial
-        and held == slot
+      after.get(parts[slot])?.place is some(:fitted(parent, filled))
+        and parent == serial
+        and filled == slot
     })
     and (every it, _ in after { it == serial or before.has(it) })
     and every it, was in before {

@@ -132,11 +132,12 @@ fn concerned(register: Register, job: Job) -> List<Text> {
   match job {
     :add(serial, _, _) | :record(serial, _) | :scrap(serial) | :delete(serial) => [serial]
     :build(serial, parts) => [serial] + parts
-    :fit(serial, assembly, _) => [serial, assembly] + register.holders(assembly)
-    :replace(serial, replacement) => [serial, replacement] + register.holders(serial)
-    :remove(serial) => [serial] + register.holders(serial)
-    :dismantle(serial, opened) =>
-      [serial] + register.holders(serial) + ([serial] + opened).flat_map(it => register.held_by(it))
+    :fit(serial, assembly, _) => [serial, assembly] + register.assemblies_around(assembly)
+    :replace(serial, replacement) => [serial, replacement] + register.assemblies_around(serial)
+    :remove(serial) => [serial] + register.assemblies_around(serial)
+    :dismantle(serial, opened) => [serial]
+      + register.assemblies_around(serial)
+      + ([serial] + opened).flat_map(it => register.parts_in(it))
     :revise(revision) => revision.preview.serials()
   }
 }
@@ -234,8 +235,8 @@ fn swap(edit register: Register, serial: Text, replacement: Text, stamp: Stamp) 
     prove (old register).parts[assembly].kind.depth
       == (old register).parts[replacement].kind.depth + 1
     prove every _, part in (old register).parts {
-      if part.place is :fitted(holder, _) {
-        (old register).parts[holder].kind.depth == part.kind.depth + 1
+      if part.place is :fitted(parent, _) {
+        (old register).parts[parent].kind.depth == part.kind.depth + 1
       }
     }
 

@@ -82,7 +82,7 @@ fn random_job(edit rng: random.Rng, register: Register) -> Job {
   spare = rng.choice(spares)?.serial else part.serial
   grade: Grade = rng.choice([Grade.a, :a, :b, :c, :failed]) else :a
   match rng.below(30) {
-    0 => :dismantle(part.serial, register.held_by(part.serial).filter(_ => rng.chance(0.3)))
+    0 => :dismantle(part.serial, register.parts_in(part.serial).filter(_ => rng.chance(0.3)))
     1 => :scrap(part.serial)
     2 => :delete(part.serial)
     3..=4 => :remove(part.serial)
@@ -109,10 +109,10 @@ test "no run of jobs doubles a part, frees a glued one or trusts a stale test" {
     now = book.register
     if job is :record(serial, _) { tested_with[serial] = now.contents(serial) }
 
-    held = now.parts.keys().flat_map(it => now.held_by(it))
-    expect Set.of(held).size == held.size
+    fitted = now.parts.keys().flat_map(it => now.parts_in(it))
+    expect Set.of(fitted).size == fitted.size
     for serial, part in now.parts {
-      if part.kind is :sensor | :readout and held.has(serial) { ever_glued.add(serial) }
+      if part.kind is :sensor | :readout and fitted.has(serial) { ever_glued.add(serial) }
       expect not (ever_glued.has(serial) and part.place == :stock)
       expect now.contents(serial).all(it => now.grade(it).meets(now.grade(serial)))
       if now.grade(serial).is_pass() { expect tested_with[serial] == now.contents(serial) }
@@ -175,7 +175,7 @@ test "tests that are entered late, in any order, count as they would have on the
     part = copy prompt.register.part(serial)
     if part.kind is :module and rng.chance(0.3) {
       spare = prompt.register.select(it => it.kind == :power and it.place == :stock)[0].serial
-      job = Job.replace(prompt.register.held_by(serial)[5], spare)
+      job = Job.replace(prompt.register.parts_in(serial)[5], spare)
       prompt = prompt.after([job], now)
       late = late.after([job], now)
     } else {
@@ -213,7 +213,7 @@ test "an old log says when each assembly last changed" (seed: Int) {
     job = random_job(edit rng, book.register)
 
     // The page offers to dismantle only an assembly that has something in it.
-    if job is :dismantle(serial, _) and book.register.held_by(serial).is_empty() { continue }
+    if job is :dismantle(serial, _) and book.register.parts_in(serial).is_empty() { continue }
     book = book.after([job], Stamp { at: january(4, 9, minute) }) catch _ { continue }
   }
 

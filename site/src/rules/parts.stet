@@ -104,7 +104,7 @@ pub fn Part.is_gone(self) -> Bool {
 pub fn Part.batch_key(self) -> Text { @batch.upper_ascii() }
 
 // Returns the serial of the assembly that the part is fitted in.
-pub fn Part.holder(self) -> Text? {
+pub fn Part.parent(self) -> Text? {
   if @place is :fitted(assembly, _) { assembly } else { none }
 }
 

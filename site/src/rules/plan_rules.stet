@@ -101,7 +101,7 @@ pub spec fn completes(
   tolerance: Int,
 ) -> Bool {
   if module.slots.size != 6 { return false }
-  missing = module.slots[..4].count(held => held is none)
+  missing = module.slots[..4].count(it => it is none)
   (lacks_readout, lacks_power) = (module.slots[4] is none, module.slots[5] is none)
   parts.size == missing + Int(lacks_readout) + Int(lacks_power)
     and (missing == 0

@@ -49,7 +49,7 @@ pub fn Plan.held_for(self, serial: Str) -> Text? {
 }
 
 pub fn Kit.grade(self, register: Register) -> Grade {
-  lowest(@slots().filter_map(held => register.grade(try held)))
+  lowest(@slots().filter_map(occupant => register.grade(try occupant)))
 }
 
 pub fn Kit.slots(self) -> List<Text?> {

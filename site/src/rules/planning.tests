@@ -257,13 +257,13 @@ fn can_make_four(have: [Volts], pool: [Volts], tolerance: Int) -> Bool {
 }
 
 fn can_complete(register: Register, module: Part, usable: [Part], tolerance: Int) -> Bool {
-  for slot, held in module.slots {
-    if held is none and not usable.any(part => Kind.module.takes(slot) == part.kind) {
+  for slot, occupant in module.slots {
+    if occupant is none and not usable.any(part => Kind.module.takes(slot) == part.kind) {
       return false
     }
   }
 
-  have = register.voltages(register.held_by(module.serial))
+  have = register.voltages(register.parts_in(module.serial))
   have.size == 4 or can_make_four(have, usable.filter_map(part => part.volts()), tolerance)
 }
 
@@ -297,7 +297,7 @@ test "a mounted module is given up only if the parts that were left couldn't com
   for ring in Ring.all {
     further_in =
       (made.kits + made.set_aside).filter(kit => kit.ring is some(other) and Int(other) < Int(ring))
-    var used = further_in.flat_map(kit => kit.slots().filter_map(held => held))
+    var used = further_in.flat_map(kit => kit.slots().filter_map(it => it))
     for hold in made.holds {
       if register.part(hold.module).place is :fitted(_, slot) and Int(ring_of(slot)) <= Int(ring) {
         used += hold.parts
@@ -341,21 +341,21 @@ test "the whole plan can be carried out, and completes each module that's counte
 
   for hold in made.holds {
     var unfitted = copy hold.parts
-    for slot, held in start.part(hold.module).slots {
-      if held is none {
+    for slot, occupant in start.part(hold.module).slots {
+      if occupant is none {
         register.fit(unfitted.remove(0), hold.module, slot, stamp.at)
       }
     }
 
     expect unfitted.is_empty()
     if register.voltages(hold.parts).is_empty() { continue }
-    expect matching.spread(register.voltages(register.held_by(hold.module))) <= tolerance
+    expect matching.spread(register.voltages(register.parts_in(hold.module))) <= tolerance
   }
 
   for outlook in made.outlooks {
     mounted = positions(register, outlook.ring).filter_map(position => position.occupant)
     expect outlook.filled == mounted.count(
-      it => register.held_by(it).size == 6 and prospect(register, it).meets(outlook.ring.needs)
+      it => register.parts_in(it).size == 6 and prospect(register, it).meets(outlook.ring.needs)
     )
   }
 
@@ -386,7 +386,7 @@ test "a sound support goes without a tested module only for the sake of a ring f
       if not sound.has(position.support) or offered.has(position) { continue }
       if position.occupant is some(module)
           and prospect(register, module).meets(ring.needs)
-          and (register.held_by(module).size == 6 or made.holds.any(it => it.module == module)) {
+          and (register.parts_in(module).size == 6 or made.holds.any(it => it.module == module)) {
         continue
       }
 

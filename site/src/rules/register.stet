@@ -145,8 +145,8 @@ pub spec fn dates_removals(before: Parts, after: Parts, at: Moment) -> Bool {
   every it, was in before {
     after.get(it) is some(now)
       and (now.changed_at == was.changed_at or now.changed_at == was.last_change_with(at))
-      and if now.place != was.place and was.place is :fitted(holder, _) {
-        after.get(holder)?.changed_at is some(changed) and changed >= at
+      and if now.place != was.place and was.place is :fitted(parent, _) {
+        after.get(parent)?.changed_at is some(changed) and changed >= at
       }
   }
 }
@@ -164,18 +164,18 @@ pub spec fn is_new(part: Part, kind: Kind, batch: Text) -> Bool {
 pub spec fn is_loose_and_empty(all: Parts, serial: Text) -> Bool {
   all.get(serial) is some(part)
     and part.place == :stock
-    and every held in part.slots { held is none }
+    and every occupant in part.slots { occupant is none }
 }
 
 pub spec fn is_fitted_in(all: Parts, serial: Text, assembly: Text) -> Bool {
-  all.get(serial) is some(part) and part.place is :fitted(holder, _) and holder == assembly
+  all.get(serial) is some(part) and part.place is :fitted(parent, _) and parent == assembly
 }
 
 // Whether a part is in the assembly's own slots, or in those of a module that's on it.
 pub spec fn is_inside(all: Parts, serial: Text, assembly: Text) -> Bool {
   all.get(serial) is some(part)
-    and part.place is :fitted(holder, _)
-    and (holder == assembly or is_fitted_in(all, holder, assembly))
+    and part.place is :fitted(parent, _)
+    and (parent == assembly or is_fitted_in(all, parent, assembly))
 }
 
 // Whether a part, and everything inside it, has at least this grade. An empty slot is pending.
@@ -235,14 +235,15 @@ pub fn Register.select(self, is_wanted: fn(Part) -> Bool) -> List<Part> {
 pub fn Register.contents(self, serial: Str) -> List<Text> {
   claim every it: Text { result.has(it) == is_inside(@parts, it, serial) }
 
-  @held_by(serial).flat_map(inner => [inner] + @held_by(inner))
+  @parts_in(serial).flat_map(inner => [inner] + @parts_in(inner))
 }
 
-pub fn Register.held_by(self, serial: Str) -> List<Text> {
+// Returns the parts in an assembly's own slots.
+pub fn Register.parts_in(self, serial: Str) -> List<Text> {
   claim every it: Text { result.has(it) == is_fitted_in(@parts, it, serial) }
 
   part = @parts.get(serial) else return []
-  part.slots.filter_map(held => held)
+  part.slots.filter_map(it => it)
 }
 
 // Returns the operating voltages of the sensors among these parts.
@@ -255,11 +256,11 @@ pub fn Register.voltages(self, serials: [Text]) -> List<Volts> {
 }
 
 // Returns the assemblies that a part is in, with the nearest first.
-pub fn Register.holders(self, serial: Str) -> List<Text> {
+pub fn Register.assemblies_around(self, serial: Str) -> List<Text> {
   claim every it: Text { result.has(it) == is_inside(@parts, serial, it) }
 
-  inner = @parts.get(serial)?.holder() else return []
-  if @parts[inner].holder() is some(outer) { [inner, outer] } else { [inner] }
+  inner = @parts.get(serial)?.parent() else return []
+  if @parts[inner].parent() is some(outer) { [inner, outer] } else { [inner] }
 }
 
 pub fn Register.has_valid_test(self, serial: Str) -> Bool {
@@ -271,22 +272,22 @@ pub fn Register.grade(self, serial: Str) -> Grade {
   claim terminates
   decreases @parts.get(serial)?.kind.depth else 0
   claim if @parts.get(serial) is some(part) {
-    part.own_grade(@criteria).meets(result) and every held in part.slots {
-      if held is some(inner) { @grade(inner).meets(result) } else { not result.is_pass() }
+    part.own_grade(@criteria).meets(result) and every occupant in part.slots {
+      if occupant is some(inner) { @grade(inner).meets(result) } else { not result.is_pass() }
     }
   }
 
   // Nothing hides a failed part, not even a missing test.
   claim if @parts.get(serial) is some(part) {
-    every held in part.slots {
-      if held is some(inner) and @grade(inner) == :failed { result == :failed }
+    every occupant in part.slots {
+      if occupant is some(inner) and @grade(inner) == :failed { result == :failed }
     }
   }
 
   // The grade is never lower than it has to be.
   claim if @parts.get(serial) is some(part) {
-    result == part.own_grade(@criteria) or any held in part.slots {
-      result == if held is some(inner) { @grade(inner) } else { :pending }
+    result == part.own_grade(@criteria) or any occupant in part.slots {
+      result == if occupant is some(inner) { @grade(inner) } else { :pending }
     }
   }
 
@@ -296,7 +297,7 @@ pub fn Register.grade(self, serial: Str) -> Grade {
 
   part = @parts.get(serial) else return :pending
   var grade = part.own_grade(@criteria)
-  for slot, held in part.slots {
+  for slot, occupant in part.slots {
     invariant every needed: Grade {
       grade.meets(needed)
         == (part.own_grade(@criteria).meets(needed) and every done in part.slots[..slot] {
@@ -306,7 +307,7 @@ pub fn Register.grade(self, serial: Str) -> Grade {
 
     // What's in a slot has fewer layers than its assembly, which is why the recursion ends.
     prove is_slot_sound(@parts, part, slot)
-    grade = worse(grade, if held is some(inner) { @grade(inner) } else { :pending })
+    grade = worse(grade, if occupant is some(inner) { @grade(inner) } else { :pending })
   }
 
   prove every needed: Grade { grade.meets(needed) == earns(self, serial, needed) } by {
@@ -322,16 +323,21 @@ proof fn earns_by_slots(register: Register, serial: Text, needed: Grade) {
   require all.has(serial)
 
   claim earns(register, serial, needed)
-    == (all[serial].own_grade(register.criteria).meets(needed) and every held in all[serial].slots {
-      if held is some(inner) { earns(register, inner, needed) } else { Grade.pending.meets(needed) }
-    })
+    == (all[serial].own_grade(register.criteria).meets(needed)
+      and every occupant in all[serial].slots {
+        if occupant is some(inner) {
+          earns(register, inner, needed)
+        } else {
+          Grade.pending.meets(needed)
+        }
+      })
 
   prove every inner: Text {
     all[serial].slots.has(inner) == is_fitted_in(all, inner, serial)
   }
 
   prove every _, part in all {
-    if part.place is :fitted(holder, _) { all[holder].kind.depth == part.kind.depth + 1 }
+    if part.place is :fitted(parent, _) { all[parent].kind.depth == part.kind.depth + 1 }
   }
 
   prove every it: Text {
@@ -398,10 +404,10 @@ pub fn Register.fit(edit self, serial: Str, assembly: Str, slot: Size, at: Momen
     == ((old @parts).get(serial) is some(part)
       and part.place == :stock
       and (old self).grade(serial).is_pass()
-      and (old @parts).get(assembly) is some(holder)
-      and not holder.is_gone()
-      and holder.kind.takes(slot) == part.kind
-      and holder.slots[slot] is none)
+      and (old @parts).get(assembly) is some(parent)
+      and not parent.is_gone()
+      and parent.kind.takes(slot) == part.kind
+      and parent.slots[slot] is none)
   claim if fails {
     identical(self, old self)
   } else {
@@ -414,11 +420,11 @@ pub fn Register.fit(edit self, serial: Str, assembly: Str, slot: Size, at: Momen
   }
 
   part = @part(serial)
-  holder = @part(assembly)
-  if holder.is_gone() { fail Refusal.gone(assembly) }
+  parent = @part(assembly)
+  if parent.is_gone() { fail Refusal.gone(assembly) }
   if part.place != :stock { fail Refusal.not_in_stock(serial) }
-  if holder.kind.takes(slot) != part.kind { fail Refusal.wrong_kind(serial) }
-  if holder.slots[slot] is some(other) { fail Refusal.slot_taken(other) }
+  if parent.kind.takes(slot) != part.kind { fail Refusal.wrong_kind(serial) }
+  if parent.slots[slot] is some(other) { fail Refusal.slot_taken(other) }
   if not @grade(serial).is_pass() { fail Refusal.not_passed(serial) }
 
   @parts[serial].place = :fitted(assembly, slot)
@@ -447,9 +453,9 @@ pub fn Register.remove(edit self, serial: Str, at: Moment) {
     }
   }
 
-  claim if (old @parts).get(serial) is some(was) and was.place is :fitted(holder, _) {
+  claim if (old @parts).get(serial) is some(was) and was.place is :fitted(parent, _) {
     only_moves(old @parts, @parts, serial, place_once_out(was))
-      and voids_tests_around(old @parts, @parts, holder, at)
+      and voids_tests_around(old @parts, @parts, parent, at)
   }
 
   claim every it, was in old @parts {
@@ -483,7 +489,7 @@ pub fn Register.remove(edit self, serial: Str, at: Moment) {
 
 // The tests of the assembly, and of the support that it's on, were of something that no longer
 // exists.
-fn change_slot(edit all: Parts, serial: Str, slot: Size, take held: Text?, at: Moment) {
+fn change_slot(edit all: Parts, serial: Str, slot: Size, take occupant: Text?, at: Moment) {
   claim every it, now in all {
     (old all).get(it) is some(was)
       and now
@@ -493,9 +499,9 @@ fn change_slot(edit all: Parts, serial: Str, slot: Size, take held: Text?, at: M
   claim voids_tests_around(old all, all, serial, at)
   claim every it, was in old all { it == serial or all.get(it)?.slots == was.slots }
 
-  all[serial].slots[slot] = held
+  all[serial].slots[slot] = occupant
   void_tests(edit all[serial], at)
-  if all[serial].holder() is some(outer) { void_tests(edit all[outer], at) }
+  if all[serial].parent() is some(outer) { void_tests(edit all[outer], at) }
 }
 
 fn void_tests(edit assembly: Part, at: Moment) {
@@ -546,7 +552,7 @@ pub fn Register.delete(edit self, serial: Str) {
 fn Register.check_loose(self, serial: Str) {
   part = @part(serial)
   if part.place != :stock { fail Refusal.not_in_stock(serial) }
-  if part.slots.any(held => held is not none) { fail Refusal.not_empty(serial) }
+  if part.slots.any(it => it is not none) { fail Refusal.not_empty(serial) }
 }
 
 // Whether any part has a reading of this measurement, even a void one or a written-off part's.
@@ -620,8 +626,8 @@ pub proof fn no_part_is_in_two_slots(
 ) {
   require register.parts.has(first) and i < register.parts[first].slots.size
   require register.parts.has(second) and j < register.parts[second].slots.size
-  claim if register.parts[first].slots[i] is some(held)
-      and register.parts[second].slots[j] == held {
+  claim if register.parts[first].slots[i] is some(occupant)
+      and register.parts[second].slots[j] == occupant {
     first == second and i == j
   }
 }

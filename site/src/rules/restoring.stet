@@ -25,7 +25,7 @@ fn freed(here: Register, backup: Register) -> List<Text> {
   claim result.all_distinct(it => it)
 
   found = here.select(
-    part => (part.is_gone() or (part.kind.is_glued and part.holder() is not none))
+    part => (part.is_gone() or (part.kind.is_glued and part.parent() is not none))
       and backup.parts.get(part.serial)?.place == :stock
   )
   found.map(part => part.serial)

@@ -20,7 +20,7 @@ pub fn dismantle(edit register: Register, serial: Str, at: Moment, opened: [Text
   assembly = copy register.part(serial)
   inside = register.contents(serial)
   if assembly.kind is :support {
-    for position, held in assembly.slots {
+    for position, occupant in assembly.slots {
       invariant keeps_records(old register.parts, register.parts)
       invariant dates_removals(old register.parts, register.parts, at)
       invariant every it, was in old register.parts {
@@ -32,7 +32,7 @@ pub fn dismantle(edit register: Register, serial: Str, at: Moment, opened: [Text
           }
       }
 
-      module = held else continue
+      module = occupant else continue
       if opened.has(module) {
         break_open(edit register, module, at)
       } else {
@@ -66,8 +66,8 @@ pub spec fn is_dismantled(before: Parts, after: Parts, serial: Text, opened: [Te
 // Where a dismantling leaves a part, which may be one that has nothing to do with it.
 pub spec fn fate(all: Parts, part: Part, serial: Text, opened: [Text]) -> Place {
   if is_broken_open(all, part.serial, serial, opened) { return :scrapped }
-  :fitted(holder, _) = part.place else return part.place
-  if holder == serial or is_broken_open(all, holder, serial, opened) {
+  :fitted(parent, _) = part.place else return part.place
+  if parent == serial or is_broken_open(all, parent, serial, opened) {
     place_once_out(part)
   } else {
     part.place
@@ -93,9 +93,9 @@ pub spec fn is_full_report(report: Salvage, all: Parts, serial: Text, opened: [T
 
 // Whether a part is in one of a support's first slots, or in a module that is.
 spec fn is_on_first(all: Parts, part: Part, support: Text, count: Int) -> Bool {
-  :fitted(holder, slot) = part.place else return false
-  if holder == support { return slot < count }
-  all.get(holder)?.place is some(:fitted(outer, position)) and outer == support and position < count
+  :fitted(parent, slot) = part.place else return false
+  if parent == support { return slot < count }
+  all.get(parent)?.place is some(:fitted(outer, position)) and outer == support and position < count
 }
 
 fn break_open(edit register: Register, serial: Str, at: Moment) {
@@ -115,7 +115,7 @@ fn break_open(edit register: Register, serial: Str, at: Moment) {
     }
   }
 
-  if register.part(serial).holder() is not none { register.remove(serial, at) }
+  if register.part(serial).parent() is not none { register.remove(serial, at) }
   prove dates_removals(old register.parts, register.parts, at)
   spec unmounted = register.parts
   empty_out(edit register, serial, at)
@@ -133,7 +133,7 @@ fn empty_out(edit register: Register, serial: Str, at: Moment) {
   claim if succeeds { keeps_records(old register.parts, register.parts) }
   claim if succeeds { dates_removals(old register.parts, register.parts, at) }
   claim if succeeds {
-    every held in register.parts[serial].slots { held is none }
+    every occupant in register.parts[serial].slots { occupant is none }
   }
 
   claim if succeeds {
@@ -148,19 +148,19 @@ fn empty_out(edit register: Register, serial: Str, at: Moment) {
   }
 
   slots = copy register.part(serial).slots
-  for next, held in slots {
+  for next, occupant in slots {
     invariant keeps_records(old register.parts, register.parts)
     invariant dates_removals(old register.parts, register.parts, at)
     invariant every it, was in old register.parts {
       register.parts.get(it)?.place
-        == if was.place is :fitted(holder, slot) and holder == serial and slot < next {
+        == if was.place is :fitted(parent, slot) and parent == serial and slot < next {
           place_once_out(was)
         } else {
           was.place
         }
     }
 
-    inner = held else continue
+    inner = occupant else continue
     prove (old register.parts).get(inner)?.place == :fitted(serial, next)
     register.remove(inner, at)
   }

@@ -205,7 +205,7 @@ pub fn Shelf.parts_for(
 
   slots = register.parts[module].slots
   var found = List<Text>()
-  missing = slots[..kinds.sensors_per_module].count(held => held is none)
+  missing = slots[..kinds.sensors_per_module].count(it => it is none)
   if missing > 0 {
     found = try @sensors_for(register, module, missing, needed, best, tolerance)
   }
@@ -236,7 +236,7 @@ fn Shelf.sensors_for(
       and has_no_sensor_above(register, found, best)
   }
 
-  staying = register.voltages(register.held_by(module))
+  staying = register.voltages(register.parts_in(module))
   prove every it, part in register.parts {
     if is_fitted_in(register.parts, it, module) and part.volts() is some(volts) {
       staying.has(volts)

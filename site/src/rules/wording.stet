@@ -90,14 +90,14 @@ pub fn latest_test(criteria: Criteria, part: Part) -> Text {
 pub fn verdict(register: Register, part: Part) -> Text {
   if part.is_gone() { return "It has been written off, and can't be used again." }
   overall = register.grade(part.serial)
-  empty = part.slots.count(held => held is none)
+  empty = part.slots.count(it => it is none)
   if overall == :pending and empty > 0 {
     return "Pending, with {empty.with_noun("slot", "slots")} to fill."
   }
 
   heading = if overall.is_pass() { "Grade {overall.label}" } else { Text(overall.label) }
   if part.own_grade(register.criteria) != overall {
-    worst = register.held_by(part.serial).filter(it => register.grade(it) == overall)
+    worst = register.parts_in(part.serial).filter(it => register.grade(it) == overall)
     return "{heading}, because of {list(worst)}."
   }
 

@@ -14,7 +14,7 @@ import ./scanning { select_text }
 pub view BuildDialog(suggested: [Text?], on.close) {
   var serial = workshop.register.next_serial(:module)
   var slots: List<Text?> = copy suggested
-  live picked = @slots.filter_map(held => held)
+  live picked = @slots.filter_map(it => it)
   live jobs: List<Job> = if @slots.has(none) { [] } else { [:build(tidy_serial(@serial), @picked)] }
 
   <JobDialog

@@ -39,8 +39,8 @@ view Wedge(support: Part, index: Int) {
   live grade = workshop.register.grade(support.serial)
   live tip = "{support.serial}: {wording.grade(@grade)}"
 
-  for slot, held in support.slots key slot {
-    if held is some(module) {
+  for slot, occupant in support.slots key slot {
+    if occupant is some(module) {
       <ModuleCell module={module} slot={slot} sector={geometry.cell(index, slot)}/>
     } else {
       <EmptyCell support={support} slot={slot} sector={geometry.cell(index, slot)}/>

@@ -10,13 +10,13 @@ import ./labels { GradeMark }
 
 pub view DismantleDialog(assembly: Part, on.close) {
   var ticked = Set<Text>()
-  live held = workshop.register.held_by(assembly.serial)
-  live opened = @held.filter(module => @ticked.has(module))
+  live inside = workshop.register.parts_in(assembly.serial)
+  live opened = @inside.filter(module => @ticked.has(module))
   live outcome = salvage.preview(workshop.register, assembly.serial, @opened) catch _ { Salvage {} }
   live voided = if assembly.kind is :support {
     [assembly.serial]
   } else {
-    workshop.register.holders(assembly.serial)
+    workshop.register.assemblies_around(assembly.serial)
   }
 
   <JobDialog
@@ -38,7 +38,7 @@ pub view DismantleDialog(assembly: Part, on.close) {
       <fieldset>
         <legend>"Also break open"</legend>
         <div class="row">
-          for module in @held {
+          for module in @inside {
             <label class="token">
               <input
                 type="checkbox"
@@ -54,7 +54,7 @@ pub view DismantleDialog(assembly: Part, on.close) {
           }
         </div>
       </fieldset>
-    } else if assembly.holder() is some(support) {
+    } else if assembly.parent() is some(support) {
       <p>"The module comes off {support} and is broken open. That can't be undone."</p>
     } else {
       <p>"The module is broken open. That can't be undone."</p>

@@ -31,7 +31,7 @@ pub view Failure(part: Part, on.intend: Intent) {
           "Batch {part.batch} has {@reach.batch_mates.size} more, which may share the fault"
         </summary>
         <dl>
-          <Group title="Other assemblies that have one" serials={@reach.batch_holders}/>
+          <Group title="Other assemblies that have one" serials={@reach.batch_assemblies}/>
           <Group title="The rest of the batch" serials={@reach.batch_mates}/>
         </dl>
       </details>
@@ -72,7 +72,7 @@ view Group(title: Str, serials: [Text]) {
 }
 
 view Remedies(part: Part, on.intend: Intent) {
-  live module = if part.kind is :module { some(part.serial) } else { part.holder() }
+  live module = if part.kind is :module { some(part.serial) } else { part.parent() }
 
   <div class="row">
     if part.place is :fitted(assembly, slot) {

@@ -64,7 +64,8 @@ pub view PasteDialog(on.close) {
   live new_count = @found.jobs.count(job => job is :add(_, _, _))
   live test_count = @found.jobs.size - @new_count
   live failed = @found.failures(@measurements)
-  live affected = Set.of(@failed.flat_map(it => workshop.register.holders(it))).into_list()
+  live affected =
+    Set.of(@failed.flat_map(it => workshop.register.assemblies_around(it))).into_list()
   live raises = intake.raises(workshop.register, @found.jobs)
   var agreed = List<Raise>()
   live is_agreed = @agreed == @raises

@@ -54,7 +54,7 @@ fn rows_of(register: Register) -> List<Row> {
 }
 
 fn row_of(register: Register, part: Part, batch: Str) -> Row {
-  voltages = register.voltages([part.serial] + register.held_by(part.serial))
+  voltages = register.voltages([part.serial] + register.parts_in(part.serial))
   Row {
     serial: part.serial,
     kind: part.kind,

@@ -65,7 +65,7 @@ test "a restore names the glued parts that it would free, and counts the entries
 test "a restore names each part that could never otherwise return to stock, and no other" {
   var here = scene(), backup = Register()
   for serial, part in here.parts { stock(edit backup, serial, part.kind, :a) }
-  for slot, serial in here.held_by("MC") { backup.fit(serial, "MC", slot, stamp.at) }
+  for slot, serial in here.parts_in("MC") { backup.fit(serial, "MC", slot, stamp.at) }
   _ = salvage.dismantle(edit here, "M1", stamp.at)
   _ = salvage.dismantle(edit here, "TOP", stamp.at)
   for serial in ["TOP", "PB", "A1"] { here.scrap(serial) }
@@ -78,7 +78,7 @@ test "a restore names each part that could never otherwise return to stock, and 
   for serial, _ in backup.parts {
     was = here.parts.get(serial)
     var trial = copy here
-    if was?.holder() is not none { trial.remove(serial, stamp.at) }
+    if was?.parent() is not none { trial.remove(serial, stamp.at) }
     is_spent = trial.parts.get(serial)?.is_gone() == true
     expect words.count(it => it == serial) == Int(is_spent and backup.parts[serial].place == :stock)
   }
@@ -130,7 +130,7 @@ test "a restore says nothing of the example's parts or its log" {
   set_time_limit(120s)
   var backup = Register()
   stock(edit backup, "S-083", :sensor, :a)
-  expect workshop.the_example().book.register.part("S-083").holder() == "M-006"
+  expect workshop.the_example().book.register.part("S-083").parent() == "M-006"
   tab = if each(true, false) { open_tab("/log") } else { open_saved("/log", "damaged") }
   choose_backup(tab, saved_text(backup))
   expect question(tab) == erasing

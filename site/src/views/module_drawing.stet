@@ -19,19 +19,19 @@ table frame_of(slot: Size) -> Frame {
 pub view ModuleDrawing(slots: [Text?], marked: Str? = none) {
   <svg class="module" viewBox="0 0 332 236" role="img" aria-label="Drawing of the module">
     <rect class="plate" width="332" height="236" rx="10"/>
-    for slot, held in slots key slot {
+    for slot, occupant in slots key slot {
       frame = frame_of(slot)
       <g
         class="piece"
-        class.missing={held is none}
-        class.faded={marked is some(serial) and held != serial}
-        data-grade={held.map(it => workshop.register.grade(it))}
+        class.missing={occupant is none}
+        class.faded={marked is some(serial) and occupant != serial}
+        data-grade={occupant.map(it => workshop.register.grade(it))}
         transform="translate({frame.x} {frame.y})"
       >
         <rect class="body" width={frame.width} height={frame.height} rx="4"/>
-        if held is not none { <Details slot={slot}/> }
+        if occupant is not none { <Details slot={slot}/> }
         <g transform="translate({frame.width / 2} {frame.height / 2})">
-          <Caption slot={slot} held={held}/>
+          <Caption slot={slot} occupant={occupant}/>
         </g>
       </g>
     }
@@ -41,8 +41,8 @@ pub view ModuleDrawing(slots: [Text?], marked: Str? = none) {
   </svg>
 }
 
-view Caption(slot: Size, held: Text?) {
-  if held is some(serial) and workshop.register.parts.get(serial) is some(part) {
+view Caption(slot: Size, occupant: Text?) {
+  if occupant is some(serial) and workshop.register.parts.get(serial) is some(part) {
     <text class="serial" y="-2">
       {shortened(serial, if slot == power_slot { 7 } else { 12 })}
     </text>

@@ -33,10 +33,10 @@ view PartScreen(serial: Text) at "/parts/{serial}" in Layout {
         <History serial={serial}/>
       </section>
       if not part.kind.is_assembly()
-          and part.holder() is some(holder)
-          and workshop.register.parts.get(holder) is some(module) {
+          and part.parent() is some(parent)
+          and workshop.register.parts.get(parent) is some(module) {
         <section>
-          <h2>"Its place in {holder}"</h2>
+          <h2>"Its place in {parent}"</h2>
           <ModuleDrawing slots={module.slots} marked={serial}/>
         </section>
       }
@@ -69,7 +69,7 @@ view Heading(part: Part, on.intend: Intent) {
 
 view Buttons(part: Part, on.step: Step) {
   <div class="row">
-    if part.slots.any(held => held is not none) {
+    if part.slots.any(it => it is not none) {
       <button on.click={on.step(:dismantle)}><Icon name={icons.hammer}/>"Dismantle"</button>
     } else if part.place is :stock {
       <button class="ghost" on.click={on.step(:delete)}>"Delete"</button>
@@ -82,16 +82,17 @@ view Buttons(part: Part, on.step: Step) {
 }
 
 view Facts(part: Part) {
-  live holders = workshop.register.holders(part.serial)
-  live voltages = workshop.register.voltages([part.serial] + workshop.register.held_by(part.serial))
+  live around = workshop.register.assemblies_around(part.serial)
+  live voltages =
+    workshop.register.voltages([part.serial] + workshop.register.parts_in(part.serial))
 
   <dl class="facts">
     <div><dt>"Where"</dt><dd>{wording.place(workshop.register, part)}</dd></div>
-    if not @holders.is_empty() {
+    if not @around.is_empty() {
       <div>
         <dt>"Part of"</dt>
         <dd class="row">
-          for holder in @holders { <PartLink serial={holder}/> }
+          for assembly in @around { <PartLink serial={assembly}/> }
         </dd>
       </div>
     }

@@ -67,7 +67,9 @@ pub view FitDialog(assembly: Part, slot: Size, on.close) {
         }
       </div>
       if @occupant is some(serial) { <Fate serial={serial}/> }
-      <VoidsTests assemblies={[assembly.serial] + workshop.register.holders(assembly.serial)}/>
+      <VoidsTests
+        assemblies={[assembly.serial] + workshop.register.assemblies_around(assembly.serial)}
+      />
     }
   </JobDialog>
 }
@@ -118,6 +120,6 @@ pub view RemoveDialog(serial: Str, on.close) {
     on.close={on.close()}
   >
     <Fate serial={serial}/>
-    <VoidsTests assemblies={workshop.register.holders(serial)}/>
+    <VoidsTests assemblies={workshop.register.assemblies_around(serial)}/>
   </JobDialog>
 }

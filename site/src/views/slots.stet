@@ -8,17 +8,17 @@ import ./part_dialogs { Intent }
 
 pub view Slots(assembly: Part, on.intend: Intent) {
   <ul class="list slots" tabindex="-1">
-    for slot, held in assembly.slots key slot {
+    for slot, occupant in assembly.slots key slot {
       <li>
         <div>
-          if held is some(serial) {
+          if occupant is some(serial) {
             <PartLink serial={serial}/>
           } else {
             <span class="muted">"Empty"</span>
           }
           <small>" {describe(assembly, slot)}"</small>
         </div>
-        if held is some(serial) {
+        if occupant is some(serial) {
           <button
             class="ghost small"
             aria-label="Replace {serial}"
