@@ -141,7 +141,7 @@ pub fn others(assembly: Part, slot: Size) -> List<Text> {
 }
 
 fn is_wanting(outlook: Outlook, kind: kinds.Kind) -> Bool {
-  outlook.buildable + outlook.short > 0 or (kind is :module and outlook.in_stock > 0)
+  outlook.matched + outlook.short > 0 or (kind is :module and outlook.built > 0)
 }
 
 pub spec fn has_no_concern(choice: Choice) -> Bool {
@@ -189,7 +189,7 @@ pub spec fn is_described(
 pub spec fn would_miss(outlook: Outlook, kind: kinds.Kind, grade: Grade, needed: Grade) -> Bool {
   outlook.ring.needs.rank > needed.rank
     and grade.meets(outlook.ring.needs)
-    and (outlook.buildable + outlook.short > 0 or (kind == :module and outlook.in_stock > 0))
+    and (outlook.matched + outlook.short > 0 or (kind == :module and outlook.built > 0))
 }
 
 pub spec fn is_close_to_the_rest(

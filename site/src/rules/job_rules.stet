@@ -130,9 +130,9 @@ pub spec fn is_built(before: Parts, after: Parts, serial: Text, parts: [Text], a
     and is_new(module, :module, "")
     and module.changed_at == (if parts.is_empty() { none } else { some(at) })
     and (every slot in 0..parts.size {
-      after.get(parts[slot])?.place is some(:fitted(parent, filled))
+      after.get(parts[slot])?.place is some(:fitted(parent, its_slot))
         and parent == serial
-        and filled == slot
+        and its_slot == slot
     })
     and (every it, _ in after { it == serial or before.has(it) })
     and every it, was in before {

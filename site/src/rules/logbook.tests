@@ -78,16 +78,16 @@ fn random_job(edit rng: random.Rng, register: Register) -> Job {
   part = register.parts.value_at(rng.below(register.parts.size))
   slot = rng.below(6)
   kind = if rng.chance(0.5) { part.kind } else { part.kind.takes(slot) else part.kind }
-  spares = register.parts.values().filter(it => it.kind == kind and it.place == :stock)
-  spare = rng.choice(spares)?.serial else part.serial
+  stocked = register.parts.values().filter(it => it.kind == kind and it.place == :stock)
+  loose = rng.choice(stocked)?.serial else part.serial
   grade: Grade = rng.choice([Grade.a, :a, :b, :c, :failed]) else :a
   match rng.below(30) {
     0 => :dismantle(part.serial, register.parts_in(part.serial).filter(_ => rng.chance(0.3)))
     1 => :scrap(part.serial)
     2 => :delete(part.serial)
     3..=4 => :remove(part.serial)
-    5..=9 => :replace(part.serial, spare)
-    10..=19 => :fit(spare, part.serial, slot)
+    5..=9 => :replace(part.serial, loose)
+    10..=19 => :fit(loose, part.serial, slot)
     else => :record(part.serial, earning(part.kind, grade))
   }
 }
@@ -97,7 +97,7 @@ fn random_job(edit rng: random.Rng, register: Register) -> Job {
 test "no run of jobs doubles a part, frees a glued one or trusts a stale test" {
   var rng = random.new(each(0..10))
   var register = full_support()
-  stock_module(edit register, "SPARE", :b)
+  stock_module(edit register, "LOOSE", :b)
   for i in 0..18 { stock(edit register, "X{i}", Kind.all[i % 3], :a) }
 
   var book = Logbook { register }
@@ -174,8 +174,8 @@ test "tests that are entered late, in any order, count as they would have on the
     serial: Text = ["M1", "M2", "SUP"][rng.below(3)]
     part = copy prompt.register.part(serial)
     if part.kind is :module and rng.chance(0.3) {
-      spare = prompt.register.select(it => it.kind == :power and it.place == :stock)[0].serial
-      job = Job.replace(prompt.register.parts_in(serial)[5], spare)
+      loose = prompt.register.select(it => it.kind == :power and it.place == :stock)[0].serial
+      job = Job.replace(prompt.register.parts_in(serial)[5], loose)
       prompt = prompt.after([job], now)
       late = late.after([job], now)
     } else {
@@ -205,7 +205,7 @@ fn upgraded(book: Logbook) -> Logbook {
 
 test "an old log says when each assembly last changed" (seed: Int) {
   var rng = random.new(seed), register = full_support()
-  stock_module(edit register, "SPARE", :b)
+  stock_module(edit register, "LOOSE", :b)
   for i in 0..18 { stock(edit register, "X{i}", Kind.all[i % 3], :a) }
   var book = upgraded(Logbook { register })
   book = book.after([:build("NEW", ["X0", "X3", "X6", "X9", "X1", "X2"])], stamp)

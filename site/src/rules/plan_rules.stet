@@ -166,11 +166,11 @@ pub spec fn counts_are_true(made: Plan, register: Register) -> Bool {
 // them.
 pub spec fn is_true_count(outlook: Outlook, made: Plan, register: Register) -> Bool {
   ring = outlook.ring
-  open_count = outlook.in_stock + outlook.buildable + outlook.short
-  has_positions(register.parts, ring, outlook.filled + open_count)
+  open_count = outlook.built + outlook.matched + outlook.short
+  has_positions(register.parts, ring, outlook.mounted + open_count)
     and has_open_positions(register, made.holds, ring, open_count)
-    and outlook.in_stock == offers_in(made, ring)
-    and outlook.buildable == made.kits.count(kit => kit.ring == ring)
+    and outlook.built == offers_in(made, ring)
+    and outlook.matched == made.kits.count(kit => kit.ring == ring)
     and outlook.short == made.set_aside.count(kit => kit.ring == ring)
 }
 

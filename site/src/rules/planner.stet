@@ -15,7 +15,7 @@ import ./plan_rules {
 }
 import ./planning { Hold, Kit, Outlook, Placement, Plan, Position, positions, prospect }
 import ./register { Parts, Register }
-import ./shelf { Shelf, has_spare, is_true_to, shelf_of, take_cheapest, times_on }
+import ./shelf { Shelf, has_item, is_true_to, shelf_of, take_cheapest, times_on }
 
 pub type Planner {
   pub readonly register: read Register,
@@ -43,14 +43,14 @@ pub type Planner {
   // A module leaves the shelf only by being offered.
   claim every it: Text {
     if is_ready(@register, it, :module) {
-      has_spare(@shelf.tested_modules, it)
+      has_item(@shelf.tested_modules, it)
         or goes_within(@made.placements, it, @made.outlooks.size)
         or goes_within(@made.kept, it, @made.outlooks.size)
     }
   }
   claim every it: Text {
     if awaits_test(@register, it) {
-      has_spare(@shelf.untested_modules, it) or goes_within(@made.awaited, it, @made.outlooks.size)
+      has_item(@shelf.untested_modules, it) or goes_within(@made.awaited, it, @made.outlooks.size)
     }
   }
   claim every it: Position {
@@ -68,14 +68,13 @@ pub type Planner {
   }
   claim every it: Text {
     if will_do(@register, it, :readout, :c) {
-      has_spare(@shelf.readouts, it)
+      has_item(@shelf.readouts, it)
         or is_used_within(@made, @register.parts, it, @made.outlooks.size)
     }
   }
   claim every it: Text {
     if will_do(@register, it, :power, :c) {
-      has_spare(@shelf.powers, it)
-        or is_used_within(@made, @register.parts, it, @made.outlooks.size)
+      has_item(@shelf.powers, it) or is_used_within(@made, @register.parts, it, @made.outlooks.size)
     }
   }
   claim saves_best_boards(@made, @register)
@@ -97,11 +96,11 @@ pub fn Planner.serve(edit self, ring: Ring) {
   prove are_the_open_positions(open, @register, @made.holds, ring)
   prove has_positions(@register.parts, ring, all.size)
     and has_open_positions(@register, @made.holds, ring, open.size)
-  in_stock = @offer_modules(open, ring)
-  buildable = @make_kits(open.size - in_stock, ring)
-  short = open.size - in_stock - buildable
+  built = @offer_modules(open, ring)
+  matched = @make_kits(open.size - built, ring)
+  short = open.size - built - matched
   @set_boards_aside(short, ring)
-  @made.outlooks.push(Outlook { ring, filled: all.size - open.size, in_stock, buildable, short })
+  @made.outlooks.push(Outlook { ring, mounted: all.size - open.size, built, matched, short })
 }
 
 // The rings are served from the inside out.

@@ -18,14 +18,15 @@ pub data Position { support: Text, slot: Size, occupant: Text? }
 
 pub data Placement { key module: Text, position: Position }
 
-// The parts for one module. It has no `ring` if it's a spare, and no board if none is good enough.
+// A set of sensors, with the boards to make a module of it. It has no board if none is good enough,
+// and no `ring` if it's a spare, which is a set that no ring needs.
 pub data Kit { ring: Ring?, sensors: List<Sensor>, readout: Text?, power: Text? }
 
 // The parts in stock that will fill all of a mounted module's empty slots.
 pub data Hold { key module: Text, parts: List<Text> }
 
 // How a ring's positions stand. Each of them is in one of the four counts.
-pub data Outlook { key ring: Ring, filled: Int, in_stock: Int, buildable: Int, short: Int }
+pub data Outlook { key ring: Ring, mounted: Int, built: Int, matched: Int, short: Int }
 
 pub data Plan {
   placements: List<Placement> = [],
@@ -56,7 +57,7 @@ pub fn Kit.slots(self) -> List<Text?> {
   @sensors.map(sensor => some(sensor.serial)) + [@readout, @power]
 }
 
-pub fn Outlook.total(self) -> Int { @filled + @in_stock + @buildable + @short }
+pub fn Outlook.total(self) -> Int { @mounted + @built + @matched + @short }
 
 pub fn plan(register: Register, tolerance: Tolerance) -> Plan {
   claim promises_nothing_twice(result)
@@ -110,8 +111,8 @@ pub fn positions(register: Register, ring: Ring) -> List<Position> {
   found
 }
 
-// Counts the positions whose module is tested and good enough. An Outlook's `filled` also has those
-// whose module is only waiting for a retest, or for parts that are held for it.
+// Counts the positions whose module is tested and good enough. An Outlook's `mounted` also has
+// those whose module is only waiting for a retest, or for parts that are held for it.
 pub fn finished_count(register: Register) -> Int {
   Ring.all.sum(
     ring => positions(register, ring)

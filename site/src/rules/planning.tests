@@ -50,7 +50,7 @@ test "a whole set goes to a ring that's short, and is a spare only after that" {
   six = ["inner", "middle", "middle", "outer", "outer", "outer"].map(ring => "{ring} aaaa")
   register = workshop(all_six, "a".repeat(24))
   expect kits_of(register) == six
-  expect plan(register, 10).outlooks.map(it => (it.buildable, it.short)) == [(1, 0), (2, 0), (3, 0)]
+  expect plan(register, 10).outlooks.map(it => (it.matched, it.short)) == [(1, 0), (2, 0), (3, 0)]
   expect kits_of(workshop(all_six, "a".repeat(28))) == six + ["spare aaaa"]
 }
 
@@ -108,8 +108,7 @@ test "each position gets the lowest grade of module that will do" {
     Placement { module: "A", position: Position { support: "SUP", slot: 0, occupant: "M1" } },
     Placement { module: "C", position: Position { support: "SUP", slot: 3, occupant: none } },
   ]
-  expect made.outlooks[1]
-    == Outlook { ring: :middle, filled: 1, in_stock: 0, buildable: 0, short: 1 }
+  expect made.outlooks[1] == Outlook { ring: :middle, mounted: 1, built: 0, matched: 0, short: 1 }
 }
 
 test "nothing is suggested for a support that has failed its own test" {
@@ -139,7 +138,7 @@ test "a module that's waiting for its test is counted, but not mounted" {
   register.remove("M1-PB", stamp.at)
   register.fit("M1-PB", "M1", 5, stamp.at)
   made = plan(register, 10)
-  expect made.placements.is_empty() and made.outlooks[0].in_stock == 1
+  expect made.placements.is_empty() and made.outlooks[0].built == 1
   expect made.awaited.map(it => (it.module, it.position.slot)) == [("M1", 0)]
 }
 
@@ -173,7 +172,7 @@ test "nothing is held for a module unless all of its slots can be filled" {
   stock(edit register, "PB0", :power, :c)
   expect holds_of(register) == ["M3: S0"]
   expect plan(register, 10).outlooks[1]
-    == Outlook { ring: :middle, filled: 1, in_stock: 0, buildable: 0, short: 1 }
+    == Outlook { ring: :middle, mounted: 1, built: 0, matched: 0, short: 1 }
 
   stock(edit register, "PB1", :power, :a)
   stock(edit register, "PB2", :power, :b)
@@ -283,7 +282,7 @@ test "a module that's counted as mounted can still be completed once every set i
         and prospect(register, part.serial).meets(outlook.ring.needs)
         and can_complete(register, part, usable, tolerance)
     )
-    expect outlook.filled <= hopeful.size
+    expect outlook.mounted <= hopeful.size
   }
 }
 
@@ -354,7 +353,7 @@ test "the whole plan can be carried out, and completes each module that's counte
 
   for outlook in made.outlooks {
     mounted = positions(register, outlook.ring).filter_map(position => position.occupant)
-    expect outlook.filled == mounted.count(
+    expect outlook.mounted == mounted.count(
       it => register.parts_in(it).size == 6 and prospect(register, it).meets(outlook.ring.needs)
     )
   }
@@ -394,7 +393,7 @@ test "a sound support goes without a tested module only for the sake of a ring f
         <= withheld_further_in
     }
 
-    withheld_further_in += outlook.in_stock - offered.size
+    withheld_further_in += outlook.built - offered.size
   }
 }
 
@@ -410,6 +409,6 @@ test "a missing reading doesn't make a grade B module a hope for the inner ring"
   }
 
   made = plan(register, 10)
-  expect register.grade("MOUNTED") == :pending and made.outlooks[0].filled == 0
+  expect register.grade("MOUNTED") == :pending and made.outlooks[0].mounted == 0
   expect made.awaited.map(it => (it.module, it.position.slot)) == [("LOOSE", 1)]
 }

@@ -8,15 +8,15 @@ import ./plan_rules { are_sensors_for, awaits_test, completes, could_earn, is_us
 import ./planning { in_stock, prospect, usable_sensors }
 import ./register { Register, earns, is_fitted_in }
 
-// A part in stock that the plan hasn't yet found a use for.
-pub data Spare { serial: Text, grade: Grade }
+// A board or a module in stock that the plan hasn't yet found a use for.
+pub data ShelfItem { serial: Text, grade: Grade }
 
 pub data Shelf {
-  tested_modules: List<Spare>,
-  untested_modules: List<Spare>,
+  tested_modules: List<ShelfItem>,
+  untested_modules: List<ShelfItem>,
   sensors: List<Sensor>,
-  readouts: List<Spare>,
-  powers: List<Spare>,
+  readouts: List<ShelfItem>,
+  powers: List<ShelfItem>,
 }
 
 pub spec fn times_on(shelf: Shelf, serial: Text) -> Int {
@@ -31,21 +31,21 @@ pub spec fn times_loose(shelf: Shelf, serial: Text) -> Int {
     + times_among(shelf.powers, serial)
 }
 
-pub spec fn times_among(spares: [Spare], serial: Text) -> Int {
-  spares.count(it => it.serial == serial)
+pub spec fn times_among(items: [ShelfItem], serial: Text) -> Int {
+  items.count(it => it.serial == serial)
 }
 
-pub spec fn has_spare(spares: [Spare], serial: Text) -> Bool {
-  spares.any(it => it.serial == serial)
+pub spec fn has_item(items: [ShelfItem], serial: Text) -> Bool {
+  items.any(it => it.serial == serial)
 }
 
 // Each part on the shelf is in stock, and has the grade that the shelf says.
 pub spec fn is_true_to(shelf: Shelf, register: Register) -> Bool {
-  (every it in shelf.tested_modules { is_passed_spare(register, it, :module) })
-    and (every it in shelf.untested_modules { is_untested_spare(register, it) })
+  (every it in shelf.tested_modules { is_passed_item(register, it, :module) })
+    and (every it in shelf.untested_modules { is_untested_item(register, it) })
     and (every it in shelf.sensors { is_usable(register, it) })
-    and (every it in shelf.readouts { is_passed_spare(register, it, :readout) })
-    and every it in shelf.powers { is_passed_spare(register, it, :power) }
+    and (every it in shelf.readouts { is_passed_item(register, it, :readout) })
+    and every it in shelf.powers { is_passed_item(register, it, :power) }
 }
 
 pub spec fn gains_nothing(before: Shelf, after: Shelf) -> Bool {
@@ -63,19 +63,19 @@ pub fn shelf_of(register: Register) -> Shelf {
   }
 
   claim every it: Text {
-    if will_do(register, it, :readout, :c) { has_spare(result.readouts, it) }
+    if will_do(register, it, :readout, :c) { has_item(result.readouts, it) }
   }
 
   claim every it: Text {
-    if will_do(register, it, :power, :c) { has_spare(result.powers, it) }
+    if will_do(register, it, :power, :c) { has_item(result.powers, it) }
   }
 
   claim every it: Text {
-    if is_ready(register, it, :module) { has_spare(result.tested_modules, it) }
+    if is_ready(register, it, :module) { has_item(result.tested_modules, it) }
   }
 
   claim every it: Text {
-    if awaits_test(register, it) { has_spare(result.untested_modules, it) }
+    if awaits_test(register, it) { has_item(result.untested_modules, it) }
   }
 
   claim every serial: Text { times_on(result, serial) <= 1 }
@@ -89,12 +89,12 @@ pub fn shelf_of(register: Register) -> Shelf {
   }
 }
 
-fn passed(register: Register, kind: Kind) -> List<Spare> {
+fn passed(register: Register, kind: Kind) -> List<ShelfItem> {
   claim every it: Text { times_among(result, it) == Int(is_ready(register, it, kind)) }
 
-  claim every spare in result { is_passed_spare(register, spare, kind) }
+  claim every item in result { is_passed_item(register, item, kind) }
 
-  var found = List<Spare>()
+  var found = List<ShelfItem>()
   stocked = in_stock(register, kind)
   for at, part in stocked {
     invariant every it: Text {
@@ -103,19 +103,19 @@ fn passed(register: Register, kind: Kind) -> List<Spare> {
     }
 
     grade = register.grade(part.serial)
-    if grade.is_pass() { found.push(Spare { serial: part.serial, grade }) }
+    if grade.is_pass() { found.push(ShelfItem { serial: part.serial, grade }) }
   }
 
   found
 }
 
 // An untested module is listed with the best grade that it could get.
-fn untested_modules(register: Register) -> List<Spare> {
+fn untested_modules(register: Register) -> List<ShelfItem> {
   claim every it: Text { times_among(result, it) == Int(awaits_test(register, it)) }
 
-  claim every spare in result { is_untested_spare(register, spare) }
+  claim every item in result { is_untested_item(register, item) }
 
-  var found = List<Spare>()
+  var found = List<ShelfItem>()
   stocked = in_stock(register, :module)
   for at, part in stocked {
     invariant every it: Text {
@@ -124,29 +124,29 @@ fn untested_modules(register: Register) -> List<Spare> {
     }
 
     if part.slots.has(none) or register.grade(part.serial) != :pending { continue }
-    found.push(Spare { serial: part.serial, grade: prospect(register, part.serial) })
+    found.push(ShelfItem { serial: part.serial, grade: prospect(register, part.serial) })
   }
 
   found
 }
 
-pub spec fn is_passed_spare(register: Register, spare: Spare, kind: Kind) -> Bool {
-  is_ready(register, spare.serial, kind)
+pub spec fn is_passed_item(register: Register, item: ShelfItem, kind: Kind) -> Bool {
+  is_ready(register, item.serial, kind)
     and (kind.is_assembly()
-      or register.parts.get(spare.serial)?.own_grade(register.criteria) == spare.grade)
+      or register.parts.get(item.serial)?.own_grade(register.criteria) == item.grade)
     and every needed: Grade {
-      spare.grade.meets(needed) == earns(register, spare.serial, needed)
+      item.grade.meets(needed) == earns(register, item.serial, needed)
     }
 }
 
-pub spec fn is_untested_spare(register: Register, spare: Spare) -> Bool {
-  awaits_test(register, spare.serial) and every needed: Grade {
-    spare.grade.meets(needed) == could_earn(register, spare.serial, needed)
+pub spec fn is_untested_item(register: Register, item: ShelfItem) -> Bool {
+  awaits_test(register, item.serial) and every needed: Grade {
+    item.grade.meets(needed) == could_earn(register, item.serial, needed)
   }
 }
 
-pub fn take_cheapest(edit from: List<Spare>, needed: Grade) -> Text? {
-  claim (result is none) == every spare in old from { not spare.grade.meets(needed) }
+pub fn take_cheapest(edit from: List<ShelfItem>, needed: Grade) -> Text? {
+  claim (result is none) == every item in old from { not item.grade.meets(needed) }
   claim if result is some(serial) {
     any taken in old from {
       taken.serial == serial and taken.grade.meets(needed) and every other in old from {
@@ -159,23 +159,23 @@ pub fn take_cheapest(edit from: List<Spare>, needed: Grade) -> Text? {
     times_among(from, it) + Int(result == it) <= times_among(old from, it)
   }
 
-  claim every spare in from { old from.has(spare) }
+  claim every item in from { old from.has(item) }
 
-  claim every spare in old from { from.has(spare) or result == spare.serial }
+  claim every item in old from { from.has(item) or result == item.serial }
 
   chosen = try cheapest(from, needed)
-  from.retain(spare => spare.serial != chosen)
+  from.retain(item => item.serial != chosen)
   chosen
 }
 
-fn cheapest(from: [Spare], needed: Grade) -> Text? {
+fn cheapest(from: [ShelfItem], needed: Grade) -> Text? {
   claim if result is some(serial) { times_among(from, serial) > 0 }
   claim if result is some(serial) {
-    any spare in from { spare.serial == serial and spare.grade.meets(needed) }
+    any item in from { item.serial == serial and item.grade.meets(needed) }
   }
 
-  enough = from.filter(spare => spare.grade.meets(needed))
-  enough.min_by(spare => spare.grade.rank)?.serial
+  enough = from.filter(item => item.grade.meets(needed))
+  enough.min_by(item => item.grade.rank)?.serial
 }
 
 // Returns a part for each of a module's empty slots, or none if there's a slot that can't be
@@ -437,7 +437,7 @@ pub spec fn loses_only(set: [Sensor], before: [Sensor], after: [Sensor]) -> Bool
 
 pub spec fn is_cheapest(
   register: Register,
-  boards: [Spare],
+  boards: [ShelfItem],
   taken: Text?,
   kind: Kind,
   needed: Grade,

@@ -24,7 +24,7 @@ test "each kind of trouble is listed, with failures first" {
   ]
 }
 
-test "a spare module is offered in place of a failed one" {
+test "a module in stock is offered in place of a failed one" {
   var register = scene()
   retest(edit register, "M5", :failed)
   tab = open_at("/", register)

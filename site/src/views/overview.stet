@@ -79,12 +79,12 @@ view RingProgress(outlook: Outlook) {
   <div class="ring" data-grade={outlook.ring.needs}>
     <strong>"{outlook.ring.label}, needs {outlook.ring.needs.label}"</strong>
     <small class="muted">
-      "{outlook.filled} mounted · {outlook.in_stock} built · {outlook.buildable} matched · {outlook.short} short"
+      "{outlook.mounted} mounted · {outlook.built} built · {outlook.matched} matched · {outlook.short} short"
     </small>
     <div class="bar" aria-hidden="true">
-      <i class="filled" style.flex-grow={outlook.filled}></i>
-      <i class="built" style.flex-grow={outlook.in_stock}></i>
-      <i class="matched" style.flex-grow={outlook.buildable}></i>
+      <i class="filled" style.flex-grow={outlook.mounted}></i>
+      <i class="built" style.flex-grow={outlook.built}></i>
+      <i class="matched" style.flex-grow={outlook.matched}></i>
       <i style.flex-grow={outlook.short}></i>
     </div>
   </div>
