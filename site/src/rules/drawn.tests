@@ -4,8 +4,8 @@ import ./fixtures { retest, stamp, stock }
 import ./grades { Grade }
 import ./kinds { Kind, ring_of }
 import ./matching { Tolerance }
-import ./parts { Volts }
 import ./register { Register }
+import ./test_results { Volts }
 
 const outcomes: List<Grade> = [:a, :a, :b, :b, :c, :c, :pending, :failed]
 

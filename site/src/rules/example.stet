@@ -6,8 +6,9 @@ import ./criteria
 import ./grades { Figure, Grade, Reading }
 import ./kinds { Kind }
 import ./logbook { Job, Logbook }
-import ./parts { TestResult, Stamp, Volts }
+import ./parts { Stamp }
 import ./planning
+import ./test_results { TestResult, Volts }
 
 const technicians: List<Text> = ["Amara", "Jonas", "Mei", "Tomás"]
 

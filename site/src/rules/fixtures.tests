@@ -5,8 +5,9 @@ import ./criteria { Measurement }
 import ./grades { Grade, Limits, Reading }
 import ./kinds { Kind }
 import ./logbook { Logbook }
-import ./parts { TestResult, Stamp, Test, Volts, readings_of }
+import ./parts { Stamp, Test }
 import ./register { Register }
+import ./test_results { TestResult, Volts, readings_of }
 
 pub const stamp = Stamp { at: Moment.epoch(), by: "Ada" }
 

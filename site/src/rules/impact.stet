@@ -1,10 +1,11 @@
 // What a retest changes, and how far a failure reaches.
 import ./criteria { Measurement }
 import ./grades { Grade }
-import ./parts { TestResult, Part, Stamp, Test }
+import ./parts { Part, Stamp, Test }
 import ./register {
   Parts, Register, earns, grade_follows_contents, is_fitted_in, is_inside, only_sets,
 }
+import ./test_results { TestResult }
 
 pub data Regrade { key serial: Text, from: Grade, to: Grade }
 

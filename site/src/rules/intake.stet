@@ -6,8 +6,10 @@ import ./grades { Grade, Reading }
 import ./job_rules { are_done }
 import ./kinds { Kind }
 import ./logbook { Job }
-import ./parts { TestResult, Part, Stamp, Test, Volts, is_serial, readings_of, tidy_serial }
+import ./parts { Part, Stamp, Test }
 import ./register { Register }
+import ./serials { is_serial, tidy_serial }
+import ./test_results { TestResult, Volts, readings_of }
 import ./wording
 
 pub data Intake { jobs: List<Job> = [], problems: List<Text> = [] }

@@ -3,13 +3,14 @@ import ./criteria { Measurement }
 import ./impact { Regrade }
 import ./kinds { Kind }
 import ./logbook { Entry, Job }
-import ./parts { Part, Stamp, Test, a_late_entry_hides_nothing, is_entered, is_serial }
+import ./parts { Part, Stamp, Test, a_late_entry_hides_nothing, is_entered }
 import ./register {
   Parts, Register, dates_removals, earns, is_loose_and_empty, is_new, keeps_records, only_moves,
   only_sets, place_once_out, voids_tests_around,
 }
 import ./revising { Revision, is_current, is_revised }
 import ./salvage { is_dismantled, is_standing_assembly }
+import ./serials { is_serial }
 
 // These are the jobs that mustn't be refused.
 pub spec fn is_fair(job: Job, stamp: Stamp, register: Register) -> Bool {

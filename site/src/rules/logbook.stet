@@ -4,10 +4,11 @@ import json { Json }
 import ./criteria { Measurement }
 import ./job_rules { are_done, is_built, is_done, is_fair, is_ready, is_replaced, logs }
 import ./kinds { Kind }
-import ./parts { TestResult, Part, Stamp, Test, own_grade_follows_tests }
+import ./parts { Part, Stamp, Test, own_grade_follows_tests }
 import ./register { Refusal, Register, earns, grade_follows_contents, is_inside }
 import ./revising { Revision }
 import ./salvage
+import ./test_results { TestResult }
 import ./wording
 
 pub type Job =

@@ -1,6 +1,7 @@
 import random
 import ./fixtures { breakdown, earning, full_support, give, january, stamp, stock, stock_module }
 import ./grades { Grade }
+import ./test_results { Readings }
 
 test "the log says what a replacement cost" {
   book = Logbook { register: full_support() }.after(
@@ -50,7 +51,7 @@ test "the log names each reading, and the measurement that keeps a good test fro
   var register = Register()
   give(edit register, :sensor, Measurement { ..breakdown, unit: "" })
   register.add("S", :sensor)
-  tests: List<parts.Readings> = [[(0, 0.5)], [(0, 2), (1, 399)], [(0, 0.5)]]
+  tests: List<Readings> = [[(0, 0.5)], [(0, 2), (1, 399)], [(0, 0.5)]]
   jobs = tests.map(readings => Job.record("S", TestResult { readings, volts: 300 }))
   expect Logbook { register }.after(jobs, stamp).entries.map(entry => entry.text) == [
     "Tested S: Leakage current 0.50 µA, operating at 300 V, grade A. Because of Breakdown, it's pending overall.",

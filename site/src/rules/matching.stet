@@ -1,7 +1,7 @@
 // A module's sensors share one bias line, so they have to work at about the same voltage.
 import ./grades { Grade }
 import ./kinds { sensors_per_module }
-import ./parts { Volts }
+import ./test_results { Volts }
 
 // How many volts apart a module's sensors may be.
 pub type Tolerance = Int where 0 <= it <= 50

@@ -2,6 +2,7 @@ import random
 import ./fixtures { breakdown, earning, flatness, give, january, measure, stamp, stock_module }
 import ./grades { Limits }
 import ./register { Refusal, Register }
+import ./test_results { readings_of }
 
 test "a good reading of one measurement hides neither a failure nor a gap in another" {
   var register = Register()

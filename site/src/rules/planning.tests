@@ -1,6 +1,6 @@
 import ./drawn { drawn_workshop }
 import ./fixtures { full_support, retest, stamp, stock, stock_module }
-import ./parts { Volts }
+import ./test_results { Volts }
 
 // Returns a support with these modules scrapped, and a sensor in stock for each letter of `grades`.
 fn workshop(missing: [Text], grades: Str) -> Register {

@@ -4,7 +4,9 @@ import json { Json }
 import ./criteria { Criteria, Measurement, Measurements }
 import ./grades { Grade, worse }
 import ./kinds { Kind }
-import ./parts { Part, Place, Test, Volts, adds_test, is_entered, is_serial }
+import ./parts { Part, Place, Test, adds_test, is_entered }
+import ./serials { is_serial }
+import ./test_results { Volts }
 
 // A case's text is the serial of the part that it's about, or the name of the measurement.
 pub type Refusal =

@@ -3,6 +3,7 @@ import ./drawn { drawn_workshop }
 import ./fixtures {
   breakdown, earning, flatness, full_support, give, measure, retest, stamp, stock,
 }
+import ./test_results { TestResult }
 
 test "one sensor's retest sets the grade of its module and its support" {
   var register = full_support()
@@ -75,7 +76,7 @@ test "a sensor's test needs a voltage" {
 
 test "a test can't have a reading of a measurement that its kind lacks" {
   var register = full_support()
-  stray = Test { measured: parts.TestResult { readings: [(0, 5), (1, 5)] }, stamp }
+  stray = Test { measured: TestResult { readings: [(0, 5), (1, 5)] }, stamp }
   expect register.record("M1-PB", stray) fails Refusal.stray_reading("M1-PB")
 }
 

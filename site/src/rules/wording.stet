@@ -2,8 +2,9 @@
 import ./criteria { Criteria, Measurement }
 import ./grades { Grade }
 import ./kinds { Kind }
-import ./parts { TestResult, Part, Volts }
+import ./parts { Part }
 import ./register { Refusal, Register }
+import ./test_results { TestResult, Volts }
 
 // Joins items as a sentence does, as in "a, b and c".
 pub fn list(items: [Text]) -> Text {

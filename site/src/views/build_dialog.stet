@@ -2,8 +2,9 @@
 import ../rules/kinds { Kind }
 import ../rules/logbook { Job }
 import ../rules/matching
-import ../rules/parts { Part, tidy_serial }
+import ../rules/parts { Part }
 import ../rules/planning { Plan }
+import ../rules/serials { tidy_serial }
 import ../rules/wording
 import ../settings
 import ../workshop

@@ -2,7 +2,7 @@
 import router
 import widgets/combobox
 import widgets/toasts
-import ../rules/parts { tidy_serial }
+import ../rules/serials { tidy_serial }
 import ../rules/wording
 import ../workshop
 import ./labels { GradeMark }

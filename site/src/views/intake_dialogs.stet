@@ -3,7 +3,7 @@ import router
 import ../rules/criteria { Criteria, Measurement }
 import ../rules/intake { Raise }
 import ../rules/kinds { Kind }
-import ../rules/parts { tidy_serial }
+import ../rules/serials { tidy_serial }
 import ../rules/wording
 import ../workshop { Basis }
 import ./job_dialog { JobDialog }

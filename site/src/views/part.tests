@@ -1,7 +1,8 @@
 import test_tabs { css, open_blank_tab }
 import ../rules/fixtures { earning, january, retest, stamp }
 import ../rules/logbook { Job, Logbook }
-import ../rules/parts { TestResult, Stamp }
+import ../rules/parts { Stamp }
+import ../rules/test_results { TestResult }
 import ./scene { book_text, open_at, scene }
 
 with test_tabs

@@ -3,8 +3,8 @@ import json
 import test_tabs { BrowserTab, css, open_tab }
 import ../rules/fixtures { book_of, full_support, measure, retest, stamp, stock, stock_module }
 import ../rules/logbook { Logbook }
-import ../rules/parts { Volts }
 import ../rules/register { Register }
+import ../rules/test_results { Volts }
 import ../workshop { Saved }
 
 // SUP is full and all grade A. TOP has only MB, a grade B module, in a middle position. In stock

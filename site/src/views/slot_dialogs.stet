@@ -1,7 +1,8 @@
 // Fitting, replacing and removing the part in one slot.
 import ../rules/choices { Choice }
 import ../rules/logbook { Job }
-import ../rules/parts { Part, tidy_serial }
+import ../rules/parts { Part }
+import ../rules/serials { tidy_serial }
 import ../rules/wording
 import ../settings
 import ../workshop

@@ -3,7 +3,8 @@ import ../rules/criteria { Measurements }
 import ../rules/grades { Reading }
 import ../rules/impact
 import ../rules/logbook { Job }
-import ../rules/parts { TestResult, Part, Volts, readings_of }
+import ../rules/parts { Part }
+import ../rules/test_results { TestResult, Volts, readings_of }
 import ../rules/wording
 import ../workshop { Basis }
 import ./job_dialog { JobDialog }

@@ -1,8 +1,9 @@
 import clock { FakeClock }
 import test_tabs { BrowserTab, css, open_blank_tab, wait }
 import ../rules/fixtures { earning, january, stamp }
-import ../rules/parts { TestResult, Test }
+import ../rules/parts { Test }
 import ../rules/register { Register }
+import ../rules/test_results { TestResult }
 import ./scene { open_at, saved_text }
 
 with test_tabs
