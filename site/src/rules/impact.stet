@@ -5,6 +5,7 @@ import ./parts { Part, Stamp, Test }
 import ./register {
   Parts, Register, earns, grade_follows_contents, is_fitted_in, is_inside, only_sets,
 }
+import ./test_order { position_for, would_void }
 import ./test_results { TestResult }
 
 pub data Regrade { key serial: Text, from: Grade, to: Grade }
@@ -47,9 +48,9 @@ pub fn regrades(register: Register, serial: Str, measured: TestResult) -> List<R
 pub spec fn would_fail(part: Part, measured: TestResult, measurement: Measurement) -> Bool {
   measured.reading_of(measurement) is some(reading)
     and measurement.limits.grade(reading) == :failed
-    and not part.would_void(measured)
+    and not would_void(part, measured)
     and every at, test in part.tests {
-      at < part.position_for(measured) or test.measured.reading_of(measurement) is none
+      at < position_for(part, measured) or test.measured.reading_of(measurement) is none
     }
 }
 

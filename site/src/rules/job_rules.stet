@@ -3,7 +3,7 @@ import ./criteria { Measurement }
 import ./impact { Regrade }
 import ./kinds { Kind }
 import ./logbook { Entry, Job }
-import ./parts { Part, Stamp, Test, a_late_entry_hides_nothing, is_entered }
+import ./parts { Part, Stamp, Test }
 import ./register {
   Parts, Register, dates_removals, earns, is_loose_and_empty, is_new, keeps_records, only_moves,
   only_sets, place_once_out, voids_tests_around,
@@ -11,6 +11,7 @@ import ./register {
 import ./revising { Revision, is_current, is_revised }
 import ./salvage { is_dismantled, is_standing_assembly }
 import ./serials { is_serial }
+import ./test_order { a_late_entry_hides_nothing, is_entered }
 
 // These are the jobs that mustn't be refused.
 pub spec fn is_fair(job: Job, stamp: Stamp, register: Register) -> Bool {

@@ -51,45 +51,11 @@ pub fn Part.is_tested_by(self, measurements: [Measurement]) -> Bool {
 
 pub fn Part.has_valid_test(self) -> Bool { @void_count < @tests.size }
 
-// Returns where a new test goes among the others. One with no time of its own goes last, and the
-// others keep their order, even if a computer's clock was wrong.
-pub fn Part.position_for(self, measured: TestResult) -> Size {
-  at = measured.at else return @tests.size
-  position = @tests.find_where(test => test.measured_at() > at) else @tests.size
-  if @has_changed_since(at) { min(position, @void_count) } else { position }
-}
-
 pub fn Part.has_changed_since(self, at: Moment) -> Bool { @changed_at is some(last) and at < last }
 
 // A clock that has gone back doesn't make an earlier change any older.
 pub fn Part.last_change_with(self, at: Moment) -> Moment {
   if @changed_at is some(last) and at < last { last } else { at }
-}
-
-// A test from before the assembly last changed is void, however late it's entered.
-pub fn Part.would_void(self, measured: TestResult) -> Bool {
-  (measured.at is some(at) and @has_changed_since(at)) or @position_for(measured) < @void_count
-}
-
-pub fn Part.enter(edit self, take test: Test) {
-  position = @position_for(test.measured)
-  if @would_void(test.measured) { @void_count += 1 }
-  @tests.insert(position, test)
-}
-
-// The part has this one test more, and nothing else about it is different.
-pub spec fn is_entered(was: Part, now: Part, test: Test) -> Bool {
-  adds_test(was, now, test, was.position_for(test.measured))
-    and now.void_count == was.void_count + Int(was.would_void(test.measured))
-    and now == Part { ..was, tests: now.tests, void_count: now.void_count }
-}
-
-// The other tests are as they were and in the same order, and the same ones of them are void.
-pub spec fn adds_test(was: Part, now: Part, test: Test, at: Size) -> Bool {
-  at <= was.tests.size
-    and now.tests == was.tests[..at] + [test] + was.tests[at..]
-    and ((at >= was.void_count and now.void_count == was.void_count)
-      or (at <= was.void_count and now.void_count == was.void_count + 1))
 }
 
 // Returns the position of the latest test that has a reading of this measurement, void or not.
@@ -215,80 +181,6 @@ pub proof fn a_good_reading_hides_nothing(
       valid >= part.void_count and test.measured.reading_of(measurement) is not none
     }
   }
-}
-
-// These harms are stated from the times alone, and hold whatever any clock has said.
-pub proof fn a_late_entry_hides_nothing(
-  was: Part,
-  now: Part,
-  test: Test,
-  measurement: Measurement,
-) {
-  require is_entered(was, now, test)
-
-  // A dated reading overrides none that was measured later.
-  claim if test.measured.at is some(at) and any other in was.tests {
-    other.measured_at() > at and other.measured.reading_of(measurement) is not none
-  } {
-    now.last_reading(measurement) == was.last_reading(measurement)
-      and now.valid_reading(measurement) == was.valid_reading(measurement)
-  }
-
-  // Nor does it count if it's from before the assembly last changed.
-  claim if test.measured.at is some(at) and was.changed_at is some(changed) and at < changed {
-    now.valid_reading(measurement) == was.valid_reading(measurement)
-  }
-
-  // A test does nothing to a measurement that it doesn't have.
-  claim if test.measured.reading_of(measurement) is none {
-    now.last_reading(measurement) == was.last_reading(measurement)
-      and now.valid_reading(measurement) == was.valid_reading(measurement)
-  }
-}
-
-// The tests are in order of time, and the last change comes between the void ones and the rest.
-// Only a clock that goes back can make this false.
-pub spec fn Part.is_in_order(self) -> Bool {
-  every at, test in @tests {
-    (every earlier in 0..at { @tests[earlier].measured_at() <= test.measured_at() })
-      and if at < @void_count {
-        @changed_at is some(changed) and test.measured_at() <= changed
-      } else {
-        not @has_changed_since(test.measured_at())
-      }
-  }
-}
-
-// Whether nothing in the part's record is from after this moment.
-pub spec fn Part.is_all_before(self, at: Moment) -> Bool {
-  not @has_changed_since(at) and every test in @tests { test.measured_at() <= at }
-}
-
-pub proof fn the_latest_measured_counts(
-  was: Part,
-  now: Part,
-  test: Test,
-  measurement: Measurement,
-) {
-  require is_entered(was, now, test) and was.void_count <= was.tests.size
-  require was.is_in_order() and was.is_all_before(test.stamp.at)
-  claim now.is_in_order()
-
-  // Of two that were measured at the same moment, the one entered last is the later.
-  claim if test.measured.reading_of(measurement) is some(reading)
-      and not was.has_changed_since(test.measured_at())
-      and every other in was.tests {
-        other.measured_at() <= test.measured_at() or other.measured.reading_of(measurement) is none
-      } {
-    now.valid_reading(measurement) == reading
-  }
-
-  claim now.volts()
-    == if was.tests.any(it => it.measured_at() > test.measured_at()) {
-      was.volts()
-    } else {
-      test.measured.volts
-    }
 }
 
 // A support's reading counts as a failure even if it's void, since changing the modules doesn't

@@ -4,8 +4,9 @@ import json { Json }
 import ./criteria { Criteria, Measurement, Measurements }
 import ./grades { Grade, worse }
 import ./kinds { Kind }
-import ./parts { Part, Place, Test, adds_test, is_entered }
+import ./parts { Part, Place, Test }
 import ./serials { is_serial }
+import ./test_order { adds_test, enter, is_all_before, is_entered, is_in_order }
 import ./test_results { Volts }
 
 // A case's text is the serial of the part that it's about, or the name of the measurement.
@@ -397,7 +398,7 @@ pub fn Register.record(edit self, serial: Str, take test: Test) {
 
   if not test.measured.is_of(@criteria.of(part.kind)) { fail Refusal.stray_reading(serial) }
   if test.measured_at() > test.stamp.at { fail Refusal.future_time }
-  @parts[serial].enter(test)
+  enter(edit @parts[serial], test)
 }
 
 // Puts a part from stock into an empty slot. It has to have passed its tests.
@@ -513,9 +514,7 @@ fn void_tests(edit assembly: Part, at: Moment) {
     changed_at: (old assembly).last_change_with(at),
   }
 
-  claim if (old assembly).is_in_order() and (old assembly).is_all_before(at) {
-    assembly.is_in_order()
-  }
+  claim if is_in_order(old assembly) and is_all_before(old assembly, at) { is_in_order(assembly) }
 
   assembly.void_count = assembly.tests.size
   assembly.changed_at = assembly.last_change_with(at)

@@ -4,6 +4,7 @@ import ./grades { Grade }
 import ./kinds { Kind }
 import ./parts { Part }
 import ./register { Refusal, Register }
+import ./test_order { position_for, would_void }
 import ./test_results { TestResult, Volts }
 
 // Joins items as a sentence does, as in "a, b and c".
@@ -60,14 +61,14 @@ pub fn test_result(measurements: [Measurement], measured: TestResult) -> Text {
 
 // Says why a test that's about to be entered won't count, or which of its readings won't.
 pub fn caveat(criteria: Criteria, part: Part, measured: TestResult) -> Text? {
-  if part.would_void(measured) {
+  if would_void(part, measured) {
     return "This test is void, since it was measured before {part.serial}'s parts last changed."
   }
 
   overridden = criteria.of(part.kind).filter(
     measurement => measured.reading_of(measurement) is not none
       and part.last_test_of(measurement) is some(last)
-      and last >= part.position_for(measured)
+      and last >= position_for(part, measured)
   )
   if overridden.is_empty() { return none }
   "A later reading of {names(overridden)} counts instead."
