@@ -1,6 +1,7 @@
 // Ranks the parts in stock for one slot. A concern is only advice, since the register has to be
 // able to record what was really fitted.
 import ./grades { Grade }
+import ./grading { is_failed_support, is_support_over_limit }
 import ./job_rules { is_ready }
 import ./kinds { Ring, ring_of }
 import ./matching { Tolerance, are_within }
@@ -23,17 +24,17 @@ pub fn Choice.is_suitable(self) -> Bool { not @is_too_low and not @is_mismatched
 
 pub fn best_match(register: Register, assembly: Part, offered: [Choice]) -> Text? {
   claim if result is some(serial) {
-    not assembly.is_failed_support(register.criteria) and any at, choice in offered {
+    not is_failed_support(assembly, register.criteria) and any at, choice in offered {
       choice.serial == serial
         and has_no_concern(choice)
         and every earlier in offered[..at] { not has_no_concern(earlier) }
     }
   } else {
-    assembly.is_failed_support(register.criteria)
+    is_failed_support(assembly, register.criteria)
       or every choice in offered { not has_no_concern(choice) }
   }
 
-  if assembly.is_failed_support(register.criteria) { return none }
+  if is_failed_support(assembly, register.criteria) { return none }
   offered.first_where(
     it => it.is_suitable() and it.wanted_by is none and it.held_for is none
   )?.serial
@@ -232,7 +233,7 @@ pub proof fn the_best_match_does_no_harm(
     is_ready(register, best, assembly.kind.takes(slot))
       and (if assembly.kind is :support {
         earns(register, best, ring_of(slot).needs)
-          and not assembly.is_support_over_limit(register.criteria)
+          and not is_support_over_limit(assembly, register.criteria)
       })
       and (if assembly.kind is :module and assembly.place is :fitted(_, position) {
         earns(register, best, ring_of(position).needs)

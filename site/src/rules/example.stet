@@ -4,6 +4,7 @@ import random
 import time
 import ./criteria
 import ./grades { Figure, Grade, Reading }
+import ./grading { own_grade }
 import ./kinds { Kind }
 import ./logbook { Job, Logbook }
 import ./parts { Stamp }
@@ -106,7 +107,7 @@ fn Story.build_and_mount(edit self, count: Int) {
   }
 
   for support in planning.supports(@book.register) {
-    if not support.slots.has(none) and support.own_grade(@book.register.criteria) == :pending {
+    if not support.slots.has(none) and own_grade(support, @book.register.criteria) == :pending {
       @test(support.serial, :a)
     }
   }

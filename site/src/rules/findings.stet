@@ -1,4 +1,5 @@
 // What someone should look into, with the most serious first.
+import ./grading { failures, has_failed, is_failed_on, is_support_over_limit, lacks, own_grade }
 import ./kinds { ring_of }
 import ./matching { Tolerance }
 import ./parts { Part }
@@ -15,8 +16,8 @@ pub fn all(register: Register, tolerance: Tolerance) -> List<Finding> {
   // if it's void.
   claim every serial, part in register.parts {
     result.any(it => it.serial == serial and it.severity == :failure)
-      == ((part.own_grade(register.criteria) == :failed
-          or part.is_support_over_limit(register.criteria))
+      == ((own_grade(part, register.criteria) == :failed
+          or is_support_over_limit(part, register.criteria))
         and (part.place is :fitted(_, _)
           or (part.place == :stock and part.kind is :module | :support)))
   }
@@ -34,10 +35,10 @@ pub fn all(register: Register, tolerance: Tolerance) -> List<Finding> {
 
 fn worst_trouble(register: Register, part: Part, tolerance: Tolerance) -> (Severity, Text)? {
   claim (result is some((:failure, _)))
-    == (part.own_grade(register.criteria) == :failed
-      or part.is_support_over_limit(register.criteria))
+    == (own_grade(part, register.criteria) == :failed
+      or is_support_over_limit(part, register.criteria))
 
-  if part.has_failed(register.criteria) { return (:failure, failure(register, part)) }
+  if has_failed(part, register.criteria) { return (:failure, failure(register, part)) }
   grade = register.grade(part.serial)
   if part.kind is :module
       and part.place is :fitted(_, slot)
@@ -54,13 +55,13 @@ fn worst_trouble(register: Register, part: Part, tolerance: Tolerance) -> (Sever
 // This doesn't say that a test was failed, since the reading may have passed until its limits
 // changed.
 fn failure(register: Register, part: Part) -> Text {
-  fails_on = "Fails on {wording.names(part.failures(register.criteria))}"
+  fails_on = "Fails on {wording.names(failures(part, register.criteria))}"
   around = register.assemblies_around(part.serial)
   if not around.is_empty() {
     return "{fails_on}, and takes {wording.list(around)} with it."
   }
 
-  if part.own_grade(register.criteria) == :failed { return "{fails_on}." }
+  if own_grade(part, register.criteria) == :failed { return "{fails_on}." }
   "{fails_on}, as measured before its modules changed."
 }
 
@@ -70,7 +71,7 @@ fn chore(register: Register, part: Part) -> Text? {
     return if part.kind is :module { "Has an empty slot." } else { none }
   }
 
-  lacking = register.criteria.of(part.kind).filter(it => part.lacks(it))
+  lacking = register.criteria.of(part.kind).filter(it => lacks(part, it))
   if lacking.is_empty() { return none }
   if part.tests.is_empty() { return "Is waiting for its first test." }
   if lacking.any(it => part.last_reading(it) is not none) {
@@ -83,6 +84,6 @@ fn chore(register: Register, part: Part) -> Text? {
 // A support's void failure is missing too, but has been named already.
 fn gaps(register: Register, part: Part) -> Text {
   lacking =
-    register.criteria.of(part.kind).filter(it => part.lacks(it) and not part.is_failed_on(it))
+    register.criteria.of(part.kind).filter(it => lacks(part, it) and not is_failed_on(part, it))
   if lacking.is_empty() { "" } else { " {wording.missing(lacking)}." }
 }

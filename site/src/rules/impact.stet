@@ -1,6 +1,7 @@
 // What a retest changes, and how far a failure reaches.
 import ./criteria { Measurement }
 import ./grades { Grade }
+import ./grading { grade_by, has_failed, is_support_over_limit, own_grade }
 import ./parts { Part, Stamp, Test }
 import ./register {
   Parts, Register, earns, grade_follows_contents, is_fitted_in, is_inside, only_sets,
@@ -29,14 +30,14 @@ pub fn regrades(register: Register, serial: Str, measured: TestResult) -> List<R
   trial.record(serial, Test { measured, stamp: Stamp { at: measured.at else Moment.epoch() } })
   prove every measurement in register.criteria.of(register.parts[serial].kind) {
     if would_fail(register.parts[serial], measured, measurement) {
-      trial.parts[serial].grade_by(measurement) == :failed
-        and trial.parts[serial].own_grade(trial.criteria) == :failed
+      grade_by(trial.parts[serial], measurement) == :failed
+        and own_grade(trial.parts[serial], trial.criteria) == :failed
     }
   }
 
   chain = [Text(serial)] + register.assemblies_around(serial)
   prove every it in chain {
-    if trial.parts[serial].own_grade(trial.criteria) == :failed { trial.grade(it) == :failed }
+    if own_grade(trial.parts[serial], trial.criteria) == :failed { trial.grade(it) == :failed }
   } by {
     a_retest_reaches_its_assemblies_alone(register, trial, serial, it)
   }
@@ -54,19 +55,20 @@ pub spec fn would_fail(part: Part, measured: TestResult, measurement: Measuremen
     }
 }
 
-// Returns the parts whose own test has failed, out of this one and all that's inside it.
+// Returns the parts that fail on a measurement of their own, out of this one and all that's inside
+// it.
 pub fn causes(register: Register, serial: Str) -> List<Part> {
   claim every part in result { register.parts.get(part.serial) == part }
   claim every it, part in register.parts {
     result.has(part)
       == ((it == serial or is_inside(register.parts, it, serial))
-        and (part.own_grade(register.criteria) == :failed
-          or part.is_support_over_limit(register.criteria))
+        and (own_grade(part, register.criteria) == :failed
+          or is_support_over_limit(part, register.criteria))
         and not part.is_gone())
   }
 
   found = ([Text(serial)] + register.contents(serial)).filter_map(it => register.parts.get(it))
-  found.filter(part => part.has_failed(register.criteria) and not part.is_gone())
+  found.filter(part => has_failed(part, register.criteria) and not part.is_gone())
 }
 
 pub data Impact {
@@ -205,7 +207,7 @@ pub proof fn a_retest_reaches_its_assemblies_alone(
   })
 
   claim if other == serial or is_inside(before.parts, serial, other) {
-    if after.parts[serial].own_grade(after.criteria) == :failed { after.grade(other) == :failed }
+    if own_grade(after.parts[serial], after.criteria) == :failed { after.grade(other) == :failed }
   } else {
     after.grade(other) == before.grade(other)
   }

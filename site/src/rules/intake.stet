@@ -3,6 +3,7 @@
 import csv
 import ./criteria { Measurement }
 import ./grades { Grade, Reading }
+import ./grading { grade_by }
 import ./job_rules { are_done }
 import ./kinds { Kind }
 import ./logbook { Job }
@@ -59,7 +60,7 @@ fn raises_of(register: Register, job: Job) -> List<Raise> {
     }
 
     reading = measured.reading_of(measurement) else continue
-    (from, to) = (part.grade_by(measurement), measurement.limits.grade(reading))
+    (from, to) = (grade_by(part, measurement), measurement.limits.grade(reading))
     if part.last_reading(measurement) is none or from.meets(to) { continue }
     found.push(Raise { serial, measurement, from, to })
   }
@@ -70,7 +71,7 @@ fn raises_of(register: Register, job: Job) -> List<Raise> {
 spec fn is_raise(register: Register, part: Part, raise: Raise) -> Bool {
   register.criteria.of(part.kind).has(raise.measurement)
     and part.last_reading(raise.measurement) is not none
-    and raise.from == part.grade_by(raise.measurement)
+    and raise.from == grade_by(part, raise.measurement)
     and raise.to.rank > raise.from.rank
 }
 
@@ -99,12 +100,12 @@ pub spec fn raises_only(before: Register, after: Register, named: [Raise]) -> Bo
     every measurement in before.criteria.of(was.kind) {
       if was.last_reading(measurement) is not none
           and after.parts.get(serial) is some(now)
-          and now.grade_by(measurement).rank > was.grade_by(measurement).rank {
+          and grade_by(now, measurement).rank > grade_by(was, measurement).rank {
         named.has(Raise {
           serial,
           measurement,
-          from: was.grade_by(measurement),
-          to: now.grade_by(measurement),
+          from: grade_by(was, measurement),
+          to: grade_by(now, measurement),
         })
       }
     }
@@ -115,8 +116,8 @@ pub spec fn raises_only(before: Register, after: Register, named: [Raise]) -> Bo
 spec fn follows_rows(jobs: [Job], before: Register, after: Register) -> Bool {
   every serial, was in before.parts {
     after.parts.get(serial) is some(now) and every measurement: Measurement {
-      now.grade_by(measurement) == was.grade_by(measurement)
-        or has_test(jobs, serial, measurement, now.grade_by(measurement))
+      grade_by(now, measurement) == grade_by(was, measurement)
+        or has_test(jobs, serial, measurement, grade_by(now, measurement))
     }
   }
 }
@@ -140,8 +141,8 @@ pub proof fn grades_come_from_rows(jobs: [Job], stamp: Stamp, before: Register, 
             and now.tests == was.tests + [Test { measured, stamp }]
             and now.void_count == was.void_count {
           every measurement: Measurement {
-            now.grade_by(measurement) == was.grade_by(measurement)
-              or is_test(jobs[jobs.size - 1], serial, measurement, now.grade_by(measurement))
+            grade_by(now, measurement) == grade_by(was, measurement)
+              or is_test(jobs[jobs.size - 1], serial, measurement, grade_by(now, measurement))
           }
         }
       }

@@ -1,5 +1,6 @@
 // When each job is allowed, and all that it does to the register. Only claims use these.
 import ./criteria { Measurement }
+import ./grading { is_failed_on, is_failed_support, is_support_over_limit }
 import ./impact { Regrade }
 import ./kinds { Kind }
 import ./logbook { Entry, Job }
@@ -98,8 +99,8 @@ pub proof fn only_a_pass_clears_a_support(
   require is_done(job, stamp, before, after) and before.criteria.support.has(measurement)
   require before.parts.get(support) is some(was)
     and was.kind == :support
-    and was.is_failed_on(measurement)
-  claim (after.parts.get(support) is some(now) and now.is_support_over_limit(after.criteria))
+    and is_failed_on(was, measurement)
+  claim (after.parts.get(support) is some(now) and is_support_over_limit(now, after.criteria))
     or job == :delete(support)
     or (job is :revise(revision)
       and (before.parts[support].is_gone() or revision.preview.no_longer_failed.has(support)))
@@ -113,7 +114,7 @@ pub proof fn only_a_pass_clears_a_support(
         }
       })
 
-  prove before.parts[support].is_support_over_limit(before.criteria)
+  prove is_support_over_limit(before.parts[support], before.criteria)
 
   if job is :record(serial, measured) and serial == support {
     a_late_entry_hides_nothing(
@@ -214,7 +215,7 @@ pub proof fn new_criteria_surprise_nobody(
   claim if before.parts.get(serial) is some(part) and not part.is_gone() {
     revision.preview.lists(serial)
       or (after.grade(serial) == before.grade(serial)
-        and part.is_failed_support(after.criteria) == part.is_failed_support(before.criteria))
+        and is_failed_support(part, after.criteria) == is_failed_support(part, before.criteria))
   }
 
   if before.parts.get(serial) is some(part) and not part.is_gone() {

@@ -2,9 +2,10 @@
 // log.
 import json { Json }
 import ./criteria { Measurement }
+import ./grading { deciders, own_grade, own_grade_follows_tests }
 import ./job_rules { are_done, is_built, is_done, is_fair, is_ready, is_replaced, logs }
 import ./kinds { Kind }
-import ./parts { Part, Stamp, Test, own_grade_follows_tests }
+import ./parts { Part, Stamp, Test }
 import ./register { Refusal, Register, earns, grade_follows_contents, is_inside }
 import ./revising { Revision }
 import ./salvage
@@ -259,8 +260,8 @@ fn test_report(register: Register, part: Part, measured: TestResult, caveat: Tex
   if caveat is some(text) { report += " {text}" }
   overall = register.grade(part.serial)
   if overall == earned { return report }
-  cause: Text = if overall == part.own_grade(register.criteria) {
-    wording.names(part.deciders(register.criteria))
+  cause: Text = if overall == own_grade(part, register.criteria) {
+    wording.names(deciders(part, register.criteria))
   } else {
     "its parts"
   }

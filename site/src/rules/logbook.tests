@@ -1,6 +1,7 @@
 import random
 import ./fixtures { breakdown, earning, full_support, give, january, stamp, stock, stock_module }
 import ./grades { Grade }
+import ./grading { is_failed_support }
 import ./test_results { Readings }
 
 test "the log says what a replacement cost" {
@@ -139,7 +140,7 @@ test "a pass from before a replacement is void, however late it's entered" {
     measured_on("M2", :module, :b, at),
   ]
   now = book.after(jobs, Stamp { at: january(8) }).register
-  expect ["M1", "SUP", "M2"].map(it => now.parts[it].own_grade(now.criteria)) == [grade, grade, :b]
+  expect ["M1", "SUP", "M2"].map(it => own_grade(now.parts[it], now.criteria)) == [grade, grade, :b]
 }
 
 test "a clock that has gone back lets no test from before a change count" {
@@ -161,7 +162,7 @@ test "a support's failure is cleared by a later pass, and not by an earlier one"
   ] {
     book = book.after([measured_on("SUP", :support, grade, january(day))], Stamp { at: january(8) })
     support = book.register.part("SUP")
-    expect support.is_failed_support(book.register.criteria) == is_failed
+    expect is_failed_support(support, book.register.criteria) == is_failed
     expect not support.has_valid_test()
   }
 }

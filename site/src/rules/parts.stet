@@ -1,6 +1,7 @@
 // What the register knows about one part. A module and a support are parts too.
-import ./criteria { Criteria, Measurement }
-import ./grades { Grade, Reading, worse }
+// test_order.stet puts its tests in order, and grading.stet grades it by them.
+import ./criteria { Measurement }
+import ./grades { Reading }
 import ./kinds { Kind }
 import ./test_results { TestResult, Volts }
 
@@ -84,136 +85,6 @@ pub fn Part.valid_reading(self, measurement: Measurement) -> Reading? {
   claim result is none or result == @last_reading(measurement)
 
   if (try @last_test_of(measurement)) < @void_count { none } else { @last_reading(measurement) }
-}
-
-// Returns the grade of one measurement, which is pending if it has no valid reading.
-pub fn Part.grade_by(self, measurement: Measurement) -> Grade {
-  if @valid_reading(measurement) is some(reading) {
-    measurement.limits.grade(reading)
-  } else {
-    :pending
-  }
-}
-
-// Whether a measurement is missing. An optional one is needed only if it last failed, since a
-// repair may not have mended that.
-pub fn Part.lacks(self, measurement: Measurement) -> Bool {
-  @grade_by(measurement) == :pending and (measurement.is_required or @last_failed_on(measurement))
-}
-
-// Whether the latest reading is past its limit, void or not.
-fn Part.last_failed_on(self, measurement: Measurement) -> Bool {
-  @last_reading(measurement) is some(reading) and measurement.limits.grade(reading) == :failed
-}
-
-// Returns the part's own grade if every reading that it lacks turned out well.
-pub fn Part.best_case(self, criteria: Criteria) -> Grade {
-  claim every needed: Grade {
-    result.meets(needed) == every measurement in criteria.of(@kind) {
-      @grade_by(measurement) == :pending or @grade_by(measurement).meets(needed)
-    }
-  }
-
-  claim result != :pending
-
-  var worst = Grade.a
-  for measurement in criteria.of(@kind) {
-    grade = @grade_by(measurement)
-    if grade != :pending { worst = worse(worst, grade) }
-  }
-
-  worst
-}
-
-// Returns the worst grade of the part's measurements, without regard to what's inside the part.
-pub fn Part.own_grade(self, criteria: Criteria) -> Grade {
-  claim every needed: Grade {
-    result.meets(needed) == every measurement in criteria.of(@kind) {
-      if measurement.is_required
-          or @valid_reading(measurement) is not none
-          or (@last_reading(measurement) is some(it)
-            and not measurement.limits.is_within(it, measurement.limits.c)) {
-        @grade_by(measurement).meets(needed)
-      }
-    }
-  }
-
-  claim if not @has_valid_test() { result == :pending }
-
-  best = @best_case(criteria)
-  if criteria.of(@kind).any(it => @lacks(it)) { worse(best, :pending) } else { best }
-}
-
-pub proof fn own_grade_follows_tests(was: Part, now: Part, criteria: Criteria) {
-  require now.kind == was.kind and now.tests == was.tests and now.void_count == was.void_count
-  claim now.own_grade(criteria) == was.own_grade(criteria)
-}
-
-// Returns the measurements that hold the part's own grade down to what it is.
-pub fn Part.deciders(self, criteria: Criteria) -> List<Measurement> {
-  grade = @own_grade(criteria)
-  criteria.of(@kind)
-    .filter(it => if grade == :pending { @lacks(it) } else { @grade_by(it) == grade })
-}
-
-// These are the harms, stated from the tests alone. Whatever the other readings are, one that's
-// past its limit fails the part until that same measurement is taken again, or if it's void, keeps
-// the part from passing. Nor does a part pass without a valid reading of each required one.
-pub proof fn a_good_reading_hides_nothing(
-  part: Part,
-  criteria: Criteria,
-  measurement: Measurement,
-  at: Size,
-) {
-  require criteria.of(part.kind).has(measurement)
-  claim if at < part.tests.size
-      and part.tests[at].measured.reading_of(measurement) is some(reading)
-      and not measurement.limits.is_within(reading, measurement.limits.c)
-      and every later in at + 1..part.tests.size {
-        part.tests[later].measured.reading_of(measurement) is none
-      } {
-    not part.own_grade(criteria).is_pass()
-      and (at < part.void_count or part.own_grade(criteria) == :failed)
-  }
-
-  claim if measurement.is_required and part.own_grade(criteria).is_pass() {
-    any valid, test in part.tests {
-      valid >= part.void_count and test.measured.reading_of(measurement) is not none
-    }
-  }
-}
-
-// A support's reading counts as a failure even if it's void, since changing the modules doesn't
-// mend the support.
-pub fn Part.is_failed_on(self, measurement: Measurement) -> Bool {
-  reading = if @kind is :support { @last_reading(measurement) } else { @valid_reading(measurement) }
-  reading is some(it) and measurement.limits.grade(it) == :failed
-}
-
-pub fn Part.failures(self, criteria: Criteria) -> List<Measurement> {
-  criteria.of(@kind).filter(it => @is_failed_on(it))
-}
-
-// Whether the part itself has failed, without regard to what's inside it.
-pub fn Part.has_failed(self, criteria: Criteria) -> Bool {
-  claim result == (@own_grade(criteria) == :failed or @is_support_over_limit(criteria))
-
-  criteria.of(@kind).any(it => @is_failed_on(it))
-}
-
-// Only the support's own readings count, since a failed module fails its support too.
-pub fn Part.is_failed_support(self, criteria: Criteria) -> Bool {
-  claim result == @is_support_over_limit(criteria)
-
-  @kind is :support and @has_failed(criteria)
-}
-
-// This goes by the readings alone, so nothing that voids a test can change it.
-pub spec fn Part.is_support_over_limit(self, criteria: Criteria) -> Bool {
-  @kind == :support and any measurement in criteria.support {
-    @last_reading(measurement) is some(reading)
-      and not measurement.limits.is_within(reading, measurement.limits.c)
-  }
 }
 
 pub fn Part.volts(self) -> Volts? {

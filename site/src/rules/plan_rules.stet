@@ -1,5 +1,6 @@
 // What every plan has to get right, in terms of the register alone. Only claims use these.
 import ./grades { Grade }
+import ./grading { best_case, is_support_over_limit, own_grade }
 import ./job_rules { is_ready }
 import ./kinds { Kind, Ring, ring_of }
 import ./leftovers { has_no_set_for }
@@ -137,7 +138,7 @@ pub spec fn will_do(register: Register, serial: Text, kind: Kind, needed: Grade)
   register.parts.get(serial) is some(part)
     and part.kind == kind
     and part.place == :stock
-    and part.own_grade(register.criteria).meets(needed)
+    and own_grade(part, register.criteria).meets(needed)
 }
 
 pub spec fn is_position(all: Parts, position: Position) -> Bool {
@@ -151,7 +152,7 @@ pub spec fn ring_at(position: Position) -> Ring { ring_of(position.slot) }
 
 pub spec fn has_failed_support(register: Register, position: Position) -> Bool {
   register.parts.get(position.support) is some(support)
-    and support.is_support_over_limit(register.criteria)
+    and is_support_over_limit(support, register.criteria)
 }
 
 // There's one outlook for each ring, from the inside out, and its counts are those of its
@@ -351,7 +352,7 @@ pub spec fn is_lowest_board(
         and not is_used_within(made, register.parts, other, Int(ring)) {
       board is some(chosen)
         and register.parts.get(chosen) is some(part)
-        and will_do(register, other, kind, part.own_grade(register.criteria))
+        and will_do(register, other, kind, own_grade(part, register.criteria))
     }
   }
 }
@@ -407,7 +408,7 @@ pub spec fn no_spare_is_needed(made: Plan) -> Bool {
 pub spec fn could_earn(register: Register, serial: Text, needed: Grade) -> Bool {
   every it, part in register.parts {
     if it == serial or is_inside(register.parts, it, serial) {
-      part.best_case(register.criteria).meets(needed)
+      best_case(part, register.criteria).meets(needed)
     }
   }
 }
@@ -427,7 +428,7 @@ pub spec fn is_usable(register: Register, sensor: Sensor) -> Bool {
   register.parts.get(sensor.serial) is some(part)
     and part.kind == :sensor
     and part.place == :stock
-    and sensor.grade == part.own_grade(register.criteria)
+    and sensor.grade == own_grade(part, register.criteria)
     and sensor.grade.is_pass()
     and part.volts() == sensor.volts
 }

@@ -1,6 +1,7 @@
 // Makes a plan, one ring at a time. What has to hold along the way is claimed on the Planner, so
 // each step keeps it, including any that's added later.
 import ./grades { Grade }
+import ./grading { is_failed_support }
 import ./job_rules { is_ready }
 import ./kinds { Ring }
 import ./leftovers { alike_count, has_no_new_set, has_no_set_for }
@@ -347,7 +348,8 @@ fn Planner.make_spare(edit self, grade: Grade) -> Bool {
 }
 
 fn is_on_failed_support(register: Register, position: Position) -> Bool {
-  register.parts.get(position.support)?.is_failed_support(register.criteria) == true
+  register.parts.get(position.support) is some(support)
+    and is_failed_support(support, register.criteria)
 }
 
 proof fn nothing_comes_early(made: Plan, all: Parts, ring: Ring) {

@@ -1,6 +1,7 @@
 // Works out what to mount and what to build next. The rings are served from the inside out, and
 // each gets the lowest grade that will do, so the best parts are saved for the innermost positions.
 import ./grades { Grade }
+import ./grading { best_case, own_grade }
 import ./kinds { Kind, Ring, ring_of }
 import ./matching { Sensor, Tolerance, times_in }
 import ./parts { Part }
@@ -129,7 +130,7 @@ pub fn prospect(register: Register, serial: Str) -> Grade {
   claim every needed: Grade { result.meets(needed) == could_earn(register, serial, needed) }
 
   serials = [Text(serial)] + register.contents(serial)
-  lowest(serials.map(it => register.parts[it].best_case(register.criteria)))
+  lowest(serials.map(it => best_case(register.parts[it], register.criteria)))
 }
 
 fn lowest(grades: [Grade]) -> Grade { grades.min_by(grade => grade.rank) else :a }
@@ -166,7 +167,7 @@ pub fn usable_sensors(register: Register) -> List<Sensor> {
       times_in(found, it) <= Int(any i in 0..at { stocked[i].serial == it })
     }
 
-    grade = part.own_grade(register.criteria)
+    grade = own_grade(part, register.criteria)
     if grade.is_pass() and part.volts() is some(volts) {
       found.push(Sensor { serial: part.serial, grade, volts })
     }

@@ -274,7 +274,7 @@ test "a module that's counted as mounted can still be completed once every set i
   used = made.kits.flat_map(kit => kit.slots())
   left = register.select(part => part.place == :stock and not used.has(part.serial))
   for outlook in made.outlooks {
-    usable = left.filter(part => part.own_grade(register.criteria).meets(outlook.ring.needs))
+    usable = left.filter(part => own_grade(part, register.criteria).meets(outlook.ring.needs))
     hopeful = register.select(
       part => part.kind is :module
         and part.place is :fitted(_, slot)
@@ -307,9 +307,9 @@ test "a mounted module is given up only if the parts that were left couldn't com
       part => part.place == :stock
         and not used.has(part.serial)
         and if part.kind is :sensor {
-          part.own_grade(register.criteria) == ring.needs
+          own_grade(part, register.criteria) == ring.needs
         } else {
-          part.own_grade(register.criteria).meets(ring.needs)
+          own_grade(part, register.criteria).meets(ring.needs)
         }
     )
     for position in positions(register, ring) {

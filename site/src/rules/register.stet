@@ -3,6 +3,7 @@
 import json { Json }
 import ./criteria { Criteria, Measurement, Measurements }
 import ./grades { Grade, worse }
+import ./grading { own_grade }
 import ./kinds { Kind }
 import ./parts { Part, Place, Test }
 import ./serials { is_serial }
@@ -185,7 +186,7 @@ pub spec fn is_inside(all: Parts, serial: Text, assembly: Text) -> Bool {
 pub spec fn earns(register: Register, serial: Text, needed: Grade) -> Bool {
   every it, part in register.parts {
     if it == serial or is_inside(register.parts, it, serial) {
-      part.own_grade(register.criteria).meets(needed)
+      own_grade(part, register.criteria).meets(needed)
         and (Grade.pending.meets(needed) or not part.slots.has(none))
     }
   }
@@ -270,12 +271,13 @@ pub fn Register.has_valid_test(self, serial: Str) -> Bool {
   @parts.get(serial) is some(part) and part.has_valid_test()
 }
 
-// A part's grade is the worst of its own test and of everything in it. An empty slot is pending.
+// A part's grade is the worst of its own measurements and of everything in it. An empty slot is
+// pending.
 pub fn Register.grade(self, serial: Str) -> Grade {
   claim terminates
   decreases @parts.get(serial)?.kind.depth else 0
   claim if @parts.get(serial) is some(part) {
-    part.own_grade(@criteria).meets(result) and every occupant in part.slots {
+    own_grade(part, @criteria).meets(result) and every occupant in part.slots {
       if occupant is some(inner) { @grade(inner).meets(result) } else { not result.is_pass() }
     }
   }
@@ -289,7 +291,7 @@ pub fn Register.grade(self, serial: Str) -> Grade {
 
   // The grade is never lower than it has to be.
   claim if @parts.get(serial) is some(part) {
-    result == part.own_grade(@criteria) or any occupant in part.slots {
+    result == own_grade(part, @criteria) or any occupant in part.slots {
       result == if occupant is some(inner) { @grade(inner) } else { :pending }
     }
   }
@@ -299,11 +301,11 @@ pub fn Register.grade(self, serial: Str) -> Grade {
   }
 
   part = @parts.get(serial) else return :pending
-  var grade = part.own_grade(@criteria)
+  var grade = own_grade(part, @criteria)
   for slot, occupant in part.slots {
     invariant every needed: Grade {
       grade.meets(needed)
-        == (part.own_grade(@criteria).meets(needed) and every done in part.slots[..slot] {
+        == (own_grade(part, @criteria).meets(needed) and every done in part.slots[..slot] {
           if done is some(inner) { earns(self, inner, needed) } else { Grade.pending.meets(needed) }
         })
     }
@@ -326,7 +328,7 @@ proof fn earns_by_slots(register: Register, serial: Text, needed: Grade) {
   require all.has(serial)
 
   claim earns(register, serial, needed)
-    == (all[serial].own_grade(register.criteria).meets(needed)
+    == (own_grade(all[serial], register.criteria).meets(needed)
       and every occupant in all[serial].slots {
         if occupant is some(inner) {
           earns(register, inner, needed)
@@ -633,7 +635,7 @@ pub proof fn no_part_is_in_two_slots(
   }
 }
 
-// A part's grade depends on nothing but its own test and what's inside it.
+// A part's grade depends on nothing but its own measurements and what's inside it.
 pub proof fn grade_follows_contents(before: Register, after: Register, serial: Text) {
   require every it: Text {
     is_inside(after.parts, it, serial) == is_inside(before.parts, it, serial)
@@ -643,7 +645,7 @@ pub proof fn grade_follows_contents(before: Register, after: Register, serial: T
   require every it, was in before.parts {
     if it == serial or is_inside(before.parts, it, serial) {
       after.parts.get(it) is some(now)
-        and now.own_grade(after.criteria) == was.own_grade(before.criteria)
+        and own_grade(now, after.criteria) == own_grade(was, before.criteria)
         and now.slots == was.slots
     }
   }

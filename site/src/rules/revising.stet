@@ -1,6 +1,7 @@
 // A change to one kind's criteria, and what it does to the grades.
 import ./criteria { Criteria, Measurement, Measurements }
 import ./grades { Grade }
+import ./grading { is_failed_support, is_support_over_limit }
 import ./impact { Regrade }
 import ./kinds { Kind }
 import ./register { Refusal, Register, earns, keeps_readings, only_revises }
@@ -84,7 +85,7 @@ fn newly_failed(register: Register, from: Criteria, to: Criteria) -> List<Text> 
   claim every it: Text { result.has(it) == starts_failing(register, it, from, to) }
 
   found = register.select(
-    part => not part.is_gone() and part.is_failed_support(to) and not part.is_failed_support(from)
+    part => not part.is_gone() and is_failed_support(part, to) and not is_failed_support(part, from)
   )
   found.map(part => part.serial)
 }
@@ -111,8 +112,8 @@ spec fn has_grade(register: Register, serial: Text, grade: Grade) -> Bool {
 spec fn starts_failing(register: Register, serial: Text, from: Criteria, to: Criteria) -> Bool {
   register.parts.get(serial) is some(part)
     and not part.is_gone()
-    and part.is_support_over_limit(to)
-    and not part.is_support_over_limit(from)
+    and is_support_over_limit(part, to)
+    and not is_support_over_limit(part, from)
 }
 
 // Returns the log's sentences, which have the old and new values of each measurement that changes.

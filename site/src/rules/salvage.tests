@@ -1,4 +1,5 @@
 import ./fixtures { full_support, stamp }
+import ./grading { own_grade }
 
 test "a module gives back its power board, and loses the rest with the glue" {
   var register = full_support()
@@ -7,7 +8,7 @@ test "a module gives back its power board, and loses the rest with the glue" {
   expect salvage.lost == ["M2-S1", "M2-S2", "M2-S3", "M2-S4", "M2-RB"]
   expect register.part("M2").place == :scrapped
   expect register.part("SUP").slots[1] is none
-    and register.part("SUP").own_grade(register.criteria) == :pending
+    and own_grade(register.part("SUP"), register.criteria) == :pending
 }
 
 test "a support gives back whole modules, whose tests stay valid" {

@@ -1,5 +1,6 @@
 // The usable stock, from which the plan takes parts as it finds a use for them.
 import ./grades { Grade }
+import ./grading { own_grade }
 import ./job_rules { is_ready }
 import ./kinds { Kind, Ring }
 import ./leftovers { alike_are_allowed, alike_count, has_no_new_set, has_no_set_for }
@@ -133,7 +134,8 @@ fn untested_modules(register: Register) -> List<ShelfItem> {
 pub spec fn is_passed_item(register: Register, item: ShelfItem, kind: Kind) -> Bool {
   is_ready(register, item.serial, kind)
     and (kind.is_assembly()
-      or register.parts.get(item.serial)?.own_grade(register.criteria) == item.grade)
+      or (register.parts.get(item.serial) is some(part)
+        and own_grade(part, register.criteria) == item.grade))
     and every needed: Grade {
       item.grade.meets(needed) == earns(register, item.serial, needed)
     }
@@ -424,7 +426,7 @@ pub spec fn is_whole_set(set: [Sensor], pool: [Sensor], tolerance: Int) -> Bool 
 pub spec fn has_no_sensor_above(register: Register, serials: [Text], best: Grade) -> Bool {
   every it in serials {
     if register.parts.get(it) is some(part) and part.kind == :sensor {
-      best.meets(part.own_grade(register.criteria))
+      best.meets(own_grade(part, register.criteria))
     }
   }
 }
@@ -446,7 +448,7 @@ pub spec fn is_cheapest(
     if will_do(register, other.serial, kind, needed) {
       taken is some(chosen)
         and register.parts.get(chosen) is some(part)
-        and will_do(register, other.serial, kind, part.own_grade(register.criteria))
+        and will_do(register, other.serial, kind, own_grade(part, register.criteria))
     }
   }
 }

@@ -1,6 +1,7 @@
 // The phrases that the log and the screens share.
 import ./criteria { Criteria, Measurement }
 import ./grades { Grade }
+import ./grading { deciders, own_grade }
 import ./kinds { Kind }
 import ./parts { Part }
 import ./register { Refusal, Register }
@@ -98,12 +99,12 @@ pub fn verdict(register: Register, part: Part) -> Text {
   }
 
   heading = if overall.is_pass() { "Grade {overall.label}" } else { Text(overall.label) }
-  if part.own_grade(register.criteria) != overall {
+  if own_grade(part, register.criteria) != overall {
     worst = register.parts_in(part.serial).filter(it => register.grade(it) == overall)
     return "{heading}, because of {list(worst)}."
   }
 
-  deciders = part.deciders(register.criteria)
+  deciders = deciders(part, register.criteria)
   if overall == :failed { return "Failed on {names(deciders)}." }
   if overall != :pending {
     is_one_test = register.criteria.of(part.kind).size == 1

@@ -1,6 +1,7 @@
 // The sets of parts that could be glued into modules now.
 import icons { Icon }
 import extra/data_table/pagination { Pagination }
+import ../rules/grading { own_grade }
 import ../rules/kinds { Kind }
 import ../rules/planning { Kit }
 import ../rules/wording
@@ -94,7 +95,7 @@ view Kits(on.build: Kit, on.point: Kit?) {
 view Untested() {
   live waiting = [Kind.module, :sensor, :readout, :power].flat_map(
     kind => planning.in_stock(workshop.register, kind)
-      .filter(part => part.own_grade(workshop.criteria) == :pending)
+      .filter(part => own_grade(part, workshop.criteria) == :pending)
   )
 
   if not @waiting.is_empty() {

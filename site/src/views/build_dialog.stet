@@ -1,4 +1,5 @@
 // Builds a module, from a suggested kit or from parts that are picked by hand.
+import ../rules/grading { own_grade }
 import ../rules/kinds { Kind }
 import ../rules/logbook { Job }
 import ../rules/matching
@@ -62,14 +63,14 @@ fn on_offer(slots: [Text?], slot: Size) -> List<Part> {
   kind = Kind.module.takes(slot) else return []
   free = workshop.register.select(part => {
     if slots.has(part.serial) { return slots[slot] == part.serial }
-    part.kind == kind and part.place == :stock and part.own_grade(workshop.criteria).is_pass()
+    part.kind == kind and part.place == :stock and own_grade(part, workshop.criteria).is_pass()
   })
 
-  free.sorted_by(part => (part.volts() else 1, -part.own_grade(workshop.criteria).rank))
+  free.sorted_by(part => (part.volts() else 1, -own_grade(part, workshop.criteria).rank))
 }
 
 fn describe(part: Part, plan: Plan) -> Text {
-  line = "{part.serial} · {part.own_grade(workshop.criteria).label} · {wording.latest_test(workshop.criteria, part)}"
+  line = "{part.serial} · {own_grade(part, workshop.criteria).label} · {wording.latest_test(workshop.criteria, part)}"
   if plan.held_for(part.serial) is some(module) { "{line} · held for {module}" } else { line }
 }
 

@@ -1,6 +1,7 @@
 // Shows what taking an assembly apart would save and lose, and the other ways for a part to leave.
 import icons { Icon }
 import router
+import ../rules/grading { is_failed_support }
 import ../rules/parts { Part }
 import ../rules/salvage { Salvage }
 import ../workshop
@@ -28,7 +29,7 @@ pub view DismantleDialog(assembly: Part, on.close) {
     on.close={on.close()}
   >
     if assembly.kind is :support {
-      if assembly.is_failed_support(workshop.criteria) {
+      if is_failed_support(assembly, workshop.criteria) {
         <p>
           "The modules come off whole, but the support counts as failed until it passes a test."
         </p>

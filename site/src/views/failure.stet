@@ -1,6 +1,7 @@
 // Everything that a failed reading affects.
 import icons { Icon }
 import ../rules/criteria { Measurement }
+import ../rules/grading { failures }
 import ../rules/impact
 import ../rules/parts { Part }
 import ../rules/wording
@@ -10,15 +11,15 @@ import ./part_dialogs { Intent }
 
 pub view Failure(part: Part, on.intend: Intent) {
   live reach = impact.of(workshop.register, part)
-  live failures = part.failures(workshop.criteria)
+  live failed_on = failures(part, workshop.criteria)
 
   <div class="card stack failure">
     <hgroup>
       <h2>
         <Icon name={icons.triangle_alert}/>
-        "{part.kind.label} {part.serial} fails on {wording.names(@failures)}"
+        "{part.kind.label} {part.serial} fails on {wording.names(@failed_on)}"
       </h2>
-      for measurement in @failures { <FailedReading part={part} measurement={measurement}/> }
+      for measurement in @failed_on { <FailedReading part={part} measurement={measurement}/> }
     </hgroup>
     <dl>
       <Group title="Fails with it" serials={@reach.assemblies}/>

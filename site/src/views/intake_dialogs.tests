@@ -3,6 +3,7 @@ import ../rules/fixtures {
   bow, breakdown, earning, flatness, give, measure, retest, stamp, stock, stock_module,
 }
 import ../rules/grades { Grade }
+import ../rules/grading { own_grade }
 import ../rules/register { Register }
 import ../workshop
 import ./scene { one_module, open_at, saved_text, scene }
@@ -191,8 +192,8 @@ test "the parts that are listed are exactly the tested ones whose grade then goe
   after = saved_register(tab)
   raised = register.select(
     was => not was.tests.is_empty()
-      and after.parts[was.serial].own_grade(register.criteria).rank
-        > was.own_grade(register.criteria).rank
+      and own_grade(after.parts[was.serial], register.criteria).rank
+        > own_grade(was, register.criteria).rank
   )
   expect raised.size == 18 and listed.sorted() == raised.map(part => part.serial)
 }

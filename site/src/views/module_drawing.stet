@@ -1,5 +1,6 @@
 // A module from above: four sensors, the readout board glued across them, and the power board
 // bolted at one side.
+import ../rules/grading { own_grade }
 import ../rules/kinds { Kind, power_slot, readout_slot }
 import ../workshop
 import ./disc { shortened }
@@ -47,7 +48,7 @@ view Caption(slot: Size, occupant: Text?) {
       {shortened(serial, if slot == power_slot { 7 } else { 12 })}
     </text>
     <text y="12">
-      " {part.own_grade(workshop.criteria).label}"
+      " {own_grade(part, workshop.criteria).label}"
       if part.volts() is some(volts) { " · {volts} V" }
     </text>
   } else {

@@ -4,6 +4,7 @@ import locale
 import extra/data_table
 import ../rules/criteria { Measurement }
 import ../rules/grades { Grade, Limits, Reading }
+import ../rules/grading { grade_by, lacks }
 import ../rules/parts { Part }
 import ../rules/wording
 import ../workshop
@@ -98,10 +99,10 @@ view Standing(part: Part, measurement: Measurement) {
       if @reading is some(value) {
         <span>
           " "
-          <GradeMark grade={part.grade_by(measurement)}/>
+          <GradeMark grade={grade_by(part, measurement)}/>
           " {wording.quantity(measurement, value)}"
         </span>
-      } else if part.lacks(measurement) {
+      } else if lacks(part, measurement) {
         <span class="badge warning">" Missing"</span>
       } else {
         <span class="muted">" Optional, with no valid reading"</span>

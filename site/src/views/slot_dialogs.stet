@@ -1,5 +1,6 @@
 // Fitting, replacing and removing the part in one slot.
 import ../rules/choices { Choice }
+import ../rules/grading { is_failed_support }
 import ../rules/logbook { Job }
 import ../rules/parts { Part }
 import ../rules/serials { tidy_serial }
@@ -42,7 +43,7 @@ pub view FitDialog(assembly: Part, slot: Size, on.close) {
     on.close={on.close()}
   >
     <p class="muted wanted">{wanted(assembly, slot)}</p>
-    if assembly.is_failed_support(workshop.criteria) {
+    if is_failed_support(assembly, workshop.criteria) {
       <p class="alert danger">
         "{assembly.serial} has failed its own test, so no module is suggested for it."
       </p>

@@ -1,6 +1,6 @@
 import random
 import ./fixtures { breakdown, flatness, give, measure, stamp, stock_module }
-import ./grades { Limits }
+import ./grades { Limits, Reading }
 import ./register { Register }
 
 test "a good reading of one measurement hides neither a failure nor a gap in another" {
@@ -86,7 +86,7 @@ test "a part is graded as a plain model grades it" (seed: Int) {
     })
 
     support = register.part("SUP")
-    expect support.own_grade(register.criteria) == counted.min_by(grade => grade.rank)
-    expect support.is_failed_support(register.criteria) == last.has(some(Grade.failed))
+    expect own_grade(support, register.criteria) == counted.min_by(grade => grade.rank)
+    expect is_failed_support(support, register.criteria) == last.has(some(Grade.failed))
   }
 }
