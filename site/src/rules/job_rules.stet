@@ -1,9 +1,10 @@
 // When each job is allowed, and all that it does to the register. Only claims use these.
 import ./criteria { Measurement }
+import ./entries { Entry }
 import ./grading { is_failed_on, is_failed_support, is_support_over_limit }
 import ./impact { Regrade }
 import ./kinds { Kind }
-import ./logbook { Entry, Job }
+import ./logbook { Job }
 import ./parts { Part, Stamp, Test }
 import ./register {
   Parts, Register, dates_removals, earns, is_loose_and_empty, is_new, keeps_records, only_moves,

@@ -2,9 +2,11 @@
 // log.
 import json { Json }
 import ./criteria { Measurement }
+import ./entries { Entry, Verb }
 import ./grading { deciders, own_grade, own_grade_follows_tests }
 import ./job_rules { are_done, is_built, is_done, is_fair, is_ready, is_replaced, logs }
 import ./kinds { Kind }
+import ./old_books { with_logged_changes }
 import ./parts { Part, Stamp, Test }
 import ./register { Refusal, Register, earns, grade_follows_contents, is_inside }
 import ./revising { Revision }
@@ -24,57 +26,9 @@ pub type Job =
   | delete(serial: Text)
   | revise(Revision)
 
-// `serials` are the parts whose history the entry belongs to. The first is its main subject,
-// unless it's about a kind's criteria. A dated test's `measured_at` is kept out of the text, so
-// that it can be shown in the reader's time zone, as the stamp is.
-pub data Entry {
-  stamp: Stamp,
-  text: Text,
-  serials: List<Text>,
-  criteria_of: Kind? = none,
-  measured_at: Moment? = none,
-}
-
 pub type Logbook {
   pub readonly register: Register = Register(),
   pub readonly entries: List<Entry> = [],
-}
-
-pub Logbook is Json {
-  version = 2
-  fn upgrade(take old: LogbookV1) -> Logbook {
-    Logbook { register: with_logged_changes(old.register, old.entries), entries: old.entries }
-  }
-}
-
-// An assembly didn't use to say when it last changed, so only the log knows.
-data LogbookV1 { register: Register = Register(), entries: List<Entry> = [] }
-pub LogbookV1 is Json
-
-fn with_logged_changes(take register: Register, entries: [Entry]) -> Register {
-  // A serial may have been used before, so what came before a deletion was another part's.
-  var deleted = Set<Text>()
-  for entry in reverse entries {
-    verb = entry.text.cut(' ').0
-    for position, serial in entry.serials {
-      if deleted.has(serial) { continue }
-      kind = register.parts.get(serial)?.kind else continue
-      if was_changed(verb, position, kind) { register.date_change(serial, entry.stamp.at) }
-      if verb == "Deleted" { deleted.add(serial) }
-    }
-  }
-
-  register
-}
-
-// Whether an old entry's job changed what's in the part at this position in its `serials`. A module
-// that's dismantled is written off, and has no more tests.
-table was_changed(verb: Str, position: Int, kind: Kind) -> Bool {
-  "Built"               | 0   | _        => true
-  "Fitted" or "Removed" | 1.. | _        => true
-  "Replaced"            | 2.. | _        => true
-  "Dismantled"          | _   | :support => true
-  _                     | _   | _        => false
 }
 
 pub fn Logbook.new() -> Logbook { Logbook {} }
@@ -123,7 +77,7 @@ pub data Identity { serial: Text, kind: Kind, entry: (Size, Stamp)? }
 pub fn Logbook.identity(self, serial: Str) -> Identity? {
   kind = (try @register.parts.get(serial)).kind
   position = @entries.find_last_where(
-    entry => entry.serials.first() == serial and entry.text.cut(' ').0 is "Registered" | "Built"
+    entry => entry.serials.first() == serial and entry.verb() is some(:registered | :built)
   )
   Identity { serial, kind, entry: position.map(at => (at, @entries[at].stamp)) }
 }
@@ -144,7 +98,8 @@ fn concerned(register: Register, job: Job) -> List<Text> {
   }
 }
 
-// Does a job, and returns the log's sentence for it.
+// Does a job, and returns the log's sentence for it. `Logbook.identity` and old_books.stet read the
+// first word back, so a job that has a Verb has to begin with it, and no other job may.
 fn perform(edit register: Register, job: Job, stamp: Stamp) -> Text {
   claim if is_fair(job, stamp, old register) { succeeds }
   claim if succeeds { is_done(job, stamp, old register, register) }
@@ -152,7 +107,7 @@ fn perform(edit register: Register, job: Job, stamp: Stamp) -> Text {
   match job {
     :add(serial, kind, batch) => {
       register.add(serial, kind, batch)
-      "Registered {kind.noun} {serial}."
+      "{Verb.registered.word} {kind.noun} {serial}."
     }
     :record(serial, measured) => {
       caveat = wording.caveat(register.criteria, register.part(serial), measured)
@@ -161,24 +116,24 @@ fn perform(edit register: Register, job: Job, stamp: Stamp) -> Text {
     }
     :build(serial, parts) => {
       build(edit register, serial, parts, stamp)
-      "Built {serial} from {wording.list(parts)}."
+      "{Verb.built.word} {serial} from {wording.list(parts)}."
     }
     :fit(serial, assembly, slot) => {
       register.fit(serial, assembly, slot, stamp.at)
-      "Fitted {serial} in {wording.place(register, register.part(serial))}."
+      "{Verb.fitted.word} {serial} in {wording.place(register, register.part(serial))}."
     }
     :replace(serial, replacement) => {
       assembly = swap(edit register, serial, replacement, stamp)
-      "Replaced {serial} with {replacement} in {assembly}. {fate(register, serial)}"
+      "{Verb.replaced.word} {serial} with {replacement} in {assembly}. {fate(register, serial)}"
     }
     :remove(serial) => {
       from = wording.place(register, register.part(serial))
       register.remove(serial, stamp.at)
-      "Removed {serial} from {from}. {fate(register, serial)}"
+      "{Verb.removed.word} {serial} from {from}. {fate(register, serial)}"
     }
     :dismantle(serial, opened) => {
       saved = salvage.dismantle(edit register, serial, stamp.at, opened)
-      "Dismantled {wording.list([serial] + opened)}: {saved.reusable.size} back in stock, {saved.lost.size} lost with the glue."
+      "{Verb.dismantled.word} {wording.list([serial] + opened)}: {saved.reusable.size} back in stock, {saved.lost.size} lost with the glue."
     }
     :scrap(serial) => {
       register.scrap(serial)
@@ -186,7 +141,7 @@ fn perform(edit register: Register, job: Job, stamp: Stamp) -> Text {
     }
     :delete(serial) => {
       register.delete(serial)
-      "Deleted the record of {serial}."
+      "{Verb.deleted.word} the record of {serial}."
     }
     :revise(revision) => {
       revising.apply(edit register, revision)
@@ -276,3 +231,14 @@ fn fate(register: Register, serial: Str) -> Text {
     "{serial} went back to stock."
   }
 }
+
+pub Logbook is Json {
+  version = 2
+  fn upgrade(take old: LogbookV1) -> Logbook {
+    Logbook { register: with_logged_changes(old.register, old.entries), entries: old.entries }
+  }
+}
+
+// This has the same fields, but its assemblies don't say when they last changed.
+data LogbookV1 { register: Register = Register(), entries: List<Entry> = [] }
+pub LogbookV1 is Json

@@ -41,6 +41,24 @@ test "each job has its own sentence, in the history of every part that it touche
     == [4, 3, 2, 1, 1, 0]
 }
 
+test "each entry is read back as its own job's verb, and as no other's" {
+  register = full_support()
+  jobs: List<(Job, Verb?)> = [
+    (:revise(revising.propose(register, :power, register.criteria.power)), none),
+    (:add("P", :power, ""), :registered),
+    (:record("P", earning(:power, :a)), none),
+    (:replace("M1-PB", "P"), :replaced),
+    (:remove("P"), :removed),
+    (:build("NEW", []), :built),
+    (:fit("P", "NEW", 5), :fitted),
+    (:dismantle("NEW", []), :dismantled),
+    (:scrap("P"), none),
+    (:delete("M1-PB"), :deleted),
+  ]
+  book = Logbook { register }.after(jobs.map(it => it.0), stamp)
+  expect book.entries.map(entry => entry.verb()) == jobs.map(it => it.1)
+}
+
 test "the log doesn't let a good test pass for the grade of a poor module" {
   var register = Register()
   stock_module(edit register, "M", :c)

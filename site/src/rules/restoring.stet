@@ -1,5 +1,6 @@
 // What restoring a backup would undo. It's the only way for a glued part to return to stock.
-import ./logbook { Entry, Logbook }
+import ./entries { Entry }
+import ./logbook { Logbook }
 import ./register { Parts, Register }
 
 pub data Undoing {

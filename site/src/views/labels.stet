@@ -1,7 +1,7 @@
 // The small marks that name a grade or a part wherever one appears.
 import locale
+import ../rules/entries { Entry }
 import ../rules/grades { Grade }
-import ../rules/logbook { Entry }
 import ../rules/parts { Stamp }
 import ../rules/wording
 import ../workshop
