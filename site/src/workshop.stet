@@ -1,14 +1,14 @@
 // The workshop's logbook, which is saved in the browser. Only this file can change it.
 import json { Json }
 import storage
-import ./rules/criteria { Criteria, Measurements, standard }
+import ./rules/criteria { standard }
 import ./rules/example
-import ./rules/intake { Raise, are_rows, raises_only }
+import ./rules/intake { are_rows, raises_only }
 import ./rules/job_rules { are_done, logs }
-import ./rules/kinds { Kind }
-import ./rules/logbook { Identity, Job, Logbook }
+import ./rules/logbook { Job, Logbook }
 import ./rules/parts
 import ./rules/planning
+import ./rules/premises { Premise }
 import ./rules/restoring { Undoing, is_freed }
 import ./settings
 
@@ -24,21 +24,8 @@ Stored is Json  // A slot asks for this, though `to_text` is what it saves.
 // A job fails with this while the example stands in for such text.
 pub data Unreadable {}
 
-// Pasted rows fail with this if they'd raise a grade that wasn't agreed to.
-pub data UnagreedRaise {}
-
-// The criteria that readings were entered against. Under others, the same figures might be in
-// another unit, or of another measurement.
-pub data Basis { kind: Kind, measurements: Measurements }
-
-pub fn Basis.holds_in(self, now: Criteria) -> Bool { now.of(@kind) == @measurements }
-
-// Tests fail with this if their basis is no longer the register's.
-pub data StaleBasis {}
-
-// Jobs fail with this if a part that they were meant for has been deleted, even if its serial is in
-// use again.
-pub data Deleted { serial: Text }
+// Jobs fail with this if another tab has made one of their premises false.
+pub data FalsePremise { premise: Premise }
 
 // A restore fails with this if it would undo something that wasn't agreed to, such as another tab's
 // work.
@@ -77,25 +64,17 @@ fn to_text(stored: Stored) -> Text {
 }
 
 // Does all of the jobs or none of them, and returns a sentence that says what was done. They're
-// done to the newest saved book, so a part that another tab has just used is refused. The parts
-// that they're `meant_for`, pasted rows' `agreed_raises` and any test's `basis` are checked against
-// that book too.
-pub fn run(jobs: [Job], meant_for: [Identity], agreed_raises: [Raise]?, basis: Basis?) -> Text {
+// done to the newest saved book, so a part that another tab has just used is refused, and their
+// premises are checked against that book too.
+pub fn run(jobs: [Job], premises: [Premise]) -> Text {
   claim if succeeds { Stored.do_jobs returned _ }
 
   stamp = parts.Stamp { at: Clock.now(), by: settings.technician.trim() }
-  @store.change(stored => stored.do_jobs(jobs, stamp, meant_for, agreed_raises, basis))
+  @store.change(stored => stored.do_jobs(jobs, stamp, premises))
 }
 
 // This is the only change that's saved without asking first.
-fn Stored.do_jobs(
-  edit self,
-  jobs: [Job],
-  stamp: parts.Stamp,
-  meant_for: [Identity],
-  agreed_raises: [Raise]?,
-  basis: Basis?,
-) -> Text {
+fn Stored.do_jobs(edit self, jobs: [Job], stamp: parts.Stamp, premises: [Premise]) -> Text {
   claim if fails { identical(self, old self) }
   claim if succeeds {
     old self is :sound(was)
@@ -104,41 +83,40 @@ fn Stored.do_jobs(
       and logs(jobs, stamp, was.book.entries, now.book.entries)
   }
 
-  claim if succeeds and are_rows(jobs) and agreed_raises is some(agreed) {
-    old self is :sound(was)
-      and self is :sound(now)
-      and raises_only(was.book.register, now.book.register, agreed)
+  claim every premise in premises {
+    if succeeds and are_rows(jobs) and premise is :only_raises(agreed) {
+      old self is :sound(was)
+        and self is :sound(now)
+        and raises_only(was.book.register, now.book.register, agreed)
+    }
   }
 
-  claim if succeeds and basis is some(seen) {
-    old self is :sound(was) and was.book.register.criteria.of(seen.kind) == seen.measurements
+  claim every premise in premises {
+    if succeeds and premise is :same_criteria(kind, seen) {
+      old self is :sound(was) and was.book.register.criteria.of(kind) == seen
+    }
   }
 
-  claim if succeeds {
-    old self is :sound(was) and every part in meant_for { was.book.still_has(part) }
+  claim every premise in premises {
+    if succeeds and premise is :same_part(part) {
+      old self is :sound(was) and was.book.still_has(part)
+    }
   }
 
   if edit self is :sound(saved) {
-    if meant_for.first_where(it => not saved.book.still_has(it)) is some(part) {
-      fail Deleted { serial: part.serial }
-    }
-
-    if basis is some(seen) and not seen.holds_in(saved.book.register.criteria) {
-      fail StaleBasis {}
-    }
-
-    if agreed_raises is some(agreed) {
-      named = Set.of(agreed)
-      if intake.raises(saved.book.register, jobs).any(it => not named.has(it)) {
-        fail UnagreedRaise {}
-      }
+    if premises.first_where(it => it.forbids(jobs, saved.book)) is some(premise) {
+      fail FalsePremise { premise }
     }
 
     spec before = saved.book.register
     saved.book = (copy saved.book).after(jobs, stamp)
-    proof if are_rows(jobs) {
-      intake.grades_come_from_rows(jobs, stamp, before, saved.book.register)
-      if agreed_raises is some(agreed) {
+    prove every premise in premises {
+      if are_rows(jobs) and premise is :only_raises(agreed) {
+        raises_only(before, saved.book.register, agreed)
+      }
+    } by {
+      if are_rows(jobs) and premise is :only_raises(agreed) {
+        intake.grades_come_from_rows(jobs, stamp, before, saved.book.register)
         intake.listed_raises_are_all(jobs, before, saved.book.register, agreed)
       }
     }

@@ -4,6 +4,7 @@ import ../rules/findings
 import ../rules/kinds { Kind }
 import ../rules/logbook { Job }
 import ../rules/planning { Placement }
+import ../rules/premises { same_parts }
 import ../settings
 import ../workshop
 import ./consequences { Fate, VoidsTests }
@@ -67,7 +68,7 @@ pub view ReadyToMount() {
     </ul>
   </div>
   if @mounting is some(placement) {
-    <MountDialog placement={placement} on.close={@mounting = none}/>
+    <MountDialog key={placement.module} placement={placement} on.close={@mounting = none}/>
   }
 }
 
@@ -78,6 +79,7 @@ fn destination(placement: Placement) -> Text {
 }
 
 view MountDialog(placement: Placement, on.close) {
+  var premises = same_parts(workshop.book, [placement.module, placement.position.support])
   live position = placement.position
   live job: Job = if @position.occupant is some(other) {
     :replace(other, placement.module)
@@ -91,7 +93,7 @@ view MountDialog(placement: Placement, on.close) {
     title="Mount {placement.module}"
     accept="Bolt it on"
     jobs={if @is_current { [@job] } else { [] }}
-    also_needs={[placement.module, @position.support]}
+    premises={@premises}
     on.close={on.close()}
   >
     <p>"It goes on {destination(placement)}."</p>

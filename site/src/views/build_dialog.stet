@@ -23,6 +23,7 @@ pub view BuildDialog(suggested: [Text?], on.close) {
     title="Build a module"
     accept="Glue it together"
     jobs={@jobs}
+    premises={[]}
     on.scan={@serial = value}
     on.close={on.close()}
   >

@@ -3,13 +3,14 @@ import icons { Icon }
 import router
 import ../rules/grading { is_failed_support }
 import ../rules/parts { Part }
+import ../rules/premises { Premise }
 import ../rules/salvage { Salvage }
 import ../workshop
 import ./consequences { VoidsTests }
 import ./job_dialog { JobDialog }
 import ./labels { GradeMark }
 
-pub view DismantleDialog(assembly: Part, on.close) {
+pub view DismantleDialog(assembly: Part, premises: [Premise], on.close) {
   var ticked = Set<Text>()
   live inside = workshop.register.parts_in(assembly.serial)
   live opened = @inside.filter(module => @ticked.has(module))
@@ -24,7 +25,7 @@ pub view DismantleDialog(assembly: Part, on.close) {
     title="Dismantle {assembly.serial}"
     accept="Dismantle it"
     jobs={[:dismantle(assembly.serial, @opened)]}
-    about={assembly.serial}
+    premises={premises}
     is_destructive={true}
     on.close={on.close()}
   >
@@ -92,12 +93,12 @@ view Pieces(serials: [Text]) {
   </ul>
 }
 
-pub view ScrapDialog(serial: Str, on.close) {
+pub view ScrapDialog(serial: Str, premises: [Premise], on.close) {
   <JobDialog
     title="Scrap {serial}"
     accept="Scrap it"
     jobs={[:scrap(serial)]}
-    about={serial}
+    premises={premises}
     is_destructive={true}
     on.close={on.close()}
   >
@@ -105,12 +106,12 @@ pub view ScrapDialog(serial: Str, on.close) {
   </JobDialog>
 }
 
-pub view DeleteDialog(serial: Str, on.close) {
+pub view DeleteDialog(serial: Str, premises: [Premise], on.close) {
   <JobDialog
     title="Delete the record of {serial}"
     accept="Delete it"
     jobs={[:delete(serial)]}
-    about={serial}
+    premises={premises}
     is_destructive={true}
     on.close={on.close()}
     on.done={router.replace("/parts")}

@@ -5,7 +5,7 @@ import ../rules/intake { Raise }
 import ../rules/kinds { Kind }
 import ../rules/serials { tidy_serial }
 import ../rules/wording
-import ../workshop { Basis }
+import ../workshop
 import ./job_dialog { JobDialog }
 import ./scanning { select_text }
 
@@ -36,6 +36,7 @@ pub view AddDialog(on.close) {
     title="Register a part"
     accept="Register {@serial}"
     jobs={[:add(@serial, @kind, @batch.trim())]}
+    premises={[]}
     confirms_on_enter={true}
     on.close={on.close()}
     on.done={if value is [:add(added, _, _)] { router.push("/parts/{added}") }}
@@ -80,8 +81,7 @@ pub view PasteDialog(on.close) {
     title="Paste parts and tests"
     accept="Record them"
     jobs={if @found.problems.is_empty() and @is_agreed { @found.jobs } else { [] }}
-    agreed_raises={@agreed}
-    basis={Basis { kind: @kind, measurements: @at_first.of(@kind) }}
+    premises={[:same_criteria(@kind, @at_first.of(@kind)), :only_raises(@agreed)]}
     confirms_on_enter={true}
     on.close={on.close()}
   >

@@ -1,5 +1,6 @@
 // The dialogs that a part's screen can open.
 import widgets/toasts
+import ../rules/premises { untouched }
 import ../rules/wording
 import ../workshop
 import ./dismantle_dialog { DeleteDialog, DismantleDialog, ScrapDialog }
@@ -13,10 +14,12 @@ pub data Intent { serial: Text, step: Step }
 
 pub fn Intent.new(take serial: Text, step: Step) -> Intent { Intent { serial, step } }
 
-// It closes once its part is deleted, since the next part with that serial may be of any kind.
+// It takes the premises for whichever dialog it opens. It closes once its part is deleted, since
+// the next part with that serial may be of any kind.
 pub view PartDialog(intent: Intent, on.close) {
-  var meant_for = workshop.book.identity(intent.serial)
-  live is_deleted = not (@meant_for is some(it) and workshop.book.still_has(it))
+  var premises = untouched(workshop.book, intent.serial)
+  live is_deleted =
+    not @premises.any(it => it is :same_part(_) and not it.is_outdated(workshop.book))
 
   task close_once_deleted {
     run while @is_deleted
@@ -30,16 +33,22 @@ pub view PartDialog(intent: Intent, on.close) {
   part = workshop.register.parts[intent.serial]
 
   match intent.step {
-    :test => <TestDialog key={part.serial} part={part} on.close={on.close()}/>
+    :test => <TestDialog key={part.serial} part={part} premises={@premises} on.close={on.close()}/>
     :fit(slot) => <FitDialog
       key={(part.serial, slot)}
       assembly={part}
       slot={slot}
+      premises={@premises}
       on.close={on.close()}
     />
-    :remove => <RemoveDialog serial={part.serial} on.close={on.close()}/>
-    :dismantle => <DismantleDialog key={part.serial} assembly={part} on.close={on.close()}/>
-    :scrap => <ScrapDialog serial={part.serial} on.close={on.close()}/>
-    :delete => <DeleteDialog serial={part.serial} on.close={on.close()}/>
+    :remove => <RemoveDialog serial={part.serial} premises={@premises} on.close={on.close()}/>
+    :dismantle => <DismantleDialog
+      key={part.serial}
+      assembly={part}
+      premises={@premises}
+      on.close={on.close()}
+    />
+    :scrap => <ScrapDialog serial={part.serial} premises={@premises} on.close={on.close()}/>
+    :delete => <DeleteDialog serial={part.serial} premises={@premises} on.close={on.close()}/>
   }
 }

@@ -15,6 +15,7 @@ pub view PreviewDialog(revision: Revision, on.again, on.close, on.done) {
     title="Change the criteria for {revision.kind.noun}s"
     accept="Save the criteria"
     jobs={if @is_current { [:revise(revision)] } else { [] }}
+    premises={[]}
     confirms_on_enter={true}
     on.close={on.close()}
     on.done={on.done()}

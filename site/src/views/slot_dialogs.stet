@@ -3,6 +3,7 @@ import ../rules/choices { Choice }
 import ../rules/grading { is_failed_support }
 import ../rules/logbook { Job }
 import ../rules/parts { Part }
+import ../rules/premises { Premise }
 import ../rules/serials { tidy_serial }
 import ../rules/wording
 import ../settings
@@ -11,7 +12,7 @@ import ./consequences { Fate, VoidsTests }
 import ./job_dialog { JobDialog }
 import ./labels { GradeMark }
 
-pub view FitDialog(assembly: Part, slot: Size, on.close) {
+pub view FitDialog(assembly: Part, slot: Size, premises: [Premise], on.close) {
   live offered =
     choices.for_slot(workshop.register, assembly, slot, settings.tolerance, workshop.plan)
   live best = choices.best_match(workshop.register, assembly, @offered)
@@ -38,7 +39,7 @@ pub view FitDialog(assembly: Part, slot: Size, on.close) {
     }
     accept={if @kind.is_glued { "Glue it in" } else { "Bolt it on" }}
     jobs={@picked.map(it => fitting(it.serial, assembly, slot))}
-    about={assembly.serial}
+    premises={premises}
     on.scan={choose(tidy_serial(value))}
     on.close={on.close()}
   >
@@ -112,12 +113,12 @@ view Offer(choice: Choice, is_best: Bool) {
   </span>
 }
 
-pub view RemoveDialog(serial: Str, on.close) {
+pub view RemoveDialog(serial: Str, premises: [Premise], on.close) {
   <JobDialog
     title="Remove {serial}"
     accept="Remove it"
     jobs={[:remove(serial)]}
-    about={serial}
+    premises={premises}
     is_destructive={true}
     on.close={on.close()}
   >

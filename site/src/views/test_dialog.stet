@@ -4,15 +4,16 @@ import ../rules/grades { Reading }
 import ../rules/impact
 import ../rules/logbook { Job }
 import ../rules/parts { Part }
+import ../rules/premises { Premise }
 import ../rules/test_results { TestResult, Volts, readings_of }
 import ../rules/wording
-import ../workshop { Basis }
+import ../workshop
 import ./job_dialog { JobDialog }
 import ./labels { GradeMark }
 import ./part_tests { Scale }
 import ./time_field { TimeField, Timing }
 
-pub view TestDialog(part: Part, on.close) {
+pub view TestDialog(part: Part, premises: [Premise], on.close) {
   var measurements: Measurements = workshop.criteria.of(part.kind)
   var cells: List<Reading?> = List.filled(@measurements.size, none)
   var volts: Volts? = part.volts()
@@ -36,12 +37,14 @@ pub view TestDialog(part: Part, on.close) {
     []
   }
 
+  // New criteria are named first, since they may be why the part has changed.
+  live all_premises = [Premise.same_criteria(part.kind, @measurements)] + premises
+
   <JobDialog
     title="Test of {part.serial}"
     accept="Save the test"
     jobs={@jobs}
-    about={part.serial}
-    basis={Basis { kind: part.kind, measurements: @measurements }}
+    premises={@all_premises}
     confirms_on_enter={true}
     on.close={on.close()}
   >
