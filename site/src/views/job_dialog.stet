@@ -8,8 +8,7 @@ import ../rules/wording
 import ../workshop { FalsePremise, Unreadable }
 import ./scanning { scanner }
 
-// A scanner's keys come closer together than this.
-const longest_scan_gap = 200ms
+const dialog_id = "job"
 
 // `jobs` is empty until the form is complete. If the register refuses them, the dialog stays open
 // and says why. A click outside does nothing, so that a slip can't lose what's been entered.
@@ -34,26 +33,16 @@ pub view JobDialog(
   var refused: (List<Job>, Text)? = none
   live outdated = premises.first_where(it => it.is_outdated(workshop.book))
   live is_ready = not jobs.is_empty() and @outdated is none
-  live scans = scanner(on.scan: take_scan(value))
-
-  // The focus leaves the button, which the scan may disable.
-  fn take_scan(label: Text) {
-    Window.focus("job")
-    on.scan(label)
+  live problem: Text? = if @outdated is some(premise) {
+    complaint(premise)
+  } else if @refused is some((tried, reason)) and tried == jobs {
+    reason
+  } else {
+    none
   }
 
-  // A space presses a button, but may turn out to be the start of a scan.
-  action press_button() {
-    skip if running
-
-    if @scans.typed == " " {
-      await sleep(longest_scan_gap)
-      if @scans.typed != " " { return }
-    }
-
-    @scans.start_over()
-    submit()
-  }
+  live look: HtmlName = if is_destructive { "danger" } else { "primary" }
+  live scans = scanner(dialog_id, on.scan: on.scan(value), on.press: submit())
 
   fn submit() {
     if not @is_ready { return }
@@ -82,33 +71,61 @@ pub view JobDialog(
     on.close()
   }
 
-  <dialog.AlertDialog
-    id="job"
-    class="job"
-    tabindex="-1"
-    aria-label={title}
-    on.keydown={if not confirms_on_enter { @scans.hear(event) }}
-    on.focusin={@scans.start_over()}
-    on.close={on.close()}
-  >
-    <form on.submit={if confirms_on_enter { submit() }}>
-      <h2>{title}</h2>
+  if confirms_on_enter {
+    <Frame title={title} problem={@problem} on.submit={submit()} on.close={on.close()}>
       children()
-      if @outdated is some(premise) {
-        <p class="alert danger" role="alert">{complaint(premise)}</p>
-      } else if @refused is some((tried, reason)) and tried == jobs {
-        <p class="alert danger" role="alert">{reason}</p>
+      view button() {
+        <button type="submit" class={@look} disabled={not @is_ready}>{accept}</button>
       }
-      <footer>
-        <button type="button" on.click={on.close()}>"Cancel"</button>
+    </Frame>
+  } else {
+    <Frame
+      title={title}
+      problem={@problem}
+      on.keydown={@scans.hear(event)}
+      on.focusin={@scans.start_over()}
+      on.close={on.close()}
+    >
+      children()
+      view button() {
         <button
-          type={if confirms_on_enter { "submit" } else { "button" }}
-          class={if is_destructive { "danger" } else { "primary" }}
+          type="button"
+          class={@look}
           disabled={not @is_ready}
-          on.click={if not confirms_on_enter { press_button() }}
+          on.click={@scans.press_button()}
         >
           {accept}
         </button>
+      }
+    </Frame>
+  }
+}
+
+// `button` is the one that does the jobs.
+view Frame(
+  title: Str,
+  problem: Text?,
+  on.submit,
+  on.close,
+  children: view(),
+  button: view(),
+  ...dialog,
+) {
+  <dialog.AlertDialog
+    id={dialog_id}
+    class="job"
+    tabindex="-1"
+    aria-label={title}
+    on.close={on.close()}
+    ...
+  >
+    <form on.submit={on.submit()}>
+      <h2>{title}</h2>
+      children()
+      if problem is some(text) { <p class="alert danger" role="alert">{text}</p> }
+      <footer>
+        <button type="button" on.click={on.close()}>"Cancel"</button>
+        button()
       </footer>
     </form>
   </dialog.AlertDialog>
