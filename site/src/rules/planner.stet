@@ -16,7 +16,8 @@ import ./plan_rules {
 }
 import ./planning { Hold, Kit, Outlook, Placement, Plan, Position, positions, prospect }
 import ./register { Parts, Register }
-import ./shelf { Shelf, has_item, is_true_to, shelf_of, take_cheapest, times_on }
+import ./shelf { Shelf, shelf_of, take_cheapest }
+import ./shelf_rules { has_item, is_true_to, times_on }
 
 pub type Planner {
   pub readonly register: read Register,
