@@ -9,6 +9,44 @@ import ./parts { Part }
 import ./planning { Hold, Kit, Outlook, Placement, Plan, Position }
 import ./register { Parts, Register, earns, is_fitted_in, is_inside }
 
+// A plan is made in turns, from the inside out. Turn 0 serves the inner ring, 1 the middle and 2
+// the outer, and turn 3 makes the spares. These three say in which turn something is promised.
+pub spec fn turn_of_offer(offer: Placement) -> Int { Int(ring_at(offer.position)) }
+
+pub spec fn turn_of_kit(kit: Kit) -> Int {
+  if kit.ring is some(ring) { Int(ring) } else { Ring.all.size }
+}
+
+pub spec fn turn_of_hold(all: Parts, hold: Hold) -> Int {
+  if all.get(hold.module)?.place is some(:fitted(_, slot)) {
+    Int(ring_of(slot))
+  } else {
+    Ring.all.size
+  }
+}
+
+// Whether the module is offered in this turn or an earlier one.
+pub spec fn goes_within(offers: [Placement], module: Text, turn: Int) -> Bool {
+  offers.any(it => it.module == module and turn_of_offer(it) <= turn)
+}
+
+// Whether the sensor or board is promised in this turn or an earlier one.
+pub spec fn is_used_within(made: Plan, all: Parts, serial: Text, turn: Int) -> Bool {
+  made.kits.any(kit => turn_of_kit(kit) <= turn and is_in_kit(kit, serial))
+    or made.set_aside.any(kit => turn_of_kit(kit) <= turn and is_in_kit(kit, serial))
+    or made.holds.any(hold => turn_of_hold(all, hold) <= turn and hold.parts.has(serial))
+}
+
+// Whether nothing is promised in this turn or a later one.
+pub spec fn stops_before(made: Plan, all: Parts, turn: Int) -> Bool {
+  made.placements.all(it => turn_of_offer(it) < turn)
+    and made.kept.all(it => turn_of_offer(it) < turn)
+    and made.awaited.all(it => turn_of_offer(it) < turn)
+    and made.holds.all(it => turn_of_hold(all, it) < turn)
+    and made.kits.all(it => turn_of_kit(it) < turn)
+    and made.set_aside.all(it => turn_of_kit(it) < turn)
+}
+
 pub spec fn promises_nothing_twice(made: Plan) -> Bool {
   every serial: Text { times_promised(made, serial) <= 1 }
 }
@@ -293,10 +331,6 @@ pub spec fn is_lowest_left(made: Plan, register: Register, offer: Placement) -> 
   }
 }
 
-pub spec fn goes_within(offers: [Placement], module: Text, turn: Int) -> Bool {
-  offers.any(it => it.module == module and turn_of_offer(it) <= turn)
-}
-
 // While a ring is short, no sensor that's good enough for it goes further out, or into a spare.
 pub spec fn saves_best_sensors(made: Plan, register: Register) -> Bool {
   every outlook in made.outlooks {
@@ -368,29 +402,8 @@ pub spec fn overlooks_no_set(made: Plan, register: Register, tolerance: Int) -> 
   }
 }
 
-pub spec fn is_used_within(made: Plan, all: Parts, serial: Text, turn: Int) -> Bool {
-  made.kits.any(kit => turn_of_kit(kit) <= turn and is_in_kit(kit, serial))
-    or made.set_aside.any(kit => turn_of_kit(kit) <= turn and is_in_kit(kit, serial))
-    or made.holds.any(hold => turn_of_hold(all, hold) <= turn and hold.parts.has(serial))
-}
-
 pub spec fn is_in_kit(kit: Kit, serial: Text) -> Bool {
   kit.readout == serial or kit.power == serial or kit.sensors.any(it => it.serial == serial)
-}
-
-// These say how far out something goes: 0 is the inner ring, and a spare comes after the outer one.
-pub spec fn turn_of_offer(offer: Placement) -> Int { Int(ring_at(offer.position)) }
-
-pub spec fn turn_of_kit(kit: Kit) -> Int {
-  if kit.ring is some(ring) { Int(ring) } else { Ring.all.size }
-}
-
-pub spec fn turn_of_hold(all: Parts, hold: Hold) -> Int {
-  if all.get(hold.module)?.place is some(:fitted(_, slot)) {
-    Int(ring_of(slot))
-  } else {
-    Ring.all.size
-  }
 }
 
 // No set is called a spare while a ring that it's good enough for is short.

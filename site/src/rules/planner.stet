@@ -1,5 +1,14 @@
-// Makes a plan, one ring at a time. What has to hold along the way is claimed on the Planner, so
-// each step keeps it, including any that's added later.
+// Hands out the stock. A Planner moves parts from its `shelf` into the plan that it has `made`.
+//
+// `serve` is called for each ring, from the inside out, and has four steps:
+// 1. `hold_parts` holds parts for the mounted modules that stock can complete. The positions that
+//    need another module are then the open ones.
+// 2. `offer_modules` gives each open position a module from stock, if one will do.
+// 3. `make_kits` matches sets of sensors, with their boards, for the rest.
+// 4. `set_boards_aside` keeps boards for the positions that are still short.
+//
+// Last, `make_spares` makes sets of the sensors that are left. The type is below that code, with
+// the claims that say why it's right.
 import ./grades { Grade }
 import ./grading { is_failed_support }
 import ./job_rules { is_ready }
@@ -11,75 +20,13 @@ import ./plan_rules {
   had_its_turn, has_failed_support, has_open_positions, has_positions, is_lowest_left, is_open,
   is_position, is_sound_hold, is_sound_kit, is_true_count, is_usable, is_used_within,
   offers_are_sound, offers_at, offers_in, offers_lowest_grades, parts_are_sound, ring_at,
-  saves_best_boards, saves_best_sensors, serves_nothing_twice, times_promised, turn_of_hold,
-  turn_of_kit, turn_of_offer, will_do,
+  saves_best_boards, saves_best_sensors, serves_nothing_twice, stops_before, times_promised,
+  turn_of_hold, turn_of_kit, turn_of_offer, will_do,
 }
 import ./planning { Hold, Kit, Outlook, Placement, Plan, Position, positions, prospect }
 import ./register { Parts, Register }
 import ./shelf { Shelf, shelf_of, take_cheapest }
 import ./shelf_rules { has_item, is_true_to, times_on }
-
-pub type Planner {
-  pub readonly register: read Register,
-  pub readonly tolerance: Tolerance,
-  pub readonly shelf: Shelf,
-  pub readonly made: Plan = Plan {},
-}
-  // A part is on the shelf or promised, and never both.
-  claim every serial: Text {
-    times_promised(@made, serial) + times_on(@shelf, serial) <= 1
-  }
-  claim is_true_to(@shelf, @register)
-  claim offers_are_sound(@made, @register)
-  claim parts_are_sound(@made, @register, @tolerance)
-  claim every it in @made.outlooks {
-    it.short <= 0 or has_no_set_for(@shelf.sensors, it.ring, @tolerance)
-  }
-  claim stops_before(@made, @register.parts, @made.outlooks.size + 1)
-  claim serves_nothing_twice(@made, @register)
-  claim every at, it in @made.outlooks {
-    Int(it.ring) == at and is_true_count(it, @made, @register)
-  }
-  claim saves_best_sensors(@made, @register)
-  claim borrows_only_the_next_grade(@made, @register)
-  // A module leaves the shelf only by being offered.
-  claim every it: Text {
-    if is_ready(@register, it, :module) {
-      has_item(@shelf.tested_modules, it)
-        or goes_within(@made.placements, it, @made.outlooks.size)
-        or goes_within(@made.kept, it, @made.outlooks.size)
-    }
-  }
-  claim every it: Text {
-    if awaits_test(@register, it) {
-      has_item(@shelf.untested_modules, it) or goes_within(@made.awaited, it, @made.outlooks.size)
-    }
-  }
-  claim every it: Position {
-    if Int(ring_at(it)) < @made.outlooks.size and is_open(@register, @made.holds, it) {
-      had_its_turn(@made, @register, it)
-    }
-  }
-  claim offers_lowest_grades(@made, @register)
-  // Nor does a sensor or a board leave it without being promised.
-  claim every it: Sensor {
-    if is_usable(@register, it) {
-      @shelf.sensors.has(it)
-        or is_used_within(@made, @register.parts, it.serial, @made.outlooks.size)
-    }
-  }
-  claim every it: Text {
-    if will_do(@register, it, :readout, :c) {
-      has_item(@shelf.readouts, it)
-        or is_used_within(@made, @register.parts, it, @made.outlooks.size)
-    }
-  }
-  claim every it: Text {
-    if will_do(@register, it, :power, :c) {
-      has_item(@shelf.powers, it) or is_used_within(@made, @register.parts, it, @made.outlooks.size)
-    }
-  }
-  claim saves_best_boards(@made, @register)
 
 pub fn Planner.new(register: Register, tolerance: Tolerance) -> Planner {
   Planner { register, tolerance, shelf: shelf_of(register) }
@@ -103,36 +50,6 @@ pub fn Planner.serve(edit self, ring: Ring) {
   short = open.size - built - matched
   @set_boards_aside(short, ring)
   @made.outlooks.push(Outlook { ring, mounted: all.size - open.size, built, matched, short })
-}
-
-// The rings are served from the inside out.
-pub spec fn Planner.is_serving(self, ring: Ring) -> Bool { @made.outlooks.size == Int(ring) }
-
-pub spec fn Planner.has_served_only(self, count: Int) -> Bool {
-  @made.outlooks.size == count and stops_before(@made, @register.parts, count)
-}
-
-pub spec fn stops_before(made: Plan, all: Parts, turn: Int) -> Bool {
-  made.placements.all(it => turn_of_offer(it) < turn)
-    and made.kept.all(it => turn_of_offer(it) < turn)
-    and made.awaited.all(it => turn_of_offer(it) < turn)
-    and made.holds.all(it => turn_of_hold(all, it) < turn)
-    and made.kits.all(it => turn_of_kit(it) < turn)
-    and made.set_aside.all(it => turn_of_kit(it) < turn)
-}
-
-// Glue is for good, so a set or a repair borrows sensors only from the next ring in, and only once
-// that ring has all that it needs.
-fn Planner.best_allowed(self, ring: Ring) -> Grade {
-  proved require @is_serving(ring)
-  claim result.meets(ring.needs) and (ring != :outer or result != :a)
-  claim every it in @made.outlooks { it.short <= 0 or not result.meets(it.ring.needs) }
-
-  if @made.outlooks.last() is some(inside) and inside.short == 0 {
-    inside.ring.needs
-  } else {
-    ring.needs
-  }
 }
 
 // Holds parts for the mounted modules that stock can complete, and returns the positions that need
@@ -286,6 +203,18 @@ fn Planner.make_kits(edit self, wanted: Int, ring: Ring) -> Int {
   count
 }
 
+fn Planner.make_kit(edit self, ring: Ring) -> Bool {
+  proved require @is_serving(ring)
+  claim result or has_no_set_for(@shelf.sensors, ring, @tolerance)
+
+  sensors = @shelf.take_set_for(ring, @best_allowed(ring), @tolerance) else return false
+  (readout, power) = @shelf.take_boards(ring.needs)
+  kit = Kit { ring, sensors, readout, power }
+  prove is_sound_kit(@register, kit, @tolerance)
+  @made.kits.push(kit)
+  true
+}
+
 // The boards are set aside even if there are no sensors to go with them yet.
 fn Planner.set_boards_aside(edit self, short: Int, ring: Ring) {
   proved require @is_serving(ring) and short >= 0
@@ -307,18 +236,6 @@ fn Planner.set_pair_aside(edit self, ring: Ring) {
 
   (readout, power) = @shelf.take_boards(ring.needs)
   @made.set_aside.push(Kit { ring, sensors: [], readout, power })
-}
-
-fn Planner.make_kit(edit self, ring: Ring) -> Bool {
-  proved require @is_serving(ring)
-  claim result or has_no_set_for(@shelf.sensors, ring, @tolerance)
-
-  sensors = @shelf.take_set_for(ring, @best_allowed(ring), @tolerance) else return false
-  (readout, power) = @shelf.take_boards(ring.needs)
-  kit = Kit { ring, sensors, readout, power }
-  prove is_sound_kit(@register, kit, @tolerance)
-  @made.kits.push(kit)
-  true
 }
 
 pub fn Planner.make_spares(edit self) {
@@ -348,9 +265,97 @@ fn Planner.make_spare(edit self, grade: Grade) -> Bool {
   true
 }
 
+// Glue is for good, so a set or a repair borrows sensors only from the next ring in, and only once
+// that ring has all that it needs.
+fn Planner.best_allowed(self, ring: Ring) -> Grade {
+  proved require @is_serving(ring)
+  claim result.meets(ring.needs) and (ring != :outer or result != :a)
+  claim every it in @made.outlooks { it.short <= 0 or not result.meets(it.ring.needs) }
+
+  if @made.outlooks.last() is some(inside) and inside.short == 0 {
+    inside.ring.needs
+  } else {
+    ring.needs
+  }
+}
+
 fn is_on_failed_support(register: Register, position: Position) -> Bool {
   register.parts.get(position.support) is some(support)
     and is_failed_support(support, register.criteria)
+}
+
+// The claims are what has to hold along the way, so each step above keeps them, including any
+// that's added later. There's an outlook for each ring that has been served, so
+// `@made.outlooks.size` is the turn that's under way. The top of plan_rules.stet explains turns.
+pub type Planner {
+  pub readonly register: read Register,
+  pub readonly tolerance: Tolerance,
+  pub readonly shelf: Shelf,
+  pub readonly made: Plan = Plan {},
+}
+  // The shelf is right about the stock. A part is on it or promised, and never both.
+  claim is_true_to(@shelf, @register)
+  claim every serial: Text {
+    times_promised(@made, serial) + times_on(@shelf, serial) <= 1
+  }
+  // A part leaves the shelf only by being promised, in a turn that has begun.
+  claim every it: Text {
+    if is_ready(@register, it, :module) {
+      has_item(@shelf.tested_modules, it)
+        or goes_within(@made.placements, it, @made.outlooks.size)
+        or goes_within(@made.kept, it, @made.outlooks.size)
+    }
+  }
+  claim every it: Text {
+    if awaits_test(@register, it) {
+      has_item(@shelf.untested_modules, it) or goes_within(@made.awaited, it, @made.outlooks.size)
+    }
+  }
+  claim every it: Sensor {
+    if is_usable(@register, it) {
+      @shelf.sensors.has(it)
+        or is_used_within(@made, @register.parts, it.serial, @made.outlooks.size)
+    }
+  }
+  claim every it: Text {
+    if will_do(@register, it, :readout, :c) {
+      has_item(@shelf.readouts, it)
+        or is_used_within(@made, @register.parts, it, @made.outlooks.size)
+    }
+  }
+  claim every it: Text {
+    if will_do(@register, it, :power, :c) {
+      has_item(@shelf.powers, it) or is_used_within(@made, @register.parts, it, @made.outlooks.size)
+    }
+  }
+  // What's promised is good enough for its ring, and no position is served twice.
+  claim offers_are_sound(@made, @register)
+  claim parts_are_sound(@made, @register, @tolerance)
+  claim serves_nothing_twice(@made, @register)
+  // No ring is served early. Each that has been served has true counts, and has missed no module
+  // or set that was left for it.
+  claim stops_before(@made, @register.parts, @made.outlooks.size + 1)
+  claim every at, it in @made.outlooks {
+    Int(it.ring) == at and is_true_count(it, @made, @register)
+  }
+  claim every it: Position {
+    if Int(ring_at(it)) < @made.outlooks.size and is_open(@register, @made.holds, it) {
+      had_its_turn(@made, @register, it)
+    }
+  }
+  claim every it in @made.outlooks {
+    it.short <= 0 or has_no_set_for(@shelf.sensors, it.ring, @tolerance)
+  }
+  // The best grades are saved for the inner rings.
+  claim offers_lowest_grades(@made, @register)
+  claim saves_best_sensors(@made, @register)
+  claim borrows_only_the_next_grade(@made, @register)
+  claim saves_best_boards(@made, @register)
+
+pub spec fn Planner.is_serving(self, ring: Ring) -> Bool { @made.outlooks.size == Int(ring) }
+
+pub spec fn Planner.has_served_only(self, count: Int) -> Bool {
+  @made.outlooks.size == count and stops_before(@made, @register.parts, count)
 }
 
 proof fn nothing_comes_early(made: Plan, all: Parts, ring: Ring) {
