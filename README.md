@@ -147,25 +147,53 @@ aren't those of a real experiment. They're in kinds.stet and criteria.stet, in s
 
 ## Limits
 
-- **The plan can call a ring short that stock could fill,** since sets are picked one at a time. With
-  a 10 V limit, B sensors at 100, 100, 110 and 110 V and A sensors at 95, 95, 115 and 115 V give the
+**A failure can be missed or forgotten.**
+
+- A pasted retest with a mistyped serial registers a new part, and the real one keeps its grade. The
+  only sign is "1 new part" in the dialog's count. Likewise a heading such as `ID` becomes a part.
+- Deleting a part forgets its failure, and the dialog doesn't mention its tests. The serial starts
+  afresh, so an old sheet passes it with no tick, though its history still has the deleted part's
+  entries. The page suggests that serial again if it was the highest.
+- An old sheet can change a sensor's voltage, or lower a grade, without the tick.
+- The dialogs understate what a test does to a support. A dated one that's called void can still start
+  or clear a failure, and a pasted row that clears one is listed only as "pending to A" or the like.
+- A written-off part still shows its grade in "Find a serial", as if it were in stock.
+
+**The suggestions aren't always the best.**
+
+- A module whose sensors are too far apart is still offered in "Ready to mount", and can be the "Best
+  match". Only "Needs attention" warns of it.
+- The plan can call a ring short that stock could fill, since sets are picked one at a time. With a
+  10 V limit, B sensors at 100, 100, 110 and 110 V and A sensors at 95, 95, 115 and 115 V give the
   middle ring one set, where mixing them gives two. Likewise a waiting module may be given the only
   sensor that suits the next, when another would have done.
-- **Boards can sit idle.** A short ring's are set aside before it has sensors for them, so a set or
-  a waiting module further out may go without. Those aren't marked as held in the build dialog.
-- **A reused serial shows the deleted part's history** as well as its own, and the page suggests that
-  serial if it was the highest. It starts with no tests, so a deleted support's failure is gone.
-- **A restore swaps the whole register.** It also undoes later tests, failures included, and its
-  question counts those only as missing log entries. Starting an empty register or loading the example
-  goes back to the standard criteria, and its question doesn't mention them.
-- **Builds and repairs are dated when they're entered.** If one is typed in late, a test that was
-  measured in between is void. So is one that's dated the very minute of the change, since that means
-  the minute's start. Leave "Measured at" blank for it to count.
-- **A wrong clock can put tests out of order.** A test with no time is still the newest, and saved ones
-  keep their order. A dated one goes before the first that's stamped later, and so before all that
-  follow that one. The preview shows what will count.
-- **An earlier page can't read a register once this one has saved it.** One from before there were
-  criteria also grows by about a tenth.
+- Boards can sit idle. A short ring's are set aside before it has sensors, so a set or a waiting
+  module further out may go without. The build dialog doesn't mark those as held.
+
+**Times can be wrong.**
+
+- Builds and repairs are dated when they're entered. If one is typed in late, a test that was measured
+  in between is void, even a failure. So is one that's dated the very minute of the change, since that
+  means the minute's start. Leave "Measured at" blank for it to count.
+- A wrong clock's stamp can't be corrected. A test with no time is still the newest, and saved ones
+  keep their order, but a dated one goes before the first that's stamped later, and all that follow
+  that one. If an assembly's change is stamped in the future, its dated tests are void until then.
+  The preview shows what will count.
+- A mistyped year isn't questioned if it's a past one from 2000 on.
+
+**Work can be lost.**
+
+- A restore also undoes later tests, failures included, and its question counts those only as missing
+  log entries. It doesn't name a lost part that the backup still has in a module, or warn of work
+  that was added to the example.
+- A backup leaves out the voltage limit, and the question doesn't say so. Another browser matches
+  sets within its own limit.
+- The question for an empty register or the example doesn't mention that the criteria will be reset.
+- If two tabs save within a few milliseconds, one job may be lost though both say that it was done,
+  since a browser has no lock on its storage.
+- Escape closes the paste dialog without asking, and its rows go.
+- A page from before tests had times can't read a register that this one has saved. One from before
+  there were criteria grows by about a tenth when it's saved again.
 
 ## What's proved
 
