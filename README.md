@@ -337,9 +337,9 @@ The proofs hold for any criteria. They don't rule out a panic, or say what a scr
     its empty slots, and new sensors keep it within the limit.
   - While a ring is short, no sensor that's good enough for it goes further out or into a spare. The
     outer ring gets grade A sensors only as a whole set.
-  - A position gets the lowest grade of tested module, or of boards, that its ring and those further
-    in have left, and goes without only if none will do. A failed support keeps no module from a
-    sound one in its ring.
+  - A position that needs a tested module, or boards for a set, gets the lowest grade that will do
+    of those that its ring and the ones further in have left. It goes without only if there's none.
+    A failed support keeps no module from a sound one in its ring.
   - No four leftover sensors of one grade match, and the matcher finds a set whenever the sensors
     that it's given have one.
 - **Choosing a part.** A slot's list has each part that could be fitted, once, in the rules' order,
