@@ -1,4 +1,4 @@
-import test_tabs { BrowserTab, css, open_tab }
+import test_tabs { css, open_tab }
 import ./rules/register { Register }
 import ./views/scene { open_at, scene }
 import ./views/steps { paste_rows, record_reading, record_rows, shown_grade }

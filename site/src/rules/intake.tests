@@ -1,6 +1,6 @@
 import random
 import ./fixtures { book_of, bow, breakdown, flatness, full_support, give, stamp }
-import ./logbook { Logbook }
+import ./logbook
 
 test "rows can be separated by tabs, semicolons or commas" {
   row = each("s-9\t1.5\t300\t", "S-9;1,5;300", ` s-9 ,"1.50",300`)

@@ -21,7 +21,7 @@ import ./plan_rules {
   is_position, is_sound_hold, is_sound_kit, is_true_count, is_usable, is_used_within,
   offers_are_sound, offers_at, offers_in, offers_lowest_grades, parts_are_sound, ring_at,
   saves_best_boards, saves_best_sensors, serves_nothing_twice, stops_before, times_promised,
-  turn_of_hold, turn_of_kit, turn_of_offer, will_do,
+  turn_of_hold, turn_of_offer, will_do,
 }
 import ./planning { Hold, Kit, Outlook, Placement, Plan, Position, positions, prospect }
 import ./register { Parts, Register }

@@ -1,4 +1,4 @@
-import test_tabs { BrowserTab, css, open_tab }
+import test_tabs { css, open_tab }
 import ../rules/fixtures { breakdown, flatness, give, measure, retest, stamp, stock }
 import ./scene { measured_module, one_module, open_at, scene }
 import ./steps { record_reading, scan }

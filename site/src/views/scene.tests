@@ -1,6 +1,6 @@
 // The small workshops that the page tests start from.
 import json
-import test_tabs { BrowserTab, css, open_tab }
+import test_tabs { BrowserTab, open_tab }
 import ../rules/fixtures { book_of, full_support, measure, retest, stamp, stock, stock_module }
 import ../rules/logbook { Logbook }
 import ../rules/register { Register }
